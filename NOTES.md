@@ -1,0 +1,17 @@
+# Notes
+
+## Open questions
+SPEC.md doesn't say what the program and the collector can do in one step. These are the choices made, and each can change a verdict.
+
+- **What can the program reach?** Between any two marking steps, it may store nil, a new object or any reachable object in any root, or in any field of a reachable object. Reads have no barrier.
+- **Do writes to roots run the barrier?** Only if the table has a row for `root`.
+- **What does a rescan do?** It marks what the roots hold once nothing is gray, and the program may then run on. The sweep waits until no root holds a white object. A collector that stops the program from its rescan to its sweep makes only some of these orderings.
+- **What does "shortest" count?** Every step from the empty heap, including those that build the heap, and the sweep.
+
+## Rules that must always hold
+1. Every failure that I'm shown replays, step by step, to a reachable object being freed.
+2. No failure within my bounds is shorter than the one that I'm shown.
+3. If I'm told that the bounds are exhausted, no ordering within them loses an object.
+4. Merging renamed states never changes the verdict, or the length of the shortest failure.
+5. A search that's cut short by its memory limit is always reported as unfinished.
+6. A mistake in my table is refused, and never checked as some other barrier.
