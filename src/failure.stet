@@ -1,0 +1,49 @@
+// An ordering that loses an object. Only this module can make one, and it replays the steps first.
+import ./barrier { Barrier }
+import ./heap { Bounds, Heap, Name, Slot, Step, replay }
+
+pub type Failure {
+  pub readonly barrier: Barrier,
+  pub readonly bounds: Bounds,
+  pub readonly steps: List<Step>,
+  pub readonly lost: Name,
+  pub readonly path: List<Slot>,  // from a root to the lost object, just before it's freed
+}
+  claim loses(@barrier, @bounds, @steps, @lost, @path)
+
+// Returns none unless the last of these steps frees a reachable object.
+pub fn Failure.confirm(barrier: Barrier, bounds: Bounds, steps: [Step]) -> Failure? {
+  claim if result is some(failure) {
+    failure.barrier == barrier and failure.bounds == bounds and failure.steps == steps
+  }
+
+  if steps.is_empty() { return none }
+  before = try replay(barrier, bounds, steps[..steps.size - 1])
+  for lost, path in before.paths() {
+    if loses(barrier, bounds, steps, lost, path) {
+      return Failure { barrier, bounds, steps, lost, path }
+    }
+  }
+
+  none
+}
+
+// Every step is allowed. Before the last one the path leads to the object, and after it the object
+// is gone.
+fn loses(barrier: Barrier, bounds: Bounds, steps: [Step], lost: Name, path: [Slot]) -> Bool {
+  not steps.is_empty()
+    and replay(barrier, bounds, steps[..steps.size - 1]) is some(before)
+    and leads_to(before, path, lost)
+    and replay(barrier, bounds, steps) is some(after)
+    and not after.objects.has(lost)
+}
+
+fn leads_to(heap: Heap, path: [Slot], goal: Name) -> Bool {
+  [:root(_), ..] = path else return false
+  for i in 1..path.size {
+    :field(holder, _) = path[i] else return false
+    if heap.read(path[i - 1]) != holder { return false }
+  }
+
+  heap.read(path[path.size - 1]) == goal
+}

@@ -1,0 +1,32 @@
+import ./table_file
+
+const small = Bounds { objects: 2, fields: 1, roots: 1 }
+
+const careless = table_file.parse("new objects: white\nrescan roots: yes") catch _ {
+  panic("bad table")
+}
+
+const hiding: List<Step> = [:allocate(:root(0), 0), :start, :scan(0), :allocate(:field(0, 0), 1)]
+
+test "a sweep that frees a reachable object is a failure" {
+  failure = Failure.confirm(careless, small, hiding + [:sweep]) else panic("not confirmed")
+  expect failure.lost == 1 and failure.path == [:root(0), :field(0, 0)]
+}
+
+test "nothing else is" {
+  expect Failure.confirm(careless, small, []) is none
+  expect Failure.confirm(careless, small, hiding) is none
+  expect Failure.confirm(careless, small, hiding + [:write(:field(0, 0), none), :sweep]) is none
+  expect Failure.confirm(careless, small, hiding + [:scan(1), :sweep]) is none
+  expect Failure.confirm(careless, Bounds { ..small, objects: 1 }, hiding + [:sweep]) is none
+}
+
+test "a path has to start at a root, and follow the references" {
+  heap = replay(careless, small, hiding) else panic("refused")
+  expect leads_to(heap, [:root(0), :field(0, 0)], 1)
+  expect not leads_to(heap, [], 1)
+  expect not leads_to(heap, [:root(0)], 1)
+  expect not leads_to(heap, [:field(0, 0)], 1)
+  expect not leads_to(heap, [:root(0), :root(0)], 0)
+  expect not leads_to(heap, [:root(0), :field(0, 0), :field(0, 0)], 1)
+}
