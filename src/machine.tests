@@ -1,0 +1,29 @@
+import random
+import ./heap { Heap }
+import ./plain
+
+test "a random walk has the same steps and results as on a plain heap" (
+  barrier: Barrier,
+  layout: Layout,
+  seed: u64,
+) {
+  machine = Machine.new(barrier, layout)
+  var rng = random.new(seed), heap = Heap.empty(layout.bounds()), state: State = 0
+  for _ in 0..40 {
+    var moves = List<(Step, State)>()
+    machine.each_step(state, (step, next) => moves.push((step, next)))
+    allowed = plain.allowed_steps(heap, barrier)
+    expect moves.size == allowed.size
+    expect allowed.all(step => moves.any(move => move.0 == step))
+    for (step, next) in moves {
+      expect plain.unpack(layout, next) == plain.after(heap, barrier, step)
+    }
+
+    expect machine.is_doomed(state) == plain.can_lose_object(heap, barrier)
+
+    // The collector's steps come first. They're few, and would seldom be chosen otherwise.
+    (step, next) = moves[if rng.below(4) == 0 { 0 } else { rng.below(moves.size) }]
+    heap.apply(barrier, step)
+    state = next
+  }
+}

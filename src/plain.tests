@@ -1,0 +1,70 @@
+// Slow and obvious versions, for the tests of the packed code.
+import ./barrier { Barrier, Color }
+import ./heap { Heap, Name, Object, Slot, Step }
+import ./layout { Layout, State }
+
+pub fn numbers_below(count: Int) -> List<Int> { List.filled_by(count, i => i) }
+
+// Every step that the heap allows. A new object takes the first name that's free.
+pub fn allowed_steps(heap: Heap, barrier: Barrier) -> List<Step> {
+  names = numbers_below(heap.bounds.objects)
+  var steps: List<Step> = [:start, :rescan, :sweep]
+  var slots = numbers_below(heap.bounds.roots).map(root => Slot.root(root))
+  for name in names {
+    steps.push(:scan(name))
+    for field in 0..heap.bounds.fields { slots.push(:field(name, field)) }
+  }
+
+  for slot in slots {
+    steps.push(:write(slot, none))
+    for name in names { steps.push(:write(slot, name)) }
+    if names.first_where(name => not heap.objects.has(name)) is some(fresh) {
+      steps.push(:allocate(slot, fresh))
+    }
+  }
+
+  steps.filter(step => heap.allows(barrier, step))
+}
+
+pub fn after(heap: Heap, barrier: Barrier, step: Step) -> Heap {
+  var next = copy heap
+  next.apply(barrier, step)
+  next
+}
+
+pub fn can_lose_object(heap: Heap, barrier: Barrier) -> Bool {
+  if not heap.allows(barrier, :sweep) { return false }
+  swept = after(heap, barrier, :sweep)
+  heap.paths().any((name, _) => not swept.objects.has(name))
+}
+
+// Reads the bits one part after another, in the order that layout.stet gives.
+pub fn unpack(layout: Layout, state: State) -> Heap {
+  var heap = Heap.empty(layout.bounds()), rest = state
+  heap.is_marking = take_bits(edit rest, 1) == 1
+  for edit held in heap.roots { held = take_reference(edit rest) }
+  for name in 0..layout.objects {
+    code = take_bits(edit rest, 2)
+    var fields = List<Name?>()
+    for _ in 0..layout.fields { fields.push(take_reference(edit rest)) }
+    if code == 0 {
+      expect fields.all(held => held is none)
+    } else {
+      heap.objects[name] = Object { color: Color.all[code - 1], fields }
+    }
+  }
+
+  expect rest == 0
+  heap
+}
+
+fn take_reference(edit rest: u64) -> Name? {
+  code = take_bits(edit rest, 3)
+  if code == 0 { none } else { code - 1 }
+}
+
+fn take_bits(edit rest: u64, count: Int) -> Int {
+  low = rest % (u64(1) << count)
+  rest >>= count
+  Int(low)
+}
