@@ -1,6 +1,6 @@
 // Slow and obvious versions, for the tests of the packed code.
 import ./barrier { Barrier, Color }
-import ./heap { Heap, Name, Object, Slot, Step }
+import ./heap { Bounds, Heap, Name, Object, Slot, Step }
 import ./layout { Layout, State }
 
 pub fn numbers_below(count: Int) -> List<Int> { List.filled_by(count, i => i) }
@@ -67,4 +67,55 @@ fn take_bits(edit rest: u64, count: Int) -> Int {
   low = rest % (u64(1) << count)
   rest >>= count
   Int(low)
+}
+
+// The length of a shortest failure, if there is one, and the heaps that were seen on the way.
+pub data Explored { shortest: Int?, heaps: List<Heap> }
+
+pub fn explore(barrier: Barrier, bounds: Bounds) -> Explored {
+  var level: List<Heap> = [Heap.empty(bounds)], heaps = List<Heap>(), depth = 0
+  var seen = Set.of([describe(level[0], numbers_below(bounds.objects))])
+  while not level.is_empty() {
+    heaps.extend(level)
+    if level.any(heap => can_lose_object(heap, barrier)) {
+      return Explored { shortest: depth + 1, heaps }
+    }
+
+    var next_level = List<Heap>()
+    for heap in level {
+      for step in allowed_steps(heap, barrier) {
+        next = after(heap, barrier, step)
+        key = describe(next, numbers_below(bounds.objects))
+        if seen.has(key) { continue }
+        seen.add(key)
+        next_level.push(next)
+      }
+    }
+
+    level = next_level
+    depth += 1
+  }
+
+  Explored { shortest: none, heaps }
+}
+
+// All that's in a heap, with the objects in this order, and each named by its place in it.
+fn describe(heap: Heap, order: [Name]) -> List<Int> {
+  var parts: List<Int> = [Int(heap.is_marking)]
+  for held in heap.roots { parts.push(place_in(order, held)) }
+  for name in order {
+    if heap.objects.get(name) is some(object) {
+      parts.push(Int(object.color))
+      for held in object.fields { parts.push(place_in(order, held)) }
+    } else {
+      parts.push(-1)
+    }
+  }
+
+  parts
+}
+
+fn place_in(order: [Name], held: Name?) -> Int {
+  name = held else return -1
+  order.find(name) else panic("the order has every name")
 }

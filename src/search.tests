@@ -1,0 +1,74 @@
+import ./plain
+import ./table_file
+
+const plenty = 1 << 24
+
+// Bounds that the plain search gets through quickly.
+table Tiny   | layout: Layout {
+  chain      | Layout { objects: 2, fields: 1, roots: 1 }
+  two_roots  | Layout { objects: 2, fields: 1, roots: 2 }
+  two_fields | Layout { objects: 2, fields: 2, roots: 1 }
+}
+
+// A random table nearly always fails at once. Adding it to one of these gets further.
+table Base  | rows: Str {
+  bare      | ""
+  insertion | "black | any | white | new"
+  retreat   | "black | any | white | holder"
+  deletion  | "object | white | any | old"
+}
+
+fn with_base(barrier: Barrier, base: Base) -> Barrier {
+  extra = table_file.parse("new objects: white\nrescan roots: no\n{base.rows}")
+  Barrier { ..barrier, rows: barrier.rows + extra.rows }
+}
+
+const dijkstra = with_base(
+  Barrier { rows: [], new_color: :white, rescans_roots: true },
+  :insertion,
+) catch _ {
+  panic("bad table")
+}
+
+// This is none if the bounds were exhausted.
+fn shortest(outcome: Outcome) -> Int? {
+  match outcome.verdict {
+    :failure(found) => found.steps.size
+    :exhausted => none
+    :unfinished(_) => panic("it should have finished")
+  }
+}
+
+test "it agrees with a plain search" (extra: Barrier, base: Base, tiny: Tiny) {
+  barrier = with_base(extra, base)
+  expected = plain.explore(barrier, tiny.layout.bounds())
+  outcome = run(barrier, tiny.layout, plenty)
+  expect shortest(outcome) == expected.shortest
+  if expected.shortest is none { expect outcome.states == expected.heaps.size }
+}
+
+test "every memory limit gives the same answer, or says that it's unfinished" (
+  extra: Barrier,
+  base: Base,
+) {
+  barrier = with_base(extra, base)
+  layout = Layout { objects: 3, fields: 1, roots: 1 }
+  whole = run(barrier, layout, plenty)
+  for power in 11..=18 {
+    limited = run(barrier, layout, 1 << power)
+    if limited.verdict is :unfinished(safe_steps) {
+      if shortest(whole) is some(length) { expect safe_steps < length }
+    } else {
+      expect shortest(limited) == shortest(whole)
+      if whole.verdict is :exhausted { expect limited.states == whole.states }
+    }
+  }
+}
+
+test "a search whose states can't fit is unfinished" {
+  layout = Layout { objects: 3, fields: 1, roots: 2 }
+  whole = run(dijkstra, layout, plenty)
+  expect whole.verdict is :exhausted
+  expect run(dijkstra, layout, each(0, 1, 4096, whole.states * slot_bytes)).verdict
+    is :unfinished(_)
+}
