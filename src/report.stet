@@ -1,0 +1,76 @@
+// Puts a search's outcome into words.
+import unicode
+import ./failure { Failure }
+import ./heap { Bounds, Heap, Name, Slot, Step }
+import ./search { Outcome }
+
+pub fn describe(outcome: Outcome, bounds: Bounds) -> Text {
+  summary = match outcome.verdict {
+    :failure(found) => describe_failure(found)
+    :exhausted => "EXHAUSTED: no ordering within these bounds frees a reachable object.\n"
+    :unfinished(safe_steps) => {
+      "UNFINISHED: the memory limit was reached, so longer orderings may still fail.\n"
+        + "No ordering of up to {safe_steps.with_noun("step", "steps")} frees a reachable object.\n"
+    }
+  }
+
+  "{summary}Bounds: {describe_bounds(bounds)}. States seen: {outcome.states.with_commas()}.\n"
+}
+
+fn describe_bounds(bounds: Bounds) -> Text {
+  objects = bounds.objects.with_noun("object", "objects")
+  fields = bounds.fields.with_noun("field", "fields")
+  "{objects} with {fields} each, and {bounds.roots.with_noun("root", "roots")}"
+}
+
+fn describe_failure(failure: Failure) -> Text {
+  var rows: List<List<Text>> = [["", "by", "step", "roots", "objects afterward"]]
+  var heap = Heap.empty(failure.bounds)
+  for i, step in failure.steps {
+    heap.apply(failure.barrier, step)
+    (actor, action) = describe_step(step)
+    rows.push(["{i + 1}", actor, action, references(heap.roots), describe_objects(heap)])
+  }
+
+  lost = letter(failure.lost)
+  route = failure.path.map(slot => describe_slot(slot)).join(" -> ")
+  "FAILURE: a reachable object is freed in {failure.steps.size} steps, and no fewer.\n\n"
+    + unicode.format_table(rows, [:right])
+    + "\nThe sweep freed {lost}, which was reachable by {route} -> {lost}.\n"
+}
+
+fn describe_step(step: Step) -> (Text, Text) {
+  match step {
+    :write(slot, value) => ("program", "{describe_slot(slot)} = {reference(value)}")
+    :allocate(slot, name) => ("program", "{describe_slot(slot)} = new {letter(name)}")
+    :start => ("collector", "start marking")
+    :scan(name) => ("collector", "scan {letter(name)}")
+    :rescan => ("collector", "rescan roots")
+    :sweep => ("collector", "sweep")
+  }
+}
+
+fn describe_objects(heap: Heap) -> Text {
+  var parts = List<Text>()
+  for name in heap.objects.keys().sorted() {
+    object = heap.objects[name]
+    parts.push("{letter(name)}:{object.color.name}({references(object.fields)})")
+  }
+
+  parts.join(" ")
+}
+
+fn describe_slot(slot: Slot) -> Text {
+  match slot {
+    :root(root) => "root{root}"
+    :field(name, field) => "{letter(name)}.{field}"
+  }
+}
+
+fn references(held: [Name?]) -> Text { held.map(each => reference(each)).join(",") }
+
+fn reference(held: Name?) -> Text {
+  if held is some(name) { letter(name) } else { "nil" }
+}
+
+fn letter(name: Name) -> Text { "{Char(u8('A' + name))}" }
