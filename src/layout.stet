@@ -14,6 +14,9 @@ pub type State = u64
 // An object's name plus one, or 0 for nil.
 pub type Ref = Int where 0 <= it <= 7
 
+// A set of objects. Bit n stands for the Ref n, and bit 0 for nil.
+pub type Refs = u32
+
 pub type ColorCode = Int where 0 <= it <= 3
 
 pub const nil = 0
@@ -63,7 +66,20 @@ pub inline fn Layout.color(self, state: State, object: Ref) -> ColorCode {
   Int((state >> @color_at(object)) & 3)
 }
 
+// An object's color and fields, at the bottom of a word.
+pub inline fn Layout.record(self, state: State, object: Ref) -> u64 {
+  (state >> @color_at(object)) & ((u64(1) << (color_bits + ref_bits * @fields)) - 1)
+}
+
 pub inline fn Layout.paint(self, state: State, object: Ref, color: ColorCode) -> State {
   at = @color_at(object)
   (state & ~(u64(3) << at)) | (u64(color) << at)
+}
+
+pub inline fn each_ref(refs: Refs, visit: fn(Ref)) {
+  var remaining = refs
+  while remaining != 0 {
+    visit(remaining.trailing_zeros())
+    remaining &= remaining - 1
+  }
 }

@@ -3,12 +3,9 @@
 import ./barrier { Barrier, Holder, Target }
 import ./heap { Slot, Step }
 import ./layout {
-  ColorCode, Layout, Ref, State, black, free, gray, marking_bit, nil, read_ref, root_at, white,
-  write_ref,
+  ColorCode, Layout, Ref, Refs, State, black, each_ref, free, gray, marking_bit, nil, read_ref,
+  root_at, white, write_ref,
 }
-
-// A set of objects. Bit n stands for the Ref n, and bit 0 for nil.
-type Refs = u32
 
 type Marks { holder: Bool, old_target: Bool, new_target: Bool }
 
@@ -190,11 +187,3 @@ inline fn Machine.shade(self, state: State, held: Ref) -> State {
 }
 
 inline fn is_marking(state: State) -> Bool { state & marking_bit != 0 }
-
-inline fn each_ref(refs: Refs, visit: fn(Ref)) {
-  var remaining = refs
-  while remaining != 0 {
-    visit(remaining.trailing_zeros())
-    remaining &= remaining - 1
-  }
-}

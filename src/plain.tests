@@ -99,6 +99,23 @@ pub fn explore(barrier: Barrier, bounds: Bounds) -> Explored {
   Explored { shortest: none, heaps }
 }
 
+// Two heaps have the same shape if they differ only in the names of their objects and roots.
+pub fn shape(heap: Heap) -> List<Int> {
+  var descriptions = List<List<Int>>()
+  for order in orders_of(heap.objects.keys()) {
+    var renamed = copy heap
+    renamed.roots.sort_by(held => place_in(order, held))
+    descriptions.push(describe(renamed, order))
+  }
+
+  descriptions.min() else panic("there's always an order")
+}
+
+fn orders_of(names: List<Name>) -> List<List<Name>> {
+  if names.is_empty() { return [[]] }
+  names.flat_map(last => orders_of(names.filter(name => name != last)).map(rest => rest + [last]))
+}
+
 // All that's in a heap, with the objects in this order, and each named by its place in it.
 fn describe(heap: Heap, order: [Name]) -> List<Int> {
   var parts: List<Int> = [Int(heap.is_marking)]
