@@ -17,6 +17,7 @@ data Options {
   fields: FieldCount = 2,    // references in each object
   roots: RootCount = 2,      // references that the program holds
   memory: Text = "1G",       // the most that the search may use, as in 500M
+  no_merge: Bool,            // keep states that differ only by naming apart
 }
 
 Options is cli.Cli { table as "TABLE", memory as "--memory SIZE" }
@@ -37,7 +38,7 @@ fn main() -> u8 {
     return report_error(bad_input, e.message)
   }
 
-  outcome = search.run(barrier, layout, memory_bytes)
+  outcome = search.run(barrier, layout, memory_bytes, merges: not options.no_merge)
   io.write_stdout(report.describe(outcome, layout.bounds())) catch e {
     return report_error(output_lost, "the report is incomplete: {e.text()}")
   }

@@ -60,6 +60,14 @@ test "the textbook barriers hold, and the broken ones don't" with scenarios {
   })
 }
 
+test "--no-merge sees more states" with scenarios {
+  with_tool(() => {
+    expect run_command("yuasa.txt --objects 1 --fields 1").stdout.ends_with("seen: 22.\n")
+    expect run_command("yuasa.txt --objects 1 --fields 1 --no-merge").stdout
+      .ends_with("seen: 28.\n")
+  })
+}
+
 test "a search that runs out of memory says so" with scenarios {
   with_tool(() => {
     result = run_command("dijkstra.txt --memory {each("0", "64K")}")

@@ -10,6 +10,7 @@ import ./failure { Failure }
 import ./heap { Step }
 import ./layout { Layout, State }
 import ./machine { Machine }
+import ./renaming
 import ./state_set { Depth, StateSet, shard_count, slot_bytes }
 
 const empty_heap: State = 0
@@ -27,12 +28,15 @@ pub data Outcome { verdict: Verdict, states: Int }
 // How a memory limit is divided up.
 type Budget { states_per_worker: Size, slots_per_shard: Size }
 
-type Search { machine: Machine, seen: StateSet, outboxes: List<List<State>>, batch_size: Size }
+// The states and the steps between them. If it merges, one state stands for all of its renamings.
+type Graph { machine: Machine, merges: Bool }
+
+type Search { graph: Graph, seen: StateSet, outboxes: List<List<State>>, batch_size: Size }
 
 // How the expansion of some states ended. A doomed state is one sweep away from a failure.
 type Progress = done | doomed(State) | out_of_memory
 
-pub fn run(barrier: Barrier, layout: Layout, memory_bytes: Size) -> Outcome {
+pub fn run(barrier: Barrier, layout: Layout, memory_bytes: Size, merges: Bool = true) -> Outcome {
   // Once a state has been dropped for lack of room, the search is reported as unfinished.
   claim if StateSet.add returned :full { result.verdict is :unfinished(_) }
 
@@ -41,7 +45,8 @@ pub fn run(barrier: Barrier, layout: Layout, memory_bytes: Size) -> Outcome {
     found.barrier == barrier and found.bounds == layout.bounds()
   }
 
-  var search = Search.new(Machine.new(barrier, layout), memory_bytes), depth = 0
+  graph = Graph { machine: Machine.new(barrier, layout), merges }
+  var search = Search.new(graph, memory_bytes), depth = 0
   if search.seen.add(empty_heap, 0) is :full { return search.outcome(:unfinished(0)) }
   loop {
     known = search.seen.size()
@@ -79,15 +84,15 @@ fn most_steps(layout: Layout) -> Int {
   (layout.roots + layout.objects * layout.fields) * (layout.objects + 1) + layout.objects
 }
 
-fn Search.new(machine: Machine, memory_bytes: Size) -> Search {
-  budget = Budget.new(machine.layout, memory_bytes)
+fn Search.new(graph: Graph, memory_bytes: Size) -> Search {
+  budget = Budget.new(graph.machine.layout, memory_bytes)
   var outboxes = List.filled(worker_count, List<State>())
   for edit outbox in outboxes {
-    outbox.reserve(budget.states_per_worker * most_steps(machine.layout))
+    outbox.reserve(budget.states_per_worker * most_steps(graph.machine.layout))
   }
 
   Search {
-    machine,
+    graph,
     seen: StateSet.new(budget.slots_per_shard),
     outboxes,
     batch_size: worker_count * budget.states_per_worker,
@@ -121,14 +126,14 @@ fn Search.expand_batch(edit self, batch: [State], depth: Depth) -> Progress {
 
   @outboxes.parallel_each((worker, edit outbox) => {
     share = batch[batch.size * worker / worker_count..batch.size * (worker + 1) / worker_count]
-    list_successors(@machine, share, edit outbox)
+    @graph.list_successors(share, edit outbox)
     drop_seen(@seen, edit outbox)
   })
 
   for outbox in @outboxes {
     for i, state in outbox {
       if outbox.get(i + prefetch_distance) is some(later) { @seen.prefetch(later) }
-      if @machine.is_doomed(state) { return :doomed(state) }
+      if @graph.machine.is_doomed(state) { return :doomed(state) }
       if @seen.add(state, depth + 1) is :full { return :out_of_memory }
     }
   }
@@ -136,11 +141,17 @@ fn Search.expand_batch(edit self, batch: [State], depth: Depth) -> Progress {
   :done
 }
 
-fn list_successors(machine: Machine, states: [State], edit successors: List<State>) {
+inline fn Graph.key(self, state: State) -> State {
+  if @merges { renaming.canonical(@machine.layout, state) } else { state }
+}
+
+fn Graph.list_successors(self, states: [State], edit successors: List<State>) {
   successors.clear()
   for state in states {
-    machine.each_step(state, (_, next) => if next != state { successors.push(next) })
+    @machine.each_step(state, (_, next) => if next != state { successors.push(next) })
   }
+
+  for edit successor in successors { successor = @key(successor) }
 }
 
 fn drop_seen(seen: StateSet, edit states: List<State>) {
@@ -155,14 +166,15 @@ fn drop_seen(seen: StateSet, edit states: List<State>) {
   states.truncate(kept)
 }
 
-// States keep no link to their parents, so the route is found again from its end.
+// States keep no link to their parents, so the route is found again from its end. Its
+// states were each renamed, so it's then followed from the start, with names that stay the same.
 fn Search.steps_to(self, goal: State, depth: Depth) -> List<Step> {
   var route: List<State> = [goal]
   for earlier in reverse 1..depth { route.push(@parent_of(route[route.size - 1], earlier)) }
 
   var steps = List<Step>(), state = empty_heap
   for waypoint in reverse route {
-    (step, next) = step_toward(@machine, state, waypoint) else panic("a route has a gap")
+    (step, next) = @graph.step_toward(state, waypoint) else panic("a route has a gap")
     steps.push(step)
     state = next
   }
@@ -175,17 +187,17 @@ fn Search.parent_of(self, child: State, depth: Depth) -> State {
   for shard in 0..shard_count {
     candidates.clear()
     @seen.collect(shard, depth, edit candidates)
-    found =
-      parallel.find_where(candidates, state => step_toward(@machine, state, child) is not none)
+    found = parallel.find_where(candidates, state => @graph.step_toward(state, child) is not none)
     if found is some(i) { return candidates[i] }
   }
 
   panic("a state has no parent")
 }
 
-fn step_toward(machine: Machine, state: State, goal: State) -> (Step, State)? {
+// Returns a step whose result has this key, and that result under its own names.
+fn Graph.step_toward(self, state: State, goal: State) -> (Step, State)? {
   var found: (Step, State)? = none
-  machine.each_step(state, (step, next) => if found is none and next == goal {
+  @machine.each_step(state, (step, next) => if found is none and @key(next) == goal {
     found = (step, next)
   })
 

@@ -42,9 +42,30 @@ fn shortest(outcome: Outcome) -> Int? {
 test "it agrees with a plain search" (extra: Barrier, base: Base, tiny: Tiny) {
   barrier = with_base(extra, base)
   expected = plain.explore(barrier, tiny.layout.bounds())
-  outcome = run(barrier, tiny.layout, plenty)
-  expect shortest(outcome) == expected.shortest
-  if expected.shortest is none { expect outcome.states == expected.heaps.size }
+  apart = run(barrier, tiny.layout, plenty, merges: false)
+  merged = run(barrier, tiny.layout, plenty)
+  expect shortest(apart) == expected.shortest and shortest(merged) == expected.shortest
+  if expected.shortest is none {
+    expect apart.states == expected.heaps.size
+    expect merged.states == Set.of(expected.heaps.map(heap => plain.shape(heap))).size
+  }
+}
+
+// These are too large for the plain search.
+table Small  | layout: Layout {
+  long_chain | Layout { objects: 4, fields: 1, roots: 1 }
+  many_roots | Layout { objects: 3, fields: 1, roots: 3 }
+  wide       | Layout { objects: 2, fields: 3, roots: 2 }
+}
+
+test "merging changes neither the verdict nor the length of the failure" (
+  extra: Barrier,
+  base: Base,
+  small: Small,
+) {
+  barrier = with_base(extra, base)
+  expect shortest(run(barrier, small.layout, plenty))
+    == shortest(run(barrier, small.layout, plenty, merges: false))
 }
 
 test "every memory limit gives the same answer, or says that it's unfinished" (
