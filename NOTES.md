@@ -5,6 +5,7 @@ SPEC.md doesn't say what the program and the collector can do in one step. These
 
 - **What can the program reach?** Between any two marking steps, it may store nil, a new object or any reachable object in any root, or in any field of a reachable object. Reads have no barrier.
 - **Do writes to roots run the barrier?** Only if the table has a row for `root`.
+- **How much is one marking step?** A whole object, unless the table's `scan` says a field at a time. The roots are always read in one step, and the sweep is one step.
 - **What does a rescan do?** It marks what the roots hold once nothing is gray, and the program may then run on. The sweep waits until no root holds a white object. A collector that stops the program from its rescan to its sweep makes only some of these orderings.
 - **What does "shortest" count?** Every step from the empty heap, including those that build the heap, and the sweep.
 

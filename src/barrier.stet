@@ -13,6 +13,10 @@ pub type Holder = root | white | gray | black
 // turns a black holder gray, so that it's scanned again.
 pub type Mark = holder | old_target | new_target
 
+// An object is scanned in one step, or else a field at a time, with the program running in between.
+// Then it turns black either with its first field or with its last.
+pub type Scan = whole | black_first | black_last
+
 pub data Row {
   holders: List<Holder>,
   old_targets: List<Target>,
@@ -24,6 +28,7 @@ pub data Barrier {
   rows: List<Row>,
   new_color: Color,  // of an object that's allocated during marking
   rescans_roots: Bool,
+  scan: Scan = :whole,
 }
 
 // Every row that matches a write applies to it, so the order of the rows doesn't matter.

@@ -9,19 +9,26 @@ pub type Name = Int
 pub type Slot = root(Int) | field(Name, Int)
 
 pub type Step =
-  | write(Slot, Name?)    // The program stores a reachable object, or nil.
-  | allocate(Slot, Name)  // The program stores a new object.
-  | start                 // The collector marks what the roots hold, and turns the barrier on.
-  | scan(Name)            // It marks what a gray object holds, and turns that object black.
-  | rescan                // It marks what the roots hold now.
-  | sweep                 // It frees the white objects, and turns the barrier off.
+  | write(Slot, Name?)     // The program stores a reachable object, or nil.
+  | allocate(Slot, Name)   // The program stores a new object.
+  | start                  // The collector marks what the roots hold, and turns the barrier on.
+  | scan(Name)             // It marks what a gray object holds, and turns that object black.
+  | scan_field(Name, Int)  // It marks what one field holds, if it scans a field at a time.
+  | rescan                 // It marks what the roots hold now.
+  | sweep                  // It frees the white objects, and turns the barrier off.
 
 // The most objects that exist at once, the fields that each one has, and the roots.
 pub data Bounds { objects: Size, fields: Size, roots: Size }
 
 pub data Object { color: Color, fields: List<Name?> }
 
-pub data Heap { bounds: Bounds, is_marking: Bool, roots: List<Name?>, objects: Map<Name, Object> }
+pub data Heap {
+  bounds: Bounds,
+  is_marking: Bool,
+  cursor: (Name, Int)? = none,  // the next field of an object that's partly scanned
+  roots: List<Name?>,
+  objects: Map<Name, Object>,
+}
 
 pub fn Heap.empty(bounds: Bounds) -> Heap {
   Heap { bounds, is_marking: false, roots: List.filled(bounds.roots, none), objects: Map() }
@@ -39,7 +46,8 @@ pub fn replay(barrier: Barrier, bounds: Bounds, steps: [Step]) -> Heap? {
 }
 
 pub fn Heap.allows(self, barrier: Barrier, step: Step) -> Bool {
-  is_drained = @is_marking and @objects.all((_, object) => object.color != :gray)
+  is_drained =
+    @is_marking and @cursor is none and @objects.all((_, object) => object.color != :gray)
   needs_rescan = barrier.rescans_roots and @roots.any(held => @target(held) == :white)
   match step {
     :write(slot, some(name)) => @can_write(slot) and @paths().has(name)
@@ -48,7 +56,9 @@ pub fn Heap.allows(self, barrier: Barrier, step: Step) -> Bool {
       @can_write(slot) and 0 <= name < @bounds.objects and not @objects.has(name)
     }
     :start => not @is_marking
-    :scan(name) => @objects.get(name)?.color == :gray
+    :scan(name) => barrier.scan == :whole and @is_gray(name)
+    :scan_field(name, 0) => barrier.scan != :whole and @cursor is none and @is_gray(name)
+    :scan_field(name, field) => @cursor == (name, field)
     :rescan => is_drained and needs_rescan
     :sweep => is_drained and not needs_rescan
   }
@@ -70,6 +80,13 @@ pub fn Heap.apply(edit self, barrier: Barrier, step: Step) {
     :scan(name) => {
       for held in copy @objects[name].fields { @shade(held) }
       @objects[name].color = :black
+    }
+    :scan_field(name, field) => {
+      is_last = field == @bounds.fields - 1
+      turns_black = if barrier.scan == :black_first { field == 0 } else { is_last }
+      @shade(@objects[name].fields[field])
+      if turns_black { @objects[name].color = :black }
+      @cursor = if is_last { none } else { (name, field + 1) }
     }
     :sweep => @sweep()
   }
@@ -95,6 +112,8 @@ pub fn Heap.read(self, slot: Slot) -> Name? {
     :field(name, field) => @objects[name].fields[field]
   }
 }
+
+fn Heap.is_gray(self, name: Name) -> Bool { @objects.get(name)?.color == :gray }
 
 fn Heap.can_write(self, slot: Slot) -> Bool {
   match slot {

@@ -15,8 +15,8 @@ const chain: List<Step> = [
   :scan(0),
 ]
 
-fn colors_after(barrier: Barrier, steps: [Step]) -> Text {
-  heap = replay(barrier, small, steps) else return "refused"
+fn colors_after(barrier: Barrier, steps: [Step], bounds: Bounds = small) -> Text {
+  heap = replay(barrier, bounds, steps) else return "refused"
   range_of_names().map(name => Text(heap.objects.get(name)?.color.name else "free")).join(" ")
 }
 
@@ -68,8 +68,26 @@ test "steps that can't happen are refused" {
     :start,
     :scan(0),
     :scan(2),
+    :scan_field(1, 0),
     :rescan,
     :sweep,
   )
   expect after_chain("", [step]) == "refused"
+}
+
+fn after_fields(scan: Str, steps: List<Step>) -> Text {
+  start: List<Step> = [:allocate(:root(0), 0), :allocate(:field(0, 1), 1), :start]
+  colors_after(collector("scan: {scan}"), start + steps, Bounds { ..small, fields: 2 })
+}
+
+test "an object that's scanned by fields turns black first or last" {
+  expect after_fields("black first", [:scan_field(0, 0)]) == "black white free"
+  expect after_fields("black last", [:scan_field(0, 0)]) == "gray white free"
+
+  scan = each("black first", "black last")
+  expect after_fields(scan, [:scan_field(0, 0), :scan_field(0, 1)]) == "black gray free"
+  expect after_fields(scan, [:scan(0)]) == "refused"
+  expect after_fields(scan, [:scan_field(0, 1)]) == "refused"
+  expect after_fields(scan, [:scan_field(0, 0), :scan_field(0, 0)]) == "refused"
+  expect after_fields(scan, [:scan_field(0, 0), :sweep]) == "refused"
 }

@@ -1,6 +1,8 @@
 // A whole state as one 64-bit word. From the lowest bit up, it has:
 //
 //   1 bit              whether the collector is marking
+//   3 bits             the object that's partly scanned, if there is one
+//   2 bits             that object's next field
 //   3 bits a root      its reference
 //   and for each object,
 //     2 bits           its color, or 0 if it's free
@@ -28,7 +30,8 @@ pub const black = 3
 pub const ref_bits = 3
 pub const color_bits = 2
 pub const marking_bit: State = 1
-const header_bits = 1
+const cursor_bits: State = 0b11_1110
+const header_bits = 6
 
 pub type ObjectCount = Int where 1 <= it <= 7
 pub type FieldCount = Int where 1 <= it <= 4
@@ -60,6 +63,15 @@ pub inline fn read_ref(state: State, at: Int) -> Ref { Int((state >> at) & 7) }
 
 pub inline fn write_ref(state: State, at: Int, value: Ref) -> State {
   (state & ~(u64(7) << at)) | (u64(value) << at)
+}
+
+// The object is nil, and the field 0, unless an object is partly scanned.
+pub inline fn cursor(state: State) -> (Ref, Int) { (read_ref(state, 1), Int((state >> 4) & 3)) }
+
+pub inline fn with_cursor(state: State, object: Ref, field: Int) -> State {
+  require 0 <= field < 4
+
+  (state & ~cursor_bits) | (u64(object) << 1) | (u64(field) << 4)
 }
 
 pub inline fn Layout.color(self, state: State, object: Ref) -> ColorCode {

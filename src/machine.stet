@@ -1,10 +1,10 @@
 // The steps of the program and the collector, on packed states. heap.stet has the same rules in
 // their plain form.
-import ./barrier { Barrier, Holder, Target }
+import ./barrier { Barrier, Holder, Scan, Target }
 import ./heap { Slot, Step }
 import ./layout {
-  ColorCode, Layout, Ref, Refs, State, black, each_ref, free, gray, marking_bit, nil, read_ref,
-  root_at, white, write_ref,
+  ColorCode, Layout, Ref, Refs, State, black, cursor, each_ref, free, gray, marking_bit, nil,
+  read_ref, root_at, white, with_cursor, write_ref,
 }
 
 type Marks { holder: Bool, old_target: Bool, new_target: Bool }
@@ -18,6 +18,7 @@ pub type Machine {
   marks: [Marks; 64],  // by the colors of the holder, the old target and the new one, 2 bits each
   new_color: ColorCode,
   rescans_roots: Bool,
+  scan: Scan,
 }
 
 pub fn Machine.new(barrier: Barrier, layout: Layout) -> Machine {
@@ -39,7 +40,7 @@ pub fn Machine.new(barrier: Barrier, layout: Layout) -> Machine {
     :black => black
   }
 
-  Machine { layout, marks, new_color, rescans_roots: barrier.rescans_roots }
+  Machine { layout, marks, new_color, rescans_roots: barrier.rescans_roots, scan: barrier.scan }
 }
 
 // Calls visit with each step that's allowed, and the state that it leads to. A new object takes the
@@ -61,6 +62,7 @@ pub inline fn Machine.each_step(self, state: State, visit: fn(Step, State)) {
 // Whether the next step could be a sweep that frees a reachable object.
 pub fn Machine.is_doomed(self, state: State) -> Bool {
   is_marking(state)
+    and cursor(state).0 == nil
     and @colored(state, gray) == 0
     and not @needs_rescan(state)
     and @reachable(state) & @colored(state, white) != 0
@@ -68,10 +70,15 @@ pub fn Machine.is_doomed(self, state: State) -> Bool {
 
 inline fn Machine.each_collector_step(self, state: State, visit: fn(Step, State)) {
   grays = @colored(state, gray)
+  (scanning, field) = cursor(state)
   if not is_marking(state) {
     visit(:start, @shade_roots(state) | marking_bit)
+  } else if scanning != nil {
+    visit(:scan_field(scanning - 1, field), @scan_field(state, scanning, field))
+  } else if grays != 0 and @scan == :whole {
+    each_ref(grays, object => visit(:scan(object - 1), @scan_whole(state, object)))
   } else if grays != 0 {
-    each_ref(grays, object => visit(:scan(object - 1), @scan(state, object)))
+    each_ref(grays, object => visit(:scan_field(object - 1, 0), @scan_field(state, object, 0)))
   } else if @needs_rescan(state) {
     visit(:rescan, @shade_roots(state))
   } else {
@@ -116,13 +123,21 @@ inline fn Machine.write(self, state: State, holder: Ref, at: Int, value: Ref) ->
   next
 }
 
-fn Machine.scan(self, state: State, object: Ref) -> State {
+fn Machine.scan_whole(self, state: State, object: Ref) -> State {
   var next = @layout.paint(state, object, black)
   for field in 0..@layout.fields {
     next = @shade(next, read_ref(state, @layout.field_at(object, field)))
   }
 
   next
+}
+
+fn Machine.scan_field(self, state: State, object: Ref, field: Int) -> State {
+  last = @layout.fields - 1
+  blackening_field = if @scan == :black_first { 0 } else { last }
+  var next = @shade(state, read_ref(state, @layout.field_at(object, field)))
+  if field == blackening_field { next = @layout.paint(next, object, black) }
+  if field == last { with_cursor(next, nil, 0) } else { with_cursor(next, object, field + 1) }
 }
 
 fn Machine.shade_roots(self, state: State) -> State {

@@ -60,6 +60,23 @@ test "the textbook barriers hold, and the broken ones don't" with scenarios {
   })
 }
 
+// Each of these is only safe if a partly scanned object has the color that the barrier looks for.
+test "a scan by fields finds what a whole scan can't" with scenarios {
+  (row, scan, code) = each(
+    ("black | any | white | new", "black first", 0),
+    ("black | any | white | new", "black last", 1),
+    ("black | any | white | holder", "black first", 0),
+    ("gray, black | any | white | holder", "black last", 1),
+    ("white, gray | white | any | old", "black first", 1),
+    ("white, gray | white | any | old", "black last", 0),
+  )
+  barrier = "new objects: black\nrescan roots: yes\n{row}\n"
+  with_tool(() => {
+    expect run_command("- --objects 2 --roots 1", input: barrier).exit_code == 0
+    expect run_command("- --objects 2 --roots 1", input: "{barrier}scan: {scan}").exit_code == code
+  })
+}
+
 test "--no-merge sees more states" with scenarios {
   with_tool(() => {
     expect run_command("yuasa.txt --objects 1 --fields 1").stdout.ends_with("seen: 22.\n")
@@ -84,7 +101,7 @@ test "bad input is refused, with the reason" with scenarios {
     ("binary", "binary: it isn't UTF-8"),
     ("yuasa.txt --objects 8", "--objects must be 1 to 7 (see --help)"),
     ("yuasa.txt --roots 0", "--roots must be 1 to 4 (see --help)"),
-    ("yuasa.txt --objects 7 --fields 3", "these bounds need 84 bits a state, and the most is 64"),
+    ("yuasa.txt --objects 7 --fields 3", "these bounds need 89 bits a state, and the most is 64"),
     ("yuasa.txt --memory lots", "--memory needs a size, such as 500M or 4G"),
   )
   with_tool(() => {

@@ -12,7 +12,10 @@ pub fn allowed_steps(heap: Heap, barrier: Barrier) -> List<Step> {
   var slots = numbers_below(heap.bounds.roots).map(root => Slot.root(root))
   for name in names {
     steps.push(:scan(name))
-    for field in 0..heap.bounds.fields { slots.push(:field(name, field)) }
+    for field in 0..heap.bounds.fields {
+      steps.push(:scan_field(name, field))
+      slots.push(:field(name, field))
+    }
   }
 
   for slot in slots {
@@ -42,6 +45,9 @@ pub fn can_lose_object(heap: Heap, barrier: Barrier) -> Bool {
 pub fn unpack(layout: Layout, state: State) -> Heap {
   var heap = Heap.empty(layout.bounds()), rest = state
   heap.is_marking = take_bits(edit rest, 1) == 1
+  scanning = take_reference(edit rest)
+  next_field = take_bits(edit rest, 2)
+  if scanning is some(name) { heap.cursor = (name, next_field) } else { expect next_field == 0 }
   for edit held in heap.roots { held = take_reference(edit rest) }
   for name in 0..layout.objects {
     code = take_bits(edit rest, 2)
@@ -119,6 +125,9 @@ fn orders_of(names: List<Name>) -> List<List<Name>> {
 // All that's in a heap, with the objects in this order, and each named by its place in it.
 fn describe(heap: Heap, order: [Name]) -> List<Int> {
   var parts: List<Int> = [Int(heap.is_marking)]
+  parts.extend(
+    if heap.cursor is some((name, field)) { [place_in(order, name), field] } else { [-1, -1] }
+  )
   for held in heap.roots { parts.push(place_in(order, held)) }
   for name in order {
     if heap.objects.get(name) is some(object) {

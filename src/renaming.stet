@@ -5,8 +5,8 @@
 // That's made by a rank that doesn't depend on names. If ranks tie, each is tried, and the smallest
 // result is kept.
 import ./layout {
-  Layout, Ref, Refs, State, color_bits, each_ref, free, marking_bit, read_ref, ref_bits, root_at,
-  write_ref,
+  Layout, Ref, Refs, State, color_bits, cursor, each_ref, free, marking_bit, nil, read_ref,
+  ref_bits, root_at, with_cursor, write_ref,
 }
 
 // A byte for each Ref: 32 for each root that holds it, plus 31, less one for each field that does.
@@ -33,7 +33,16 @@ pub fn canonical(layout: Layout, state: State) -> State {
     }
   }
 
-  finish(layout, state, weights, Naming { unnamed: live, renamed: state & marking_bit })
+  var naming = Naming { unnamed: live, renamed: state & marking_bit }
+
+  // An object that's partly scanned is like no other, so it makes the first start.
+  (scanning, field) = cursor(state)
+  if scanning != nil {
+    naming.walk(layout, state, scanning)
+    naming.renamed = with_cursor(naming.renamed, naming.new_ref(scanning), field)
+  }
+
+  finish(layout, state, weights, naming)
 }
 
 fn finish(layout: Layout, state: State, weights: Weights, start: Naming) -> State {

@@ -18,6 +18,10 @@ fn random_state(layout: Layout, variety: Int, edit rng: random.Rng) -> State {
     }
   }
 
+  if rng.below(3) == 0 and live > 0 and layout.fields > 1 {
+    state = with_cursor(state, 1 + rng.below(live), 1 + rng.below(layout.fields - 1))
+  }
+
   state
 }
 
@@ -26,7 +30,8 @@ fn shuffled(layout: Layout, state: State, edit rng: random.Rng) -> State {
   var refs = plain.numbers_below(layout.objects + 1), roots = plain.numbers_below(layout.roots)
   rng.shuffle(edit refs[1..])
   rng.shuffle(edit roots)
-  var result = state & marking_bit
+  (scanning, next_field) = cursor(state)
+  var result = with_cursor(state & marking_bit, refs[scanning], next_field)
   for root in 0..layout.roots {
     result = write_ref(result, root_at(roots[root]), refs[read_ref(state, root_at(root))])
   }

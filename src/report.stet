@@ -45,6 +45,7 @@ fn describe_step(step: Step) -> (Text, Text) {
     :allocate(slot, name) => ("program", "{describe_slot(slot)} = new {letter(name)}")
     :start => ("collector", "start marking")
     :scan(name) => ("collector", "scan {letter(name)}")
+    :scan_field(name, field) => ("collector", "scan {describe_slot(:field(name, field))}")
     :rescan => ("collector", "rescan roots")
     :sweep => ("collector", "sweep")
   }

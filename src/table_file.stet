@@ -1,5 +1,5 @@
 // Reads a barrier from its table. README.md describes the format.
-import ./barrier { Barrier, Color, Holder, Mark, Row, Target }
+import ./barrier { Barrier, Color, Holder, Mark, Row, Scan, Target }
 
 const column_names: List<Text> = ["holder", "old", "new", "marks"]
 
@@ -9,7 +9,12 @@ pub data TableError { line: Int?, message: Text }
 type Mistake { message: Text }
 
 // What the lines so far have said.
-type Draft { rows: List<Row> = [], new_color: Color? = none, rescans_roots: Bool? = none }
+type Draft {
+  rows: List<Row> = [],
+  new_color: Color? = none,
+  rescans_roots: Bool? = none,
+  scan: Scan? = none,
+}
 
 pub fn parse(text: Str) -> Barrier {
   var draft = Draft {}
@@ -19,11 +24,12 @@ pub fn parse(text: Str) -> Barrier {
     draft.read_line(content) catch e { fail TableError { line: index + 1, message: e.message } }
   }
 
-  // Neither of these has a default, since a guess would check some other collector.
+  // The first two settings have no default, since a guess would check some other collector.
   Barrier {
     rows: draft.rows,
     new_color: draft.new_color else fail missing("new objects"),
     rescans_roots: draft.rescans_roots else fail missing("rescan roots"),
+    scan: draft.scan else :whole,
   }
 }
 
@@ -64,7 +70,17 @@ fn Draft.read_setting(edit self, name: Str, value: Str) {
       if value != "yes" and value != "no" { fail expected("yes or no", value) }
       set_once(edit @rescans_roots, value == "yes", name)
     }
-    else => fail expected("'new objects' or 'rescan roots'", name)
+    "scan" => set_once(edit @scan, parse_scan(value), name)
+    else => fail expected("'new objects', 'rescan roots' or 'scan'", name)
+  }
+}
+
+fn parse_scan(value: Str) -> Scan {
+  match value {
+    "whole" => :whole
+    "black first" => :black_first
+    "black last" => :black_last
+    else => fail expected("whole, black first or black last", value)
   }
 }
 

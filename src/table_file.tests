@@ -4,6 +4,7 @@ test "a table with every part of the format" {
   text = """
     # A comment: it may hold | too.
     rescan roots: no
+    scan: black last
     new objects : black  # and may follow a line
 
     holder       | old        | new   | marks
@@ -27,6 +28,7 @@ test "a table with every part of the format" {
     ],
     new_color: :black,
     rescans_roots: false,
+    scan: :black_last,
   }
 }
 
@@ -65,7 +67,8 @@ test mistake_in {
   "new objects: nil"                 => "expected white, gray or black, but found 'nil'"
   "new objects: black"               => "'new objects' is set twice"
   "rescan roots: true"               => "expected yes or no, but found 'true'"
-  "rescan: yes"                      => "expected 'new objects' or 'rescan roots', but found 'rescan'"
+  "rescan: yes"                      => "expected 'new objects', 'rescan roots' or 'scan', but found 'rescan'"
+  "scan: black"                      => "expected whole, black first or black last, but found 'black'"
 }
 
 test "a setting that's left out isn't guessed" {
