@@ -30,6 +30,7 @@ pub const black = 3
 pub const ref_bits = 3
 pub const color_bits = 2
 pub const marking_bit: State = 1
+pub const cursor_at = 1
 const cursor_bits: State = 0b11_1110
 const header_bits = 6
 
@@ -48,11 +49,13 @@ pub fn Layout.bounds(self) -> Bounds {
   Bounds { objects: @objects, fields: @fields, roots: @roots }
 }
 
+pub inline fn Layout.record_bits(self) -> Int { color_bits + ref_bits * @fields }
+
 // These give the lowest bit of each part.
 pub inline fn root_at(root: Int) -> Int { header_bits + ref_bits * root }
 
 pub inline fn Layout.color_at(self, object: Ref) -> Int {
-  root_at(@roots) + (object - 1) * (color_bits + ref_bits * @fields)
+  root_at(@roots) + (object - 1) * @record_bits()
 }
 
 pub inline fn Layout.field_at(self, object: Ref, field: Int) -> Int {
@@ -66,12 +69,14 @@ pub inline fn write_ref(state: State, at: Int, value: Ref) -> State {
 }
 
 // The object is nil, and the field 0, unless an object is partly scanned.
-pub inline fn cursor(state: State) -> (Ref, Int) { (read_ref(state, 1), Int((state >> 4) & 3)) }
+pub inline fn cursor(state: State) -> (Ref, Int) {
+  (read_ref(state, cursor_at), Int((state >> 4) & 3))
+}
 
 pub inline fn with_cursor(state: State, object: Ref, field: Int) -> State {
   require 0 <= field < 4
 
-  (state & ~cursor_bits) | (u64(object) << 1) | (u64(field) << 4)
+  (state & ~cursor_bits) | (u64(object) << cursor_at) | (u64(field) << 4)
 }
 
 pub inline fn Layout.color(self, state: State, object: Ref) -> ColorCode {
@@ -80,7 +85,7 @@ pub inline fn Layout.color(self, state: State, object: Ref) -> ColorCode {
 
 // An object's color and fields, at the bottom of a word.
 pub inline fn Layout.record(self, state: State, object: Ref) -> u64 {
-  (state >> @color_at(object)) & ((u64(1) << (color_bits + ref_bits * @fields)) - 1)
+  (state >> @color_at(object)) & ((u64(1) << @record_bits()) - 1)
 }
 
 pub inline fn Layout.paint(self, state: State, object: Ref, color: ColorCode) -> State {

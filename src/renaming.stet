@@ -1,5 +1,6 @@
 // Picks one state to stand for all those that differ from it only in the names of their objects and
-// roots. Fields keep their order.
+// roots. Fields keep their order. This handles any state, and merging.stet handles most of them
+// faster.
 //
 // A walk from one object names all that it reaches, so the only choice is where to start each walk.
 // That's made by a rank that doesn't depend on names. If ranks tie, each is tried, and the smallest

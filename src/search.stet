@@ -10,7 +10,7 @@ import ./failure { Failure }
 import ./heap { Step }
 import ./layout { Layout, State }
 import ./machine { Machine }
-import ./renaming
+import ./merging
 import ./state_set { Depth, StateSet, shard_count, slot_bytes }
 
 const empty_heap: State = 0
@@ -141,8 +141,8 @@ fn Search.expand_batch(edit self, batch: [State], depth: Depth) -> Progress {
   :done
 }
 
-inline fn Graph.key(self, state: State) -> State {
-  if @merges { renaming.canonical(@machine.layout, state) } else { state }
+fn Graph.replace_with_keys(self, edit states: [State]) {
+  if @merges { merging.replace_with_keys(@machine.layout, edit states) }
 }
 
 fn Graph.list_successors(self, states: [State], edit successors: List<State>) {
@@ -151,7 +151,7 @@ fn Graph.list_successors(self, states: [State], edit successors: List<State>) {
     @machine.each_step(state, (_, next) => if next != state { successors.push(next) })
   }
 
-  for edit successor in successors { successor = @key(successor) }
+  @replace_with_keys(edit successors)
 }
 
 fn drop_seen(seen: StateSet, edit states: List<State>) {
@@ -196,10 +196,9 @@ fn Search.parent_of(self, child: State, depth: Depth) -> State {
 
 // Returns a step whose result has this key, and that result under its own names.
 fn Graph.step_toward(self, state: State, goal: State) -> (Step, State)? {
-  var found: (Step, State)? = none
-  @machine.each_step(state, (step, next) => if found is none and @key(next) == goal {
-    found = (step, next)
-  })
-
-  found
+  var moves = List<(Step, State)>()
+  @machine.each_step(state, (step, next) => moves.push((step, next)))
+  var keys = moves.map(move => move.1)
+  @replace_with_keys(edit keys)
+  moves[try keys.find(goal)]
 }

@@ -1,0 +1,50 @@
+// Random states, which needn't be ones that a search would reach.
+import random
+import ./layout { Layout, State, cursor, marking_bit, read_ref, root_at, with_cursor, write_ref }
+import ./plain
+
+// The smaller `variety` is, the more the objects look alike, and the more ranks tie.
+pub fn random_state(layout: Layout, variety: Int, edit rng: random.Rng) -> State {
+  live = (rng.below(layout.objects + 1) + layout.objects + 1) / 2
+  var state = u64(rng.below(2))
+  for root in 0..layout.roots {
+    if rng.below(3) < variety { state = write_ref(state, root_at(root), rng.below(live + 1)) }
+  }
+
+  for object in 1..=live {
+    state = layout.paint(state, object, 1 + rng.below(variety))
+    for field in 0..layout.fields {
+      if rng.below(4) <= variety {
+        state = write_ref(state, layout.field_at(object, field), rng.below(live + 1))
+      }
+    }
+  }
+
+  if rng.below(3) == 0 and live > 0 and layout.fields > 1 {
+    state = with_cursor(state, 1 + rng.below(live), 1 + rng.below(layout.fields - 1))
+  }
+
+  state
+}
+
+// Gives the objects and the roots new names at random.
+pub fn shuffled(layout: Layout, state: State, edit rng: random.Rng) -> State {
+  var refs = plain.numbers_below(layout.objects + 1), roots = plain.numbers_below(layout.roots)
+  rng.shuffle(edit refs[1..])
+  rng.shuffle(edit roots)
+  (scanning, next_field) = cursor(state)
+  var result = with_cursor(state & marking_bit, refs[scanning], next_field)
+  for root in 0..layout.roots {
+    result = write_ref(result, root_at(roots[root]), refs[read_ref(state, root_at(root))])
+  }
+
+  for object in 1..=layout.objects {
+    result = layout.paint(result, refs[object], layout.color(state, object))
+    for field in 0..layout.fields {
+      held = read_ref(state, layout.field_at(object, field))
+      result = write_ref(result, layout.field_at(refs[object], field), refs[held])
+    }
+  }
+
+  result
+}
