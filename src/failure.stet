@@ -47,3 +47,23 @@ fn leads_to(heap: Heap, path: [Slot], goal: Name) -> Bool {
 
   heap.read(path[path.size - 1]) == goal
 }
+
+// A search is as likely to erase a reference with another object as with nil, which is easier to
+// follow. So this stores nil wherever an object is still lost that way.
+pub fn Failure.simplified(self) -> Failure {
+  claim result.barrier == @barrier and result.bounds == @bounds
+  claim result.steps.size == @steps.size
+
+  var simplest = copy self
+  for i in reverse 0..@steps.size {
+    var steps = copy simplest.steps
+    match steps[i] {
+      :write(slot, _) | :allocate(slot, _) => steps[i] = :write(slot, none)
+      else => continue
+    }
+
+    if Failure.confirm(@barrier, @bounds, steps) is some(simpler) { simplest = simpler }
+  }
+
+  simplest
+}

@@ -30,3 +30,18 @@ test "a path has to start at a root, and follow the references" {
   expect not leads_to(heap, [:root(0), :root(0)], 0)
   expect not leads_to(heap, [:root(0), :field(0, 0), :field(0, 0)], 1)
 }
+
+test "a write that only erases a reference is simplified to nil" {
+  no_rescan = Barrier { rows: [], new_color: :black, rescans_roots: false }
+  start: List<Step> = [
+    :allocate(:root(0), 0),
+    :allocate(:field(0, 0), 1),
+    :start,
+    :write(:root(1), 1),
+  ]
+  erasure = each(Step.write(:field(0, 0), 0), :allocate(:field(0, 0), 2))
+  bounds = Bounds { objects: 3, fields: 1, roots: 2 }
+  failure = Failure.confirm(no_rescan, bounds, start + [erasure, :scan(0), :sweep])
+    else panic("not confirmed")
+  expect failure.simplified().steps == start + [:write(:field(0, 0), none), :scan(0), :sweep]
+}

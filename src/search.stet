@@ -57,7 +57,7 @@ pub fn run(barrier: Barrier, layout: Layout, memory_bytes: Size, merges: Bool = 
         steps = search.steps_to(state, depth + 1) + [:sweep]
         found = Failure.confirm(barrier, layout.bounds(), steps)
           else panic("the search found a failure that doesn't replay")
-        return search.outcome(:failure(found))
+        return search.outcome(:failure(found.simplified()))
       }
     }
 
