@@ -1,5 +1,5 @@
 // The rules of the program and the collector, on a heap that's stored plainly. Failures are
-// replayed here, so this shares no code with the search.
+// replayed here, so all that this shares with the search is the matching of the table's rows.
 import ./barrier { Barrier, Color, Holder, Target }
 
 // An object's place in the heap, from 0.

@@ -166,8 +166,8 @@ fn drop_seen(seen: StateSet, edit states: List<State>) {
   states.truncate(kept)
 }
 
-// States keep no link to their parents, so the route is found again from its end. Its
-// states were each renamed, so it's then followed from the start, with names that stay the same.
+// States keep no link to their parents, so the route is found again from its end. Its states were
+// each renamed, so it's then followed from the start, with names that stay the same.
 fn Search.steps_to(self, goal: State, depth: Depth) -> List<Step> {
   var route: List<State> = [goal]
   for earlier in reverse 1..depth { route.push(@parent_of(route[route.size - 1], earlier)) }

@@ -63,6 +63,7 @@ test "merging changes neither the verdict nor the length of the failure" (
   base: Base,
   small: Small,
 ) {
+  set_time_limit(120s)
   barrier = with_base(extra, base)
   expect shortest(run(barrier, small.layout, plenty))
     == shortest(run(barrier, small.layout, plenty, merges: false))

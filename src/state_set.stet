@@ -12,7 +12,7 @@ const low_bits: u64 = (1 << 56) - 1
 const empty: u64 = 0
 const initial_slots = 8
 
-// The deepest searches that have been run stay far below this.
+// This is what fits in a byte. Exhausting some 14 million states takes a depth of under 25.
 pub type Depth = Int where 0 <= it < 255
 
 pub type ShardIndex = Int where 0 <= it < shard_count
