@@ -1,0 +1,221 @@
+// Lists the graphs of some number of objects, with one to stand for all of its renamings. A graph
+// is just what the objects' fields hold, with no colors or roots.
+//
+// A family is the graphs that differ only in the fields of their last object, so the program's
+// writes to that object lead from one member to another. Any object can be renamed to be the last,
+// and so each graph is a member of a family for each of its objects.
+import ../layout { FieldCount, Ref }
+import ./permutation { ObjectTotal, factorials }
+
+// An object's fields, as the digits of a number in base objects + 1. Field 0 is the lowest.
+pub type Record = u8
+
+// A record for each Ref. Nil's is 0.
+pub type Graph = [Record; 8]
+
+// A numbered graph or family, with the number of a permutation. What that renames is said wherever
+// one is kept.
+type Link = u32
+
+const unlinked: Link = u32.max_value()
+
+pub type Catalog {
+  pub readonly objects: ObjectTotal,
+  pub readonly fields: FieldCount,
+  pub readonly family_size: Size,
+  pub readonly targets: List<[u8; 4]>,  // the Ref in each field of each record
+  pub readonly families: List<Graph>,   // the first member of each, whose last record is 0
+  renamed_records: List<Record>,        // by permutation, and then by record
+  link_shift: Int where 0 <= it < 16,
+
+  // For all records of the objects but the last, their family and the renaming that leads to it.
+  family_links: List<Link> = [],
+
+  // By family and last record, the graph that stands for a member, and the renaming that leads from
+  // that graph to the member.
+  member_links: List<Link> = [],
+
+  // Each graph is its first member, under the same names.
+  first_members: List<u32> = [],
+  graph_symmetries: Symmetries = Symmetries {},
+}
+
+// For each graph or family in turn, the permutations that leave it as it is, but for the identity.
+type Symmetries { numbers: List<u16> = [], starts: List<u32> = [0] }
+
+pub fn Catalog.new(objects: ObjectTotal, fields: FieldCount) -> Catalog {
+  base = objects + 1
+  targets = List.filled_by(base.pow(fields), record => {
+    var held = [u8(0); 4]
+    for field in 0..fields { held[field] = u8(record / base.pow(field) % base) }
+    held
+  })
+
+  var renamed_records = List<Record>()
+  for renaming in permutation.all[..factorials[objects]] {
+    for held in targets {
+      var record = 0
+      for field in reverse 0..fields { record = record * base + renaming[Int(held[field])] }
+      renamed_records.push(u8(record))
+    }
+  }
+
+  var catalog = Catalog {
+    objects,
+    fields,
+    family_size: targets.size,
+    targets,
+    families: [],
+    renamed_records,
+    link_shift: (factorials[objects] - 1).bit_width(),
+  }
+
+  catalog.find_graphs(catalog.find_families())
+  catalog
+}
+
+pub inline fn Catalog.size(self) -> Size { @first_members.size }
+
+pub inline fn Catalog.graph(self, number: Int) -> Graph {
+  first = @first_members[number]
+  var graph = @families[Int(first / u32(@family_size))]
+  graph[@objects] = u8(first % u32(@family_size))
+  graph
+}
+
+// Returns the number of a member's graph, and of the renaming that leads from it to the member.
+pub inline fn Catalog.member(self, family: Int, record: Int) -> (Int, Int) {
+  @follow(@member_links[family * @family_size + record])
+}
+
+// Returns the number of the graph that stands for this one, and of the renaming that leads from it
+// to this one.
+pub fn Catalog.locate(self, graph: Graph) -> (Int, Int) {
+  (family, to_family) = @follow(@family_links[@code(graph, 0)])
+  (number, to_member) = @member(family, Int(@rename(graph[@objects], to_family)))
+  (number, then(to_member, Int(permutation.inverses[to_family])))
+}
+
+pub inline fn Catalog.symmetries(self, graph: Int) -> [u16] { @graph_symmetries.of(graph) }
+
+// Returns the families' symmetries.
+fn Catalog.find_families(edit self) -> Symmetries {
+  others = max(@objects - 1, 0)
+  orders = factorials[others]
+
+  // What each record of each object adds to a code, under each renaming.
+  var terms = List<u32>()
+  for object in 1..=others {
+    for record in 0..@family_size {
+      for order in 0..orders {
+        place = @family_size.pow(Int(permutation.all[order][object]) - 1)
+        terms.push(u32(place * @rename(u8(record), order)))
+      }
+    }
+  }
+
+  var links = List.filled(@family_size.pow(others), unlinked)
+  var codes = List.filled(orders, u32(0)), symmetries = Symmetries {}
+  for code in 0..links.size {
+    if links[code] != unlinked { continue }
+    var graph: Graph = [0; 8], rest = code
+    codes.fill(0)
+    for object in 1..=others {
+      graph[object] = u8(rest % @family_size)
+      rest /= @family_size
+      add_each(edit codes, terms.chunk((object - 1) * @family_size + graph[object], orders))
+    }
+
+    for order in reverse 0..orders {
+      links[Int(codes[order])] = @link(@families.size, Int(permutation.inverses[order]))
+      if codes[order] == code and order != 0 { symmetries.numbers.push(u16(order)) }
+    }
+
+    symmetries.end_item()
+    @families.push(graph)
+  }
+
+  @family_links = links
+  symmetries
+}
+
+simd fn add_each(edit sums: [u32], terms: [u32]) {
+  require sums.size == terms.size
+
+  for i in 0..sums.size { sums[i] += terms[i] }
+}
+
+fn Catalog.find_graphs(edit self, family_symmetries: Symmetries) {
+  @member_links = List.filled(@families.size * @family_size, unlinked)
+  for family in 0..@families.size {
+    var graph = copy @families[family]
+    for record in 0..@family_size {
+      first = family * @family_size + record
+      if @member_links[first] != unlinked { continue }
+      graph[@objects] = u8(record)
+      @add_graph(graph, first, family_symmetries)
+    }
+  }
+}
+
+// Links each member that's a renaming of the graph to it.
+inline fn Catalog.add_graph(edit self, graph: Graph, first: Int, family_symmetries: Symmetries) {
+  number = @first_members.size
+  @first_members.push(u32(first))
+  @member_links[first] = @link(number, 0)
+  for holder in reverse 1..=@objects {
+    swap = permutation.swap_number(holder, @objects)
+    (family, to_family) = @follow(@family_links[@code(graph, swap)])
+    to_member = swap + to_family
+    record = @rename(graph[holder], to_member)
+    @link_member(family * @family_size + record, number, first, to_member)
+    for symmetry in family_symmetries.of(family) {
+      member = family * @family_size + @rename(record, Int(symmetry))
+      if member == first or @member_links[member] == unlinked {
+        @link_member(member, number, first, then(to_member, Int(symmetry)))
+      }
+    }
+  }
+
+  @graph_symmetries.end_item()
+}
+
+inline fn Catalog.link_member(edit self, member: Int, graph: Int, first: Int, renaming: Int) {
+  if member != first {
+    @member_links[member] = @link(graph, renaming)
+  } else if renaming != 0 {
+    @graph_symmetries.numbers.push(u16(renaming))
+  }
+}
+
+// The records of all objects but the last, after a swap, as the digits of a number.
+inline fn Catalog.code(self, graph: Graph, swap: Int) -> Int {
+  var code = 0
+  for object in reverse 1..@objects {
+    code = code * @family_size + @rename(graph[Int(permutation.all[swap][object])], swap)
+  }
+
+  code
+}
+
+inline fn Catalog.rename(self, record: Record, renaming: Int) -> Record {
+  @renamed_records[renaming * @family_size + record]
+}
+
+inline fn Catalog.link(self, number: Int, renaming: Int) -> Link {
+  u32((number << @link_shift) | renaming)
+}
+
+inline fn Catalog.follow(self, link: Link) -> (Int, Int) {
+  (Int(link >> @link_shift), Int(link) & ((1 << @link_shift) - 1))
+}
+
+fn then(first: Int, second: Int) -> Int {
+  permutation.number_of(permutation.compose(permutation.all[first], permutation.all[second]))
+}
+
+inline fn Symmetries.of(self, item: Int) -> [u16] {
+  @numbers[Int(@starts[item])..Int(@starts[item + 1])]
+}
+
+inline fn Symmetries.end_item(edit self) { @starts.push(u32(@numbers.size)) }
