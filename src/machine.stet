@@ -7,7 +7,7 @@ import ./layout {
   read_ref, root_at, white, with_cursor, write_ref,
 }
 
-type Marks { holder: Bool, old_target: Bool, new_target: Bool }
+pub data Marks { holder: Bool, old_target: Bool, new_target: Bool }
 
 // A root and nil have no color, so they take the code that a free object has.
 const holders_by_code: [Holder; 4] = [:root, :white, :gray, :black]
@@ -16,9 +16,9 @@ const targets_by_code: [Target; 4] = [:nil, :white, :gray, :black]
 pub type Machine {
   pub readonly layout: Layout,
   marks: [Marks; 64],  // by the colors of the holder, the old target and the new one, 2 bits each
-  new_color: ColorCode,
-  rescans_roots: Bool,
-  scan: Scan,
+  pub readonly new_color: ColorCode,
+  pub readonly rescans_roots: Bool,
+  pub readonly scan: Scan,
 }
 
 pub fn Machine.new(barrier: Barrier, layout: Layout) -> Machine {
@@ -41,6 +41,10 @@ pub fn Machine.new(barrier: Barrier, layout: Layout) -> Machine {
   }
 
   Machine { layout, marks, new_color, rescans_roots: barrier.rescans_roots, scan: barrier.scan }
+}
+
+pub inline fn Machine.marks_for(self, holder: ColorCode, old: ColorCode, new: ColorCode) -> Marks {
+  @marks[(holder << 4) | (old << 2) | new]
 }
 
 // Calls visit with each step that's allowed, and the state that it leads to. A new object takes the
@@ -116,7 +120,7 @@ inline fn Machine.write(self, state: State, holder: Ref, at: Int, value: Ref) ->
   overwritten = read_ref(state, at)
   old_color = @color(state, overwritten)
   new_color = @color(state, value)
-  marks = @marks[(@color(state, holder) << 4) | (old_color << 2) | new_color]
+  marks = @marks_for(@color(state, holder), old_color, new_color)
   if marks.old_target and old_color == white { next = @layout.paint(next, overwritten, gray) }
   if marks.new_target and new_color == white { next = @layout.paint(next, value, gray) }
   if marks.holder and holder != nil { next = @layout.paint(next, holder, gray) }

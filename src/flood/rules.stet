@@ -1,0 +1,173 @@
+// What each step does to a coloring, and the tables that do it to whole sets of them. heap.stet has
+// the same rules in their plain form.
+import parallel
+import ../layout { ColorCode, Ref, Refs, black, each_ref, free, gray, nil, white }
+import ../machine { Machine, Marks }
+import ./catalog { Catalog }
+import ./palette { Coloring, Cursor, Palette, Recoloring }
+import ./permutation { ObjectTotal }
+import ./roots { Roots }
+
+// A root stands in for the holder with the Ref that nil has.
+pub const a_root = nil
+
+pub type Rules {
+  // Whether each write leaves the same colors as a write of nil and then one of the new value.
+  pub readonly splits_writes: Bool,
+  pub readonly roots_move_freely: Bool,
+
+  // These are by the old Ref, and then the new one. The holder of a field is the last object.
+  pub readonly field_writes: List<Recoloring>,
+  pub readonly root_writes: List<Recoloring>,  // none if the roots move freely
+
+  // From the palette of one object fewer, by the holder and then the old Ref.
+  pub readonly allocations: List<Recoloring>,
+  pub readonly scans: List<Recoloring>,          // by the object, from 0, and then by its record
+  pub readonly root_shadings: List<Recoloring>,  // by tuple
+  pub readonly empty_sweep: Recoloring,          // one that has nothing to free
+}
+
+pub fn palette_for(machine: Machine, objects: ObjectTotal) -> Palette {
+  cursor: Cursor = match machine.scan {
+    :whole => :unused
+    :black_last => :one_color(gray)
+    :black_first if ever_marks(machine, black, marks => marks.holder) => :any_color
+    :black_first => :one_color(black)
+  }
+
+  Palette.new(objects, machine.layout.fields, cursor)
+}
+
+pub fn Rules.new(machine: Machine, palette: Palette, catalog: Catalog, roots: Roots) -> Rules {
+  last = palette.objects
+  refs = last + 1
+  records = catalog.family_size
+  fewer = palette_for(machine, max(last - 1, 0))
+  roots_move_freely = not ever_marks(machine, free, marks => marks.old_target or marks.new_target)
+  Rules {
+    splits_writes: splits_writes(machine),
+    roots_move_freely,
+    field_writes: parallel.filled_by(refs * refs, i => {
+      palette.recoloring(palette, c => written(machine, c, last, i / refs, i % refs))
+    }),
+    root_writes: parallel.filled_by(if roots_move_freely { 0 } else { refs * refs }, i => {
+      palette.recoloring(palette, c => written(machine, c, a_root, i / refs, i % refs))
+    }),
+    allocations: parallel.filled_by(last * last, i => {
+      fewer.recoloring(palette, c => allocated(machine, c, i / last, i % last, last))
+    }),
+    scans: parallel.filled_by(last * records, i => {
+      held = catalog.targets[i % records][..catalog.fields]
+      palette.recoloring(palette, c => scanned(machine, c, 1 + i / records, held))
+    }),
+    root_shadings: parallel.map(roots.tuples, tuple => {
+      palette.recoloring(palette, c => roots_shaded(machine, c, tuple.refs))
+    }),
+    empty_sweep: palette.recoloring(palette, c => swept_of_nothing(c)),
+  }
+}
+
+fn ever_marks(machine: Machine, holder: ColorCode, test: fn(Marks) -> Bool) -> Bool {
+  for old in free..=black {
+    for new in free..=black {
+      if test(machine.marks_for(holder, old, new)) { return true }
+    }
+  }
+
+  false
+}
+
+// A write involves at most three objects, so this tries every case.
+fn splits_writes(machine: Machine) -> Bool {
+  holder = 3
+  exceptions = Palette.new(holder, 1, :unused).set_where(coloring => {
+    for old in 1..=holder {
+      erased = written(machine, coloring, holder, old, nil)
+      for new in 1..=holder {
+        whole = written(machine, coloring, holder, old, new)
+        if written(machine, erased, holder, nil, new) != whole { return true }
+      }
+    }
+
+    false
+  })
+
+  exceptions.all(word => word == 0)
+}
+
+inline fn written(machine: Machine, before: Coloring, holder: Ref, old: Ref, new: Ref) -> Coloring {
+  if not before.is_marking { return before }
+
+  marks = machine.marks_for(before.color(holder), before.color(old), before.color(new))
+  var after = before
+  if marks.old_target { after = shaded(after, old) }
+  if marks.new_target { after = shaded(after, new) }
+  if marks.holder and holder != a_root { after = after.painted(holder, gray) }
+  after
+}
+
+fn allocated(machine: Machine, before: Coloring, holder: Ref, old: Ref, new: Ref) -> Coloring {
+  color = if before.is_marking { machine.new_color } else { white }
+  written(machine, before.painted(new, color), holder, old, new)
+}
+
+// The object's whole scan, or else that of its next field.
+inline fn scanned(machine: Machine, before: Coloring, object: Ref, held: [u8]) -> Coloring? {
+  can_begin = before.scanning == nil and before.color(object) == gray
+  if not can_begin and before.scanning != object { return none }
+
+  var after = Coloring { colors: before.colors }
+  if machine.scan is :whole {
+    for target in held { after = shaded(after, Int(target)) }
+    return after.painted(object, black)
+  }
+
+  field = Int(before.next_field)
+  is_last = field == held.size - 1
+  turns_black = if machine.scan is :black_first { field == 0 } else { is_last }
+  after = shaded(after, Int(held[field]))
+  if turns_black { after = after.painted(object, black) }
+  if is_last {
+    after
+  } else {
+    Coloring { ..after, scanning: u8(object), next_field: u8(field + 1) }
+  }
+}
+
+// The start of marking, or else a rescan.
+inline fn roots_shaded(machine: Machine, before: Coloring, held: Refs) -> Coloring? {
+  if before.is_marking and not (is_drained(before) and needs_rescan(machine, before, held)) {
+    return none
+  }
+
+  var after = Coloring { colors: before.colors }
+  each_ref(held, object => { after = shaded(after, object) })
+  after
+}
+
+fn swept_of_nothing(before: Coloring) -> Coloring? {
+  if not is_drained(before) or colored(before, white) != 0 { return none }
+  Coloring { colors: before.colors & low_bits, is_marking: false }
+}
+
+// The lower bit of each color. Only gray lacks it.
+const low_bits: u16 = 0x5555
+
+pub inline fn is_drained(coloring: Coloring) -> Bool {
+  grays = (coloring.colors >> 1) & ~coloring.colors & low_bits
+  coloring.is_marking and coloring.scanning == nil and grays == 0
+}
+
+pub inline fn needs_rescan(machine: Machine, coloring: Coloring, held: Refs) -> Bool {
+  machine.rescans_roots and colored(coloring, white) & held != 0
+}
+
+pub fn colored(coloring: Coloring, color: ColorCode) -> Refs {
+  var found: Refs = 0
+  for object in 1..8 { found |= u32(coloring.color(object) == color) << object }
+  found
+}
+
+inline fn shaded(coloring: Coloring, object: Ref) -> Coloring {
+  if coloring.color(object) == white { coloring.painted(object, gray) } else { coloring }
+}
