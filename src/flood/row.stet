@@ -20,3 +20,26 @@ pub inline fn include(edit row: Row, more: Row) {
   for k in 0..lanes { both[k] = row[k] | more[k] }
   row = both
 }
+
+// The other lanes become 0.
+pub inline fn only(kept: Lanes, row: Row) -> Row {
+  row_of(k => if (kept >> k) & 1 == 1 { row[k] } else { 0 })
+}
+
+pub inline fn nonzero(row: Row) -> Lanes {
+  var found: Lanes = 0
+  for k in 0..lanes {
+    found |= if row[k] != 0 { u32(1) << k } else { 0 }
+  }
+
+  found
+}
+
+pub inline fn without(row: Row, known: Row) -> Row { row_of(k => row[k] & ~known[k]) }
+
+pub inline fn first_lanes(count: Int) -> Lanes { (u32(1) << count.clamp(0, lanes)) - 1 }
+
+pub inline fn read_row(words: [u32], at: Int) -> Row {
+  window = words[at..at + lanes]
+  row_of(k => window[k])
+}

@@ -1,0 +1,67 @@
+import random
+import ../barrier { Barrier, Scan }
+import ../layout { Layout }
+import ../machine { Machine }
+import ./colorings { random_sets }
+import ./row { only, zeros }
+import ./permutation
+
+fn layer_of(layout: Layout, scan: Scan) -> Layer {
+  barrier = Barrier { rows: [], new_color: :white, rescans_roots: true, scan }
+  Layer.new(Machine.new(barrier, layout), layout.objects)
+}
+
+test "what's posted under some names is loaded under them, from that graph alone" {
+  layout =
+    each(Layout { objects: 2, fields: 2, roots: 1 }, Layout { objects: 5, fields: 1, roots: 4 })
+  layer = layer_of(layout, each(Scan.whole, Scan.black_last))
+  var rng = random.new(1)
+  for _ in 0..10 {
+    var store = Store.new(layer)
+    graph = rng.below(layer.catalog.size())
+    renaming = rng.below(permutation.factorials[layer.objects])
+    classes = layer.shape(graph).classes.last_items(5)
+    tuples = classes.map(class => layer.roots.renamed(renaming)[Int(class.tuple)])
+    view = layer.view(graph, renaming, tuples)
+    used = (u32(1) << tuples.size) - 1
+    sets = random_sets(layer.palette, edit rng).map(words => only(used, words))
+
+    var outboxes = store.outboxes()
+    expect store.add_found(edit outboxes, 1, (known, from, to, edit outbox) => {
+      var spare = copy sets
+      for _ in from..to {
+        known.post(layer, view, edit spare, edit outbox, i => sets[i])
+      }
+    })
+
+    var loaded = List.filled(sets.size, zeros)
+    layer.load(view, store.words(graph), edit loaded)
+    expect loaded == sets
+    for other in 0..layer.catalog.size() {
+      expect store.has_changed(other, 1) == (other == graph)
+      if other != graph {
+        expect store.words(other)[..layer.word_count(other)].all(word => word == 0)
+      }
+    }
+  }
+}
+
+test "all the workers can post to the same word at once" {
+  var store = Store.new(layer_of(Layout { objects: 6, fields: 1, roots: 1 }, :whole))
+  var outboxes = store.outboxes()
+  expect outboxes.size > 1
+  expect store.add_found(edit outboxes, 27, (known, from, to, edit outbox) => {
+    for bit in from..to { known.post_word(40, 3, u32(1) << bit, edit outbox) }
+  })
+
+  expect store.words(40)[3] == (u32(1) << 27) - 1
+  expect not store.add_found(edit outboxes, 27, (_, _, _, edit _outbox) => {})
+
+  expect store.extend_changed(1, (graph, edit words, edit _spare) => {
+    words[0] = u32(graph)
+    true
+  })
+
+  expect store.words(40)[0] == 40 and store.words(41)[0] == 0
+  expect not store.extend_changed(store.now, (_, edit _words, edit _spare) => true)
+}
