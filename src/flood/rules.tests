@@ -1,24 +1,9 @@
 import random
 import ../barrier { Barrier }
 import ../heap { Slot, Step }
-import ../layout { Layout, State, cursor, marking_bit, read_ref, root_at }
+import ../layout { Layout, State, read_ref, root_at }
 import ../table_file
-
-fn coloring_of(layout: Layout, state: State) -> Coloring {
-  (scanning, next_field) = cursor(state)
-  var coloring = Coloring {
-    colors: 0,
-    is_marking: state & marking_bit != 0,
-    scanning: u8(scanning),
-    next_field: u8(next_field),
-  }
-
-  for object in 1..=layout.objects {
-    coloring = coloring.painted(object, layout.color(state, object))
-  }
-
-  coloring
-}
+import ./packed { coloring_of }
 
 // Returns the holder, and what it holds.
 fn read_slot(layout: Layout, state: State, slot: Slot) -> (Ref, Ref) {
