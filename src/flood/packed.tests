@@ -1,5 +1,9 @@
 // Goes between a store's bits and packed states, which the tests explore one at a time.
+import random
+import ../heap { Step }
 import ../layout { Layout, State, cursor, free, marking_bit, read_ref, root_at }
+import ../machine { Machine }
+import ../merging
 import ./catalog { Graph }
 import ./layer { Layer }
 import ./palette { Coloring }
@@ -61,4 +65,53 @@ pub fn store_of(layer: Layer, layout: Layout, states: [State]) -> Store {
   })
 
   store
+}
+
+pub fn holds(layer: Layer, store: Store, layout: Layout, state: State) -> Bool {
+  (graph, word, bit) = place(layer, layout, state)
+  store.words(graph)[word] & bit != 0
+}
+
+// A state that a search could reach, with all of the machine's objects. None of them was freed.
+pub fn full_state(machine: Machine, edit rng: random.Rng) -> State {
+  var state: State = 0, more_steps = rng.below(6)
+  while more_steps > 0 or machine.layout.color(state, machine.layout.objects) == free {
+    var options = List<State>()
+    machine.each_step(state, (step, next) => {
+      weight = match step {
+        :sweep => 0
+        :write(_, _) => 1
+        else => 3
+      }
+
+      options.grow_by(weight, next)
+    })
+
+    state = options[rng.below(options.size)]
+    if machine.layout.color(state, machine.layout.objects) != free { more_steps -= 1 }
+  }
+
+  state
+}
+
+// All the states that these kinds of step lead to, with one for all of its renamings.
+pub fn closure(machine: Machine, start: State, allows: fn(Step, State) -> Bool) -> List<State> {
+  var keys: List<State> = [start], found: List<State> = [start], i = 0
+  merging.replace_with_keys(machine.layout, edit keys)
+  var seen = Set.of(keys)
+  while i < found.size {
+    var successors = List<State>()
+    machine.each_step(found[i], (step, next) => if allows(step, next) { successors.push(next) })
+    keys = copy successors
+    merging.replace_with_keys(machine.layout, edit keys)
+    for k, key in keys {
+      if seen.has(key) { continue }
+      seen.add(key)
+      found.push(successors[k])
+    }
+
+    i += 1
+  }
+
+  found
 }
