@@ -83,6 +83,12 @@ pub inline fn Catalog.graph(self, number: Int) -> Graph {
   graph
 }
 
+pub inline fn Catalog.record_of(self, held: [u8; 4]) -> Record {
+  var record = 0
+  for target in reverse held { record = record * (@objects + 1) + target }
+  u8(record)
+}
+
 // Returns the number of a member's graph, and of the renaming that leads from it to the member.
 pub inline fn Catalog.member(self, family: Int, record: Int) -> (Int, Int) {
   @follow(@member_links[family * @family_size + record])

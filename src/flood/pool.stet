@@ -1,15 +1,38 @@
 // A layer and the states of it that have been reached, which spread until no step adds any.
 import ./layer { Layer }
 import ./marking
+import ./palette { idle_bit }
 import ./store { Outbox, Store, Time }
 import ./writing
 
-pub type Pool { pub layer: Layer, pub store: Store }
+pub type Pool {
+  pub readonly layer: Layer,
+  pub readonly store: Store,
+  filled_at: Time = 1,
+  pub allocated_at: Time = 1,  // The next layer has what the changes before this lead to.
+}
 
 const batches = 8
 
-// Takes every step that keeps the same objects, beginning with the graphs that have changed.
-pub fn Pool.fill(edit self, since: Time) {
+// The layer with no objects begins with the empty heap, and the others with nothing.
+pub fn Pool.new(take layer: Layer) -> Pool {
+  var store = Store.new(layer)
+  if layer.objects == 0 {
+    var outboxes = store.outboxes()
+    _ = store.add_found(edit outboxes, 1, (known, _, _, edit outbox) => {
+      known.post_word(0, 0, u32(1) << idle_bit, edit outbox)
+    })
+  }
+
+  Pool { layer, store }
+}
+
+// Whether nothing has been added since it was last filled.
+pub fn Pool.is_full(self) -> Bool { @filled_at == @store.now }
+
+// Takes every step that keeps the same objects. Returns the time at which it was last filled.
+pub fn Pool.fill(edit self) -> Time {
+  since = @filled_at
   var outboxes = @store.outboxes()
   var settled_at = since, written_at = [since; batches]
   families = if @layer.objects == 0 { 0 } else { @layer.catalog.families.size }
@@ -28,6 +51,26 @@ pub fn Pool.fill(edit self, since: Time) {
       })
     }
 
-    if @store.now == settled_at { return }
+    if @store.now == settled_at { return replace(edit @filled_at, settled_at) }
+  }
+}
+
+// Adds what `find` posts for each graph of another pool that has changed.
+pub inline fn Pool.add_from_graphs(
+  edit self,
+  source: Pool,
+  since: Time,
+  find: pure fn(Layer, Store, Int, edit Outbox),
+) {
+  var outboxes = @store.outboxes()
+  graphs = source.layer.catalog.size()
+  for batch in 0..batches {
+    first = graphs * batch / batches
+    count = graphs * (batch + 1) / batches - first
+    _ = @store.add_found(edit outboxes, count, (known, from, to, edit outbox) => {
+      for graph in first + from..first + to {
+        if source.store.has_changed(graph, since) { find(@layer, known, graph, edit outbox) }
+      }
+    })
   }
 }

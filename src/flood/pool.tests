@@ -24,7 +24,7 @@ test "it fills up with just the states that a state leads to" (
   start = full_state(machine, edit rng)
   layer = Layer.new(machine, layout.objects)
   var pool = Pool { store: store_of(layer, layout, [start]), layer }
-  pool.fill(1)
+  _ = pool.fill()
 
   expected = closure(machine, start, (_, next) => {
     plain.numbers_below(layout.objects).all(name => layout.color(next, name + 1) != free)

@@ -142,6 +142,8 @@ pub fn Shape.new(roots: Roots, reach: Reach, moves_freely: Bool) -> Shape {
   Shape { reach, classes, class_of, banks, followers }
 }
 
+pub inline fn Shape.class(self, tuple: Int) -> Class { @classes[Int(@class_of[tuple])] }
+
 // The classes of a bank that have every coloring that this class has, since the roots can move to
 // them. A class is one of its own followers.
 pub inline fn Shape.followers_of(self, class: Int, bank: Int) -> Lanes {

@@ -89,7 +89,7 @@ inline fn Desk.post(edit self, layer: Layer, store: Store, edit outbox: Outbox) 
 inline fn gates_of(shape: Shape, tuples: [u16]) -> Gates {
   var gates: Gates = [0; 8]
   for lane, tuple in tuples {
-    reached = shape.classes[Int(shape.class_of[Int(tuple)])].reached
+    reached = shape.class(Int(tuple)).reached
     for object in 0..8 { gates[object] |= ((reached >> object) & 1) << lane }
   }
 
