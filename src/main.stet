@@ -4,9 +4,11 @@ import io
 import settings
 import system
 import ./barrier { Barrier }
+import ./flood/flood
 import ./layout { FieldCount, Layout, ObjectCount, RootCount, bits_needed }
+import ./machine { Machine }
 import ./report
-import ./search { Verdict }
+import ./search { Outcome, Verdict }
 import ./table_file
 
 // Looks for an ordering of program writes and marking steps in which a collector frees a reachable
@@ -38,12 +40,21 @@ fn main() -> u8 {
     return report_error(bad_input, e.message)
   }
 
-  outcome = search.run(barrier, layout, memory_bytes, merges: not options.no_merge)
+  outcome = explore(barrier, layout, memory_bytes, merges: not options.no_merge)
   io.write_stdout(report.describe(outcome, layout.bounds())) catch e {
     return report_error(output_lost, "the report is incomplete: {e.text()}")
   }
 
   exit_code(outcome.verdict)
+}
+
+// The flood is far faster, but the only answer that it can give is that the bounds are exhausted.
+fn explore(barrier: Barrier, layout: Layout, memory_bytes: Size, merges: Bool) -> Outcome {
+  if merges and flood.count_if_safe(Machine.new(barrier, layout), memory_bytes) is some(states) {
+    return Outcome { verdict: :exhausted, states }
+  }
+
+  search.run(barrier, layout, memory_bytes, merges)
 }
 
 table exit_code(verdict: Verdict) -> u8 {

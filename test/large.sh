@@ -7,6 +7,16 @@ barriers=$(dirname "$0")/../barriers
 "$PROGRAM" "$barriers/dijkstra.txt" --objects 4 --roots 1 | grep -F 'States seen: 3,362,667.'
 "$PROGRAM" "$barriers/dijkstra.txt" --objects 6 --fields 1 | grep -F 'States seen: 2,346,812.'
 
+# These are the counts of the breadth-first search, which takes 5 to 25 seconds for each.
+"$PROGRAM" "$barriers/dijkstra.txt" --objects 4 | grep -F 'States seen: 11,537,396.'
+"$PROGRAM" "$barriers/steele.txt" --objects 4 | grep -F 'States seen: 12,521,146.'
+"$PROGRAM" "$barriers/yuasa.txt" --objects 4 | grep -F 'States seen: 12,567,937.'
+"$PROGRAM" "$barriers/hybrid.txt" --objects 4 | grep -F 'States seen: 10,587,868.'
+"$PROGRAM" "$barriers/dijkstra.txt" --objects 7 --fields 1 | grep -F 'States seen: 21,415,385.'
+"$PROGRAM" "$barriers/dijkstra.txt" --fields 3 | grep -F 'States seen: 8,084,326.'
+printf 'new objects: black\nrescan roots: yes\nscan: black first\nblack | any | white | new\n' |
+  "$PROGRAM" - --objects 4 | grep -F 'States seen: 28,394,467.'
+
 # The bounds at each edge of what a state can hold find a failure, and give up honestly without one.
 for bounds in '7 1 4' '6 2 3' '5 3 1' '4 3 4' '3 4 4'; do
   set -- $bounds

@@ -43,6 +43,18 @@ pub type Catalog {
 // For each graph or family in turn, the permutations that leave it as it is, but for the identity.
 type Symmetries { numbers: List<u16> = [], starts: List<u32> = [0] }
 
+// There are at least this many graphs. There are less than twice as many, unless they're few.
+pub fn fewest_graphs(objects: ObjectTotal, fields: FieldCount) -> Int? {
+  (try (objects + 1).checked_pow(objects * fields)) / factorials[objects]
+}
+
+// Whether links have the bits to number this many graphs.
+pub fn can_link(objects: ObjectTotal, graphs: Int) -> Bool {
+  graphs < unlinked >> link_shift_for(objects)
+}
+
+fn link_shift_for(objects: ObjectTotal) -> Int { (factorials[objects] - 1).bit_width() }
+
 pub fn Catalog.new(objects: ObjectTotal, fields: FieldCount) -> Catalog {
   base = objects + 1
   targets = List.filled_by(base.pow(fields), record => {
@@ -67,7 +79,7 @@ pub fn Catalog.new(objects: ObjectTotal, fields: FieldCount) -> Catalog {
     targets,
     families: [],
     renamed_records,
-    link_shift: (factorials[objects] - 1).bit_width(),
+    link_shift: link_shift_for(objects),
   }
 
   catalog.find_graphs(catalog.find_families())
@@ -75,6 +87,11 @@ pub fn Catalog.new(objects: ObjectTotal, fields: FieldCount) -> Catalog {
 }
 
 pub inline fn Catalog.size(self) -> Size { @first_members.size }
+
+pub fn Catalog.bytes(self) -> Int {
+  words = @family_links.size + @member_links.size + 2 * @size() + 2 * @families.size
+  4 * words + 2 * @graph_symmetries.numbers.size + @renamed_records.size
+}
 
 pub inline fn Catalog.graph(self, number: Int) -> Graph {
   first = @first_members[number]

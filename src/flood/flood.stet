@@ -6,18 +6,32 @@
 import ../machine { Machine }
 import ./allocating { allocate }
 import ./counting { count_states }
-import ./layer { Layer }
+import ./layer { Layer, could_fit }
 import ./pool { Pool }
+import ./store { store_bytes }
 import ./sweeping { is_doomed, sweep }
+
+// For the workers' outboxes and spare rows, and for the small tables.
+const buffer_bytes = 4 << 20
 
 // Returns the number of merged states, if none of them is about to lose an object.
 //
 // The layers are filled from the bottom up, so a wrong barrier is nearly always caught in a small
 // one. A sweep that finds something new sends the work back down.
-pub fn count_if_safe(machine: Machine) -> Int? {
+pub fn count_if_safe(machine: Machine, memory_bytes: Size) -> Int? {
+  var room = memory_bytes - buffer_bytes
+  if not could_fit(machine, machine.layout.objects, room) { return none }
+
   var pools = List<Pool>(), objects = 0
   while objects <= machine.layout.objects {
-    if objects == pools.size { pools.push(Pool.new(Layer.new(machine, objects))) }
+    if objects == pools.size {
+      if not could_fit(machine, objects, room) { return none }
+      layer = Layer.new(machine, objects)
+      room -= layer.bytes() + store_bytes(layer)
+      if room < 0 { return none }
+      pools.push(Pool.new(layer))
+    }
+
     if objects > 0 { allocate(edit pools[objects - 1], edit pools[objects]) }
     if pools[objects].is_full() {
       objects += 1

@@ -23,7 +23,7 @@ table Small  | layout: Layout {
 fn expect_same_as_search(barrier: Barrier, layout: Layout) {
   expected = search.run(barrier, layout, 1 << 26)
   expect expected.verdict is not :unfinished(_)
-  expect count_if_safe(Machine.new(barrier, layout))
+  expect count_if_safe(Machine.new(barrier, layout), 1 << 26)
     == if expected.verdict is :exhausted { expected.states } else { none }
 }
 
@@ -31,4 +31,22 @@ test "it agrees with the breadth-first search" (extra: Barrier, base: Base, smal
   set_time_limit(120s)
   rows = table_file.parse("new objects: white\nrescan roots: no\n{base.rows}").rows
   expect_same_as_search(Barrier { ..extra, rows: extra.rows + rows }, small.layout)
+}
+
+test "it gives no answer unless its tables fit" {
+  barrier = table_file.parse("new objects: black\nrescan roots: no\nobject | white | any | old")
+  machine = Machine.new(barrier, Layout { objects: 3, fields: 2, roots: 2 })
+  expect count_if_safe(machine, buffer_bytes + (1 << 20)) is not none
+
+  // The last of these leaves nothing for the lower layers.
+  top = Layer.new(machine, 3)
+  limit = each(0, buffer_bytes, buffer_bytes + top.bytes() + store_bytes(top))
+  expect count_if_safe(machine, limit) is none
+}
+
+test "it doesn't begin on more graphs than it can number, whatever the memory" {
+  (objects, fields) = each((6, 2), (5, 3))
+  barrier = Barrier { rows: [], new_color: :white, rescans_roots: false }
+  machine = Machine.new(barrier, Layout { objects, fields, roots: 1 })
+  expect not could_fit(machine, objects, 1 << 50)
 }

@@ -3,8 +3,8 @@
 // classes of a row together.
 import parallel
 import ../machine { Machine }
-import ./catalog { Catalog }
-import ./palette { Palette }
+import ./catalog { Catalog, can_link, fewest_graphs }
+import ./palette { Palette, rows_for }
 import ./permutation { ObjectTotal }
 import ./renamer { Renamer }
 import ./roots { Reach, Roots, Shape, reach_of }
@@ -19,6 +19,7 @@ pub type Layer {
   pub readonly roots: Roots,
   pub readonly rules: Rules,
   pub readonly shapes: List<Shape>,
+  pub readonly total_words: Int,
   graph_shapes: List<u32>,
   family_shapes: List<u32>,
 }
@@ -31,6 +32,15 @@ pub data View {
 }
 
 const no_class = u32.max_value()
+
+// Whether it's worth building the layer to see how large it is. If so, that fits in the room.
+pub fn could_fit(machine: Machine, objects: ObjectTotal, room: Int) -> Bool {
+  graphs = fewest_graphs(objects, machine.layout.fields) else return false
+
+  // A graph has a link for each object, a few more words, and at least one for each row.
+  words = objects + 8 + rows_for(objects)
+  can_link(objects, 2 * graphs) and 4 * words * graphs <= room
+}
 
 pub fn Layer.new(machine: Machine, objects: ObjectTotal) -> Layer {
   catalog = Catalog.new(objects, machine.layout.fields)
@@ -48,7 +58,24 @@ pub fn Layer.new(machine: Machine, objects: ObjectTotal) -> Layer {
 
   shapes = parallel.map(numbers.keys(), reach => Shape.new(roots, reach, rules.roots_move_freely))
   renamer = Renamer.new(palette)
-  Layer { objects, catalog, palette, renamer, roots, rules, shapes, graph_shapes, family_shapes }
+  total_words = palette.rows * graph_shapes.sum(shape => shapes[Int(shape)].classes.size)
+  Layer {
+    objects,
+    catalog,
+    palette,
+    renamer,
+    roots,
+    rules,
+    shapes,
+    total_words,
+    graph_shapes,
+    family_shapes,
+  }
+}
+
+pub fn Layer.bytes(self) -> Int {
+  shape_numbers = @graph_shapes.size + @family_shapes.size
+  @catalog.bytes() + @roots.bytes() + @shapes.sum(shape => shape.bytes()) + 4 * shape_numbers
 }
 
 pub inline fn Layer.shape(self, graph: Int) -> read Shape { @shapes[Int(@graph_shapes[graph])] }

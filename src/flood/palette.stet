@@ -69,7 +69,7 @@ pub fn Palette.new(objects: ObjectTotal, fields: FieldCount, cursor: Cursor) -> 
   palette
 }
 
-fn rows_for(digits: Int) -> Size { powers_of_3[max(digits - word_digits, 0)] }
+pub fn rows_for(digits: Int) -> Size { powers_of_3[max(digits - word_digits, 0)] }
 
 fn Palette.list_colorings(edit self) {
   var plain: List<Coloring> = [Coloring { colors: 0 }]

@@ -12,7 +12,9 @@ pub type Pool {
   pub allocated_at: Time = 1,  // The next layer has what the changes before this lead to.
 }
 
-const batches = 8
+// A batch reads about this many words at most, which limits what it can post.
+const batch_words = 1 << 17
+const fewest_batches = 8
 
 // The layer with no objects begins with the empty heap, and the others with nothing.
 pub fn Pool.new(take layer: Layer) -> Pool {
@@ -33,8 +35,9 @@ pub fn Pool.is_full(self) -> Bool { @filled_at == @store.now }
 // Takes every step that keeps the same objects. Returns the time at which it was last filled.
 pub fn Pool.fill(edit self) -> Time {
   since = @filled_at
+  batches = @batches()
   var outboxes = @store.outboxes()
-  var settled_at = since, written_at = [since; batches]
+  var settled_at = since, written_at = List.filled(batches, since)
   families = if @layer.objects == 0 { 0 } else { @layer.catalog.families.size }
   loop {
     _ = @store.extend_changed(settled_at, (graph, edit words, edit spare) => {
@@ -55,6 +58,11 @@ pub fn Pool.fill(edit self) -> Time {
   }
 }
 
+// Each graph is in a family for each of its objects.
+fn Pool.batches(self) -> Int {
+  max(@layer.objects * @layer.total_words / batch_words, fewest_batches)
+}
+
 // Adds what `find` posts for each graph of another pool that has changed.
 pub inline fn Pool.add_from_graphs(
   edit self,
@@ -63,6 +71,7 @@ pub inline fn Pool.add_from_graphs(
   find: pure fn(Layer, Store, Int, edit Outbox),
 ) {
   var outboxes = @store.outboxes()
+  batches = @batches()
   graphs = source.layer.catalog.size()
   for batch in 0..batches {
     first = graphs * batch / batches

@@ -68,6 +68,8 @@ fn tuples_up_to(last: Ref, count: Int) -> List<Tuple> {
   tuples
 }
 
+pub fn Roots.bytes(self) -> Int { 2 * @renamed_tuples.size }
+
 // The number of each tuple after a renaming.
 pub inline fn Roots.renamed(self, renaming: Int) -> [u16] {
   @renamed_tuples.chunk(renaming, @tuples.size)
@@ -141,6 +143,8 @@ pub fn Shape.new(roots: Roots, reach: Reach, moves_freely: Bool) -> Shape {
 
   Shape { reach, classes, class_of, banks, followers }
 }
+
+pub fn Shape.bytes(self) -> Int { 8 * @classes.size + 2 * @class_of.size + 4 * @followers.size }
 
 pub inline fn Shape.class(self, tuple: Int) -> Class { @classes[Int(@class_of[tuple])] }
 

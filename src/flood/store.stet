@@ -29,6 +29,8 @@ pub type Outbox { parcels: List<Parcel> }
 // With fewer rows than this in all, a layer isn't worth sharing between threads.
 const shared_rows = 512
 
+pub fn store_bytes(layer: Layer) -> Int { 4 * (layer.total_words + 2 * layer.catalog.size()) }
+
 pub fn Store.new(layer: Layer) -> Store {
   part_bits = if layer.catalog.size() * layer.palette.rows < shared_rows { 0 } else { 4 }
   parts = parallel.filled_by(1 << part_bits, part => {
