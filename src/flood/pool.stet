@@ -40,7 +40,7 @@ pub fn Pool.fill(edit self) -> Time {
   var settled_at = since, written_at = List.filled(batches, since)
   families = if @layer.objects == 0 { 0 } else { @layer.catalog.families.size }
   loop {
-    _ = @store.extend_changed(settled_at, (graph, edit words, edit spare) => {
+    @store.extend_changed(settled_at, (graph, edit words, edit spare) => {
       marking.settle(@layer, graph, edit words, edit spare)
     })
 

@@ -32,7 +32,7 @@ pub type Shape {
   pub readonly classes: List<Class>,
   pub readonly class_of: List<u16>,  // by tuple
   pub readonly banks: Size,
-  followers: List<Lanes>,  // by class, and then by bank
+  followers: List<Lanes>,  // by bank, and then by class
 }
 
 pub fn Roots.new(objects: ObjectTotal, count: RootCount) -> Roots {
@@ -137,7 +137,7 @@ pub fn Shape.new(roots: Roots, reach: Reach, moves_freely: Bool) -> Shape {
   for from, wider in classes {
     for to, class in classes {
       follows = if moves_freely { class.reached & ~wider.reached == 0 } else { to == from }
-      followers[from * banks + to / lanes] |= u32(follows) << (to % lanes)
+      followers[to / lanes * classes.size + from] |= u32(follows) << (to % lanes)
     }
   }
 
@@ -148,8 +148,8 @@ pub fn Shape.bytes(self) -> Int { 8 * @classes.size + 2 * @class_of.size + 4 * @
 
 pub inline fn Shape.class(self, tuple: Int) -> Class { @classes[Int(@class_of[tuple])] }
 
-// The classes of a bank that have every coloring that this class has, since the roots can move to
-// them. A class is one of its own followers.
-pub inline fn Shape.followers_of(self, class: Int, bank: Int) -> Lanes {
-  @followers[class * @banks + bank]
+// For each class, those of the bank that have every coloring that it has, since the roots can move
+// to them. A class is one of its own followers.
+pub inline fn Shape.followers_in(self, bank: Int) -> [Lanes] {
+  @followers.chunk(bank, @classes.size)
 }

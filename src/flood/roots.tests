@@ -61,7 +61,7 @@ test "a tuple's followers are just those that writes to roots lead to" {
     for from, from_class in shape.class_of {
       expected = plain_followers(catalog, graph, roots, from)
       for to, class in shape.class_of {
-        followers = shape.followers_of(Int(from_class), class / lanes)
+        followers = shape.followers_in(class / lanes)[Int(from_class)]
         expect ((followers >> (class % lanes)) & 1 == 1) == expected.has(to)
       }
     }

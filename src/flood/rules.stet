@@ -4,7 +4,7 @@ import parallel
 import ../layout { ColorCode, Ref, Refs, black, each_ref, free, gray, nil, white }
 import ../machine { Machine, Marks }
 import ./catalog { Catalog }
-import ./palette { Coloring, Cursor, Palette, Recoloring }
+import ./palette { Coloring, Cursor, Move, Palette, Recoloring, idle_bit }
 import ./permutation { ObjectTotal }
 import ./roots { Roots }
 
@@ -16,16 +16,21 @@ pub type Rules {
   pub readonly splits_writes: Bool,
   pub readonly roots_move_freely: Bool,
 
-  // These are by the old Ref, and then the new one. The holder of a field is the last object.
+  // Those to the last object, by the old Ref and then the new one.
   pub readonly field_writes: List<Recoloring>,
-  pub readonly root_writes: List<Recoloring>,  // none if the roots move freely
 
   // From the palette of one object fewer, by the holder and then the old Ref.
   pub readonly allocations: List<Recoloring>,
-  pub readonly scans: List<Recoloring>,          // by the object, from 0, and then by its record
-  pub readonly root_shadings: List<Recoloring>,  // by tuple
-  pub readonly empty_sweep: Recoloring,          // one that has nothing to free
+  pub readonly scans: List<Recoloring>,  // by the object, from 0, and then by its record
+
+  // The starts of marking, rescans, sweeps that free nothing, and writes to roots unless they're
+  // free.
+  pub readonly root_moves: List<RootMove>,
+  pub readonly starts: List<RootMove>,
 }
+
+// A move from one tuple to another, which is allowed if the first reaches the Ref in `needs`.
+pub data RootMove { move: Move, before: u16, after: u16, needs: Refs }
 
 pub fn palette_for(machine: Machine, objects: ObjectTotal) -> Palette {
   cursor: Cursor = match machine.scan {
@@ -44,14 +49,12 @@ pub fn Rules.new(machine: Machine, palette: Palette, catalog: Catalog, roots: Ro
   records = catalog.family_size
   fewer = palette_for(machine, max(last - 1, 0))
   roots_move_freely = not ever_marks(machine, free, marks => marks.old_target or marks.new_target)
+  root_moves = list_root_moves(machine, palette, roots, roots_move_freely)
   Rules {
     splits_writes: splits_writes(machine),
     roots_move_freely,
     field_writes: parallel.filled_by(refs * refs, i => {
       palette.recoloring(palette, c => written(machine, c, last, i / refs, i % refs))
-    }),
-    root_writes: parallel.filled_by(if roots_move_freely { 0 } else { refs * refs }, i => {
-      palette.recoloring(palette, c => written(machine, c, a_root, i / refs, i % refs))
     }),
     allocations: parallel.filled_by(last * last, i => {
       fewer.recoloring(palette, c => allocated(machine, c, i / last, i % last, last))
@@ -60,11 +63,41 @@ pub fn Rules.new(machine: Machine, palette: Palette, catalog: Catalog, roots: Ro
       held = catalog.targets[i % records][..catalog.fields]
       palette.recoloring(palette, c => scanned(machine, c, 1 + i / records, held))
     }),
-    root_shadings: parallel.map(roots.tuples, tuple => {
-      palette.recoloring(palette, c => roots_shaded(machine, c, tuple.refs))
-    }),
-    empty_sweep: palette.recoloring(palette, c => swept_of_nothing(c)),
+    starts: root_moves.filter(step => step.move.from == 0 and step.move.mask >> idle_bit != 0),
+    root_moves,
   }
+}
+
+fn list_root_moves(
+  machine: Machine,
+  palette: Palette,
+  roots: Roots,
+  are_free: Bool,
+) -> List<RootMove> {
+  refs = palette.objects + 1
+  writes = parallel.filled_by(if are_free { 0 } else { refs * refs }, i => {
+    palette.recoloring(palette, c => written(machine, c, a_root, i / refs, i % refs))
+  })
+
+  by_tuple = parallel.filled_by(roots.tuples.size, number => {
+    tuple = roots.tuples[number]
+    before = u16(number)
+    var steps = palette
+      .recoloring(palette, c => swept_of_nothing(c) else roots_shaded(machine, c, tuple.refs))
+      .map(move => RootMove { move, before, after: before, needs: 1 << nil })
+    for i, write in writes {
+      (old, new) = (i / refs, i % refs)
+      if (tuple.refs >> old) & 1 == 0 { continue }
+      after = u16(roots.after_write(tuple, old, new))
+      for move in write {
+        steps.push(RootMove { move, before, after, needs: u32(1) << new })
+      }
+    }
+
+    steps
+  })
+
+  by_tuple.join([])
 }
 
 fn ever_marks(machine: Machine, holder: ColorCode, test: fn(Marks) -> Bool) -> Bool {

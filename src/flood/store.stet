@@ -133,26 +133,23 @@ fn Store.deliver(edit self, outboxes: [Outbox]) -> Bool {
   true
 }
 
-// Lets `extend` add to the words of each graph that has changed, and returns whether it did. It
-// returns that too, and each thread gives it some spare rows.
+// Lets `extend` add to the words of each graph that has changed. Each thread gives it spare rows.
 pub inline fn Store.extend_changed(
   edit self,
   since: Time,
-  extend: pure fn(Int, edit [u32], edit List<Row>) -> Bool,
-) -> Bool {
+  extend: pure fn(Int, edit [u32], edit List<Row>),
+) {
   (now, part_bits) = (@now, @part_bits)
   @parts.parallel_each((number, edit part) => {
     var spare = List<Row>()
     for i, start in part.starts {
       if part.changed_at[i] < since { continue }
-      if extend((i << part_bits) + number, edit part.words[Int(start)..], edit spare) {
-        part.changed_at[i] = now
-      }
+      extend((i << part_bits) + number, edit part.words[Int(start)..], edit spare)
+      part.changed_at[i] = now
     }
   })
 
   @now += 1
-  @parts.any(part => part.changed_at.has(now))
 }
 
 // Returns the graph's part, and its position there.

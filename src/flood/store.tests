@@ -57,11 +57,7 @@ test "all the workers can post to the same word at once" {
   expect store.words(40)[3] == (u32(1) << 27) - 1
   expect not store.add_found(edit outboxes, 27, (_, _, _, edit _outbox) => {})
 
-  expect store.extend_changed(1, (graph, edit words, edit _spare) => {
-    words[0] = u32(graph)
-    true
-  })
-
+  store.extend_changed(1, (graph, edit words, edit _spare) => { words[0] = u32(graph) })
   expect store.words(40)[0] == 40 and store.words(41)[0] == 0
-  expect not store.extend_changed(store.now, (_, edit _words, edit _spare) => true)
+  store.extend_changed(store.now, (_, edit _words, edit _spare) => panic("nothing has changed"))
 }
