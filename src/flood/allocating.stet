@@ -1,11 +1,11 @@
 // The program's allocations, which lead from one layer to the next. The new object is the last.
 import arrays
+import cpu/simd
 import ../layout { Ref, nil }
-import ./catalog { Graph }
-import ./layer { Layer }
+import ./layer { Layer, View }
 import ./palette { recolor }
 import ./pool { Pool }
-import ./row { lanes, zeros }
+import ./row { first_lanes, lanes, zeros }
 import ./rules { a_root }
 import ./store { Outbox, Store }
 
@@ -21,23 +21,25 @@ pub fn allocate(edit lower: Pool, edit upper: Pool) {
 type Allocation {
   holder: Ref,
   old: Ref,
-  graph: Graph,  // as it is afterward
+  graph: Int,  // the one that it leads to
+  renaming: Int,
   tuples_before: List<u16>,
   tuples_after: List<u16>,
 }
 
 simd fn allocate_in(lower: Pool, graph: Int, upper: Layer, store: Store, edit outbox: Outbox) {
+  simd.enable_gathers()
   var sets = List.filled(lower.layer.palette.rows, zeros)
-  var results = List.filled(upper.palette.rows, zeros), spare = copy results
+  var places = List.filled(upper.palette.rows, zeros), loaded = copy places, found = copy places
   for each in list_allocations(lower.layer, graph, upper) {
-    (target, renaming) = upper.catalog.locate(each.graph)
     for bank in 0..each.tuples_before.size.ceil_div(lanes) {
-      before = lower.layer.view(graph, 0, each.tuples_before.chunk_up_to(bank, lanes))
-      lower.layer.load(before, lower.store.words(graph), edit sets)
-      results.fill(zeros)
-      recolor(upper.rules.allocations[each.holder * upper.objects + each.old], sets, edit results)
-      after = upper.view(target, renaming, each.tuples_after.chunk_up_to(bank, lanes))
-      store.post(upper, after, edit spare, edit outbox, row => results[row])
+      tuples = each.tuples_before.chunk_up_to(bank, lanes)
+      lower.store.load(lower.layer, View.of(graph, 0, tuples), edit places, edit sets)
+      view = View.of(each.graph, each.renaming, each.tuples_after.chunk_up_to(bank, lanes))
+      store.load(upper, view, edit places, edit loaded)
+      found.fill(zeros)
+      recolor(upper.rules.allocations[each.holder * upper.objects + each.old], sets, edit found)
+      store.post(upper, view, first_lanes(tuples.size), places, loaded, found, edit outbox)
     }
   }
 }
@@ -45,28 +47,40 @@ simd fn allocate_in(lower: Pool, graph: Int, upper: Layer, store: Store, edit ou
 fn list_allocations(lower: Layer, number: Int, upper: Layer) -> List<Allocation> {
   new = upper.objects
   held = arrays.map(lower.catalog.graph(number), record => lower.catalog.targets[Int(record)])
-  graph = arrays.map(held, fields => upper.catalog.record_of(fields))
+  records = arrays.map(held, fields => upper.catalog.record_of(fields))
   var found = List<Allocation>()
-  for old in nil..new {
+
+  // A root that moves freely can be made nil first.
+  for old in nil..if upper.rules.roots_move_freely { 1 } else { new } {
     tuples_before = tuples_where(lower, i => (lower.roots.tuples[i].refs >> old) & 1 == 1)
     tuples_after = tuples_before.map(i => {
       u16(upper.roots.after_write(lower.roots.tuples[Int(i)], old, new))
     })
 
-    found.push(Allocation { holder: a_root, old, graph, tuples_before, tuples_after })
+    (graph, renaming) = upper.catalog.locate(records)
+    found.push(Allocation { holder: a_root, old, graph, renaming, tuples_before, tuples_after })
   }
 
   shape = lower.shape(number)
   for holder in 1..new {
-    tuples = tuples_where(lower, i => (shape.class(i).reached >> holder) & 1 == 1)
     for field in 0..lower.catalog.fields {
-      var fields = copy held[holder], grown = graph
+      var fields = copy held[holder], grown = copy records
       old = Int(replace(edit fields[field], u8(new)))
       grown[holder] = upper.catalog.record_of(fields)
+      (graph, renaming) = upper.catalog.locate(grown)
+
+      // Tuples that share a class afterward shared one before, so one of them is enough.
+      var is_listed = List.filled(upper.shape(graph).classes.size, false)
+      tuples = tuples_where(lower, i => {
+        (shape.class(i).reached >> holder) & 1 == 1
+          and not replace(edit is_listed[upper.class_of(graph, renaming, i)], true)
+      })
+
       found.push(Allocation {
         holder,
         old,
-        graph: grown,
+        graph,
+        renaming,
         tuples_before: tuples,
         tuples_after: tuples,
       })

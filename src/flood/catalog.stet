@@ -6,6 +6,7 @@
 // and so each graph is a member of a family for each of its objects.
 import ../layout { FieldCount, Ref }
 import ./permutation { ObjectTotal, factorials }
+import ./row { Row, gather, row_of }
 
 // An object's fields, as the digits of a number in base objects + 1. Field 0 is the lowest.
 pub type Record = u8
@@ -109,6 +110,14 @@ pub inline fn Catalog.record_of(self, held: [u8; 4]) -> Record {
 // Returns the number of a member's graph, and of the renaming that leads from it to the member.
 pub inline fn Catalog.member(self, family: Int, record: Int) -> (Int, Int) {
   @follow(@member_links[family * @family_size + record])
+}
+
+// The same, for a family in each lane.
+pub inline fn Catalog.members(self, families: Row, record: Int) -> (Row, Row) {
+  size = u32(@family_size & 511)
+  links = gather(@member_links[record..], row_of(k => families[k] * size))
+  mask = (u32(1) << @link_shift) - 1
+  (row_of(k => links[k] >> @link_shift), row_of(k => links[k] & mask))
 }
 
 // Returns the number of the graph that stands for this one, and of the renaming that leads from it

@@ -30,7 +30,7 @@ simd fn count_graphs(layer: Layer, store: Store, alike: [List<u32>], from: Int, 
   var unmoved = List.filled(layer.palette.rows, u32(0)), counts = List<u32>(), total = 0
   for graph in from..to {
     shape = layer.shape(graph)
-    words = store.words(graph)
+    words = store.words_of(graph)
     unmoved.fill(u32.max_value())
     count_classes(words, shape.classes.size, unmoved, edit counts)
     var fixed = 0
@@ -45,8 +45,8 @@ simd fn count_graphs(layer: Layer, store: Store, alike: [List<u32>], from: Int, 
       }
 
       count_classes(words, shape.classes.size, unmoved, edit counts)
-      for tuple, renamed in layer.roots.renamed(Int(symmetry)) {
-        if renamed == tuple { fixed += Int(counts[Int(shape.class_of[tuple])]) }
+      for tuple, class in shape.class_of {
+        if layer.roots.original(Int(symmetry), tuple) == tuple { fixed += Int(counts[Int(class)]) }
       }
     }
 

@@ -8,7 +8,7 @@ import ./allocating { allocate }
 import ./counting { count_states }
 import ./layer { Layer, could_fit }
 import ./pool { Pool }
-import ./store { store_bytes }
+import ./store { most_words, store_bytes }
 import ./sweeping { is_doomed, sweep }
 
 // For the workers' outboxes and spare rows, and for the small tables.
@@ -28,7 +28,7 @@ pub fn count_if_safe(machine: Machine, memory_bytes: Size) -> Int? {
       if not could_fit(machine, objects, room) { return none }
       layer = Layer.new(machine, objects)
       room -= layer.bytes() + store_bytes(layer)
-      if room < 0 { return none }
+      if room < 0 or layer.total_words > most_words { return none }
       pools.push(Pool.new(layer))
     }
 

@@ -8,7 +8,7 @@ import ./palette { Palette, rows_for }
 import ./permutation { ObjectTotal }
 import ./renamer { Renamer }
 import ./roots { Reach, Roots, Shape, reach_of }
-import ./row { Row, include, lanes, read_row, row_of, zeros }
+import ./row { Row, gather, lanes, row_of, zeros }
 import ./rules { Rules, palette_for }
 
 pub type Layer {
@@ -21,17 +21,18 @@ pub type Layer {
   pub readonly shapes: List<Shape>,
   pub readonly total_words: Int,
   graph_shapes: List<u32>,
-  family_shapes: List<u32>,
+  pub readonly writers: List<Writer>,
+  pub readonly family_reaches: List<Reach>,  // those of their first members
+
+  // By shape and tuple: its class, and above that the number of classes, in 16 bits each.
+  cells: List<u32>,
 }
 
-// One of the catalog's graphs under other names, with some of its classes in the lanes of a row.
-pub data View {
-  graph: Int,
-  renaming: Int,  // from the catalog's names
-  classes: Row,   // no_class in a lane that's unused
-}
+// A class of a family's first member that reaches the last object.
+pub data Writer { family: u32, tuple: u16, reached: u8 }
 
-const no_class = u32.max_value()
+// In each lane, one of the catalog's graphs under other names, and a tuple under those names.
+pub data View { graphs: Row, renamings: Row, tuples: Row }
 
 // Whether it's worth building the layer to see how large it is. If so, that fits in the room.
 pub fn could_fit(machine: Machine, objects: ObjectTotal, room: Int) -> Bool {
@@ -52,11 +53,21 @@ pub fn Layer.new(machine: Machine, objects: ObjectTotal) -> Layer {
     numbers.get_or_insert(reach_of(catalog, catalog.graph(graph)), u32(numbers.size))
   })
 
-  family_shapes = catalog.families.map(first => {
-    numbers.get_or_insert(reach_of(catalog, first), u32(numbers.size))
-  })
-
+  family_reaches = catalog.families.map(first => reach_of(catalog, first))
+  family_shapes = family_reaches.map(reach => numbers.get_or_insert(reach, u32(numbers.size)))
   shapes = parallel.map(numbers.keys(), reach => Shape.new(roots, reach, rules.roots_move_freely))
+  var writers = List<Writer>(), cells = List<u32>()
+  for family, shape in family_shapes {
+    for class in shapes[Int(shape)].classes {
+      if objects == 0 or (class.reached >> objects) & 1 == 0 { continue }
+      writers.push(Writer { family: u32(family), tuple: class.tuple, reached: u8(class.reached) })
+    }
+  }
+
+  for shape in shapes {
+    for class in shape.class_of { cells.push(u32(class | (shape.classes.size << 16))) }
+  }
+
   renamer = Renamer.new(palette)
   total_words = palette.rows * graph_shapes.sum(shape => shapes[Int(shape)].classes.size)
   Layer {
@@ -69,52 +80,48 @@ pub fn Layer.new(machine: Machine, objects: ObjectTotal) -> Layer {
     shapes,
     total_words,
     graph_shapes,
-    family_shapes,
+    writers,
+    family_reaches,
+    cells,
   }
 }
 
 pub fn Layer.bytes(self) -> Int {
-  shape_numbers = @graph_shapes.size + @family_shapes.size
-  @catalog.bytes() + @roots.bytes() + @shapes.sum(shape => shape.bytes()) + 4 * shape_numbers
+  lists = 4 * (@graph_shapes.size + @cells.size) + 8 * (@writers.size + @family_reaches.size)
+  @catalog.bytes() + @roots.bytes() + @shapes.sum(shape => shape.bytes()) + lists
 }
 
 pub inline fn Layer.shape(self, graph: Int) -> read Shape { @shapes[Int(@graph_shapes[graph])] }
-
-// That of its first member.
-pub inline fn Layer.family_shape(self, family: Int) -> read Shape {
-  @shapes[Int(@family_shapes[family])]
-}
 
 pub inline fn Layer.word_count(self, graph: Int) -> Int {
   @palette.rows * @shape(graph).classes.size
 }
 
-// The tuples are under the view's names, and each gets a lane.
-pub inline fn Layer.view(self, graph: Int, renaming: Int, tuples: [u16]) -> View {
-  class_of = @shape(graph).class_of[..]
-  original = @roots.renamed(Int(permutation.inverses[renaming]))
-  var classes = [no_class; lanes]
-  for lane, tuple in tuples { classes[lane] = u32(class_of[Int(original[Int(tuple)])]) }
-  View { graph, renaming, classes }
+// The class of a tuple that's under other names than the graph.
+pub inline fn Layer.class_of(self, graph: Int, renaming: Int, tuple: Int) -> Int {
+  Int(@shape(graph).class_of[@roots.original(renaming, tuple)])
 }
 
-// Reads the view's sets from the graph's words, which have a row's worth of others after them.
-pub inline fn Layer.load(self, view: View, words: [u32], edit sets: [Row]) {
-  width = @shape(view.graph).classes.size
-  @renamer.rename(view.renaming, edit sets, row => {
-    var gathered = pick(read_row(words, row * width), view.classes, 0)
-    var first = lanes
-    while first < width {
-      include(edit gathered, pick(read_row(words, row * width + first), view.classes, first))
-      first += lanes
-    }
-
-    gathered
-  })
+// Reads the view's sets, given where each graph's words start, and gives the places that they had.
+pub inline fn Layer.load(
+  self,
+  view: View,
+  starts: Row,
+  words: [u32],
+  edit places: [Row],
+  edit sets: [Row],
+) {
+  shapes = gather(@graph_shapes, view.graphs)
+  tuples = @roots.originals_of(view.renamings, view.tuples)
+  size = u32(@roots.tuples.size & 511)
+  cells = gather(@cells, row_of(k => shapes[k] * size + tuples[k]))
+  firsts = row_of(k => starts[k] + (cells[k] & 0xffff))
+  @renamer.load(view.renamings, firsts, row_of(k => cells[k] >> 16), words, edit places, edit sets)
 }
 
-// The bank begins with the class `first`.
-inline fn pick(bank: Row, classes: Row, first: Int) -> Row {
-  picked = row_of(k => bank[Int(classes[k] & 15)])
-  row_of(k => if classes[k] & ~15 == u32.wrap(first) { picked[k] } else { 0 })
+// One graph under one set of names. A lane that's left over repeats the last tuple.
+pub inline fn View.of(graph: Int, renaming: Int, tuples: [u16]) -> View {
+  var view = View { graphs: [u32(graph); lanes], renamings: [u32(renaming); lanes], tuples: zeros }
+  for lane in 0..lanes { view.tuples[lane] = tuples[min(lane, tuples.size - 1)] }
+  view
 }

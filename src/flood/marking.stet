@@ -1,27 +1,30 @@
 // The steps that leave a graph as it is: the collector's, unless they free something, and the
 // program's writes to roots.
+import cpu/simd
 import ./catalog { Graph }
-import ./layer { Layer }
+import ./layer { Layer, View }
 import ./permutation { factorials }
 import ./roots { Shape }
-import ./row { Row, include, lanes, nonzero, only, read_row, without, zeros }
+import ./row { Row, first_lanes, include, lanes, nonzero, only, read_row, without, zeros }
 import ./rules { RootMove }
 
 // Adds all that those steps lead to, under each of the graph's symmetries. The words are the
 // graph's, with a row's worth of others after them.
 pub simd fn settle(layer: Layer, graph: Int, edit words: [u32], edit spare: List<Row>) {
+  simd.enable_gathers()
   shape = layer.shape(graph)
-  spare.grow_to(layer.palette.rows, zeros)
-  edit sets = spare[..]
+  rows = layer.palette.rows
+  spare.grow_to(2 * rows, zeros)
 
   // The steps treat all names alike, so they keep the sets symmetric.
   symmetries = layer.catalog.symmetries(graph)
   if not symmetries.is_empty() {
     for symmetry in factors(symmetries) {
-      add_renamed(layer, graph, symmetry, edit words, edit sets)
+      add_renamed(layer, graph, symmetry, edit words, edit spare[..rows], edit spare[rows..])
     }
   }
 
+  edit sets = spare[..rows]
   _ = step_from_roots(layer.rules.starts, shape, edit words)
   records = layer.catalog.graph(graph)
   loop {
@@ -58,13 +61,14 @@ inline fn add_renamed(
   symmetry: u16,
   edit words: [u32],
   edit sets: [Row],
+  edit places: [Row],
 ) {
   shape = layer.shape(graph)
   var tuples = [u16(0); lanes]
   for bank in 0..shape.banks {
     classes = shape.classes.chunk_up_to(bank, lanes)
     for lane, class in classes { tuples[lane] = class.tuple }
-    layer.load(layer.view(graph, Int(symmetry), tuples[..classes.size]), words, edit sets)
+    layer.load(View.of(graph, Int(symmetry), tuples), zeros, words, edit places, edit sets)
     save(shape, bank, sets, edit words)
   }
 }
@@ -114,10 +118,11 @@ inline fn scan_each(layer: Layer, records: Graph, edit sets: [Row]) -> Bool {
 }
 
 inline fn save(shape: Shape, bank: Int, sets: [Row], edit words: [u32]) {
+  used = first_lanes(shape.classes.size - bank * lanes)
   for row, more in sets {
     at = row * shape.classes.size + bank * lanes
     var both = read_row(words, at)
-    include(edit both, more)
+    include(edit both, only(used, more))
     words[at..at + lanes].copy_from(both)
   }
 }

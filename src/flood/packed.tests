@@ -57,7 +57,7 @@ fn place(layer: Layer, layout: Layout, state: State) -> (Int, Int, u32) {
 pub fn store_of(layer: Layer, layout: Layout, states: [State]) -> Store {
   var store = Store.new(layer)
   var outboxes = store.outboxes()
-  _ = store.add_found(edit outboxes, states.size, (known, from, to, edit outbox) => {
+  store.add_found(edit outboxes, states.size, (known, from, to, edit outbox) => {
     for state in states[from..to] {
       (graph, word, bit) = place(layer, layout, state)
       known.post_word(graph, word, bit, edit outbox)
@@ -69,7 +69,7 @@ pub fn store_of(layer: Layer, layout: Layout, states: [State]) -> Store {
 
 pub fn holds(layer: Layer, store: Store, layout: Layout, state: State) -> Bool {
   (graph, word, bit) = place(layer, layout, state)
-  store.words(graph)[word] & bit != 0
+  store.words_of(graph)[word] & bit != 0
 }
 
 // A state that a search could reach, with all of the machine's objects. None of them was freed.

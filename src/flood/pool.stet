@@ -2,6 +2,7 @@
 import ./layer { Layer }
 import ./marking
 import ./palette { idle_bit }
+import ./row { lanes }
 import ./store { Outbox, Store, Time }
 import ./writing
 
@@ -21,7 +22,7 @@ pub fn Pool.new(take layer: Layer) -> Pool {
   var store = Store.new(layer)
   if layer.objects == 0 {
     var outboxes = store.outboxes()
-    _ = store.add_found(edit outboxes, 1, (known, _, _, edit outbox) => {
+    store.add_found(edit outboxes, 1, (known, _, _, edit outbox) => {
       known.post_word(0, 0, u32(1) << idle_bit, edit outbox)
     })
   }
@@ -35,10 +36,12 @@ pub fn Pool.is_full(self) -> Bool { @filled_at == @store.now }
 // Takes every step that keeps the same objects. Returns the time at which it was last filled.
 pub fn Pool.fill(edit self) -> Time {
   since = @filled_at
-  batches = @batches()
   var outboxes = @store.outboxes()
+  bank_words = @layer.catalog.family_size * @layer.palette.rows * lanes
+  most_banks = min(batch_words / bank_words, @layer.writers.size.ceil_div(lanes * fewest_batches))
+  batch_size = lanes * max(most_banks, 1).round_up(outboxes.size)
+  batches = @layer.writers.size.ceil_div(batch_size)
   var settled_at = since, written_at = List.filled(batches, since)
-  families = if @layer.objects == 0 { 0 } else { @layer.catalog.families.size }
   loop {
     @store.extend_changed(settled_at, (graph, edit words, edit spare) => {
       marking.settle(@layer, graph, edit words, edit spare)
@@ -46,12 +49,16 @@ pub fn Pool.fill(edit self) -> Time {
 
     settled_at = @store.now
     for batch, edit last_time in written_at {
-      first = families * batch / batches
-      count = families * (batch + 1) / batches - first
+      writers = @layer.writers.chunk_up_to(batch, batch_size)
       stale = replace(edit last_time, @store.now)
-      _ = @store.add_found(edit outboxes, count, (known, from, to, edit outbox) => {
-        writing.write_fields(@layer, known, first + from, first + to, stale, edit outbox)
-      })
+      @store.add_found(
+        edit outboxes,
+        writers.size.ceil_div(lanes),
+        (known, from, to, edit outbox) => {
+          own = writers[from * lanes..min(to * lanes, writers.size)]
+          writing.write_fields(@layer, known, own, stale, edit outbox)
+        },
+      )
     }
 
     if @store.now == settled_at { return replace(edit @filled_at, settled_at) }
@@ -76,7 +83,7 @@ pub inline fn Pool.add_from_graphs(
   for batch in 0..batches {
     first = graphs * batch / batches
     count = graphs * (batch + 1) / batches - first
-    _ = @store.add_found(edit outboxes, count, (known, from, to, edit outbox) => {
+    @store.add_found(edit outboxes, count, (known, from, to, edit outbox) => {
       for graph in first + from..first + to {
         if source.store.has_changed(graph, since) { find(@layer, known, graph, edit outbox) }
       }

@@ -1,89 +1,155 @@
-// Renames the objects in whole sets of colorings, which means reordering the colorings' digits.
+// Loads sets of colorings with their objects renamed, each lane in its own way. That means
+// reordering the colorings' digits.
 //
-// The digits within a word are reordered by swapping its bits, and those that choose the row by
-// moving whole rows. Then any digits that have to cross from one kind to the other are swapped.
+// The digits that choose the row are reordered as the words are read, and those within a word by
+// swapping its bits. Then any digits that have to cross from one kind to the other are swapped.
 import ./palette { Palette, powers_of_3, word_digits }
-import ./permutation { Permutation, compose, factorials, number_of, swapping }
-import ./row { Row, row_of }
+import ./permutation { Permutation, compose, factorials, inverses, number_of, swapping }
+import ./row { Row, gather, nonzero, row_of, zeros }
 
-// Two digits of a word trade places, by two swaps of bits. Those in `near` go `distance` bits up,
-// and those in `far` go twice as far.
-data WordSwap { near: u32 = 0, far: u32 = 0, distance: u32 = 0 }
+// How a plane is reordered. From the lowest bit up, it has:
+//
+//   2 bits           the digit of the word that first trades places with its last, from 0
+//   1 bit            whether its first two then trade places
+//   and for each digit of the row,
+//     2 bits         the digit that it's read from
+//     2 bits         the digit of the word that it then trades places with, or no_digit
+//   3 bits           the scanned object of the plane that's read, from 0
+type Plan = u32
 
-data Plan {
-  word_order: u8,  // a permutation's number
-  row_order: u8,   // the same, counting from the first digit that chooses the row
-  crossing_count: u8,
-  crossings: [(u8, u8); word_digits],  // a digit of the word and one of the row, both from 0
-}
+const row_digits = 4
+const no_digit = 3
+const source_at = 3 + 4 * row_digits
 
-// These are indexed by a permutation's number.
+// By a permutation's number.
 const plans: List<Plan> = permutation.all.map(each => plan_for(each))
-const word_swaps: List<[WordSwap; 2]> = permutation.all[..6].map(each => word_swaps_for(each))
-const moved_rows: List<[u8; 81]> = permutation.all[..24].map(each => moved_rows_for(each))
 
-const zero_digits: [u32; word_digits] = [bits_with(0, 0), bits_with(1, 0), bits_with(2, 0)]
+// By a digit of the word.
+const units: [u32; 4] = [1, 3, 9, 0]
+const zero_digits: [u32; 4] = [bits_with(0, 0), bits_with(1, 0), bits_with(2, 0), 0]
+
+// By a digit of the row.
+const strides: [u32; row_digits] = [1, 3, 9, 27]
 
 pub type Renamer {
   objects: Size,
   plain_rows: Size,
   cursor_fields: Size,
   cursor_rows: Size,
-
-  // By renaming and scanned object, how the digits of that object's planes are reordered.
-  cursor_orders: List<[u16; 8]>,
+  cursor_plans: List<Plan>,  // by the scanned object's new name, and then by renaming
 }
 
 pub fn Renamer.new(palette: Palette) -> Renamer {
   last = palette.objects
-  renamings = if palette.cursor_fields == 0 { 0 } else { factorials[last] }
+  var cursor_plans = List<Plan>()
+  for object in 1..=if palette.cursor_fields == 0 { 0 } else { last } {
+    for number, renaming in permutation.all[..factorials[last]] {
+      source = Int(permutation.all[Int(inverses[number])][object])
+      order = compose(compose(swapping(source, last), renaming), swapping(object, last))
+      cursor_plans.push(plans[number_of(order)] | u32((source - 1) << source_at))
+    }
+  }
+
   Renamer {
     objects: last,
     plain_rows: palette.plain_rows,
     cursor_fields: palette.cursor_fields,
     cursor_rows: palette.cursor_rows,
-    cursor_orders: permutation.all[..renamings].map(renaming => {
-      var orders = [u16(0); 8]
-      for object in 1..=last {
-        renamed = compose(swapping(object, last), renaming)
-        orders[object] = u16(number_of(compose(renamed, swapping(Int(renaming[object]), last))))
-      }
-
-      orders
-    }),
+    cursor_plans,
   }
 }
 
-// Fills `renamed` with the sets whose rows are given by `row`.
-pub inline fn Renamer.rename(self, renaming: Int, edit renamed: [Row], row: fn(Int) -> Row) {
-  reorder(renaming, edit renamed[..@plain_rows], row)
-  for field in 0..@cursor_fields {
-    planes = @plain_rows + field * @objects * @cursor_rows
-    for object in 1..=@objects {
-      from = planes + (object - 1) * @cursor_rows
-      to = planes + (Int(permutation.all[renaming][object]) - 1) * @cursor_rows
-      order = Int(@cursor_orders[renaming][object])
-      reorder(order, edit renamed[to..to + @cursor_rows], i => row(from + i))
+// A lane's words begin at its start, and are its width apart. This also gives the places that they
+// were read from, which is where `restore` leaves them.
+pub inline fn Renamer.load(
+  self,
+  renamings: Row,
+  starts: Row,
+  widths: Row,
+  words: [u32],
+  edit places: [Row],
+  edit sets: [Row],
+) {
+  @each_plane(renamings, (plan, first, end, source) => {
+    find_places(
+      plan,
+      row_of(k => starts[k] + widths[k] * source[k]),
+      widths,
+      edit places[first..end],
+    )
+    (to_last, first_two) = word_swaps(plan)
+    for row in first..end {
+      sets[row] = first_two.of(to_last.of(gather(words, places[row])))
+    }
+
+    cross_each(plan, edit sets[first..end])
+  })
+}
+
+// Undoes the swaps that `load` made.
+pub inline fn Renamer.restore(self, renamings: Row, edit sets: [Row]) {
+  @each_plane(renamings, (plan, first, end, _) => {
+    cross_each(plan, edit sets[first..end])
+    (to_last, first_two) = word_swaps(plan)
+    for edit row in sets[first..end] { row = to_last.of(first_two.of(row)) }
+  })
+}
+
+// Calls visit with a plane's plans, the range of its rows, and the first row that it's read from.
+inline fn Renamer.each_plane(self, renamings: Row, visit: fn(Row, Int, Int, Row)) {
+  visit(gather(plans, renamings), 0, @plain_rows, zeros)
+  if @cursor_fields == 0 { return }
+  for object in 0..@objects {
+    plan = gather(@cursor_plans.chunk(object, factorials[@objects]), renamings)
+    rows = u8(@cursor_rows)
+    for field in 0..@cursor_fields {
+      planes = u16(@plain_rows + field * @objects * rows)
+      first = planes + object * rows
+      visit(plan, first, first + rows, row_of(k => planes + ((plan[k] >> source_at) & 7) * rows))
     }
   }
 }
 
-inline fn reorder(order: Int, edit plane: [Row], row: fn(Int) -> Row) {
-  plan = plans[order]
-  [first, second] = word_swaps[Int(plan.word_order)]
-  moved = moved_rows[Int(plan.row_order)]
-  for i in 0..plane.size {
-    words = row(i)
-    plane[Int(moved[i])] = row_of(k => second.of(first.of(words[k])))
-  }
-
-  for (word_digit, row_digit) in plan.crossings[..Int(plan.crossing_count)] {
-    cross(Int(word_digit), powers_of_3[Int(row_digit)], edit plane)
+inline fn find_places(plan: Row, starts: Row, widths: Row, edit places: [Row]) {
+  places[0] = starts
+  for digit in 0..row_digits {
+    done = Int(strides[digit])
+    if done == places.size { return }
+    step = row_of(k => (widths[k] & 0xffff) * strides[Int((plan[k] >> (3 + 4 * digit)) & 3)])
+    for i in 0..2 * done {
+      earlier = copy places[i]
+      places[done + i] = row_of(k => earlier[k] + step[k])
+    }
   }
 }
 
-inline fn WordSwap.of(self, word: u32) -> u32 {
-  swap_bits(swap_bits(word, @near, @distance), @far, @distance << 1)
+// Two digits of a word trade places, by two swaps of bits. Those in `near` go `distance` bits up,
+// and those in `far` go twice as far.
+data WordSwap { near: Row, far: Row, distance: Row }
+
+const near_to_last: [u32; 4] = [near_bits(0, 2), near_bits(1, 2), 0, 0]
+const far_to_last: [u32; 4] = [far_bits(0, 2), far_bits(1, 2), 0, 0]
+const distance_to_last: [u32; 4] = [8, 6, 0, 0]
+const near_first_two = near_bits(0, 1)
+const far_first_two = far_bits(0, 1)
+
+inline fn word_swaps(plan: Row) -> (WordSwap, WordSwap) {
+  (
+    WordSwap {
+      near: row_of(k => near_to_last[Int(plan[k] & 3)]),
+      far: row_of(k => far_to_last[Int(plan[k] & 3)]),
+      distance: row_of(k => distance_to_last[Int(plan[k] & 3)]),
+    },
+    WordSwap {
+      near: row_of(k => if plan[k] & 4 != 0 { near_first_two } else { 0 }),
+      far: row_of(k => if plan[k] & 4 != 0 { far_first_two } else { 0 }),
+      distance: row_of(_ => 2),
+    },
+  )
+}
+
+inline fn WordSwap.of(self, row: Row) -> Row {
+  row_of(k => swap_bits(swap_bits(row[k], @near[k], @distance[k]), @far[k], @distance[k] << 1))
 }
 
 inline fn swap_bits(word: u32, mask: u32, distance: u32) -> u32 {
@@ -96,17 +162,31 @@ inline fn difference(low: u32, high: u32, mask: u32, distance: u32) -> u32 {
   (low ^ (high >> Int(distance & 31))) & mask
 }
 
-// Swaps a digit of the word with the one that's worth `stride` rows.
-inline fn cross(word_digit: Int, stride: Int, edit plane: [Row]) {
-  zero = zero_digits[word_digit]
-  unit = u32(powers_of_3[word_digit])
+// No digit is in two of these swaps, so they undo themselves.
+inline fn cross_each(plan: Row, edit plane: [Row]) {
+  var stride = 1, rest = row_of(k => plan[k] >> 5)
+  while stride < plane.size {
+    zero = row_of(k => zero_digits[Int(rest[k] & 3)])
+    if nonzero(zero) != 0 {
+      cross(zero, row_of(k => units[Int(rest[k] & 3)]), stride, edit plane)
+    }
+
+    rest = row_of(k => rest[k] >> 4)
+    stride *= 3
+  }
+}
+
+// Swaps the digit of the word that's worth `unit` bits with the one that's worth `stride` rows.
+inline fn cross(zero: Row, unit: Row, stride: Int, edit plane: [Row]) {
+  one = row_of(k => zero[k] << Int(unit[k] & 31))
+  two_units = row_of(k => unit[k] << 1)
   var start = 0
   while start < plane.size {
     for i in start..start + stride {
       var a = copy plane[i], b = copy plane[i + stride], c = copy plane[i + 2 * stride]
       trade(edit b, edit a, zero, unit)
-      trade(edit c, edit a, zero, unit << 1)
-      trade(edit c, edit b, zero << Int(unit & 31), unit)
+      trade(edit c, edit a, zero, two_units)
+      trade(edit c, edit b, one, unit)
       (plane[i], plane[i + stride], plane[i + 2 * stride]) = (a, b, c)
     }
 
@@ -114,56 +194,44 @@ inline fn cross(word_digit: Int, stride: Int, edit plane: [Row]) {
   }
 }
 
-inline fn trade(edit low: Row, edit high: Row, mask: u32, distance: u32) {
-  changed = row_of(k => difference(low[k], high[k], mask, distance))
+inline fn trade(edit low: Row, edit high: Row, mask: Row, distance: Row) {
+  changed = row_of(k => difference(low[k], high[k], mask[k], distance[k]))
   low = row_of(k => low[k] ^ changed[k])
-  high = row_of(k => high[k] ^ (changed[k] << Int(distance & 31)))
+  high = row_of(k => high[k] ^ (changed[k] << Int(distance[k] & 31)))
 }
 
+// It works back from the last swap, until no digit is left to cross.
 fn plan_for(renaming: Permutation) -> Plan {
-  var plan = Plan { word_order: 0, row_order: 0, crossing_count: 0, crossings: [(0, 0); 3] }
-  var rest = renaming
+  var rest = renaming, partners = [no_digit; row_digits]
   for leaving in 1..=word_digits {
     high = Int(rest[leaving])
     if high <= word_digits { continue }
     arrival = rest[word_digits + 1..].first_where(to => to <= word_digits)
     low = Int(arrival else panic("as many digits arrive as leave"))
     rest = compose(rest, swapping(low, high))
-    plan.crossings[Int(plan.crossing_count)] = (u8(low - 1), u8(high - word_digits - 1))
-    plan.crossing_count += 1
+    partners[high - word_digits - 1] = low - 1
   }
 
-  var in_word = permutation.identity, in_row = permutation.identity
-  for digit in 1..=word_digits { in_word[digit] = rest[digit] }
-  for digit in 1..8 - word_digits { in_row[digit] = rest[digit + word_digits] - word_digits }
-  Plan { ..plan, word_order: u8(number_of(in_word)), row_order: u8(number_of(in_row)) }
-}
-
-fn word_swaps_for(order: Permutation) -> [WordSwap; 2] {
-  to_last = order.find(3) else panic("every digit has a source")
-  rest = compose(swapping(to_last, 3), order)
-  [word_swap(to_last - 1, 2), word_swap(Int(rest[2]) - 1, 1)]
-}
-
-fn word_swap(low: Int, high: Int) -> WordSwap {
-  if low == high { return WordSwap {} }
-  WordSwap {
-    near: (bits_with(low, 1) & bits_with(high, 0)) | (bits_with(low, 2) & bits_with(high, 1)),
-    far: bits_with(low, 2) & bits_with(high, 0),
-    distance: u32(powers_of_3[high] - powers_of_3[low]),
-  }
-}
-
-fn moved_rows_for(order: Permutation) -> [u8; 81] {
-  var moved = [u8(0); 81]
-  for row, edit to in moved {
-    for digit in 0..4 {
-      to += u8(row / powers_of_3[digit] % 3 * powers_of_3[Int(order[digit + 1]) - 1])
-    }
+  to_last = source_of(rest, word_digits)
+  swaps_first_two = compose(swapping(to_last, word_digits), rest)[1] != 1
+  var plan = (to_last - 1) | (Int(swaps_first_two) << 2)
+  for digit, partner in partners {
+    source = source_of(rest, word_digits + 1 + digit) - word_digits - 1
+    plan |= (source | (partner << 2)) << (3 + 4 * digit)
   }
 
-  moved
+  u32(plan)
 }
+
+fn source_of(order: Permutation, digit: Int) -> Int {
+  order.find(u8(digit)) else panic("every digit has a source")
+}
+
+fn near_bits(low: Int, high: Int) -> u32 {
+  (bits_with(low, 1) & bits_with(high, 0)) | (bits_with(low, 2) & bits_with(high, 1))
+}
+
+fn far_bits(low: Int, high: Int) -> u32 { bits_with(low, 2) & bits_with(high, 0) }
 
 // The bits of a word for which a digit has this value.
 fn bits_with(digit: Int, value: Int) -> u32 {

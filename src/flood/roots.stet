@@ -7,7 +7,7 @@ import arrays
 import ../layout { Ref, Refs, RootCount, each_ref, nil }
 import ./catalog { Catalog, Graph }
 import ./permutation { ObjectTotal, factorials }
-import ./row { Lanes, lanes }
+import ./row { Lanes, Row, gather, lanes, row_of }
 
 pub data Tuple { held: [u8; 4], refs: Refs }
 
@@ -17,7 +17,7 @@ pub type Reach = u64
 pub type Roots {
   pub readonly count: RootCount,
   pub readonly tuples: List<Tuple>,  // Those of fewer objects come first, in the same order.
-  renamed_tuples: List<u16> = [],    // by permutation, and then by tuple
+  originals: List<u32> = [],  // by permutation and tuple, the tuple that's renamed to that one
 }
 
 pub data Class {
@@ -38,19 +38,17 @@ pub type Shape {
 pub fn Roots.new(objects: ObjectTotal, count: RootCount) -> Roots {
   var roots = Roots { count, tuples: tuples_up_to(objects, count) }
   size = roots.tuples.size
-  var renamed = List.filled_by(size, tuple => u16(tuple))
-  renamed.reserve(factorials[objects] * size)
+  var originals = List.filled_by(size, tuple => u32(tuple))
+  originals.reserve(factorials[objects] * size)
   for last in 2..=objects {
     for other in reverse 1..last {
       swap = permutation.swapping(other, last)
       swapped = roots.tuples.map(tuple => roots.number(arrays.map(tuple.held, x => swap[Int(x)])))
-      for rest in 0..factorials[last - 1] {
-        for tuple in swapped { renamed.push(renamed[rest * size + tuple]) }
-      }
+      for i in 0..factorials[last - 1] * size { originals.push(u32(swapped[Int(originals[i])])) }
     }
   }
 
-  roots.renamed_tuples = renamed
+  roots.originals = originals
   roots
 }
 
@@ -68,11 +66,17 @@ fn tuples_up_to(last: Ref, count: Int) -> List<Tuple> {
   tuples
 }
 
-pub fn Roots.bytes(self) -> Int { 2 * @renamed_tuples.size }
+pub fn Roots.bytes(self) -> Int { 4 * @originals.size }
 
-// The number of each tuple after a renaming.
-pub inline fn Roots.renamed(self, renaming: Int) -> [u16] {
-  @renamed_tuples.chunk(renaming, @tuples.size)
+// The tuple that a renaming turns into this one.
+pub inline fn Roots.original(self, renaming: Int, tuple: Int) -> Int {
+  Int(@originals[renaming * @tuples.size + tuple])
+}
+
+// The same, in each lane.
+pub inline fn Roots.originals_of(self, renamings: Row, tuples: Row) -> Row {
+  size = u32(@tuples.size & 511)
+  gather(@originals, row_of(k => renamings[k] * size + tuples[k]))
 }
 
 // The number of the tuple that's left when a root that holds `old` is given `new`.

@@ -8,9 +8,9 @@ test "each tuple is listed once, and follows a renaming" {
   expect roots.tuples.size == tuple_count(objects + 1, count)
   for number, tuple in roots.tuples { expect roots.number(tuple.held) == number }
   for renaming, names in permutation.all[..factorials[objects]] {
-    for tuple, renamed in roots.renamed(renaming) {
-      expected = sorted_held(roots, tuple).map(held => names[Int(held)]).sorted()
-      expect sorted_held(roots, Int(renamed)) == expected
+    for tuple in 0..roots.tuples.size {
+      original = sorted_held(roots, roots.original(renaming, tuple))
+      expect original.map(held => names[Int(held)]).sorted() == sorted_held(roots, tuple)
     }
   }
 }

@@ -43,3 +43,6 @@ pub inline fn read_row(words: [u32], at: Int) -> Row {
   window = words[at..at + lanes]
   row_of(k => window[k])
 }
+
+// One instruction, in a function that has called `simd.enable_gathers`.
+pub inline fn gather(table: [u32], at: Row) -> Row { row_of(k => table[Int(at[k])]) }

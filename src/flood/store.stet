@@ -4,133 +4,144 @@
 // Then each part takes in its own post, so no two threads ever write to the same memory.
 import parallel
 import ./layer { Layer, View }
-import ./row { Row, lanes, nonzero }
-import ./permutation
+import ./row { Lanes, Row, gather, include, lanes, nonzero, without, zeros }
 
 // It counts the rounds in which a store can change, from 1.
 pub type Time = u32
 
-pub type Store { part_bits: Int where 0 <= it <= 4, parts: List<Part>, pub readonly now: Time = 1 }
+pub type Store {
+  part_bits: Int where 0 <= it <= 4,
+  part_words: Size,
+  part_graphs: Size,
+  starts: List<u32>,  // by graph
 
-type Part {
+  // These have the same room for each part.
   words: List<u32>,
-  starts: List<u32>,       // for each of its graphs
-  changed_at: List<Time>,  // the same
+  changed_at: List<Time>,
+  pub readonly now: Time = 1,
 }
 
-// Some bits for one of a part's words.
-data Find { at: u32, bits: u32 }
+// It's about one lane of some of an outbox's rows. Half of them are places in the store, and the
+// rest are bits to set there.
+data Letter { graph: u32, first_row: u32, rows: u16, lane: u8 }
 
-// What one worker has found for one part, and the graphs that it's about.
-type Parcel { finds: List<Find> = [], graphs: List<u32> = [] }
-
-pub type Outbox { parcels: List<Parcel> }
+// What one worker has found, with a list of letters for each part.
+pub type Outbox { rows: List<Row>, letters: List<List<Letter>> }
 
 // With fewer rows than this in all, a layer isn't worth sharing between threads.
 const shared_rows = 512
 
+// More words than this couldn't be found by a lane, once the parts have been evened out.
+pub const most_words = 1 << 30
+
 pub fn store_bytes(layer: Layer) -> Int { 4 * (layer.total_words + 2 * layer.catalog.size()) }
 
 pub fn Store.new(layer: Layer) -> Store {
-  part_bits = if layer.catalog.size() * layer.palette.rows < shared_rows { 0 } else { 4 }
-  parts = parallel.filled_by(1 << part_bits, part => {
-    var starts = List<u32>(), size = 0, graph = part
-    while graph < layer.catalog.size() {
-      starts.push(u32(size))
-      size += layer.word_count(graph)
-      graph += 1 << part_bits
-    }
-
-    Part { words: List.filled(size + lanes, 0), changed_at: List.filled(starts.size, 0), starts }
+  graphs = layer.catalog.size()
+  part_bits = if graphs * layer.palette.rows < shared_rows { 0 } else { 4 }
+  parts = 1 << part_bits
+  var sizes = [0; 16]
+  var starts = List.filled_by(graphs, graph => {
+    edit size = sizes[graph & (parts - 1)]
+    u32(replace(edit size, size + layer.word_count(graph)))
   })
 
-  Store { part_bits, parts }
+  part_words = ((sizes.max() else 0) + lanes).round_up(lanes)
+  for graph, edit start in starts { start += u32((graph & (parts - 1)) * part_words) }
+  part_graphs = graphs.ceil_div(parts).round_up(lanes)
+  words = List.filled(parts * part_words, u32(0))
+  changed_at = List.filled(parts * part_graphs, Time(0))
+  Store { part_bits, part_words, part_graphs, starts, words, changed_at }
 }
 
 // One for each worker.
 pub fn Store.outboxes(self) -> List<Outbox> {
-  List.filled(@parts.size, Outbox { parcels: List.filled(@parts.size, Parcel {}) })
+  parts = 1 << @part_bits
+  List.filled(parts, Outbox { rows: [], letters: List.filled(parts, []) })
 }
 
 // These begin with the graph's words, and go on for at least a row after them.
-pub inline fn Store.words(self, graph: Int) -> [u32] {
-  (part, i) = @place(graph)
-  @parts[part].words[Int(@parts[part].starts[i])..]
-}
+pub inline fn Store.words_of(self, graph: Int) -> [u32] { @words[Int(@starts[graph])..] }
 
 pub inline fn Store.has_changed(self, graph: Int, since: Time) -> Bool {
-  (part, i) = @place(graph)
-  @parts[part].changed_at[i] >= since
+  @changed_at[@part_of(graph) * @part_graphs + (graph >> @part_bits)] >= since
 }
 
-// Posts some bits for one of a graph's words.
-pub fn Store.post_word(self, graph: Int, word: Int, bits: u32, edit outbox: Outbox) {
-  (part, i) = @place(graph)
-  outbox.parcels[part].finds.push(Find { at: @parts[part].starts[i] + u32(word), bits })
-  outbox.parcels[part].graphs.push(u32(i))
+// Reads the view's sets, and gives the places to post more of them to.
+pub inline fn Store.load(self, layer: Layer, view: View, edit places: [Row], edit sets: [Row]) {
+  layer.load(view, gather(@starts, view.graphs), @words, edit places, edit sets)
 }
 
-// Posts the sets whose rows are given by `row`, which are under the view's names.
+// Posts whatever was found in these lanes and wasn't loaded.
 pub inline fn Store.post(
   self,
   layer: Layer,
   view: View,
-  edit spare: [Row],
+  used: Lanes,
+  places: [Row],
+  loaded: [Row],
+  found: [Row],
   edit outbox: Outbox,
-  row: fn(Int) -> Row,
 ) {
-  layer.renamer.rename(Int(permutation.inverses[view.renaming]), edit spare, row)
-  (part, i) = @place(view.graph)
-  edit parcel = outbox.parcels[part]
-  parcel.graphs.push(u32(i))
-  width = u32(layer.shape(view.graph).classes.size)
-  var start = @parts[part].starts[i]
-  for words in spare {
-    var remaining = nonzero(words)
-    while remaining != 0 {
-      lane = remaining.trailing_zeros() & 15
-      parcel.finds.push(Find { at: start + view.classes[lane], bits: words[lane] })
-      remaining &= remaining - 1
-    }
+  var fresh = zeros
+  for row, known in loaded { include(edit fresh, without(found[row], known)) }
+  var remaining = nonzero(fresh) & used
+  if remaining == 0 { return }
 
-    start += width
+  first_row = outbox.rows.size
+  for row in places { outbox.rows.push(row) }
+  for row in found { outbox.rows.push(row) }
+  layer.renamer.restore(view.renamings, edit outbox.rows[first_row + places.size..])
+  while remaining != 0 {
+    lane = remaining.trailing_zeros() & 15
+    graph = view.graphs[lane]
+    letter = Letter { graph, first_row: u32(first_row), rows: u16(places.size), lane: u8(lane) }
+    outbox.letters[@part_of(Int(graph))].push(letter)
+    remaining &= remaining - 1
   }
 }
 
-// Each worker gets a share of the items, and then all that they've posted is added. Returns whether
-// there was any.
+// Posts some bits for one of a graph's words.
+pub fn Store.post_word(self, graph: Int, word: Int, bits: u32, edit outbox: Outbox) {
+  letter = Letter { graph: u32(graph), first_row: u32(outbox.rows.size), rows: 1, lane: 0 }
+  outbox.letters[@part_of(graph)].push(letter)
+  outbox.rows.extend([[@starts[graph] + u32(word); lanes], [bits; lanes]])
+}
+
+// Each worker gets a share of the items, and then all that they've posted is added.
 pub inline fn Store.add_found(
   edit self,
   edit outboxes: [Outbox],
   items: Int,
   find: pure fn(Store, Int, Int, edit Outbox),
-) -> Bool {
+) {
   workers = outboxes.size
   outboxes.parallel_each((worker, edit outbox) => {
-    for edit parcel in outbox.parcels {
-      parcel.finds.clear()
-      parcel.graphs.clear()
-    }
-
+    outbox.rows.clear()
+    for edit letters in outbox.letters { letters.clear() }
     find(self, items * worker / workers, items * (worker + 1) / workers, edit outbox)
   })
 
-  @deliver(outboxes)
+  if outboxes.any(outbox => not outbox.rows.is_empty()) { @deliver(outboxes) }
 }
 
-fn Store.deliver(edit self, outboxes: [Outbox]) -> Bool {
-  if outboxes.all(outbox => outbox.parcels.all(parcel => parcel.graphs.is_empty())) { return false }
-
-  now = @now
-  @parts.parallel_each((number, edit part) => {
+fn Store.deliver(edit self, outboxes: [Outbox]) {
+  (now, part_bits, part_words) = (@now, @part_bits, @part_words)
+  each_part(edit @words, edit @changed_at, 1 << part_bits, (part, edit words, edit changed_at) => {
     for outbox in outboxes {
-      for find in outbox.parcels[number].finds { part.words[Int(find.at)] |= find.bits }
-      for i in outbox.parcels[number].graphs { part.changed_at[Int(i)] = now }
+      for letter in outbox.letters[part] {
+        changed_at[Int(letter.graph >> part_bits)] = now
+        (rows, lane) = (Int(letter.rows), Int(letter.lane & 15))
+        places = outbox.rows[Int(letter.first_row)..][..rows]
+        found = outbox.rows[letter.first_row + rows..][..rows]
+        for row in 0..rows {
+          words[places[row][lane] - part * part_words] |= found[row][lane]
+        }
+      }
     }
   })
 
   @now += 1
-  true
 }
 
 // Lets `extend` add to the words of each graph that has changed. Each thread gives it spare rows.
@@ -139,20 +150,30 @@ pub inline fn Store.extend_changed(
   since: Time,
   extend: pure fn(Int, edit [u32], edit List<Row>),
 ) {
-  (now, part_bits) = (@now, @part_bits)
-  @parts.parallel_each((number, edit part) => {
+  (now, part_bits, part_words) = (@now, @part_bits, @part_words)
+  each_part(edit @words, edit @changed_at, 1 << part_bits, (part, edit words, edit changed_at) => {
     var spare = List<Row>()
-    for i, start in part.starts {
-      if part.changed_at[i] < since { continue }
-      extend((i << part_bits) + number, edit part.words[Int(start)..], edit spare)
-      part.changed_at[i] = now
+    for i, edit time in changed_at {
+      if time < since { continue }
+      graph = (i << part_bits) + part
+      extend(graph, edit words[@starts[graph] - part * part_words..], edit spare)
+      time = now
     }
   })
 
   @now += 1
 }
 
-// Returns the graph's part, and its position there.
-inline fn Store.place(self, graph: Int) -> (Int, Int) {
-  (graph & ((1 << @part_bits) - 1), graph >> @part_bits)
+inline fn each_part(
+  edit words: [u32],
+  edit times: [Time],
+  parts: Int,
+  change: pure fn(Int, edit [u32], edit [Time]),
+) {
+  (part_words, part_graphs) = (words.size / parts, times.size / parts)
+  parallel.each_index(parts, part => {
+    change(part, edit words.chunk(part, part_words), edit times.chunk(part, part_graphs))
+  })
 }
+
+inline fn Store.part_of(self, graph: Int) -> Int { graph & ((1 << @part_bits) - 1) }

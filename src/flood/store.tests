@@ -3,7 +3,7 @@ import ../barrier { Barrier, Scan }
 import ../layout { Layout }
 import ../machine { Machine }
 import ./colorings { random_sets }
-import ./row { only, zeros }
+import ./row { first_lanes, only }
 import ./permutation
 
 fn layer_of(layout: Layout, scan: Scan) -> Layer {
@@ -21,26 +21,27 @@ test "what's posted under some names is loaded under them, from that graph alone
     graph = rng.below(layer.catalog.size())
     renaming = rng.below(permutation.factorials[layer.objects])
     classes = layer.shape(graph).classes.last_items(5)
-    tuples = classes.map(class => layer.roots.renamed(renaming)[Int(class.tuple)])
-    view = layer.view(graph, renaming, tuples)
-    used = (u32(1) << tuples.size) - 1
-    sets = random_sets(layer.palette, edit rng).map(words => only(used, words))
+    inverse = Int(permutation.inverses[renaming])
+    tuples = classes.map(class => u16(layer.roots.original(inverse, Int(class.tuple))))
+    view = View.of(graph, renaming, tuples)
+    used = first_lanes(tuples.size)
+    sets = random_sets(layer.palette, edit rng)
+    var loaded = List.filled(sets.size, zeros), places = copy loaded
+    store.load(layer, view, edit places, edit loaded)
 
     var outboxes = store.outboxes()
-    expect store.add_found(edit outboxes, 1, (known, from, to, edit outbox) => {
-      var spare = copy sets
+    store.add_found(edit outboxes, 1, (known, from, to, edit outbox) => {
       for _ in from..to {
-        known.post(layer, view, edit spare, edit outbox, i => sets[i])
+        known.post(layer, view, used, places, loaded, sets, edit outbox)
       }
     })
 
-    var loaded = List.filled(sets.size, zeros)
-    layer.load(view, store.words(graph), edit loaded)
-    expect loaded == sets
+    store.load(layer, view, edit places, edit loaded)
+    expect loaded.map(row => only(used, row)) == sets.map(row => only(used, row))
     for other in 0..layer.catalog.size() {
       expect store.has_changed(other, 1) == (other == graph)
       if other != graph {
-        expect store.words(other)[..layer.word_count(other)].all(word => word == 0)
+        expect store.words_of(other)[..layer.word_count(other)].all(word => word == 0)
       }
     }
   }
@@ -50,14 +51,16 @@ test "all the workers can post to the same word at once" {
   var store = Store.new(layer_of(Layout { objects: 6, fields: 1, roots: 1 }, :whole))
   var outboxes = store.outboxes()
   expect outboxes.size > 1
-  expect store.add_found(edit outboxes, 27, (known, from, to, edit outbox) => {
+  store.add_found(edit outboxes, 27, (known, from, to, edit outbox) => {
     for bit in from..to { known.post_word(40, 3, u32(1) << bit, edit outbox) }
   })
 
-  expect store.words(40)[3] == (u32(1) << 27) - 1
-  expect not store.add_found(edit outboxes, 27, (_, _, _, edit _outbox) => {})
+  expect store.words_of(40)[3] == (u32(1) << 27) - 1
+  before = store.now
+  store.add_found(edit outboxes, 27, (_, _, _, edit _outbox) => {})
+  expect store.now == before
 
   store.extend_changed(1, (graph, edit words, edit _spare) => { words[0] = u32(graph) })
-  expect store.words(40)[0] == 40 and store.words(41)[0] == 0
+  expect store.words_of(40)[0] == 40 and store.words_of(41)[0] == 0
   store.extend_changed(store.now, (_, edit _words, edit _spare) => panic("nothing has changed"))
 }

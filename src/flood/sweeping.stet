@@ -32,7 +32,7 @@ pub fn is_doomed(machine: Machine, pool: Pool) -> Bool {
     var lost: u32 = 0
     for graph in graphs * share / shares..graphs * (share + 1) / shares {
       shape = layer.shape(graph)
-      words = pool.store.words(graph)
+      words = pool.store.words_of(graph)
       for i, tuple in layer.roots.tuples {
         class = Int(shape.class_of[i])
         whites = has_white[Int(shape.classes[class].reached >> 1)][..]
@@ -67,7 +67,7 @@ pub fn sweep(upper: Pool, since: Time, edit lower: Pool) {
 
 fn has_every_idle_state(pool: Pool) -> Bool {
   for graph in 0..pool.layer.catalog.size() {
-    first_row = pool.store.words(graph)[..pool.layer.shape(graph).classes.size]
+    first_row = pool.store.words_of(graph)[..pool.layer.shape(graph).classes.size]
     if not first_row.all(word => (word >> idle_bit) & 1 == 1) { return false }
   }
 
@@ -109,16 +109,16 @@ fn sweep_graph(
   edit outbox: Outbox,
 ) {
   classes = upper.layer.shape(graph).classes[..]
-  words = upper.store.words(graph).chunk(ending.row, classes.size)
+  words = upper.store.words_of(graph).chunk(ending.row, classes.size)
   var located: (Int, Int)? = none
   for i, class in classes {
     if (words[i] >> ending.bit) & 1 == 0 or (class.reached & ~ending.kept) >> 1 != 0 { continue }
     (target, renaming) =
       located else lower.catalog.locate(remainder(upper.layer, graph, ending, lower))
     located = (target, renaming)
-    tuple = upper.layer.roots.renamed(ending.renaming)[Int(class.tuple)]
-    word = Int(lower.view(target, renaming, [tuple]).classes[0])
-    if (store.words(target)[word] >> idle_bit) & 1 == 0 {
+    tuple = upper.layer.roots.original(Int(permutation.inverses[ending.renaming]), Int(class.tuple))
+    word = lower.class_of(target, renaming, tuple)
+    if (store.words_of(target)[word] >> idle_bit) & 1 == 0 {
       store.post_word(target, word, u32(1) << idle_bit, edit outbox)
     }
   }

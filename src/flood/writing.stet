@@ -2,40 +2,41 @@
 // a family's sets are loaded together, under the same names.
 //
 // A class of the first member, where the last object's fields are nil, stays together in every
-// other. So each of those classes that reaches the last object has a lane.
-import ../layout { Refs, each_ref, nil }
-import ./layer { Layer, View }
-import ./palette { Move }
-import ./roots { Reach, Shape, reached_from }
-import ./row { Lanes, Row, first_lanes, include, lanes, nonzero, only, without, zeros }
+// other. So each of those classes that reaches the last object is a writer, and has a lane. What a
+// write does to the colors is the same in every family, so writers of several can share a row.
+import cpu/simd
+import ../layout { nil }
+import ./layer { Layer, View, Writer }
+import ./palette { recolor }
+import ./roots { reached_from }
+import ./row { Lanes, Row, first_lanes, include, lanes, nonzero, only, row_of, zeros }
 import ./store { Outbox, Store, Time }
 
-// For each Ref, the lanes whose roots reach it in the first member.
-type Gates = [Lanes; 8]
-
-// Posts what some writes lead to in each of these families, if a member has changed.
+// Posts what some writes by each of these writers lead to, if its family has changed.
 pub simd fn write_fields(
   layer: Layer,
   store: Store,
-  from: Int,
-  to: Int,
+  writers: [Writer],
   since: Time,
   edit outbox: Outbox,
 ) {
-  var desk = Desk {}, tuples = List<u16>()
-  for family in from..to {
-    if not has_changed(layer, store, family, since) { continue }
-    shape = layer.family_shape(family)
-    tuples.clear()
-    for class in shape.classes {
-      if (class.reached >> layer.objects) & 1 == 1 { tuples.push(class.tuple) }
+  simd.enable_gathers()
+  var stale = List<Writer>(), family = -1, is_stale = false
+  for writer in writers {
+    if writer.family != family {
+      family = Int(writer.family)
+      is_stale = has_changed(layer, store, family, since)
     }
 
-    for bank in tuples.chunks(lanes) {
-      desk.load(layer, store, family, bank)
-      write_each_field(layer, shape.reach, gates_of(shape, bank), edit desk.found)
-      desk.post(layer, store, edit outbox)
-    }
+    if is_stale { stale.push(writer) }
+  }
+
+  if stale.is_empty() { return }
+  var desk = Desk.new(layer)
+  for bank in stale.chunks(lanes) {
+    desk.load(layer, store, bank)
+    desk.write_each_field(layer)
+    desk.post(layer, store, first_lanes(bank.size), edit outbox)
   }
 }
 
@@ -47,102 +48,131 @@ inline fn has_changed(layer: Layer, store: Store, family: Int, since: Time) -> B
   false
 }
 
-// The sets of a family's members, in order.
 type Desk {
-  views: List<View> = [],
-  known: List<Row> = [],
-  found: List<Row> = [],  // with those that were known
-  spare: List<Row> = [],
+  // The Refs that each Ref leads to in the first member. Nil has those that the roots lead to.
+  reached: [Row; 8] = [zeros; 8],
+
+  // These are for each member in turn.
+  views: List<View>,
+  places: List<Row>,
+  loaded: List<Row>,
+  found: List<Row>,
+
+  // For each Ref in turn, what's left once it's been erased from a field.
+  erased: List<Row>,
+  hub: List<Row>,
 }
 
-inline fn Desk.load(edit self, layer: Layer, store: Store, family: Int, tuples: [u16]) {
+fn Desk.new(layer: Layer) -> Desk {
+  rows = layer.palette.rows
+  sets = List.filled(layer.catalog.family_size * rows, zeros)
+  Desk {
+    views: [],
+    places: sets,
+    loaded: sets,
+    found: sets,
+    erased: List.filled((layer.objects + 1) * rows, zeros),
+    hub: List.filled(rows, zeros),
+  }
+}
+
+// A lane that's left over repeats the last writer.
+inline fn Desk.load(edit self, layer: Layer, store: Store, writers: [Writer]) {
+  var families = zeros, tuples = zeros
+  for lane in 0..lanes {
+    writer = writers[min(lane, writers.size - 1)]
+    (families[lane], tuples[lane]) = (writer.family, writer.tuple)
+    reach = layer.family_reaches[Int(writer.family)]
+    @reached[nil][lane] = writer.reached
+    for object in 1..8 { @reached[object][lane] = reached_from(reach, object) }
+  }
+
   rows = layer.palette.rows
   @views.clear()
   for record in 0..layer.catalog.family_size {
-    (graph, renaming) = layer.catalog.member(family, record)
-    store.words(graph).prefetch(0)
-    @views.push(layer.view(graph, renaming, tuples))
+    (graphs, renamings) = layer.catalog.members(families, record)
+    view = View { graphs, renamings, tuples }
+    store.load(layer, view, edit @places.chunk(record, rows), edit @loaded.chunk(record, rows))
+    @views.push(view)
   }
 
-  @known.grow_to(@views.size * rows, zeros)
-  @spare.grow_to(rows, zeros)
-  for record, view in @views {
-    layer.load(view, store.words(view.graph), edit @known.chunk(record, rows))
-  }
-
-  @found.clear()
-  @found.extend(@known)
+  @found.copy_from(@loaded)
 }
 
-inline fn Desk.post(edit self, layer: Layer, store: Store, edit outbox: Outbox) {
+inline fn Desk.post(self, layer: Layer, store: Store, used: Lanes, edit outbox: Outbox) {
   rows = layer.palette.rows
-  for record, view in @views {
-    known = @known.chunk(record, rows)
-    found = @found.chunk(record, rows)
-    var fresh = zeros
-    for row in 0..rows { include(edit fresh, without(found[row], known[row])) }
-    if nonzero(fresh) == 0 { continue }
-    store.post(layer, view, edit @spare, edit outbox, row => without(found[row], known[row]))
+  for i, view in @views {
+    places = @places.chunk(i, rows)
+    store.post(
+      layer,
+      view,
+      used,
+      places,
+      @loaded.chunk(i, rows),
+      @found.chunk(i, rows),
+      edit outbox,
+    )
   }
 }
 
-inline fn gates_of(shape: Shape, tuples: [u16]) -> Gates {
-  var gates: Gates = [0; 8]
-  for lane, tuple in tuples {
-    reached = shape.class(Int(tuple)).reached
-    for object in 0..8 { gates[object] |= ((reached >> object) & 1) << lane }
-  }
-
-  gates
-}
-
-// A line is the members that differ in just one field.
-inline fn write_each_field(layer: Layer, reach: Reach, gates: Gates, edit sets: [Row]) {
-  var stride = 1
+// A line is the members that differ in just one field. The one whose field holds some Ref is that
+// many strides after the first.
+inline fn Desk.write_each_field(edit self, layer: Layer) {
+  rows = layer.palette.rows
+  var stride = rows
   for field in 0..layer.catalog.fields {
     for record, held in layer.catalog.targets {
       if held[field] != nil { continue }
-      var open = copy gates
-      for other in held { open_gates(edit open, reached_from(reach, Int(other))) }
-      rows = layer.palette.rows
-      write_line(layer, reach, open, edit sets[record * rows..], stride * rows)
+      var reached = copy @reached[nil]
+      for other in held { include(edit reached, @reached[Int(other & 7)]) }
+      if layer.rules.splits_writes {
+        @erase_and_store(layer, reached, record * rows, stride)
+      } else {
+        @write_each_pair(layer, reached, record * rows, stride)
+      }
     }
 
     stride *= layer.objects + 1
   }
 }
 
-inline fn open_gates(edit gates: Gates, reached: Refs) {
-  for object in 0..8 {
-    if (reached >> object) & 1 == 1 { gates[object] = gates[nil] }
+// `reached` has the Refs that the program reaches without the field.
+inline fn Desk.erase_and_store(edit self, layer: Layer, reached: Row, first: Int, stride: Int) {
+  (refs, rows) = (layer.objects + 1, layer.palette.rows)
+  writes = layer.rules.field_writes[..]
+  for edit row in @erased { row = zeros }
+  for old in 1..refs {
+    recolor(writes[old * refs], @found[first + old * stride..], edit @erased.chunk(old, rows))
+    for row, more in @erased.chunk(old, rows) { include(edit @found[first + row], more) }
+  }
+
+  for new in 1..refs {
+    open = lanes_with(reached, new)
+    for row, edit all in @hub { all = only(open, @found[first + row]) }
+    for old in 1..refs {
+      through_old = lanes_with(@reached[old], new) & ~open
+      if through_old == 0 { continue }
+      for row, more in @erased.chunk(old, rows) { include(edit @hub[row], only(through_old, more)) }
+    }
+
+    recolor(writes[new], @hub, edit @found[first + new * stride..])
   }
 }
 
-// The member whose field holds some Ref is that many strides on. The gates are those of the first.
-inline fn write_line(layer: Layer, reach: Reach, gates: Gates, edit sets: [Row], stride: Int) {
+inline fn Desk.write_each_pair(edit self, layer: Layer, reached: Row, first: Int, stride: Int) {
   refs = layer.objects + 1
-  writes = layer.rules.field_writes[..]
-  for old in 1..refs {
-    write(writes[old * refs], gates[nil], edit sets, old * stride, 0)
-  }
-
-  // If writes split, this leaves out those that can go by way of nil.
-  for old in 1..refs {
-    reached = reached_from(reach, old)
-    for new in 1..refs {
-      var allowed = if (reached >> new) & 1 == 1 { gates[nil] } else { gates[new] }
-      if layer.rules.splits_writes { allowed &= ~gates[new] }
-      if allowed == 0 { continue }
-      write(writes[old * refs + new], allowed, edit sets, old * stride, new * stride)
+  for old in 0..refs {
+    for new in 0..refs {
+      allowed = lanes_with(reached, new) | lanes_with(@reached[old], new)
+      for move in layer.rules.field_writes[old * refs + new] {
+        moved = only(allowed, move.of_row(@found[first + old * stride + move.from]))
+        include(edit @found[first + new * stride + move.to], moved)
+      }
     }
   }
-
-  for new in 1..refs { write(writes[new], gates[new], edit sets, 0, new * stride) }
 }
 
-inline fn write(step: [Move], allowed: Lanes, edit sets: [Row], from: Int, to: Int) {
-  for move in step {
-    moved = only(allowed, move.of_row(sets[from + move.from]))
-    include(edit sets[to + move.to], moved)
-  }
+inline fn lanes_with(refs: Row, object: Int) -> Lanes {
+  bit = u32(1) << (object & 7)
+  nonzero(row_of(k => refs[k] & bit))
 }
