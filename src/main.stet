@@ -1,5 +1,6 @@
 // barrier-check TABLE [--objects N] [--fields N] [--roots N] [--memory SIZE]
 import cli
+import cores
 import io
 import settings
 import system
@@ -50,7 +51,9 @@ fn main() -> u8 {
 
 // The flood is far faster, but the only answer that it can give is that the bounds are exhausted.
 fn explore(barrier: Barrier, layout: Layout, memory_bytes: Size, merges: Bool) -> Outcome {
-  if merges and flood.count_if_safe(Machine.new(barrier, layout), memory_bytes) is some(states) {
+  if merges
+      and flood.count_if_safe(Machine.new(barrier, layout), memory_bytes, cores.count())
+        is some(states) {
     return Outcome { verdict: :exhausted, states }
   }
 

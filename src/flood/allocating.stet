@@ -7,13 +7,13 @@ import ./palette { recolor }
 import ./pool { Pool }
 import ./row { first_lanes, lanes, zeros }
 import ./rules { a_root }
-import ./store { Outbox, Store }
+import ./store { Store, Worker }
 
 // Adds what the lower pool's states lead to, for those of its graphs that have changed.
-pub fn allocate(edit lower: Pool, edit upper: Pool) {
+pub fn allocate(edit lower: Pool, edit upper: Pool, edit crew: [Worker]) {
   since = replace(edit lower.allocated_at, lower.store.now)
-  upper.add_from_graphs(lower, since, (layer, store, graph, edit outbox) => {
-    allocate_in(lower, graph, layer, store, edit outbox)
+  upper.add_from_graphs(lower, since, edit crew, (layer, store, graph, edit worker) => {
+    allocate_in(lower, graph, layer, store, edit worker)
   })
 }
 
@@ -27,19 +27,21 @@ type Allocation {
   tuples_after: List<u16>,
 }
 
-simd fn allocate_in(lower: Pool, graph: Int, upper: Layer, store: Store, edit outbox: Outbox) {
+simd fn allocate_in(lower: Pool, graph: Int, upper: Layer, store: Store, edit worker: Worker) {
   simd.enable_gathers()
-  var sets = List.filled(lower.layer.palette.rows, zeros)
-  var places = List.filled(upper.palette.rows, zeros), loaded = copy places, found = copy places
+  edit desk = worker.desk
+  rows = lower.layer.palette.rows
+  desk.spare.grow_to(2 * rows, zeros)
   for each in list_allocations(lower.layer, graph, upper) {
     for bank in 0..each.tuples_before.size.ceil_div(lanes) {
       tuples = each.tuples_before.chunk_up_to(bank, lanes)
-      lower.store.load(lower.layer, View.of(graph, 0, tuples), edit places, edit sets)
-      view = View.of(each.graph, each.renaming, each.tuples_after.chunk_up_to(bank, lanes))
-      store.load(upper, view, edit places, edit loaded)
-      found.fill(zeros)
-      recolor(upper.rules.allocations[each.holder * upper.objects + each.old], sets, edit found)
-      store.post(upper, view, first_lanes(tuples.size), places, loaded, found, edit outbox)
+      before = View.of(graph, 0, tuples)
+      lower.store.load(lower.layer, before, edit desk.spare[rows..], edit desk.spare[..rows])
+      after = View.of(each.graph, each.renaming, each.tuples_after.chunk_up_to(bank, lanes))
+      desk.add(upper, store, after)
+      step = upper.rules.allocations[each.holder * upper.objects + each.old][..]
+      recolor(step, desk.spare, edit desk.found)
+      desk.post(upper, store, first_lanes(tuples.size), edit worker.outbox)
     }
   }
 }

@@ -8,7 +8,7 @@ import ./allocating { allocate }
 import ./counting { count_states }
 import ./layer { Layer, could_fit }
 import ./pool { Pool }
-import ./store { most_words, store_bytes }
+import ./store { most_words, new_crew, store_bytes }
 import ./sweeping { is_doomed, sweep }
 
 // For the workers' outboxes and spare rows, and for the small tables.
@@ -18,29 +18,32 @@ const buffer_bytes = 4 << 20
 //
 // The layers are filled from the bottom up, so a wrong barrier is nearly always caught in a small
 // one. A sweep that finds something new sends the work back down.
-pub fn count_if_safe(machine: Machine, memory_bytes: Size) -> Int? {
+pub fn count_if_safe(machine: Machine, memory_bytes: Size, threads: Int) -> Int? {
   var room = memory_bytes - buffer_bytes
   if not could_fit(machine, machine.layout.objects, room) { return none }
 
-  var pools = List<Pool>(), objects = 0
+  var pools = List<Pool>(), crew = new_crew(threads), objects = 0
   while objects <= machine.layout.objects {
     if objects == pools.size {
       if not could_fit(machine, objects, room) { return none }
       layer = Layer.new(machine, objects)
       room -= layer.bytes() + store_bytes(layer)
       if room < 0 or layer.total_words > most_words { return none }
-      pools.push(Pool.new(layer))
+      pools.push(Pool.new(layer, edit crew))
     }
 
-    if objects > 0 { allocate(edit pools[objects - 1], edit pools[objects]) }
+    if objects > 0 {
+      allocate(edit pools[objects - 1], edit pools[objects], edit crew)
+    }
+
     if pools[objects].is_full() {
       objects += 1
       continue
     }
 
-    since = pools[objects].fill()
+    since = pools[objects].fill(edit crew)
     if is_doomed(machine, pools[objects]) { return none }
-    for lower in 0..objects { sweep(pools[objects], since, edit pools[lower]) }
+    for lower in 0..objects { sweep(pools[objects], since, edit pools[lower], edit crew) }
     objects = pools.find_where(pool => not pool.is_full()) else objects + 1
   }
 

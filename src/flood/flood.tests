@@ -23,7 +23,7 @@ table Small  | layout: Layout {
 fn expect_same_as_search(barrier: Barrier, layout: Layout) {
   expected = search.run(barrier, layout, 1 << 26)
   expect expected.verdict is not :unfinished(_)
-  expect count_if_safe(Machine.new(barrier, layout), 1 << 26)
+  expect count_if_safe(Machine.new(barrier, layout), 1 << 26, threads: 3)
     == if expected.verdict is :exhausted { expected.states } else { none }
 }
 
@@ -36,12 +36,12 @@ test "it agrees with the breadth-first search" (extra: Barrier, base: Base, smal
 test "it gives no answer unless its tables fit" {
   barrier = table_file.parse("new objects: black\nrescan roots: no\nobject | white | any | old")
   machine = Machine.new(barrier, Layout { objects: 3, fields: 2, roots: 2 })
-  expect count_if_safe(machine, buffer_bytes + (1 << 20)) is not none
+  expect count_if_safe(machine, buffer_bytes + (1 << 20), threads: 3) is not none
 
   // The last of these leaves nothing for the lower layers.
   top = Layer.new(machine, 3)
   limit = each(0, buffer_bytes, buffer_bytes + top.bytes() + store_bytes(top))
-  expect count_if_safe(machine, limit) is none
+  expect count_if_safe(machine, limit, threads: 3) is none
 }
 
 test "it doesn't begin on more graphs than it can number, whatever the memory" {

@@ -8,7 +8,7 @@ import ./catalog { Graph }
 import ./layer { Layer }
 import ./palette { Coloring }
 import ./permutation
-import ./store { Store }
+import ./store { Store, new_crew }
 
 pub fn coloring_of(layout: Layout, state: State) -> Coloring {
   (scanning, next_field) = cursor(state)
@@ -56,11 +56,11 @@ fn place(layer: Layer, layout: Layout, state: State) -> (Int, Int, u32) {
 
 pub fn store_of(layer: Layer, layout: Layout, states: [State]) -> Store {
   var store = Store.new(layer)
-  var outboxes = store.outboxes()
-  store.add_found(edit outboxes, states.size, (known, from, to, edit outbox) => {
+  var crew = new_crew(2)
+  store.add_found(edit crew, states.size, (known, from, to, edit worker) => {
     for state in states[from..to] {
       (graph, word, bit) = place(layer, layout, state)
-      known.post_word(graph, word, bit, edit outbox)
+      known.post_word(graph, word, bit, edit worker.outbox)
     }
   })
 

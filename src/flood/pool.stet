@@ -3,7 +3,7 @@ import ./layer { Layer }
 import ./marking
 import ./palette { idle_bit }
 import ./row { lanes }
-import ./store { Outbox, Store, Time }
+import ./store { Store, Time, Worker }
 import ./writing
 
 pub type Pool {
@@ -15,15 +15,16 @@ pub type Pool {
 
 // A batch reads about this many words at most, which limits what it can post.
 const batch_words = 1 << 17
+
+// A pass takes at least this many batches, so that each can build on those before it.
 const fewest_batches = 8
 
 // The layer with no objects begins with the empty heap, and the others with nothing.
-pub fn Pool.new(take layer: Layer) -> Pool {
+pub fn Pool.new(take layer: Layer, edit crew: [Worker]) -> Pool {
   var store = Store.new(layer)
   if layer.objects == 0 {
-    var outboxes = store.outboxes()
-    store.add_found(edit outboxes, 1, (known, _, _, edit outbox) => {
-      known.post_word(0, 0, u32(1) << idle_bit, edit outbox)
+    store.add_found(edit crew, 1, (known, _, _, edit worker) => {
+      known.post_word(0, 0, u32(1) << idle_bit, edit worker.outbox)
     })
   }
 
@@ -34,12 +35,11 @@ pub fn Pool.new(take layer: Layer) -> Pool {
 pub fn Pool.is_full(self) -> Bool { @filled_at == @store.now }
 
 // Takes every step that keeps the same objects. Returns the time at which it was last filled.
-pub fn Pool.fill(edit self) -> Time {
+pub fn Pool.fill(edit self, edit crew: [Worker]) -> Time {
   since = @filled_at
-  var outboxes = @store.outboxes()
   bank_words = @layer.catalog.family_size * @layer.palette.rows * lanes
   most_banks = min(batch_words / bank_words, @layer.writers.size.ceil_div(lanes * fewest_batches))
-  batch_size = lanes * max(most_banks, 1).round_up(outboxes.size)
+  batch_size = lanes * max(most_banks, 1).round_up(crew.size)
   batches = @layer.writers.size.ceil_div(batch_size)
   var settled_at = since, written_at = List.filled(batches, since)
   loop {
@@ -51,14 +51,10 @@ pub fn Pool.fill(edit self) -> Time {
     for batch, edit last_time in written_at {
       writers = @layer.writers.chunk_up_to(batch, batch_size)
       stale = replace(edit last_time, @store.now)
-      @store.add_found(
-        edit outboxes,
-        writers.size.ceil_div(lanes),
-        (known, from, to, edit outbox) => {
-          own = writers[from * lanes..min(to * lanes, writers.size)]
-          writing.write_fields(@layer, known, own, stale, edit outbox)
-        },
-      )
+      @store.add_found(edit crew, writers.size.ceil_div(lanes), (known, from, to, edit worker) => {
+        own = writers[from * lanes..min(to * lanes, writers.size)]
+        writing.write_fields(@layer, known, own, stale, edit worker)
+      })
     }
 
     if @store.now == settled_at { return replace(edit @filled_at, settled_at) }
@@ -75,17 +71,17 @@ pub inline fn Pool.add_from_graphs(
   edit self,
   source: Pool,
   since: Time,
-  find: pure fn(Layer, Store, Int, edit Outbox),
+  edit crew: [Worker],
+  find: pure fn(Layer, Store, Int, edit Worker),
 ) {
-  var outboxes = @store.outboxes()
   batches = @batches()
   graphs = source.layer.catalog.size()
   for batch in 0..batches {
     first = graphs * batch / batches
     count = graphs * (batch + 1) / batches - first
-    @store.add_found(edit outboxes, count, (known, from, to, edit outbox) => {
+    @store.add_found(edit crew, count, (known, from, to, edit worker) => {
       for graph in first + from..first + to {
-        if source.store.has_changed(graph, since) { find(@layer, known, graph, edit outbox) }
+        if source.store.has_changed(graph, since) { find(@layer, known, graph, edit worker) }
       }
     })
   }

@@ -5,6 +5,7 @@ import ../machine { Machine }
 import ../plain
 import ./counting { count_states }
 import ./packed { closure, full_state, holds, store_of }
+import ./store { new_crew }
 
 table Bounds | layout: Layout {
   one        | Layout { objects: 1, fields: 4, roots: 4 }
@@ -24,7 +25,8 @@ test "it fills up with just the states that a state leads to" (
   start = full_state(machine, edit rng)
   layer = Layer.new(machine, layout.objects)
   var pool = Pool { store: store_of(layer, layout, [start]), layer }
-  _ = pool.fill()
+  var crew = new_crew(2)
+  _ = pool.fill(edit crew)
 
   expected = closure(machine, start, (_, next) => {
     plain.numbers_below(layout.objects).all(name => layout.color(next, name + 1) != free)

@@ -149,13 +149,18 @@ inline fn word_swaps(plan: Row) -> (WordSwap, WordSwap) {
 }
 
 inline fn WordSwap.of(self, row: Row) -> Row {
-  row_of(k => swap_bits(swap_bits(row[k], @near[k], @distance[k]), @far[k], @distance[k] << 1))
+  row_of(
+    k => swap_bits(swap_bits(row[k], @near[k], @distance[k]), @far[k], (@distance[k] & 15) << 1)
+  )
 }
 
 inline fn swap_bits(word: u32, mask: u32, distance: u32) -> u32 {
   changed = difference(word, word, mask, distance)
-  word ^ changed ^ (changed << Int(distance & 31))
+  word ^ changed ^ moved_up(changed, distance)
 }
+
+// Masks leave room above their bits, so none of these come round.
+inline fn moved_up(bits: u32, distance: u32) -> u32 { bits.rotate_left(Int(distance & 31)) }
 
 // Where the bits of `low` differ from those that are further up in `high`.
 inline fn difference(low: u32, high: u32, mask: u32, distance: u32) -> u32 {
@@ -178,8 +183,8 @@ inline fn cross_each(plan: Row, edit plane: [Row]) {
 
 // Swaps the digit of the word that's worth `unit` bits with the one that's worth `stride` rows.
 inline fn cross(zero: Row, unit: Row, stride: Int, edit plane: [Row]) {
-  one = row_of(k => zero[k] << Int(unit[k] & 31))
-  two_units = row_of(k => unit[k] << 1)
+  one = row_of(k => moved_up(zero[k], unit[k]))
+  two_units = row_of(k => (unit[k] & 15) << 1)
   var start = 0
   while start < plane.size {
     for i in start..start + stride {
@@ -197,7 +202,7 @@ inline fn cross(zero: Row, unit: Row, stride: Int, edit plane: [Row]) {
 inline fn trade(edit low: Row, edit high: Row, mask: Row, distance: Row) {
   changed = row_of(k => difference(low[k], high[k], mask[k], distance[k]))
   low = row_of(k => low[k] ^ changed[k])
-  high = row_of(k => high[k] ^ (changed[k] << Int(distance[k] & 31)))
+  high = row_of(k => high[k] ^ moved_up(changed[k], distance[k]))
 }
 
 // It works back from the last swap, until no digit is left to cross.

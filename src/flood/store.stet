@@ -3,8 +3,9 @@
 // The graphs are dealt out to some parts. Workers read any part, and post what they find to it.
 // Then each part takes in its own post, so no two threads ever write to the same memory.
 import parallel
+import ./desk { Desk }
 import ./layer { Layer, View }
-import ./row { Lanes, Row, gather, include, lanes, nonzero, without, zeros }
+import ./row { Lanes, Row, gather, lanes }
 
 // It counts the rounds in which a store can change, from 1.
 pub type Time = u32
@@ -26,7 +27,13 @@ pub type Store {
 data Letter { graph: u32, first_row: u32, rows: u16, lane: u8 }
 
 // What one worker has found, with a list of letters for each part.
-pub type Outbox { rows: List<Row>, letters: List<List<Letter>> }
+pub type Outbox { rows: List<Row> = [], letters: List<List<Letter>> = List.filled(most_parts, []) }
+
+pub type Worker { pub desk: Desk = Desk.new(), pub outbox: Outbox = Outbox {} }
+
+pub const most_parts = 16
+
+pub fn new_crew(size: Int) -> List<Worker> { List.filled(size.clamp(1, most_parts), Worker {}) }
 
 // With fewer rows than this in all, a layer isn't worth sharing between threads.
 const shared_rows = 512
@@ -40,7 +47,7 @@ pub fn Store.new(layer: Layer) -> Store {
   graphs = layer.catalog.size()
   part_bits = if graphs * layer.palette.rows < shared_rows { 0 } else { 4 }
   parts = 1 << part_bits
-  var sizes = [0; 16]
+  var sizes = [0; most_parts]
   var starts = List.filled_by(graphs, graph => {
     edit size = sizes[graph & (parts - 1)]
     u32(replace(edit size, size + layer.word_count(graph)))
@@ -52,12 +59,6 @@ pub fn Store.new(layer: Layer) -> Store {
   words = List.filled(parts * part_words, u32(0))
   changed_at = List.filled(parts * part_graphs, Time(0))
   Store { part_bits, part_words, part_graphs, starts, words, changed_at }
-}
-
-// One for each worker.
-pub fn Store.outboxes(self) -> List<Outbox> {
-  parts = 1 << @part_bits
-  List.filled(parts, Outbox { rows: [], letters: List.filled(parts, []) })
 }
 
 // These begin with the graph's words, and go on for at least a row after them.
@@ -72,26 +73,21 @@ pub inline fn Store.load(self, layer: Layer, view: View, edit places: [Row], edi
   layer.load(view, gather(@starts, view.graphs), @words, edit places, edit sets)
 }
 
-// Posts whatever was found in these lanes and wasn't loaded.
+// Posts some lanes of the view's sets.
 pub inline fn Store.post(
   self,
   layer: Layer,
   view: View,
-  used: Lanes,
+  wanted: Lanes,
   places: [Row],
-  loaded: [Row],
   found: [Row],
   edit outbox: Outbox,
 ) {
-  var fresh = zeros
-  for row, known in loaded { include(edit fresh, without(found[row], known)) }
-  var remaining = nonzero(fresh) & used
-  if remaining == 0 { return }
-
   first_row = outbox.rows.size
   for row in places { outbox.rows.push(row) }
   for row in found { outbox.rows.push(row) }
   layer.renamer.restore(view.renamings, edit outbox.rows[first_row + places.size..])
+  var remaining = wanted
   while remaining != 0 {
     lane = remaining.trailing_zeros() & 15
     graph = view.graphs[lane]
@@ -111,24 +107,26 @@ pub fn Store.post_word(self, graph: Int, word: Int, bits: u32, edit outbox: Outb
 // Each worker gets a share of the items, and then all that they've posted is added.
 pub inline fn Store.add_found(
   edit self,
-  edit outboxes: [Outbox],
+  edit crew: [Worker],
   items: Int,
-  find: pure fn(Store, Int, Int, edit Outbox),
+  find: pure fn(Store, Int, Int, edit Worker),
 ) {
-  workers = outboxes.size
-  outboxes.parallel_each((worker, edit outbox) => {
-    outbox.rows.clear()
-    for edit letters in outbox.letters { letters.clear() }
-    find(self, items * worker / workers, items * (worker + 1) / workers, edit outbox)
+  count = min(crew.size, 1 << @part_bits)
+  edit workers = crew[..count]
+  workers.parallel_each((number, edit worker) => {
+    worker.outbox.rows.clear()
+    for edit letters in worker.outbox.letters { letters.clear() }
+    find(self, items * number / count, items * (number + 1) / count, edit worker)
   })
 
-  if outboxes.any(outbox => not outbox.rows.is_empty()) { @deliver(outboxes) }
+  if workers.any(worker => not worker.outbox.rows.is_empty()) { @deliver(workers) }
 }
 
-fn Store.deliver(edit self, outboxes: [Outbox]) {
+fn Store.deliver(edit self, workers: [Worker]) {
   (now, part_bits, part_words) = (@now, @part_bits, @part_words)
   each_part(edit @words, edit @changed_at, 1 << part_bits, (part, edit words, edit changed_at) => {
-    for outbox in outboxes {
+    for worker in workers {
+      outbox = worker.outbox
       for letter in outbox.letters[part] {
         changed_at[Int(letter.graph >> part_bits)] = now
         (rows, lane) = (Int(letter.rows), Int(letter.lane & 15))

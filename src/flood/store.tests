@@ -3,7 +3,7 @@ import ../barrier { Barrier, Scan }
 import ../layout { Layout }
 import ../machine { Machine }
 import ./colorings { random_sets }
-import ./row { first_lanes, only }
+import ./row { first_lanes, only, zeros }
 import ./permutation
 
 fn layer_of(layout: Layout, scan: Scan) -> Layer {
@@ -29,10 +29,10 @@ test "what's posted under some names is loaded under them, from that graph alone
     var loaded = List.filled(sets.size, zeros), places = copy loaded
     store.load(layer, view, edit places, edit loaded)
 
-    var outboxes = store.outboxes()
-    store.add_found(edit outboxes, 1, (known, from, to, edit outbox) => {
+    var crew = new_crew(4)
+    store.add_found(edit crew, 1, (known, from, to, edit worker) => {
       for _ in from..to {
-        known.post(layer, view, used, places, loaded, sets, edit outbox)
+        known.post(layer, view, used, places, sets, edit worker.outbox)
       }
     })
 
@@ -49,15 +49,15 @@ test "what's posted under some names is loaded under them, from that graph alone
 
 test "all the workers can post to the same word at once" {
   var store = Store.new(layer_of(Layout { objects: 6, fields: 1, roots: 1 }, :whole))
-  var outboxes = store.outboxes()
-  expect outboxes.size > 1
-  store.add_found(edit outboxes, 27, (known, from, to, edit outbox) => {
-    for bit in from..to { known.post_word(40, 3, u32(1) << bit, edit outbox) }
+  var crew = new_crew(4)
+  expect store.part_bits > 1
+  store.add_found(edit crew, 27, (known, from, to, edit worker) => {
+    for bit in from..to { known.post_word(40, 3, u32(1) << bit, edit worker.outbox) }
   })
 
   expect store.words_of(40)[3] == (u32(1) << 27) - 1
   before = store.now
-  store.add_found(edit outboxes, 27, (_, _, _, edit _outbox) => {})
+  store.add_found(edit crew, 27, (_, _, _, edit _worker) => {})
   expect store.now == before
 
   store.extend_changed(1, (graph, edit words, edit _spare) => { words[0] = u32(graph) })

@@ -9,7 +9,7 @@ import ./palette { Coloring, idle_bit }
 import ./permutation { Permutation }
 import ./pool { Pool }
 import ./rules { colored, is_drained, needs_rescan }
-import ./store { Outbox, Store, Time }
+import ./store { Outbox, Store, Time, Worker }
 
 const shares = 32
 
@@ -50,7 +50,7 @@ pub fn is_doomed(machine: Machine, pool: Pool) -> Bool {
 
 // Adds what the sweeps in the upper pool's changed graphs lead to, if they leave as many objects as
 // the lower one has.
-pub fn sweep(upper: Pool, since: Time, edit lower: Pool) {
+pub fn sweep(upper: Pool, since: Time, edit lower: Pool, edit crew: [Worker]) {
   if has_every_idle_state(lower) { return }
 
   var endings = List<Ending>()
@@ -60,8 +60,10 @@ pub fn sweep(upper: Pool, since: Time, edit lower: Pool) {
     }
   }
 
-  lower.add_from_graphs(upper, since, (layer, store, graph, edit outbox) => {
-    for ending in endings { sweep_graph(upper, graph, ending, layer, store, edit outbox) }
+  lower.add_from_graphs(upper, since, edit crew, (layer, store, graph, edit worker) => {
+    for ending in endings {
+      sweep_graph(upper, graph, ending, layer, store, edit worker.outbox)
+    }
   })
 }
 

@@ -6,11 +6,12 @@
 // write does to the colors is the same in every family, so writers of several can share a row.
 import cpu/simd
 import ../layout { nil }
+import ./desk { Desk }
 import ./layer { Layer, View, Writer }
 import ./palette { recolor }
 import ./roots { reached_from }
 import ./row { Lanes, Row, first_lanes, include, lanes, nonzero, only, row_of, zeros }
-import ./store { Outbox, Store, Time }
+import ./store { Store, Time, Worker }
 
 // Posts what some writes by each of these writers lead to, if its family has changed.
 pub simd fn write_fields(
@@ -18,7 +19,7 @@ pub simd fn write_fields(
   store: Store,
   writers: [Writer],
   since: Time,
-  edit outbox: Outbox,
+  edit worker: Worker,
 ) {
   simd.enable_gathers()
   var stale = List<Writer>(), family = -1, is_stale = false
@@ -31,12 +32,11 @@ pub simd fn write_fields(
     if is_stale { stale.push(writer) }
   }
 
-  if stale.is_empty() { return }
-  var desk = Desk.new(layer)
+  edit desk = worker.desk
   for bank in stale.chunks(lanes) {
-    desk.load(layer, store, bank)
-    desk.write_each_field(layer)
-    desk.post(layer, store, first_lanes(bank.size), edit outbox)
+    reached = load(layer, store, bank, edit desk)
+    write_each_field(layer, reached, edit desk)
+    desk.post(layer, store, first_lanes(bank.size), edit worker.outbox)
   }
 }
 
@@ -48,125 +48,103 @@ inline fn has_changed(layer: Layer, store: Store, family: Int, since: Time) -> B
   false
 }
 
-type Desk {
-  // The Refs that each Ref leads to in the first member. Nil has those that the roots lead to.
-  reached: [Row; 8] = [zeros; 8],
+// The Refs that each Ref leads to in the first member. Nil has those that the roots lead to.
+type Reached = [Row; 8]
 
-  // These are for each member in turn.
-  views: List<View>,
-  places: List<Row>,
-  loaded: List<Row>,
-  found: List<Row>,
-
-  // For each Ref in turn, what's left once it's been erased from a field.
-  erased: List<Row>,
-  hub: List<Row>,
-}
-
-fn Desk.new(layer: Layer) -> Desk {
-  rows = layer.palette.rows
-  sets = List.filled(layer.catalog.family_size * rows, zeros)
-  Desk {
-    views: [],
-    places: sets,
-    loaded: sets,
-    found: sets,
-    erased: List.filled((layer.objects + 1) * rows, zeros),
-    hub: List.filled(rows, zeros),
-  }
-}
-
-// A lane that's left over repeats the last writer.
-inline fn Desk.load(edit self, layer: Layer, store: Store, writers: [Writer]) {
-  var families = zeros, tuples = zeros
+// Lays out the members in order. A lane that's left over repeats the last writer.
+inline fn load(layer: Layer, store: Store, writers: [Writer], edit desk: Desk) -> Reached {
+  var families = zeros, tuples = zeros, reached: Reached = [zeros; 8]
   for lane in 0..lanes {
     writer = writers[min(lane, writers.size - 1)]
     (families[lane], tuples[lane]) = (writer.family, writer.tuple)
     reach = layer.family_reaches[Int(writer.family)]
-    @reached[nil][lane] = writer.reached
-    for object in 1..8 { @reached[object][lane] = reached_from(reach, object) }
+    reached[nil][lane] = writer.reached
+    for object in 1..8 { reached[object][lane] = reached_from(reach, object) }
   }
 
-  rows = layer.palette.rows
-  @views.clear()
   for record in 0..layer.catalog.family_size {
     (graphs, renamings) = layer.catalog.members(families, record)
-    view = View { graphs, renamings, tuples }
-    store.load(layer, view, edit @places.chunk(record, rows), edit @loaded.chunk(record, rows))
-    @views.push(view)
+    desk.add(layer, store, View { graphs, renamings, tuples })
   }
 
-  @found.copy_from(@loaded)
+  reached
 }
 
-inline fn Desk.post(self, layer: Layer, store: Store, used: Lanes, edit outbox: Outbox) {
-  rows = layer.palette.rows
-  for i, view in @views {
-    places = @places.chunk(i, rows)
-    store.post(
-      layer,
-      view,
-      used,
-      places,
-      @loaded.chunk(i, rows),
-      @found.chunk(i, rows),
-      edit outbox,
-    )
-  }
+// The members that differ in just one field. The one whose field holds some Ref is that many
+// strides after the first.
+data Line {
+  stride: Int,
+  open: Row,  // the Refs that the program reaches without that field
 }
 
-// A line is the members that differ in just one field. The one whose field holds some Ref is that
-// many strides after the first.
-inline fn Desk.write_each_field(edit self, layer: Layer) {
-  rows = layer.palette.rows
+inline fn write_each_field(layer: Layer, reached: Reached, edit desk: Desk) {
+  (refs, rows) = (layer.objects + 1, layer.palette.rows)
+  desk.spare.grow_to(refs * rows, zeros)
   var stride = rows
   for field in 0..layer.catalog.fields {
     for record, held in layer.catalog.targets {
       if held[field] != nil { continue }
-      var reached = copy @reached[nil]
-      for other in held { include(edit reached, @reached[Int(other & 7)]) }
+      var line = Line { stride, open: reached[nil] }
+      for other in held { include(edit line.open, reached[Int(other & 7)]) }
+      edit sets = desk.found[record * rows..]
       if layer.rules.splits_writes {
-        @erase_and_store(layer, reached, record * rows, stride)
+        erase_and_store(
+          layer,
+          line,
+          reached,
+          edit sets,
+          edit desk.spare[..rows],
+          edit desk.spare[rows..refs * rows],
+        )
       } else {
-        @write_each_pair(layer, reached, record * rows, stride)
+        write_each_pair(layer, line, reached, edit sets)
       }
     }
 
-    stride *= layer.objects + 1
+    stride *= refs
   }
 }
 
-// `reached` has the Refs that the program reaches without the field.
-inline fn Desk.erase_and_store(edit self, layer: Layer, reached: Row, first: Int, stride: Int) {
-  (refs, rows) = (layer.objects + 1, layer.palette.rows)
+// For each object in turn, `erased` gets what's left once it's been erased from the field.
+inline fn erase_and_store(
+  layer: Layer,
+  line: Line,
+  reached: Reached,
+  edit sets: [Row],
+  edit hub: [Row],
+  edit erased: [Row],
+) {
+  (refs, rows) = (layer.objects + 1, hub.size)
   writes = layer.rules.field_writes[..]
-  for edit row in @erased { row = zeros }
+  for edit row in erased { row = [0; lanes] }
   for old in 1..refs {
-    recolor(writes[old * refs], @found[first + old * stride..], edit @erased.chunk(old, rows))
-    for row, more in @erased.chunk(old, rows) { include(edit @found[first + row], more) }
+    recolor(writes[old * refs], sets[old * line.stride..], edit erased.chunk(old - 1, rows))
+    for row, more in erased.chunk(old - 1, rows) { include(edit sets[row], more) }
   }
 
   for new in 1..refs {
-    open = lanes_with(reached, new)
-    for row, edit all in @hub { all = only(open, @found[first + row]) }
+    open = lanes_with(line.open, new)
+    for row, edit all in hub { all = only(open, sets[row]) }
     for old in 1..refs {
-      through_old = lanes_with(@reached[old], new) & ~open
+      through_old = lanes_with(reached[old], new) & ~open
       if through_old == 0 { continue }
-      for row, more in @erased.chunk(old, rows) { include(edit @hub[row], only(through_old, more)) }
+      for row, more in erased.chunk(old - 1, rows) {
+        include(edit hub[row], only(through_old, more))
+      }
     }
 
-    recolor(writes[new], @hub, edit @found[first + new * stride..])
+    recolor(writes[new], hub, edit sets[new * line.stride..])
   }
 }
 
-inline fn Desk.write_each_pair(edit self, layer: Layer, reached: Row, first: Int, stride: Int) {
+inline fn write_each_pair(layer: Layer, line: Line, reached: Reached, edit sets: [Row]) {
   refs = layer.objects + 1
   for old in 0..refs {
     for new in 0..refs {
-      allowed = lanes_with(reached, new) | lanes_with(@reached[old], new)
+      allowed = lanes_with(line.open, new) | lanes_with(reached[old], new)
       for move in layer.rules.field_writes[old * refs + new] {
-        moved = only(allowed, move.of_row(@found[first + old * stride + move.from]))
-        include(edit @found[first + new * stride + move.to], moved)
+        moved = only(allowed, move.of_row(sets[old * line.stride + move.from]))
+        include(edit sets[new * line.stride + move.to], moved)
       }
     }
   }
