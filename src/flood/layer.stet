@@ -2,6 +2,7 @@
 // tuple for the roots and a coloring. Each graph has a word for each row and class, with the
 // classes of a row together.
 import parallel
+import ../layout { Refs }
 import ../machine { Machine }
 import ./catalog { Catalog, can_link, fewest_graphs }
 import ./palette { Palette, rows_for }
@@ -24,9 +25,15 @@ pub type Layer {
   pub readonly writers: List<Writer>,
   pub readonly family_reaches: List<Reach>,  // those of their first members
 
-  // By shape and tuple: its class, and above that the number of classes, in 16 bits each.
-  cells: List<u32>,
+  cells: List<Cell>,  // by shape, and then by tuple
 }
+
+// What a shape says of a tuple, in one word so that a lane can fetch it at once.
+pub type Cell = u32
+
+pub inline fn class_in(cell: Cell) -> u32 { cell & 0xfff }
+pub inline fn width_in(cell: Cell) -> u32 { (cell >> 12) & 0xfff }  // how many classes there are
+pub inline fn reached_in(cell: Cell) -> Refs { cell >> 24 }
 
 // A class of a family's first member that reaches the last object.
 pub data Writer { family: u32, tuple: u16, reached: u8 }
@@ -65,7 +72,10 @@ pub fn Layer.new(machine: Machine, objects: ObjectTotal) -> Layer {
   }
 
   for shape in shapes {
-    for class in shape.class_of { cells.push(u32(class | (shape.classes.size << 16))) }
+    for class in shape.class_of {
+      reached = shape.classes[Int(class)].reached
+      cells.push(class | (u32(shape.classes.size) << 12) | (reached << 24))
+    }
   }
 
   renamer = Renamer.new(palette)
@@ -93,6 +103,11 @@ pub fn Layer.bytes(self) -> Int {
 
 pub inline fn Layer.shape(self, graph: Int) -> read Shape { @shapes[Int(@graph_shapes[graph])] }
 
+// By tuple.
+pub inline fn Layer.cells_of(self, graph: Int) -> [Cell] {
+  @cells.chunk(Int(@graph_shapes[graph]), @roots.tuples.size)
+}
+
 pub inline fn Layer.word_count(self, graph: Int) -> Int {
   @palette.rows * @shape(graph).classes.size
 }
@@ -115,8 +130,15 @@ pub inline fn Layer.load(
   tuples = @roots.originals_of(view.renamings, view.tuples)
   size = u32(@roots.tuples.size & 511)
   cells = gather(@cells, row_of(k => shapes[k] * size + tuples[k]))
-  firsts = row_of(k => starts[k] + (cells[k] & 0xffff))
-  @renamer.load(view.renamings, firsts, row_of(k => cells[k] >> 16), words, edit places, edit sets)
+  firsts = row_of(k => starts[k] + class_in(cells[k]))
+  @renamer.load(
+    view.renamings,
+    firsts,
+    row_of(k => width_in(cells[k])),
+    words,
+    edit places,
+    edit sets,
+  )
 }
 
 // One graph under one set of names. A lane that's left over repeats the last tuple.
@@ -124,4 +146,9 @@ pub inline fn View.of(graph: Int, renaming: Int, tuples: [u16]) -> View {
   var view = View { graphs: [u32(graph); lanes], renamings: [u32(renaming); lanes], tuples: zeros }
   for lane in 0..lanes { view.tuples[lane] = tuples[min(lane, tuples.size - 1)] }
   view
+}
+
+// Where each lane's class has its word for some row, among its graph's words.
+pub inline fn words_at(rows: Row, cells: Row) -> Row {
+  row_of(k => (rows[k] & 0xfff) * width_in(cells[k]) + class_in(cells[k]))
 }

@@ -2,11 +2,14 @@
 // program's writes to roots.
 import cpu/simd
 import ./catalog { Graph }
-import ./layer { Layer, View }
+import ./layer { Layer, View, reached_in, words_at }
 import ./permutation { factorials }
 import ./roots { Shape }
-import ./row { Row, first_lanes, include, lanes, nonzero, only, read_row, without, zeros }
-import ./rules { RootMove }
+import ./row {
+  Row, each_lane, first_lanes, gather, row_of, include, lanes, nonzero, only, read_row, without,
+  zeros,
+}
+import ./rules { RootMoves }
 
 // Adds all that those steps lead to, under each of the graph's symmetries. The words are the
 // graph's, with a row's worth of others after them.
@@ -25,7 +28,7 @@ pub simd fn settle(layer: Layer, graph: Int, edit words: [u32], edit spare: List
   }
 
   edit sets = spare[..rows]
-  _ = step_from_roots(layer.rules.starts, shape, edit words)
+  _ = step_from_roots(layer, graph, layer.rules.starts, edit words)
   records = layer.catalog.graph(graph)
   loop {
     for bank in 0..shape.banks {
@@ -34,7 +37,7 @@ pub simd fn settle(layer: Layer, graph: Int, edit words: [u32], edit spare: List
       save(shape, bank, sets, edit words)
     }
 
-    if not step_from_roots(layer.rules.root_moves, shape, edit words) { return }
+    if not step_from_roots(layer, graph, layer.rules.root_moves, edit words) { return }
   }
 }
 
@@ -74,20 +77,26 @@ inline fn add_renamed(
 }
 
 // Returns whether anything was new.
-inline fn step_from_roots(moves: [RootMove], shape: Shape, edit words: [u32]) -> Bool {
-  width = shape.classes.size
-  var fresh: u32 = 0
-  for step in moves {
-    from = Int(shape.class_of[Int(step.before)])
-    to = Int(shape.class_of[Int(step.after)])
-    if shape.classes[from].reached & step.needs == 0 { continue }
-    moved = step.move.of_word(words[Int(step.move.from) * width + from])
-    edit word = words[Int(step.move.to) * width + to]
-    fresh |= moved & ~word
-    word |= moved
+inline fn step_from_roots(layer: Layer, graph: Int, steps: [RootMoves], edit words: [u32]) -> Bool {
+  cells = layer.cells_of(graph)
+  var has_grown = false
+  for step in steps {
+    before = gather(cells, step.before)
+    var moved = gather(words, words_at(step.from, before)), after = before
+    moved = row_of(k => (moved[k] & step.mask[k]).rotate_left(Int(step.turn[k] & 31)))
+    if not layer.rules.roots_move_freely {
+      moved = only(nonzero(row_of(k => reached_in(before[k]) & step.needs[k])), moved)
+      after = gather(cells, step.after)
+    }
+
+    places = words_at(step.to, after)
+    each_lane(nonzero(without(moved, gather(words, places))), lane => {
+      words[Int(places[lane])] |= moved[lane]
+      has_grown = true
+    })
   }
 
-  fresh != 0
+  has_grown
 }
 
 inline fn load_with_followers(shape: Shape, bank: Int, words: [u32], edit sets: [Row]) {

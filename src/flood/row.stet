@@ -4,6 +4,8 @@ pub const lanes = 16
 
 pub type Row = [u32; lanes]
 
+pub type Lane = Int where 0 <= it < lanes
+
 // A bit for each lane.
 pub type Lanes = u32
 
@@ -46,3 +48,18 @@ pub inline fn read_row(words: [u32], at: Int) -> Row {
 
 // One instruction, in a function that has called `simd.enable_gathers`.
 pub inline fn gather(table: [u32], at: Row) -> Row { row_of(k => table[Int(at[k])]) }
+
+pub inline fn each_lane(chosen: Lanes, visit: fn(Lane)) {
+  var remaining = chosen
+  while remaining != 0 {
+    visit(remaining.trailing_zeros() & (lanes - 1))
+    remaining &= remaining - 1
+  }
+}
+
+// A word for each item. Lanes that are left over repeat the last one.
+pub inline fn rows_of<T>(items: [T], word: fn(T) -> u32) -> List<Row> {
+  List.filled_by(items.size.ceil_div(lanes), number => {
+    row_of(k => word(items[min(number * lanes + k, items.size - 1)]))
+  })
+}

@@ -7,6 +7,7 @@ import ./catalog { Catalog }
 import ./palette { Coloring, Cursor, Move, Palette, Recoloring, idle_bit }
 import ./permutation { ObjectTotal }
 import ./roots { Roots }
+import ./row { Row, lanes, row_of }
 
 // A root stands in for the holder with the Ref that nil has.
 pub const a_root = nil
@@ -25,12 +26,15 @@ pub type Rules {
 
   // The starts of marking, rescans, sweeps that free nothing, and writes to roots unless they're
   // free.
-  pub readonly root_moves: List<RootMove>,
-  pub readonly starts: List<RootMove>,
+  pub readonly root_moves: List<RootMoves>,
+  pub readonly starts: List<RootMoves>,
 }
 
 // A move from one tuple to another, which is allowed if the first reaches the Ref in `needs`.
-pub data RootMove { move: Move, before: u16, after: u16, needs: Refs }
+data RootMove { move: Move, before: Int, after: Int, needs: Refs }
+
+// One of those in each lane.
+pub data RootMoves { from: Row, to: Row, mask: Row, turn: Row, before: Row, after: Row, needs: Row }
 
 pub fn palette_for(machine: Machine, objects: ObjectTotal) -> Palette {
   cursor: Cursor = match machine.scan {
@@ -63,8 +67,8 @@ pub fn Rules.new(machine: Machine, palette: Palette, catalog: Catalog, roots: Ro
       held = catalog.targets[i % records][..catalog.fields]
       palette.recoloring(palette, c => scanned(machine, c, 1 + i / records, held))
     }),
-    starts: root_moves.filter(step => step.move.from == 0 and step.move.mask >> idle_bit != 0),
-    root_moves,
+    starts: in_lanes(root_moves.filter(step => step.move.mask >> idle_bit != 0)),
+    root_moves: in_lanes(root_moves),
   }
 }
 
@@ -81,16 +85,15 @@ fn list_root_moves(
 
   by_tuple = parallel.filled_by(roots.tuples.size, number => {
     tuple = roots.tuples[number]
-    before = u16(number)
     var steps = palette
       .recoloring(palette, c => swept_of_nothing(c) else roots_shaded(machine, c, tuple.refs))
-      .map(move => RootMove { move, before, after: before, needs: 1 << nil })
+      .map(move => RootMove { move, before: number, after: number, needs: 1 << nil })
     for i, write in writes {
       (old, new) = (i / refs, i % refs)
       if (tuple.refs >> old) & 1 == 0 { continue }
-      after = u16(roots.after_write(tuple, old, new))
+      after = roots.after_write(tuple, old, new)
       for move in write {
-        steps.push(RootMove { move, before, after, needs: u32(1) << new })
+        steps.push(RootMove { move, before: number, after, needs: u32(1) << new })
       }
     }
 
@@ -98,6 +101,22 @@ fn list_root_moves(
   })
 
   by_tuple.join([])
+}
+
+// A lane that's left over repeats the last move.
+fn in_lanes(steps: [RootMove]) -> List<RootMoves> {
+  List.filled_by(steps.size.ceil_div(lanes), number => {
+    bank = List.filled_by(lanes, k => steps[min(number * lanes + k, steps.size - 1)])
+    RootMoves {
+      from: row_of(k => bank[k].move.from),
+      to: row_of(k => bank[k].move.to),
+      mask: row_of(k => bank[k].move.mask),
+      turn: row_of(k => bank[k].move.turn),
+      before: row_of(k => u32(bank[k].before)),
+      after: row_of(k => u32(bank[k].after)),
+      needs: row_of(k => bank[k].needs),
+    }
+  })
 }
 
 fn ever_marks(machine: Machine, holder: ColorCode, test: fn(Marks) -> Bool) -> Bool {
@@ -186,12 +205,12 @@ fn swept_of_nothing(before: Coloring) -> Coloring? {
 // The lower bit of each color. Only gray lacks it.
 const low_bits: u16 = 0x5555
 
-pub inline fn is_drained(coloring: Coloring) -> Bool {
+inline fn is_drained(coloring: Coloring) -> Bool {
   grays = (coloring.colors >> 1) & ~coloring.colors & low_bits
   coloring.is_marking and coloring.scanning == nil and grays == 0
 }
 
-pub inline fn needs_rescan(machine: Machine, coloring: Coloring, held: Refs) -> Bool {
+inline fn needs_rescan(machine: Machine, coloring: Coloring, held: Refs) -> Bool {
   machine.rescans_roots and colored(coloring, white) & held != 0
 }
 

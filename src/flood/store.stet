@@ -5,7 +5,7 @@
 import parallel
 import ./desk { Desk }
 import ./layer { Layer, View }
-import ./row { Lanes, Row, gather, lanes }
+import ./row { Lanes, Row, each_lane, gather, lanes }
 
 // It counts the rounds in which a store can change, from 1.
 pub type Time = u32
@@ -87,14 +87,11 @@ pub inline fn Store.post(
   for row in places { outbox.rows.push(row) }
   for row in found { outbox.rows.push(row) }
   layer.renamer.restore(view.renamings, edit outbox.rows[first_row + places.size..])
-  var remaining = wanted
-  while remaining != 0 {
-    lane = remaining.trailing_zeros() & 15
+  each_lane(wanted, lane => {
     graph = view.graphs[lane]
     letter = Letter { graph, first_row: u32(first_row), rows: u16(places.size), lane: u8(lane) }
     outbox.letters[@part_of(Int(graph))].push(letter)
-    remaining &= remaining - 1
-  }
+  })
 }
 
 // Posts some bits for one of a graph's words.

@@ -1,51 +1,85 @@
 // The sweeps that free something. One that frees only garbage leads to a lower layer.
 import arrays
 import parallel
+import cpu/simd
 import ../layout { Refs, black, each_ref, nil, white }
 import ../machine { Machine }
 import ./catalog { Graph }
-import ./layer { Layer }
+import ./layer { Layer, reached_in, words_at }
 import ./palette { Coloring, idle_bit }
 import ./permutation { Permutation }
 import ./pool { Pool }
-import ./rules { colored, is_drained, needs_rescan }
+import ./row { Row, gather, include, nonzero, row_of, rows_of, zeros }
 import ./store { Outbox, Store, Time, Worker }
 
 const shares = 32
 
 // Whether the next step from some state could be a sweep that frees a reachable object.
 pub fn is_doomed(machine: Machine, pool: Pool) -> Bool {
-  layer = pool.layer
+  checks = Checks.new(machine, pool.layer)
+  graphs = pool.layer.catalog.size()
+  parallel
+    .filled_by(shares, i => checks.finds_loss(pool, graphs * i / shares, graphs * (i + 1) / shares))
+    .has(true)
+}
 
-  // By a set of objects, without its bit for nil: the colorings that allow a sweep if the roots
-  // hold those, and the ones in which any of those is white.
-  sweeps_if_held = parallel.filled_by(1 << layer.objects, set => {
-    layer.palette.set_where(c => is_drained(c) and not needs_rescan(machine, c, u32(set << 1)))
-  })
+type Checks {
+  // In each lane, a tuple and a row, with the colorings there that allow a sweep.
+  tuples: List<Row>,
+  rows: List<Row>,
+  sweeps: List<Row>,
 
-  has_white = parallel.filled_by(1 << layer.objects, set => {
-    layer.palette.set_where(c => colored(c, white) & u32(set << 1) != 0)
-  })
+  // By row and a set of objects, less its bit for nil: the colorings that leave one of them white.
+  has_white: List<u32>,
+}
 
-  graphs = layer.catalog.size()
-  losses = parallel.filled_by(shares, share => {
-    var lost: u32 = 0
-    for graph in graphs * share / shares..graphs * (share + 1) / shares {
-      shape = layer.shape(graph)
-      words = pool.store.words_of(graph)
-      for i, tuple in layer.roots.tuples {
-        class = Int(shape.class_of[i])
-        whites = has_white[Int(shape.classes[class].reached >> 1)][..]
-        for row, sweeps in sweeps_if_held[Int(tuple.refs >> 1)] {
-          lost |= words[row * shape.classes.size + class] & sweeps & whites[row]
-        }
-      }
+fn Checks.new(machine: Machine, layer: Layer) -> Checks {
+  sets = 1 << layer.objects
+  endings = List.filled_by(sets, kept => Ending.new(layer, u32(kept << 1)))
+  var has_white = List.filled(layer.palette.plain_rows * sets, u32(0))
+  for ending in endings {
+    for set, edit word in has_white.chunk(ending.row, sets) {
+      word |= u32(ending.frees_any(u32(set << 1))) << ending.bit
+    }
+  }
+
+  var checks = List<(Int, Int, u32)>()
+  for number, tuple in layer.roots.tuples {
+    var sweeps = List.filled(layer.palette.plain_rows, u32(0))
+    for ending in endings {
+      needs_rescan = machine.rescans_roots and ending.frees_any(tuple.refs)
+      sweeps[ending.row] |= u32(not needs_rescan) << ending.bit
     }
 
-    lost
-  })
+    for row, word in sweeps {
+      if word != 0 { checks.push((number, row, word)) }
+    }
+  }
 
-  losses.any(lost => lost != 0)
+  Checks {
+    tuples: rows_of(checks, check => u32(check.0)),
+    rows: rows_of(checks, check => u32(check.1)),
+    sweeps: rows_of(checks, check => check.2),
+    has_white,
+  }
+}
+
+simd fn Checks.finds_loss(self, pool: Pool, from: Int, to: Int) -> Bool {
+  simd.enable_gathers()
+  sets = u32(1) << pool.layer.objects
+  var lost = zeros
+  for graph in from..to {
+    for i, rows in @rows {
+      cells = gather(pool.layer.cells_of(graph), @tuples[i])
+      words = gather(pool.store.words_of(graph), words_at(rows, cells))
+      whites =
+        gather(@has_white, row_of(k => (rows[k] & 0xfff) * sets + (reached_in(cells[k]) >> 1)))
+      sweeps = @sweeps[i]
+      include(edit lost, row_of(k => words[k] & sweeps[k] & whites[k]))
+    }
+  }
+
+  nonzero(lost) != 0
 }
 
 // Adds what the sweeps in the upper pool's changed graphs lead to, if they leave as many objects as
@@ -101,6 +135,8 @@ fn Ending.new(layer: Layer, kept: Refs) -> Ending {
   Ending { kept, row, bit, renaming: permutation.number_of(names) }
 }
 
+fn Ending.frees_any(self, refs: Refs) -> Bool { (refs & ~@kept) >> 1 != 0 }
+
 // The roots of these states hold nothing white, so none of them waits for a rescan.
 fn sweep_graph(
   upper: Pool,
@@ -114,7 +150,7 @@ fn sweep_graph(
   words = upper.store.words_of(graph).chunk(ending.row, classes.size)
   var located: (Int, Int)? = none
   for i, class in classes {
-    if (words[i] >> ending.bit) & 1 == 0 or (class.reached & ~ending.kept) >> 1 != 0 { continue }
+    if (words[i] >> ending.bit) & 1 == 0 or ending.frees_any(class.reached) { continue }
     (target, renaming) =
       located else lower.catalog.locate(remainder(upper.layer, graph, ending, lower))
     located = (target, renaming)
