@@ -137,11 +137,12 @@ fn Catalog.find_families(edit self) -> Symmetries {
 
   // What each record of each object adds to a code, under each renaming.
   var terms = List<u32>()
+  terms.reserve(others * @family_size * orders)
+  places = List.filled_by(others, i => u32(@family_size.pow(i)))
   for object in 1..=others {
     for record in 0..@family_size {
       for order in 0..orders {
-        place = @family_size.pow(Int(permutation.all[order][object]) - 1)
-        terms.push(u32(place * @rename(u8(record), order)))
+        terms.push(places[permutation.all[order][object] - 1] * @rename(u8(record), order))
       }
     }
   }
@@ -158,9 +159,13 @@ fn Catalog.find_families(edit self) -> Symmetries {
       add_each(edit codes, terms.chunk((object - 1) * @family_size + graph[object], orders))
     }
 
-    for order in reverse 0..orders {
-      links[Int(codes[order])] = @link(@families.size, Int(permutation.inverses[order]))
-      if codes[order] == code and order != 0 { symmetries.numbers.push(u16(order)) }
+    family = @link(@families.size, 0)
+    for order, renamed in codes {
+      if renamed == code and order != 0 {
+        symmetries.numbers.push(u16(order))
+      } else {
+        links[Int(renamed)] = family | permutation.inverses[order]
+      }
     }
 
     symmetries.end_item()
@@ -177,46 +182,75 @@ simd fn add_each(edit sums: [u32], terms: [u32]) {
   for i in 0..sums.size { sums[i] += terms[i] }
 }
 
+// How a family's members look once some holder has been swapped with the last object.
+data Swap {
+  number: Int,
+  code: Int,   // of the family that's then found, if the last record was 0
+  place: Int,  // what each unit of the last record, once it's renamed, adds to that
+  record: Record,
+}
+
 fn Catalog.find_graphs(edit self, family_symmetries: Symmetries) {
-  @member_links = List.filled(@families.size * @family_size, unlinked)
-  for family in 0..@families.size {
-    var graph = copy @families[family]
-    for record in 0..@family_size {
-      first = family * @family_size + record
-      if @member_links[first] != unlinked { continue }
-      graph[@objects] = u8(record)
-      @add_graph(graph, first, family_symmetries)
+  size = @family_size
+  var links = List.filled(@families.size * size, unlinked), swaps = List<Swap>()
+  var first_members = List<u32>(), symmetries = Symmetries {}
+  for family, graph in @families {
+    swaps.clear()
+    var place = 1
+    for holder in 1..@objects {
+      number = permutation.swap_number(holder, @objects)
+      swaps.push(Swap { number, code: @code(graph, number), place, record: graph[holder] })
+      place *= size
+    }
+
+    for record in 0..size {
+      first = family * size + record
+      if links[first] != unlinked { continue }
+
+      // This is a new graph, so each member that's a renaming of it is linked to it.
+      link = @link(first_members.size, 0)
+      first_members.push(u32(first))
+      @each_renaming(family, u8(record), swaps, family_symmetries, (member, swap, symmetry) => {
+        if member != first and links[member] != unlinked { return }
+        renaming = if symmetry == 0 { swap } else { then(swap, symmetry) }
+        if member == first and renaming != 0 {
+          symmetries.numbers.push(u16(renaming))
+        } else {
+          links[member] = link | u16(renaming)
+        }
+      })
+
+      symmetries.end_item()
     }
   }
+
+  (@member_links, @first_members, @graph_symmetries) = (links, first_members, symmetries)
 }
 
-// Links each member that's a renaming of the graph to it.
-inline fn Catalog.add_graph(edit self, graph: Graph, first: Int, family_symmetries: Symmetries) {
-  number = @first_members.size
-  @first_members.push(u32(first))
-  @member_links[first] = @link(number, 0)
-  for holder in reverse 1..=@objects {
-    swap = permutation.swap_number(holder, @objects)
-    (family, to_family) = @follow(@family_links[@code(graph, swap)])
-    to_member = swap + to_family
-    record = @rename(graph[holder], to_member)
-    @link_member(family * @family_size + record, number, first, to_member)
-    for symmetry in family_symmetries.of(family) {
-      member = family * @family_size + @rename(record, Int(symmetry))
-      if member == first or @member_links[member] == unlinked {
-        @link_member(member, number, first, then(to_member, Int(symmetry)))
-      }
+// Calls visit with each member that this one can be renamed to, and two renamings that lead there
+// one after the other.
+inline fn Catalog.each_renaming(
+  self,
+  family: Int,
+  last: Record,
+  swaps: [Swap],
+  family_symmetries: Symmetries,
+  visit: fn(Int, Int, Int),
+) {
+  for i in 0..=swaps.size {
+    var other = family, renaming = 0, record = last
+    if i < swaps.size {
+      swap = swaps[i]
+      (other, renaming) =
+        @follow(@family_links[swap.code + swap.place * @rename(last, swap.number)])
+      renaming += swap.number
+      record = @rename(swap.record, renaming)
     }
-  }
 
-  @graph_symmetries.end_item()
-}
-
-inline fn Catalog.link_member(edit self, member: Int, graph: Int, first: Int, renaming: Int) {
-  if member != first {
-    @member_links[member] = @link(graph, renaming)
-  } else if renaming != 0 {
-    @graph_symmetries.numbers.push(u16(renaming))
+    visit(other * @family_size + record, renaming, 0)
+    for symmetry in family_symmetries.of(other) {
+      visit(other * @family_size + @rename(record, Int(symmetry)), renaming, Int(symmetry))
+    }
   }
 }
 

@@ -8,7 +8,8 @@ import ./row { lanes, read_row, row_of, zeros }
 import ./store { Store }
 import ./permutation
 
-const shares = 32
+// Graphs with many symmetries take far longer than the rest, so the shares are small.
+const most_shares = 256
 
 pub fn count_states(layer: Layer, store: Store) -> Int {
   // For two objects, the colorings that allow one to be renamed to the other.
@@ -19,6 +20,7 @@ pub fn count_states(layer: Layer, store: Store) -> Int {
   })
 
   graphs = layer.catalog.size()
+  shares = min(graphs.ceil_div(4), most_shares)
   counts = parallel.filled_by(shares, share => {
     count_graphs(layer, store, alike, graphs * share / shares, graphs * (share + 1) / shares)
   })

@@ -43,7 +43,10 @@ pub fn count_if_safe(machine: Machine, memory_bytes: Size, threads: Int) -> Int?
 
     since = pools[objects].fill(edit crew)
     if is_doomed(machine, pools[objects]) { return none }
-    for lower in 0..objects { sweep(pools[objects], since, edit pools[lower], edit crew) }
+    for lower in 0..objects {
+      pools.edit_two(objects, lower, (from, to) => sweep(from, since, edit to, edit crew))
+    }
+
     objects = pools.find_where(pool => not pool.is_full()) else objects + 1
   }
 

@@ -56,10 +56,8 @@ pub fn Layer.new(machine: Machine, objects: ObjectTotal) -> Layer {
   roots = Roots.new(objects, machine.layout.roots)
   rules = Rules.new(machine, palette, catalog, roots)
   var numbers = Map<Reach, u32>()
-  graph_shapes = List.filled_by(catalog.size(), graph => {
-    numbers.get_or_insert(reach_of(catalog, catalog.graph(graph)), u32(numbers.size))
-  })
-
+  reaches = parallel.filled_by(catalog.size(), graph => reach_of(catalog, catalog.graph(graph)))
+  graph_shapes = reaches.map(reach => numbers.get_or_insert(reach, u32(numbers.size)))
   family_reaches = catalog.families.map(first => reach_of(catalog, first))
   family_shapes = family_reaches.map(reach => numbers.get_or_insert(reach, u32(numbers.size)))
   shapes = parallel.map(numbers.keys(), reach => Shape.new(roots, reach, rules.roots_move_freely))

@@ -56,8 +56,11 @@ pub fn Store.new(layer: Layer) -> Store {
   part_words = ((sizes.max() else 0) + lanes).round_up(lanes)
   for graph, edit start in starts { start += u32((graph & (parts - 1)) * part_words) }
   part_graphs = graphs.ceil_div(parts).round_up(lanes)
-  words = List.filled(parts * part_words, u32(0))
-  changed_at = List.filled(parts * part_graphs, Time(0))
+  var words = List.filled(parts * part_words, u32(0))
+  var changed_at = List.filled(parts * part_graphs, Time(0))
+
+  // A fresh page that's read before it's written is mapped twice, which stops every core.
+  each_part(edit words, edit changed_at, parts, (_, edit own, edit _times) => own.fill(0))
   Store { part_bits, part_words, part_graphs, starts, words, changed_at }
 }
 
