@@ -39,6 +39,7 @@ pub type Catalog {
   // Each graph is its first member, under the same names.
   first_members: List<u32> = [],
   graph_symmetries: Symmetries = Symmetries {},
+  family_symmetries: Symmetries = Symmetries {},
 }
 
 // For each graph or family in turn, the permutations that leave it as it is, but for the identity.
@@ -83,7 +84,8 @@ pub fn Catalog.new(objects: ObjectTotal, fields: FieldCount) -> Catalog {
     link_shift: link_shift_for(objects),
   }
 
-  catalog.find_graphs(catalog.find_families())
+  catalog.find_families()
+  catalog.find_graphs()
   catalog
 }
 
@@ -130,8 +132,10 @@ pub fn Catalog.locate(self, graph: Graph) -> (Int, Int) {
 
 pub inline fn Catalog.symmetries(self, graph: Int) -> [u16] { @graph_symmetries.of(graph) }
 
-// Returns the families' symmetries.
-fn Catalog.find_families(edit self) -> Symmetries {
+// These leave the last object where it is.
+pub fn Catalog.symmetries_of_family(self, family: Int) -> [u16] { @family_symmetries.of(family) }
+
+fn Catalog.find_families(edit self) {
   others = max(@objects - 1, 0)
   orders = factorials[others]
 
@@ -172,8 +176,7 @@ fn Catalog.find_families(edit self) -> Symmetries {
     @families.push(graph)
   }
 
-  @family_links = links
-  symmetries
+  (@family_links, @family_symmetries) = (links, symmetries)
 }
 
 simd fn add_each(edit sums: [u32], terms: [u32]) {
@@ -190,7 +193,7 @@ data Swap {
   record: Record,
 }
 
-fn Catalog.find_graphs(edit self, family_symmetries: Symmetries) {
+fn Catalog.find_graphs(edit self) {
   size = @family_size
   var links = List.filled(@families.size * size, unlinked), swaps = List<Swap>()
   var first_members = List<u32>(), symmetries = Symmetries {}
@@ -210,7 +213,7 @@ fn Catalog.find_graphs(edit self, family_symmetries: Symmetries) {
       // This is a new graph, so each member that's a renaming of it is linked to it.
       link = @link(first_members.size, 0)
       first_members.push(u32(first))
-      @each_renaming(family, u8(record), swaps, family_symmetries, (member, swap, symmetry) => {
+      @each_renaming(family, u8(record), swaps, (member, swap, symmetry) => {
         if member != first and links[member] != unlinked { return }
         renaming = if symmetry == 0 { swap } else { then(swap, symmetry) }
         if member == first and renaming != 0 {
@@ -234,7 +237,6 @@ inline fn Catalog.each_renaming(
   family: Int,
   last: Record,
   swaps: [Swap],
-  family_symmetries: Symmetries,
   visit: fn(Int, Int, Int),
 ) {
   for i in 0..=swaps.size {
@@ -248,7 +250,7 @@ inline fn Catalog.each_renaming(
     }
 
     visit(other * @family_size + record, renaming, 0)
-    for symmetry in family_symmetries.of(other) {
+    for symmetry in @family_symmetries.of(other) {
       visit(other * @family_size + @rename(record, Int(symmetry)), renaming, Int(symmetry))
     }
   }

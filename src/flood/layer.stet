@@ -63,9 +63,8 @@ pub fn Layer.new(machine: Machine, objects: ObjectTotal) -> Layer {
   shapes = parallel.map(numbers.keys(), reach => Shape.new(roots, reach, rules.roots_move_freely))
   var writers = List<Writer>(), cells = List<u32>()
   for family, shape in family_shapes {
-    for class in shapes[Int(shape)].classes {
-      if objects == 0 or (class.reached >> objects) & 1 == 0 { continue }
-      writers.push(Writer { family: u32(family), tuple: class.tuple, reached: u8(class.reached) })
+    if objects > 0 {
+      list_writers(catalog, roots, family, shapes[Int(shape)], edit writers)
     }
   }
 
@@ -91,6 +90,26 @@ pub fn Layer.new(machine: Machine, objects: ObjectTotal) -> Layer {
     writers,
     family_reaches,
     cells,
+  }
+}
+
+// Of the classes that the family's symmetries turn into each other, the first is enough.
+fn list_writers(
+  catalog: Catalog,
+  roots: Roots,
+  family: Int,
+  shape: Shape,
+  edit found: List<Writer>,
+) {
+  for number, class in shape.classes {
+    if (class.reached >> catalog.objects) & 1 == 0 { continue }
+    is_first = catalog.symmetries_of_family(family).all(symmetry => {
+      shape.class_of[roots.original(Int(symmetry), Int(class.tuple))] >= number
+    })
+
+    if is_first {
+      found.push(Writer { family: u32(family), tuple: class.tuple, reached: u8(class.reached) })
+    }
   }
 }
 

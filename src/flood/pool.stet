@@ -17,7 +17,7 @@ pub type Pool {
 const batch_words = 1 << 17
 
 // A pass takes at least this many batches, so that each can build on those before it.
-const fewest_batches = 8
+const fewest_batches = 32
 
 // The layer with no objects begins with the empty heap, and the others with nothing.
 pub fn Pool.new(take layer: Layer, edit crew: [Worker]) -> Pool {
