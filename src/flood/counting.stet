@@ -66,7 +66,7 @@ inline fn count_classes(words: [u32], width: Int, colorings: [u32], edit counts:
     for row, wanted in colorings {
       if wanted == 0 { continue }
       bank = read_row(words, row * width + first)
-      sums = row_of(k => sums[k] +% u32((bank[k] & wanted).count_ones()))  // 28 a row at most
+      sums = row_of(k => sums[k] + u32((bank[k] & wanted).count_ones()))
     }
 
     counts.extend(sums)

@@ -55,26 +55,11 @@ pub fn Layer.new(machine: Machine, objects: ObjectTotal) -> Layer {
   palette = palette_for(machine, objects)
   roots = Roots.new(objects, machine.layout.roots)
   rules = Rules.new(machine, palette, catalog, roots)
-  var numbers = Map<Reach, u32>()
+  family_reaches = parallel.map(catalog.families, first => reach_of(catalog, first))
+  writers = list_writers(catalog, roots, rules, family_reaches)
   reaches = parallel.filled_by(catalog.size(), graph => reach_of(catalog, catalog.graph(graph)))
-  graph_shapes = reaches.map(reach => numbers.get_or_insert(reach, u32(numbers.size)))
-  family_reaches = catalog.families.map(first => reach_of(catalog, first))
-  family_shapes = family_reaches.map(reach => numbers.get_or_insert(reach, u32(numbers.size)))
-  shapes = parallel.map(numbers.keys(), reach => Shape.new(roots, reach, rules.roots_move_freely))
-  var writers = List<Writer>(), cells = List<u32>()
-  for family, shape in family_shapes {
-    if objects > 0 {
-      list_writers(catalog, roots, family, shapes[Int(shape)], edit writers)
-    }
-  }
-
-  for shape in shapes {
-    for class in shape.class_of {
-      reached = shape.classes[Int(class)].reached
-      cells.push(class | (u32(shape.classes.size) << 12) | (reached << 24))
-    }
-  }
-
+  (shapes, graph_shapes) = shapes_for(reaches, roots, rules)
+  cells = list_cells(shapes, roots)
   renamer = Renamer.new(palette)
   total_words = palette.rows * graph_shapes.sum(shape => shapes[Int(shape)].classes.size)
   Layer {
@@ -93,24 +78,46 @@ pub fn Layer.new(machine: Machine, objects: ObjectTotal) -> Layer {
   }
 }
 
-// Of the classes that the family's symmetries turn into each other, the first is enough.
-fn list_writers(
-  catalog: Catalog,
-  roots: Roots,
-  family: Int,
-  shape: Shape,
-  edit found: List<Writer>,
-) {
-  for number, class in shape.classes {
-    if (class.reached >> catalog.objects) & 1 == 0 { continue }
-    is_first = catalog.symmetries_of_family(family).all(symmetry => {
-      shape.class_of[roots.original(Int(symmetry), Int(class.tuple))] >= number
-    })
+// Returns the shapes that differ, and the number of the one for each Reach.
+fn shapes_for(reaches: [Reach], roots: Roots, rules: Rules) -> (List<Shape>, List<u32>) {
+  var known = Map<Reach, u32>()
+  numbers = reaches.map(reach => known.get_or_insert(reach, u32(known.size)))
+  (parallel.map(known.keys(), reach => Shape.new(roots, reach, rules.roots_move_freely)), numbers)
+}
 
-    if is_first {
-      found.push(Writer { family: u32(family), tuple: class.tuple, reached: u8(class.reached) })
+fn list_cells(shapes: [Shape], roots: Roots) -> List<Cell> {
+  var cells = List<Cell>()
+  cells.reserve(shapes.size * roots.tuples.size)
+  for shape in shapes {
+    for class in shape.class_of {
+      reached = shape.classes[Int(class)].reached
+      cells.push(class | (u32(shape.classes.size) << 12) | (reached << 24))
     }
   }
+
+  cells
+}
+
+// Of the classes that a family's symmetries turn into each other, the first is enough.
+fn list_writers(catalog: Catalog, roots: Roots, rules: Rules, reaches: [Reach]) -> List<Writer> {
+  if catalog.objects == 0 { return [] }
+  (shapes, numbers) = shapes_for(reaches, roots, rules)
+  var writers = List<Writer>()
+  for family, number in numbers {
+    shape = shapes[Int(number)]
+    for i, class in shape.classes {
+      if (class.reached >> catalog.objects) & 1 == 0 { continue }
+      is_first = catalog.symmetries_of_family(family).all(symmetry => {
+        shape.class_of[roots.original(Int(symmetry), Int(class.tuple))] >= i
+      })
+
+      if is_first {
+        writers.push(Writer { family: u32(family), tuple: class.tuple, reached: u8(class.reached) })
+      }
+    }
+  }
+
+  writers
 }
 
 pub fn Layer.bytes(self) -> Int {

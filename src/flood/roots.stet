@@ -7,7 +7,7 @@ import arrays
 import ../layout { Ref, Refs, RootCount, each_ref, nil }
 import ./catalog { Catalog, Graph }
 import ./permutation { ObjectTotal, factorials }
-import ./row { Lanes, Row, gather, lanes, row_of }
+import ./row { Lanes, Row, lanes, row_of }
 
 pub data Tuple { held: [u8; 4], refs: Refs }
 
@@ -17,7 +17,7 @@ pub type Reach = u64
 pub type Roots {
   pub readonly count: RootCount,
   pub readonly tuples: List<Tuple>,  // Those of fewer objects come first, in the same order.
-  originals: List<u32> = [],  // by permutation and tuple, the tuple that's renamed to that one
+  originals: List<u16> = [],  // by permutation and tuple, the tuple that's renamed to that one
 }
 
 pub data Class {
@@ -38,13 +38,13 @@ pub type Shape {
 pub fn Roots.new(objects: ObjectTotal, count: RootCount) -> Roots {
   var roots = Roots { count, tuples: tuples_up_to(objects, count) }
   size = roots.tuples.size
-  var originals = List.filled_by(size, tuple => u32(tuple))
+  var originals = List.filled_by(size, tuple => u16(tuple))
   originals.reserve(factorials[objects] * size)
   for last in 2..=objects {
     for other in reverse 1..last {
       swap = permutation.swapping(other, last)
       swapped = roots.tuples.map(tuple => roots.number(arrays.map(tuple.held, x => swap[Int(x)])))
-      for i in 0..factorials[last - 1] * size { originals.push(u32(swapped[Int(originals[i])])) }
+      for i in 0..factorials[last - 1] * size { originals.push(u16(swapped[Int(originals[i])])) }
     }
   }
 
@@ -66,7 +66,7 @@ fn tuples_up_to(last: Ref, count: Int) -> List<Tuple> {
   tuples
 }
 
-pub fn Roots.bytes(self) -> Int { 4 * @originals.size }
+pub fn Roots.bytes(self) -> Int { 2 * @originals.size }
 
 // The tuple that a renaming turns into this one.
 pub inline fn Roots.original(self, renaming: Int, tuple: Int) -> Int {
@@ -76,7 +76,8 @@ pub inline fn Roots.original(self, renaming: Int, tuple: Int) -> Int {
 // The same, in each lane.
 pub inline fn Roots.originals_of(self, renamings: Row, tuples: Row) -> Row {
   size = u32(@tuples.size & 511)
-  gather(@originals, row_of(k => renamings[k] * size + tuples[k]))
+  at = row_of(k => renamings[k] * size + tuples[k])
+  row_of(k => @originals[Int(at[k])])
 }
 
 // The number of the tuple that's left when a root that holds `old` is given `new`.
