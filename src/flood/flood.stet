@@ -5,21 +5,19 @@
 // the memory, it gives no answer and leaves the job to the breadth-first search.
 import ../machine { Machine }
 import ./allocating { allocate }
+import ./budget { could_fit, overhead_bytes }
 import ./counting { count_states }
-import ./layer { Layer, could_fit }
+import ./layer { Layer }
 import ./pool { Pool }
 import ./store { most_words, new_crew, store_bytes }
 import ./sweeping { is_doomed, sweep }
-
-// For the workers' outboxes and spare rows, and for the small tables.
-const buffer_bytes = 4 << 20
 
 // Returns the number of merged states, if none of them is about to lose an object.
 //
 // The layers are filled from the bottom up, so a wrong barrier is nearly always caught in a small
 // one. A sweep that finds something new sends the work back down.
 pub fn count_if_safe(machine: Machine, memory_bytes: Size, threads: Int) -> Int? {
-  var room = memory_bytes - buffer_bytes
+  var room = memory_bytes - overhead_bytes(machine)
   if not could_fit(machine, machine.layout.objects, room) { return none }
 
   var pools = List<Pool>(), crew = new_crew(threads), objects = 0

@@ -36,11 +36,12 @@ test "it agrees with the breadth-first search" (extra: Barrier, base: Base, smal
 test "it gives no answer unless its tables fit" {
   barrier = table_file.parse("new objects: black\nrescan roots: no\nobject | white | any | old")
   machine = Machine.new(barrier, Layout { objects: 3, fields: 2, roots: 2 })
-  expect count_if_safe(machine, buffer_bytes + (1 << 20), threads: 3) is not none
+  overhead = overhead_bytes(machine)
+  expect count_if_safe(machine, overhead + (1 << 20), threads: 3) is not none
 
   // The last of these leaves nothing for the lower layers.
   top = Layer.new(machine, 3)
-  limit = each(0, buffer_bytes, buffer_bytes + top.bytes() + store_bytes(top))
+  limit = each(0, overhead, overhead + top.bytes() + store_bytes(top))
   expect count_if_safe(machine, limit, threads: 3) is none
 }
 

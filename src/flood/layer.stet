@@ -4,8 +4,8 @@
 import parallel
 import ../layout { Refs }
 import ../machine { Machine }
-import ./catalog { Catalog, can_link, fewest_graphs }
-import ./palette { Palette, rows_for }
+import ./catalog { Catalog }
+import ./palette { Palette }
 import ./permutation { ObjectTotal }
 import ./renamer { Renamer }
 import ./roots { Reach, Roots, Shape, reach_of }
@@ -40,15 +40,6 @@ pub data Writer { family: u32, tuple: u16, reached: u8 }
 
 // In each lane, one of the catalog's graphs under other names, and a tuple under those names.
 pub data View { graphs: Row, renamings: Row, tuples: Row }
-
-// Whether it's worth building the layer to see how large it is. If so, that fits in the room.
-pub fn could_fit(machine: Machine, objects: ObjectTotal, room: Int) -> Bool {
-  graphs = fewest_graphs(objects, machine.layout.fields) else return false
-
-  // A graph has a link for each object, a few more words, and at least one for each row.
-  words = objects + 8 + rows_for(objects)
-  can_link(objects, 2 * graphs) and 4 * words * graphs <= room
-}
 
 pub fn Layer.new(machine: Machine, objects: ObjectTotal) -> Layer {
   catalog = Catalog.new(objects, machine.layout.fields)

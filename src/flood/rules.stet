@@ -52,11 +52,10 @@ pub fn Rules.new(machine: Machine, palette: Palette, catalog: Catalog, roots: Ro
   refs = last + 1
   records = catalog.family_size
   fewer = palette_for(machine, max(last - 1, 0))
-  roots_move_freely = not ever_marks(machine, free, marks => marks.old_target or marks.new_target)
-  root_moves = list_root_moves(machine, palette, roots, roots_move_freely)
+  root_moves = list_root_moves(machine, palette, roots)
   Rules {
     splits_writes: splits_writes(machine),
-    roots_move_freely,
+    roots_move_freely: can_roots_move_freely(machine),
     field_writes: parallel.filled_by(refs * refs, i => {
       palette.recoloring(palette, c => written(machine, c, last, i / refs, i % refs))
     }),
@@ -72,14 +71,9 @@ pub fn Rules.new(machine: Machine, palette: Palette, catalog: Catalog, roots: Ro
   }
 }
 
-fn list_root_moves(
-  machine: Machine,
-  palette: Palette,
-  roots: Roots,
-  are_free: Bool,
-) -> List<RootMove> {
+fn list_root_moves(machine: Machine, palette: Palette, roots: Roots) -> List<RootMove> {
   refs = palette.objects + 1
-  writes = parallel.filled_by(if are_free { 0 } else { refs * refs }, i => {
+  writes = parallel.filled_by(if can_roots_move_freely(machine) { 0 } else { refs * refs }, i => {
     palette.recoloring(palette, c => written(machine, c, a_root, i / refs, i % refs))
   })
 
@@ -117,6 +111,11 @@ fn in_lanes(steps: [RootMove]) -> List<RootMoves> {
       needs: row_of(k => bank[k].needs),
     }
   })
+}
+
+// Whether no write to a root can mark anything.
+pub fn can_roots_move_freely(machine: Machine) -> Bool {
+  not ever_marks(machine, free, marks => marks.old_target or marks.new_target)
 }
 
 fn ever_marks(machine: Machine, holder: ColorCode, test: fn(Marks) -> Bool) -> Bool {

@@ -1,0 +1,40 @@
+// What the flood has to know about its memory before it builds a layer. None of it depends on the
+// number of cores, so a limit gives the same report on every machine.
+import ../machine { Machine }
+import ./catalog { can_link, fewest_graphs }
+import ./palette { rows_for }
+import ./permutation { ObjectTotal }
+import ./roots { tuple_count }
+import ./row { lanes }
+import ./rules { can_roots_move_freely }
+import ./store { most_parts }
+
+// For the tables that are small in any layer, and for the outboxes' batch.
+const fixed_bytes = 2 << 20
+
+// A generous estimate of all that doesn't grow with the number of graphs.
+pub fn overhead_bytes(machine: Machine) -> Int {
+  layout = machine.layout
+  refs = layout.objects + 1
+  records = refs.pow(layout.fields)
+  cursors = if machine.scan is :whole { 0 } else { layout.objects * (layout.fields - 1) }
+  rows = (1 + cursors) * rows_for(layout.objects)
+
+  // A worker has each row of a family three times on its desk, and twice in its outbox.
+  workers = most_parts * 5 * records * rows * lanes * 4
+
+  // A step has about two moves for each row. Those from roots take more, and are copied twice.
+  steps = 2 * refs * refs + layout.objects * records
+  root_writes = if can_roots_move_freely(machine) { 0 } else { layout.roots * refs }
+  root_steps = tuple_count(refs, layout.roots) * (1 + root_writes)
+  fixed_bytes + workers + 2 * rows * (24 * steps + 80 * root_steps)
+}
+
+// Whether it's worth building the layer to see how large it is. If so, that fits in the room.
+pub fn could_fit(machine: Machine, objects: ObjectTotal, room: Int) -> Bool {
+  graphs = fewest_graphs(objects, machine.layout.fields) else return false
+
+  // A graph has a link for each object, a few more words, and at least one for each row.
+  words = objects + 8 + rows_for(objects)
+  can_link(objects, 2 * graphs) and 4 * words * graphs <= room
+}
