@@ -1,7 +1,7 @@
 // Goes between a store's bits and packed states, which the tests explore one at a time.
 import random
 import ../heap { Step }
-import ../layout { Layout, State, cursor, free, marking_bit, read_ref, root_at }
+import ../layout { Layout, State, cursor, free, marking_bit, read_ref, root_at, white, write_ref }
 import ../machine { Machine }
 import ../merging
 import ./catalog { Graph }
@@ -72,26 +72,38 @@ pub fn holds(layer: Layer, store: Store, layout: Layout, state: State) -> Bool {
   store.words_of(graph)[word] & bit != 0
 }
 
-// A state that a search could reach, with all of the machine's objects. None of them was freed.
-pub fn full_state(machine: Machine, edit rng: random.Rng) -> State {
-  var state: State = 0, more_steps = rng.below(6)
-  while more_steps > 0 or machine.layout.color(state, machine.layout.objects) == free {
+// A heap with this many objects and any references, a few steps later.
+pub fn random_state(machine: Machine, objects: Int, edit rng: random.Rng) -> State {
+  layout = machine.layout
+  var state: State = 0
+  for root in 0..layout.roots {
+    state = write_ref(state, root_at(root), rng.below(objects + 1))
+  }
+
+  for object in 1..=objects {
+    state = layout.paint(state, object, white)
+    for field in 0..layout.fields {
+      state = write_ref(state, layout.field_at(object, field), rng.below(objects + 1))
+    }
+  }
+
+  for _ in 0..rng.below(6) {
     var options = List<State>()
     machine.each_step(state, (step, next) => {
-      weight = match step {
-        :sweep => 0
-        :write(_, _) => 1
-        else => 3
-      }
-
-      options.grow_by(weight, next)
+      if object_count(layout, next) != objects { return }
+      options.grow_by(if step is :write(_, _) { 1 } else { 12 }, next)
     })
 
     state = options[rng.below(options.size)]
-    if machine.layout.color(state, machine.layout.objects) != free { more_steps -= 1 }
   }
 
   state
+}
+
+pub fn object_count(layout: Layout, state: State) -> Int {
+  List
+    .filled_by(layout.objects, name => layout.color(state, name + 1))
+    .count(color => color != free)
 }
 
 // All the states that these kinds of step lead to, with one for all of its renamings.

@@ -43,10 +43,7 @@ pub fn Pool.fill(edit self, edit crew: [Worker]) -> Time {
   batches = @layer.writers.size.ceil_div(batch_size)
   var settled_at = since, written_at = List.filled(batches, since)
   loop {
-    @store.extend_changed(settled_at, (graph, edit words, edit spare) => {
-      marking.settle(@layer, graph, edit words, edit spare)
-    })
-
+    @settle(settled_at)
     settled_at = @store.now
     for batch, edit last_time in written_at {
       writers = @layer.writers.chunk_up_to(batch, batch_size)
@@ -59,6 +56,12 @@ pub fn Pool.fill(edit self, edit crew: [Worker]) -> Time {
 
     if @store.now == settled_at { return replace(edit @filled_at, settled_at) }
   }
+}
+
+fn Pool.settle(edit self, since: Time) {
+  @store.extend_changed(since, (graph, edit words, edit spare) => {
+    marking.settle(@layer, graph, edit words, edit spare)
+  })
 }
 
 // Each graph is in a family for each of its objects.

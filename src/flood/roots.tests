@@ -51,7 +51,7 @@ fn plain_followers(catalog: Catalog, graph: Graph, roots: Roots, start: Int) -> 
 }
 
 test "a tuple's followers are just those that writes to roots lead to" {
-  (objects, fields, count) = each((2, 2, 4), (3, 1, 3), (4, 1, 1), (5, 1, 2))
+  (objects, fields, count) = each((2, 2, 4), (3, 1, 3), (4, 1, 1), (5, 1, 2), (5, 1, 3))
   catalog = Catalog.new(objects, fields)
   roots = Roots.new(objects, count)
   for number in 0..catalog.size() by 3 {
