@@ -10,6 +10,7 @@ import ./layout { FieldCount, Layout, ObjectCount, RootCount, bits_needed }
 import ./machine { Machine }
 import ./report
 import ./search { Outcome, Verdict }
+import ./state_set { StateSet }
 import ./table_file
 
 // Looks for an ordering of program writes and marking steps in which a collector frees a reachable
@@ -51,6 +52,11 @@ fn main() -> u8 {
 
 // The flood is far faster, but the only answer that it can give is that the bounds are exhausted.
 fn explore(barrier: Barrier, layout: Layout, memory_bytes: Size, merges: Bool) -> Outcome {
+  claim if StateSet.add returned :full { result.verdict is :unfinished(_) }
+  claim if result.verdict is :failure(found) {
+    found.barrier == barrier and found.bounds == layout.bounds()
+  }
+
   if merges
       and flood.count_if_safe(Machine.new(barrier, layout), memory_bytes, cores.count())
         is some(states) {
