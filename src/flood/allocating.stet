@@ -1,7 +1,7 @@
 // The program's allocations, which lead from one layer to the next. The new object is the last.
-import arrays
 import cpu/simd
 import ../layout { Ref, nil }
+import ./catalog { Graph }
 import ./layer { Layer, View }
 import ./palette { recolor }
 import ./pool { Pool }
@@ -48,9 +48,11 @@ simd fn allocate_in(lower: Pool, graph: Int, upper: Layer, store: Store, edit wo
 
 fn list_allocations(lower: Layer, number: Int, upper: Layer) -> List<Allocation> {
   new = upper.objects
-  held = arrays.map(lower.catalog.graph(number), record => lower.catalog.targets[Int(record)])
-  records = arrays.map(held, fields => upper.catalog.record_of(fields))
-  var found = List<Allocation>()
+  var held = [[u8(nil); 4]; 8], records: Graph = [0; 8], found = List<Allocation>()
+  for object, record in lower.catalog.graph(number) {
+    held[object] = lower.catalog.targets[Int(record)]
+    records[object] = upper.catalog.record_of(held[object])
+  }
 
   // A root that moves freely can be made nil first.
   for old in nil..if upper.rules.roots_move_freely { 1 } else { new } {

@@ -116,7 +116,7 @@ pub inline fn Catalog.member(self, family: Int, record: Int) -> (Int, Int) {
 
 // The same, for a family in each lane.
 pub inline fn Catalog.members(self, families: Row, record: Int) -> (Row, Row) {
-  size = u32(@family_size & 511)
+  size = u32(@family_size)
   links = gather(@member_links[record..], row_of(k => families[k] * size))
   mask = (u32(1) << @link_shift) - 1
   (row_of(k => links[k] >> @link_shift), row_of(k => links[k] & mask))

@@ -143,7 +143,7 @@ pub inline fn Layer.load(
 ) {
   shapes = gather(@graph_shapes, view.graphs)
   tuples = @roots.originals_of(view.renamings, view.tuples)
-  size = u32(@roots.tuples.size & 511)
+  size = u32(@roots.tuples.size)
   cells = gather(@cells, row_of(k => shapes[k] * size + tuples[k]))
   firsts = row_of(k => starts[k] + class_in(cells[k]))
   @renamer.load(
@@ -165,5 +165,5 @@ pub inline fn View.of(graph: Int, renaming: Int, tuples: [u16]) -> View {
 
 // Where each lane's class has its word for some row, among its graph's words.
 pub inline fn words_at(rows: Row, cells: Row) -> Row {
-  row_of(k => (rows[k] & 0xfff) * width_in(cells[k]) + class_in(cells[k]))
+  row_of(k => rows[k] * width_in(cells[k]) + class_in(cells[k]))
 }

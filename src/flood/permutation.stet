@@ -55,6 +55,13 @@ pub fn compose(first: Permutation, second: Permutation) -> Permutation {
   both
 }
 
+// Some Refs, such as those in an object's fields, under their new names.
+pub fn renamed(refs: [u8; 4], names: Permutation) -> [u8; 4] {
+  var result = copy refs
+  for edit held in result { held = names[Int(held)] }
+  result
+}
+
 fn invert(permutation: Permutation) -> Permutation {
   var inverse = identity
   for object in 0..8 { inverse[Int(permutation[object])] = u8(object) }

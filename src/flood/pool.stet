@@ -64,11 +64,6 @@ fn Pool.settle(edit self, since: Time) {
   })
 }
 
-// Each graph is in a family for each of its objects.
-fn Pool.batches(self) -> Int {
-  max(@layer.objects * @layer.total_words / batch_words, fewest_batches)
-}
-
 // Adds what `find` posts for each graph of another pool that has changed.
 pub inline fn Pool.add_from_graphs(
   edit self,
@@ -77,7 +72,7 @@ pub inline fn Pool.add_from_graphs(
   edit crew: [Worker],
   find: pure fn(Layer, Store, Int, edit Worker),
 ) {
-  batches = @batches()
+  batches = max(@layer.objects * @layer.total_words / batch_words, fewest_batches)
   graphs = source.layer.catalog.size()
   for batch in 0..batches {
     first = graphs * batch / batches

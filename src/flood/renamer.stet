@@ -115,7 +115,7 @@ inline fn find_places(plan: Row, starts: Row, widths: Row, edit places: [Row]) {
   for digit in 0..row_digits {
     done = Int(strides[digit])
     if done == places.size { return }
-    step = row_of(k => (widths[k] & 0xffff) * strides[Int((plan[k] >> (3 + 4 * digit)) & 3)])
+    step = row_of(k => widths[k] * strides[Int((plan[k] >> (3 + 4 * digit)) & 3)])
     for i in 0..2 * done {
       earlier = copy places[i]
       places[done + i] = row_of(k => earlier[k] + step[k])
@@ -125,7 +125,7 @@ inline fn find_places(plan: Row, starts: Row, widths: Row, edit places: [Row]) {
 
 // Two digits of a word trade places, by two swaps of bits. Those in `near` go `distance` bits up,
 // and those in `far` go twice as far.
-data WordSwap { near: Row, far: Row, distance: Row }
+data WordSwap { near: Row, far: Row, distance: Row, far_distance: Row }
 
 const near_to_last: [u32; 4] = [near_bits(0, 2), near_bits(1, 2), 0, 0]
 const far_to_last: [u32; 4] = [far_bits(0, 2), far_bits(1, 2), 0, 0]
@@ -134,24 +134,25 @@ const near_first_two = near_bits(0, 1)
 const far_first_two = far_bits(0, 1)
 
 inline fn word_swaps(plan: Row) -> (WordSwap, WordSwap) {
+  distance = row_of(k => distance_to_last[Int(plan[k] & 3)])
   (
     WordSwap {
       near: row_of(k => near_to_last[Int(plan[k] & 3)]),
       far: row_of(k => far_to_last[Int(plan[k] & 3)]),
-      distance: row_of(k => distance_to_last[Int(plan[k] & 3)]),
+      distance,
+      far_distance: row_of(k => distance[k] + distance[k]),
     },
     WordSwap {
       near: row_of(k => if plan[k] & 4 != 0 { near_first_two } else { 0 }),
       far: row_of(k => if plan[k] & 4 != 0 { far_first_two } else { 0 }),
       distance: row_of(_ => 2),
+      far_distance: row_of(_ => 4),
     },
   )
 }
 
 inline fn WordSwap.of(self, row: Row) -> Row {
-  row_of(
-    k => swap_bits(swap_bits(row[k], @near[k], @distance[k]), @far[k], (@distance[k] & 15) << 1)
-  )
+  row_of(k => swap_bits(swap_bits(row[k], @near[k], @distance[k]), @far[k], @far_distance[k]))
 }
 
 inline fn swap_bits(word: u32, mask: u32, distance: u32) -> u32 {
@@ -184,7 +185,7 @@ inline fn cross_each(plan: Row, edit plane: [Row]) {
 // Swaps the digit of the word that's worth `unit` bits with the one that's worth `stride` rows.
 inline fn cross(zero: Row, unit: Row, stride: Int, edit plane: [Row]) {
   one = row_of(k => moved_up(zero[k], unit[k]))
-  two_units = row_of(k => (unit[k] & 15) << 1)
+  two_units = row_of(k => unit[k] + unit[k])
   var start = 0
   while start < plane.size {
     for i in start..start + stride {

@@ -3,10 +3,9 @@
 // The roots' names don't matter, so what they hold is a sorted tuple. If writes to roots run no
 // barrier, the program can move its roots to any tuple of reachable objects and change no color.
 // So the tuples that reach the same objects have the same colorings, and are kept as one class.
-import arrays
 import ../layout { Ref, Refs, RootCount, each_ref, nil }
 import ./catalog { Catalog, Graph }
-import ./permutation { ObjectTotal, factorials }
+import ./permutation { ObjectTotal, factorials, renamed }
 import ./row { Lanes, Row, lanes, row_of }
 
 pub data Tuple { held: [u8; 4], refs: Refs }
@@ -43,7 +42,7 @@ pub fn Roots.new(objects: ObjectTotal, count: RootCount) -> Roots {
   for last in 2..=objects {
     for other in reverse 1..last {
       swap = permutation.swapping(other, last)
-      swapped = roots.tuples.map(tuple => roots.number(arrays.map(tuple.held, x => swap[Int(x)])))
+      swapped = roots.tuples.map(tuple => roots.number(renamed(tuple.held, swap)))
       for i in 0..factorials[last - 1] * size { originals.push(u16(swapped[Int(originals[i])])) }
     }
   }
@@ -75,7 +74,7 @@ pub inline fn Roots.original(self, renaming: Int, tuple: Int) -> Int {
 
 // The same, in each lane.
 pub inline fn Roots.originals_of(self, renamings: Row, tuples: Row) -> Row {
-  size = u32(@tuples.size & 511)
+  size = u32(@tuples.size)
   at = row_of(k => renamings[k] * size + tuples[k])
   row_of(k => @originals[Int(at[k])])
 }
@@ -105,9 +104,7 @@ pub inline fn reach_of(catalog: Catalog, graph: Graph) -> Reach {
   low_bits: u64 = 0x0101_0101_0101_0101
   var reach: u64 = 0x8040_2010_0804_0201 | low_bits
   for object in 1..=catalog.objects {
-    for target in catalog.targets[Int(graph[object])] {
-      reach |= u64(1) << (8 * object + Int(target & 7))
-    }
+    for target in catalog.targets[Int(graph[object])] { reach |= u64(1) << (8 * object + target) }
   }
 
   // This is Warshall's algorithm: whatever leads to an object gets all that the object leads to.

@@ -129,7 +129,7 @@ fn Store.deliver(edit self, workers: [Worker]) {
       outbox = worker.outbox
       for letter in outbox.letters[part] {
         changed_at[Int(letter.graph >> part_bits)] = now
-        (rows, lane) = (Int(letter.rows), Int(letter.lane & 15))
+        (rows, lane) = (Int(letter.rows), Int(letter.lane))
         places = outbox.rows[Int(letter.first_row)..][..rows]
         found = outbox.rows[letter.first_row + rows..][..rows]
         for row in 0..rows {

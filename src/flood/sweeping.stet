@@ -1,5 +1,4 @@
 // The sweeps that free something. One that frees only garbage leads to a lower layer.
-import arrays
 import parallel
 import cpu/simd
 import ../layout { Refs, black, each_ref, nil, white }
@@ -7,7 +6,7 @@ import ../machine { Machine }
 import ./catalog { Graph }
 import ./layer { Layer, reached_in, words_at }
 import ./palette { Coloring, idle_bit }
-import ./permutation { Permutation }
+import ./permutation
 import ./pool { Pool }
 import ./row { Row, gather, include, nonzero, row_of, rows_of, zeros }
 import ./store { Outbox, Store, Time, Worker }
@@ -72,8 +71,7 @@ simd fn Checks.finds_loss(self, pool: Pool, from: Int, to: Int) -> Bool {
     for i, rows in @rows {
       cells = gather(pool.layer.cells_of(graph), @tuples[i])
       words = gather(pool.store.words_of(graph), words_at(rows, cells))
-      whites =
-        gather(@has_white, row_of(k => (rows[k] & 0xfff) * sets + (reached_in(cells[k]) >> 1)))
+      whites = gather(@has_white, row_of(k => rows[k] * sets + (reached_in(cells[k]) >> 1)))
       sweeps = @sweeps[i]
       include(edit lost, row_of(k => words[k] & sweeps[k] & whites[k]))
     }
@@ -168,9 +166,10 @@ fn remainder(upper: Layer, graph: Int, ending: Ending, lower: Layer) -> Graph {
   records = upper.catalog.graph(graph)
   var kept: Graph = [0; 8]
   each_ref(ending.kept, object => {
-    held = arrays.map(upper.catalog.targets[Int(records[object])], target => {
-      if (ending.kept >> Int(target)) & 1 == 1 { names[Int(target)] } else { u8(nil) }
-    })
+    var held = permutation.renamed(upper.catalog.targets[Int(records[object])], names)
+    for edit target in held {
+      if target > lower.objects { target = nil }
+    }
 
     kept[Int(names[object])] = lower.catalog.record_of(held)
   })

@@ -85,7 +85,7 @@ inline fn write_each_field(layer: Layer, reached: Reached, edit desk: Desk) {
     for record, held in layer.catalog.targets {
       if held[field] != nil { continue }
       var line = Line { stride, open: reached[nil] }
-      for other in held { include(edit line.open, reached[Int(other & 7)]) }
+      for other in held { include(edit line.open, reached[Int(other)]) }
       edit sets = desk.found[record * rows..]
       if layer.rules.splits_writes {
         erase_and_store(
@@ -151,6 +151,6 @@ inline fn write_each_pair(layer: Layer, line: Line, reached: Reached, edit sets:
 }
 
 inline fn lanes_with(refs: Row, object: Int) -> Lanes {
-  bit = u32(1) << (object & 7)
+  bit = u32(1) << object
   nonzero(row_of(k => refs[k] & bit))
 }
