@@ -21,7 +21,7 @@ SPEC.md doesn't say what the program and the collector can do in one step. These
 - A table with no rows describes a collector with no barrier. The line of column names may be left out.
 - Storing the value that a slot already holds is a write, and runs the barrier.
 - The sweep turns a reference to a freed object into nil.
-- The same table and options always give the same report. Another `--memory`, or `--no-merge`, may give another failure of the same length.
+- The same table and options always give the same report, on any number of cores. Another `--memory`, or `--no-merge`, may give another failure of the same length.
 - An unfinished report says how many steps are known to be safe.
 - The units of `--memory` are powers of 1,024. A limit that's too small for any search, even 0, gives an unfinished report.
-- A state's depth has one byte. A search that got beyond 254 steps would panic, and give no verdict.
+- A state's depth has one byte. A breadth-first search that got beyond 254 steps would panic, and give no verdict.

@@ -66,24 +66,31 @@ The heap starts empty. At any point the program may store nil, a new object or a
 
 Exhausted bounds say nothing about larger heaps, or about a collector whose steps are finer than these.
 
-| Dijkstra's barrier, with 2 roots | States | Time on 4 cores |
-|-|-:|-:|
-| 3 objects with 2 fields | 140,398 | 0.1 s |
-| 6 objects with 1 field | 2,346,812 | 2 s |
-| 4 objects with 2 fields | 11,537,396 | 9 s |
+## Time and memory
 
-A state takes an 8-byte slot, and 1G holds about 108 million of them.
+| Dijkstra's barrier, with 2 roots | States | Time on 4 cores | Memory |
+|-|-:|-:|-:|
+| 3 objects with 2 fields | 140,398 | 3 ms | 2 MB |
+| 4 objects with 2 fields | 11,537,396 | 15 ms | 5 MB |
+| 7 objects with 1 field | 21,415,385 | 50 ms | 15 MB |
+| 5 objects with 2 fields | 1,187,800,419 | 1.1 s | 133 MB |
+
+There are two searches.
+
+- **The flood,** in src/flood, goes first. It keeps about a bit for each state that could exist, and takes a step from hundreds of states at once. All that it can report is that the bounds are exhausted. A table with rows for `root` takes it several times longer, and far longer with many roots.
+- **The breadth-first search** runs if the flood meets a failure or doesn't fit in the memory limit, or with `--no-merge`. It visits about a million states a second, and finds the shortest failure. There a state takes an 8-byte slot, and 1G holds about 108 million of them.
 
 ## What's proved, and what isn't
 
 **Checked on every run.** A failure is replayed on a plain heap, which has its own code for each step, and its last step has to free an object that a chain of references leads to from a root. It's proved that the search can't return a failure that hasn't passed that check, with your barrier and bounds. The replay's own rules, and the matching of rows that it shares with the search, are only tested.
 
 **Proved.**
-- If the table of visited states ever refuses one for lack of room, the search's verdict is "unfinished". That the table keeps the states that it accepts, and that the verdict is printed with the right words and exit code, is only tested.
-- A state and its depth can be read back exactly from the 8 bytes that they're packed into.
+- If the breadth-first search's table of visited states ever refuses one for lack of room, the verdict is "unfinished". That the table keeps the states that it accepts, and that the verdict is printed with the right words and exit code, is only tested.
+- In that table, a state and its depth can be read back exactly from the 8 bytes that they're packed into.
 
 **Only tested.**
-- The failure is a shortest one, and exhausted bounds hold none. The search is compared with a plain one on generated tables, and test/replay.py compares the printed reports with a separate model.
+- The failure is a shortest one, and exhausted bounds hold none. The breadth-first search is compared with a plain one on generated tables, and test/replay.py compares the printed reports with a separate model.
+- Nothing about the flood is proved. Its verdict and its count of states are compared with the breadth-first search's, on generated tables and on seven large searches. Each kind of step is also compared by itself, from generated heaps.
 - Merging changes neither the verdict nor the length of the failure, and it merges exactly the states that are renamings of each other.
 - Tables are read as described here, and mistakes in them are refused.
 
