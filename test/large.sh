@@ -17,6 +17,10 @@ barriers=$(dirname "$0")/../barriers
 printf 'new objects: black\nrescan roots: yes\nscan: black first\nblack | any | white | new\n' |
   "$PROGRAM" - --objects 4 | grep -F 'States seen: 28,394,467.'
 
+# The flood once left out writes of nil over nil, and saw only 140,398 of these states.
+printf 'new objects: white\nrescan roots: yes\nblack | any | white | new\nblack | nil | nil | holder\n' |
+  "$PROGRAM" - | grep -F 'States seen: 147,358.'
+
 # The bounds at each edge of what a state can hold find a failure, and give up honestly without one.
 for bounds in '7 1 4' '6 2 3' '5 3 1' '4 3 4' '3 4 4'; do
   set -- $bounds

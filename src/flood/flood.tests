@@ -1,4 +1,4 @@
-import ../barrier { Barrier }
+import ../barrier { Barrier, Holder, Mark, Row, Target }
 import ../layout { Layout }
 import ../search
 import ../table_file
@@ -31,6 +31,29 @@ test "it agrees with the breadth-first search" (extra: Barrier, base: Base, smal
   set_time_limit(120s)
   rows = table_file.parse("new objects: white\nrescan roots: no\n{base.rows}").rows
   expect_same_as_search(Barrier { ..extra, rows: extra.rows + rows }, small.layout)
+}
+
+test "storing nil over nil runs the barrier" {
+  rows = "black | any | white | new\n{each("black", "white")} | nil | nil | holder"
+  barrier = table_file.parse("new objects: white\nrescan roots: yes\n{rows}")
+  expect_same_as_search(barrier, Layout { objects: 2, fields: 1, roots: 1 })
+}
+
+// Generated rows are broad, and one that marks in a single case is what a shortcut would miss.
+test "it agrees with that search on every row that matches just one kind of write" {
+  set_time_limit(120s)
+  base = each(Base.insertion, :retreat, :deletion)
+  new_color = if base is :deletion { "black" } else { "white" }
+  barrier = table_file.parse("new objects: {new_color}\nrescan roots: yes\n{base.rows}")
+  row = Row {
+    holders: [each(Holder.all)],
+    old_targets: [each(Target.all)],
+    new_targets: [each(Target.all)],
+    marks: [each(Mark.all)],
+  }
+
+  layout = Layout { objects: 3, fields: 1, roots: 1 }
+  expect_same_as_search(Barrier { ..barrier, rows: barrier.rows + [row] }, layout)
 }
 
 test "it gives no answer unless its tables fit" {

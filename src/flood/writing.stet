@@ -116,6 +116,11 @@ inline fn erase_and_store(
 ) {
   (refs, rows) = (layer.objects + 1, hub.size)
   writes = layer.rules.field_writes[..]
+
+  // Storing nil over nil is neither half of another write, but it still runs the barrier.
+  for row, edit before in hub { before = sets[row] }
+  recolor(writes[nil], hub, edit sets)
+
   for edit row in erased { row = [0; lanes] }
   for old in 1..refs {
     recolor(writes[old * refs], sets[old * line.stride..], edit erased.chunk(old - 1, rows))
