@@ -9,44 +9,78 @@ import ./budget { could_fit, overhead_bytes }
 import ./counting { count_states }
 import ./layer { Layer }
 import ./pool { Pool }
-import ./store { most_words, new_crew, store_bytes }
+import ./store { Worker, most_words, new_crew, store_bytes }
 import ./sweeping { is_doomed, sweep }
 
 // Returns the number of merged states, if none of them is about to lose an object.
-//
-// The layers are filled from the bottom up, so a wrong barrier is nearly always caught in a small
-// one. A sweep that finds something new sends the work back down.
 pub fn count_if_safe(machine: Machine, memory_bytes: Size, threads: Int) -> Int? {
+  // A loss is never passed over.
+  claim if is_doomed returned true { result is none }
+
+  // It never answers from part of the search: there's a pool for each number of objects, and none
+  // of them has work left.
+  claim if result is not none { count_all called }
+  claim before count_all(pools) {
+    pools.size == machine.layout.objects + 1 and is_finished(pools)
+  }
+
   var room = memory_bytes - overhead_bytes(machine)
   if not could_fit(machine, machine.layout.objects, room) { return none }
 
-  var pools = List<Pool>(), crew = new_crew(threads), objects = 0
-  while objects <= machine.layout.objects {
-    if objects == pools.size {
-      if not could_fit(machine, objects, room) { return none }
-      layer = Layer.new(machine, objects)
-      room -= layer.bytes() + store_bytes(layer)
-      if room < 0 or layer.total_words > most_words { return none }
-      pools.push(Pool.new(layer, edit crew))
-    }
+  var pools = List<Pool>(), crew = new_crew(threads)
+  for objects in 0..machine.layout.objects + 1 {
+    invariant pools.size == objects and is_finished(pools)
 
+    if not could_fit(machine, objects, room) { return none }
+    layer = Layer.new(machine, objects)
+    room -= layer.bytes() + store_bytes(layer)
+    if room < 0 or layer.total_words > most_words { return none }
+    pools.push(Pool.new(layer, edit crew))
+    if not spread(machine, edit pools, edit crew) { return none }
+  }
+
+  count_all(pools)
+}
+
+fn count_all(pools: [Pool]) -> Int { pools.sum(pool => count_states(pool.layer, pool.store)) }
+
+// Every pool has been filled, and its allocations taken, since the last time that it changed.
+spec fn is_finished(pools: [Pool]) -> Bool {
+  (every pool in pools { pool.is_full() })
+    and every lower in 0..pools.size - 1 { pools[lower].has_allocated() }
+}
+
+// Takes steps in and between the pools until none adds a state. Returns false if it meets a loss.
+//
+// The lowest pool with work to do goes first, so a wrong barrier is nearly always caught in a small
+// one. A sweep that finds something new sends the work back down.
+fn spread(machine: Machine, edit pools: [Pool], edit crew: [Worker]) -> Bool {
+  claim if result { is_finished(pools) }
+  claim if is_doomed returned true { not result }
+  claim after Pool.fill returned _ { is_doomed called }
+
+  while lowest_with_work(pools) is some(objects) {
     if objects > 0 {
       allocate(edit pools[objects - 1], edit pools[objects], edit crew)
     }
 
-    if pools[objects].is_full() {
-      objects += 1
-      continue
-    }
-
+    if pools[objects].is_full() { continue }
     since = pools[objects].fill(edit crew)
-    if is_doomed(machine, pools[objects]) { return none }
+    if is_doomed(machine, pools[objects]) { return false }
     for lower in 0..objects {
       pools.edit_two(objects, lower, (from, to) => sweep(from, since, edit to, edit crew))
     }
-
-    objects = pools.find_where(pool => not pool.is_full()) else objects + 1
   }
 
-  pools.sum(pool => count_states(pool.layer, pool.store))
+  true
+}
+
+fn lowest_with_work(pools: [Pool]) -> Int? {
+  for objects, pool in pools {
+    if not pool.is_full() or (objects > 0 and not pools[objects - 1].has_allocated()) {
+      return objects
+    }
+  }
+
+  none
 }

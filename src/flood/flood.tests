@@ -1,7 +1,9 @@
+import random
 import ../barrier { Barrier, Holder, Mark, Row, Target }
-import ../layout { Layout }
+import ../layout { Layout, State, white }
 import ../search
 import ../table_file
+import ./packed { closure, pool_of, random_state }
 
 // A random table nearly always fails at once. Adding it to one of these gets further.
 table Base  | rows: Str {
@@ -10,6 +12,11 @@ table Base  | rows: Str {
   retreat   | "black | any | white | holder"
   deletion  | "object | white | any | old"
   sound     | "root, object | any | any | old, new"
+}
+
+fn with_base(barrier: Barrier, base: Base) -> Barrier {
+  rows = table_file.parse("new objects: white\nrescan roots: no\n{base.rows}").rows
+  Barrier { ..barrier, rows: barrier.rows + rows }
 }
 
 table Small  | layout: Layout {
@@ -29,8 +36,7 @@ fn expect_same_as_search(barrier: Barrier, layout: Layout) {
 
 test "it agrees with the breadth-first search" (extra: Barrier, base: Base, small: Small) {
   set_time_limit(120s)
-  rows = table_file.parse("new objects: white\nrescan roots: no\n{base.rows}").rows
-  expect_same_as_search(Barrier { ..extra, rows: extra.rows + rows }, small.layout)
+  expect_same_as_search(with_base(extra, base), small.layout)
 }
 
 test "storing nil over nil runs the barrier" {
@@ -54,6 +60,43 @@ test "it agrees with that search on every row that matches just one kind of writ
 
   layout = Layout { objects: 3, fields: 1, roots: 1 }
   expect_same_as_search(Barrier { ..barrier, rows: barrier.rows + [row] }, layout)
+}
+
+// Pool n begins with the nth start, or with nothing.
+fn expect_spreads_from(machine: Machine, starts: [State?]) {
+  var pools = List.filled_by(starts.size, objects => {
+    pool_of(machine, objects, if starts[objects] is some(start) { [start] } else { [] })
+  })
+
+  var crew = new_crew(2)
+  expected = closure(machine, starts.filter_map(start => start), (_, _) => true)
+  is_safe = spread(machine, edit pools, edit crew)
+  expect is_safe == not expected.any(state => machine.is_doomed(state))
+  if is_safe { expect count_all(pools) == expected.size }
+}
+
+// From the empty heap, sweeps seldom find anything new, so the work hardly ever goes back down.
+test "it spreads from any states to just those that they lead to" (
+  extra: Barrier,
+  base: Base,
+  seed: u64,
+) {
+  var rng = random.new(seed)
+  machine = Machine.new(with_base(extra, base), Layout { objects: 3, fields: 1, roots: 1 })
+  var starts = List<State?>()
+  for objects in 0..=3 {
+    starts.push(if rng.below(2) == 0 { random_state(machine, objects, edit rng) } else { none })
+  }
+
+  expect_spreads_from(machine, starts)
+}
+
+// The garbage is only swept to the empty heap, so nothing but allocation leads to the middle pool.
+test "a pool isn't passed over because the one above it has work too" {
+  layout = Layout { objects: 2, fields: 1, roots: 1 }
+  barrier = with_base(Barrier { rows: [], new_color: :white, rescans_roots: true }, :insertion)
+  garbage = layout.paint(layout.paint(0, 1, white), 2, white)
+  expect_spreads_from(Machine.new(barrier, layout), [0, none, garbage])
 }
 
 test "it gives no answer unless its tables fit" {

@@ -8,6 +8,7 @@ import ./catalog { Graph }
 import ./layer { Layer }
 import ./palette { Coloring }
 import ./permutation
+import ./pool { Pool }
 import ./store { Store, new_crew }
 
 pub fn coloring_of(layout: Layout, state: State) -> Coloring {
@@ -67,6 +68,12 @@ pub fn store_of(layer: Layer, layout: Layout, states: [State]) -> Store {
   store
 }
 
+pub fn pool_of(machine: Machine, objects: Int, states: [State]) -> Pool {
+  layer = Layer.new(machine, objects)
+  store = store_of(layer, machine.layout, states)
+  Pool.holding(layer, store)
+}
+
 pub fn holds(layer: Layer, store: Store, layout: Layout, state: State) -> Bool {
   (graph, word, bit) = place(layer, layout, state)
   store.words_of(graph)[word] & bit != 0
@@ -106,9 +113,10 @@ pub fn object_count(layout: Layout, state: State) -> Int {
     .count(color => color != free)
 }
 
-// All the states that these kinds of step lead to, with one for all of its renamings.
-pub fn closure(machine: Machine, start: State, allows: fn(Step, State) -> Bool) -> List<State> {
-  var keys: List<State> = [start], found: List<State> = [start], i = 0
+// All the states that these kinds of step lead to, with one for all of its renamings. No start may
+// be a renaming of another.
+pub fn closure(machine: Machine, starts: [State], allows: fn(Step, State) -> Bool) -> List<State> {
+  var keys = copy starts, found = copy starts, i = 0
   merging.replace_with_keys(machine.layout, edit keys)
   var seen = Set.of(keys)
   while i < found.size {

@@ -28,11 +28,16 @@ pub fn Pool.new(take layer: Layer, edit crew: [Worker]) -> Pool {
     })
   }
 
-  Pool { layer, store }
+  Pool.holding(layer, store)
 }
+
+pub fn Pool.holding(take layer: Layer, take store: Store) -> Pool { Pool { layer, store } }
 
 // Whether nothing has been added since it was last filled.
 pub fn Pool.is_full(self) -> Bool { @filled_at == @store.now }
+
+// Whether nothing has been added since its allocations were last taken.
+pub fn Pool.has_allocated(self) -> Bool { @allocated_at == @store.now }
 
 // Takes every step that keeps the same objects. Returns the time at which it was last filled.
 pub fn Pool.fill(edit self, edit crew: [Worker]) -> Time {

@@ -5,7 +5,7 @@ import ../machine { Machine }
 import ../table_file
 import ./allocating { allocate }
 import ./counting { count_states }
-import ./packed { closure, holds, object_count, random_state, store_of }
+import ./packed { closure, holds, object_count, pool_of, random_state }
 import ./store { new_crew }
 import ./sweeping { is_doomed, sweep }
 
@@ -36,11 +36,6 @@ fn Design.machine(self, layout: Layout) -> Machine {
 
 // A search from the empty heap reaches most states in many ways, and so would hide a step that's
 // missing. These tests begin with one state.
-fn pool_of(machine: Machine, objects: Int, states: [State]) -> Pool {
-  layer = Layer.new(machine, objects)
-  Pool { store: store_of(layer, machine.layout, states), layer }
-}
-
 fn expect_just(machine: Machine, pool: Pool, states: [State]) {
   expect states.all(state => holds(pool.layer, pool.store, machine.layout, state))
   expect count_states(pool.layer, pool.store) == states.size
@@ -59,7 +54,7 @@ test "it fills up with just the states that a state leads to" (
   var pool = pool_of(machine, layout.objects, [start])
   _ = pool.fill(edit crew)
 
-  expected = closure(machine, start, (_, next) => object_count(layout, next) == layout.objects)
+  expected = closure(machine, [start], (_, next) => object_count(layout, next) == layout.objects)
   expect_just(machine, pool, expected)
   expect is_doomed(machine, pool) == expected.any(state => machine.is_doomed(state))
 }
@@ -124,7 +119,7 @@ test "each allocation is added to the next pool" (design: Design, bounds: Bounds
   allocate(edit lower, edit upper, edit crew)
 
   var grown = List<State>()
-  for state in closure(machine, start, (_, next) => object_count(layout, next) == fewer) {
+  for state in closure(machine, [start], (_, next) => object_count(layout, next) == fewer) {
     machine.each_step(state, (step, next) => if step is :allocate(_, _) { grown.push(next) })
   }
 
@@ -141,7 +136,11 @@ test "each sweep of garbage is added to a lower pool" (design: Design, bounds: B
   _ = upper.fill(edit crew)
 
   var swept = List<State>()
-  for state in closure(machine, start, (_, next) => object_count(layout, next) == layout.objects) {
+  for state in closure(
+    machine,
+    [start],
+    (_, next) => object_count(layout, next) == layout.objects,
+  ) {
     if machine.is_doomed(state) { continue }
     machine.each_step(state, (step, next) => if step is :sweep {
       swept.push(compacted(layout, next))
