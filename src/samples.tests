@@ -32,6 +32,11 @@ pub fn shuffled(layout: Layout, state: State, edit rng: random.Rng) -> State {
   var refs = plain.numbers_below(layout.objects + 1), roots = plain.numbers_below(layout.roots)
   rng.shuffle(edit refs[1..])
   rng.shuffle(edit roots)
+  renamed(layout, state, refs, roots)
+}
+
+// The lists have the new number for each Ref, and for each root.
+pub fn renamed(layout: Layout, state: State, refs: [Int], roots: [Int]) -> State {
   (scanning, next_field) = cursor(state)
   var result = with_cursor(state & marking_bit, refs[scanning], next_field)
   for root in 0..layout.roots {

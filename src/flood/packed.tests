@@ -113,6 +113,31 @@ pub fn object_count(layout: Layout, state: State) -> Int {
     .count(color => color != free)
 }
 
+// Gives the first names to the objects of an idle heap.
+pub fn compacted(layout: Layout, state: State) -> State {
+  var names = [0; 8], kept = 0, result: State = 0
+  for object in 1..=layout.objects {
+    if layout.color(state, object) == free { continue }
+    kept += 1
+    names[object] = kept
+  }
+
+  for root in 0..layout.roots {
+    result = write_ref(result, root_at(root), names[read_ref(state, root_at(root))])
+  }
+
+  for object, name in names {
+    if name == 0 { continue }
+    result = layout.paint(result, name, white)
+    for field in 0..layout.fields {
+      held = names[read_ref(state, layout.field_at(object, field))]
+      result = write_ref(result, layout.field_at(name, field), held)
+    }
+  }
+
+  result
+}
+
 // All the states that these kinds of step lead to, with one for all of its renamings. No start may
 // be a renaming of another.
 pub fn closure(machine: Machine, starts: [State], allows: fn(Step, State) -> Bool) -> List<State> {

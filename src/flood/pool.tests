@@ -1,11 +1,11 @@
 import random
 import ../barrier { Barrier }
-import ../layout { Layout, State, free, read_ref, root_at, white, write_ref }
+import ../layout { Layout, State }
 import ../machine { Machine }
 import ../table_file
 import ./allocating { allocate }
 import ./counting { count_states }
-import ./packed { closure, holds, object_count, pool_of, random_state }
+import ./packed { closure, compacted, holds, object_count, pool_of, random_state }
 import ./store { new_crew }
 import ./sweeping { is_doomed, sweep }
 
@@ -74,31 +74,6 @@ test "one round of writes takes each write to a field" (design: Design, bounds: 
   machine.each_step(start, (step, next) => {
     if step is :write(_, _) { expect holds(pool.layer, pool.store, layout, next) }
   })
-}
-
-// Gives the first names to the objects of an idle heap.
-fn compacted(layout: Layout, state: State) -> State {
-  var names = [0; 8], kept = 0, result: State = 0
-  for object in 1..=layout.objects {
-    if layout.color(state, object) == free { continue }
-    kept += 1
-    names[object] = kept
-  }
-
-  for root in 0..layout.roots {
-    result = write_ref(result, root_at(root), names[read_ref(state, root_at(root))])
-  }
-
-  for object, name in names {
-    if name == 0 { continue }
-    result = layout.paint(result, name, white)
-    for field in 0..layout.fields {
-      held = names[read_ref(state, layout.field_at(object, field))]
-      result = write_ref(result, layout.field_at(name, field), held)
-    }
-  }
-
-  result
 }
 
 // One state may be posted for all those that the graph's symmetries and free roots lead to.
