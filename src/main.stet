@@ -33,6 +33,34 @@ const output_lost: u8 = 4
 type Refusal { message: Text }
 
 fn main() -> u8 {
+  // A search that ran out of room is never passed off as finished, in words or by the exit code.
+  claim if StateSet.add returned :full { result == 3 or result == 4 }
+  claim before io.write_stdout(text) {
+    if StateSet.add returned :full { appears_at(text, "UNFINISHED:", 0) }
+  }
+
+  // The report and the exit code both give the search's verdict.
+  claim before io.write_stdout(text) {
+    last explore returned found and report.announces(text, found.verdict)
+  }
+
+  claim if last explore returned found {
+    if io.write_stdout returned _ {
+      (result == 0) == (found.verdict is :exhausted)
+        and (result == 1) == (found.verdict is :failure(_))
+        and (result == 3) == (found.verdict is :unfinished(_))
+    } else {
+      result == 4
+    }
+  }
+
+  // What's searched is the table that was read, and a mistake in it leaves nothing to search.
+  claim before explore(searched, _, _, _) {
+    last table_file.parse returned read and read == searched
+  }
+
+  claim if table_file.parse failed _ { result == 2 }
+
   options = cli.read<Options>("barrier-check") catch e { return cli.report(e) }
   (layout, memory_bytes, barrier) = (
     read_layout(options),

@@ -2,9 +2,20 @@
 import unicode
 import ./failure { Failure }
 import ./heap { Bounds, Heap, Name, Slot, Step }
-import ./search { Outcome }
+import ./search { Outcome, Verdict }
+
+// Whether a report's first word is the one for this verdict.
+pub spec fn announces(report: [u8], verdict: Verdict) -> Bool {
+  match verdict {
+    :failure(_) => appears_at(report, "FAILURE:", 0)
+    :exhausted => appears_at(report, "EXHAUSTED:", 0)
+    :unfinished(_) => appears_at(report, "UNFINISHED:", 0)
+  }
+}
 
 pub fn describe(outcome: Outcome, bounds: Bounds) -> Text {
+  claim announces(result, outcome.verdict)
+
   summary = match outcome.verdict {
     :failure(found) => describe_failure(found)
     :exhausted => "EXHAUSTED: no ordering within these bounds frees a reachable object.\n"
@@ -24,6 +35,8 @@ fn describe_bounds(bounds: Bounds) -> Text {
 }
 
 fn describe_failure(failure: Failure) -> Text {
+  claim appears_at(result, "FAILURE:", 0)
+
   var rows: List<List<Text>> = [["", "by", "step", "roots", "objects afterward"]]
   var heap = Heap.empty(failure.bounds)
   for i, step in failure.steps {
