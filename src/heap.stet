@@ -1,6 +1,7 @@
 // The rules of the program and the collector, on a heap that's stored plainly. Failures are
-// replayed here, so all that this shares with the search is the matching of the table's rows.
-import ./barrier { Barrier, Color, Holder, Target }
+// replayed here, so this shares no code with the searches.
+import ./barrier { Barrier, Color, Holder, Mark, Target }
+import ./model
 
 // An object's place in the heap, from 0.
 pub type Name = Int
@@ -134,13 +135,26 @@ fn Heap.write(edit self, barrier: Barrier, slot: Slot, value: Name?) {
 fn Heap.run_barrier(edit self, barrier: Barrier, slot: Slot, value: Name?) {
   overwritten = @read(slot)
   holder: Holder = if slot is :field(name, _) { @objects[name].color.as_holder() } else { :root }
-  old_target = @target(overwritten)
-  new_target = @target(value)
-  if barrier.marks(:old_target, holder, old_target, new_target) { @shade(overwritten) }
-  if barrier.marks(:new_target, holder, old_target, new_target) { @shade(value) }
-  if barrier.marks(:holder, holder, old_target, new_target) and slot is :field(name, _) {
-    @objects[name].color = :gray
+  marks = marks_for(barrier, holder, @target(overwritten), @target(value))
+  if marks.has(:old_target) { @shade(overwritten) }
+  if marks.has(:new_target) { @shade(value) }
+  if marks.has(:holder) and slot is :field(name, _) { @objects[name].color = :gray }
+}
+
+// The searches use Barrier.marks. If this did too, a slip there would pass the replay.
+fn marks_for(barrier: Barrier, holder: Holder, old: Target, new: Target) -> List<Mark> {
+  claim every mark: Mark {
+    result.has(mark) == model.has_row(barrier, mark, holder, old, new)
   }
+
+  var marks = List<Mark>()
+  for row in barrier.rows {
+    if row.holders.has(holder) and row.old_targets.has(old) and row.new_targets.has(new) {
+      marks.extend(row.marks)
+    }
+  }
+
+  marks
 }
 
 fn Heap.target(self, held: Name?) -> Target {

@@ -6,6 +6,7 @@ import ./layout {
   ColorCode, Layout, Ref, Refs, State, black, cursor, each_ref, free, gray, marking_bit, nil,
   read_ref, root_at, white, with_cursor, write_ref,
 }
+import ./model
 
 pub data Marks { holder: Bool, old_target: Bool, new_target: Bool }
 
@@ -19,9 +20,21 @@ pub type Machine {
   pub readonly new_color: ColorCode,
   pub readonly rescans_roots: Bool,
   pub readonly scan: Scan,
+  pub readonly barrier: ProofOnly<Barrier>,
+}
+  claim @new_color == model.code_of(@barrier.new_color)
+  claim @rescans_roots == @barrier.rescans_roots and @scan == @barrier.scan
+  claim every i in 0..64 { are_marks(@marks[i], @barrier, i / 16, i / 4 % 4, i % 4) }
+
+pub spec fn are_marks(marks: Marks, barrier: Barrier, holder: Int, old: Int, new: Int) -> Bool {
+  marks.holder == model.calls_for(barrier, :holder, holder, old, new)
+    and marks.old_target == model.calls_for(barrier, :old_target, holder, old, new)
+    and marks.new_target == model.calls_for(barrier, :new_target, holder, old, new)
 }
 
 pub fn Machine.new(barrier: Barrier, layout: Layout) -> Machine {
+  claim result.barrier == barrier and result.layout == layout
+
   var marks = [Marks { holder: false, old_target: false, new_target: false }; 64]
   for i, edit entry in marks {
     holder = holders_by_code[i >> 4]
@@ -40,10 +53,19 @@ pub fn Machine.new(barrier: Barrier, layout: Layout) -> Machine {
     :black => black
   }
 
-  Machine { layout, marks, new_color, rescans_roots: barrier.rescans_roots, scan: barrier.scan }
+  Machine {
+    layout,
+    marks,
+    new_color,
+    rescans_roots: barrier.rescans_roots,
+    scan: barrier.scan,
+    barrier: proof_only(barrier),
+  }
 }
 
 pub inline fn Machine.marks_for(self, holder: ColorCode, old: ColorCode, new: ColorCode) -> Marks {
+  claim are_marks(result, @barrier, holder, old, new)
+
   @marks[(holder << 4) | (old << 2) | new]
 }
 
