@@ -1,6 +1,7 @@
 // An ordering that loses an object. Only this module can make one, and it replays the steps first.
 import ./barrier { Barrier }
 import ./heap { Bounds, Heap, Name, Slot, Step, replay }
+import ./model
 
 pub type Failure {
   pub readonly barrier: Barrier,
@@ -10,6 +11,7 @@ pub type Failure {
   pub readonly path: List<Slot>,  // from a root to the lost object, just before it's freed
 }
   claim loses(@barrier, @bounds, @steps, @lost, @path)
+  claim model.loses(@barrier, @bounds, @steps, @lost + 1)
 
 // Returns none unless the last of these steps frees a reachable object.
 pub fn Failure.confirm(barrier: Barrier, bounds: Bounds, steps: [Step]) -> Failure? {
@@ -31,6 +33,8 @@ pub fn Failure.confirm(barrier: Barrier, bounds: Bounds, steps: [Step]) -> Failu
 // Every step is allowed. Before the last one the path leads to the object, and after it the object
 // is gone.
 fn loses(barrier: Barrier, bounds: Bounds, steps: [Step], lost: Name, path: [Slot]) -> Bool {
+  claim if result { model.loses(barrier, bounds, steps, lost + 1) }
+
   not steps.is_empty()
     and replay(barrier, bounds, steps[..steps.size - 1]) is some(before)
     and leads_to(before, path, lost)
@@ -39,8 +43,13 @@ fn loses(barrier: Barrier, bounds: Bounds, steps: [Step], lost: Name, path: [Slo
 }
 
 fn leads_to(heap: Heap, path: [Slot], goal: Name) -> Bool {
+  claim if result and heap.is_well_formed() { goal >= 0 and heap.world().reaches(goal + 1) }
+
   [:root(_), ..] = path else return false
+  proof model.reaches_nil(heap.world())
   for i in 1..path.size {
+    invariant if heap.is_well_formed() { heap.world().reaches(model.holder_of(path[i - 1])) }
+
     :field(holder, _) = path[i] else return false
     if heap.read(path[i - 1]) != holder { return false }
   }

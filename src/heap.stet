@@ -1,7 +1,10 @@
 // The rules of the program and the collector, on a heap that's stored plainly. Failures are
 // replayed here, so this shares no code with the searches.
+part proofs/heap
+
 import ./barrier { Barrier, Color, Holder, Mark, Target }
-import ./model
+import ./layout { free, nil }
+import ./model { World, holder_of, index_of, ref_of }
 
 // An object's place in the heap, from 0.
 pub type Name = Int
@@ -19,7 +22,7 @@ pub type Step =
   | sweep                  // It frees the white objects, and turns the barrier off.
 
 // The most objects that exist at once, the fields that each one has, and the roots.
-pub data Bounds { objects: Size, fields: Size, roots: Size }
+pub data Bounds { objects: Size, fields: Size, roots: Size } where fields > 0
 
 pub data Object { color: Color, fields: List<Name?> }
 
@@ -32,13 +35,27 @@ pub data Heap {
 }
 
 pub fn Heap.empty(bounds: Bounds) -> Heap {
+  claim result.bounds == bounds and result.is_well_formed()
+  claim result.world() == model.empty(bounds)
+
   Heap { bounds, is_marking: false, roots: List.filled(bounds.roots, none), objects: Map() }
 }
 
 // Returns the heap that these steps leave, or none if one of them isn't allowed.
 pub fn replay(barrier: Barrier, bounds: Bounds, steps: [Step]) -> Heap? {
+  claim (result is not none) == model.can_run(barrier, bounds, steps)
+  claim if result is some(last) {
+    last.bounds == bounds
+      and last.is_valid(barrier)
+      and last.world() == model.run(barrier, bounds, steps)
+  }
+
   var heap = Heap.empty(bounds)
-  for step in steps {
+  for at, step in steps {
+    invariant heap.bounds == bounds and heap.is_valid(barrier)
+    invariant heap.world() == model.run(barrier, bounds, steps[..at])
+    invariant model.can_run(barrier, bounds, steps[..at])
+
     if not heap.allows(barrier, step) { return none }
     heap.apply(barrier, step)
   }
@@ -47,6 +64,9 @@ pub fn replay(barrier: Barrier, bounds: Bounds, steps: [Step]) -> Heap? {
 }
 
 pub fn Heap.allows(self, barrier: Barrier, step: Step) -> Bool {
+  proved require @is_valid(barrier)
+  claim result == @world().allows(barrier, step)
+
   is_drained =
     @is_marking and @cursor is none and @objects.all((_, object) => object.color != :gray)
   needs_rescan = barrier.rescans_roots and @roots.any(held => @target(held) == :white)
@@ -65,49 +85,113 @@ pub fn Heap.allows(self, barrier: Barrier, step: Step) -> Bool {
   }
 }
 
-// The step has to be one that's allowed.
 pub fn Heap.apply(edit self, barrier: Barrier, step: Step) {
+  proved require @is_valid(barrier) and @world().allows(barrier, step)
+  claim @bounds == old @bounds and @is_well_formed()
+  claim @world() == (old self).world().after(barrier, step)
+  claim @is_valid(barrier)
+
+  proof model.steps_keep_it_valid(@world(), barrier, @bounds, step)
   match step {
     :write(slot, value) => @write(barrier, slot, value)
     :allocate(slot, name) => {
-      color: Color = if @is_marking { barrier.new_color } else { :white }
-      @objects[name] = Object { color, fields: List.filled(@bounds.fields, none) }
+      @create(name, if @is_marking { barrier.new_color } else { :white })
       @write(barrier, slot, name)
     }
-    :start | :rescan => {
-      @is_marking = true
-      for held in copy @roots { @shade(held) }
-    }
-    :scan(name) => {
-      for held in copy @objects[name].fields { @shade(held) }
-      @objects[name].color = :black
-    }
-    :scan_field(name, field) => {
-      is_last = field == @bounds.fields - 1
-      turns_black = if barrier.scan == :black_first { field == 0 } else { is_last }
-      @shade(@objects[name].fields[field])
-      if turns_black { @objects[name].color = :black }
-      @cursor = if is_last { none } else { (name, field + 1) }
-    }
+    :start | :rescan => @mark_roots()
+    :scan(name) => @scan(name)
+    :scan_field(name, field) => @scan_field(barrier, name, field)
     :sweep => @sweep()
   }
 }
 
 // Returns a shortest chain of references from a root to each reachable object.
 pub fn Heap.paths(self) -> Map<Name, List<Slot>> {
-  var paths = Map<Name, List<Slot>>(), pending = Deque<List<Slot>>()
-  for root in 0..@roots.size { pending.push_back([:root(root)]) }
-  while pending.pop_front() is some(path) {
-    name = @read(path[path.size - 1]) else continue
-    if paths.has(name) { continue }
-    for field in 0..@bounds.fields { pending.push_back(path + [:field(name, field)]) }
-    paths[name] = path
+  claim if @is_well_formed() {
+    every name, _ in result { 0 <= name < @bounds.objects and @world().reaches(name + 1) }
+  }
+
+  claim if @is_well_formed() {
+    every name in 0..@bounds.objects {
+      if @world().reaches(name + 1) { result.has(name) }
+    }
+  }
+
+  spec world = @world()
+  proof model.reaches_nil(world)
+  var paths = Map<Name, List<Slot>>(), found = List<Name>(), done = 0
+  for root in 0..@roots.size {
+    invariant if @is_well_formed() {
+      lists_reached(world, found, paths) and has_held(world, found, nil, root)
+    }
+
+    proof model.reaches_held(world, nil, root)
+    @follow([], :root(root), edit found, edit paths)
+  }
+
+  while done < found.size {
+    invariant 0 <= done <= found.size
+    invariant if @is_well_formed() {
+      every i in 0..done { found[i] < @bounds.objects }
+    }
+
+    invariant if @is_well_formed() {
+      lists_reached(world, found, paths)
+        and has_held(world, found, nil, @bounds.roots)
+        and every i in 0..done { has_held(world, found, found[i] + 1, @bounds.fields) }
+    }
+
+    holder = found[done]
+    for field in 0..@bounds.fields {
+      invariant done < found.size and found[done] == holder
+      invariant if @is_well_formed() {
+        lists_reached(world, found, paths)
+          and has_held(world, found, nil, @bounds.roots)
+          and has_held(world, found, holder + 1, field)
+          and every i in 0..done { has_held(world, found, found[i] + 1, @bounds.fields) }
+      }
+
+      prove if @is_well_formed() { world.reaches(world.held(holder + 1, field)) } by {
+        model.reaches_held(world, holder + 1, field)
+      }
+
+      @follow(copy paths[holder], :field(holder, field), edit found, edit paths)
+    }
+
+    done += 1
+  }
+
+  prove if @is_well_formed() {
+    every name in 0..@bounds.objects {
+      if world.reaches(name + 1) { found.has(name) }
+    }
+  } by {
+    spec set = [nil] + found.map(name => name + 1)
+    prove every name in found { set.has(name + 1) }
+    model.closed_has_reached(world, set)
   }
 
   paths
 }
 
+fn Heap.follow(
+  self,
+  path: [Slot],
+  slot: Slot,
+  edit found: List<Name>,
+  edit paths: Map<Name, List<Slot>>,
+) {
+  if @read(slot) is some(name) and not paths.has(name) {
+    found.push(name)
+    paths[name] = path + [slot]
+  }
+}
+
 pub fn Heap.read(self, slot: Slot) -> Name? {
+  claim if @is_well_formed() {
+    is_name(result) and ref_of(result) == @world().held(holder_of(slot), index_of(slot))
+  }
+
   match slot {
     :root(root) => @roots[root]
     :field(name, field) => @objects[name].fields[field]
@@ -117,13 +201,98 @@ pub fn Heap.read(self, slot: Slot) -> Name? {
 fn Heap.is_gray(self, name: Name) -> Bool { @objects.get(name)?.color == :gray }
 
 fn Heap.can_write(self, slot: Slot) -> Bool {
+  proved require @is_well_formed()
+  claim result == @world().can_write(slot)
+
+  proof model.reaches_nil(@world())
   match slot {
     :root(root) => 0 <= root < @bounds.roots
     :field(name, field) => @paths().has(name) and 0 <= field < @bounds.fields
   }
 }
 
+fn Heap.create(edit self, name: Name, color: Color) {
+  proved require @is_well_formed() and 0 <= name < @bounds.objects
+  proved require every index in 0..@bounds.fields { @world().held(name + 1, index) == nil }
+  claim @has_become((old self).world().painted(name + 1, model.code_of(color)), old @bounds)
+
+  @objects[name] = Object { color, fields: List.filled(@bounds.fields, none) }
+}
+
+fn Heap.mark_roots(edit self) {
+  proved require @is_well_formed()
+  claim @has_become(
+    World { ..(old self).world().with_held_shaded(nil), is_marking: true },
+    old @bounds,
+  )
+
+  @is_marking = true
+  @shade_each(copy @roots)
+}
+
+fn Heap.scan(edit self, name: Name) {
+  proved require @is_well_formed() and @objects.has(name)
+  claim @has_become(
+    (old self).world().with_held_shaded(name + 1).painted(name + 1, layout.black),
+    old @bounds,
+  )
+
+  spec before = @world()
+  spec held = @objects[name].fields
+  prove every object in 1..@bounds.objects + 1 {
+    before.holds(name + 1, object) == held.has(object - 1)
+  } by {
+    prove every i in 0..held.size { before.held(name + 1, i) == ref_of(held[i]) }
+  }
+
+  @shade_each(copy @objects[name].fields)
+  @objects[name].color = :black
+  prove every object in 0..@bounds.objects + 1 {
+    @color_of(object)
+      == if object == name + 1 {
+        layout.black
+      } else {
+        before.shade_if(before.holds(name + 1, object), object)
+      }
+  }
+}
+
+fn Heap.scan_field(edit self, barrier: Barrier, name: Name, field: Int) {
+  proved require @is_well_formed()
+  claim @has_become((old self).world().with_field_scanned(barrier, name + 1, field), old @bounds)
+
+  is_last = field == @bounds.fields - 1
+  turns_black = if barrier.scan == :black_first { field == 0 } else { is_last }
+  @shade(@objects[name].fields[field])
+  if turns_black { @objects[name].color = :black }
+  @cursor = if is_last { none } else { (name, field + 1) }
+}
+
+fn Heap.shade_each(edit self, references: [Name?]) {
+  claim @is_recolored(old self)
+  claim every name, object in @objects {
+    was = (old self).objects[name].color
+    object.color == if was == :white and references.has(name) { :gray } else { was }
+  }
+
+  for at, held in references {
+    invariant @is_recolored(old self)
+    invariant every name, object in @objects {
+      was = (old self).objects[name].color
+      object.color == if was == :white and references[..at].has(name) { :gray } else { was }
+    }
+
+    @shade(held)
+  }
+}
+
 fn Heap.write(edit self, barrier: Barrier, slot: Slot, value: Name?) {
+  proved require @is_well_formed() and is_name(value)
+  claim @has_become(
+    (old self).world().written(barrier, holder_of(slot), index_of(slot), ref_of(value)),
+    old @bounds,
+  )
+
   if @is_marking { @run_barrier(barrier, slot, value) }
   match slot {
     :root(root) => @roots[root] = value
@@ -133,6 +302,15 @@ fn Heap.write(edit self, barrier: Barrier, slot: Slot, value: Name?) {
 
 // Rows are matched against the colors from before any of them has marked anything.
 fn Heap.run_barrier(edit self, barrier: Barrier, slot: Slot, value: Name?) {
+  proved require @is_well_formed() and is_name(value) and @is_marking
+  claim @is_recolored(old self)
+  claim every object in 0..@bounds.objects + 1 {
+    before = (old self).world()
+    held = before.held(holder_of(slot), index_of(slot))
+    @color_of(object)
+      == before.color_after_write(barrier, holder_of(slot), held, ref_of(value), object)
+  }
+
   overwritten = @read(slot)
   holder: Holder = if slot is :field(name, _) { @objects[name].color.as_holder() } else { :root }
   marks = marks_for(barrier, holder, @target(overwritten), @target(value))
@@ -158,6 +336,8 @@ fn marks_for(barrier: Barrier, holder: Holder, old: Target, new: Target) -> List
 }
 
 fn Heap.target(self, held: Name?) -> Target {
+  claim if @is_well_formed() { result == model.target_word(@world().color(ref_of(held))) }
+
   if held is some(name) { @objects[name].color.as_target() } else { :nil }
 }
 
@@ -167,18 +347,52 @@ fn Heap.shade(edit self, held: Name?) {
 
 // A reference to a freed object becomes nil. Unless an object was lost, only garbage holds one.
 fn Heap.sweep(edit self) {
+  proved require @is_well_formed()
+  claim @has_become((old self).world().swept(), old @bounds)
+
+  spec before = @world()
   @objects.retain((_, object) => object.color != :white)
   kept = @objects.keys()
+  prove every name in 0..@bounds.objects { kept.has(name) == before.survives(name + 1) }
+  prove every name in kept { 0 <= name < @bounds.objects }
   forget_freed(edit @roots, kept)
-  for _, edit object in @objects {
+  whiten(edit @objects, kept)
+  @is_marking = false
+  prove every object in 0..@bounds.objects + 1 {
+    @color_of(object) == if before.survives(object) { layout.white } else { free }
+  }
+
+  prove every index in 0..@bounds.roots {
+    @held_by(nil, index) == before.held_after_sweep(nil, index)
+  } by {
+    prove before.held(nil, index) == ref_of((old self).roots[index])
+  }
+
+  prove every holder in 1..@bounds.objects + 1 {
+    every index in 0..@bounds.fields {
+      @held_by(holder, index) == before.held_after_sweep(holder, index)
+    }
+  } by {
+    prove @objects.has(holder - 1) == before.survives(holder)
+    prove before.held(holder, index) == (old self).held_by(holder, index)
+  }
+}
+
+fn whiten(edit objects: Map<Name, Object>, kept: [Name]) {
+  claim every name: Name { objects.has(name) == (old objects).has(name) }
+  claim every name, object in objects {
+    object.color == :white and keeps_just(object.fields, (old objects)[name].fields, kept)
+  }
+
+  for _, edit object in objects {
     object.color = :white
     forget_freed(edit object.fields, kept)
   }
-
-  @is_marking = false
 }
 
 fn forget_freed(edit references: [Name?], kept: [Name]) {
+  claim keeps_just(references, old references, kept)
+
   for edit held in references {
     if held is some(name) and not kept.has(name) { held = none }
   }

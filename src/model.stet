@@ -1,7 +1,265 @@
 // What README.md says that the program and the collector do, for claims to refer to. None of it is
 // built. Other code is proved to follow it, so it mustn't call that code.
+part proofs/model
+
 import ./barrier { Barrier, Color, Holder, Mark, Target }
-import ./layout { black, gray, white }
+import ./heap { Bounds, Name, Slot, Step }
+import ./layout { black, free, gray, nil, white }
+
+// Objects are numbered from 1, as in a Ref. Number 0 is nil, which has no color. Where it's the
+// holder, it stands for the roots.
+pub spec data World {
+  is_marking: Bool,
+  scanning: Int,  // the object that's partly scanned, or nil
+  next_field: Int,
+  colors: [Int],
+  slots: [[Int]],  // by holder
+}
+
+pub spec fn empty(bounds: Bounds) -> World {
+  numbers = range_list(0, bounds.objects + 1)
+  World {
+    is_marking: false,
+    scanning: nil,
+    next_field: 0,
+    colors: numbers.map(_ => free),
+    slots: numbers.map(holder => range_list(0, width(bounds, holder)).map(_ => nil)),
+  }
+}
+
+pub spec fn width(bounds: Bounds, holder: Int) -> Int {
+  if holder == nil { bounds.roots } else { bounds.fields }
+}
+
+pub spec fn World.color(self, object: Int) -> Int { @colors.get(object) else free }
+
+pub spec fn World.slots_of(self, holder: Int) -> [Int] { @slots.get(holder) else [] }
+
+pub spec fn World.held(self, holder: Int, index: Int) -> Int {
+  @slots_of(holder).get(index) else nil
+}
+
+pub spec fn World.holds(self, holder: Int, object: Int) -> Bool {
+  any index in 0..@slots_of(holder).size { @held(holder, index) == object }
+}
+
+pub spec data Hops { count: Int }
+
+// A chain of references leads to it from a root. The program can always use nil and the roots.
+pub spec fn World.reaches(self, object: Int) -> Bool {
+  opaque
+
+  any hops: Hops { @reaches_within(object, hops.count) }
+}
+
+spec fn World.reaches_within(self, object: Int, hops: Int) -> Bool {
+  decreases hops
+
+  if object == nil { return true }
+  hops > 0 and any holder in 0..@slots.size {
+    @holds(holder, object) and @reaches_within(holder, hops - 1)
+  }
+}
+
+pub spec fn World.allows(self, barrier: Barrier, step: Step) -> Bool {
+  match step {
+    :write(slot, value) => @can_write(slot) and @reaches(ref_of(value)) and value != -1
+    :allocate(slot, name) => {
+      @can_write(slot) and 0 <= name < @colors.size - 1 and @color(name + 1) == free
+    }
+    :start => not @is_marking
+    :scan(name) => barrier.scan == :whole and @color(name + 1) == gray
+    :scan_field(name, field) => {
+      if field == 0 {
+        barrier.scan != :whole and @scanning == nil and @color(name + 1) == gray
+      } else {
+        @scanning != nil and @scanning == name + 1 and @next_field == field
+      }
+    }
+    :rescan => @is_drained() and @needs_rescan(barrier)
+    :sweep => @is_drained() and not @needs_rescan(barrier)
+  }
+}
+
+pub spec fn World.can_write(self, slot: Slot) -> Bool {
+  (slot is :root(_) or holder_of(slot) > nil)
+    and @reaches(holder_of(slot))
+    and 0 <= index_of(slot) < @slots_of(holder_of(slot)).size
+}
+
+pub spec fn World.is_drained(self) -> Bool {
+  @is_marking and @scanning == nil and every object in 0..@colors.size { @color(object) != gray }
+}
+
+pub spec fn World.needs_rescan(self, barrier: Barrier) -> Bool {
+  barrier.rescans_roots and any root in 0..@slots_of(nil).size { @color(@held(nil, root)) == white }
+}
+
+pub spec fn World.after(self, barrier: Barrier, step: Step) -> World {
+  match step {
+    :write(slot, value) => @written(barrier, holder_of(slot), index_of(slot), ref_of(value))
+    :allocate(slot, name) => {
+      color = if @is_marking { code_of(barrier.new_color) } else { white }
+      @painted(name + 1, color).written(barrier, holder_of(slot), index_of(slot), name + 1)
+    }
+    :start | :rescan => World { ..@with_held_shaded(nil), is_marking: true }
+    :scan(name) => @with_held_shaded(name + 1).painted(name + 1, black)
+    :scan_field(name, field) => @with_field_scanned(barrier, name + 1, field)
+    :sweep => @swept()
+  }
+}
+
+// The heap that these steps leave, and whether each was allowed in its turn.
+pub spec fn run(barrier: Barrier, bounds: Bounds, steps: [Step]) -> World {
+  last = steps.last() else return empty(bounds)
+  run(barrier, bounds, steps[..steps.size - 1]).after(barrier, last)
+}
+
+pub spec fn can_run(barrier: Barrier, bounds: Bounds, steps: [Step]) -> Bool {
+  every i in 0..steps.size { run(barrier, bounds, steps[..i]).allows(barrier, steps[i]) }
+}
+
+// Every step is allowed, and the last one frees an object that was reachable just before it.
+pub spec fn loses(barrier: Barrier, bounds: Bounds, steps: [Step], object: Int) -> Bool {
+  steps.size > 0
+    and object != nil
+    and can_run(barrier, bounds, steps)
+    and run(barrier, bounds, steps[..steps.size - 1]).reaches(object)
+    and run(barrier, bounds, steps).color(object) == free
+}
+
+pub spec fn World.painted(self, object: Int, color: Int) -> World {
+  World {
+    ..self,
+    colors: @numbers().map(each => if each == object { color } else { @color(each) }),
+  }
+}
+
+pub spec fn World.written(self, barrier: Barrier, holder: Int, index: Int, new: Int) -> World {
+  old = @held(holder, index)
+  World {
+    ..self,
+    colors: @numbers().map(each => @color_after_write(barrier, holder, old, new, each)),
+    slots: @numbers().map(each => {
+      @indexes(each).map(i => if each == holder and i == index { new } else { @held(each, i) })
+    }),
+  }
+}
+
+// Rows are matched by the colors from before the write.
+pub spec fn World.color_after_write(
+  self,
+  barrier: Barrier,
+  holder: Int,
+  old: Int,
+  new: Int,
+  object: Int,
+) -> Int {
+  (a, b, c) = (@color(holder), @color(old), @color(new))
+  is_white = @color(object) == white
+  is_marked = (object == holder and holder != nil and calls_for(barrier, :holder, a, b, c))
+    or (object == old and is_white and calls_for(barrier, :old_target, a, b, c))
+    or (object == new and is_white and calls_for(barrier, :new_target, a, b, c))
+  if @is_marking and is_marked { gray } else { @color(object) }
+}
+
+pub spec fn World.with_held_shaded(self, holder: Int) -> World {
+  World { ..self, colors: @numbers().map(each => @shade_if(@holds(holder, each), each)) }
+}
+
+pub spec fn World.shade_if(self, is_marked: Bool, object: Int) -> Int {
+  if is_marked and @color(object) == white { gray } else { @color(object) }
+}
+
+pub spec fn World.with_field_scanned(self, barrier: Barrier, object: Int, field: Int) -> World {
+  is_last = field == @slots_of(object).size - 1
+  turns_black = if barrier.scan == :black_first { field == 0 } else { is_last }
+  World {
+    ..self,
+    scanning: if is_last { nil } else { object },
+    next_field: if is_last { 0 } else { field + 1 },
+    colors: @numbers().map(each => {
+      if each == object and turns_black {
+        black
+      } else {
+        @shade_if(each == @held(object, field), each)
+      }
+    }),
+  }
+}
+
+// A reference to a freed object becomes nil.
+pub spec fn World.swept(self) -> World {
+  World {
+    ..self,
+    is_marking: false,
+    colors: @numbers().map(each => if @survives(each) { white } else { free }),
+    slots: @numbers().map(each => @indexes(each).map(i => @held_after_sweep(each, i))),
+  }
+}
+
+pub spec fn World.survives(self, object: Int) -> Bool {
+  @color(object) != free and @color(object) != white
+}
+
+pub spec fn World.held_after_sweep(self, holder: Int, index: Int) -> Int {
+  held = @held(holder, index)
+  if (holder == nil or @survives(holder)) and @survives(held) { held } else { nil }
+}
+
+// The next step could be a sweep that frees a reachable object.
+pub spec fn World.is_doomed(self, barrier: Barrier) -> Bool {
+  @allows(barrier, :sweep)
+    and any object in 1..@colors.size { @reaches(object) and @color(object) == white }
+}
+
+// What every step keeps true: nothing holds a free object, a free one holds nothing, and the colors
+// and the cursor are only in use during marking.
+pub spec fn World.is_valid(self, barrier: Barrier, bounds: Bounds) -> Bool {
+  @has_size(bounds)
+    and @color(nil) == free
+    and (every object in 0..@colors.size {
+      free <= @color(object) <= if @is_marking { black } else { white }
+    })
+    and (every holder in 0..@colors.size {
+      every index in 0..width(bounds, holder) {
+        held = @held(holder, index)
+        held == nil or (@color(held) != free and (holder == nil or @color(holder) != free))
+      }
+    })
+    and if @scanning == nil {
+      @next_field == 0
+    } else {
+      @is_marking
+        and barrier.scan != :whole
+        and @color(@scanning) != free
+        and 0 < @next_field < bounds.fields
+    }
+}
+
+pub spec fn World.has_size(self, bounds: Bounds) -> Bool {
+  @colors.size == bounds.objects + 1
+    and @slots.size == bounds.objects + 1
+    and every holder in 0..@colors.size { @slots_of(holder).size == width(bounds, holder) }
+}
+
+spec fn World.numbers(self) -> [Int] { range_list(0, @colors.size) }
+
+spec fn World.indexes(self, holder: Int) -> [Int] { range_list(0, @slots_of(holder).size) }
+
+pub spec fn ref_of(held: Name?) -> Int {
+  if held is some(name) { name + 1 } else { nil }
+}
+
+pub spec fn holder_of(slot: Slot) -> Int {
+  if slot is :field(name, _) { name + 1 } else { nil }
+}
+
+pub spec fn index_of(slot: Slot) -> Int {
+  match slot {
+    :root(index) | :field(_, index) => index
+  }
+}
 
 // Some row has this mark, and matches a write like this.
 pub spec fn has_row(

@@ -2,6 +2,7 @@
 import unicode
 import ./failure { Failure }
 import ./heap { Bounds, Heap, Name, Slot, Step }
+import ./model
 import ./search { Outcome, Verdict }
 
 // Whether a report's first word is the one for this verdict.
@@ -40,6 +41,9 @@ fn describe_failure(failure: Failure) -> Text {
   var rows: List<List<Text>> = [["", "by", "step", "roots", "objects afterward"]]
   var heap = Heap.empty(failure.bounds)
   for i, step in failure.steps {
+    invariant heap.bounds == failure.bounds and heap.is_valid(failure.barrier)
+    invariant heap.world() == model.run(failure.barrier, failure.bounds, failure.steps[..i])
+
     heap.apply(failure.barrier, step)
     (actor, action) = describe_step(step)
     rows.push(["{i + 1}", actor, action, references(heap.roots), describe_objects(heap)])
