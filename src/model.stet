@@ -213,28 +213,29 @@ pub spec fn World.is_doomed(self, barrier: Barrier) -> Bool {
     and any object in 1..@colors.size { @reaches(object) and @color(object) == white }
 }
 
-// What every step keeps true: nothing holds a free object, a free one holds nothing, and the colors
-// and the cursor are only in use during marking.
+// What every step keeps true. The colors and the cursor are only in use during marking.
 pub spec fn World.is_valid(self, barrier: Barrier, bounds: Bounds) -> Bool {
+  darkest = if @is_marking { black } else { white }
+  is_scanning = @is_marking and barrier.scan != :whole and @color(@scanning) != free
   @has_size(bounds)
+    and @has_no_stray_references(bounds)
     and @color(nil) == free
-    and (every object in 0..@colors.size {
-      free <= @color(object) <= if @is_marking { black } else { white }
-    })
-    and (every holder in 0..@colors.size {
-      every index in 0..width(bounds, holder) {
-        held = @held(holder, index)
-        held == nil or (@color(held) != free and (holder == nil or @color(holder) != free))
-      }
-    })
+    and (every object in 0..@colors.size { free <= @color(object) <= darkest })
     and if @scanning == nil {
       @next_field == 0
     } else {
-      @is_marking
-        and barrier.scan != :whole
-        and @color(@scanning) != free
-        and 0 < @next_field < bounds.fields
+      is_scanning and 0 < @next_field < bounds.fields
     }
+}
+
+// Nothing holds a free object, and a free one holds nothing.
+pub spec fn World.has_no_stray_references(self, bounds: Bounds) -> Bool {
+  every holder in 0..@colors.size {
+    every index in 0..width(bounds, holder) {
+      held = @held(holder, index)
+      held == nil or (@color(held) != free and (holder == nil or @color(holder) != free))
+    }
+  }
 }
 
 pub spec fn World.has_size(self, bounds: Bounds) -> Bool {

@@ -77,4 +77,78 @@ pub proof fn alike_are_equal(a: World, b: World, bounds: Bounds) {
 pub proof fn steps_keep_it_valid(world: World, barrier: Barrier, bounds: Bounds, step: Step) {
   require world.is_valid(barrier, bounds), world.allows(barrier, step)
   claim world.after(barrier, step).is_valid(barrier, bounds)
+
+  match step {
+    :write(slot, value) => {
+      reached_exists(world, barrier, bounds, holder_of(slot))
+      reached_exists(world, barrier, bounds, ref_of(value))
+      write_is_valid(world, barrier, bounds, holder_of(slot), index_of(slot), ref_of(value))
+    }
+    :allocate(slot, name) => {
+      grown =
+        world.painted(name + 1, if world.is_marking { code_of(barrier.new_color) } else { white })
+      reached_exists(world, barrier, bounds, holder_of(slot))
+      recoloring_strays_nothing(world, grown, barrier, bounds)
+      write_is_valid(grown, barrier, bounds, holder_of(slot), index_of(slot), name + 1)
+    }
+    :sweep => sweep_is_valid(world, barrier, bounds)
+    else => recoloring_strays_nothing(world, world.after(barrier, step), barrier, bounds)
+  }
+}
+
+pub proof fn reached_exists(world: World, barrier: Barrier, bounds: Bounds, object: Int) {
+  require world.is_valid(barrier, bounds)
+  claim if object != nil and world.reaches(object) { world.color(object) != free }
+}
+
+proof fn write_is_valid(
+  world: World,
+  barrier: Barrier,
+  bounds: Bounds,
+  holder: Int,
+  index: Int,
+  new: Int,
+) {
+  require world.is_valid(barrier, bounds)
+  require holder == nil or world.color(holder) != free, new == nil or world.color(new) != free
+  claim world.written(barrier, holder, index, new).is_valid(barrier, bounds)
+
+  next = world.written(barrier, holder, index, new)
+  prove every object in 0..bounds.objects + 1 {
+    next.color(object) == world.color(object)
+      or (world.is_marking and next.color(object) == gray and world.color(object) != free)
+  }
+
+  prove every each in 0..bounds.objects + 1 {
+    every i in 0..width(bounds, each) {
+      next.held(each, i) == if each == holder and i == index { new } else { world.held(each, i) }
+    }
+  }
+}
+
+proof fn recoloring_strays_nothing(world: World, next: World, barrier: Barrier, bounds: Bounds) {
+  require world.is_valid(barrier, bounds),
+    next.slots == world.slots,
+    next.colors.size == world.colors.size
+  require every object in 0..world.colors.size {
+    world.color(object) == free or next.color(object) != free
+  }
+
+  claim next.has_size(bounds) and next.has_no_stray_references(bounds)
+}
+
+proof fn sweep_is_valid(world: World, barrier: Barrier, bounds: Bounds) {
+  require world.is_valid(barrier, bounds), world.scanning == nil
+  claim world.swept().is_valid(barrier, bounds)
+
+  next = world.swept()
+  prove every object in 0..bounds.objects + 1 {
+    next.color(object) == if world.survives(object) { white } else { free }
+  }
+
+  prove every holder in 0..bounds.objects + 1 {
+    every index in 0..width(bounds, holder) {
+      next.held(holder, index) == world.held_after_sweep(holder, index)
+    }
+  }
 }
