@@ -9,7 +9,10 @@
 //     3 bits a field   its reference
 //
 // The empty heap is 0.
+part proofs/layout
+
 import ./heap { Bounds }
+import ./model { World }
 
 pub type State = u64
 
@@ -55,6 +58,8 @@ pub inline fn Layout.record_bits(self) -> Int { color_bits + ref_bits * @fields 
 pub inline fn root_at(root: Int) -> Int { header_bits + ref_bits * root }
 
 pub inline fn Layout.color_at(self, object: Ref) -> Int {
+  claim result == @record_at(object)
+
   root_at(@roots) + (object - 1) * @record_bits()
 }
 
@@ -62,24 +67,37 @@ pub inline fn Layout.field_at(self, object: Ref, field: Int) -> Int {
   @color_at(object) + color_bits + ref_bits * field
 }
 
-pub inline fn read_ref(state: State, at: Int) -> Ref { Int((state >> at) & 7) }
+pub inline fn read_ref(state: State, at: Int) -> Ref {
+  claim result == three_bits(state, at)
+
+  Int((state >> at) & 7)
+}
 
 pub inline fn write_ref(state: State, at: Int, value: Ref) -> State {
+  claim if at <= 61 {
+    three_bits(result, at) == value and differ_within(result, state, at, at + 3)
+  }
+
   (state & ~(u64(7) << at)) | (u64(value) << at)
 }
 
 // The object is nil, and the field 0, unless an object is partly scanned.
 pub inline fn cursor(state: State) -> (Ref, Int) {
+  claim result.0 == three_bits(state, cursor_at) and result.1 == two_bits(state, 4)
+
   (read_ref(state, cursor_at), Int((state >> 4) & 3))
 }
 
 pub inline fn with_cursor(state: State, object: Ref, field: Int) -> State {
   require 0 <= field < 4
+  claim cursor(result) == (object, field) and differ_within(result, state, cursor_at, header_bits)
 
   (state & ~cursor_bits) | (u64(object) << cursor_at) | (u64(field) << 4)
 }
 
 pub inline fn Layout.color(self, state: State, object: Ref) -> ColorCode {
+  claim if 1 <= object <= @objects { result == @color_of(state, object) }
+
   Int((state >> @color_at(object)) & 3)
 }
 
@@ -89,8 +107,93 @@ pub inline fn Layout.record(self, state: State, object: Ref) -> u64 {
 }
 
 pub inline fn Layout.paint(self, state: State, object: Ref, color: ColorCode) -> State {
-  at = @color_at(object)
+  claim if 1 <= object <= @objects {
+    have_same_header(result, state)
+      and @have_same_slots(result, state)
+      and every each in 0..@objects + 1 {
+        @color_of(result, each) == if each == object { color } else { @color_of(state, each) }
+      }
+  }
+
+  write_color(state, @color_at(object), color)
+}
+
+inline fn write_color(state: State, at: Int, color: ColorCode) -> State {
+  claim if at <= 62 {
+    two_bits(result, at) == color and differ_within(result, state, at, at + 2)
+  }
+
   (state & ~(u64(3) << at)) | (u64(color) << at)
+}
+
+// The holder is nil for a root.
+pub inline fn Layout.held(self, state: State, holder: Ref, index: Int) -> Ref {
+  claim result == @held_by(state, holder, index)
+
+  read_ref(state, @held_at(holder, index))
+}
+
+pub inline fn Layout.store(self, state: State, holder: Ref, index: Int, value: Ref) -> State {
+  claim if @is_slot(holder, index) {
+    have_same_header(result, state)
+      and @have_same_colors(result, state)
+      and every each in 0..@objects + 1 {
+        every i in 0..@width(each) {
+          @held_by(result, each, i)
+            == if each == holder and i == index { value } else { @held_by(state, each, i) }
+        }
+      }
+  }
+
+  write_ref(state, @held_at(holder, index), value)
+}
+
+inline fn Layout.held_at(self, holder: Ref, index: Int) -> Int {
+  if holder == nil { root_at(index) } else { @field_at(holder, index) }
+}
+
+pub inline fn is_marking(state: State) -> Bool {
+  claim result == is_marking_in(state)
+
+  state & marking_bit != 0
+}
+
+pub inline fn with_marking(state: State) -> State {
+  claim is_marking_in(result) and differ_within(result, state, 0, 1)
+
+  state | marking_bit
+}
+
+pub inline fn has(refs: Refs, object: Ref) -> Bool {
+  claim result == has_ref(refs, object)
+
+  (refs >> object) & 1 == 1
+}
+
+pub inline fn with_if(refs: Refs, object: Ref, is_added: Bool) -> Refs {
+  claim every each in 0..32 {
+    has_ref(result, each) == (has_ref(refs, each) or (is_added and each == object))
+  }
+
+  refs | (u32(is_added) << object)
+}
+
+// Removes the lowest of the Refs, and returns it.
+pub inline fn take_first(edit refs: Refs) -> Ref? {
+  claim if result is some(first) {
+    has_ref(old refs, first)
+      and (every each in 0..first { not has_ref(old refs, each) })
+      and every each in 0..32 {
+        has_ref(refs, each) == (has_ref(old refs, each) and each != first)
+      }
+  } else {
+    every each in 0..32 { not has_ref(old refs, each) }
+  }
+
+  if refs == 0 { return none }
+  first: Ref = refs.trailing_zeros()
+  refs &= refs - 1
+  first
 }
 
 pub inline fn each_ref(refs: Refs, visit: fn(Ref)) {
@@ -99,4 +202,24 @@ pub inline fn each_ref(refs: Refs, visit: fn(Ref)) {
     visit(remaining.trailing_zeros())
     remaining &= remaining - 1
   }
+}
+
+pub inline fn without(refs: Refs, others: Refs) -> Refs {
+  claim every each in 0..32 {
+    has_ref(result, each) == (has_ref(refs, each) and not has_ref(others, each))
+  }
+
+  refs & ~others
+}
+
+pub inline fn is_empty(refs: Refs) -> Bool {
+  claim result == every each in 0..32 { not has_ref(refs, each) }
+
+  refs == 0
+}
+
+pub inline fn overlap(a: Refs, b: Refs) -> Bool {
+  claim result == any each in 0..32 { has_ref(a, each) and has_ref(b, each) }
+
+  not is_empty(without(a, without(a, b)))
 }

@@ -1,12 +1,15 @@
 // The steps of the program and the collector, on packed states. heap.stet has the same rules in
 // their plain form.
+part proofs/machine
+
 import ./barrier { Barrier, Holder, Scan, Target }
-import ./heap { Slot, Step }
+import ./heap { Name, Slot, Step }
 import ./layout {
-  ColorCode, Layout, Ref, Refs, State, black, cursor, each_ref, free, gray, marking_bit, nil,
-  read_ref, root_at, white, with_cursor, write_ref,
+  ColorCode, Layout, Ref, Refs, State, black, cursor, free, gray, has, has_ref, have_same_header,
+  is_empty, is_marking, nil, overlap, take_first, without, white, with_cursor, with_if,
+  with_marking,
 }
-import ./model
+import ./model { World, holder_of, index_of, ref_of }
 
 pub data Marks { holder: Bool, old_target: Bool, new_target: Bool }
 
@@ -72,43 +75,107 @@ pub inline fn Machine.marks_for(self, holder: ColorCode, old: ColorCode, new: Co
 // Calls visit with each step that's allowed, and the state that it leads to. A new object takes the
 // first name that's free.
 pub inline fn Machine.each_step(self, state: State, visit: fn(Step, State)) {
+  claim before offer(step, next, _) {
+    if @is_valid(state) { @is_move(state, step, next) }
+  }
+
+  claim every step: Step {
+    if @is_valid(state) and @is_choice(state, step) { was_offered(step) }
+  }
+
   @each_collector_step(state, visit)
 
   reachable = @reachable(state)
-  unused = @colored(state, free)
-  for root in 0..@layout.roots { @each_write(state, :root(root), reachable, unused, visit) }
-
-  each_ref(reachable, holder => {
-    for field in 0..@layout.fields {
-      @each_write(state, :field(holder - 1, field), reachable, unused, visit)
+  var unused = @colored(state, free)
+  fresh = take_first(edit unused)
+  for root in 0..@layout.roots {
+    invariant every step: Step {
+      if @is_valid(state) and @is_choice(state, step) and comes_before(step, nil, root) {
+        was_offered(step)
+      }
     }
-  })
+
+    @each_write(state, :root(root), reachable, fresh, visit)
+  }
+
+  var holders = reachable
+  while take_first(edit holders) is some(holder) {
+    invariant every each in 0..32 {
+      if has_ref(holders, each) { has_ref(reachable, each) }
+    }
+
+    invariant every step: Step {
+      if @is_valid(state) and @is_choice(state, step) and not has_ref(holders, holder_in(step)) {
+        was_offered(step)
+      }
+    }
+
+    for field in 0..@layout.fields {
+      invariant every step: Step {
+        if @is_valid(state)
+            and @is_choice(state, step)
+            and not has_ref(holders, holder_in(step))
+            and (holder_in(step) != holder or comes_before(step, holder, field)) {
+          was_offered(step)
+        }
+      }
+
+      @each_write(state, :field(holder - 1, field), reachable, fresh, visit)
+    }
+  }
 }
+
+// Claims can't name the calls of a closure, so visit is only ever called through this.
+inline fn offer(step: Step, next: State, visit: fn(Step, State)) { visit(step, next) }
 
 // Whether the next step could be a sweep that frees a reachable object.
 pub fn Machine.is_doomed(self, state: State) -> Bool {
+  claim if @is_valid(state) { result == @world(state).is_doomed(@barrier) }
+
   is_marking(state)
     and cursor(state).0 == nil
-    and @colored(state, gray) == 0
+    and is_empty(@colored(state, gray))
     and not @needs_rescan(state)
-    and @reachable(state) & @colored(state, white) != 0
+    and overlap(@reachable(state), @colored(state, white))
 }
 
 inline fn Machine.each_collector_step(self, state: State, visit: fn(Step, State)) {
-  grays = @colored(state, gray)
+  claim before offer(step, next, _) {
+    if @is_valid(state) { @is_move(state, step, next) }
+  }
+
+  claim every step: Step {
+    if @is_valid(state) and @is_choice(state, step) and slot_in(step) is none { was_offered(step) }
+  }
+
+  var grays = @colored(state, gray)
   (scanning, field) = cursor(state)
   if not is_marking(state) {
-    visit(:start, @shade_roots(state) | marking_bit)
+    offer(:start, @mark_roots(state), visit)
   } else if scanning != nil {
-    visit(:scan_field(scanning - 1, field), @scan_field(state, scanning, field))
-  } else if grays != 0 and @scan == :whole {
-    each_ref(grays, object => visit(:scan(object - 1), @scan_whole(state, object)))
-  } else if grays != 0 {
-    each_ref(grays, object => visit(:scan_field(object - 1, 0), @scan_field(state, object, 0)))
+    offer(:scan_field(scanning - 1, field), @scan_field(state, scanning, field), visit)
+  } else if not is_empty(grays) {
+    while take_first(edit grays) is some(object) {
+      invariant every each in 0..32 {
+        if has_ref(grays, each) { @world(state).color(each) == gray }
+      }
+
+      invariant every name in 0..7 {
+        if @world(state).color(name + 1) == gray and not has_ref(grays, name + 1) {
+          was_offered(if @scan == :whole { :scan(name) } else { :scan_field(name, 0) })
+        }
+      }
+
+      if @scan == :whole {
+        offer(:scan(object - 1), @scan_whole(state, object), visit)
+      } else {
+        offer(:scan_field(object - 1, 0), @scan_field(state, object, 0), visit)
+      }
+    }
   } else if @needs_rescan(state) {
-    visit(:rescan, @shade_roots(state))
+    offer(:rescan, @mark_roots(state), visit)
   } else {
-    visit(:sweep, @sweep(state))
+    offer(:sweep, @sweep(state), visit)
   }
 }
 
@@ -117,114 +184,306 @@ inline fn Machine.each_write(
   state: State,
   slot: Slot,
   reachable: Refs,
-  unused: Refs,
+  fresh: Ref?,
   visit: fn(Step, State),
 ) {
-  (holder, at) = match slot {
-    :root(root) => (nil, root_at(root))
-    :field(name, field) => (name + 1, @layout.field_at(name + 1, field))
+  proved require if @is_valid(state) {
+    @world(state).can_write(slot)
+      and @are_reached(state, reachable)
+      and @is_first_free(state, fresh)
   }
 
-  visit(:write(slot, none), @write(state, holder, at, nil))
-  each_ref(reachable, value => visit(:write(slot, value - 1), @write(state, holder, at, value)))
-  if unused != 0 {
-    fresh = unused.trailing_zeros()
-    grown = @layout.paint(state, fresh, if is_marking(state) { @new_color } else { white })
-    visit(:allocate(slot, fresh - 1), @write(grown, holder, at, fresh))
+  claim before offer(step, next, _) {
+    if @is_valid(state) { @is_move(state, step, next) }
+  }
+
+  claim every step: Step {
+    if @is_valid(state) and @is_choice(state, step) and slot_in(step) == slot { was_offered(step) }
+  }
+
+  (holder, index) = match slot {
+    :root(root) => (nil, root)
+    :field(name, field) => (name + 1, field)
+  }
+
+  proof model.reaches_nil(@world(state))
+  prove every name: Name {
+    if @is_valid(state) and @world(state).allows(@barrier, :write(slot, name)) {
+      0 <= name < 7 and has_ref(reachable, name + 1)
+    }
+  } by {
+    model.reached_exists(@world(state), @barrier, @layout.bounds(), name + 1)
+  }
+
+  offer(:write(slot, none), @write(state, holder, index, nil), visit)
+  var values = reachable
+  while take_first(edit values) is some(value) {
+    invariant every each in 0..32 {
+      if has_ref(values, each) { has_ref(reachable, each) }
+    }
+
+    invariant was_offered(:write(slot, none))
+    invariant every name in 0..7 {
+      if has_ref(reachable, name + 1) and not has_ref(values, name + 1) {
+        was_offered(:write(slot, name))
+      }
+    }
+
+    offer(:write(slot, value - 1), @write(state, holder, index, value), visit)
+  }
+
+  if fresh is some(new) {
+    grown = @paint(state, new, if is_marking(state) { @new_color } else { white })
+    offer(:allocate(slot, new - 1), @write(grown, holder, index, new), visit)
   }
 }
 
-// The holder is nil for a root.
-inline fn Machine.write(self, state: State, holder: Ref, at: Int, value: Ref) -> State {
-  var next = write_ref(state, at, value)
-  if not is_marking(state) { return next }
+inline fn Machine.paint(self, state: State, object: Ref, color: ColorCode) -> State {
+  claim if 1 <= object <= @layout.objects { @shows(result, @world(state).painted(object, color)) }
 
-  overwritten = read_ref(state, at)
-  old_color = @color(state, overwritten)
-  new_color = @color(state, value)
+  @layout.paint(state, object, color)
+}
+
+// The holder is nil for a root.
+inline fn Machine.write(self, state: State, holder: Ref, index: Int, value: Ref) -> State {
+  claim if @is_in_range(state) and @layout.is_slot(holder, index) and value <= @layout.objects {
+    @shows(result, @world(state).written(@barrier, holder, index, value))
+  }
+
+  next = @layout.store(state, holder, index, value)
+  if not is_marking(state) { return next }
+  @run_barrier(next, holder, @layout.held(state, holder, index), value)
+}
+
+inline fn Machine.run_barrier(self, state: State, holder: Ref, old: Ref, new: Ref) -> State {
+  claim if max(holder, max(old, new)) <= @layout.objects and layout.is_marking_in(state) {
+    @is_recolored(result, state) and every object in 0..@layout.objects + 1 {
+      @layout.color_of(result, object)
+        == @world(state).color_after_write(@barrier, holder, old, new, object)
+    }
+  }
+
+  var next = state
+  old_color = @color(state, old)
+  new_color = @color(state, new)
   marks = @marks_for(@color(state, holder), old_color, new_color)
-  if marks.old_target and old_color == white { next = @layout.paint(next, overwritten, gray) }
-  if marks.new_target and new_color == white { next = @layout.paint(next, value, gray) }
+  if marks.old_target and old_color == white { next = @layout.paint(next, old, gray) }
+  if marks.new_target and new_color == white { next = @layout.paint(next, new, gray) }
   if marks.holder and holder != nil { next = @layout.paint(next, holder, gray) }
   next
 }
 
 fn Machine.scan_whole(self, state: State, object: Ref) -> State {
-  var next = @layout.paint(state, object, black)
-  for field in 0..@layout.fields {
-    next = @shade(next, read_ref(state, @layout.field_at(object, field)))
+  claim if @is_in_range(state) and 1 <= object <= @layout.objects {
+    @shows(result, @world(state).with_held_shaded(object).painted(object, black))
   }
 
-  next
+  @paint(@shade_held(state, object, @layout.fields), object, black)
 }
 
 fn Machine.scan_field(self, state: State, object: Ref, field: Int) -> State {
+  claim if @is_in_range(state) and object != nil and @layout.is_slot(object, field) {
+    @shows(result, @world(state).with_field_scanned(@barrier, object, field))
+  }
+
   last = @layout.fields - 1
   blackening_field = if @scan == :black_first { 0 } else { last }
-  var next = @shade(state, read_ref(state, @layout.field_at(object, field)))
+  var next = @shade(state, @layout.held(state, object, field))
   if field == blackening_field { next = @layout.paint(next, object, black) }
   if field == last { with_cursor(next, nil, 0) } else { with_cursor(next, object, field + 1) }
 }
 
-fn Machine.shade_roots(self, state: State) -> State {
+fn Machine.mark_roots(self, state: State) -> State {
+  claim if @is_in_range(state) {
+    @shows(result, World { ..@world(state).with_held_shaded(nil), is_marking: true })
+  }
+
+  with_marking(@shade_held(state, nil, @layout.roots))
+}
+
+inline fn Machine.shade_held(self, state: State, holder: Ref, count: Int) -> State {
+  claim if @is_in_range(state) and holder <= @layout.objects and count == @layout.width(holder) {
+    @shows(result, @world(state).with_held_shaded(holder))
+  }
+
   var next = state
-  for root in 0..@layout.roots { next = @shade(next, read_ref(state, root_at(root))) }
+  for index in 0..count {
+    invariant if @is_in_range(state)
+        and holder <= @layout.objects
+        and count == @layout.width(holder) {
+      @is_recolored(next, state) and every object in 0..@layout.objects + 1 {
+        is_held = any i in 0..index { @world(state).held(holder, i) == object }
+        @layout.color_of(next, object) == @world(state).shade_if(is_held, object)
+      }
+    }
+
+    next = @shade(next, @layout.held(state, holder, index))
+  }
+
   next
 }
 
 fn Machine.needs_rescan(self, state: State) -> Bool {
-  @rescans_roots and @shade_roots(state) != state
+  claim if @is_in_range(state) { result == @world(state).needs_rescan(@barrier) }
+
+  if not @rescans_roots { return false }
+  for root in 0..@layout.roots {
+    invariant if @is_in_range(state) {
+      every i in 0..root { @world(state).color(@world(state).held(nil, i)) != white }
+    }
+
+    if @color(state, @layout.held(state, nil, root)) == white { return true }
+  }
+
+  false
 }
 
 // This copies the survivors, and their references to each other, into an empty heap.
 fn Machine.sweep(self, state: State) -> State {
-  var next: State = 0
+  claim if @is_valid(state) and @world(state).is_drained() { @shows(result, @world(state).swept()) }
+
+  proof layout.zero_is_blank()
   kept = @colored(state, black)
-  for root in 0..@layout.roots { next |= ref_if_in(kept, state, root_at(root)) }
-  each_ref(kept, object => {
-    next = @layout.paint(next, object, white)
-    for field in 0..@layout.fields {
-      next |= ref_if_in(kept, state, @layout.field_at(object, field))
+  var next = @copy_kept(state, 0, nil, @layout.roots, kept)
+  for object in 1..@layout.objects + 1 {
+    invariant have_same_header(next, 0)
+    invariant every each in 0..@layout.objects + 1 {
+      @layout.color_of(next, each)
+        == if each < object and has_ref(kept, each) { white } else { free }
     }
-  })
+
+    invariant every each in 0..@layout.objects + 1 {
+      every i in 0..@layout.width(each) {
+        held = @layout.held_by(state, each, i)
+        is_copied = each < object and (each == nil or has_ref(kept, each)) and has_ref(kept, held)
+        @layout.held_by(next, each, i) == if is_copied { held } else { nil }
+      }
+    }
+
+    if not has(kept, object) { continue }
+    next = @copy_kept(state, @layout.paint(next, object, white), object, @layout.fields, kept)
+  }
 
   next
 }
 
-inline fn ref_if_in(kept: Refs, state: State, at: Int) -> State {
-  held = read_ref(state, at)
-  if (kept >> held) & 1 == 1 { write_ref(0, at, held) } else { 0 }
+inline fn Machine.copy_kept(
+  self,
+  from: State,
+  to: State,
+  holder: Ref,
+  count: Int,
+  kept: Refs,
+) -> State {
+  proved require holder <= @layout.objects and count == @layout.width(holder)
+  claim @has_copied(result, from, to, holder, count, kept)
+
+  var next = to
+  for index in 0..count {
+    invariant @has_copied(next, from, to, holder, index, kept)
+
+    held = @layout.held(from, holder, index)
+    next = @layout.store(next, holder, index, if has(kept, held) { held } else { nil })
+  }
+
+  next
 }
 
 fn Machine.reachable(self, state: State) -> Refs {
-  var found: Refs = 0, done: Refs = 1 << nil
-  for root in 0..@layout.roots { found |= 1 << read_ref(state, root_at(root)) }
-  while found & ~done != 0 {
-    object = (found & ~done).trailing_zeros()
-    done |= 1 << object
-    for field in 0..@layout.fields {
-      found |= 1 << read_ref(state, @layout.field_at(object, field))
+  claim if @is_in_range(state) { @are_reached(state, result) }
+
+  spec world = @world(state)
+  proof model.reaches_nil(world)
+  proof layout.no_refs()
+  var found = @with_held(0, state, nil, @layout.roots), done = with_if(0, nil, true)
+  loop {
+    invariant has_ref(done, nil)
+    invariant if @is_in_range(state) {
+      every each in 0..32 {
+        if has_ref(found, each) { each <= @layout.objects and world.reaches(each) }
+      }
     }
+
+    invariant if @is_in_range(state) {
+      every each in 0..@layout.objects + 1 {
+        every i in 0..@layout.width(each) {
+          if has_ref(done, each) { has_ref(found, world.held(each, i)) }
+        }
+      }
+    }
+
+    var left = without(found, done)
+    object = take_first(edit left) else break
+    done = with_if(done, object, true)
+    found = @with_held(found, state, object, @layout.fields)
   }
 
-  found & ~(1 << nil)
+  prove if @is_in_range(state) {
+    every each in 1..@layout.objects + 1 {
+      if world.reaches(each) { has_ref(found, each) }
+    }
+  } by {
+    spec set = range_list(0, @layout.objects + 1).filter(one => one == nil or has_ref(found, one))
+    prove every one in 0..@layout.objects + 1 {
+      set.has(one) == (one == nil or has_ref(found, one))
+    }
+
+    model.closed_has_reached(world, set)
+  }
+
+  without(found, with_if(0, nil, true))
+}
+
+inline fn Machine.with_held(self, refs: Refs, state: State, holder: Ref, count: Int) -> Refs {
+  claim every each in 0..32 {
+    has_ref(result, each)
+      == (has_ref(refs, each) or any i in 0..count { @layout.held_by(state, holder, i) == each })
+  }
+
+  var found = refs
+  for index in 0..count {
+    invariant every each in 0..32 {
+      has_ref(found, each)
+        == (has_ref(refs, each) or any i in 0..index { @layout.held_by(state, holder, i) == each })
+    }
+
+    found = with_if(found, @layout.held(state, holder, index), true)
+  }
+
+  found
 }
 
 inline fn Machine.colored(self, state: State, color: ColorCode) -> Refs {
+  claim every each in 0..32 {
+    has_ref(result, each) == (1 <= each <= @layout.objects and @world(state).color(each) == color)
+  }
+
+  proof layout.no_refs()
   var found: Refs = 0
-  for object in 1..=@layout.objects {
-    found |= u32(@layout.color(state, object) == color) << object
+  for object in 1..@layout.objects + 1 {
+    invariant every each in 0..32 {
+      has_ref(found, each) == (1 <= each < object and @world(state).color(each) == color)
+    }
+
+    found = with_if(found, object, @layout.color(state, object) == color)
   }
 
   found
 }
 
 inline fn Machine.color(self, state: State, held: Ref) -> ColorCode {
+  claim if held <= @layout.objects { result == @layout.color_of(state, held) }
+
   if held == nil { 0 } else { @layout.color(state, held) }
 }
 
 inline fn Machine.shade(self, state: State, held: Ref) -> State {
+  claim if held <= @layout.objects {
+    @is_recolored(result, state) and every each in 0..@layout.objects + 1 {
+      was = @layout.color_of(state, each)
+      @layout.color_of(result, each) == if each == held and was == white { gray } else { was }
+    }
+  }
+
   if @color(state, held) == white { @layout.paint(state, held, gray) } else { state }
 }
-
-inline fn is_marking(state: State) -> Bool { state & marking_bit != 0 }

@@ -1,0 +1,107 @@
+// Terms for the proof that the packed steps are the model's.
+part of machine
+
+pub spec fn Machine.world(self, state: State) -> World { @layout.world(state) }
+
+pub spec fn Machine.is_valid(self, state: State) -> Bool {
+  opaque
+
+  claim if result { @is_in_range(state) }
+
+  @world(state).is_valid(@barrier, @layout.bounds())
+}
+
+// The model allows the step, and it leads to that state.
+pub spec fn Machine.is_move(self, state: State, step: Step, next: State) -> Bool {
+  @world(state).allows(@barrier, step) and @world(next) == @world(state).after(@barrier, step)
+}
+
+// The model allows the step, and any object that it makes has the first name that's free.
+pub spec fn Machine.is_choice(self, state: State, step: Step) -> Bool {
+  @world(state).allows(@barrier, step)
+    and if step is :allocate(_, name) {
+      every earlier in 1..name + 1 { @world(state).color(earlier) != free }
+    } else {
+      true
+    }
+}
+
+spec fn was_offered(step: Step) -> Bool {
+  any offer(offered, _, _) returned _ { offered == step }
+}
+
+spec fn slot_in(step: Step) -> Slot? {
+  match step {
+    :write(slot, _) | :allocate(slot, _) => slot
+    else => none
+  }
+}
+
+spec fn holder_in(step: Step) -> Int {
+  if slot_in(step) is some(slot) { holder_of(slot) } else { nil }
+}
+
+// It's the collector's, or else it writes to an earlier slot of this holder.
+spec fn comes_before(step: Step, holder: Int, index: Int) -> Bool {
+  if slot_in(step) is some(slot) {
+    holder_of(slot) == holder and index_of(slot) < index
+  } else {
+    true
+  }
+}
+
+spec fn Machine.shows(self, state: State, world: World) -> Bool {
+  @world(state).is_like(world, @layout.bounds())
+}
+
+// No slot holds a Ref beyond the last object.
+pub spec fn Machine.is_in_range(self, state: State) -> Bool {
+  every holder in 0..@layout.objects + 1 {
+    every index in 0..@layout.width(holder) {
+      @layout.held_by(state, holder, index) <= @layout.objects
+    }
+  }
+}
+
+spec fn Machine.is_recolored(self, next: State, state: State) -> Bool {
+  have_same_header(next, state) and @layout.have_same_slots(next, state)
+}
+
+spec fn Machine.are_reached(self, state: State, refs: Refs) -> Bool {
+  every each in 0..32 {
+    has_ref(refs, each) == (1 <= each <= @layout.objects and @world(state).reaches(each))
+  }
+}
+
+spec fn Machine.is_first_free(self, state: State, fresh: Ref?) -> Bool {
+  world = @world(state)
+  if fresh is some(first) {
+    1 <= first <= @layout.objects
+      and world.color(first) == free
+      and every each in 1..first { world.color(each) != free }
+  } else {
+    every each in 1..@layout.objects + 1 { world.color(each) != free }
+  }
+}
+
+// It's `to`, but the holder's first slots have those of `from` that hold something kept.
+spec fn Machine.has_copied(
+  self,
+  next: State,
+  from: State,
+  to: State,
+  holder: Ref,
+  count: Int,
+  kept: Refs,
+) -> Bool {
+  have_same_header(next, to)
+    and @layout.have_same_colors(next, to)
+    and every each in 0..@layout.objects + 1 {
+      every i in 0..@layout.width(each) {
+        held = @layout.held_by(from, each, i)
+        copied = if has_ref(kept, held) { held } else { nil }
+        @layout.held_by(next, each, i)
+          == if each == holder and i < count { copied } else { @layout.held_by(to, each, i) }
+      }
+    }
+}
