@@ -24,9 +24,26 @@ pub data Coloring {
   next_field: u8 = 0,
 }
 
-pub inline fn Coloring.color(self, object: Ref) -> ColorCode { Int((@colors >> (2 * object)) & 3) }
+pub spec fn color_in(colors: u16, object: Int) -> Int {
+  opaque
+
+  claim 0 <= result <= 3
+
+  if 0 <= object < 8 { Int((colors >> (2 * object)) & 3) } else { 0 }
+}
+
+pub inline fn Coloring.color(self, object: Ref) -> ColorCode {
+  claim result == color_in(@colors, object)
+
+  Int((@colors >> (2 * object)) & 3)
+}
 
 pub inline fn Coloring.painted(self, object: Ref, color: ColorCode) -> Coloring {
+  claim result == Coloring { ..self, colors: result.colors }
+  claim every each in 0..8 {
+    color_in(result.colors, each) == if each == object { color } else { color_in(@colors, each) }
+  }
+
   Coloring { ..self, colors: (@colors & ~(u16(3) << (2 * object))) | u16(color << (2 * object)) }
 }
 
