@@ -28,7 +28,7 @@ pub fn coloring_of(layout: Layout, state: State) -> Coloring {
 }
 
 // Returns a graph, one of its words and a bit. The state has to have the layer's objects.
-fn place(layer: Layer, layout: Layout, state: State) -> (Int, Int, u32) {
+pub fn place(layer: Layer, layout: Layout, state: State) -> (Int, Int, u32) {
   var graph: Graph = [0; 8]
   for object in 1..=layer.objects {
     var held = [u8(0); 4]

@@ -1,5 +1,6 @@
 import random
-import ../layout { State, gray }
+import ../barrier { Barrier }
+import ../layout { Layout, State, gray, with_marking }
 import ./packed { compacted, object_count }
 import ./rules { colored }
 import ./store { new_crew }
@@ -43,4 +44,25 @@ test "it adds just what one sweep of garbage leads to" (seed: u64) {
     expected = swept.filter(state => object_count(layout, state) == objects)
     expect lower.keys_in(to.store) == lower.keys_with(expected)
   }
+}
+
+// It skips a pool that has every idle state, as nearly all do by then.
+test "it adds the one idle state that a pool lacks" {
+  barrier = Barrier { rows: [], new_color: :white, rescans_roots: true }
+  machine = Machine.new(barrier, Layout { objects: 3, fields: 1, roots: 1 })
+  (lower, upper) = (Trial.new(machine, 2), Trial.new(machine, 3))
+  var idle = List<State>(), crew = new_crew(2)
+  for graph in 0..lower.layer.catalog.size() {
+    for tuple in 0..lower.layer.roots.tuples.size {
+      idle.push(lower.state_at(graph, tuple, lower.colorings[0]))
+    }
+  }
+
+  missing = each(idle)
+  sharing = lower.states_in(lower.store_of([missing]))
+  var to = lower.pool_of(idle.filter(state => not sharing.has(state)))
+  var late = machine.layout.paint(with_marking(missing), 3, white)
+  for kept in 1..=2 { late = machine.layout.paint(late, kept, black) }
+  sweep(upper.pool_of([late]), 1, edit to, edit crew)
+  expect lower.keys_in(to.store) == lower.keys_of(idle)
 }

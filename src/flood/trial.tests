@@ -14,7 +14,7 @@ import ./palette { Coloring }
 import ./permutation
 import ./pool { Pool }
 import ./store { Store }
-import ./packed { store_of }
+import ./packed { place, store_of }
 
 // Four objects or more need several rows. Three with four roots have more than 16 tuples.
 const layouts = [
@@ -26,18 +26,18 @@ const layouts = [
   Layout { objects: 4, fields: 2, roots: 1 },
   Layout { objects: 5, fields: 1, roots: 2 },
   Layout { objects: 6, fields: 1, roots: 1 },
+  Layout { objects: 7, fields: 1, roots: 1 },
 ]
 
 // A layer with as many objects as its machine allows.
 pub data Trial { machine: Machine, layer: Layer, colorings: List<Coloring> }
 
-// The seed chooses the barrier. Each layout gets both kinds, since roots that run one are stored
-// in another way.
+// Each layout is tried. Half of the barriers have a row for roots, which are then stored otherwise.
 pub fn each_machine(edit rng: random.Rng) -> Machine {
   layout = each(layouts)
   var rows = List<Row>()
   for _ in 0..rng.below(4) { rows.push(any_row([:white, :gray, :black], edit rng)) }
-  if each(false, true) {
+  if rng.below(2) == 0 {
     rows.push(Row {
       ..any_row([:root], edit rng),
       marks: some_of([:old_target, :new_target], edit rng),
@@ -88,7 +88,7 @@ pub fn Trial.any_state_with(self, coloring: Coloring, edit rng: random.Rng) -> S
 }
 
 // It has the catalog's names.
-fn Trial.state_at(self, graph: Int, tuple: Int, coloring: Coloring) -> State {
+pub fn Trial.state_at(self, graph: Int, tuple: Int, coloring: Coloring) -> State {
   layout = @machine.layout
   var state = with_cursor(0, Int(coloring.scanning), Int(coloring.next_field))
   if coloring.is_marking { state |= marking_bit }
@@ -154,9 +154,12 @@ pub fn Trial.after(self, states: [State], is_wanted: fn(Step) -> Bool) -> List<S
   found
 }
 
-pub fn Trial.renamings_of(self, state: State) -> List<State> {
+// The state under each renaming that leaves its graph as it is. It has to have the catalog's names.
+pub fn Trial.symmetric_to(self, state: State) -> List<State> {
   layout = @machine.layout
-  permutation.all[..permutation.factorials[@layer.objects]].map(names => {
-    samples.renamed(layout, state, names.map(name => Int(name)), plain.numbers_below(layout.roots))
+  symmetries = @layer.catalog.symmetries(place(@layer, layout, state).0)
+  [state] + symmetries.map(symmetry => {
+    refs = permutation.all[Int(symmetry)].map(name => Int(name))
+    samples.renamed(layout, state, refs, plain.numbers_below(layout.roots))
   })
 }

@@ -10,7 +10,7 @@ test "a round takes every write to a field" (seed: u64) {
   trial = Trial.new(machine, machine.layout.objects)
   for _ in 0..5 {
     start = trial.any_state(edit rng)
-    var store = trial.store_of(trial.renamings_of(start))
+    var store = trial.store_of(trial.symmetric_to(start))
     before = trial.states_in(store)
     store.add_found(edit crew, 1, (known, _, _, edit worker) => {
       write_fields(trial.layer, known, trial.layer.writers, 1, edit worker)
