@@ -126,7 +126,12 @@ proof fn write_is_valid(
   }
 }
 
-proof fn recoloring_strays_nothing(world: World, next: World, barrier: Barrier, bounds: Bounds) {
+pub proof fn recoloring_strays_nothing(
+  world: World,
+  next: World,
+  barrier: Barrier,
+  bounds: Bounds,
+) {
   require world.is_valid(barrier, bounds),
     next.slots == world.slots,
     next.colors.size == world.colors.size
@@ -149,6 +154,43 @@ proof fn sweep_is_valid(world: World, barrier: Barrier, bounds: Bounds) {
   prove every holder in 0..bounds.objects + 1 {
     every index in 0..width(bounds, holder) {
       next.held(holder, index) == world.held_after_sweep(holder, index)
+    }
+  }
+}
+
+pub proof fn write_leaves(
+  world: World,
+  barrier: Barrier,
+  bounds: Bounds,
+  holder: Int,
+  index: Int,
+  new: Int,
+) {
+  require world.has_size(bounds)
+  claim world.written(barrier, holder, index, new).has_size(bounds)
+  claim every object in 0..bounds.objects + 1 {
+    world.written(barrier, holder, index, new).color(object)
+      == world.color_after_write(barrier, holder, world.held(holder, index), new, object)
+  }
+
+  claim every each in 0..bounds.objects + 1 {
+    every i in 0..width(bounds, each) {
+      world.written(barrier, holder, index, new).held(each, i)
+        == if each == holder and i == index { new } else { world.held(each, i) }
+    }
+  }
+}
+
+pub proof fn sweep_leaves(world: World, bounds: Bounds) {
+  require world.has_size(bounds)
+  claim world.swept().has_size(bounds)
+  claim every object in 0..bounds.objects + 1 {
+    world.swept().color(object) == if world.survives(object) { white } else { free }
+  }
+
+  claim every holder in 0..bounds.objects + 1 {
+    every index in 0..width(bounds, holder) {
+      world.swept().held(holder, index) == world.held_after_sweep(holder, index)
     }
   }
 }

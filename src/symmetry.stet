@@ -1,0 +1,121 @@
+// What it means for two of the model's worlds to differ only by naming, and why that's enough for
+// a search to visit just one of them. None of it is built.
+part proofs/symmetry
+
+import ./barrier { Barrier }
+import ./heap { Bounds, Name, Slot, Step }
+import ./layout { black, free, gray, nil, white }
+import ./model { World, holder_of, index_of, ref_of }
+
+// A new number for each object, and the way back.
+pub spec data Names { new_numbers: [Int], old_numbers: [Int] }
+
+pub spec fn Names.of(self, object: Int) -> Int { @new_numbers.get(object) else nil }
+
+pub spec fn Names.back(self, object: Int) -> Int { @old_numbers.get(object) else nil }
+
+pub spec fn Names.is_shuffle(self, objects: Int) -> Bool {
+  @of(nil) == nil
+    and (every each in 0..objects + 1 { 0 <= @of(each) <= objects and @back(@of(each)) == each })
+    and (every each in 0..objects + 1 { 0 <= @back(each) <= objects and @of(@back(each)) == each })
+}
+
+// The fields keep their order, but it doesn't matter which root holds what.
+pub spec fn Names.turn_into(self, a: World, b: World, bounds: Bounds) -> Bool {
+  @is_shuffle(bounds.objects)
+    and a.has_size(bounds)
+    and b.has_size(bounds)
+    and b.is_marking == a.is_marking
+    and b.scanning == @of(a.scanning)
+    and b.next_field == a.next_field
+    and (every object in 0..bounds.objects + 1 { b.color(@of(object)) == a.color(object) })
+    and (every object in 0..bounds.objects + 1 {
+      roots_holding(b, @of(object)) == roots_holding(a, object)
+    })
+    and (every root in 0..bounds.roots { 0 <= b.held(nil, root) <= bounds.objects })
+    and every holder in 1..bounds.objects + 1 {
+      every field in 0..bounds.fields { b.held(@of(holder), field) == @of(a.held(holder, field)) }
+    }
+}
+
+// There are at most four roots.
+pub spec fn roots_holding(world: World, object: Int) -> Int {
+  count_among(
+    world.slots_of(nil).size,
+    world.held(nil, 0),
+    world.held(nil, 1),
+    world.held(nil, 2),
+    world.held(nil, 3),
+    object,
+  )
+}
+
+// How many of the first few are this value.
+pub spec fn count_among(size: Int, a: Int, b: Int, c: Int, d: Int, value: Int) -> Int {
+  Int(size > 0 and a == value)
+    + Int(size > 1 and b == value)
+    + Int(size > 2 and c == value)
+    + Int(size > 3 and d == value)
+}
+
+pub spec fn are_alike(a: World, b: World, bounds: Bounds) -> Bool {
+  opaque
+
+  any names: Names { names.turn_into(a, b, bounds) }
+}
+
+// A new object has the first name that's free, as it does in a search.
+pub spec fn is_first_choice(world: World, barrier: Barrier, step: Step) -> Bool {
+  world.allows(barrier, step)
+    and if step is :allocate(_, name) {
+      every earlier in 1..name + 1 { world.color(earlier) != free }
+    } else {
+      true
+    }
+}
+
+// Until a loss, whatever step one world can take, a renaming of it has one that leaves them alike
+// again.
+pub proof fn steps_keep_them_alike(
+  a: World,
+  b: World,
+  barrier: Barrier,
+  bounds: Bounds,
+  step: Step,
+) {
+  require is_small(bounds), a.is_valid(barrier, bounds), are_alike(a, b, bounds)
+  require a.allows(barrier, step), not a.is_doomed(barrier)
+  claim can_follow(a.after(barrier, step), b, barrier, bounds)
+
+  prove every names: Names {
+    if names.turn_into(a, b, bounds) { can_follow(a.after(barrier, step), b, barrier, bounds) }
+  } by {
+    follows_step(names, a, b, barrier, bounds, step)
+  }
+}
+
+pub spec fn can_follow(goal: World, from: World, barrier: Barrier, bounds: Bounds) -> Bool {
+  opaque
+
+  any step: Step {
+    is_first_choice(from, barrier, step) and are_alike(goal, from.after(barrier, step), bounds)
+  }
+}
+
+pub proof fn renaming_hides_no_loss(a: World, b: World, barrier: Barrier, bounds: Bounds) {
+  require is_small(bounds), a.is_valid(barrier, bounds), are_alike(a, b, bounds)
+  claim b.is_valid(barrier, bounds)
+  claim if a.is_doomed(barrier) { b.is_doomed(barrier) }
+
+  prove every names: Names {
+    if names.turn_into(a, b, bounds) {
+      b.is_valid(barrier, bounds) and (b.is_doomed(barrier) or not a.is_doomed(barrier))
+    }
+  } by {
+    keeps_valid(names, a, b, barrier, bounds)
+    keeps_reached(names, a, b, barrier, bounds)
+    keeps_phase(names, a, b, barrier, bounds)
+  }
+}
+
+pub spec fn is_small(bounds: Bounds) -> Bool { bounds.objects <= 7 and bounds.roots <= 4 }
