@@ -246,7 +246,9 @@ inline fn Machine.paint(self, state: State, object: Ref, color: ColorCode) -> St
 
 // The holder is nil for a root.
 inline fn Machine.write(self, state: State, holder: Ref, index: Int, value: Ref) -> State {
-  claim if @is_in_range(state) and @layout.is_slot(holder, index) and value <= @layout.objects {
+  claim if @layout.is_in_range(state)
+      and @layout.is_slot(holder, index)
+      and value <= @layout.objects {
     @shows(result, @world(state).written(@barrier, holder, index, value))
   }
 
@@ -274,7 +276,7 @@ inline fn Machine.run_barrier(self, state: State, holder: Ref, old: Ref, new: Re
 }
 
 fn Machine.scan_whole(self, state: State, object: Ref) -> State {
-  claim if @is_in_range(state) and 1 <= object <= @layout.objects {
+  claim if @layout.is_in_range(state) and 1 <= object <= @layout.objects {
     @shows(result, @world(state).with_held_shaded(object).painted(object, black))
   }
 
@@ -282,7 +284,7 @@ fn Machine.scan_whole(self, state: State, object: Ref) -> State {
 }
 
 fn Machine.scan_field(self, state: State, object: Ref, field: Int) -> State {
-  claim if @is_in_range(state) and object != nil and @layout.is_slot(object, field) {
+  claim if @layout.is_in_range(state) and object != nil and @layout.is_slot(object, field) {
     @shows(result, @world(state).with_field_scanned(@barrier, object, field))
   }
 
@@ -294,7 +296,7 @@ fn Machine.scan_field(self, state: State, object: Ref, field: Int) -> State {
 }
 
 fn Machine.mark_roots(self, state: State) -> State {
-  claim if @is_in_range(state) {
+  claim if @layout.is_in_range(state) {
     @shows(result, World { ..@world(state).with_held_shaded(nil), is_marking: true })
   }
 
@@ -302,13 +304,15 @@ fn Machine.mark_roots(self, state: State) -> State {
 }
 
 inline fn Machine.shade_held(self, state: State, holder: Ref, count: Int) -> State {
-  claim if @is_in_range(state) and holder <= @layout.objects and count == @layout.width(holder) {
+  claim if @layout.is_in_range(state)
+      and holder <= @layout.objects
+      and count == @layout.width(holder) {
     @shows(result, @world(state).with_held_shaded(holder))
   }
 
   var next = state
   for index in 0..count {
-    invariant if @is_in_range(state)
+    invariant if @layout.is_in_range(state)
         and holder <= @layout.objects
         and count == @layout.width(holder) {
       @is_recolored(next, state) and every object in 0..@layout.objects + 1 {
@@ -324,11 +328,11 @@ inline fn Machine.shade_held(self, state: State, holder: Ref, count: Int) -> Sta
 }
 
 fn Machine.needs_rescan(self, state: State) -> Bool {
-  claim if @is_in_range(state) { result == @world(state).needs_rescan(@barrier) }
+  claim if @layout.is_in_range(state) { result == @world(state).needs_rescan(@barrier) }
 
   if not @rescans_roots { return false }
   for root in 0..@layout.roots {
-    invariant if @is_in_range(state) {
+    invariant if @layout.is_in_range(state) {
       every i in 0..root { @world(state).color(@world(state).held(nil, i)) != white }
     }
 
@@ -390,7 +394,7 @@ inline fn Machine.copy_kept(
 }
 
 fn Machine.reachable(self, state: State) -> Refs {
-  claim if @is_in_range(state) { @are_reached(state, result) }
+  claim if @layout.is_in_range(state) { @are_reached(state, result) }
 
   spec world = @world(state)
   proof model.reaches_nil(world)
@@ -398,13 +402,13 @@ fn Machine.reachable(self, state: State) -> Refs {
   var found = @with_held(0, state, nil, @layout.roots), done = with_if(0, nil, true)
   loop {
     invariant has_ref(done, nil)
-    invariant if @is_in_range(state) {
+    invariant if @layout.is_in_range(state) {
       every each in 0..32 {
         if has_ref(found, each) { each <= @layout.objects and world.reaches(each) }
       }
     }
 
-    invariant if @is_in_range(state) {
+    invariant if @layout.is_in_range(state) {
       every each in 0..@layout.objects + 1 {
         every i in 0..@layout.width(each) {
           if has_ref(done, each) { has_ref(found, world.held(each, i)) }
@@ -418,7 +422,7 @@ fn Machine.reachable(self, state: State) -> Refs {
     found = @with_held(found, state, object, @layout.fields)
   }
 
-  prove if @is_in_range(state) {
+  prove if @layout.is_in_range(state) {
     every each in 1..@layout.objects + 1 {
       if world.reaches(each) { has_ref(found, each) }
     }

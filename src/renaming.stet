@@ -5,9 +5,10 @@
 // A walk from one object names all that it reaches, so the only choice is where to start each walk.
 // That's made by a rank that doesn't depend on names. If ranks tie, each is tried, and the smallest
 // result is kept.
+import ./keys { Numbering, is_key_for, no_root, sorted_roots }
 import ./layout {
-  Layout, Ref, Refs, State, color_bits, cursor, each_ref, free, marking_bit, nil, read_ref,
-  ref_bits, root_at, with_cursor, write_ref,
+  Layout, Ref, Refs, State, color_bits, cursor, each_ref, free, has, has_ref, have_same_header, nil,
+  read_ref, ref_bits, root_at, with_cursor, with_if,
 }
 
 // A byte for each Ref: 32 for each root that holds it, plus 31, less one for each field that does.
@@ -21,10 +22,11 @@ type Naming {
   unnamed: Refs,
   new_refs: u64 = 0,  // 3 bits for each old Ref, which are 0 until it's named
   count: Ref = 0,
-  renamed: State,  // the part of the result that's known
 }
 
 pub fn canonical(layout: Layout, state: State) -> State {
+  claim is_key_for(layout, result, state)
+
   var weights = unreferenced, live: Refs = 0
   for root in 0..layout.roots { weights += u64(32) << (8 * read_ref(state, root_at(root))) }
   for object in 1..=layout.objects {
@@ -34,21 +36,22 @@ pub fn canonical(layout: Layout, state: State) -> State {
     }
   }
 
-  var naming = Naming { unnamed: live, renamed: state & marking_bit }
+  var naming = Naming { unnamed: live }
 
   // An object that's partly scanned is like no other, so it makes the first start.
-  (scanning, field) = cursor(state)
-  if scanning != nil {
-    naming.walk(layout, state, scanning)
-    naming.renamed = with_cursor(naming.renamed, naming.new_ref(scanning), field)
-  }
+  scanning = cursor(state).0
+  if scanning != nil { naming.walk(layout, state, scanning) }
 
   finish(layout, state, weights, naming)
 }
 
 fn finish(layout: Layout, state: State, weights: Weights, start: Naming) -> State {
+  claim is_key_for(layout, result, state)
+
   var naming = start, smallest = u64.max_value()
   while naming.unnamed != 0 {
+    invariant smallest == u64.max_value() or is_key_for(layout, smallest, state)
+
     starts = naming.best_starts(layout, state, weights)
     first = starts.trailing_zeros()
     each_ref(starts & (starts - 1), other => {
@@ -61,7 +64,7 @@ fn finish(layout: Layout, state: State, weights: Weights, start: Naming) -> Stat
     naming.walk(layout, state, first)
   }
 
-  min(smallest, naming.renamed | naming.sorted_roots(layout, state))
+  min(smallest, renamed(layout, state, naming.completed(layout)))
 }
 
 // Returns the unnamed objects of the highest rank.
@@ -98,7 +101,6 @@ inline fn Naming.walk(edit self, layout: Layout, state: State, start: Ref) {
       }
     }
 
-    @renamed |= @renamed_record(layout, state, object) << layout.color_at(@new_ref(object))
     queue >>= ref_bits
     queue_bits -= ref_bits
   }
@@ -123,20 +125,110 @@ inline fn Naming.renamed_record(self, layout: Layout, state: State, object: Ref)
   record
 }
 
-// This is a counting sort, with 4 bits for each count.
-inline fn Naming.sorted_roots(self, layout: Layout, state: State) -> State {
-  var counts: u64 = 0, roots: State = 0
-  for root in 0..layout.roots {
-    counts += u64(1) << (4 * @new_ref(read_ref(state, root_at(root))))
+// Returns the new Ref for each old one. The free objects come last. Nothing is proved about the
+// walks, so this checks that they gave no name twice.
+inline fn Naming.completed(self, layout: Layout) -> [Ref; 8] {
+  claim numbering(result).is_one_to_one(layout.objects)
+
+  var new_refs: [Ref; 8] = [nil; 8], count = @count, taken: Refs = 0
+  for object in 1..layout.objects + 1 {
+    invariant new_refs[nil] == nil and every a in 1..object {
+      1 <= new_refs[a] <= layout.objects
+        and has_ref(taken, new_refs[a])
+        and every b in 1..object { a == b or new_refs[a] != new_refs[b] }
+    }
+
+    var new = @new_ref(object)
+    if new == nil {
+      count += 1
+      new = count
+    }
+
+    if new > layout.objects or has(taken, new) { panic("the walks didn't name each object once") }
+    taken = with_if(taken, new, true)
+    new_refs[object] = new
   }
 
-  for root in 0..layout.roots {
-    held = counts.trailing_zeros() / 4
-    counts -= u64(1) << (4 * held)
-    roots = write_ref(roots, root_at(root), held)
+  new_refs
+}
+
+spec fn numbering(new_refs: [Ref; 8]) -> Numbering {
+  opaque
+
+  claim every object in 0..8 { result.of(object) == new_refs[object] }
+
+  Numbering { refs: range_list(0, 8).map(object => new_refs[object]) }
+}
+
+inline fn renamed(layout: Layout, state: State, new_refs: [Ref; 8]) -> State {
+  proved require numbering(new_refs).is_one_to_one(layout.objects)
+  claim is_key_for(layout, result, state)
+
+  (scanning, field) = cursor(state)
+  var key = with_cursor(with_renamed_roots(layout, state, new_refs), new_refs[scanning], field)
+  for object in 1..layout.objects + 1 {
+    invariant numbering(new_refs).has_renamed_header(key, state)
+    invariant numbering(new_refs).has_renamed_roots(layout, key, state)
+    invariant every done in 1..object { numbering(new_refs).has_renamed(layout, key, state, done) }
+
+    key = with_renamed_object(layout, key, state, object, new_refs)
   }
 
-  roots
+  proof keys.renamed_is_key(layout, numbering(new_refs), key, state)
+  key
+}
+
+inline fn with_renamed_roots(layout: Layout, state: State, new_refs: [Ref; 8]) -> State {
+  claim have_same_header(result, state)
+    and numbering(new_refs).has_renamed_roots(layout, result, state)
+
+  (a, b, c, d) = sorted_roots(
+    renamed_root(layout, state, 0, new_refs),
+    renamed_root(layout, state, 1, new_refs),
+    renamed_root(layout, state, 2, new_refs),
+    renamed_root(layout, state, 3, new_refs),
+  )
+
+  sorted = [a, b, c, d]
+  var key = state
+  for root in 0..layout.roots {
+    invariant have_same_header(key, state)
+      and every i in 0..root { layout.held_by(key, nil, i) == sorted[i] }
+
+    key = layout.store(key, nil, root, Int(sorted[root]))
+  }
+
+  key
+}
+
+inline fn renamed_root(layout: Layout, state: State, root: Int, new_refs: [Ref; 8]) -> u16 {
+  if root < layout.roots { u16(new_refs[layout.held(state, nil, root)]) } else { no_root }
+}
+
+inline fn with_renamed_object(
+  layout: Layout,
+  key: State,
+  state: State,
+  object: Ref,
+  new_refs: [Ref; 8],
+) -> State {
+  proved require 1 <= object <= layout.objects and 1 <= new_refs[object] <= layout.objects
+  claim numbering(new_refs).has_renamed(layout, result, state, object)
+  claim layout.differ_only_in(result, key, new_refs[object])
+
+  new = new_refs[object]
+  var next = layout.paint(key, new, layout.color(state, object))
+  for field in 0..layout.fields {
+    invariant layout.differ_only_in(next, key, new)
+      and layout.color_of(next, new) == layout.color_of(state, object)
+    invariant every i in 0..field {
+      layout.held_by(next, new, i) == new_refs[layout.held_by(state, object, i)]
+    }
+
+    next = layout.store(next, new, field, new_refs[layout.held(state, object, field)])
+  }
+
+  next
 }
 
 inline fn weight(weights: Weights, object: Ref) -> u64 { (weights >> (8 * object)) & 0xff }

@@ -1,4 +1,5 @@
 import random
+import ./layout { write_ref }
 import ./plain
 import ./samples { random_state, shuffled }
 

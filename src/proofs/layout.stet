@@ -33,6 +33,13 @@ pub spec fn Layout.is_slot(self, holder: Int, index: Int) -> Bool {
   0 <= holder <= @objects and 0 <= index < @width(holder)
 }
 
+// Neither a slot nor the cursor holds a Ref beyond the last object.
+pub spec fn Layout.is_in_range(self, state: State) -> Bool {
+  three_bits(state, cursor_at) <= @objects and every holder in 0..@objects + 1 {
+    every index in 0..@width(holder) { @held_by(state, holder, index) <= @objects }
+  }
+}
+
 pub spec fn Layout.color_of(self, state: State, object: Int) -> Int {
   if 1 <= object <= @objects { two_bits(state, @record_at(object)) } else { free }
 }
@@ -122,4 +129,14 @@ pub proof fn zero_is_blank() {
 
 pub proof fn no_refs() {
   claim every each in 0..32 { not has_ref(0, each) }
+}
+
+// Only this object's color and fields may differ.
+pub spec fn Layout.differ_only_in(self, a: State, b: State, object: Int) -> Bool {
+  have_same_header(a, b) and every other in 0..@objects + 1 {
+    other == object
+      or (@color_of(a, other) == @color_of(b, other) and every index in 0..@width(other) {
+        @held_by(a, other, index) == @held_by(b, other, index)
+      })
+  }
 }

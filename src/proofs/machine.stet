@@ -6,7 +6,7 @@ pub spec fn Machine.world(self, state: State) -> World { @layout.world(state) }
 pub spec fn Machine.is_valid(self, state: State) -> Bool {
   opaque
 
-  claim if result { @is_in_range(state) }
+  claim if result { @layout.is_in_range(state) }
 
   @world(state).is_valid(@barrier, @layout.bounds())
 }
@@ -52,15 +52,6 @@ spec fn comes_before(step: Step, holder: Int, index: Int) -> Bool {
 
 spec fn Machine.shows(self, state: State, world: World) -> Bool {
   @world(state).is_like(world, @layout.bounds())
-}
-
-// No slot holds a Ref beyond the last object.
-pub spec fn Machine.is_in_range(self, state: State) -> Bool {
-  every holder in 0..@layout.objects + 1 {
-    every index in 0..@layout.width(holder) {
-      @layout.held_by(state, holder, index) <= @layout.objects
-    }
-  }
 }
 
 spec fn Machine.is_recolored(self, next: State, state: State) -> Bool {
