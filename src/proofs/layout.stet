@@ -140,3 +140,14 @@ pub spec fn Layout.differ_only_in(self, a: State, b: State, object: Int) -> Bool
       })
   }
 }
+
+pub proof fn stays_in_record(layout: Layout, a: State, b: State, object: Int) {
+  require 1 <= object <= layout.objects
+  require differ_within(
+    a,
+    b,
+    layout.record_at(object),
+    layout.record_at(object) + 2 + 3 * layout.fields,
+  )
+  claim layout.differ_only_in(a, b, object)
+}
