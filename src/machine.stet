@@ -10,6 +10,7 @@ import ./layout {
   with_marking,
 }
 import ./model { World, holder_of, index_of, ref_of }
+import ./symmetry
 
 pub data Marks { holder: Bool, old_target: Bool, new_target: Bool }
 
@@ -75,58 +76,76 @@ pub inline fn Machine.marks_for(self, holder: ColorCode, old: ColorCode, new: Co
 // Calls visit with each step that's allowed, and the state that it leads to. A new object takes the
 // first name that's free.
 pub inline fn Machine.each_step(self, state: State, visit: fn(Step, State)) {
-  claim before offer(step, next, _) {
-    if @is_valid(state) { @is_move(state, step, next) }
-  }
+  var unused = List<State>()
+  @add_steps(state, edit unused, visit)
+}
 
+// The same, but it also adds those states to the list, unless they're this one. The claims are
+// about the list, since they can't follow what a closure does.
+pub inline fn Machine.add_steps(
+  self,
+  state: State,
+  edit found: List<State>,
+  visit: fn(Step, State),
+) {
+  claim @has_grown(state, found, old found)
   claim every step: Step {
-    if @is_valid(state) and @is_choice(state, step) { was_offered(step) }
+    if @is_due(state, step) { @is_listed(state, step, found) }
   }
 
-  @each_collector_step(state, visit)
+  @add_collector_steps(state, edit found, visit)
 
   reachable = @reachable(state)
   var unused = @colored(state, free)
   fresh = take_first(edit unused)
   for root in 0..@layout.roots {
+    invariant @has_grown(state, found, old found)
     invariant every step: Step {
-      if @is_valid(state) and @is_choice(state, step) and comes_before(step, nil, root) {
-        was_offered(step)
-      }
+      if @is_due(state, step) and comes_before(step, nil, root) { @is_listed(state, step, found) }
     }
 
-    @each_write(state, :root(root), reachable, fresh, visit)
+    @add_writes(state, :root(root), reachable, fresh, edit found, visit)
   }
 
   var holders = reachable
   while take_first(edit holders) is some(holder) {
-    invariant every each in 0..32 {
-      if has_ref(holders, each) { has_ref(reachable, each) }
-    }
-
+    invariant @has_grown(state, found, old found) and is_within(holders, reachable)
     invariant every step: Step {
-      if @is_valid(state) and @is_choice(state, step) and not has_ref(holders, holder_in(step)) {
-        was_offered(step)
+      if @is_due(state, step) and not has_ref(holders, holder_in(step)) {
+        @is_listed(state, step, found)
       }
     }
 
     for field in 0..@layout.fields {
+      invariant @has_grown(state, found, old found)
       invariant every step: Step {
-        if @is_valid(state)
-            and @is_choice(state, step)
-            and not has_ref(holders, holder_in(step))
-            and (holder_in(step) != holder or comes_before(step, holder, field)) {
-          was_offered(step)
-        }
+        is_done = not has_ref(holders, holder_in(step))
+          and (holder_in(step) != holder or comes_before(step, holder, field))
+        if @is_due(state, step) and is_done { @is_listed(state, step, found) }
       }
 
-      @each_write(state, :field(holder - 1, field), reachable, fresh, visit)
+      @add_writes(state, :field(holder - 1, field), reachable, fresh, edit found, visit)
     }
   }
 }
 
-// Claims can't name the calls of a closure, so visit is only ever called through this.
-inline fn offer(step: Step, next: State, visit: fn(Step, State)) { visit(step, next) }
+inline fn Machine.add_step(
+  self,
+  state: State,
+  step: Step,
+  next: State,
+  edit found: List<State>,
+  visit: fn(Step, State),
+) {
+  // Each step that's offered is one that the model allows, and leads where it says.
+  proved require if @is_valid(state) { @is_move(state, step, next) }
+  claim @has_grown(state, found, old found)
+  claim if @is_valid(state) { @is_listed(state, step, found) }
+
+  proof moves_keep_it_valid(self, state, step, next)
+  visit(step, next)
+  if next != state { found.push(next) }
+}
 
 // Whether the next step could be a sweep that frees a reachable object.
 pub fn Machine.is_doomed(self, state: State) -> Bool {
@@ -139,52 +158,55 @@ pub fn Machine.is_doomed(self, state: State) -> Bool {
     and overlap(@reachable(state), @colored(state, white))
 }
 
-inline fn Machine.each_collector_step(self, state: State, visit: fn(Step, State)) {
-  claim before offer(step, next, _) {
-    if @is_valid(state) { @is_move(state, step, next) }
-  }
-
+inline fn Machine.add_collector_steps(
+  self,
+  state: State,
+  edit found: List<State>,
+  visit: fn(Step, State),
+) {
+  claim @has_grown(state, found, old found)
   claim every step: Step {
-    if @is_valid(state) and @is_choice(state, step) and slot_in(step) is none { was_offered(step) }
+    if @is_due(state, step) and slot_in(step) is none { @is_listed(state, step, found) }
   }
 
   var grays = @colored(state, gray)
   (scanning, field) = cursor(state)
   if not is_marking(state) {
-    offer(:start, @mark_roots(state), visit)
+    @add_step(state, :start, @mark_roots(state), edit found, visit)
   } else if scanning != nil {
-    offer(:scan_field(scanning - 1, field), @scan_field(state, scanning, field), visit)
+    next = @scan_field(state, scanning, field)
+    @add_step(state, :scan_field(scanning - 1, field), next, edit found, visit)
   } else if not is_empty(grays) {
+    spec all = grays
     while take_first(edit grays) is some(object) {
-      invariant every each in 0..32 {
-        if has_ref(grays, each) { @world(state).color(each) == gray }
-      }
-
+      invariant @has_grown(state, found, old found) and is_within(grays, all)
       invariant every name in 0..7 {
-        if @world(state).color(name + 1) == gray and not has_ref(grays, name + 1) {
-          was_offered(if @scan == :whole { :scan(name) } else { :scan_field(name, 0) })
-        }
+        step: Step = if @scan == :whole { :scan(name) } else { :scan_field(name, 0) }
+        is_done = has_ref(all, name + 1) and not has_ref(grays, name + 1)
+        if @is_valid(state) and is_done { @is_listed(state, step, found) }
       }
 
       if @scan == :whole {
-        offer(:scan(object - 1), @scan_whole(state, object), visit)
+        @add_step(state, :scan(object - 1), @scan_whole(state, object), edit found, visit)
       } else {
-        offer(:scan_field(object - 1, 0), @scan_field(state, object, 0), visit)
+        next = @scan_field(state, object, 0)
+        @add_step(state, :scan_field(object - 1, 0), next, edit found, visit)
       }
     }
   } else if @needs_rescan(state) {
-    offer(:rescan, @mark_roots(state), visit)
+    @add_step(state, :rescan, @mark_roots(state), edit found, visit)
   } else {
-    offer(:sweep, @sweep(state), visit)
+    @add_step(state, :sweep, @sweep(state), edit found, visit)
   }
 }
 
-inline fn Machine.each_write(
+inline fn Machine.add_writes(
   self,
   state: State,
   slot: Slot,
   reachable: Refs,
   fresh: Ref?,
+  edit found: List<State>,
   visit: fn(Step, State),
 ) {
   proved require if @is_valid(state) {
@@ -193,12 +215,9 @@ inline fn Machine.each_write(
       and @is_first_free(state, fresh)
   }
 
-  claim before offer(step, next, _) {
-    if @is_valid(state) { @is_move(state, step, next) }
-  }
-
+  claim @has_grown(state, found, old found)
   claim every step: Step {
-    if @is_valid(state) and @is_choice(state, step) and slot_in(step) == slot { was_offered(step) }
+    if @is_due(state, step) and slot_in(step) == slot { @is_listed(state, step, found) }
   }
 
   (holder, index) = match slot {
@@ -208,33 +227,28 @@ inline fn Machine.each_write(
 
   proof model.reaches_nil(@world(state))
   prove every name: Name {
-    if @is_valid(state) and @world(state).allows(@barrier, :write(slot, name)) {
-      0 <= name < 7 and has_ref(reachable, name + 1)
-    }
+    if @is_due(state, :write(slot, name)) { 0 <= name < 7 and has_ref(reachable, name + 1) }
   } by {
     model.reached_exists(@world(state), @barrier, @layout.bounds(), name + 1)
   }
 
-  offer(:write(slot, none), @write(state, holder, index, nil), visit)
+  @add_step(state, :write(slot, none), @write(state, holder, index, nil), edit found, visit)
   var values = reachable
   while take_first(edit values) is some(value) {
-    invariant every each in 0..32 {
-      if has_ref(values, each) { has_ref(reachable, each) }
-    }
-
-    invariant was_offered(:write(slot, none))
+    invariant @has_grown(state, found, old found) and is_within(values, reachable)
+    invariant if @is_valid(state) { @is_listed(state, :write(slot, none), found) }
     invariant every name in 0..7 {
-      if has_ref(reachable, name + 1) and not has_ref(values, name + 1) {
-        was_offered(:write(slot, name))
-      }
+      is_done = has_ref(reachable, name + 1) and not has_ref(values, name + 1)
+      if @is_valid(state) and is_done { @is_listed(state, :write(slot, name), found) }
     }
 
-    offer(:write(slot, value - 1), @write(state, holder, index, value), visit)
+    next = @write(state, holder, index, value)
+    @add_step(state, :write(slot, value - 1), next, edit found, visit)
   }
 
   if fresh is some(new) {
     grown = @paint(state, new, if is_marking(state) { @new_color } else { white })
-    offer(:allocate(slot, new - 1), @write(grown, holder, index, new), visit)
+    @add_step(state, :allocate(slot, new - 1), @write(grown, holder, index, new), edit found, visit)
   }
 }
 

@@ -128,6 +128,21 @@ pub spec fn loses(barrier: Barrier, bounds: Bounds, steps: [Step], object: Int) 
     and run(barrier, bounds, steps).color(object) == free
 }
 
+pub spec fn is_safe(barrier: Barrier, bounds: Bounds) -> Bool {
+  every steps: List<Step> {
+    every object: Int { not loses(barrier, bounds, steps, object) }
+  }
+}
+
+// No ordering of this many steps, or fewer, loses an object.
+pub spec fn is_safe_for(barrier: Barrier, bounds: Bounds, length: Int) -> Bool {
+  every steps: List<Step> {
+    every object: Int {
+      steps.size > length or not loses(barrier, bounds, steps, object)
+    }
+  }
+}
+
 pub spec fn World.painted(self, object: Int, color: Int) -> World {
   World {
     ..self,

@@ -4,14 +4,19 @@
 // Each depth is expanded in batches. All cores work out where a batch leads, and drop what has been
 // seen, which is nearly all of it. One thread then adds the rest in a fixed order, so the answer is
 // the same on every run and on any number of cores.
+part proofs/search
+
 import parallel
 import ./barrier { Barrier }
 import ./failure { Failure }
-import ./heap { Step }
+import ./heap { Bounds, Step }
+import ./keys { is_key_for }
 import ./layout { Layout, State }
 import ./machine { Machine }
 import ./merging
-import ./state_set { Depth, StateSet, shard_count, slot_bytes }
+import ./model { World }
+import ./state_set { Depth, StateSet, shard_count, slot_bytes, table_of }
+import ./symmetry { are_alike }
 
 const empty_heap: State = 0
 const worker_count = 32
@@ -22,6 +27,16 @@ pub type Verdict =
   | failure(Failure)
   | exhausted
   | unfinished(safe_steps: Int)  // No failure has that many steps, or fewer.
+
+// No ordering in the model is a failure that the verdict leaves out, or a shorter one than it
+// gives.
+pub spec fn is_right(verdict: Verdict, barrier: Barrier, bounds: Bounds) -> Bool {
+  match verdict {
+    :failure(found) => model.is_safe_for(barrier, bounds, found.steps.size - 1)
+    :exhausted => model.is_safe(barrier, bounds)
+    :unfinished(safe_steps) => model.is_safe_for(barrier, bounds, safe_steps)
+  }
+}
 
 pub data Outcome { verdict: Verdict, states: Int }
 
@@ -45,13 +60,27 @@ pub fn run(barrier: Barrier, layout: Layout, memory_bytes: Size, merges: Bool = 
     found.barrier == barrier and found.bounds == layout.bounds()
   }
 
+  claim is_right(result.verdict, barrier, layout.bounds())
+
   graph = Graph { machine: Machine.new(barrier, layout), merges }
   var search = Search.new(graph, memory_bytes), depth = 0
   if search.seen.add(empty_heap, 0) is :full { return search.outcome(:unfinished(0)) }
+  proof begins_safely(graph.machine)
   loop {
+    invariant identical(search.graph, graph) and search.is_ready() and depth >= 0
+    invariant has_reached(graph.machine, search.seen, depth)
+
+    proof is_safe_so_far(graph.machine, search.seen, depth)
+    spec before = search.seen
     known = search.seen.size()
     match search.expand_level(depth) {
-      :done => if search.seen.size() == known { return search.outcome(:exhausted) }
+      :done => {
+        proof goes_deeper(graph.machine, search.seen, before, depth)
+        if search.seen.size() == known {
+          proof is_safe_for_good(graph.machine, search.seen, depth + 1)
+          return search.outcome(:exhausted)
+        }
+      }
       :out_of_memory => return search.outcome(:unfinished(depth + 1))
       :doomed(state) => {
         steps = search.steps_to(state, depth + 1) + [:sweep]
@@ -85,6 +114,9 @@ fn most_steps(layout: Layout) -> Int {
 }
 
 fn Search.new(graph: Graph, memory_bytes: Size) -> Search {
+  claim identical(result.graph, graph) and result.is_ready()
+  claim every state: State { result.seen.depth(state) == -1 }
+
   budget = Budget.new(graph.machine.layout, memory_bytes)
   var outboxes = List.filled(worker_count, List<State>())
   for edit outbox in outboxes {
@@ -105,15 +137,31 @@ fn Search.outcome(self, take verdict: Verdict) -> Outcome {
 
 // There's no queue. The states of a depth are read back from the tables, a table at a time.
 fn Search.expand_level(edit self, depth: Depth) -> Progress {
+  proved require @is_ready() and are_safe(@graph.machine, @seen)
+  proved require every state: State { @seen.depth(state) <= depth }
   claim if StateSet.add returned :full { result is :out_of_memory }
+  claim @has_advanced(old self, depth)
+  claim if result is :done {
+    every state: State {
+      if @seen.depth(state) == depth { is_expanded(@graph.machine, @seen, state, depth) }
+    }
+  }
 
   var pending = List<State>()
   for shard in 0..shard_count {
+    invariant @has_advanced(old self, depth) and @has_expanded(pending, shard, depth)
+    invariant shard < shard_count or pending.is_empty()
+
     @seen.collect(shard, depth, edit pending)
     while pending.size >= @batch_size or (shard == shard_count - 1 and not pending.is_empty()) {
+      invariant @has_advanced(old self, depth) and @has_expanded(pending, shard + 1, depth)
+
       rest = max(pending.size - @batch_size, 0)
+      spec before = @seen
       progress = @expand_batch(pending[rest..], depth)
       if progress is not :done { return progress }
+      proof stays_expanded(@graph.machine, @seen, before, depth)
+      prove every state in pending { pending[..rest].has(state) or pending[rest..].has(state) }
       pending.truncate(rest)
     }
   }
@@ -122,19 +170,75 @@ fn Search.expand_level(edit self, depth: Depth) -> Progress {
 }
 
 fn Search.expand_batch(edit self, batch: [State], depth: Depth) -> Progress {
+  proved require @is_ready() and are_safe(@graph.machine, @seen)
+  proved require every state in batch { @seen.depth(state) == depth }
+  proved require every state: State { @seen.depth(state) <= depth + 1 }
   claim if StateSet.add returned :full { result is :out_of_memory }
+  claim @has_advanced(old self, depth)
+  claim if result is :done {
+    every state in batch { is_expanded(@graph.machine, @seen, state, depth) }
+  }
 
-  @outboxes.parallel_each((worker, edit outbox) => {
-    share = batch[batch.size * worker / worker_count..batch.size * (worker + 1) / worker_count]
-    @graph.list_successors(share, edit outbox)
-    drop_seen(@seen, edit outbox)
+  fill_outboxes(@graph, @seen, batch, edit @outboxes)
+  progress = add_outboxes(@graph.machine, @outboxes, depth, edit @seen)
+  prove if progress is :done {
+    every state in batch { is_expanded(@graph.machine, @seen, state, depth) }
+  } by {
+    expands_batch(@graph.machine, @seen, old @seen, batch, @outboxes, depth)
+  }
+
+  progress
+}
+
+fn fill_outboxes(graph: Graph, seen: StateSet, batch: [State], edit outboxes: [List<State>]) {
+  proved require outboxes.size == worker_count
+    and every state in batch { graph.machine.is_valid(state) }
+  claim every worker in 0..worker_count {
+    has_news(graph.machine, seen, share_of(batch, worker), outboxes[worker])
+  }
+
+  outboxes.parallel_each((worker, edit outbox) => {
+    invariant every done in 0..worker {
+      has_news(graph.machine, seen, share_of(batch, done), outboxes[done])
+    }
+
+    graph.list_news(seen, share_of(batch, worker), edit outbox)
   })
+}
 
-  for outbox in @outboxes {
+inline fn share_of(batch: [State], worker: Int) -> [State] {
+  batch[batch.size * worker / worker_count..batch.size * (worker + 1) / worker_count]
+}
+
+fn add_outboxes(
+  machine: Machine,
+  outboxes: [List<State>],
+  depth: Depth,
+  edit seen: StateSet,
+) -> Progress {
+  proved require are_safe(machine, seen)
+  proved require every outbox in outboxes {
+    every state in outbox { machine.is_valid(state) }
+  }
+
+  claim if StateSet.add returned :full { result is :out_of_memory }
+  claim are_safe(machine, seen) and has_deepened(seen, old seen, depth)
+  claim if result is :done {
+    every outbox in outboxes { has_all(seen, outbox) }
+  }
+
+  for worker, outbox in outboxes {
+    invariant are_safe(machine, seen) and has_deepened(seen, old seen, depth)
+    invariant every done in 0..worker { has_all(seen, outboxes[done]) }
+
     for i, state in outbox {
-      if outbox.get(i + prefetch_distance) is some(later) { @seen.prefetch(later) }
-      if @graph.machine.is_doomed(state) { return :doomed(state) }
-      if @seen.add(state, depth + 1) is :full { return :out_of_memory }
+      invariant are_safe(machine, seen) and has_deepened(seen, old seen, depth)
+      invariant every done in 0..worker { has_all(seen, outboxes[done]) }
+      invariant every k in 0..i { seen.depth(outbox[k]) >= 0 }
+
+      if outbox.get(i + prefetch_distance) is some(later) { seen.prefetch(later) }
+      if machine.is_doomed(state) { return :doomed(state) }
+      if seen.add(state, depth + 1) is :full { return :out_of_memory }
     }
   }
 
@@ -142,21 +246,51 @@ fn Search.expand_batch(edit self, batch: [State], depth: Depth) -> Progress {
 }
 
 fn Graph.replace_with_keys(self, edit states: [State]) {
+  claim every i in 0..states.size { stands_for(@machine, states[i], (old states)[i]) } by {
+    keys_stand_in(@machine, states[i], (old states)[i])
+  }
+
   if @merges { merging.replace_with_keys(@machine.layout, edit states) }
 }
 
-fn Graph.list_successors(self, states: [State], edit successors: List<State>) {
-  successors.clear()
-  for state in states {
-    @machine.each_step(state, (_, next) => if next != state { successors.push(next) })
+// Lists the keys of the states that these lead to, but for those that have been seen.
+fn Graph.list_news(self, seen: StateSet, states: [State], edit news: List<State>) {
+  proved require every state in states { @machine.is_valid(state) }
+  claim has_news(@machine, seen, states, news)
+
+  news.clear()
+  for i, state in states {
+    invariant every next: State {
+      if news.has(next) { @machine.is_valid(next) }
+    }
+
+    invariant every done in 0..i { lists_steps(@machine, states[done], news) }
+
+    spec before = news
+    @machine.add_steps(state, edit news, (_, _) => {})
+    prove every done in 0..i { lists_steps(@machine, states[done], news) } by {
+      stays_listed(@machine, states[done], news, before)
+    }
   }
 
-  @replace_with_keys(edit successors)
+  spec successors = news
+  @replace_with_keys(edit news)
+  spec their_keys = news
+  drop_seen(seen, edit news)
+  proof lists_news(@machine, seen, states, successors, their_keys, news)
 }
 
 fn drop_seen(seen: StateSet, edit states: List<State>) {
+  claim every state: State {
+    states.has(state) == ((old states).has(state) and seen.depth(state) < 0)
+  }
+
   var kept = 0
   for i in 0..states.size {
+    invariant 0 <= kept <= i and states.size == (old states).size
+    invariant every later in i..states.size { states[later] == (old states)[later] }
+    invariant states[..kept] == (old states)[..i].filter(state => seen.depth(state) < 0)
+
     if states.get(i + prefetch_distance) is some(later) { seen.prefetch(later) }
     state = states[i]
     states[kept] = state
@@ -169,6 +303,8 @@ fn drop_seen(seen: StateSet, edit states: List<State>) {
 // States keep no link to their parents, so the route is found again from its end. Its states were
 // each renamed, so it's then followed from the start, with names that stay the same.
 fn Search.steps_to(self, goal: State, depth: Depth) -> List<Step> {
+  claim result.size == max(depth, 1)
+
   var route: List<State> = [goal]
   for earlier in reverse 1..depth { route.push(@parent_of(route[route.size - 1], earlier)) }
 

@@ -16,18 +16,45 @@ pub spec fn Machine.is_move(self, state: State, step: Step, next: State) -> Bool
   @world(state).allows(@barrier, step) and @world(next) == @world(state).after(@barrier, step)
 }
 
-// The model allows the step, and any object that it makes has the first name that's free.
-pub spec fn Machine.is_choice(self, state: State, step: Step) -> Bool {
-  @world(state).allows(@barrier, step)
-    and if step is :allocate(_, name) {
-      every earlier in 1..name + 1 { @world(state).color(earlier) != free }
-    } else {
-      true
+// It's one of the steps that a search has to take from the state.
+pub spec fn Machine.is_due(self, state: State, step: Step) -> Bool {
+  @is_valid(state) and symmetry.is_first_choice(@world(state), @barrier, step)
+}
+
+// The step leads back to the state, or to one in the list.
+pub spec fn Machine.is_listed(self, state: State, step: Step, found: [State]) -> Bool {
+  opaque
+
+  any next: State {
+    @is_move(state, step, next) and (next == state or found.has(next))
+  }
+}
+
+// The list has lost nothing, and only gained valid states.
+pub spec fn Machine.has_grown(self, state: State, found: [State], before: [State]) -> Bool {
+  (every next: State {
+    if before.has(next) { found.has(next) }
+  })
+    and (every next: State {
+      if found.has(next) and not before.has(next) and @is_valid(state) { @is_valid(next) }
+    })
+    and every step: Step {
+      if @is_listed(state, step, before) { @is_listed(state, step, found) }
     }
 }
 
-spec fn was_offered(step: Step) -> Bool {
-  any offer(offered, _, _) returned _ { offered == step }
+spec fn is_within(some_refs: Refs, all: Refs) -> Bool {
+  every each in 0..32 {
+    if has_ref(some_refs, each) { has_ref(all, each) }
+  }
+}
+
+proof fn moves_keep_it_valid(machine: Machine, state: State, step: Step, next: State) {
+  claim if machine.is_valid(state) and machine.is_move(state, step, next) { machine.is_valid(next) }
+
+  if machine.is_valid(state) and machine.is_move(state, step, next) {
+    model.steps_keep_it_valid(machine.world(state), machine.barrier, machine.layout.bounds(), step)
+  }
 }
 
 spec fn slot_in(step: Step) -> Slot? {

@@ -194,3 +194,51 @@ pub proof fn sweep_leaves(world: World, bounds: Bounds) {
     }
   }
 }
+
+pub proof fn runs_stay_valid(barrier: Barrier, bounds: Bounds, steps: [Step]) {
+  require can_run(barrier, bounds, steps)
+  decreases steps.size
+  claim run(barrier, bounds, steps).is_valid(barrier, bounds)
+
+  if steps.last() is some(last) {
+    earlier = steps[..steps.size - 1]
+    can_run_earlier(barrier, bounds, steps)
+    runs_stay_valid(barrier, bounds, earlier)
+    steps_keep_it_valid(run(barrier, bounds, earlier), barrier, bounds, last)
+  }
+}
+
+pub proof fn can_run_earlier(barrier: Barrier, bounds: Bounds, steps: [Step]) {
+  require can_run(barrier, bounds, steps), steps.size > 0
+  claim can_run(barrier, bounds, steps[..steps.size - 1])
+  claim run(barrier, bounds, steps[..steps.size - 1]).allows(barrier, steps[steps.size - 1])
+
+  prove every i in 0..steps.size - 1 { steps[..steps.size - 1][..i] == steps[..i] }
+}
+
+// Only a sweep frees anything.
+pub proof fn loss_follows_doom(barrier: Barrier, bounds: Bounds, steps: [Step], object: Int) {
+  require loses(barrier, bounds, steps, object)
+  claim run(barrier, bounds, steps[..steps.size - 1]).is_doomed(barrier)
+
+  can_run_earlier(barrier, bounds, steps)
+  runs_stay_valid(barrier, bounds, steps[..steps.size - 1])
+  frees_by_sweep(
+    run(barrier, bounds, steps[..steps.size - 1]),
+    barrier,
+    bounds,
+    steps[steps.size - 1],
+    object,
+  )
+}
+
+proof fn frees_by_sweep(world: World, barrier: Barrier, bounds: Bounds, step: Step, object: Int) {
+  require world.is_valid(barrier, bounds),
+    world.allows(barrier, step),
+    object != nil,
+    world.reaches(object)
+  require world.after(barrier, step).color(object) == free
+  claim world.is_doomed(barrier)
+
+  reached_exists(world, barrier, bounds, object)
+}
