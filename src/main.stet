@@ -54,9 +54,16 @@ fn main() -> u8 {
     }
   }
 
-  // What's searched is the table that was read, and a mistake in it leaves nothing to search.
+  // It searches the table and the bounds that it was given, and a mistake in the table stops it.
   claim before explore(searched, _, _, _) {
     last table_file.parse returned read and read == searched
+  }
+
+  claim before explore(_, within, _, merges) {
+    last cli.read<Options> returned given
+      and (within.objects, within.fields, within.roots)
+        == (given.objects, given.fields, given.roots)
+      and merges != given.no_merge
   }
 
   claim if table_file.parse failed _ { result == 2 }
@@ -84,6 +91,10 @@ fn explore(barrier: Barrier, layout: Layout, memory_bytes: Size, merges: Bool) -
   claim if result.verdict is :failure(found) {
     found.barrier == barrier and found.bounds == layout.bounds()
   }
+
+  // Only the flood's answer is taken on trust.
+  claim search.is_right(result.verdict, barrier, layout.bounds())
+    or (merges and result.verdict is :exhausted and flood.count_if_safe returned some(_))
 
   if merges
       and flood.count_if_safe(Machine.new(barrier, layout), memory_bytes, cores.count())

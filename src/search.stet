@@ -94,6 +94,19 @@ pub fn run(barrier: Barrier, layout: Layout, memory_bytes: Size, merges: Bool = 
   }
 }
 
+// If both searches finish, merging has changed neither the verdict nor the length of the failure.
+pub proof fn merging_changes_nothing(barrier: Barrier, layout: Layout, memory: Size, more: Size) {
+  claim if run(barrier, layout, memory, merges: true) returns merged {
+    if run(barrier, layout, more, merges: false) returns apart {
+      match (merged.verdict, apart.verdict) {
+        (:failure(a), :failure(b)) => a.steps.size == b.steps.size
+        (:failure(_), :exhausted) | (:exhausted, :failure(_)) => false
+        else => true
+      }
+    }
+  }
+}
+
 // The outboxes and the batch get up to a sixteenth. The rest is for the tables, with four to spare:
 // one for a table that's being grown, and three for the list that a table's states are copied to.
 fn Budget.new(layout: Layout, memory_bytes: Size) -> Budget {
