@@ -34,7 +34,15 @@ pub fn overhead_bytes(machine: Machine) -> Int {
 pub fn could_fit(machine: Machine, objects: ObjectTotal, room: Int) -> Bool {
   graphs = fewest_graphs(objects, machine.layout.fields) else return false
 
-  // A graph has a link for each object, a few more words, and at least one for each row.
-  words = objects + 8 + rows_for(objects)
+  // A graph has a link for each object, a few more words, and one for each row and class. Unless
+  // the roots move freely each tuple is a class, and the layer's own tables are then far larger
+  // too.
+  classes = if can_roots_move_freely(machine) {
+    1
+  } else {
+    tuple_count(objects + 1, machine.layout.roots)
+  }
+
+  words = objects + 8 + rows_for(objects) * classes
   can_link(objects, 2 * graphs) and 4 * words * graphs <= room
 }

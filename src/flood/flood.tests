@@ -117,3 +117,10 @@ test "it doesn't begin on more graphs than it can number, whatever the memory" {
   machine = Machine.new(barrier, Layout { objects, fields, roots: 1 })
   expect not could_fit(machine, objects, 1 << 50)
 }
+
+// This one's tables were built before it was found not to fit, which took 145 MB.
+test "it doesn't begin on a layer whose roots make it too large" {
+  barrier = with_base(Barrier { rows: [], new_color: :black, rescans_roots: true }, :sound)
+  machine = Machine.new(barrier, Layout { objects: 5, fields: 2, roots: 4 })
+  expect not could_fit(machine, 5, 100 << 20)
+}
