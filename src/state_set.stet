@@ -85,7 +85,7 @@ pub fn StateSet.add(edit self, state: State, depth: Depth) -> Addition {
   edit shard = @shards[shard_of(state)]
   capacity = shard.slots.size
   if capacity < @max_slots and 4 * shard.size >= 3 * capacity {
-    shard.resize(min(2 * capacity, @max_slots))
+    shard.resize(grown_size(capacity, @max_slots))
   }
 
   // A table that can't grow gets fuller than the others do, but not so full that probes crawl.
@@ -93,6 +93,14 @@ pub fn StateSet.add(edit self, state: State, depth: Depth) -> Addition {
   insert(edit shard.slots, entry_for(state, depth))
   shard.size += 1
   :added
+}
+
+// A table goes straight to its limit, and never stops just short of it. Tables that were freed for
+// slightly larger ones couldn't be used again, and left the process up to 26 MB over its limit.
+fn grown_size(capacity: Size, max_slots: Size) -> Size {
+  claim result == max_slots or (result == 2 * capacity and 2 * result <= max_slots)
+
+  if 4 * capacity > max_slots { max_slots } else { 2 * capacity }
 }
 
 // Appends the states of one table that have this depth.

@@ -36,3 +36,10 @@ test "tables grow to their limit, and then refuse states without losing any" {
   expect kept.size == shard_count * (7 * max_slots / 8)
   expect kept.all(state => set.has(state)) and states_at(set, 254) == kept.sorted()
 }
+
+test grown_size {
+  8, 1000   => 16
+  256, 1024 => 512
+  256, 1023 => 1023
+  8, 9      => 9
+}

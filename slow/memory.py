@@ -1,0 +1,64 @@
+#!/usr/bin/env python3
+"""Checks the process's peak memory against --memory: slow/memory.py PROGRAM
+
+Run it by hand after a change to either search's tables. What a process takes depends on the
+machine, so the gate leaves it out. For each search it finds the least limit at which the flood
+answers, since that's where an estimate that's too low would show, and tries just below it too.
+"""
+import os
+import subprocess
+import sys
+
+MB = 1 << 20
+MARGIN_MB = 20  # from README.md
+
+SETTINGS = "new objects: black\nrescan roots: yes\n"
+INSERTION = SETTINGS + "black | any | white | new\n"
+ON_ROOTS = SETTINGS + "root, object | any | any | old, new\n"
+RETREAT_BY_FIELDS = SETTINGS + "scan: black first\nblack | any | white | holder\n"
+
+# The breadth-first search can't finish any of these in the memory that the flood needs.
+SEARCHES = [
+    (INSERTION, "--objects 5"),
+    (INSERTION, "--objects 7 --fields 1 --roots 4"),
+    (INSERTION, "--objects 3 --fields 4 --roots 4"),
+    (ON_ROOTS, "--objects 4 --roots 4"),
+    (ON_ROOTS, "--objects 7 --fields 1 --roots 4"),
+    (RETREAT_BY_FIELDS, "--objects 4 --roots 4"),
+    (RETREAT_BY_FIELDS, "--objects 3 --fields 4"),
+]
+
+
+def is_exhausted(table, options, limit_mb):
+    command = [sys.argv[1], "-", *options.split(), "--memory", f"{limit_mb}M"]
+    with subprocess.Popen(command, stdin=subprocess.PIPE, stdout=subprocess.DEVNULL) as process:
+        process.stdin.write(table.encode())
+        process.stdin.close()
+        _, status, usage = os.wait4(process.pid, 0)
+
+    code, peak_mb = os.waitstatus_to_exitcode(status), usage.ru_maxrss * 1024 / MB
+    print(f"{options} --memory {limit_mb}M: exit code {code}, {peak_mb:.0f} MB", flush=True)
+    assert code in (0, 3) and peak_mb <= limit_mb + MARGIN_MB
+    return code == 0
+
+
+for table, options in SEARCHES:
+    too_little, enough = 0, 512
+    assert is_exhausted(table, options, enough)
+    while enough - too_little > max(1, enough // 64):
+        middle = (too_little + enough) // 2
+        if is_exhausted(table, options, middle):
+            enough = middle
+        else:
+            too_little = middle
+
+# Here the flood can't fit, and mustn't go beyond the limit in finding that out.
+for table in [INSERTION, ON_ROOTS, RETREAT_BY_FIELDS]:
+    for options in ["--objects 5 --roots 4", "--objects 4 --fields 3 --roots 4"]:
+        for limit_mb in range(10, 131, 15):
+            assert not is_exhausted(table, options, limit_mb)
+
+# The breadth-first search alone. At the first three limits its tables used to grow only slightly
+# at the end, and the memory that they left behind was wasted.
+for limit_mb in [70, 140, 364, 1024]:
+    assert not is_exhausted(INSERTION, "--objects 5 --no-merge", limit_mb)
