@@ -1,5 +1,9 @@
 // Reads a barrier from its table. README.md describes the format.
 import ./barrier { Barrier, Color, Holder, Mark, Row, Scan, Target }
+import ./table_format {
+  agrees_with, has_setting, is_set, lists, names_holder, names_mark, names_target, pieces, sets,
+  spells, uncommented,
+}
 
 const column_names: List<Text> = ["holder", "old", "new", "marks"]
 
@@ -16,9 +20,41 @@ type Draft {
   scan: Scan? = none,
 }
 
+// The barrier has all that the draft has so far.
+spec fn Draft.is_part_of(self, barrier: Barrier) -> Bool {
+  (every row in @rows { barrier.rows.has(row) })
+    and (@new_color is none or @new_color == barrier.new_color)
+    and (@rescans_roots is none or @rescans_roots == barrier.rescans_roots)
+    and (@scan is none or @scan == barrier.scan)
+}
+
+spec fn Draft.has_set(self, name: [u8]) -> Bool {
+  (name == "new objects" and @new_color is not none)
+    or (name == "rescan roots" and @rescans_roots is not none)
+    or (name == "scan" and @scan is not none)
+}
+
 pub fn parse(text: Str) -> Barrier {
+  // A table is never taken for some other barrier.
+  claim if succeeds { table_format.describes(text, result) }
+
   var draft = Draft {}
-  for index, line in text.lines() {
+  lines = text.lines()
+  for index, line in lines {
+    invariant every barrier: Barrier {
+      every done in 0..index {
+        if draft.is_part_of(barrier) { agrees_with(uncommented(lines[done]), barrier) }
+      }
+    }
+
+    invariant every row in draft.rows {
+      any done in 0..index { spells(uncommented(lines[done]), row) }
+    }
+
+    invariant every name: Text {
+      if draft.has_set(name) { is_set(lines, name) }
+    }
+
     (content, _) = line.cut('#')
     if content.is_blank() { continue }
     draft.read_line(content) catch e { fail TableError { line: index + 1, message: e.message } }
@@ -38,29 +74,53 @@ fn missing(setting: Str) -> TableError {
 }
 
 fn Draft.read_line(edit self, line: Str) {
-  if line.cut(':') is (name, some(value)) { return @read_setting(name.trim(), value.trim()) }
+  claim every barrier: Barrier {
+    if succeeds and @is_part_of(barrier) {
+      (old self).is_part_of(barrier) and agrees_with(line, barrier)
+    }
+  }
 
-  cells = line.split('|').map(cell => Text(cell.trim()))
-  if cells == column_names { return }
-  [holders, old_targets, new_targets, marks] = cells else fail Mistake {
+  claim every row in @rows { (old @rows).has(row) or spells(line, row) }
+  claim every name: Text {
+    if @has_set(name) { (old self).has_set(name) or sets(line, name) }
+  }
+
+  if line.cut(':') is (name, some(value)) { return @read_setting(name.trim(), value.trim()) }
+  if split_and_trim(line, '|') != column_names { @rows.push(parse_row(line)) }
+}
+
+fn parse_row(line: Str) -> Row {
+  claim if succeeds { spells(line, result) }
+
+  [holders, old_targets, new_targets, marks] = split_and_trim(line, '|') else fail Mistake {
     message: "expected 'setting: value', or a row of 'holder | old | new | marks'",
   }
 
   row = Row {
-    holders: parse_cell(holders, word => parse_holders(word)),
-    old_targets: parse_cell(old_targets, word => parse_targets(word)),
-    new_targets: parse_cell(new_targets, word => parse_targets(word)),
-    marks: parse_cell(marks, word => parse_marks(word)),
+    holders: parse_holders(holders),
+    old_targets: parse_targets(old_targets),
+    new_targets: parse_targets(new_targets),
+    marks: parse_marks(marks),
   }
 
   if row.holders.has(:root) and row.marks.has(:holder) {
     fail Mistake { message: "a root has no holder to mark" }
   }
 
-  @rows.push(row)
+  row
 }
 
 fn Draft.read_setting(edit self, name: Str, value: Str) {
+  claim every barrier: Barrier {
+    if succeeds and @is_part_of(barrier) {
+      (old self).is_part_of(barrier) and has_setting(barrier, name, value)
+    }
+  }
+
+  claim every other: Text {
+    if @has_set(other) { (old self).has_set(other) or other == name }
+  }
+
   match name {
     "new objects" => {
       color = Color.from_name(value) else fail expected("white, gray or black", value)
@@ -89,25 +149,99 @@ fn set_once<T>(edit setting: T?, take value: T, name: Str) {
   setting = value
 }
 
+fn parse_holders(cell: Str) -> List<Holder> {
+  claim if succeeds {
+    lists(cell, result, (word, holder) => names_holder(word, holder))
+  }
+
+  parse_cell(cell, word => holders_named(word))
+}
+
+fn parse_targets(cell: Str) -> List<Target> {
+  claim if succeeds {
+    lists(cell, result, (word, target) => names_target(word, target))
+  }
+
+  parse_cell(cell, word => targets_named(word))
+}
+
+fn parse_marks(cell: Str) -> List<Mark> {
+  claim if succeeds { lists(cell, result, (word, mark) => names_mark(word, mark)) }
+
+  parse_cell(cell, word => marks_named(word))
+}
+
 // A cell is a list of words with commas between them, and a word can stand for several values.
-fn parse_cell<T>(cell: Str, parse_word: fn(Str) -> List<T> fails Mistake) -> List<T> {
+fn parse_cell<T: Equal + Copy + Owned>(
+  cell: Str,
+  parse_word: pure fn(Str) -> List<T> fails Mistake,
+) -> List<T> {
+  claim if succeeds {
+    every word in split_and_trim(cell, ',') { parse_word(word) succeeds }
+  }
+
+  claim if succeeds {
+    every value: T {
+      result.has(value) == any word in split_and_trim(cell, ',') { parse_word(word).has(value) }
+    }
+  }
+
+  words = split_and_trim(cell, ',')
   var values = List<T>()
-  for word in cell.split(',') { values.append(parse_word(word.trim())) }
+  for at, word in words {
+    invariant every done in 0..at { parse_word(words[done]) succeeds }
+    invariant every value: T {
+      values.has(value) == any done in 0..at { parse_word(words[done]).has(value) }
+    }
+
+    values.append(parse_word(word))
+  }
+
   values
 }
 
+fn split_and_trim(text: Str, separator: Ascii) -> List<Text> {
+  claim result == pieces(text, separator)
+
+  text.split(separator).map(piece => Text(piece.trim()))
+}
+
 // There's no "any" here, since it wouldn't be clear whether that covers roots.
-fn parse_holders(word: Str) -> List<Holder> {
+fn holders_named(word: Str) -> List<Holder> {
+  claim if succeeds {
+    any holder: Holder { names_holder(word, holder) }
+  }
+
+  claim if succeeds {
+    every holder: Holder { result.has(holder) == names_holder(word, holder) }
+  }
+
   if word == "object" { return [:white, :gray, :black] }
   [Holder.from_name(word) else fail expected("root, object, white, gray or black", word)]
 }
 
-fn parse_targets(word: Str) -> List<Target> {
+fn targets_named(word: Str) -> List<Target> {
+  claim if succeeds {
+    any target: Target { names_target(word, target) }
+  }
+
+  claim if succeeds {
+    every target: Target { result.has(target) == names_target(word, target) }
+  }
+
   if word == "any" { return [:nil, :white, :gray, :black] }
   [Target.from_name(word) else fail expected("any, nil, white, gray or black", word)]
 }
 
-fn parse_marks(word: Str) -> List<Mark> {
+fn marks_named(word: Str) -> List<Mark> {
+  claim if succeeds {
+    any mark: Mark { names_mark(word, mark) }
+  }
+
+  claim if succeeds {
+    every mark: Mark { result.has(mark) == names_mark(word, mark) }
+  }
+
   match word {
     "holder" => [:holder]
     "old" => [:old_target]
