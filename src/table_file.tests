@@ -1,3 +1,5 @@
+import random
+
 const settings = "new objects: white\nrescan roots: yes\n"
 
 test "a table with every part of the format" {
@@ -80,5 +82,69 @@ test "a setting that's left out isn't guessed" {
   expect parse("rescan roots: no") fails TableError {
     line: none,
     message: "the setting 'new objects' is missing",
+  }
+}
+
+// The claims would hold if every table were refused, so this sees that none is without a reason.
+test "any barrier can be written as a table, in any order and with any spacing" (
+  barrier: Barrier,
+  seed: u64,
+) {
+  var rng = random.new(seed)
+  rows = barrier.rows.filter(row => can_be_written(row))
+  var lines = rows.map(row => row_line(row))
+  for other in [
+    "new objects:{barrier.new_color.name}",
+    "rescan roots:{if barrier.rescans_roots { "yes" } else { "no" }}",
+    "scan:{barrier.scan.name.replace("_", " ")}",
+    "holder|old|new|marks",
+    "",
+  ] {
+    lines.insert(rng.below(lines.size + 1), other)
+  }
+
+  var text = ""
+  for line in lines {
+    gap = ["", " ", " \t"][rng.below(3)]
+    var spaced = copy line
+    for mark in [":", "|", ","] { spaced = spaced.replace(mark, "{gap}{mark}{gap}") }
+    text.add(gap + spaced + gap + ["\n", "\r\n", "# scan: whole\n"][rng.below(3)])
+  }
+
+  expect parse(text) == Barrier { ..barrier, rows }
+}
+
+fn can_be_written(row: Row) -> Bool {
+  min(min(row.holders.size, row.marks.size), min(row.old_targets.size, row.new_targets.size)) > 0
+    and not (row.holders.has(:root) and row.marks.has(:holder))
+}
+
+fn row_line(row: Row) -> Text {
+  cells = [
+    row.holders.map(holder => Text(holder.name)),
+    row.old_targets.map(target => Text(target.name)),
+    row.new_targets.map(target => Text(target.name)),
+    row.marks.map(mark => Text(mark.name.trim_suffix("_target"))),
+  ]
+
+  cells.map(words => words.join(",")).join("|")
+}
+
+test "a table with any one character left out, doubled or mistyped is refused" {
+  text = """
+    new objects:gray
+    rescan roots:yes
+    scan:black first
+    holder|old|new|marks
+    root,object|any|nil,white|old,new
+    white,gray,black|gray,black|any|holder
+    """
+  expect parse(text) succeeds
+  for at in 0..text.size {
+    right = text[at..at + 1]
+    for wrong in ["", "{right}{right}", "x", " ", ",", "|", ":"] {
+      if wrong == right or wrong == "\n\n" { continue }
+      expect parse("{text[..at]}{wrong}{text[at + 1..]}") fails TableError { .. }
+    }
   }
 }
