@@ -17,6 +17,15 @@ barriers=$(dirname "$0")/../barriers
 printf 'new objects: black\nrescan roots: yes\nscan: black first\nblack | any | white | new\n' |
   "$PROGRAM" - --objects 4 | grep -F 'States seen: 28,394,467.'
 
+# So are these, where the flood has to do without one of its shortcuts: roots that move freely, a
+# partly scanned object that keeps its color, and writes that split in two.
+printf 'new objects: black\nrescan roots: no\nroot, object | any | any | old, new\n' |
+  "$PROGRAM" - --objects 4 | grep -F 'States seen: 8,513,536.'
+printf 'new objects: white\nrescan roots: yes\nscan: black first\nblack | any | white | holder\n' |
+  "$PROGRAM" - --objects 4 --roots 1 | grep -F 'States seen: 14,318,650.'
+printf 'new objects: white\nrescan roots: yes\nblack | any | white | new\nobject | white | black | old\n' |
+  "$PROGRAM" - --objects 4 --roots 1 | grep -F 'States seen: 3,362,667.'
+
 # The flood once left out writes of nil over nil, and saw only 140,398 of these states.
 printf 'new objects: white\nrescan roots: yes\nblack | any | white | new\nblack | nil | nil | holder\n' |
   "$PROGRAM" - | grep -F 'States seen: 147,358.'

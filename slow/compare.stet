@@ -1,0 +1,80 @@
+// Compares the flood with the breadth-first search on random tables, in bounds that are too large
+// for the tests. It takes a few minutes: stet build slow/compare.stet -o tmp/compare
+import cores
+import random
+import ../src/barrier { Barrier, Color, Holder, Mark, Row, Scan, Target }
+import ../src/flood/flood
+import ../src/layout { Layout }
+import ../src/machine { Machine }
+import ../src/search
+
+const memory_bytes = 1 << 30
+const tables_per_layout = 12
+
+const layouts = [
+  Layout { objects: 2, fields: 4, roots: 4 },
+  Layout { objects: 3, fields: 2, roots: 4 },
+  Layout { objects: 3, fields: 3, roots: 1 },
+  Layout { objects: 4, fields: 2, roots: 1 },
+  Layout { objects: 5, fields: 1, roots: 3 },
+  Layout { objects: 6, fields: 1, roots: 1 },
+]
+
+fn main() -> u8 {
+  var rng = random.new(1), exhausted = 0
+  for layout in layouts {
+    for _ in 0..tables_per_layout {
+      barrier = any_barrier(edit rng)
+      flooded = flood.count_if_safe(Machine.new(barrier, layout), memory_bytes, cores.count())
+      searched = search.run(barrier, layout, memory_bytes)
+      expected = if searched.verdict is :exhausted { searched.states } else { none }
+      Console.print("flood: {flooded else -1} states, search: {expected else -1} states")
+      if flooded != expected or searched.verdict is :unfinished(_) {
+        Console.print("They don't agree on {barrier}")
+        return 1
+      }
+
+      exhausted += Int(expected is not none)
+    }
+  }
+
+  // Tables that nearly all failed would show little.
+  if 2 * exhausted >= layouts.size * tables_per_layout { 0 } else { 1 }
+}
+
+// A textbook row, which is often enough to exhaust the bounds, and a few that match less.
+fn any_barrier(edit rng: random.Rng) -> Barrier {
+  var rows: List<Row> = [textbook_row(Mark.all[rng.below(3)])]
+  for _ in 0..1 + rng.below(3) {
+    holder = Holder.all[rng.below(4)]
+    mark = Mark.all[rng.below(3)]
+    if holder is :root and mark is :holder { continue }
+    rows.push(Row {
+      holders: [holder],
+      old_targets: any_targets(edit rng),
+      new_targets: any_targets(edit rng),
+      marks: [mark],
+    })
+  }
+
+  Barrier {
+    rows,
+    new_color: Color.all[rng.below(3)],
+    rescans_roots: rng.below(8) != 0,
+    scan: Scan.all[rng.below(3)],
+  }
+}
+
+fn textbook_row(mark: Mark) -> Row {
+  holders: List<Holder> = if mark is :old_target {
+    [:white, :gray, :black]
+  } else {
+    [:gray, :black]
+  }
+
+  Row { holders, old_targets: Target.all, new_targets: Target.all, marks: [mark] }
+}
+
+fn any_targets(edit rng: random.Rng) -> List<Target> {
+  if rng.below(2) == 0 { Target.all } else { [Target.all[rng.below(4)]] }
+}
