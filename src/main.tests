@@ -93,6 +93,19 @@ test "a search that runs out of memory says so" with scenarios {
   })
 }
 
+// The shortest failure has 7 steps, and this limit is reached just before it's found.
+test "an unfinished report gives the steps that are known to be safe" with scenarios {
+  expected = """
+    UNFINISHED: the memory limit was reached, so longer orderings may still fail.
+    No ordering of up to 6 steps frees a reachable object.
+    Bounds: 3 objects with 2 fields each, and 2 roots. States seen:
+    """
+  with_tool(() => {
+    result = run_command("dijkstra-no-rescan.txt --memory 48K")
+    expect result.exit_code == 3 and result.stdout.starts_with(expected)
+  })
+}
+
 test "bad input is refused, with the reason" with scenarios {
   (arguments, message) = each(
     ("missing", "\"missing\": no such file or folder"),

@@ -29,6 +29,18 @@ expect_text out 'freed in 7 steps'
 expect_exit 3 "$PROGRAM" "$barriers/dijkstra.txt" --memory 200K
 expect_text out 'UNFINISHED'
 
+# Each kind of report is the same on any number of cores.
+for search in '0 steele.txt' '1 dijkstra-no-rescan.txt' '3 dijkstra.txt --memory 2M'; do
+  set -- $search
+  verdict=$1 table=$2
+  shift 2
+  for cores in 1 3 4; do
+    expect_exit "$verdict" env STET_CORES=$cores "$PROGRAM" "$barriers/$table" --objects 4 "$@"
+    mv out "on-$cores"
+    diff on-1 "on-$cores"
+  done
+done
+
 expect_exit 2 "$PROGRAM" missing
 expect_text err 'no such file or folder'
 
