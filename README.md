@@ -82,16 +82,34 @@ There are two searches.
 
 ## What's proved, and what isn't
 
-**Checked on every run.** A failure is replayed on a plain heap, which has its own code for each step, and its last step has to free an object that a chain of references leads to from a root. It's proved that the search can't return a failure that hasn't passed that check, with your barrier and bounds. The replay's own rules, and the matching of rows that it shares with the search, are only tested.
+The proofs are about src/model.stet, which gives the steps under "What's explored" as plain rules, and src/table_format.stet, which says what a table means. They cover every table and all bounds, in any run that ends with a report. A run that panics prints no verdict.
 
 **Proved.**
-- If the breadth-first search's table of visited states ever refuses one for lack of room, the verdict is "unfinished". That the table keeps the states that it accepts, and that the verdict is printed with the right words and exit code, is only tested.
-- In that table, a state and its depth can be read back exactly from the 8 bytes that they're packed into.
+- If a table is accepted, the barrier that's searched has just its rows and settings. No line is ignored, and an unknown word or a missing setting is refused, with exit code 2.
+- When the breadth-first search gives the answer, no failure is shorter than the one that it finds, exhausted bounds hold none, and an unfinished search's count of safe steps is true. That covers its packed steps, its merging and its table of states.
+- That search gives the same verdict and length of failure with merging as without, if both runs finish.
+- If its table of states ever refuses one for lack of room, the verdict is "unfinished".
+- The report's first word and the exit code give the verdict.
 
-**Only tested.**
-- The failure is a shortest one, and exhausted bounds hold none. The breadth-first search is compared with a plain one on generated tables, and test/replay.py compares the printed reports with a separate model.
-- Nothing about the flood is proved. Its verdict and its count of states are compared with the breadth-first search's, on generated tables and on seven large searches. Each kind of step is also compared by itself, from generated heaps.
-- Merging changes neither the verdict nor the length of the failure, and it merges exactly the states that are renamings of each other.
-- Tables are read as described here, and mistakes in them are refused.
+**Checked on every run.**
+- A failure is replayed on a plain heap, which has its own code for each step and for matching rows. It's proved that no failure can skip that check, and that one which passes takes only steps that the model allows, and ends by freeing a reachable object.
+- Where merging has to choose among objects that look alike, it checks that no two got the same name.
 
-The memory that the process takes was only measured by hand.
+**The flood's "exhausted" isn't proved,** and it's the one that you usually get. For a proved one, pass `--no-merge`, which is far slower. These parts of the flood are proved:
+- It answers only once it has a pool of states for each number of objects, and none is marked as having work left. So one that lacks room gives no answer.
+- It looks for a loss each time that it fills a pool, and gives no answer if it sees one.
+- A write, allocation, scan, start, rescan or sweep of nothing leaves the colors that the model does. Its shortcuts for roots, for splitting a write in two and for a partly scanned object are only taken for barriers that allow them.
+
+The rest of it is only tested: its lists of graphs, the tables and vector code that apply those steps to sets of states, its sweeps of garbage, how it sees a loss, and how it marks the work that's left.
+- Each kind of step is taken alone, from generated heaps of up to 7 objects, and compared with the proved steps.
+- Its verdict and its count of states are compared with the breadth-first search's, on generated tables, on every row that matches just one kind of write, and on the large searches in test/large.sh.
+- slow/compare.stet does that for 72 more tables, with up to 18 million states, and slow/billion.stet for the largest search above.
+
+**Also only tested.**
+- The model is what this page describes. test/replay.py compares the built program's reports with a separate model.
+- A search that has the room does finish, and a table with no mistake is accepted.
+- The table's file and `--memory` are read correctly, and the rest of the report shows the right steps, heaps and numbers.
+- The count of states is exact: all the renamings of a state are merged.
+- A report is the same on any number of cores.
+
+**Measured by hand.** slow/memory.py compares the process's peak memory with `--memory`, in some 125 searches that include the least limits at which the flood answers. The most that it went over was 13 MB. The gate doesn't run anything in slow/.
