@@ -46,7 +46,6 @@ fn leads_to(heap: Heap, path: [Slot], goal: Name) -> Bool {
   claim if result and heap.is_well_formed() { goal >= 0 and heap.world().reaches(goal + 1) }
 
   [:root(_), ..] = path else return false
-  proof model.reaches_nil(heap.world())
   for i in 1..path.size {
     invariant if heap.is_well_formed() { heap.world().reaches(model.holder_of(path[i - 1])) }
 

@@ -54,7 +54,6 @@ pub fn replay(barrier: Barrier, bounds: Bounds, steps: [Step]) -> Heap? {
   for at, step in steps {
     invariant heap.bounds == bounds and heap.is_valid(barrier)
     invariant heap.world() == model.run(barrier, bounds, steps[..at])
-    invariant model.can_run(barrier, bounds, steps[..at])
 
     if not heap.allows(barrier, step) { return none }
     heap.apply(barrier, step)
@@ -125,12 +124,10 @@ pub fn Heap.paths(self) -> Map<Name, List<Slot>> {
       lists_reached(world, found, paths) and has_held(world, found, nil, root)
     }
 
-    proof model.reaches_held(world, nil, root)
     @follow([], :root(root), edit found, edit paths)
   }
 
   while done < found.size {
-    invariant 0 <= done <= found.size
     invariant if @is_well_formed() {
       every i in 0..done { found[i] < @bounds.objects }
     }
@@ -143,16 +140,11 @@ pub fn Heap.paths(self) -> Map<Name, List<Slot>> {
 
     holder = found[done]
     for field in 0..@bounds.fields {
-      invariant done < found.size and found[done] == holder
       invariant if @is_well_formed() {
         lists_reached(world, found, paths)
           and has_held(world, found, nil, @bounds.roots)
           and has_held(world, found, holder + 1, field)
           and every i in 0..done { has_held(world, found, found[i] + 1, @bounds.fields) }
-      }
-
-      prove if @is_well_formed() { world.reaches(world.held(holder + 1, field)) } by {
-        model.reaches_held(world, holder + 1, field)
       }
 
       @follow(copy paths[holder], :field(holder, field), edit found, edit paths)
@@ -204,7 +196,6 @@ fn Heap.can_write(self, slot: Slot) -> Bool {
   proved require @is_well_formed()
   claim result == @world().can_write(slot)
 
-  proof model.reaches_nil(@world())
   match slot {
     :root(root) => 0 <= root < @bounds.roots
     :field(name, field) => @paths().has(name) and 0 <= field < @bounds.fields
@@ -241,8 +232,6 @@ fn Heap.scan(edit self, name: Name) {
   spec held = @objects[name].fields
   prove every object in 1..@bounds.objects + 1 {
     before.holds(name + 1, object) == held.has(object - 1)
-  } by {
-    prove every i in 0..held.size { before.held(name + 1, i) == ref_of(held[i]) }
   }
 
   @shade_each(copy @objects[name].fields)

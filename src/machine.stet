@@ -346,10 +346,6 @@ fn Machine.needs_rescan(self, state: State) -> Bool {
 
   if not @rescans_roots { return false }
   for root in 0..@layout.roots {
-    invariant if @layout.is_in_range(state) {
-      every i in 0..root { @world(state).color(@world(state).held(nil, i)) != white }
-    }
-
     if @color(state, @layout.held(state, nil, root)) == white { return true }
   }
 
@@ -398,8 +394,6 @@ inline fn Machine.copy_kept(
 
   var next = to
   for index in 0..count {
-    invariant @has_copied(next, from, to, holder, index, kept)
-
     held = @layout.held(from, holder, index)
     next = @layout.store(next, holder, index, if has(kept, held) { held } else { nil })
   }
@@ -460,11 +454,6 @@ inline fn Machine.with_held(self, refs: Refs, state: State, holder: Ref, count: 
 
   var found = refs
   for index in 0..count {
-    invariant every each in 0..32 {
-      has_ref(found, each)
-        == (has_ref(refs, each) or any i in 0..index { @layout.held_by(state, holder, i) == each })
-    }
-
     found = with_if(found, @layout.held(state, holder, index), true)
   }
 
@@ -476,7 +465,6 @@ inline fn Machine.colored(self, state: State, color: ColorCode) -> Refs {
     has_ref(result, each) == (1 <= each <= @layout.objects and @world(state).color(each) == color)
   }
 
-  proof layout.no_refs()
   var found: Refs = 0
   for object in 1..@layout.objects + 1 {
     invariant every each in 0..32 {

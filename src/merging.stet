@@ -56,8 +56,6 @@ inline fn records_in(layout: Layout, group: [State; lanes]) -> Rows {
 
   var records = [zeros; 8]
   for object in 1..layout.objects + 1 {
-    invariant are_records(layout, records, group, object)
-
     records[object] = records_at(group, layout.color_at(object), layout.record_bits())
   }
 
@@ -119,13 +117,8 @@ inline fn sort_objects(
   }
 
   var new_refs = [[u16(1); lanes]; 8], is_open = zeros
-  proof nothing_is_placed(signatures)
   for a in 2..layout.objects + 1 {
-    invariant are_places(signatures, new_refs, a, 1)
-
     for b in 1..a {
-      invariant are_places(signatures, new_refs, a, b)
-
       order_pair(signatures, a, b, edit new_refs)
       for k in 0..lanes {
         difference = (records[a][k] ^ records[b][k]) | holds[a][k] | holds[b][k]
@@ -367,10 +360,6 @@ inline fn look_up(layout: Layout, values: Rows, held: Row) -> Row {
 
   var row = zeros
   for object in 1..layout.objects + 1 {
-    invariant every k in 0..lanes {
-      row[k] == if 1 <= held[k] < object { values[Int(held[k])][k] } else { 0 }
-    }
-
     for k in 0..lanes {
       row[k] = if held[k] == u16(object) { values[object][k] } else { row[k] }
     }

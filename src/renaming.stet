@@ -167,10 +167,6 @@ inline fn renamed(layout: Layout, state: State, new_refs: [Ref; 8]) -> State {
   (scanning, field) = cursor(state)
   var key = with_cursor(with_renamed_roots(layout, state, new_refs), new_refs[scanning], field)
   for object in 1..layout.objects + 1 {
-    invariant numbering(new_refs).has_renamed_header(key, state)
-    invariant numbering(new_refs).has_renamed_roots(layout, key, state)
-    invariant every done in 1..object { numbering(new_refs).has_renamed(layout, key, state, done) }
-
     key = with_renamed_object(layout, key, state, object, new_refs)
   }
 

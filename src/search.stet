@@ -68,6 +68,8 @@ pub fn run(barrier: Barrier, layout: Layout, memory_bytes: Size, merges: Bool = 
   proof begins_safely(graph.machine)
   loop {
     invariant identical(search.graph, graph) and search.is_ready() and depth >= 0
+
+    // Every state that's nearer than this depth has been expanded, and none is farther.
     invariant has_reached(graph.machine, search.seen, depth)
 
     proof is_safe_so_far(graph.machine, search.seen, depth)
@@ -163,7 +165,6 @@ fn Search.expand_level(edit self, depth: Depth) -> Progress {
   var pending = List<State>()
   for shard in 0..shard_count {
     invariant @has_advanced(old self, depth) and @has_expanded(pending, shard, depth)
-    invariant shard < shard_count or pending.is_empty()
 
     @seen.collect(shard, depth, edit pending)
     while pending.size >= @batch_size or (shard == shard_count - 1 and not pending.is_empty()) {
@@ -174,7 +175,6 @@ fn Search.expand_level(edit self, depth: Depth) -> Progress {
       progress = @expand_batch(pending[rest..], depth)
       if progress is not :done { return progress }
       proof stays_expanded(@graph.machine, @seen, before, depth)
-      prove every state in pending { pending[..rest].has(state) or pending[rest..].has(state) }
       pending.truncate(rest)
     }
   }
@@ -241,7 +241,6 @@ fn add_outboxes(
   }
 
   for worker, outbox in outboxes {
-    invariant are_safe(machine, seen) and has_deepened(seen, old seen, depth)
     invariant every done in 0..worker { has_all(seen, outboxes[done]) }
 
     for i, state in outbox {
@@ -279,11 +278,7 @@ fn Graph.list_news(self, seen: StateSet, states: [State], edit news: List<State>
 
     invariant every done in 0..i { lists_steps(@machine, states[done], news) }
 
-    spec before = news
     @machine.add_steps(state, edit news, (_, _) => {})
-    prove every done in 0..i { lists_steps(@machine, states[done], news) } by {
-      stays_listed(@machine, states[done], news, before)
-    }
   }
 
   spec successors = news
@@ -300,7 +295,6 @@ fn drop_seen(seen: StateSet, edit states: List<State>) {
 
   var kept = 0
   for i in 0..states.size {
-    invariant 0 <= kept <= i and states.size == (old states).size
     invariant every later in i..states.size { states[later] == (old states)[later] }
     invariant states[..kept] == (old states)[..i].filter(state => seen.depth(state) < 0)
 

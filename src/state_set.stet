@@ -111,7 +111,6 @@ pub fn StateSet.collect(self, shard: ShardIndex, depth: Depth, edit states: List
   }
 
   slots = @shards[shard].slots[..]
-  proof entries_are_found(slots)
   for at, entry in slots {
     invariant every state: State {
       is_done = table_of(state) == shard and any slot in 0..at {
@@ -130,18 +129,13 @@ fn Shard.resize(edit self, capacity: Size) {
   claim every key: u64 { entry_in(@slots, key) == entry_in(old @slots, key) }
 
   var larger = List.filled(capacity, empty)
-  proof entries_are_found(@slots)
   for at, entry in @slots {
-    invariant larger.size == capacity and can_find_all(larger)
     invariant every key: u64 {
       is_done = any slot in 0..at { is_for(@slots[slot], key) }
       entry_in(larger, key) == if is_done { entry_in(@slots, key) } else { empty }
     }
 
-    if entry != empty {
-      proof probe_finds(@slots, entry, at)
-      insert(edit larger, entry)
-    }
+    if entry != empty { insert(edit larger, entry) }
   }
 
   @slots = larger
@@ -154,21 +148,17 @@ inline fn insert(edit slots: [u64], entry: u64) {
     entry_in(slots, key) == if is_for(entry, key) { entry } else { entry_in(old slots, key) }
   }
 
-  proof entries_are_found(slots)
   slots[find_slot(slots, entry)] = entry
-  prove can_find_all(slots)
-  proof entries_are_found(slots)
 }
 
 // Returns the slot that holds the key's low bits, or else the empty one where they belong.
 inline fn find_slot(slots: [u64], key: u64) -> Int {
   claim is_end_of_probe(slots, key, result)
-  claim if can_find_all(slots) { slots[result] == entry_in(slots, key) } by {
-    probe_finds(slots, key, result)
-  }
+  claim if can_find_all(slots) { slots[result] == entry_in(slots, key) }
 
   var slot = home_slot(slots, key)
   while slots[slot] != empty and not have_same_low_bits(slots[slot], key) {
+    // Each slot from the key's home up to this one holds some other state.
     invariant probe_gets_to(slots, key, slot)
 
     slot = if slot + 1 == slots.size { 0 } else { slot + 1 }

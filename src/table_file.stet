@@ -47,6 +47,7 @@ pub fn parse(text: Str) -> Barrier {
       }
     }
 
+    // Each row and each setting came from some line.
     invariant every row in draft.rows {
       any done in 0..index { spells(uncommented(lines[done]), row) }
     }
@@ -186,17 +187,8 @@ fn parse_cell<T: Equal + Copy + Owned>(
     }
   }
 
-  words = split_and_trim(cell, ',')
   var values = List<T>()
-  for at, word in words {
-    invariant every done in 0..at { parse_word(words[done]) succeeds }
-    invariant every value: T {
-      values.has(value) == any done in 0..at { parse_word(words[done]).has(value) }
-    }
-
-    values.append(parse_word(word))
-  }
-
+  for word in split_and_trim(cell, ',') { values.append(parse_word(word)) }
   values
 }
 

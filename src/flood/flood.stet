@@ -29,6 +29,7 @@ pub fn count_if_safe(machine: Machine, memory_bytes: Size, threads: Int) -> Int?
 
   var pools = List<Pool>(), crew = new_crew(threads)
   for objects in 0..machine.layout.objects + 1 {
+    // A layer is only built once all of those below it are finished.
     invariant pools.size == objects and is_finished(pools)
 
     if not could_fit(machine, objects, room) { return none }

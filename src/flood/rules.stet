@@ -367,13 +367,8 @@ pub fn colored(coloring: Coloring, color: ColorCode) -> Refs {
     has_ref(result, each) == (1 <= each < 8 and color_in(coloring.colors, each) == color)
   }
 
-  proof layout.no_refs()
   var found: Refs = 0
   for object in 1..8 {
-    invariant every each in 0..32 {
-      has_ref(found, each) == (1 <= each < object and color_in(coloring.colors, each) == color)
-    }
-
     found = with_if(found, object, coloring.color(object) == color)
   }
 

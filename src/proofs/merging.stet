@@ -98,12 +98,6 @@ spec fn are_places(signatures: Rows, new_refs: Rows, a: Int, b: Int) -> Bool {
   }
 }
 
-proof fn nothing_is_placed(signatures: Rows) {
-  claim every object in 1..8 {
-    every k in 0..lanes { place(signatures, k, object, 2, 1) == 1 }
-  }
-}
-
 proof fn next_row_of_pairs(signatures: Rows, a: Int) {
   claim every object in 1..8 {
     every k in 0..lanes {
@@ -260,9 +254,6 @@ proof fn builds_start(
 
   sorted = sorted_roots(a, b, c, d)
   starts_key(state, scanning, sorted.0, sorted.1, sorted.2, sorted.3, layout.roots)
-  key = start_of_key(state, scanning, packed_roots(a, b, c, d))
-  prove names.has_renamed_roots(layout, key, state)
-  prove every object in 1..layout.objects + 1 { is_blank(layout, key, object) }
 }
 
 spec fn root_for(layout: Layout, names: Numbering, state: State, root: Int) -> Int {

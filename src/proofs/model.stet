@@ -1,16 +1,12 @@
 // Facts about the model, which the proofs that follow it use.
 part of model
 
-pub proof fn reaches_nil(world: World) {
-  claim world.reaches(nil)
-  prove world.reaches_within(nil, Hops { count: 0 }.count)
-}
+pub proof fn reaches_nil(world: World) { claim world.reaches(nil) }
 
 pub proof fn reaches_held(world: World, holder: Int, index: Int) {
   about world.reaches(holder), world.held(holder, index)
   claim if world.reaches(holder) { world.reaches(world.held(holder, index)) }
 
-  reaches_nil(world)
   prove every hops: Hops {
     if world.reaches_within(holder, hops.count) {
       world.reaches_within(world.held(holder, index), Hops { count: max(hops.count, 0) + 1 }.count)
@@ -114,11 +110,6 @@ proof fn write_is_valid(
   claim world.written(barrier, holder, index, new).is_valid(barrier, bounds)
 
   next = world.written(barrier, holder, index, new)
-  prove every object in 0..bounds.objects + 1 {
-    next.color(object) == world.color(object)
-      or (world.is_marking and next.color(object) == gray and world.color(object) != free)
-  }
-
   prove every each in 0..bounds.objects + 1 {
     every i in 0..width(bounds, each) {
       next.held(each, i) == if each == holder and i == index { new } else { world.held(each, i) }
@@ -145,17 +136,6 @@ pub proof fn recoloring_strays_nothing(
 proof fn sweep_is_valid(world: World, barrier: Barrier, bounds: Bounds) {
   require world.is_valid(barrier, bounds), world.scanning == nil
   claim world.swept().is_valid(barrier, bounds)
-
-  next = world.swept()
-  prove every object in 0..bounds.objects + 1 {
-    next.color(object) == if world.survives(object) { white } else { free }
-  }
-
-  prove every holder in 0..bounds.objects + 1 {
-    every index in 0..width(bounds, holder) {
-      next.held(holder, index) == world.held_after_sweep(holder, index)
-    }
-  }
 }
 
 pub proof fn write_leaves(
@@ -202,7 +182,6 @@ pub proof fn runs_stay_valid(barrier: Barrier, bounds: Bounds, steps: [Step]) {
 
   if steps.last() is some(last) {
     earlier = steps[..steps.size - 1]
-    can_run_earlier(barrier, bounds, steps)
     runs_stay_valid(barrier, bounds, earlier)
     steps_keep_it_valid(run(barrier, bounds, earlier), barrier, bounds, last)
   }
@@ -212,8 +191,6 @@ pub proof fn can_run_earlier(barrier: Barrier, bounds: Bounds, steps: [Step]) {
   require can_run(barrier, bounds, steps), steps.size > 0
   claim can_run(barrier, bounds, steps[..steps.size - 1])
   claim run(barrier, bounds, steps[..steps.size - 1]).allows(barrier, steps[steps.size - 1])
-
-  prove every i in 0..steps.size - 1 { steps[..steps.size - 1][..i] == steps[..i] }
 }
 
 // Only a sweep frees anything.
@@ -221,7 +198,6 @@ pub proof fn loss_follows_doom(barrier: Barrier, bounds: Bounds, steps: [Step], 
   require loses(barrier, bounds, steps, object)
   claim run(barrier, bounds, steps[..steps.size - 1]).is_doomed(barrier)
 
-  can_run_earlier(barrier, bounds, steps)
   runs_stay_valid(barrier, bounds, steps[..steps.size - 1])
   frees_by_sweep(
     run(barrier, bounds, steps[..steps.size - 1]),

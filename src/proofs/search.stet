@@ -101,15 +101,6 @@ spec fn lists_steps(machine: Machine, state: State, found: [State]) -> Bool {
   }
 }
 
-proof fn stays_listed(machine: Machine, state: State, found: [State], before: [State]) {
-  require lists_steps(machine, state, before),
-    every next: State {
-      if before.has(next) { found.has(next) }
-    }
-
-  claim lists_steps(machine, state, found)
-}
-
 // Where the step leads has a key that's the state's own, or has been seen, or is in the news.
 spec fn is_covered(
   machine: Machine,
@@ -164,7 +155,6 @@ proof fn lists_news(
     }
   } by {
     keys_stand_in(machine, state, state)
-    prove machine.is_listed(state, step, successors)
     prove every i in 0..successors.size {
       if machine.is_move(state, step, successors[i]) {
         is_covered(machine, seen, state, step, news)
@@ -198,7 +188,6 @@ proof fn expands_batch(
 
   prove every i in 0..batch.size { is_expanded(machine, seen, batch[i], depth) } by {
     worker = worker_for(batch.size, i, worker_count)
-    prove share_of(batch, worker)[i - batch.size * worker / worker_count] == batch[i]
     prove every step: Step {
       if machine.is_due(batch[i], step) {
         has_renaming(machine, seen, machine.world(batch[i]).after(machine.barrier, step), depth + 1)
@@ -231,13 +220,6 @@ proof fn stays_expanded(machine: Machine, seen: StateSet, before: StateSet, dept
     if is_expanded(machine, before, state, before.depth(state)) {
       is_expanded(machine, seen, state, before.depth(state))
     }
-  } by {
-    prove every step: Step {
-      world = machine.world(state).after(machine.barrier, step)
-      if has_renaming(machine, before, world, before.depth(state) + 1) {
-        has_renaming(machine, seen, world, before.depth(state) + 1)
-      }
-    }
   }
 }
 
@@ -260,11 +242,6 @@ proof fn begins_safely(machine: Machine) {
   claim machine.is_valid(empty_heap) and not machine.world(empty_heap).is_doomed(machine.barrier)
 
   layout.zero_is_blank()
-  model.alike_are_equal(
-    machine.world(empty_heap),
-    model.empty(machine.layout.bounds()),
-    machine.layout.bounds(),
-  )
 }
 
 proof fn has_every_run(machine: Machine, seen: StateSet, steps: [Step]) {
@@ -281,7 +258,6 @@ proof fn has_every_run(machine: Machine, seen: StateSet, steps: [Step]) {
   (barrier, bounds) = (machine.barrier, machine.layout.bounds())
   if steps.last() is some(last) {
     earlier = steps[..steps.size - 1]
-    model.can_run_earlier(barrier, bounds, steps)
     model.runs_stay_valid(barrier, bounds, earlier)
     has_every_run(machine, seen, earlier)
     has_next(machine, seen, model.run(barrier, bounds, earlier), last, earlier.size)
@@ -327,7 +303,6 @@ proof fn has_next(machine: Machine, seen: StateSet, world: World, step: Step, de
     }
   } by {
     symmetry.steps_keep_them_alike(world, machine.world(state), barrier, bounds, step)
-    prove is_expanded(machine, seen, state, seen.depth(state))
     prove every other: Step {
       if machine.is_due(state, other)
           and are_alike(next, machine.world(state).after(barrier, other), bounds) {
@@ -382,7 +357,6 @@ proof fn rules_out(machine: Machine, seen: StateSet, steps: [Step], object: Int)
   if model.loses(barrier, bounds, steps, object) {
     earlier = steps[..steps.size - 1]
     model.loss_follows_doom(barrier, bounds, steps, object)
-    model.can_run_earlier(barrier, bounds, steps)
     model.runs_stay_valid(barrier, bounds, earlier)
     has_every_run(machine, seen, earlier)
     is_not_doomed(machine, seen, model.run(barrier, bounds, earlier), earlier.size)

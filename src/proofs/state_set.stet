@@ -53,23 +53,6 @@ spec fn is_end_of_probe(slots: [u64], key: u64, slot: Int) -> Bool {
     and (slots[slot] == empty or is_for(slots[slot], key))
 }
 
-proof fn probe_finds(slots: [u64], key: u64, end: Int) {
-  require can_find_all(slots), is_end_of_probe(slots, key, end), slots.size <= 1 << 56
-  claim entry_in(slots, key) == slots[end]
-  claim every slot in 0..slots.size {
-    if is_for(slots[slot], key) { slot == end }
-  }
-}
-
-proof fn entries_are_found(slots: [u64]) {
-  require can_find_all(slots), slots.size <= 1 << 56
-  claim every slot in 0..slots.size {
-    if slots[slot] != empty { entry_in(slots, slots[slot]) == slots[slot] }
-  } by {
-    probe_finds(slots, slots[slot], slot)
-  }
-}
-
 proof fn depends_on_low_bits(slots: [u64], a: u64, b: u64) {
   about entry_in(slots, a), entry_in(slots, b)
   claim if low(a) == low(b) { entry_in(slots, a) == entry_in(slots, b) }

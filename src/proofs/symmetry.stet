@@ -16,14 +16,6 @@ proof fn keeps_held(names: Names, a: World, b: World, barrier: Barrier, bounds: 
     every object in 0..bounds.objects + 1 {
       b.holds(names.of(holder), names.of(object)) == a.holds(holder, object)
     }
-  } by {
-    counts_roots(a, object)
-    counts_roots(b, names.of(object))
-    if holder != nil {
-      prove every field in 0..bounds.fields {
-        (b.held(names.of(holder), field) == names.of(object)) == (a.held(holder, field) == object)
-      }
-    }
   }
 }
 
@@ -32,18 +24,6 @@ proof fn keeps_valid(names: Names, a: World, b: World, barrier: Barrier, bounds:
   claim b.is_valid(barrier, bounds)
 
   prove every object in 0..bounds.objects + 1 { b.color(object) == a.color(names.back(object)) }
-  prove every root in 0..bounds.roots {
-    b.held(nil, root) == nil or b.color(b.held(nil, root)) != free
-  } by {
-    counts_roots(b, b.held(nil, root))
-    counts_roots(a, names.back(b.held(nil, root)))
-  }
-
-  prove every holder in 1..bounds.objects + 1 {
-    every field in 0..bounds.fields {
-      b.held(holder, field) == names.of(a.held(names.back(holder), field))
-    }
-  }
 
   prove b.has_no_stray_references(bounds)
 }
@@ -63,11 +43,7 @@ proof fn keeps_reached(names: Names, a: World, b: World, barrier: Barrier, bound
   } by {
     prove a.holds(holder, a.held(holder, index))
     prove b.holds(names.of(holder), names.of(a.held(holder, index)))
-    prove every i in 0..b.slots_of(names.of(holder)).size {
-      b.reaches(b.held(names.of(holder), i))
-    } by {
-      model.reaches_held(b, names.of(holder), i)
-    }
+    prove every i in 0..b.slots_of(names.of(holder)).size { b.reaches(b.held(names.of(holder), i)) }
   }
 
   model.closed_has_reached(a, set)
@@ -78,15 +54,6 @@ proof fn keeps_phase(names: Names, a: World, b: World, barrier: Barrier, bounds:
   claim b.is_drained() == a.is_drained() and b.needs_rescan(barrier) == a.needs_rescan(barrier)
 
   prove every object in 0..bounds.objects + 1 { b.color(object) == a.color(names.back(object)) }
-  prove every root in 0..bounds.roots { a.holds(nil, names.back(b.held(nil, root))) } by {
-    counts_roots(b, b.held(nil, root))
-    counts_roots(a, names.back(b.held(nil, root)))
-  }
-
-  prove every root in 0..bounds.roots { b.holds(nil, names.of(a.held(nil, root))) } by {
-    counts_roots(a, a.held(nil, root))
-    counts_roots(b, names.of(a.held(nil, root)))
-  }
 }
 
 // The slot of the renamed world that matches one of the first's.
@@ -118,8 +85,6 @@ proof fn has_matching_slot(
   claim 0 <= matching_index(names, a, b, holder, index) < model.width(bounds, holder)
   claim b.held(names.of(holder), matching_index(names, a, b, holder, index))
     == names.of(a.held(holder, index))
-
-  counts_roots(a, a.held(nil, index))
 }
 
 proof fn keeps_write(
@@ -215,12 +180,9 @@ proof fn keeps_sweep(names: Names, a: World, b: World, barrier: Barrier, bounds:
   model.sweep_leaves(a, bounds)
   model.sweep_leaves(b, bounds)
   model.reaches_nil(a)
-  prove every root in 0..bounds.roots { a.held_after_sweep(nil, root) == a.held(nil, root) } by {
-    model.reaches_held(a, nil, root)
-  }
+  prove every root in 0..bounds.roots { a.held_after_sweep(nil, root) == a.held(nil, root) }
 
   prove every root in 0..bounds.roots { b.held_after_sweep(nil, root) == b.held(nil, root) } by {
-    counts_roots(b, b.held(nil, root))
     counts_roots(a, names.back(b.held(nil, root)))
   }
 
@@ -249,8 +211,6 @@ proof fn follows_by(
 ) {
   require is_first_choice(b, barrier, step), names.turn_into(goal, b.after(barrier, step), bounds)
   claim can_follow(goal, b, barrier, bounds)
-
-  prove are_alike(goal, b.after(barrier, step), bounds)
 }
 
 proof fn follows_step(
@@ -270,7 +230,6 @@ proof fn follows_step(
     :sweep => {
       keeps_phase(names, a, b, barrier, bounds)
       keeps_sweep(names, a, b, barrier, bounds)
-      follows_by(names, a.swept(), b, barrier, bounds, :sweep)
     }
     :start | :rescan => follows_marking(names, a, b, barrier, bounds, step, step)
     :scan(name) =>
@@ -311,7 +270,6 @@ proof fn follows_marking(
   keeps_held(names, a, b, barrier, bounds)
   prove b.allows(barrier, other)
   keeps_recoloring(names, a, b, a.after(barrier, step), b.after(barrier, other), bounds)
-  follows_by(names, a.after(barrier, step), b, barrier, bounds, other)
 }
 
 proof fn follows_write(
@@ -434,9 +392,6 @@ proof fn swaps_free_objects(world: World, barrier: Barrier, bounds: Bounds, x: I
     0 <= y <= bounds.objects
   require x == y or (x != nil and y != nil and world.color(x) == free and world.color(y) == free)
   claim swapping(bounds.objects, x, y).turn_into(world, world, bounds)
-
-  counts_roots(world, x)
-  counts_roots(world, y)
 }
 
 spec fn Names.then(self, next: Names, objects: Int) -> Names {
