@@ -95,12 +95,12 @@ The proofs are about src/model.stet, which gives the steps under "What's explore
 - A failure is replayed on a plain heap, which has its own code for each step and for matching rows. It's proved that no failure can skip that check, and that one which passes takes only steps that the model allows, and ends by freeing a reachable object.
 - Where merging has to choose among objects that look alike, it checks that no two got the same name.
 
-**The flood's "exhausted" isn't proved,** and it's the one that you usually get. For a proved one, pass `--no-merge`, which is far slower. These parts of the flood are proved:
-- It answers only once it has a pool of states for each number of objects, and none is marked as having work left. So one that lacks room gives no answer.
-- It looks for a loss each time that it fills a pool, and gives no answer if it sees one.
-- A write, allocation, scan, start, rescan or sweep of nothing leaves the colors that the model does. Its shortcuts for roots, for splitting a write in two and for a partly scanned object are only taken for barriers that allow them.
+**The flood's "exhausted" isn't proved,** and it's the one that you usually get. For a proved one, pass `--no-merge`, which takes far more time and memory. These parts of the flood are proved:
+- It answers only once it has a pool of states for each number of objects, and none is marked as having work left. So it never answers from a search that the memory limit cut short.
+- After it fills a pool it looks for a loss, and it gives no answer if it sees one.
+- Its rules for a write, an allocation, a scan, a start, a rescan and a sweep that frees nothing leave the colors that the model's do. Its shortcuts for roots, for splitting a write in two and for a partly scanned object are only taken for barriers that allow them.
 
-The rest of it is only tested: its lists of graphs, the tables and vector code that apply those steps to sets of states, its sweeps of garbage, how it sees a loss, and how it marks the work that's left.
+The rest of it is only tested: its lists of graphs, the tables and vector code that apply those rules to sets of states, its sweeps of garbage, where and how it looks for a loss, and how it marks the work that's left.
 - Each kind of step is taken alone, from generated heaps of up to 7 objects, and compared with the proved steps.
 - Its verdict and its count of states are compared with the breadth-first search's, on generated tables, on every row that matches just one kind of write, and on the large searches in test/large.sh.
 - slow/compare.stet does that for 72 more tables, with up to 18 million states, and slow/billion.stet for the largest search above.
