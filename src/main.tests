@@ -77,6 +77,17 @@ test "a scan by fields finds what a whole scan can't" with scenarios {
   })
 }
 
+// An editor shows the setting on a line of its own, and with it this barrier loses an object.
+test "a setting after a comment and a lone CR isn't ignored" with scenarios {
+  barrier = "new objects: black\nrescan roots: yes\nblack | any | white | new\n"
+  with_tool(() => {
+    expect run_command("-", input: "{barrier}# by fields\rscan: black last\n") == CommandResult {
+      exit_code: 2,
+      stderr: "barrier-check: -:4: a line has to end with LF or CR LF\n",
+    }
+  })
+}
+
 test "--no-merge sees more states" with scenarios {
   with_tool(() => {
     expect run_command("yuasa.txt --objects 1 --fields 1").stdout.ends_with("seen: 22.\n")
