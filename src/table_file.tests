@@ -91,6 +91,40 @@ test "any barrier can be written as a table, in any order and with any spacing" 
   seed: u64,
 ) {
   var rng = random.new(seed)
+  (written, lines) = as_lines(barrier, edit rng)
+  var text = ""
+  for line in lines {
+    gap = ["", " ", " \t"][rng.below(3)]
+    var spaced = copy line
+    for mark in [":", "|", ","] { spaced = spaced.replace(mark, "{gap}{mark}{gap}") }
+    text.add(gap + spaced + gap + ["\n", "\r\n", "# scan: whole\n"][rng.below(3)])
+  }
+
+  expect parse(text) == written
+}
+
+// These are all that Unicode counts as the end of a line.
+const line_endings = ["\n", "\r\n", "\r", "\u{b}", "\u{c}", "\u{85}", "\u{2028}", "\u{2029}"]
+
+test "however one of its lines ends, a table is read as it looks or is refused" (
+  barrier: Barrier,
+  seed: u64,
+) {
+  var rng = random.new(seed)
+  (written, lines) = as_lines(barrier, edit rng)
+  odd = rng.below(lines.size)
+  ending = each("", "#", " # a note ") + each(line_endings)
+  var text = ""
+  for i, line in lines {
+    text.add(line + if i == odd { ending } else { "\n" })
+  }
+
+  read = parse(text) catch _ { return }
+  expect read == written
+}
+
+// Returns as much of the barrier as a table can say, and that table's lines in some order.
+fn as_lines(barrier: Barrier, edit rng: random.Rng) -> (Barrier, List<Text>) {
   rows = barrier.rows.filter(row => can_be_written(row))
   var lines = rows.map(row => row_line(row))
   for other in [
@@ -103,15 +137,7 @@ test "any barrier can be written as a table, in any order and with any spacing" 
     lines.insert(rng.below(lines.size + 1), other)
   }
 
-  var text = ""
-  for line in lines {
-    gap = ["", " ", " \t"][rng.below(3)]
-    var spaced = copy line
-    for mark in [":", "|", ","] { spaced = spaced.replace(mark, "{gap}{mark}{gap}") }
-    text.add(gap + spaced + gap + ["\n", "\r\n", "# scan: whole\n"][rng.below(3)])
-  }
-
-  expect parse(text) == Barrier { ..barrier, rows }
+  (Barrier { ..barrier, rows }, lines)
 }
 
 fn can_be_written(row: Row) -> Bool {
