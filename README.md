@@ -58,6 +58,8 @@ During marking, each write is matched against the rows, by the colors from befor
 | `new` | The same | What is stored, which may be a new object |
 | `marks` | `old`, `new`, `holder` | `old` and `new` turn that object gray if it's white. `holder` turns it gray even if it's black |
 
+A comment runs from `#` to the end of its line. Lines end with LF or CR LF, and a comment that goes on past any other line break is refused.
+
 barriers/ has Dijkstra's, Steele's, Yuasa's and a hybrid barrier, and three that are wrong.
 
 ## What's explored
@@ -108,6 +110,7 @@ The rest of it is only tested: its lists of graphs, the tables and vector code t
 **Also only tested.**
 - The model is what this page describes. test/replay.py compares the built program's reports with a separate model.
 - A search that has the room does finish, and a table with no mistake is accepted.
+- A comment can't hide the next line behind a lone CR or another rare line break. To the proof, only LF and CR LF end a line.
 - The table's file and `--memory` are read correctly, and the rest of the report shows the right steps, heaps and numbers.
 - The count of states is exact: all the renamings of a state are merged.
 - A report is the same on any number of cores.

@@ -7,6 +7,9 @@ import ./table_format {
 
 const column_names: List<Text> = ["holder", "old", "new", "marks"]
 
+// An editor may show any of these as the end of a line, but `lines` doesn't split there.
+const other_line_endings: List<Text> = ["\r", "\u{b}", "\u{c}", "\u{85}", "\u{2028}", "\u{2029}"]
+
 // The line is none if the mistake is that something is missing.
 pub data TableError { line: Int?, message: Text }
 
@@ -56,7 +59,11 @@ pub fn parse(text: Str) -> Barrier {
       if draft.has_set(name) { is_set(lines, name) }
     }
 
-    (content, _) = line.cut('#')
+    (content, comment) = line.cut('#')
+    if comment is some(words) and could_hide_a_line(words) {
+      fail TableError { line: index + 1, message: "a line has to end with LF or CR LF" }
+    }
+
     if content.is_blank() { continue }
     draft.read_line(content) catch e { fail TableError { line: index + 1, message: e.message } }
   }
@@ -68,6 +75,10 @@ pub fn parse(text: Str) -> Barrier {
     rescans_roots: draft.rescans_roots else fail missing("rescan roots"),
     scan: draft.scan else :whole,
   }
+}
+
+fn could_hide_a_line(comment: Str) -> Bool {
+  other_line_endings.any(ending => comment.trim_end().contains(ending))
 }
 
 fn missing(setting: Str) -> TableError {

@@ -39,6 +39,10 @@ test "a table may have no rows, and CR LF" {
     == Barrier { rows: [], new_color: :white, rescans_roots: true }
 }
 
+test "a comment may hold any language, and end in a spare CR" {
+  expect parse("{settings}# Größe ≤ 7 … 灰色\r\r\nscan: black last").scan == :black_last
+}
+
 test "every row that matches applies" {
   both = parse("{settings}black | any | white | new\nobject | white | any | old")
   expect both.marks(:new_target, :black, :white, :white)
