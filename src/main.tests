@@ -136,6 +136,23 @@ test "bad input is refused, with the reason" with scenarios {
   })
 }
 
+// It's read whole before the search begins, so --memory doesn't hold it back.
+test "a table is refused if it's over 128K, and only then" with scenarios {
+  settings = "new objects: white\nrescan roots: yes\n"
+  largest = settings.pad_end(128 << 10, '#')
+  table = each("large", "-")
+  with_tool(() => {
+    write_file("large", largest)
+    expect run_command(table, input: largest).exit_code == 1
+
+    write_file("large", "{largest}#")
+    expect run_command(table, input: "{largest}#") == CommandResult {
+      exit_code: 2,
+      stderr: "barrier-check: {table}: a table can be at most 128K\n",
+    }
+  })
+}
+
 test "a report that can't be written isn't taken for a pass" with scenarios {
   with_tool(() => {
     process = start_command("yuasa.txt --objects 1")
