@@ -9,6 +9,8 @@ SPEC.md doesn't say what the program and the collector can do in one step. These
 - **What does a rescan do?** It marks what the roots hold once nothing is gray, and the program may then run on. The sweep waits until no root holds a white object. A collector that stops the program from its rescan to its sweep makes only some of these orderings.
 - **What does "shortest" count?** Every step from the empty heap, including those that build the heap, and the sweep.
 
+SPEC.md sets no limit on a table either. **Is 128K enough?** A larger one is refused, so that reading it can't take the process far beyond `--memory`. A row for each kind of write and each mark comes to under 8K.
+
 ## Rules that must always hold
 1. Every failure that I'm shown replays, step by step, to a reachable object being freed.
 2. No failure within my bounds is shorter than the one that I'm shown.

@@ -30,7 +30,7 @@ Looks for an ordering of program writes and marking steps that makes an incremen
 | `--memory SIZE` | 1G | The most that the search's tables and buffers may take. The process can take some 20 MB more |
 | `--no-merge` | | Keep states apart even if they differ only in the names of their objects and roots |
 
-A state is one 64-bit word, so `6 + 3 × roots + objects × (2 + 3 × fields)` can be at most 64. Give `-` as the table to read standard input.
+A state is one 64-bit word, so `6 + 3 × roots + objects × (2 + 3 × fields)` can be at most 64. A table can be at most 128K. Give `-` as the table to read standard input.
 
 The exit code is 0 if the bounds were exhausted, 1 for a failure, 2 for a bad table or option, 3 if the memory limit left the search unfinished, and 4 if the report couldn't be written.
 

@@ -29,6 +29,10 @@ Options is cli.Cli { table as "TABLE", memory as "--memory SIZE" }
 const bad_input: u8 = 2
 const output_lost: u8 = 4
 
+// Reading a table can take 25 times its size, and --memory doesn't count that. One with a row for
+// each kind of write and each mark is under 8K.
+const max_table_bytes = 128 << 10
+
 // Why a search can't start.
 type Refusal { message: Text }
 
@@ -130,7 +134,11 @@ fn read_memory(options: Options) -> Size {
 }
 
 fn read_barrier(table: cli.FileOrDash) -> Barrier {
-  contents = io.reader_or_stdin(table.path()).read_all() catch e { fail Refusal { message: "{e}" } }
+  contents = io.reader_or_stdin(table.path()).read_all(max_table_bytes) catch e {
+    if e.reason is not :too_large { fail Refusal { message: "{e}" } }
+    fail Refusal { message: "{table.text()}: a table can be at most {max_table_bytes >> 10}K" }
+  }
+
   text = contents.utf8() else fail Refusal { message: "{table.text()}: it isn't UTF-8" }
   table_file.parse(text) catch e {
     place = if e.line is some(line) { ":{line}" } else { "" }

@@ -44,5 +44,10 @@ done
 expect_exit 2 "$PROGRAM" missing
 expect_text err 'no such file or folder'
 
+# It stops reading at the limit, so the writer is cut off.
+{ head -c 10000000 /dev/zero || touch cut-off; } | expect_exit 2 "$PROGRAM" -
+expect_text err 'a table can be at most 128K'
+[ -e cut-off ]
+
 expect_exit 0 "$PROGRAM" --help
 expect_text out usage
