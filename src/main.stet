@@ -58,6 +58,9 @@ fn main() -> u8 {
     }
   }
 
+  // Once the command line has been read, there's no verdict's exit code without a search.
+  claim result == 2 or explore called or cli.read<Options> failed _
+
   // It searches the table and the bounds that it was given, and a mistake in the table stops it.
   claim before explore(searched, _, _, _) {
     last table_file.parse returned read and read == searched
@@ -99,6 +102,10 @@ fn explore(barrier: Barrier, layout: Layout, memory_bytes: Size, merges: Bool) -
   // Only the flood's answer is taken on trust.
   claim search.is_right(result.verdict, barrier, layout.bounds())
     or (merges and result.verdict is :exhausted and flood.count_if_safe returned some(_))
+
+  claim before flood.count_if_safe(machine, _, _) {
+    machine.barrier == barrier and machine.layout == layout
+  }
 
   if merges
       and flood.count_if_safe(Machine.new(barrier, layout), memory_bytes, cores.count())
