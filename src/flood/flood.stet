@@ -21,7 +21,7 @@ pub fn count_if_safe(machine: Machine, memory_bytes: Size, threads: Int) -> Int?
   // of them has work left.
   claim if result is not none { count_all called }
   claim before count_all(pools) {
-    pools.size == machine.layout.objects + 1 and is_finished(pools)
+    pools.size == machine.layout.objects + 1 and are_in_order(pools) and is_finished(pools)
   }
 
   var room = memory_bytes - overhead_bytes(machine)
@@ -30,7 +30,7 @@ pub fn count_if_safe(machine: Machine, memory_bytes: Size, threads: Int) -> Int?
   var pools = List<Pool>(), crew = new_crew(threads)
   for objects in 0..machine.layout.objects + 1 {
     // A layer is only built once all of those below it are finished.
-    invariant pools.size == objects and is_finished(pools)
+    invariant pools.size == objects and are_in_order(pools) and is_finished(pools)
 
     if not could_fit(machine, objects, room) { return none }
     layer = Layer.new(machine, objects)
@@ -45,6 +45,11 @@ pub fn count_if_safe(machine: Machine, memory_bytes: Size, threads: Int) -> Int?
 
 fn count_all(pools: [Pool]) -> Int { pools.sum(pool => count_states(pool.layer, pool.store)) }
 
+// Pool n is for the states that have n objects.
+spec fn are_in_order(pools: [Pool]) -> Bool {
+  every objects in 0..pools.size { pools[objects].layer.objects == objects }
+}
+
 // Every pool has been filled, and its allocations taken, since the last time that it changed.
 spec fn is_finished(pools: [Pool]) -> Bool {
   (every pool in pools { pool.is_full() })
@@ -57,6 +62,7 @@ spec fn is_finished(pools: [Pool]) -> Bool {
 // one. A sweep that finds something new sends the work back down.
 fn spread(machine: Machine, edit pools: [Pool], edit crew: [Worker]) -> Bool {
   claim if result { is_finished(pools) }
+  claim if are_in_order(old pools) { are_in_order(pools) }
   claim if is_doomed returned true { not result }
   claim after Pool.fill returned _ { is_doomed called }
 
