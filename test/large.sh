@@ -30,6 +30,10 @@ printf 'new objects: white\nrescan roots: yes\nblack | any | white | new\nobject
 printf 'new objects: white\nrescan roots: yes\nblack | any | white | new\nblack | nil | nil | holder\n' |
   "$PROGRAM" - | grep -F 'States seen: 147,358.'
 
+# Here an object's fields take all 256 values of the flood's byte for them. This count came from a
+# separate program, which visited every state and tried each renaming.
+"$PROGRAM" "$barriers/dijkstra.txt" --fields 4 --roots 1 | grep -F 'States seen: 161,011,030.'
+
 # The bounds at each edge of what a state can hold find a failure, and give up honestly without one.
 for bounds in '7 1 4' '6 2 3' '5 3 1' '4 3 4' '3 4 4'; do
   set -- $bounds
