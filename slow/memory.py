@@ -58,6 +58,11 @@ for table in [INSERTION, ON_ROOTS, RETREAT_BY_FIELDS]:
         for limit_mb in range(10, 131, 15):
             assert not is_exhausted(table, options, limit_mb)
 
+# The first of these is too little to build the flood's largest layer, and the second is enough to
+# build it but not to fill it. No limits are known that the process goes further over.
+for limit_mb in [572, 586]:
+    assert not is_exhausted(INSERTION, "--objects 4 --fields 3 --roots 1", limit_mb)
+
 # The breadth-first search alone. At the first three limits its tables used to grow only slightly
 # at the end, and the memory that they left behind was wasted.
 for limit_mb in [70, 140, 364, 1024]:
