@@ -7,7 +7,10 @@ SPEC.md doesn't say what the program and the collector can do in one step. These
 - **Do writes to roots run the barrier?** Only if the table has a row for `root`.
 - **How much is one marking step?** A whole object, unless the table's `scan` says a field at a time. The roots are always read in one step, and the sweep is one step.
 - **What does a rescan do?** It marks what the roots hold once nothing is gray, and the program may then run on. The sweep waits until no root holds a white object. A collector that stops the program from its rescan to its sweep makes only some of these orderings.
+- **What if a write marks a holder that's partly scanned?** Its scan goes on from the same field. With `black first` it's then scanned again. With `black last` it's gray already, so the mark is lost, and Steele's barrier fails even with a row for gray holders.
 - **What does "shortest" count?** Every step from the empty heap, including those that build the heap, and the sweep.
+
+**Should an unfinished report say that a failure is known to exist?** The flood may see a loss, and the breadth-first search then run out of memory before it finds the steps. The report only says that longer orderings may still fail, since SPEC.md has every failure replay. Smaller bounds may show it.
 
 SPEC.md sets no limit on a table either. **Is 128K enough?** A larger one is refused, so that reading it can't take the process far beyond `--memory`. A row for each kind of write and each mark comes to under 8K.
 

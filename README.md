@@ -98,11 +98,13 @@ The proofs are about src/model.stet, which gives the steps under "What's explore
 - Where merging has to choose among objects that look alike, it checks that no two got the same name.
 
 **The flood's "exhausted" isn't proved,** and it's the one that you usually get. For a proved one, pass `--no-merge`, which takes far more time and memory. These parts of the flood are proved:
+- It's given the table's barrier, and the bounds that were asked for.
 - It answers only once it has a pool of states for each number of objects, and none is marked as having work left. So it never answers from a search that the memory limit cut short.
 - After it fills a pool it looks for a loss, and it gives no answer if it sees one.
-- Its rules for a write, an allocation, a scan, a start, a rescan and a sweep that frees nothing leave the colors that the model's do. Its shortcuts for roots, for splitting a write in two and for a partly scanned object are only taken for barriers that allow them.
+- Its rules for a write, an allocation, a scan, a start, a rescan and a sweep that frees nothing leave the colors that the model's do.
+- It has shortcuts for roots, for splitting a write in two and for a partly scanned object. The function that decides on each one only says yes if the barrier allows it.
 
-The rest of it is only tested: its lists of graphs, the tables and vector code that apply those rules to sets of states, its sweeps of garbage, where and how it looks for a loss, and how it marks the work that's left.
+The rest of it is only tested: its lists of graphs, the tables and vector code that apply those rules to sets of states, that it takes just the shortcuts that were decided on, its sweeps of garbage, where and how it looks for a loss, and how it marks the work that's left.
 - Each kind of step is taken alone, from generated heaps of up to 7 objects, and compared with the proved steps.
 - Its verdict and its count of states are compared with the breadth-first search's, on generated tables, on every row that matches just one kind of write, and on the large searches in test/large.sh.
 - slow/compare.stet does that for 72 more tables, with up to 18 million states, and slow/billion.stet for the largest search above.
