@@ -67,8 +67,6 @@ pub fn run(barrier: Barrier, layout: Layout, memory_bytes: Size, merges: Bool = 
   if search.seen.add(empty_heap, 0) is :full { return search.outcome(:unfinished(0)) }
   proof begins_safely(graph.machine)
   loop {
-    invariant identical(search.graph, graph) and search.is_ready() and depth >= 0
-
     // Every state that's nearer than this depth has been expanded, and none is farther.
     invariant has_reached(graph.machine, search.seen, depth)
 
@@ -245,8 +243,6 @@ fn add_outboxes(
 
     for i, state in outbox {
       invariant are_safe(machine, seen) and has_deepened(seen, old seen, depth)
-      invariant every done in 0..worker { has_all(seen, outboxes[done]) }
-      invariant every k in 0..i { seen.depth(outbox[k]) >= 0 }
 
       if outbox.get(i + prefetch_distance) is some(later) { seen.prefetch(later) }
       if machine.is_doomed(state) { return :doomed(state) }
@@ -272,10 +268,6 @@ fn Graph.list_news(self, seen: StateSet, states: [State], edit news: List<State>
 
   news.clear()
   for i, state in states {
-    invariant every next: State {
-      if news.has(next) { @machine.is_valid(next) }
-    }
-
     invariant every done in 0..i { lists_steps(@machine, states[done], news) }
 
     @machine.add_steps(state, edit news, (_, _) => {})

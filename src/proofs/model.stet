@@ -108,13 +108,6 @@ proof fn write_is_valid(
   require world.is_valid(barrier, bounds)
   require holder == nil or world.color(holder) != free, new == nil or world.color(new) != free
   claim world.written(barrier, holder, index, new).is_valid(barrier, bounds)
-
-  next = world.written(barrier, holder, index, new)
-  prove every each in 0..bounds.objects + 1 {
-    every i in 0..width(bounds, each) {
-      next.held(each, i) == if each == holder and i == index { new } else { world.held(each, i) }
-    }
-  }
 }
 
 pub proof fn recoloring_strays_nothing(
@@ -215,6 +208,4 @@ proof fn frees_by_sweep(world: World, barrier: Barrier, bounds: Bounds, step: St
     world.reaches(object)
   require world.after(barrier, step).color(object) == free
   claim world.is_doomed(barrier)
-
-  reached_exists(world, barrier, bounds, object)
 }

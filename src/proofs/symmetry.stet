@@ -43,7 +43,6 @@ proof fn keeps_reached(names: Names, a: World, b: World, barrier: Barrier, bound
   } by {
     prove a.holds(holder, a.held(holder, index))
     prove b.holds(names.of(holder), names.of(a.held(holder, index)))
-    prove every i in 0..b.slots_of(names.of(holder)).size { b.reaches(b.held(names.of(holder), i)) }
   }
 
   model.closed_has_reached(a, set)
@@ -284,7 +283,6 @@ proof fn follows_write(
   require is_pair(names, a, b, barrier, bounds), a.allows(barrier, :write(slot, value))
   claim can_follow(a.after(barrier, :write(slot, value)), b, barrier, bounds)
 
-  model.reached_exists(a, barrier, bounds, holder_of(slot))
   model.reached_exists(a, barrier, bounds, ref_of(value))
   keeps_reached(names, a, b, barrier, bounds)
   has_matching_slot(names, a, b, barrier, bounds, holder_of(slot), index_of(slot))
@@ -317,6 +315,8 @@ proof fn follows_allocation(
   first = first_free(b, names.of(name + 1))
   swap = swapping(bounds.objects, first, names.of(name + 1))
   keeps_valid(names, a, b, barrier, bounds)
+
+  // Free objects are all alike, so the new one may as well be the first of them.
   swaps_free_objects(b, barrier, bounds, first, names.of(name + 1))
   composes(names, swap, a, b, b, barrier, bounds)
   follows_first_allocation(names.then(swap, bounds.objects), a, b, barrier, bounds, slot, name)
