@@ -47,7 +47,7 @@ The exit code is 0 if the bounds were exhausted, 1 for a failure, 2 for a bad ta
 |-|-|
 | `new objects` | `white`, `gray` or `black`: the color of an object that's allocated during marking |
 | `rescan roots` | `yes` if the sweep waits until no root holds a white object, or else `no` |
-| `scan` | Optional. With `whole`, the default, an object is scanned in one step. With `black first` or `black last` it's scanned a field at a time, and turns black with its first or its last field |
+| `scan` | Optional. With `whole`, the default, an object is scanned in one step. With `black first` or `black last` it's scanned a field at a time, and turns black with its first or its last field. With `black last`, marking a partly scanned holder does nothing, since it's still gray |
 
 During marking, each write is matched against the rows, by the colors from before the write. Every row that matches applies. A cell may list several words, with commas between them.
 
