@@ -29,6 +29,7 @@ Looks for an ordering of program writes and marking steps that makes an incremen
 | `--roots N` | 2 | From 1 to 4 |
 | `--memory SIZE` | 1G | The most that the search's tables and buffers may take. The process can take some 20 MB more |
 | `--no-merge` | | Keep states apart even if they differ only in the names of their objects and roots |
+| `--proved` | | Use only the search that's proved. Pass it to confirm an "exhausted" that you're going to rely on. It takes far more time and memory, so it may leave the same bounds unfinished |
 
 A state is one 64-bit word, so `6 + 3 × roots + objects × (2 + 3 × fields)` can be at most 64. A table can be at most 128K. Give `-` as the table to read standard input.
 
@@ -80,7 +81,7 @@ Exhausted bounds say nothing about larger heaps, or about a collector whose step
 There are two searches.
 
 - **The flood,** in src/flood, goes first. It keeps about a bit for each state that could exist, and takes a step from hundreds of states at once. All that it can report is that the bounds are exhausted. A table with rows for `root` takes it several times longer, and far longer with many roots.
-- **The breadth-first search** runs if the flood meets a failure or doesn't fit in the memory limit, or with `--no-merge`. It visits about a million states a second, and finds the shortest failure. There a state takes an 8-byte slot, and 1G holds about 108 million of them.
+- **The breadth-first search** runs if the flood meets a failure or doesn't fit in the memory limit, or with `--proved` or `--no-merge`. It visits about a million states a second, and finds the shortest failure. There a state takes an 8-byte slot, and 1G holds about 108 million of them. With `--proved`, 4 objects with 2 fields take about 10 seconds.
 
 ## What's proved, and what isn't
 
@@ -89,6 +90,7 @@ The proofs are about src/model.stet, which gives the steps under "What's explore
 **Proved.**
 - If a table is accepted, the barrier that's searched has just its rows and settings. No line is ignored, and an unknown word or a missing setting is refused, with exit code 2.
 - When the breadth-first search gives the answer, no failure is shorter than the one that it finds, exhausted bounds hold none, and an unfinished search's count of safe steps is true. That covers its packed steps, its merging and its table of states.
+- With `--proved`, the flood is never used, so that search gives every answer.
 - That search gives the same verdict and length of failure with merging as without, if both runs finish.
 - If its table of states ever refuses one for lack of room, the verdict is "unfinished".
 - The report's first word and the exit code give the verdict.
@@ -97,7 +99,7 @@ The proofs are about src/model.stet, which gives the steps under "What's explore
 - A failure is replayed on a plain heap, which has its own code for each step and for matching rows. It's proved that no failure can skip that check, and that one which passes takes only steps that the model allows, and ends by freeing a reachable object.
 - Where merging has to choose among objects that look alike, it checks that no two got the same name.
 
-**The flood's "exhausted" isn't proved,** and it's the one that you usually get. For a proved one, pass `--no-merge`, which takes far more time and memory. These parts of the flood are proved:
+**The flood's "exhausted" isn't proved,** and it's the one that you usually get. For a proved one, pass `--proved`, which takes far more time and memory. These parts of the flood are proved:
 - It's given the table's barrier, and the bounds that were asked for.
 - It answers only once it has a pool of states for each number of objects, and none is marked as having work left. So it never answers from a search that the memory limit cut short.
 - After it fills a pool it looks for a loss, and it gives no answer if it sees one.

@@ -1,4 +1,4 @@
-// barrier-check TABLE [--objects N] [--fields N] [--roots N] [--memory SIZE]
+// barrier-check TABLE [--objects N] [--fields N] [--roots N] [--memory SIZE] [--proved]
 import cli
 import cores
 import io
@@ -22,6 +22,7 @@ data Options {
   roots: RootCount = 2,      // references that the program holds
   memory: Text = "1G",       // the most that the search may use, as in 500M
   no_merge: Bool,            // keep states that differ only by naming apart
+  proved: Bool,              // use only the proved search, to confirm an EXHAUSTED (far slower)
 }
 
 Options is cli.Cli { table as "TABLE", memory as "--memory SIZE" }
@@ -32,6 +33,9 @@ const output_lost: u8 = 4
 // Reading a table can take 25 times its size, and --memory doesn't count that. One with a row for
 // each kind of write and each mark is under 8K.
 const max_table_bytes = 128 << 10
+
+// How to search, whatever the bounds are.
+type Method { memory_bytes: Size, merges: Bool, is_proved: Bool }
 
 // Why a search can't start.
 type Refusal { message: Text }
@@ -62,15 +66,19 @@ fn main() -> u8 {
   claim result == 2 or explore called or cli.read<Options> failed _
 
   // It searches the table and the bounds that it was given, and a mistake in the table stops it.
-  claim before explore(searched, _, _, _) {
-    last table_file.parse returned read and read == searched
-  }
+  claim before explore(searched, _, _) { last table_file.parse returned read and read == searched }
 
-  claim before explore(_, within, _, merges) {
+  claim before explore(_, within, method) {
     last cli.read<Options> returned given
       and (within.objects, within.fields, within.roots)
         == (given.objects, given.fields, given.roots)
-      and merges != given.no_merge
+      and method.merges != given.no_merge
+      and method.is_proved == given.proved
+  }
+
+  // With --proved, the flood is never used.
+  claim before flood.count_if_safe(_, _, _) {
+    last cli.read<Options> returned given and not given.proved
   }
 
   claim if table_file.parse failed _ { result == 2 }
@@ -84,7 +92,8 @@ fn main() -> u8 {
     return report_error(bad_input, e.message)
   }
 
-  outcome = explore(barrier, layout, memory_bytes, merges: not options.no_merge)
+  method = Method { memory_bytes, merges: not options.no_merge, is_proved: options.proved }
+  outcome = explore(barrier, layout, method)
   io.write_stdout(report.describe(outcome, layout.bounds())) catch e {
     return report_error(output_lost, "the report is incomplete: {e.text()}")
   }
@@ -93,27 +102,31 @@ fn main() -> u8 {
 }
 
 // The flood is far faster, but the only answer that it can give is that the bounds are exhausted.
-fn explore(barrier: Barrier, layout: Layout, memory_bytes: Size, merges: Bool) -> Outcome {
+fn explore(barrier: Barrier, layout: Layout, method: Method) -> Outcome {
   claim if StateSet.add returned :full { result.verdict is :unfinished(_) }
   claim if result.verdict is :failure(found) {
     found.barrier == barrier and found.bounds == layout.bounds()
   }
 
-  // Only the flood's answer is taken on trust.
+  // Only the flood's answer is taken on trust, and never by a method that's proved.
   claim search.is_right(result.verdict, barrier, layout.bounds())
-    or (merges and result.verdict is :exhausted and flood.count_if_safe returned some(_))
+    or (method.merges
+      and not method.is_proved
+      and result.verdict is :exhausted
+      and flood.count_if_safe returned some(_))
 
   claim before flood.count_if_safe(machine, _, _) {
     machine.barrier == barrier and machine.layout == layout
   }
 
-  if merges
-      and flood.count_if_safe(Machine.new(barrier, layout), memory_bytes, cores.count())
+  if method.merges
+      and not method.is_proved
+      and flood.count_if_safe(Machine.new(barrier, layout), method.memory_bytes, cores.count())
         is some(states) {
     return Outcome { verdict: :exhausted, states }
   }
 
-  search.run(barrier, layout, memory_bytes, merges)
+  search.run(barrier, layout, method.memory_bytes, method.merges)
 }
 
 table exit_code(verdict: Verdict) -> u8 {

@@ -96,6 +96,33 @@ test "--no-merge sees more states" with scenarios {
   })
 }
 
+test "--proved gives the same reports, and merges unless it's told not to" with scenarios {
+  (arguments, code, states) = each(
+    ("dijkstra.txt", 0, "140,398"),
+    ("dijkstra-no-rescan.txt --fields 1", 1, "1,106"),
+    ("yuasa.txt --objects 1 --fields 1 --no-merge", 0, "28"),
+  )
+  with_tool(() => {
+    result = run_command("{arguments} --proved")
+    expect result.exit_code == code and result.stdout.ends_with("States seen: {states}.\n")
+    expect result == run_command(arguments)
+  })
+}
+
+test "with --proved, bounds that only the flood has room for are unfinished" with scenarios {
+  expected = """
+    UNFINISHED: the memory limit was reached, so longer orderings may still fail.
+    No ordering of up to 10 steps frees a reachable object.
+    Bounds: 4 objects with 2 fields each, and 2 roots. States seen: 1,628,891.
+
+    """
+  with_tool(() => {
+    arguments = "dijkstra.txt --objects 4 --memory 16M"
+    expect run_command(arguments).exit_code == 0
+    expect run_command("{arguments} --proved") == CommandResult { exit_code: 3, stdout: expected }
+  })
+}
+
 test "a search that runs out of memory says so" with scenarios {
   with_tool(() => {
     result = run_command("dijkstra.txt --memory {each("0", "64K")}")

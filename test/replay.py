@@ -143,7 +143,7 @@ def main():
         expected = model.shortest_failure()
         lengths.append(expected)
         bounds = f"--objects {model.objects} --fields {model.fields} --roots {len(model.roots)}"
-        for arguments in [bounds, f"{bounds} --no-merge"]:
+        for arguments in [bounds, f"{bounds} --no-merge", f"{bounds} --proved"]:
             command = [os.environ["PROGRAM"], "-", *arguments.split()]
             run = subprocess.run(command, input=model.table(), capture_output=True, text=True)
             try:

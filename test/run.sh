@@ -51,3 +51,4 @@ expect_text err 'a table can be at most 128K'
 
 expect_exit 0 "$PROGRAM" --help
 expect_text out usage
+expect_text out 'to confirm an EXHAUSTED'
