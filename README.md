@@ -35,6 +35,15 @@ A state is one 64-bit word, so `6 + 3 × roots + objects × (2 + 3 × fields)` c
 
 The exit code is 0 if the bounds were exhausted, 1 for a failure, 2 for a bad table or option, 3 if the memory limit left the search unfinished, and 4 if the report couldn't be written.
 
+If the search is unfinished, it tries smaller bounds before it reports. It takes each number of objects from 1 up to yours, and for each of those, each number of fields from 1 up to yours, leaving out your own bounds. The table and the other options stay the same. It stops at the first bounds that fail or are unfinished, and if they fail, the report says so. The exit code is still 3, and the other lines are about your bounds.
+
+    UNFINISHED: the memory limit was reached, so longer orderings may still fail.
+    No ordering of up to 8 steps frees a reachable object.
+    It does fail within smaller bounds: run it with --objects 3 --fields 1 to see how.
+    Bounds: 5 objects with 2 fields each, and 2 roots. States seen: 1,630,900.
+
+A report without that line doesn't mean that all smaller bounds are safe, since those after an unfinished one aren't tried.
+
 ## The table
 
     # Dijkstra's insertion barrier

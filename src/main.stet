@@ -5,6 +5,7 @@ import io
 import settings
 import system
 import ./barrier { Barrier }
+import ./failure { Failure }
 import ./flood/flood
 import ./layout { FieldCount, Layout, ObjectCount, RootCount, bits_needed }
 import ./machine { Machine }
@@ -47,31 +48,49 @@ fn main() -> u8 {
     if StateSet.add returned :full { appears_at(text, "UNFINISHED:", 0) }
   }
 
-  // The report and the exit code both give the search's verdict.
+  // The report and the exit code both give the verdict for the bounds that were asked for.
   claim before io.write_stdout(text) {
-    last explore returned found and report.announces(text, found.verdict)
+    any explore(_, within, _) returned found {
+      was_asked_for(within) and report.announces(text, found.verdict)
+    }
   }
 
-  claim if last explore returned found {
-    if io.write_stdout returned _ {
-      (result == 0) == (found.verdict is :exhausted)
-        and (result == 1) == (found.verdict is :failure(_))
-        and (result == 3) == (found.verdict is :unfinished(_))
-    } else {
-      result == 4
+  claim every explore(_, within, _) returned found {
+    if was_asked_for(within) {
+      if io.write_stdout returned _ {
+        (result == 0) == (found.verdict is :exhausted)
+          and (result == 1) == (found.verdict is :failure(_))
+          and (result == 3) == (found.verdict is :unfinished(_))
+      } else {
+        result == 4
+      }
+    }
+  }
+
+  // Smaller bounds are only named for a failure that this table's search found in them.
+  claim before report.describe(_, _, smaller) {
+    if smaller is some(named) {
+      last explore(_, within, _) returned found
+        and found.verdict == :failure(named)
+        and named.bounds == within.bounds()
+        and not was_asked_for(within)
     }
   }
 
   // Once the command line has been read, there's no verdict's exit code without a search.
   claim result == 2 or explore called or cli.read<Options> failed _
 
-  // It searches the table and the bounds that it was given, and a mistake in the table stops it.
+  // Every search has the table and the options that were given, and a mistake in the table stops
+  // it. The first has the bounds that were given too, and any others have smaller ones.
   claim before explore(searched, _, _) { last table_file.parse returned read and read == searched }
 
   claim before explore(_, within, method) {
     last cli.read<Options> returned given
-      and (within.objects, within.fields, within.roots)
-        == (given.objects, given.fields, given.roots)
+      and was_asked_for(within) == (explore never called)
+      and within.objects <= given.objects
+      and within.fields <= given.fields
+      and within.roots == given.roots
+      and read_memory returned method.memory_bytes
       and method.merges != given.no_merge
       and method.is_proved == given.proved
   }
@@ -94,11 +113,39 @@ fn main() -> u8 {
 
   method = Method { memory_bytes, merges: not options.no_merge, is_proved: options.proved }
   outcome = explore(barrier, layout, method)
-  io.write_stdout(report.describe(outcome, layout.bounds())) catch e {
+  smaller = if outcome.verdict is :unfinished(_) {
+    try_smaller(barrier, layout, method)
+  } else {
+    none
+  }
+
+  io.write_stdout(report.describe(outcome, layout.bounds(), smaller)) catch e {
     return report_error(output_lost, "the report is incomplete: {e.text()}")
   }
 
   exit_code(outcome.verdict)
+}
+
+spec fn was_asked_for(layout: Layout) -> Bool {
+  last cli.read<Options> returned given
+    and (layout.objects, layout.fields, layout.roots) == (given.objects, given.fields, given.roots)
+}
+
+// Looks for a failure in smaller bounds, and gives up at the first that are unfinished.
+fn try_smaller(barrier: Barrier, asked: Layout, method: Method) -> Failure? {
+  for objects in 1..=asked.objects {
+    for fields in 1..=asked.fields {
+      layout = Layout { ..asked, objects, fields }
+      if layout == asked { continue }
+      match explore(barrier, layout, method).verdict {
+        :exhausted => {}
+        :failure(found) => return found
+        :unfinished(_) => return none
+      }
+    }
+  }
+
+  none
 }
 
 // The flood is far faster, but the only answer that it can give is that the bounds are exhausted.

@@ -110,16 +110,12 @@ test "--proved gives the same reports, and merges unless it's told not to" with 
 }
 
 test "with --proved, bounds that only the flood has room for are unfinished" with scenarios {
-  expected = """
-    UNFINISHED: the memory limit was reached, so longer orderings may still fail.
-    No ordering of up to 10 steps frees a reachable object.
-    Bounds: 4 objects with 2 fields each, and 2 roots. States seen: 1,628,891.
-
-    """
+  expected =
+    unfinished(10, "Bounds: 4 objects with 2 fields each, and 2 roots. States seen: 1,628,891.")
   with_tool(() => {
     arguments = "dijkstra.txt --objects 4 --memory 16M"
     expect run_command(arguments).exit_code == 0
-    expect run_command("{arguments} --proved") == CommandResult { exit_code: 3, stdout: expected }
+    expect run_command("{arguments} --proved") == expected
   })
 }
 
@@ -136,11 +132,89 @@ test "an unfinished report gives the steps that are known to be safe" with scena
   expected = """
     UNFINISHED: the memory limit was reached, so longer orderings may still fail.
     No ordering of up to 6 steps frees a reachable object.
+    It does fail within smaller bounds: run it with --objects 2 --fields 1 to see how.
     Bounds: 3 objects with 2 fields each, and 2 roots. States seen:
     """
   with_tool(() => {
     result = run_command("dijkstra-no-rescan.txt --memory 48K")
     expect result.exit_code == 3 and result.stdout.starts_with(expected)
+  })
+}
+
+const insertion = "new objects: white\nrescan roots: yes\nblack | any | white | new\n"
+
+// It takes three objects to lose one.
+const needs_three = """
+  new objects: black
+  rescan roots: yes
+  scan: black first
+  black, gray | nil, white, black | any | old, new
+  """
+
+// It's safe with one field, however many objects there are.
+const needs_two_fields = """
+  new objects: black
+  rescan roots: yes
+  scan: black last
+  black | any | white | new
+  """
+
+fn unfinished(safe_steps: Int, rest: Str) -> CommandResult {
+  summary = "UNFINISHED: the memory limit was reached, so longer orderings may still fail.\n"
+    + "No ordering of up to {safe_steps} steps frees a reachable object.\n"
+  CommandResult { exit_code: 3, stdout: "{summary}{rest}\n" }
+}
+
+test "an unfinished report names the first smaller bounds that fail" with scenarios {
+  (barrier, arguments, safe_steps, smaller, bounds) = each(
+    (
+      needs_three,
+      "--objects 5 --memory 16M",
+      8,
+      "--objects 3 --fields 1",
+      "5 objects with 2 fields each, and 2 roots. States seen: 1,630,900",
+    ),
+    (
+      needs_two_fields,
+      "--objects 4 --fields 3 --memory 4M",
+      7,
+      "--objects 2 --fields 2",
+      "4 objects with 3 fields each, and 2 roots. States seen: 391,062",
+    ),
+    (
+      needs_three,
+      "--fields 3 --memory 16M --proved",
+      9,
+      "--objects 3 --fields 1",
+      "3 objects with 3 fields each, and 2 roots. States seen: 1,638,201",
+    ),
+  )
+  hint = "It does fail within smaller bounds: run it with {smaller} to see how."
+  with_tool(() => {
+    expect run_command("- {arguments}", input: barrier)
+      == unfinished(safe_steps, "{hint}\nBounds: {bounds}.")
+  })
+}
+
+test "it adds nothing if the smaller bounds are safe, or don't fit either" with scenarios {
+  (barrier, memory, safe_steps, states) =
+    each((insertion, "16M", 9, "1,627,637"), (needs_three, "0", 0, "0"))
+  bounds = "Bounds: 5 objects with 2 fields each, and 2 roots. States seen: {states}."
+  with_tool(() => {
+    expect run_command("- --objects 5 --memory {memory}", input: barrier)
+      == unfinished(safe_steps, bounds)
+  })
+}
+
+// Two objects with four fields come before three with one.
+test "it stops at smaller bounds that are unfinished, though later ones fail" with scenarios {
+  with_tool(() => {
+    run = "- --memory 1M --objects"
+    expect run_command("{run} 2 --fields 4", input: needs_three).exit_code == 3
+    expect run_command("{run} 3 --fields 1", input: needs_three).exit_code == 1
+
+    result = run_command("{run} 3 --fields 4", input: needs_three)
+    expect result.exit_code == 3 and not result.stdout.contains("smaller bounds")
   })
 }
 

@@ -14,7 +14,8 @@ pub spec fn announces(report: [u8], verdict: Verdict) -> Bool {
   }
 }
 
-pub fn describe(outcome: Outcome, bounds: Bounds) -> Text {
+// If the search is unfinished, `smaller` is any failure that was then found in smaller bounds.
+pub fn describe(outcome: Outcome, bounds: Bounds, smaller: Failure?) -> Text {
   claim announces(result, outcome.verdict)
 
   summary = match outcome.verdict {
@@ -23,10 +24,16 @@ pub fn describe(outcome: Outcome, bounds: Bounds) -> Text {
     :unfinished(safe_steps) => {
       "UNFINISHED: the memory limit was reached, so longer orderings may still fail.\n"
         + "No ordering of up to {safe_steps.with_noun("step", "steps")} frees a reachable object.\n"
+        + (smaller.map(found => suggest(found.bounds)) else "")
     }
   }
 
   "{summary}Bounds: {describe_bounds(bounds)}. States seen: {outcome.states.with_commas()}.\n"
+}
+
+fn suggest(smaller: Bounds) -> Text {
+  options = "--objects {smaller.objects} --fields {smaller.fields}"
+  "It does fail within smaller bounds: run it with {options} to see how.\n"
 }
 
 fn describe_bounds(bounds: Bounds) -> Text {
