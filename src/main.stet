@@ -4,6 +4,7 @@ import cores
 import io
 import settings
 import system
+import tasks
 import ./barrier { Barrier }
 import ./failure { Failure }
 import ./flood/flood
@@ -133,6 +134,10 @@ spec fn was_asked_for(layout: Layout) -> Bool {
 
 // Looks for a failure in smaller bounds, and gives up at the first that are unfinished.
 fn try_smaller(barrier: Barrier, asked: Layout, method: Method) -> Failure? {
+  // Without a limit the runtime holds on to what one search freed, and the next adds to that. It
+  // doesn't enforce the limit on main's task, so this can't stop a search.
+  tasks.set_process_memory_limit(method.memory_bytes)
+
   for objects in 1..=asked.objects {
     for fields in 1..=asked.fields {
       layout = Layout { ..asked, objects, fields }
