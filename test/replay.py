@@ -2,6 +2,7 @@
 """Checks what the built program prints against a model that's written from README.md.
 
 For random tables, it replays each printed failure, and compares each verdict with its own search.
+It also runs the smaller bounds that an unfinished search should have tried.
 """
 import itertools
 import os
@@ -136,7 +137,12 @@ class Model:
         return len(lines)
 
 
-def main():
+def run_program(model, arguments):
+    command = [os.environ["PROGRAM"], "-", *arguments.split()]
+    return subprocess.run(command, input=model.table(), capture_output=True, text=True)
+
+
+def check_verdicts():
     rng, lengths = random.Random(1), []
     for _ in range(60):
         model = Model(rng)
@@ -144,8 +150,7 @@ def main():
         lengths.append(expected)
         bounds = f"--objects {model.objects} --fields {model.fields} --roots {len(model.roots)}"
         for arguments in [bounds, f"{bounds} --no-merge", f"{bounds} --proved"]:
-            command = [os.environ["PROGRAM"], "-", *arguments.split()]
-            run = subprocess.run(command, input=model.table(), capture_output=True, text=True)
+            run = run_program(model, arguments)
             try:
                 if expected is None:
                     assert run.returncode == 0 and run.stdout.startswith("EXHAUSTED")
@@ -160,4 +165,44 @@ def main():
     assert lengths.count(None) >= 15 and len(set(lengths)) >= 6, lengths
 
 
-main()
+def expected_hint(model, objects, fields, options):
+    """Runs each of the smaller bounds by itself, as the user would, and replays any failure."""
+    smaller = list(itertools.product(range(1, objects + 1), range(1, fields + 1)))[:-1]
+    for model.objects, model.fields in smaller:
+        bounds = f"--objects {model.objects} --fields {model.fields}"
+        run = run_program(model, f"{bounds} {options}")
+        if run.returncode == 1:
+            assert f"in {model.replay(run.stdout)} steps" in run.stdout
+            return [f"It does fail within smaller bounds: run it with {bounds} to see how."]
+        if run.returncode == 3:
+            return []
+        assert run.returncode == 0
+    return []
+
+
+def check_smaller_bounds():
+    rng, hints = random.Random(2), []
+    for _ in range(400):
+        model = Model(rng)
+        objects, fields = rng.randint(1, 3), rng.randint(1, 4)
+        method = rng.choice(["", "--proved", "--no-merge", "--proved --no-merge"])
+        options = f"--roots {len(model.roots)} --memory {rng.choice([8, 16, 32, 64, 256])}K {method}"
+        arguments = f"--objects {objects} --fields {fields} {options}"
+        run = run_program(model, arguments)
+        context = f"{arguments}\n{model.table()}\n{run.stdout}{run.stderr}"
+        if run.returncode in (0, 1):
+            assert "smaller" not in run.stdout, context
+            continue
+
+        first, _, *hint, last = run.stdout.splitlines()
+        assert run.returncode == 3 and first.startswith("UNFINISHED:"), context
+        assert re.match(f"Bounds: {objects} objects? with {fields} field", last), context
+        assert hint == expected_hint(model, objects, fields, options), context
+        hints.append("".join(hint))
+
+    # Reports that all had the same line, or none, would show little.
+    assert hints.count("") >= 20 and len(hints) - hints.count("") >= 20 and len(set(hints)) >= 3, hints
+
+
+check_verdicts()
+check_smaller_bounds()

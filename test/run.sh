@@ -30,7 +30,8 @@ expect_exit 3 "$PROGRAM" "$barriers/dijkstra.txt" --memory 200K
 expect_text out 'UNFINISHED'
 
 # Each kind of report is the same on any number of cores.
-for search in '0 steele.txt' '1 dijkstra-no-rescan.txt' '3 dijkstra.txt --memory 2M'; do
+for search in '0 steele.txt' '1 dijkstra-no-rescan.txt' '3 dijkstra.txt --memory 2M' \
+  '3 dijkstra-no-rescan.txt --memory 48K'; do
   set -- $search
   verdict=$1 table=$2
   shift 2
