@@ -87,10 +87,12 @@ Exhausted bounds say nothing about larger heaps, or about a collector whose step
 | 7 objects with 1 field | 21,415,385 | 50 ms | 15 MB |
 | 5 objects with 2 fields | 1,187,800,419 | 1.1 s | 133 MB |
 
+An unfinished report also waits for the smaller searches. The last of those may fill the memory again, which takes about as long as the first did.
+
 There are two searches.
 
 - **The flood,** in src/flood, goes first. It keeps about a bit for each state that could exist, and takes a step from hundreds of states at once. All that it can report is that the bounds are exhausted. A table with rows for `root` takes it several times longer, and far longer with many roots.
-- **The breadth-first search** runs if the flood meets a failure or doesn't fit in the memory limit, or with `--proved` or `--no-merge`. It visits about a million states a second, and finds the shortest failure. There a state takes an 8-byte slot, and 1G holds about 108 million of them. With `--proved`, 4 objects with 2 fields take about 10 seconds.
+- **The breadth-first search** runs if the flood meets a failure or doesn't fit in the memory limit, or with `--proved` or `--no-merge`. It visits about a million states a second, and finds the shortest failure. There a state takes an 8-byte slot, and 1G holds about 108 million of them. With `--proved`, 4 objects with 2 fields take 5 to 10 seconds.
 
 ## What's proved, and what isn't
 
@@ -99,17 +101,18 @@ The proofs are about src/model.stet, which gives the steps under "What's explore
 **Proved.**
 - If a table is accepted, the barrier that's searched has just its rows and settings. No line is ignored, and an unknown word or a missing setting is refused, with exit code 2.
 - When the breadth-first search gives the answer, no failure is shorter than the one that it finds, exhausted bounds hold none, and an unfinished search's count of safe steps is true. That covers its packed steps, its merging and its table of states.
-- With `--proved`, the flood is never used, so that search gives every answer.
+- With `--proved`, the flood is never used, so that search gives every answer, in the smaller bounds too.
 - That search gives the same verdict and length of failure with merging as without, if both runs finish.
 - If its table of states ever refuses one for lack of room, the verdict is "unfinished".
-- The report's first word and the exit code give the verdict.
+- The report's first word and the exit code give the verdict for the bounds that you asked for, whatever the smaller searches find.
+- The smaller searches have your table, roots and other options, and no more objects or fields than you asked for. The report is only given smaller bounds to name if a search in them found a failure, which was replayed like any other.
 
 **Checked on every run.**
 - A failure is replayed on a plain heap, which has its own code for each step and for matching rows. It's proved that no failure can skip that check, and that one which passes takes only steps that the model allows, and ends by freeing a reachable object.
 - Where merging has to choose among objects that look alike, it checks that no two got the same name.
 
 **The flood's "exhausted" isn't proved,** and it's the one that you usually get. For a proved one, pass `--proved`, which takes far more time and memory. These parts of the flood are proved:
-- It's given the table's barrier, and the bounds that were asked for.
+- It's given the table's barrier, and the bounds of the search that it answers for.
 - It answers only once it has a pool of states for each number of objects, and none is marked as having work left. So it never answers from a search that the memory limit cut short.
 - After it fills a pool it looks for a loss, and it gives no answer if it sees one.
 - Its rules for a write, an allocation, a scan, a start, a rescan and a sweep that frees nothing leave the colors that the model's do.
@@ -125,6 +128,7 @@ The rest of it is only tested: its lists of graphs, the tables and vector code t
 - A search that has the room does finish, and a table with no mistake is accepted.
 - A comment can't hide the next line behind a lone CR or another rare line break. To the proof, only LF and CR LF end a line.
 - The table's file and `--memory` are read correctly, and the rest of the report shows the right steps, heaps and numbers.
+- The smaller bounds are tried in order, up to the first that fail or are unfinished. The line names those that failed, and running with them shows the failure.
 - The count of states is exact: all the renamings of a state are merged.
 - A report is the same on any number of cores.
 
