@@ -167,8 +167,12 @@ fn explore(barrier: Barrier, layout: Layout, method: Method) -> Outcome {
       and result.verdict is :exhausted
       and flood.count_if_safe returned some(_))
 
-  claim before flood.count_if_safe(machine, _, _) {
-    machine.barrier == barrier and machine.layout == layout
+  claim before flood.count_if_safe(machine, memory_bytes, _) {
+    machine.barrier == barrier and machine.layout == layout and memory_bytes == method.memory_bytes
+  }
+
+  claim before search.run(_, _, memory_bytes, merges) {
+    memory_bytes == method.memory_bytes and merges == method.merges
   }
 
   if method.merges
