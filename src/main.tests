@@ -109,6 +109,36 @@ test "--proved gives the same reports, and merges unless it's told not to" with 
   })
 }
 
+test "--proved prints the usual report for each verdict that finishes" with scenarios {
+  exhausted = """
+    EXHAUSTED: no ordering within these bounds frees a reachable object.
+    Bounds: 3 objects with 2 fields each, and 2 roots. States seen: 140,398.
+
+    """
+  failure = """
+    FAILURE: a reachable object is freed in 7 steps, and no fewer.
+
+       by         step           roots  objects afterward
+    1  program    root0 = new A  A,nil  A:white(nil)
+    2  program    A.0 = new B    A,nil  A:white(B) B:white(nil)
+    3  collector  start marking  A,nil  A:gray(B) B:white(nil)
+    4  program    root1 = B      A,B    A:gray(B) B:white(nil)
+    5  program    A.0 = nil      A,B    A:gray(nil) B:white(nil)
+    6  collector  scan A         A,B    A:black(nil) B:white(nil)
+    7  collector  sweep          A,nil  A:white(nil)
+
+    The sweep freed B, which was reachable by root1 -> B.
+    Bounds: 3 objects with 1 field each, and 2 roots. States seen: 1,106.
+
+    """
+  no_rescan = "new objects: black\nrescan roots: no\nblack | any | white | new\n"
+  with_tool(() => {
+    expect run_command("- --proved", input: insertion) == CommandResult { stdout: exhausted }
+    expect run_command("- --fields 1 --proved", input: no_rescan)
+      == CommandResult { exit_code: 1, stdout: failure }
+  })
+}
+
 test "with --proved, bounds that only the flood has room for are unfinished" with scenarios {
   expected =
     unfinished(10, "Bounds: 4 objects with 2 fields each, and 2 roots. States seen: 1,628,891.")
