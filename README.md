@@ -42,7 +42,7 @@ If the search is unfinished, it tries smaller bounds before it reports. It takes
     It does fail within smaller bounds: run it with --objects 3 --fields 1 to see how.
     Bounds: 5 objects with 2 fields each, and 2 roots. States seen: 1,630,900.
 
-A report without that line doesn't mean that all smaller bounds are safe, since those after an unfinished one aren't tried.
+A report without that line doesn't mean that all smaller bounds are safe, since those after an unfinished one aren't tried. If objects are scanned a field at a time, fewer fields take fewer steps, so the smaller failure may be no longer than the steps that are safe in your bounds.
 
 ## The table
 
