@@ -132,4 +132,4 @@ The rest of it is only tested: its lists of graphs, the tables and vector code t
 - The count of states is exact: all the renamings of a state are merged.
 - A report is the same on any number of cores.
 
-**Measured by hand.** slow/memory.py compares the process's peak memory with `--memory`, in some 135 searches that include the least limits at which the flood answers, and unfinished ones that go on to smaller bounds. The most that it went over was 19 MB. The gate doesn't run anything in slow/.
+**Measured by hand.** slow/memory.py compares the process's peak memory with `--memory`, in some 135 searches that include the least limits at which the flood answers, and unfinished ones that go on to smaller bounds. The most that it went over was just under 20 MB. The gate doesn't run anything in slow/.
