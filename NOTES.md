@@ -4,6 +4,7 @@
 There are none.
 
 ## Rules that must always hold
+They hold with threads too.
 1. Every failure that I'm shown replays, step by step, to a reachable object being freed.
 2. No failure within my bounds is shorter than the one that I'm shown.
 3. If I'm told that the bounds are exhausted, no ordering within them loses an object.
@@ -12,12 +13,15 @@ There are none.
 6. A mistake in my table is refused, and never checked as some other barrier.
 7. If I'm told that it fails within smaller bounds, a failure in those bounds has been replayed, and running with them shows it.
 8. With `--proved`, every verdict comes from the proved search.
+9. In a failure that I'm shown, no thread uses what it can't reach from its own roots, and every stack is scanned before the sweep.
+10. A table that fails with `stacks: together` is never exhausted with `one at a time` and the same `--objects`, `--fields` and `--roots`.
 
 ## Other rules
 What counts as one step can change a verdict.
-- Between any two marking steps, the program may store nil, a new object or any reachable object in any root, or in any field of a reachable object. Reads have no barrier.
+- Between any two marking steps, the program may store nil, a new object or any reachable object in any root, or in any field of a reachable object. With threads, each such write is one thread's, and uses only its own roots and what they reach. Outside marking, writes are across all the roots. Reads have no barrier.
 - A write to a root only runs the barrier if the table has a row for `root`.
-- A marking step is a whole object, unless the table's `scan` says a field at a time. The roots are always read in one step, and the sweep is one step.
+- A marking step is a whole object, unless the table's `scan` says a field at a time. The start of marking reads all the roots in one step, unless stacks are scanned one at a time. A rescan always does, and the sweep is one step.
+- With `stacks: one at a time`, the start marks nothing. Each stack is then scanned once, in one step, at any point when no object is partly scanned. The rescan and the sweep wait for all of them. Freeing an object that any thread can reach is a failure.
 - A rescan marks what the roots hold once nothing is gray, and the program may then run on. The sweep waits until no root holds a white object. A collector that stops the program from its rescan to its sweep makes only some of these orderings.
 - If a write marks a holder that's partly scanned, its scan goes on from the same field. With `black first` it's then scanned again. With `black last` it's gray already, so the mark does nothing, and Steele's barrier fails even with a row for gray holders.
 - Storing the value that a slot already holds is a write, and runs the barrier.
@@ -25,8 +29,9 @@ What counts as one step can change a verdict.
 - "Shortest" counts every step from the empty heap, including those that build the heap, and the sweep.
 
 The searches and their reports:
-- The usual "exhausted" is the flood's, which is tested. With `--proved` the flood is never used, in the smaller searches either, and the breadth-first search merges unless `--no-merge` is given too.
-- An unfinished search is followed by smaller ones: each number of objects from 1 up to the number asked for, and for each of those, each number of fields from 1 up to the number asked for. The bounds that were asked for are left out. The table, the roots and every other option stay the same, including `--memory`.
+- The usual "exhausted" is the flood's, which is tested. With `--proved` the flood is never used, in the smaller searches either, and the breadth-first search merges unless `--no-merge` is given too. It's never used with threads either.
+- With threads, merged states are those that differ only in the names of objects, of threads, and of the roots within a thread. That goes for states outside marking too, where no stack counts as scanned.
+- An unfinished search is followed by smaller ones: each number of objects from 1 up to the number asked for, and for each of those, each number of fields from 1 up to the number asked for. The bounds that were asked for are left out. The table, the roots, the threads and every other option stay the same, including `--memory`.
 - They stop at the first bounds that fail or are unfinished. If those fail, the report names them just before its `Bounds:` line. Its other lines and its exit code are for the search that was asked for.
 - The same table and options always give the same report, on any number of cores. Another `--memory`, or `--no-merge`, may give another failure of the same length.
 - An unfinished report says how many steps are known to be safe.
@@ -35,4 +40,5 @@ The searches and their reports:
 
 The table:
 - A table with no rows describes a collector with no barrier. The line of column names may be left out.
+- `--threads` and a fifth column are refused unless stacks are scanned one at a time. That includes `--threads 1`, a column that says `any`, and `stack` in the line of column names. The setting may come after the rows.
 - A table may be up to 128K. A larger one is refused, so that reading it can't take the process far beyond `--memory`.
