@@ -17,11 +17,18 @@ pub type Mark = holder | old_target | new_target
 // Then it turns black either with its first field or with its last.
 pub type Scan = whole | black_first | black_last
 
+// The roots are all read as marking starts, or else a thread's at a time, while the others run.
+pub type Stacks = together | one_at_a_time
+
+// Whether the collector has read the writer's roots yet in this cycle.
+pub type Stack = scanned | unscanned
+
 pub data Row {
   holders: List<Holder>,
   old_targets: List<Target>,
   new_targets: List<Target>,
   marks: List<Mark>,
+  stacks: List<Stack> = [:scanned, :unscanned],
 }
 
 pub data Barrier {
@@ -29,6 +36,7 @@ pub data Barrier {
   new_color: Color,  // of an object that's allocated during marking
   rescans_roots: Bool,
   scan: Scan = :whole,
+  stacks: Stacks = :together,
 }
 
 // Every row that matches a write applies to it, so the order of the rows doesn't matter.

@@ -112,6 +112,10 @@ fn main() -> u8 {
     return report_error(bad_input, e.message)
   }
 
+  if barrier.stacks == :one_at_a_time {
+    return report_error(bad_input, "stacks can't be scanned one at a time yet")
+  }
+
   method = Method { memory_bytes, merges: not options.no_merge, is_proved: options.proved }
   outcome = explore(barrier, layout, method)
   smaller = if outcome.verdict is :unfinished(_) {

@@ -1,11 +1,12 @@
 // Reads a barrier from its table. README.md describes the format.
-import ./barrier { Barrier, Color, Holder, Mark, Row, Scan, Target }
+import ./barrier { Barrier, Color, Holder, Mark, Row, Scan, Stack, Stacks, Target }
 import ./table_format {
-  agrees_with, has_setting, is_set, lists, names_holder, names_mark, names_target, pieces, sets,
-  spells, uncommented,
+  agrees_with, has_setting, is_set, lists, names_holder, names_mark, names_stack, names_target,
+  pieces, sets, spells, uncommented,
 }
 
 const column_names: List<Text> = ["holder", "old", "new", "marks"]
+const all_column_names: List<Text> = ["holder", "old", "new", "marks", "stack"]
 
 // An editor may show any of these as the end of a line, but `lines` doesn't split there.
 const other_line_endings: List<Text> = ["\r", "\u{b}", "\u{c}", "\u{85}", "\u{2028}", "\u{2029}"]
@@ -21,6 +22,7 @@ type Draft {
   new_color: Color? = none,
   rescans_roots: Bool? = none,
   scan: Scan? = none,
+  stacks: Stacks? = none,
 }
 
 // The barrier has all that the draft has so far.
@@ -29,12 +31,14 @@ spec fn Draft.is_part_of(self, barrier: Barrier) -> Bool {
     and (@new_color is none or @new_color == barrier.new_color)
     and (@rescans_roots is none or @rescans_roots == barrier.rescans_roots)
     and (@scan is none or @scan == barrier.scan)
+    and (@stacks is none or @stacks == barrier.stacks)
 }
 
 spec fn Draft.has_set(self, name: [u8]) -> Bool {
   (name == "new objects" and @new_color is not none)
     or (name == "rescan roots" and @rescans_roots is not none)
     or (name == "scan" and @scan is not none)
+    or (name == "stacks" and @stacks is not none)
 }
 
 pub fn parse(text: Str) -> Barrier {
@@ -68,14 +72,23 @@ pub fn parse(text: Str) -> Barrier {
     draft.read_line(content) catch e { fail TableError { line: index + 1, message: e.message } }
   }
 
+  // This comes last, since the setting may follow the rows.
+  stacks = draft.stacks else :together
+  if stacks == :together and lines.find_where(line => has_fifth_column(line)) is some(index) {
+    fail TableError { line: index + 1, message: "a fifth column needs 'stacks: one at a time'" }
+  }
+
   // The first two settings have no default, since a guess would check some other collector.
   Barrier {
     rows: draft.rows,
     new_color: draft.new_color else fail missing("new objects"),
     rescans_roots: draft.rescans_roots else fail missing("rescan roots"),
     scan: draft.scan else :whole,
+    stacks,
   }
 }
+
+fn has_fifth_column(line: Str) -> Bool { split_and_trim(line.cut('#').0, '|').size == 5 }
 
 fn could_hide_a_line(comment: Str) -> Bool {
   other_line_endings.any(ending => comment.trim_end().contains(ending))
@@ -98,21 +111,24 @@ fn Draft.read_line(edit self, line: Str) {
   }
 
   if line.cut(':') is (name, some(value)) { return @read_setting(name.trim(), value.trim()) }
-  if split_and_trim(line, '|') != column_names { @rows.push(parse_row(line)) }
+  cells = split_and_trim(line, '|')
+  if cells != column_names and cells != all_column_names { @rows.push(parse_row(line)) }
 }
 
 fn parse_row(line: Str) -> Row {
   claim if succeeds { spells(line, result) }
 
-  [holders, old_targets, new_targets, marks] = split_and_trim(line, '|') else fail Mistake {
-    message: "expected 'setting: value', or a row of 'holder | old | new | marks'",
+  cells = split_and_trim(line, '|')
+  if cells.size != 4 and cells.size != 5 {
+    fail Mistake { message: "expected 'setting: value', or a row of 'holder | old | new | marks'" }
   }
 
   row = Row {
-    holders: parse_holders(holders),
-    old_targets: parse_targets(old_targets),
-    new_targets: parse_targets(new_targets),
-    marks: parse_marks(marks),
+    holders: parse_holders(cells[0]),
+    old_targets: parse_targets(cells[1]),
+    new_targets: parse_targets(cells[2]),
+    marks: parse_marks(cells[3]),
+    stacks: if cells.size == 5 { parse_stack_cell(cells[4]) } else { [:scanned, :unscanned] },
   }
 
   if row.holders.has(:root) and row.marks.has(:holder) {
@@ -143,7 +159,8 @@ fn Draft.read_setting(edit self, name: Str, value: Str) {
       set_once(edit @rescans_roots, value == "yes", name)
     }
     "scan" => set_once(edit @scan, parse_scan(value), name)
-    else => fail expected("'new objects', 'rescan roots' or 'scan'", name)
+    "stacks" => set_once(edit @stacks, parse_stacks(value), name)
+    else => fail expected("'new objects', 'rescan roots', 'scan' or 'stacks'", name)
   }
 }
 
@@ -153,6 +170,14 @@ fn parse_scan(value: Str) -> Scan {
     "black first" => :black_first
     "black last" => :black_last
     else => fail expected("whole, black first or black last", value)
+  }
+}
+
+fn parse_stacks(value: Str) -> Stacks {
+  match value {
+    "together" => :together
+    "one at a time" => :one_at_a_time
+    else => fail expected("together or one at a time", value)
   }
 }
 
@@ -181,6 +206,14 @@ fn parse_marks(cell: Str) -> List<Mark> {
   claim if succeeds { lists(cell, result, (word, mark) => names_mark(word, mark)) }
 
   parse_cell(cell, word => marks_named(word))
+}
+
+fn parse_stack_cell(cell: Str) -> List<Stack> {
+  claim if succeeds {
+    lists(cell, result, (word, stack) => names_stack(word, stack))
+  }
+
+  parse_cell(cell, word => stacks_named(word))
 }
 
 // A cell is a list of words with commas between them, and a word can stand for several values.
@@ -251,6 +284,19 @@ fn marks_named(word: Str) -> List<Mark> {
     "new" => [:new_target]
     else => fail expected("holder, old or new", word)
   }
+}
+
+fn stacks_named(word: Str) -> List<Stack> {
+  claim if succeeds {
+    any stack: Stack { names_stack(word, stack) }
+  }
+
+  claim if succeeds {
+    every stack: Stack { result.has(stack) == names_stack(word, stack) }
+  }
+
+  if word == "any" { return [:scanned, :unscanned] }
+  [Stack.from_name(word) else fail expected("any, scanned or unscanned", word)]
 }
 
 fn expected(choices: Str, found: Str) -> Mistake {

@@ -34,6 +34,26 @@ test "a table with every part of the format" {
   }
 }
 
+test "a row may say which stacks it's for, before or after the setting" {
+  rows = """
+    holder | old | new | marks | stack
+    object | any | any | old
+    object | any | any | new   | unscanned
+    root   | any | any | new   | scanned
+    root   | any | any | old   | any
+    gray   | any | any | old   | unscanned, scanned
+    """
+  barrier = parse(settings + each("stacks: one at a time\n{rows}", "{rows}\nstacks: one at a time"))
+  expect barrier.stacks == :one_at_a_time
+  expect barrier.rows.map(row => row.stacks.map(stack => Text(stack.name)).join(" "))
+    == ["scanned unscanned", "unscanned", "scanned", "scanned unscanned", "unscanned scanned"]
+  expect parse("{settings}stacks: together\n{rows}") fails TableError { line: some(4), .. }
+}
+
+test "stacks are scanned together by default, whatever a comment holds" {
+  expect parse("{settings}# a | b | c | d | e") == parse("{settings}stacks: together")
+}
+
 test "a table may have no rows, and CR LF" {
   expect parse(settings.replace("\n", "\r\n"))
     == Barrier { rows: [], new_color: :white, rescans_roots: true }
@@ -62,19 +82,24 @@ fn mistake_in(line: Str) -> Text {
 }
 
 test mistake_in {
-  "black | any | any"                => "expected 'setting: value', or a row of 'holder | old | new | marks'"
-  "black | any | any | new | old"    => "expected 'setting: value', or a row of 'holder | old | new | marks'"
-  "holder | new | old | marks"       => "expected root, object, white, gray or black, but found 'holder'"
-  "any | any | any | new"            => "expected root, object, white, gray or black, but found 'any'"
-  "black | grey | any | new"         => "expected any, nil, white, gray or black, but found 'grey'"
-  "black | any | | new"              => "expected any, nil, white, gray or black, but found ''"
-  "black | any | any | new old"      => "expected holder, old or new, but found 'new old'"
-  "root, black | any | any | holder" => "a root has no holder to mark"
-  "new objects: nil"                 => "expected white, gray or black, but found 'nil'"
-  "new objects: black"               => "'new objects' is set twice"
-  "rescan roots: true"               => "expected yes or no, but found 'true'"
-  "rescan: yes"                      => "expected 'new objects', 'rescan roots' or 'scan', but found 'rescan'"
-  "scan: black"                      => "expected whole, black first or black last, but found 'black'"
+  "black | any | any"                   => "expected 'setting: value', or a row of 'holder | old | new | marks'"
+  "black | any | any | new | any | any" => "expected 'setting: value', or a row of 'holder | old | new | marks'"
+  "black | any | any | new | old"       => "expected any, scanned or unscanned, but found 'old'"
+  "black | any | any | new |"           => "expected any, scanned or unscanned, but found ''"
+  "black | any | any | new | any"       => "a fifth column needs 'stacks: one at a time'"
+  "holder | old | new | marks | stack"  => "a fifth column needs 'stacks: one at a time'"
+  "stacks: apart"                       => "expected together or one at a time, but found 'apart'"
+  "holder | new | old | marks"          => "expected root, object, white, gray or black, but found 'holder'"
+  "any | any | any | new"               => "expected root, object, white, gray or black, but found 'any'"
+  "black | grey | any | new"            => "expected any, nil, white, gray or black, but found 'grey'"
+  "black | any | | new"                 => "expected any, nil, white, gray or black, but found ''"
+  "black | any | any | new old"         => "expected holder, old or new, but found 'new old'"
+  "root, black | any | any | holder"    => "a root has no holder to mark"
+  "new objects: nil"                    => "expected white, gray or black, but found 'nil'"
+  "new objects: black"                  => "'new objects' is set twice"
+  "rescan roots: true"                  => "expected yes or no, but found 'true'"
+  "rescan: yes"                         => "expected 'new objects', 'rescan roots', 'scan' or 'stacks', but found 'rescan'"
+  "scan: black"                         => "expected whole, black first or black last, but found 'black'"
 }
 
 test "a setting that's left out isn't guessed" {
@@ -129,12 +154,22 @@ test "however one of its lines ends, a table is read as it looks or is refused" 
 
 // Returns as much of the barrier as a table can say, and that table's lines in some order.
 fn as_lines(barrier: Barrier, edit rng: random.Rng) -> (Barrier, List<Text>) {
-  rows = barrier.rows.filter(row => can_be_written(row))
-  var lines = rows.map(row => row_line(row))
+  var rows = List<Row>(), lines = List<Text>()
+  for row in barrier.rows.filter(row => can_be_written(row)) {
+    if barrier.stacks == :one_at_a_time and not row.stacks.is_empty() {
+      rows.push(row)
+      lines.push("{row_line(row)}|{row.stacks.map(stack => Text(stack.name)).join(",")}")
+    } else {
+      rows.push(Row { ..row, stacks: Stack.all })
+      lines.push(row_line(row))
+    }
+  }
+
   for other in [
     "new objects:{barrier.new_color.name}",
     "rescan roots:{if barrier.rescans_roots { "yes" } else { "no" }}",
     "scan:{barrier.scan.name.replace("_", " ")}",
+    "stacks:{barrier.stacks.name.replace("_", " ")}",
     "holder|old|new|marks",
     "",
   ] {
@@ -161,7 +196,7 @@ fn row_line(row: Row) -> Text {
 }
 
 test "a table with any one character left out, doubled or mistyped is refused" {
-  text = """
+  together = """
     new objects:gray
     rescan roots:yes
     scan:black first
@@ -169,6 +204,15 @@ test "a table with any one character left out, doubled or mistyped is refused" {
     root,object|any|nil,white|old,new
     white,gray,black|gray,black|any|holder
     """
+  with_threads = """
+    new objects:gray
+    stacks:one at a time
+    holder|old|new|marks|stack
+    root|any|any|new|unscanned
+    gray|any|any|old|scanned,any
+    rescan roots:no
+    """
+  text = each(together, with_threads)
   expect parse(text) succeeds
   for at in 0..text.size {
     right = text[at..at + 1]

@@ -1,7 +1,7 @@
 // What README.md says that a table means, for claims to refer to. None of it is built.
-import ./barrier { Barrier, Color, Holder, Mark, Row, Scan, Target }
+import ./barrier { Barrier, Color, Holder, Mark, Row, Scan, Stack, Target }
 
-// No line is ignored, and nothing is made up but the default for `scan`.
+// No line is ignored, and nothing is made up but the defaults for `scan`, `stacks` and `stack`.
 pub spec fn describes(text: Str, barrier: Barrier) -> Bool {
   lines = text.lines()
   (every line in lines { agrees_with(uncommented(line), barrier) })
@@ -11,6 +11,9 @@ pub spec fn describes(text: Str, barrier: Barrier) -> Bool {
     and is_set(lines, "new objects")
     and is_set(lines, "rescan roots")
     and (is_set(lines, "scan") or barrier.scan == :whole)
+    and (is_set(lines, "stacks") or barrier.stacks == :together)
+    and (barrier.stacks == :one_at_a_time
+      or every line in lines { pieces(uncommented(line), '|').size != 5 })
 }
 
 pub spec fn uncommented(line: [u8]) -> [u8] { line.cut('#').0 }
@@ -32,6 +35,7 @@ pub spec fn agrees_with(line: [u8], barrier: Barrier) -> Bool {
   if every char in utf8_chars(line) { is_blank_char(char) } { return true }
   if line.cut(':') is (name, some(value)) { return has_setting(barrier, name.trim(), value.trim()) }
   pieces(line, '|') == ["holder", "old", "new", "marks"]
+    or pieces(line, '|') == ["holder", "old", "new", "marks", "stack"]
     or any row in barrier.rows { spells(line, row) }
 }
 
@@ -50,9 +54,15 @@ pub spec fn has_setting(barrier: Barrier, name: [u8], value: [u8]) -> Bool {
     :black_last => "black last"
   }
 
+  stacks = match barrier.stacks {
+    :together => "together"
+    :one_at_a_time => "one at a time"
+  }
+
   (name == "new objects" and value == color)
     or (name == "rescan roots" and value == if barrier.rescans_roots { "yes" } else { "no" })
     or (name == "scan" and value == scan)
+    or (name == "stacks" and value == stacks)
 }
 
 pub spec fn pieces(text: [u8], separator: Ascii) -> [[u8]] {
@@ -64,8 +74,16 @@ pub spec fn pieces(text: [u8], separator: Ascii) -> [[u8]] {
 pub spec fn spells(line: [u8], row: Row) -> Bool {
   opaque
 
-  [holders, old_targets, new_targets, marks] = pieces(line, '|') else return false
-  lists(holders, row.holders, (word, holder) => names_holder(word, holder))
+  cells = pieces(line, '|')
+  [holders, old_targets, new_targets, marks, ..] = cells else return false
+  has_stacks = if cells.size == 4 {
+    every stack: Stack { row.stacks.has(stack) }
+  } else {
+    cells.size == 5 and lists(cells[4], row.stacks, (word, stack) => names_stack(word, stack))
+  }
+
+  has_stacks
+    and lists(holders, row.holders, (word, holder) => names_holder(word, holder))
     and lists(old_targets, row.old_targets, (word, target) => names_target(word, target))
     and lists(new_targets, row.new_targets, (word, target) => names_target(word, target))
     and lists(marks, row.marks, (word, mark) => names_mark(word, mark))
@@ -112,5 +130,14 @@ pub spec fn names_mark(word: [u8], mark: Mark) -> Bool {
     :holder => word == "holder"
     :old_target => word == "old"
     :new_target => word == "new"
+  }
+}
+
+pub spec fn names_stack(word: [u8], stack: Stack) -> Bool {
+  opaque
+
+  word == "any" or match stack {
+    :scanned => word == "scanned"
+    :unscanned => word == "unscanned"
   }
 }
