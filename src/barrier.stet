@@ -43,12 +43,14 @@ pub data Barrier {
 pub fn Barrier.marks(
   self,
   mark: Mark,
+  stack: Stack,
   holder: Holder,
   old_target: Target,
   new_target: Target,
 ) -> Bool {
   @rows.any(row => {
     row.marks.has(mark)
+      and row.stacks.has(stack)
       and row.holders.has(holder)
       and row.old_targets.has(old_target)
       and row.new_targets.has(new_target)

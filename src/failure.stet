@@ -66,7 +66,7 @@ pub fn Failure.simplified(self) -> Failure {
   for i in reverse 0..@steps.size {
     var steps = copy simplest.steps
     match steps[i] {
-      :write(slot, _) | :allocate(slot, _) => steps[i] = :write(slot, none)
+      :write(writer, slot, _) | :allocate(writer, slot, _) => steps[i] = :write(writer, slot, none)
       else => continue
     }
 

@@ -6,7 +6,12 @@ const careless = table_file.parse("new objects: white\nrescan roots: yes") catch
   panic("bad table")
 }
 
-const hiding: List<Step> = [:allocate(:root(0), 0), :start, :scan(0), :allocate(:field(0, 0), 1)]
+const hiding: List<Step> = [
+  :allocate(:program, :root(0), 0),
+  :start,
+  :scan(0),
+  :allocate(:program, :field(0, 0), 1),
+]
 
 test "a sweep that frees a reachable object is a failure" {
   failure = Failure.confirm(careless, small, hiding + [:sweep]) else panic("not confirmed")
@@ -16,7 +21,8 @@ test "a sweep that frees a reachable object is a failure" {
 test "nothing else is" {
   expect Failure.confirm(careless, small, []) is none
   expect Failure.confirm(careless, small, hiding) is none
-  expect Failure.confirm(careless, small, hiding + [:write(:field(0, 0), none), :sweep]) is none
+  expect Failure.confirm(careless, small, hiding + [:write(:program, :field(0, 0), none), :sweep])
+    is none
   expect Failure.confirm(careless, small, hiding + [:scan(1), :sweep]) is none
   expect Failure.confirm(careless, Bounds { ..small, objects: 1 }, hiding + [:sweep]) is none
 }
@@ -34,14 +40,15 @@ test "a path has to start at a root, and follow the references" {
 test "a write that only erases a reference is simplified to nil" {
   no_rescan = Barrier { rows: [], new_color: :black, rescans_roots: false }
   start: List<Step> = [
-    :allocate(:root(0), 0),
-    :allocate(:field(0, 0), 1),
+    :allocate(:program, :root(0), 0),
+    :allocate(:program, :field(0, 0), 1),
     :start,
-    :write(:root(1), 1),
+    :write(:program, :root(1), 1),
   ]
-  erasure = each(Step.write(:field(0, 0), 0), :allocate(:field(0, 0), 2))
+  erasure = each(Step.write(:program, :field(0, 0), 0), :allocate(:program, :field(0, 0), 2))
   bounds = Bounds { objects: 3, fields: 1, roots: 2 }
   failure = Failure.confirm(no_rescan, bounds, start + [erasure, :scan(0), :sweep])
     else panic("not confirmed")
-  expect failure.simplified().steps == start + [:write(:field(0, 0), none), :scan(0), :sweep]
+  expect failure.simplified().steps
+    == start + [:write(:program, :field(0, 0), none), :scan(0), :sweep]
 }

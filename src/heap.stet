@@ -2,7 +2,7 @@
 // replayed here, so this shares no code with the searches.
 part proofs/heap
 
-import ./barrier { Barrier, Color, Holder, Mark, Target }
+import ./barrier { Barrier, Color, Holder, Mark, Stack, Target }
 import ./layout { free, nil }
 import ./model { World, holder_of, index_of, ref_of }
 
@@ -12,17 +12,23 @@ pub type Name = Int
 // A place that holds a reference: a numbered root, or a numbered field of an object.
 pub type Slot = root(Int) | field(Name, Int)
 
-pub type Step =
-  | write(Slot, Name?)     // The program stores a reachable object, or nil.
-  | allocate(Slot, Name)   // The program stores a new object.
-  | start                  // The collector marks what the roots hold, and turns the barrier on.
-  | scan(Name)             // It marks what a gray object holds, and turns that object black.
-  | scan_field(Name, Int)  // It marks what one field holds, if it scans a field at a time.
-  | rescan                 // It marks what the roots hold now.
-  | sweep                  // It frees the white objects, and turns the barrier off.
+// If there are threads, each write during marking is one thread's, and uses only its own roots.
+pub type Writer = program | thread(Int)
 
-// The most objects that exist at once, the fields that each one has, and the roots.
-pub data Bounds { objects: Size, fields: Size, roots: Size } where fields > 0
+pub type Step =
+  | write(Writer, Slot, Name?)  // The writer stores an object that it can reach, or nil.
+  | allocate(Writer, Slot, Name)  // It stores a new object.
+  | start  // The collector turns the barrier on. Without threads, it marks what the roots hold.
+  | scan_stack(Int)  // It marks what one thread's roots hold.
+  | scan(Name)  // It marks what a gray object holds, and turns that object black.
+  | scan_field(Name, Int)  // It marks what one field holds, if it scans a field at a time.
+  | rescan  // It marks what the roots hold now.
+  | sweep  // It frees the white objects, and turns the barrier off.
+
+// The most objects that exist at once, the fields that each one has, and the roots in all.
+// The threads have equal shares of those. There are no threads if the stacks are scanned together.
+pub data Bounds { objects: Size, fields: Size, roots: Size, threads: Size = 0 }
+  where fields > 0 and (threads == 0 or (threads <= roots and roots % threads == 0))
 
 pub data Object { color: Color, fields: List<Name?> }
 
@@ -31,6 +37,7 @@ pub data Heap {
   is_marking: Bool,
   cursor: (Name, Int)? = none,  // the next field of an object that's partly scanned
   roots: List<Name?>,
+  scanned: List<Bool>,  // by thread
   objects: Map<Name, Object>,
 }
 
@@ -38,7 +45,13 @@ pub fn Heap.empty(bounds: Bounds) -> Heap {
   claim result.bounds == bounds and result.is_well_formed()
   claim result.world() == model.empty(bounds)
 
-  Heap { bounds, is_marking: false, roots: List.filled(bounds.roots, none), objects: Map() }
+  Heap {
+    bounds,
+    is_marking: false,
+    roots: List.filled(bounds.roots, none),
+    scanned: List.filled(bounds.threads, false),
+    objects: Map(),
+  }
 }
 
 // Returns the heap that these steps leave, or none if one of them isn't allowed.
@@ -66,16 +79,19 @@ pub fn Heap.allows(self, barrier: Barrier, step: Step) -> Bool {
   proved require @is_valid(barrier)
   claim result == @world().allows(barrier, step)
 
-  is_drained =
-    @is_marking and @cursor is none and @objects.all((_, object) => object.color != :gray)
+  is_drained = @is_marking
+    and @cursor is none
+    and not @scanned.has(false)
+    and @objects.all((_, object) => object.color != :gray)
   needs_rescan = barrier.rescans_roots and @roots.any(held => @target(held) == :white)
   match step {
-    :write(slot, some(name)) => @can_write(slot) and @paths().has(name)
-    :write(slot, none) => @can_write(slot)
-    :allocate(slot, name) => {
-      @can_write(slot) and 0 <= name < @bounds.objects and not @objects.has(name)
+    :write(writer, slot, some(name)) => @can_write(writer, slot) and @reaches(writer, name)
+    :write(writer, slot, none) => @can_write(writer, slot)
+    :allocate(writer, slot, name) => {
+      @can_write(writer, slot) and 0 <= name < @bounds.objects and not @objects.has(name)
     }
     :start => not @is_marking
+    :scan_stack(thread) => @is_marking and @cursor is none and @scanned.get(thread) == false
     :scan(name) => barrier.scan == :whole and @is_gray(name)
     :scan_field(name, 0) => barrier.scan != :whole and @cursor is none and @is_gray(name)
     :scan_field(name, field) => @cursor == (name, field)
@@ -92,12 +108,14 @@ pub fn Heap.apply(edit self, barrier: Barrier, step: Step) {
 
   proof model.steps_keep_it_valid(@world(), barrier, @bounds, step)
   match step {
-    :write(slot, value) => @write(barrier, slot, value)
-    :allocate(slot, name) => {
+    :write(writer, slot, value) => @write(barrier, @stack_of(writer), slot, value)
+    :allocate(writer, slot, name) => {
       @create(name, if @is_marking { barrier.new_color } else { :white })
-      @write(barrier, slot, name)
+      @write(barrier, @stack_of(writer), slot, name)
     }
+    :start if @bounds.threads > 0 => @is_marking = true
     :start | :rescan => @mark_roots()
+    :scan_stack(thread) => @scan_stack(thread)
     :scan(name) => @scan(name)
     :scan_field(name, field) => @scan_field(barrier, name, field)
     :sweep => @sweep()
@@ -192,14 +210,53 @@ pub fn Heap.read(self, slot: Slot) -> Name? {
 
 fn Heap.is_gray(self, name: Name) -> Bool { @objects.get(name)?.color == :gray }
 
-fn Heap.can_write(self, slot: Slot) -> Bool {
+fn Heap.can_write(self, writer: Writer, slot: Slot) -> Bool {
   proved require @is_well_formed()
-  claim result == @world().can_write(slot)
+  claim result == @world().can_write(writer, slot)
 
-  match slot {
-    :root(root) => 0 <= root < @bounds.roots
-    :field(name, field) => @paths().has(name) and 0 <= field < @bounds.fields
+  can_act = match writer {
+    :program => not @is_marking or @bounds.threads == 0
+    :thread(thread) => @is_marking and 0 <= thread < @bounds.threads
   }
+
+  can_act and match slot {
+    :root(root) => 0 <= root < @bounds.roots and @has_root(writer, root)
+    :field(name, field) => @reaches(writer, name) and 0 <= field < @bounds.fields
+  }
+}
+
+fn Heap.has_root(self, writer: Writer, root: Int) -> Bool {
+  claim if 0 <= root < @bounds.roots { result == @world().has_root(writer, root) }
+
+  :thread(thread) = writer else return true
+  root / (@bounds.roots / @bounds.threads) == thread
+}
+
+fn Heap.reaches(self, writer: Writer, name: Name) -> Bool {
+  proved require @is_well_formed()
+  claim result == (0 <= name < @bounds.objects and @world().seen_by(writer).reaches(name + 1))
+
+  @seen_by(writer).paths().has(name)
+}
+
+// The same heap, but for nil in the other threads' roots.
+fn Heap.seen_by(self, writer: Writer) -> Heap {
+  proved require @is_well_formed()
+  claim result.has_become(@world().seen_by(writer), @bounds)
+
+  proof model.view_shows(@world(), @bounds, writer)
+  var seen = copy self
+  for root, edit held in seen.roots {
+    if not @has_root(writer, root) { held = none }
+  }
+
+  seen
+}
+
+fn Heap.stack_of(self, writer: Writer) -> Stack {
+  claim if @is_well_formed() { result == @world().stack_of(writer) }
+
+  if writer is :thread(thread) and not @scanned[thread] { :unscanned } else { :scanned }
 }
 
 fn Heap.create(edit self, name: Name, color: Color) {
@@ -219,6 +276,14 @@ fn Heap.mark_roots(edit self) {
 
   @is_marking = true
   @shade_each(copy @roots)
+}
+
+fn Heap.scan_stack(edit self, thread: Int) {
+  proved require @is_well_formed()
+  claim @has_become((old self).world().with_stack_scanned(thread), old @bounds)
+
+  @shade_each(@seen_by(:thread(thread)).roots)
+  @scanned[thread] = true
 }
 
 fn Heap.scan(edit self, name: Name) {
@@ -275,14 +340,14 @@ fn Heap.shade_each(edit self, references: [Name?]) {
   }
 }
 
-fn Heap.write(edit self, barrier: Barrier, slot: Slot, value: Name?) {
+fn Heap.write(edit self, barrier: Barrier, stack: Stack, slot: Slot, value: Name?) {
   proved require @is_well_formed() and is_name(value)
   claim @has_become(
-    (old self).world().written(barrier, holder_of(slot), index_of(slot), ref_of(value)),
+    (old self).world().written(barrier, stack, holder_of(slot), index_of(slot), ref_of(value)),
     old @bounds,
   )
 
-  if @is_marking { @run_barrier(barrier, slot, value) }
+  if @is_marking { @run_barrier(barrier, stack, slot, value) }
   match slot {
     :root(root) => @roots[root] = value
     :field(name, field) => @objects[name].fields[field] = value
@@ -290,33 +355,42 @@ fn Heap.write(edit self, barrier: Barrier, slot: Slot, value: Name?) {
 }
 
 // Rows are matched against the colors from before any of them has marked anything.
-fn Heap.run_barrier(edit self, barrier: Barrier, slot: Slot, value: Name?) {
+fn Heap.run_barrier(edit self, barrier: Barrier, stack: Stack, slot: Slot, value: Name?) {
   proved require @is_well_formed() and is_name(value) and @is_marking
   claim @is_recolored(old self)
   claim every object in 0..@bounds.objects + 1 {
     before = (old self).world()
     held = before.held(holder_of(slot), index_of(slot))
     @color_of(object)
-      == before.color_after_write(barrier, holder_of(slot), held, ref_of(value), object)
+      == before.color_after_write(barrier, stack, holder_of(slot), held, ref_of(value), object)
   }
 
   overwritten = @read(slot)
   holder: Holder = if slot is :field(name, _) { @objects[name].color.as_holder() } else { :root }
-  marks = marks_for(barrier, holder, @target(overwritten), @target(value))
+  marks = marks_for(barrier, stack, holder, @target(overwritten), @target(value))
   if marks.has(:old_target) { @shade(overwritten) }
   if marks.has(:new_target) { @shade(value) }
   if marks.has(:holder) and slot is :field(name, _) { @objects[name].color = :gray }
 }
 
 // The searches use Barrier.marks. If this did too, a slip there would pass the replay.
-fn marks_for(barrier: Barrier, holder: Holder, old: Target, new: Target) -> List<Mark> {
+fn marks_for(
+  barrier: Barrier,
+  stack: Stack,
+  holder: Holder,
+  old: Target,
+  new: Target,
+) -> List<Mark> {
   claim every mark: Mark {
-    result.has(mark) == model.has_row(barrier, mark, holder, old, new)
+    result.has(mark) == model.has_row(barrier, mark, stack, holder, old, new)
   }
 
   var marks = List<Mark>()
   for row in barrier.rows {
-    if row.holders.has(holder) and row.old_targets.has(old) and row.new_targets.has(new) {
+    if row.stacks.has(stack)
+        and row.holders.has(holder)
+        and row.old_targets.has(old)
+        and row.new_targets.has(new) {
       marks.extend(row.marks)
     }
   }
@@ -347,6 +421,7 @@ fn Heap.sweep(edit self) {
   forget_freed(edit @roots, kept)
   whiten(edit @objects, kept)
   @is_marking = false
+  @scanned = List.filled(@bounds.threads, false)
   prove every object in 0..@bounds.objects + 1 {
     @color_of(object) == if before.survives(object) { layout.white } else { free }
   }

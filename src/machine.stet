@@ -31,9 +31,9 @@ pub type Machine {
   claim every i in 0..64 { are_marks(@marks[i], @barrier, i / 16, i / 4 % 4, i % 4) }
 
 pub spec fn are_marks(marks: Marks, barrier: Barrier, holder: Int, old: Int, new: Int) -> Bool {
-  marks.holder == model.calls_for(barrier, :holder, holder, old, new)
-    and marks.old_target == model.calls_for(barrier, :old_target, holder, old, new)
-    and marks.new_target == model.calls_for(barrier, :new_target, holder, old, new)
+  marks.holder == model.calls_for(barrier, :holder, :scanned, holder, old, new)
+    and marks.old_target == model.calls_for(barrier, :old_target, :scanned, holder, old, new)
+    and marks.new_target == model.calls_for(barrier, :new_target, :scanned, holder, old, new)
 }
 
 pub fn Machine.new(barrier: Barrier, layout: Layout) -> Machine {
@@ -45,9 +45,9 @@ pub fn Machine.new(barrier: Barrier, layout: Layout) -> Machine {
     old_target = targets_by_code[(i >> 2) & 3]
     new_target = targets_by_code[i & 3]
     entry = Marks {
-      holder: barrier.marks(:holder, holder, old_target, new_target),
-      old_target: barrier.marks(:old_target, holder, old_target, new_target),
-      new_target: barrier.marks(:new_target, holder, old_target, new_target),
+      holder: barrier.marks(:holder, :scanned, holder, old_target, new_target),
+      old_target: barrier.marks(:old_target, :scanned, holder, old_target, new_target),
+      new_target: barrier.marks(:new_target, :scanned, holder, old_target, new_target),
     }
   }
 
@@ -210,7 +210,7 @@ inline fn Machine.add_writes(
   visit: fn(Step, State),
 ) {
   proved require if @is_valid(state) {
-    @world(state).can_write(slot)
+    @world(state).can_write(:program, slot)
       and @are_reached(state, reachable)
       and @is_first_free(state, fresh)
   }
@@ -227,28 +227,42 @@ inline fn Machine.add_writes(
 
   proof model.reaches_nil(@world(state))
   prove every name: Name {
-    if @is_due(state, :write(slot, name)) { 0 <= name < 7 and has_ref(reachable, name + 1) }
+    if @is_due(state, :write(:program, slot, name)) {
+      0 <= name < 7 and has_ref(reachable, name + 1)
+    }
   } by {
     model.reached_exists(@world(state), @barrier, @layout.bounds(), name + 1)
   }
 
-  @add_step(state, :write(slot, none), @write(state, holder, index, nil), edit found, visit)
+  @add_step(
+    state,
+    :write(:program, slot, none),
+    @write(state, holder, index, nil),
+    edit found,
+    visit,
+  )
   var values = reachable
   while take_first(edit values) is some(value) {
     invariant @has_grown(state, found, old found) and is_within(values, reachable)
-    invariant if @is_valid(state) { @is_listed(state, :write(slot, none), found) }
+    invariant if @is_valid(state) { @is_listed(state, :write(:program, slot, none), found) }
     invariant every name in 0..7 {
       is_done = has_ref(reachable, name + 1) and not has_ref(values, name + 1)
-      if @is_valid(state) and is_done { @is_listed(state, :write(slot, name), found) }
+      if @is_valid(state) and is_done { @is_listed(state, :write(:program, slot, name), found) }
     }
 
     next = @write(state, holder, index, value)
-    @add_step(state, :write(slot, value - 1), next, edit found, visit)
+    @add_step(state, :write(:program, slot, value - 1), next, edit found, visit)
   }
 
   if fresh is some(new) {
     grown = @paint(state, new, if is_marking(state) { @new_color } else { white })
-    @add_step(state, :allocate(slot, new - 1), @write(grown, holder, index, new), edit found, visit)
+    @add_step(
+      state,
+      :allocate(:program, slot, new - 1),
+      @write(grown, holder, index, new),
+      edit found,
+      visit,
+    )
   }
 }
 
@@ -263,7 +277,7 @@ inline fn Machine.write(self, state: State, holder: Ref, index: Int, value: Ref)
   claim if @layout.is_in_range(state)
       and @layout.is_slot(holder, index)
       and value <= @layout.objects {
-    @shows(result, @world(state).written(@barrier, holder, index, value))
+    @shows(result, @world(state).written(@barrier, :scanned, holder, index, value))
   }
 
   next = @layout.store(state, holder, index, value)
@@ -275,7 +289,7 @@ inline fn Machine.run_barrier(self, state: State, holder: Ref, old: Ref, new: Re
   claim if max(holder, max(old, new)) <= @layout.objects and layout.is_marking_in(state) {
     @is_recolored(result, state) and every object in 0..@layout.objects + 1 {
       @layout.color_of(result, object)
-        == @world(state).color_after_write(@barrier, holder, old, new, object)
+        == @world(state).color_after_write(@barrier, :scanned, holder, old, new, object)
     }
   }
 

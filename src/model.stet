@@ -2,8 +2,8 @@
 // built. Other code is proved to follow it, so it mustn't call that code.
 part proofs/model
 
-import ./barrier { Barrier, Color, Holder, Mark, Target }
-import ./heap { Bounds, Name, Slot, Step }
+import ./barrier { Barrier, Color, Holder, Mark, Stack, Target }
+import ./heap { Bounds, Name, Slot, Step, Writer }
 import ./layout { black, free, gray, nil, white }
 
 // Objects are numbered from 1, as in a Ref. Number 0 is nil, which has no color. Where it's the
@@ -13,7 +13,8 @@ pub spec data World {
   scanning: Int,  // the object that's partly scanned, or nil
   next_field: Int,
   colors: [Int],
-  slots: [[Int]],  // by holder
+  slots: [[Int]],   // by holder
+  scanned: [Bool],  // by thread. There are none if the roots are all read together.
 }
 
 pub spec fn empty(bounds: Bounds) -> World {
@@ -24,6 +25,7 @@ pub spec fn empty(bounds: Bounds) -> World {
     next_field: 0,
     colors: numbers.map(_ => free),
     slots: numbers.map(holder => range_list(0, width(bounds, holder)).map(_ => nil)),
+    scanned: range_list(0, bounds.threads).map(_ => false),
   }
 }
 
@@ -41,6 +43,49 @@ pub spec fn World.held(self, holder: Int, index: Int) -> Int {
 
 pub spec fn World.holds(self, holder: Int, object: Int) -> Bool {
   any index in 0..@slots_of(holder).size { @held(holder, index) == object }
+}
+
+pub spec fn World.threads(self) -> Int { @scanned.size }
+
+pub spec fn World.is_scanned(self, thread: Int) -> Bool { @scanned.get(thread) else false }
+
+// The threads have equal shares of the roots, which are numbered straight through.
+pub spec fn owner(root: Int, roots: Int, threads: Int) -> Int {
+  opaque
+
+  // With at most four roots, only two threads can have several each.
+  claim if 0 <= root < roots <= 4 and can_share(roots, threads) {
+    result == if threads <= 1 { 0 } else if threads == roots { root } else { root / 2 }
+  }
+
+  if 0 < threads <= roots { root / (roots / threads) } else { 0 }
+}
+
+pub spec fn can_share(roots: Int, threads: Int) -> Bool {
+  threads == 0 or (0 < threads <= roots and roots % threads == 0)
+}
+
+pub spec fn World.has_root(self, writer: Writer, root: Int) -> Bool {
+  match writer {
+    :program => true
+    :thread(thread) => owner(root, @slots_of(nil).size, @threads()) == thread
+  }
+}
+
+// The same world, but for nil in the other threads' roots.
+pub spec fn World.seen_by(self, writer: Writer) -> World {
+  World {
+    ..self,
+    slots: @numbers().map(each => {
+      @indexes(each)
+        .map(i => if each == nil and not @has_root(writer, i) { nil } else { @held(each, i) })
+    }),
+  }
+}
+
+// Without threads, marking has read every root by the time that it starts.
+pub spec fn World.stack_of(self, writer: Writer) -> Stack {
+  if writer is :thread(thread) and not @is_scanned(thread) { :unscanned } else { :scanned }
 }
 
 pub spec data Hops { count: Int }
@@ -63,11 +108,16 @@ spec fn World.reaches_within(self, object: Int, hops: Int) -> Bool {
 
 pub spec fn World.allows(self, barrier: Barrier, step: Step) -> Bool {
   match step {
-    :write(slot, value) => @can_write(slot) and @reaches(ref_of(value)) and value != -1
-    :allocate(slot, name) => {
-      @can_write(slot) and 0 <= name < @colors.size - 1 and @color(name + 1) == free
+    :write(writer, slot, value) => {
+      @can_write(writer, slot) and @seen_by(writer).reaches(ref_of(value)) and value != -1
+    }
+    :allocate(writer, slot, name) => {
+      @can_write(writer, slot) and 0 <= name < @colors.size - 1 and @color(name + 1) == free
     }
     :start => not @is_marking
+    :scan_stack(thread) => {
+      @is_marking and @scanning == nil and 0 <= thread < @threads() and not @is_scanned(thread)
+    }
     :scan(name) => barrier.scan == :whole and @color(name + 1) == gray
     :scan_field(name, field) => {
       if field == 0 {
@@ -81,14 +131,26 @@ pub spec fn World.allows(self, barrier: Barrier, step: Step) -> Bool {
   }
 }
 
-pub spec fn World.can_write(self, slot: Slot) -> Bool {
-  (slot is :root(_) or holder_of(slot) > nil)
-    and @reaches(holder_of(slot))
+// If there are threads, each write during marking is one thread's.
+pub spec fn World.can_act(self, writer: Writer) -> Bool {
+  match writer {
+    :program => not @is_marking or @threads() == 0
+    :thread(thread) => @is_marking and 0 <= thread < @threads()
+  }
+}
+
+pub spec fn World.can_write(self, writer: Writer, slot: Slot) -> Bool {
+  @can_act(writer)
+    and (if slot is :root(root) { @has_root(writer, root) } else { holder_of(slot) > nil })
+    and @seen_by(writer).reaches(holder_of(slot))
     and 0 <= index_of(slot) < @slots_of(holder_of(slot)).size
 }
 
 pub spec fn World.is_drained(self) -> Bool {
-  @is_marking and @scanning == nil and every object in 0..@colors.size { @color(object) != gray }
+  @is_marking
+    and @scanning == nil
+    and (every thread in 0..@threads() { @is_scanned(thread) })
+    and every object in 0..@colors.size { @color(object) != gray }
 }
 
 pub spec fn World.needs_rescan(self, barrier: Barrier) -> Bool {
@@ -97,12 +159,17 @@ pub spec fn World.needs_rescan(self, barrier: Barrier) -> Bool {
 
 pub spec fn World.after(self, barrier: Barrier, step: Step) -> World {
   match step {
-    :write(slot, value) => @written(barrier, holder_of(slot), index_of(slot), ref_of(value))
-    :allocate(slot, name) => {
-      color = if @is_marking { code_of(barrier.new_color) } else { white }
-      @painted(name + 1, color).written(barrier, holder_of(slot), index_of(slot), name + 1)
+    :write(writer, slot, value) => {
+      @written(barrier, @stack_of(writer), holder_of(slot), index_of(slot), ref_of(value))
     }
+    :allocate(writer, slot, name) => {
+      color = if @is_marking { code_of(barrier.new_color) } else { white }
+      @painted(name + 1, color)
+        .written(barrier, @stack_of(writer), holder_of(slot), index_of(slot), name + 1)
+    }
+    :start if @threads() > 0 => World { ..self, is_marking: true }
     :start | :rescan => World { ..@with_held_shaded(nil), is_marking: true }
+    :scan_stack(thread) => @with_stack_scanned(thread)
     :scan(name) => @with_held_shaded(name + 1).painted(name + 1, black)
     :scan_field(name, field) => @with_field_scanned(barrier, name + 1, field)
     :sweep => @swept()
@@ -150,11 +217,18 @@ pub spec fn World.painted(self, object: Int, color: Int) -> World {
   }
 }
 
-pub spec fn World.written(self, barrier: Barrier, holder: Int, index: Int, new: Int) -> World {
+pub spec fn World.written(
+  self,
+  barrier: Barrier,
+  stack: Stack,
+  holder: Int,
+  index: Int,
+  new: Int,
+) -> World {
   old = @held(holder, index)
   World {
     ..self,
-    colors: @numbers().map(each => @color_after_write(barrier, holder, old, new, each)),
+    colors: @numbers().map(each => @color_after_write(barrier, stack, holder, old, new, each)),
     slots: @numbers().map(each => {
       @indexes(each).map(i => if each == holder and i == index { new } else { @held(each, i) })
     }),
@@ -165,6 +239,7 @@ pub spec fn World.written(self, barrier: Barrier, holder: Int, index: Int, new: 
 pub spec fn World.color_after_write(
   self,
   barrier: Barrier,
+  stack: Stack,
   holder: Int,
   old: Int,
   new: Int,
@@ -172,14 +247,22 @@ pub spec fn World.color_after_write(
 ) -> Int {
   (a, b, c) = (@color(holder), @color(old), @color(new))
   is_white = @color(object) == white
-  is_marked = (object == holder and holder != nil and calls_for(barrier, :holder, a, b, c))
-    or (object == old and is_white and calls_for(barrier, :old_target, a, b, c))
-    or (object == new and is_white and calls_for(barrier, :new_target, a, b, c))
+  is_marked = (object == holder and holder != nil and calls_for(barrier, :holder, stack, a, b, c))
+    or (object == old and is_white and calls_for(barrier, :old_target, stack, a, b, c))
+    or (object == new and is_white and calls_for(barrier, :new_target, stack, a, b, c))
   if @is_marking and is_marked { gray } else { @color(object) }
 }
 
 pub spec fn World.with_held_shaded(self, holder: Int) -> World {
   World { ..self, colors: @numbers().map(each => @shade_if(@holds(holder, each), each)) }
+}
+
+pub spec fn World.with_stack_scanned(self, thread: Int) -> World {
+  World {
+    ..self,
+    colors: @seen_by(:thread(thread)).with_held_shaded(nil).colors,
+    scanned: range_list(0, @threads()).map(each => each == thread or @is_scanned(each)),
+  }
 }
 
 pub spec fn World.shade_if(self, is_marked: Bool, object: Int) -> Int {
@@ -210,6 +293,7 @@ pub spec fn World.swept(self) -> World {
     is_marking: false,
     colors: @numbers().map(each => if @survives(each) { white } else { free }),
     slots: @numbers().map(each => @indexes(each).map(i => @held_after_sweep(each, i))),
+    scanned: range_list(0, @threads()).map(_ => false),
   }
 }
 
@@ -228,13 +312,14 @@ pub spec fn World.is_doomed(self, barrier: Barrier) -> Bool {
     and any object in 1..@colors.size { @reaches(object) and @color(object) == white }
 }
 
-// What every step keeps true. The colors and the cursor are only in use during marking.
+// What every step keeps true. Colors, the cursor and scanned stacks are only for marking.
 pub spec fn World.is_valid(self, barrier: Barrier, bounds: Bounds) -> Bool {
   darkest = if @is_marking { black } else { white }
   is_scanning = @is_marking and barrier.scan != :whole and @color(@scanning) != free
   @has_size(bounds)
     and @has_no_stray_references(bounds)
     and @color(nil) == free
+    and (@is_marking or every thread in 0..@threads() { not @is_scanned(thread) })
     and (every object in 0..@colors.size { free <= @color(object) <= darkest })
     and if @scanning == nil {
       @next_field == 0
@@ -256,6 +341,7 @@ pub spec fn World.has_no_stray_references(self, bounds: Bounds) -> Bool {
 pub spec fn World.has_size(self, bounds: Bounds) -> Bool {
   @colors.size == bounds.objects + 1
     and @slots.size == bounds.objects + 1
+    and @threads() == bounds.threads
     and every holder in 0..@colors.size { @slots_of(holder).size == width(bounds, holder) }
 }
 
@@ -281,12 +367,14 @@ pub spec fn index_of(slot: Slot) -> Int {
 pub spec fn has_row(
   barrier: Barrier,
   mark: Mark,
+  stack: Stack,
   holder: Holder,
   old: Target,
   new: Target,
 ) -> Bool {
   any row in barrier.rows {
-    row.holders.has(holder)
+    row.stacks.has(stack)
+      and row.holders.has(holder)
       and row.old_targets.has(old)
       and row.new_targets.has(new)
       and row.marks.has(mark)
@@ -294,8 +382,15 @@ pub spec fn has_row(
 }
 
 // The same, by the codes of the colors.
-pub spec fn calls_for(barrier: Barrier, mark: Mark, holder: Int, old: Int, new: Int) -> Bool {
-  has_row(barrier, mark, holder_word(holder), target_word(old), target_word(new))
+pub spec fn calls_for(
+  barrier: Barrier,
+  mark: Mark,
+  stack: Stack,
+  holder: Int,
+  old: Int,
+  new: Int,
+) -> Bool {
+  has_row(barrier, mark, stack, holder_word(holder), target_word(old), target_word(new))
 }
 
 pub spec fn holder_word(color: Int) -> Holder {

@@ -19,10 +19,10 @@ pub fn allowed_steps(heap: Heap, barrier: Barrier) -> List<Step> {
   }
 
   for slot in slots {
-    steps.push(:write(slot, none))
-    for name in names { steps.push(:write(slot, name)) }
+    steps.push(:write(:program, slot, none))
+    for name in names { steps.push(:write(:program, slot, name)) }
     if names.first_where(name => not heap.objects.has(name)) is some(fresh) {
-      steps.push(:allocate(slot, fresh))
+      steps.push(:allocate(:program, slot, fresh))
     }
   }
 

@@ -1,7 +1,7 @@
 // Puts a search's outcome into words.
 import unicode
 import ./failure { Failure }
-import ./heap { Bounds, Heap, Name, Slot, Step }
+import ./heap { Bounds, Heap, Name, Slot, Step, Writer }
 import ./model
 import ./search { Outcome, Verdict }
 
@@ -65,13 +65,23 @@ fn describe_failure(failure: Failure) -> Text {
 
 fn describe_step(step: Step) -> (Text, Text) {
   match step {
-    :write(slot, value) => ("program", "{describe_slot(slot)} = {reference(value)}")
-    :allocate(slot, name) => ("program", "{describe_slot(slot)} = new {letter(name)}")
+    :write(writer, slot, value) =>
+      (describe_writer(writer), "{describe_slot(slot)} = {reference(value)}")
+    :allocate(writer, slot, name) =>
+      (describe_writer(writer), "{describe_slot(slot)} = new {letter(name)}")
     :start => ("collector", "start marking")
+    :scan_stack(thread) => ("collector", "scan stack {thread}")
     :scan(name) => ("collector", "scan {letter(name)}")
     :scan_field(name, field) => ("collector", "scan {describe_slot(:field(name, field))}")
     :rescan => ("collector", "rescan roots")
     :sweep => ("collector", "sweep")
+  }
+}
+
+fn describe_writer(writer: Writer) -> Text {
+  match writer {
+    :program => "program"
+    :thread(thread) => "thread {thread}"
   }
 }
 

@@ -67,7 +67,7 @@ pub spec fn are_alike(a: World, b: World, bounds: Bounds) -> Bool {
 // A new object has the first name that's free, as it does in a search.
 pub spec fn is_first_choice(world: World, barrier: Barrier, step: Step) -> Bool {
   world.allows(barrier, step)
-    and if step is :allocate(_, name) {
+    and if step is :allocate(_, _, name) {
       every earlier in 1..name + 1 { world.color(earlier) != free }
     } else {
       true

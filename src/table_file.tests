@@ -65,11 +65,11 @@ test "a comment may hold any language, and end in a spare CR" {
 
 test "every row that matches applies" {
   both = parse("{settings}black | any | white | new\nobject | white | any | old")
-  expect both.marks(:new_target, :black, :white, :white)
-  expect both.marks(:old_target, :black, :white, :white)
-  expect not both.marks(:holder, :black, :white, :white)
-  expect not both.marks(:new_target, :gray, :white, :white)
-  expect not both.marks(:old_target, :root, :white, :white)
+  expect both.marks(:new_target, :scanned, :black, :white, :white)
+  expect both.marks(:old_target, :scanned, :black, :white, :white)
+  expect not both.marks(:holder, :scanned, :black, :white, :white)
+  expect not both.marks(:new_target, :scanned, :gray, :white, :white)
+  expect not both.marks(:old_target, :scanned, :root, :white, :white)
 }
 
 fn mistake_in(line: Str) -> Text {

@@ -12,12 +12,12 @@ test "it adds just what one allocation leads to" (seed: u64) {
   for _ in 0..5 {
     // A settled pool has every tuple that free roots can move to.
     starts = closure(machine, [lower.any_state(edit rng)], (step, _) => {
-      step is :write(:root(_), _) and lower.layer.rules.roots_move_freely
+      step is :write(_, :root(_), _) and lower.layer.rules.roots_move_freely
     })
 
     var from = lower.pool_of(starts), to = upper.pool_of([])
     allocate(edit from, edit to, edit crew)
-    expected = lower.after(starts, step => step is :allocate(_, _))
+    expected = lower.after(starts, step => step is :allocate(_, _, _))
     expect upper.keys_in(to.store) == upper.keys_with(expected)
     expect from.has_allocated()
   }

@@ -19,7 +19,7 @@ test "it adds just what the collector and writes to roots lead to" (seed: u64) {
     })
 
     expected = closure(machine, [start], (step, next) => {
-      step is not :write(:field(_, _), _) and object_count(layout, next) == layout.objects
+      step is not :write(:program, :field(_, _), _) and object_count(layout, next) == layout.objects
     })
 
     expect trial.keys_in(store) == trial.keys_of(expected)

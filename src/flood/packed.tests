@@ -98,7 +98,7 @@ pub fn random_state(machine: Machine, objects: Int, edit rng: random.Rng) -> Sta
     var options = List<State>()
     machine.each_step(state, (step, next) => {
       if object_count(layout, next) != objects { return }
-      options.grow_by(if step is :write(_, _) { 1 } else { 12 }, next)
+      options.grow_by(if step is :write(_, _, _) { 1 } else { 12 }, next)
     })
 
     state = options[rng.below(options.size)]

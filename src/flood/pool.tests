@@ -72,7 +72,7 @@ test "one round of writes takes each write to a field" (design: Design, bounds: 
 
   pool.settle(1)
   machine.each_step(start, (step, next) => {
-    if step is :write(_, _) { expect holds(pool.layer, pool.store, layout, next) }
+    if step is :write(_, _, _) { expect holds(pool.layer, pool.store, layout, next) }
   })
 }
 
@@ -95,7 +95,7 @@ test "each allocation is added to the next pool" (design: Design, bounds: Bounds
 
   var grown = List<State>()
   for state in closure(machine, [start], (_, next) => object_count(layout, next) == fewer) {
-    machine.each_step(state, (step, next) => if step is :allocate(_, _) { grown.push(next) })
+    machine.each_step(state, (step, next) => if step is :allocate(_, _, _) { grown.push(next) })
   }
 
   expect settled_words(upper) == settled_words(pool_of(machine, layout.objects, grown))

@@ -139,7 +139,7 @@ pub fn can_roots_move_freely(machine: Machine) -> Bool {
       every new in 0..8 {
         every object in 0..8 {
           if result and is_possible(machine, world) {
-            world.color_after_write(machine.barrier, a_root, old, new, object)
+            world.color_after_write(machine.barrier, :scanned, a_root, old, new, object)
               == world.color(object)
           }
         }
@@ -221,7 +221,7 @@ inline fn written(machine: Machine, before: Coloring, holder: Ref, old: Ref, new
       if describes(machine, before, world)
           and holder <= machine.layout.objects
           and world.held(holder, index) == old {
-        is_colored_as(result, world.written(machine.barrier, holder, index, new))
+        is_colored_as(result, world.written(machine.barrier, :scanned, holder, index, new))
       }
     }
   }
@@ -239,7 +239,7 @@ inline fn written(machine: Machine, before: Coloring, holder: Ref, old: Ref, new
 fn allocated(machine: Machine, before: Coloring, holder: Ref, old: Ref, new: Ref) -> Coloring {
   claim every world: World {
     every slot: Slot {
-      step = Step.allocate(slot, new - 1)
+      step = Step.allocate(:program, slot, new - 1)
       is_this = model.holder_of(slot) == holder and world.held(holder, model.index_of(slot)) == old
       if describes(machine, before, world) and is_this and world.allows(machine.barrier, step) {
         is_colored_as(result, world.after(machine.barrier, step))

@@ -17,11 +17,11 @@ fn recolored(machine: Machine, state: State, step: Step) -> Coloring? {
   layout = machine.layout
   before = coloring_of(layout, state)
   match step {
-    :write(slot, value) => {
+    :write(_, slot, value) => {
       (holder, old) = read_slot(layout, state, slot)
       written(machine, before, holder, old, value.map(name => name + 1) else nil)
     }
-    :allocate(slot, name) => {
+    :allocate(_, slot, name) => {
       (holder, old) = read_slot(layout, state, slot)
       allocated(machine, before, holder, old, name + 1)
     }
@@ -35,6 +35,7 @@ fn recolored(machine: Machine, state: State, step: Step) -> Coloring? {
       roots_shaded(machine, before, held)
     }
     :sweep => swept_of_nothing(before)
+    :scan_stack(_) => panic("the flood has no threads")
   }
 }
 
@@ -48,7 +49,7 @@ test "each step leaves the colors that it does in a packed state" (barrier: Barr
     machine.each_step(state, (step, next) => {
       frees = step is :sweep and colored(coloring_of(layout, state), white) != 0
       expect recolored(machine, state, step) == if frees { none } else { coloring_of(layout, next) }
-      for _ in 0..if step is :write(_, _) { 1 } else { 8 } { options.push(next) }
+      for _ in 0..if step is :write(_, _, _) { 1 } else { 8 } { options.push(next) }
     })
 
     state = options[rng.below(options.size)]

@@ -16,7 +16,7 @@ test "a round takes every write to a field" (seed: u64) {
       write_fields(trial.layer, known, trial.layer.writers, 1, edit worker)
     })
 
-    expected = trial.after(before, step => step is :write(:field(_, _), _))
+    expected = trial.after(before, step => step is :write(_, :field(_, _), _))
     expect trial.keys_in(store).has_all(trial.keys_of(expected))
   }
 }

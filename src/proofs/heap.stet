@@ -7,6 +7,10 @@ pub spec fn Heap.world(self) -> World {
   claim result.has_size(@bounds) and result.is_marking == @is_marking
   claim result.scanning == if @cursor is some((name, _)) { name + 1 } else { nil }
   claim result.next_field == if @cursor is some((_, field)) { field } else { 0 }
+  claim every thread in 0..@bounds.threads {
+    result.is_scanned(thread) == (@scanned.get(thread) else false)
+  }
+
   claim every object in 0..@bounds.objects + 1 { result.color(object) == @color_of(object) }
   claim every holder in 0..@bounds.objects + 1 {
     every index in 0..model.width(@bounds, holder) {
@@ -23,6 +27,7 @@ pub spec fn Heap.world(self) -> World {
     slots: numbers.map(holder => {
       range_list(0, model.width(@bounds, holder)).map(index => @held_by(holder, index))
     }),
+    scanned: range_list(0, @bounds.threads).map(thread => @scanned.get(thread) else false),
   }
 }
 
@@ -50,6 +55,7 @@ spec fn is_name(held: Name?) -> Bool {
 // Its world shows all that's in it.
 pub spec fn Heap.is_well_formed(self) -> Bool {
   @roots.size == @bounds.roots
+    and @scanned.size == @bounds.threads
     and (every held in @roots { is_name(held) })
     and (every name, object in @objects {
       0 <= name < @bounds.objects
@@ -73,6 +79,7 @@ spec fn Heap.is_recolored(self, before: Heap) -> Bool {
     and @is_marking == before.is_marking
     and @cursor == before.cursor
     and @roots == before.roots
+    and @scanned == before.scanned
     and (every name: Name { @objects.has(name) == before.objects.has(name) })
     and every name, object in @objects { object.fields == before.objects[name].fields }
 }

@@ -22,6 +22,7 @@ pub spec fn Layout.world(self, state: State) -> World {
     slots: numbers.map(holder => {
       range_list(0, @width(holder)).map(index => @held_by(state, holder, index))
     }),
+    scanned: [],
   }
 }
 

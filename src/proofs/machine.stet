@@ -59,7 +59,7 @@ proof fn moves_keep_it_valid(machine: Machine, state: State, step: Step, next: S
 
 spec fn slot_in(step: Step) -> Slot? {
   match step {
-    :write(slot, _) | :allocate(slot, _) => slot
+    :write(_, slot, _) | :allocate(_, slot, _) => slot
     else => none
   }
 }

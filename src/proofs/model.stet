@@ -59,6 +59,7 @@ pub spec fn World.is_like(self, other: World, bounds: Bounds) -> Bool {
     and @is_marking == other.is_marking
     and @scanning == other.scanning
     and @next_field == other.next_field
+    and (every thread in 0..bounds.threads { @is_scanned(thread) == other.is_scanned(thread) })
     and (every object in 0..bounds.objects + 1 { @color(object) == other.color(object) })
     and every holder in 0..bounds.objects + 1 {
       every index in 0..width(bounds, holder) { @held(holder, index) == other.held(holder, index) }
@@ -75,21 +76,65 @@ pub proof fn steps_keep_it_valid(world: World, barrier: Barrier, bounds: Bounds,
   claim world.after(barrier, step).is_valid(barrier, bounds)
 
   match step {
-    :write(slot, value) => {
-      reached_exists(world, barrier, bounds, holder_of(slot))
-      reached_exists(world, barrier, bounds, ref_of(value))
-      write_is_valid(world, barrier, bounds, holder_of(slot), index_of(slot), ref_of(value))
+    :write(writer, slot, value) => {
+      view_is_valid(world, barrier, bounds, writer)
+      reached_exists(world.seen_by(writer), barrier, bounds, holder_of(slot))
+      reached_exists(world.seen_by(writer), barrier, bounds, ref_of(value))
+      write_is_valid(
+        world,
+        barrier,
+        bounds,
+        world.stack_of(writer),
+        holder_of(slot),
+        index_of(slot),
+        ref_of(value),
+      )
     }
-    :allocate(slot, name) => {
+    :allocate(writer, slot, name) => {
       grown =
         world.painted(name + 1, if world.is_marking { code_of(barrier.new_color) } else { white })
-      reached_exists(world, barrier, bounds, holder_of(slot))
+      view_is_valid(world, barrier, bounds, writer)
+      reached_exists(world.seen_by(writer), barrier, bounds, holder_of(slot))
       recoloring_strays_nothing(world, grown, barrier, bounds)
-      write_is_valid(grown, barrier, bounds, holder_of(slot), index_of(slot), name + 1)
+      write_is_valid(
+        grown,
+        barrier,
+        bounds,
+        world.stack_of(writer),
+        holder_of(slot),
+        index_of(slot),
+        name + 1,
+      )
     }
     :sweep => sweep_is_valid(world, barrier, bounds)
     else => recoloring_strays_nothing(world, world.after(barrier, step), barrier, bounds)
   }
+}
+
+pub proof fn view_shows(world: World, bounds: Bounds, writer: Writer) {
+  require world.has_size(bounds)
+  claim world.seen_by(writer).has_size(bounds)
+  claim every holder in 0..bounds.objects + 1 {
+    every i in 0..width(bounds, holder) {
+      world.seen_by(writer).held(holder, i)
+        == if holder == nil and not world.has_root(writer, i) { nil } else { world.held(holder, i) }
+    }
+  }
+}
+
+pub proof fn view_is_valid(world: World, barrier: Barrier, bounds: Bounds, writer: Writer) {
+  require world.is_valid(barrier, bounds)
+  claim world.seen_by(writer).is_valid(barrier, bounds)
+
+  view_shows(world, bounds, writer)
+}
+
+pub proof fn program_sees_all(world: World, bounds: Bounds) {
+  require world.has_size(bounds)
+  claim world.seen_by(:program) == world
+
+  view_shows(world, bounds, :program)
+  alike_are_equal(world.seen_by(:program), world, bounds)
 }
 
 pub proof fn reached_exists(world: World, barrier: Barrier, bounds: Bounds, object: Int) {
@@ -101,13 +146,14 @@ proof fn write_is_valid(
   world: World,
   barrier: Barrier,
   bounds: Bounds,
+  stack: Stack,
   holder: Int,
   index: Int,
   new: Int,
 ) {
   require world.is_valid(barrier, bounds)
   require holder == nil or world.color(holder) != free, new == nil or world.color(new) != free
-  claim world.written(barrier, holder, index, new).is_valid(barrier, bounds)
+  claim world.written(barrier, stack, holder, index, new).is_valid(barrier, bounds)
 }
 
 pub proof fn recoloring_strays_nothing(
@@ -135,20 +181,21 @@ pub proof fn write_leaves(
   world: World,
   barrier: Barrier,
   bounds: Bounds,
+  stack: Stack,
   holder: Int,
   index: Int,
   new: Int,
 ) {
   require world.has_size(bounds)
-  claim world.written(barrier, holder, index, new).has_size(bounds)
+  claim world.written(barrier, stack, holder, index, new).has_size(bounds)
   claim every object in 0..bounds.objects + 1 {
-    world.written(barrier, holder, index, new).color(object)
-      == world.color_after_write(barrier, holder, world.held(holder, index), new, object)
+    world.written(barrier, stack, holder, index, new).color(object)
+      == world.color_after_write(barrier, stack, holder, world.held(holder, index), new, object)
   }
 
   claim every each in 0..bounds.objects + 1 {
     every i in 0..width(bounds, each) {
-      world.written(barrier, holder, index, new).held(each, i)
+      world.written(barrier, stack, holder, index, new).held(each, i)
         == if each == holder and i == index { new } else { world.held(each, i) }
     }
   }

@@ -104,15 +104,15 @@ proof fn keeps_write(
   require 0 <= other < model.width(bounds, holder), holder == nil or other == index
   require b.held(names.of(holder), other) == names.of(a.held(holder, index))
   claim names.turn_into(
-    a.written(barrier, holder, index, new),
-    b.written(barrier, names.of(holder), other, names.of(new)),
+    a.written(barrier, :scanned, holder, index, new),
+    b.written(barrier, :scanned, names.of(holder), other, names.of(new)),
     bounds,
   )
 
-  next_a = a.written(barrier, holder, index, new)
-  next_b = b.written(barrier, names.of(holder), other, names.of(new))
-  model.write_leaves(a, barrier, bounds, holder, index, new)
-  model.write_leaves(b, barrier, bounds, names.of(holder), other, names.of(new))
+  next_a = a.written(barrier, :scanned, holder, index, new)
+  next_b = b.written(barrier, :scanned, names.of(holder), other, names.of(new))
+  model.write_leaves(a, barrier, bounds, :scanned, holder, index, new)
+  model.write_leaves(b, barrier, bounds, :scanned, names.of(holder), other, names.of(new))
   prove every object in 0..bounds.objects + 1 {
     next_b.color(names.of(object)) == next_a.color(object)
   }
@@ -143,11 +143,11 @@ proof fn write_moves_one_root(
   object: Int,
 ) {
   require is_small(bounds), world.has_size(bounds), 0 <= index < model.width(bounds, holder)
-  claim roots_holding(world.written(barrier, holder, index, new), object)
+  claim roots_holding(world.written(barrier, :scanned, holder, index, new), object)
     == roots_holding(world, object)
       + if holder == nil { Int(new == object) - Int(world.held(nil, index) == object) } else { 0 }
 
-  model.write_leaves(world, barrier, bounds, holder, index, new)
+  model.write_leaves(world, barrier, bounds, :scanned, holder, index, new)
 }
 
 // The next worlds have the same slots as these.
@@ -224,13 +224,13 @@ proof fn follows_step(
   claim can_follow(a.after(barrier, step), b, barrier, bounds)
 
   match step {
-    :write(slot, value) => follows_write(names, a, b, barrier, bounds, slot, value)
-    :allocate(slot, name) => follows_allocation(names, a, b, barrier, bounds, slot, name)
+    :write(_, slot, value) => follows_write(names, a, b, barrier, bounds, slot, value)
+    :allocate(_, slot, name) => follows_allocation(names, a, b, barrier, bounds, slot, name)
     :sweep => {
       keeps_phase(names, a, b, barrier, bounds)
       keeps_sweep(names, a, b, barrier, bounds)
     }
-    :start | :rescan => follows_marking(names, a, b, barrier, bounds, step, step)
+    :start | :rescan | :scan_stack(_) => follows_marking(names, a, b, barrier, bounds, step, step)
     :scan(name) =>
       follows_marking(names, a, b, barrier, bounds, step, :scan(names.of(name + 1) - 1))
     :scan_field(name, field) => follows_marking(
@@ -280,8 +280,8 @@ proof fn follows_write(
   slot: Slot,
   value: Name?,
 ) {
-  require is_pair(names, a, b, barrier, bounds), a.allows(barrier, :write(slot, value))
-  claim can_follow(a.after(barrier, :write(slot, value)), b, barrier, bounds)
+  require is_pair(names, a, b, barrier, bounds), a.allows(barrier, :write(:program, slot, value))
+  claim can_follow(a.after(barrier, :write(:program, slot, value)), b, barrier, bounds)
 
   model.reached_exists(a, barrier, bounds, ref_of(value))
   keeps_reached(names, a, b, barrier, bounds)
@@ -291,11 +291,11 @@ proof fn follows_write(
   renamed: Name? = if value is none { none } else { names.of(ref_of(value)) - 1 }
   follows_by(
     names,
-    a.after(barrier, :write(slot, value)),
+    a.after(barrier, :write(:program, slot, value)),
     b,
     barrier,
     bounds,
-    :write(with_name(names, slot, index), renamed),
+    :write(:program, with_name(names, slot, index), renamed),
   )
 }
 
@@ -309,8 +309,8 @@ proof fn follows_allocation(
   slot: Slot,
   name: Name,
 ) {
-  require is_pair(names, a, b, barrier, bounds), a.allows(barrier, :allocate(slot, name))
-  claim can_follow(a.after(barrier, :allocate(slot, name)), b, barrier, bounds)
+  require is_pair(names, a, b, barrier, bounds), a.allows(barrier, :allocate(:program, slot, name))
+  claim can_follow(a.after(barrier, :allocate(:program, slot, name)), b, barrier, bounds)
 
   first = first_free(b, names.of(name + 1))
   swap = swapping(bounds.objects, first, names.of(name + 1))
@@ -344,9 +344,9 @@ proof fn follows_first_allocation(
   slot: Slot,
   name: Name,
 ) {
-  require is_pair(names, a, b, barrier, bounds), a.allows(barrier, :allocate(slot, name))
+  require is_pair(names, a, b, barrier, bounds), a.allows(barrier, :allocate(:program, slot, name))
   require every earlier in 1..names.of(name + 1) { b.color(earlier) != free }
-  claim can_follow(a.after(barrier, :allocate(slot, name)), b, barrier, bounds)
+  claim can_follow(a.after(barrier, :allocate(:program, slot, name)), b, barrier, bounds)
 
   color = if a.is_marking { model.code_of(barrier.new_color) } else { white }
   grown_a = a.painted(name + 1, color)
@@ -368,8 +368,8 @@ proof fn follows_first_allocation(
     index,
     name + 1,
   )
-  step = Step.allocate(with_name(names, slot, index), names.of(name + 1) - 1)
-  follows_by(names, a.after(barrier, :allocate(slot, name)), b, barrier, bounds, step)
+  step = Step.allocate(:program, with_name(names, slot, index), names.of(name + 1) - 1)
+  follows_by(names, a.after(barrier, :allocate(:program, slot, name)), b, barrier, bounds, step)
 }
 
 spec fn swapping(objects: Int, x: Int, y: Int) -> Names {

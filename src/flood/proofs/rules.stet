@@ -52,6 +52,7 @@ spec fn world_of(coloring: Coloring) -> World {
     next_field: 0,
     colors: range_list(0, 8).map(object => color_in(coloring.colors, object)),
     slots: [],
+    scanned: [],
   }
 }
 
@@ -65,7 +66,7 @@ spec fn is_written(
 ) -> Bool {
   after == Coloring { ..before, colors: after.colors } and every object in 0..8 {
     color_in(after.colors, object)
-      == world_of(before).color_after_write(machine.barrier, holder, old, new, object)
+      == world_of(before).color_after_write(machine.barrier, :scanned, holder, old, new, object)
   }
 }
 
