@@ -8,7 +8,8 @@
 //     2 bits           its color, or 0 if it's free
 //     3 bits a field   its reference
 //
-// The empty heap is 0.
+// From the highest bit down, each thread has one that's set if its stack has been scanned. The
+// empty heap is 0.
 part proofs/layout
 
 import ./heap { Bounds }
@@ -40,16 +41,37 @@ const header_bits = 6
 pub type ObjectCount = Int where 1 <= it <= 7
 pub type FieldCount = Int where 1 <= it <= 4
 pub type RootCount = Int where 1 <= it <= 4
+pub type ThreadCount = Int where 0 <= it <= 4
 
-pub data Layout { objects: ObjectCount, fields: FieldCount, roots: RootCount }
-  where bits_needed(objects, fields, roots) <= 64
+// As in Bounds, the threads have equal shares of the roots, and there may be no threads.
+pub data Layout {
+  objects: ObjectCount,
+  fields: FieldCount,
+  roots: RootCount,
+  threads: ThreadCount = 0,
+}
+  where bits_needed(objects, fields, roots, threads) <= 64
+    and (threads == 0 or roots % threads == 0)
 
-pub fn bits_needed(objects: ObjectCount, fields: FieldCount, roots: RootCount) -> Int {
-  header_bits + ref_bits * roots + objects * (color_bits + ref_bits * fields)
+pub fn bits_needed(
+  objects: ObjectCount,
+  fields: FieldCount,
+  roots: RootCount,
+  threads: ThreadCount,
+) -> Int {
+  header_bits + ref_bits * roots + objects * (color_bits + ref_bits * fields) + threads
 }
 
 pub fn Layout.bounds(self) -> Bounds {
-  Bounds { objects: @objects, fields: @fields, roots: @roots }
+  Bounds { objects: @objects, fields: @fields, roots: @roots, threads: @threads }
+}
+
+pub inline fn Layout.roots_per_thread(self) -> Int { @roots / @threads }
+
+pub inline fn Layout.owner(self, root: Int) -> Int {
+  claim if 0 <= root < @roots { result == model.owner(root, @roots, @threads) }
+
+  root / @roots_per_thread()
 }
 
 pub inline fn Layout.record_bits(self) -> Int { color_bits + ref_bits * @fields }
@@ -108,7 +130,7 @@ pub inline fn Layout.record(self, state: State, object: Ref) -> u64 {
 
 pub inline fn Layout.paint(self, state: State, object: Ref, color: ColorCode) -> State {
   claim if 1 <= object <= @objects {
-    have_same_header(result, state)
+    @have_same_header(result, state)
       and @have_same_slots(result, state)
       and every each in 0..@objects + 1 {
         @color_of(result, each) == if each == object { color } else { @color_of(state, each) }
@@ -135,7 +157,7 @@ pub inline fn Layout.held(self, state: State, holder: Ref, index: Int) -> Ref {
 
 pub inline fn Layout.store(self, state: State, holder: Ref, index: Int, value: Ref) -> State {
   claim if @is_slot(holder, index) {
-    have_same_header(result, state)
+    @have_same_header(result, state)
       and @have_same_colors(result, state)
       and every each in 0..@objects + 1 {
         every i in 0..@width(each) {
@@ -162,6 +184,23 @@ pub inline fn with_marking(state: State) -> State {
   claim is_marking_in(result) and differ_within(result, state, 0, 1)
 
   state | marking_bit
+}
+
+pub inline fn is_scanned(state: State, thread: Int) -> Bool {
+  require 0 <= thread < 4
+  claim result == is_scanned_in(state, thread)
+
+  (state >> (63 - thread)) & 1 == 1
+}
+
+pub inline fn Layout.with_scanned(self, state: State, thread: Int, is_set: Bool) -> State {
+  require 0 <= thread < @threads
+  claim differ_within(result, state, 64 - @threads, 64)
+  claim every each in 0..@threads {
+    is_scanned_in(result, each) == if each == thread { is_set } else { is_scanned_in(state, each) }
+  }
+
+  (state & ~(u64(1) << (63 - thread))) | (u64(is_set) << (63 - thread))
 }
 
 pub inline fn has(refs: Refs, object: Ref) -> Bool {

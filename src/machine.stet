@@ -2,11 +2,11 @@
 // their plain form.
 part proofs/machine
 
-import ./barrier { Barrier, Holder, Scan, Target }
-import ./heap { Name, Slot, Step }
+import ./barrier { Barrier, Holder, Scan, Stack, Target }
+import ./heap { Name, Slot, Step, Writer }
 import ./layout {
-  ColorCode, Layout, Ref, Refs, State, black, cursor, free, gray, has, has_ref, have_same_header,
-  is_empty, is_marking, nil, overlap, take_first, without, white, with_cursor, with_if,
+  ColorCode, Layout, Ref, Refs, State, black, cursor, free, gray, has, has_ref, is_empty,
+  is_marking, is_scanned, nil, overlap, take_first, without, white, with_cursor, with_if,
   with_marking,
 }
 import ./model { World, holder_of, index_of, ref_of }
@@ -20,7 +20,9 @@ const targets_by_code: [Target; 4] = [:nil, :white, :gray, :black]
 
 pub type Machine {
   pub readonly layout: Layout,
-  marks: [Marks; 64],  // by the colors of the holder, the old target and the new one, 2 bits each
+  // By the writer's stack, and then the colors of the holder, the old target and the new one, which
+  // have 2 bits each.
+  marks: [Marks; 128],
   pub readonly new_color: ColorCode,
   pub readonly rescans_roots: Bool,
   pub readonly scan: Scan,
@@ -28,26 +30,43 @@ pub type Machine {
 }
   claim @new_color == model.code_of(@barrier.new_color)
   claim @rescans_roots == @barrier.rescans_roots and @scan == @barrier.scan
-  claim every i in 0..64 { are_marks(@marks[i], @barrier, i / 16, i / 4 % 4, i % 4) }
+  claim every i in 0..128 {
+    are_marks(
+      @marks[i],
+      @barrier,
+      if i < 64 { :scanned } else { :unscanned },
+      i / 16 % 4,
+      i / 4 % 4,
+      i % 4,
+    )
+  }
 
-pub spec fn are_marks(marks: Marks, barrier: Barrier, holder: Int, old: Int, new: Int) -> Bool {
-  marks.holder == model.calls_for(barrier, :holder, :scanned, holder, old, new)
-    and marks.old_target == model.calls_for(barrier, :old_target, :scanned, holder, old, new)
-    and marks.new_target == model.calls_for(barrier, :new_target, :scanned, holder, old, new)
+pub spec fn are_marks(
+  marks: Marks,
+  barrier: Barrier,
+  stack: Stack,
+  holder: Int,
+  old: Int,
+  new: Int,
+) -> Bool {
+  marks.holder == model.calls_for(barrier, :holder, stack, holder, old, new)
+    and marks.old_target == model.calls_for(barrier, :old_target, stack, holder, old, new)
+    and marks.new_target == model.calls_for(barrier, :new_target, stack, holder, old, new)
 }
 
 pub fn Machine.new(barrier: Barrier, layout: Layout) -> Machine {
   claim result.barrier == barrier and result.layout == layout
 
-  var marks = [Marks { holder: false, old_target: false, new_target: false }; 64]
+  var marks = [Marks { holder: false, old_target: false, new_target: false }; 128]
   for i, edit entry in marks {
-    holder = holders_by_code[i >> 4]
+    stack: Stack = if i < 64 { :scanned } else { :unscanned }
+    holder = holders_by_code[(i >> 4) & 3]
     old_target = targets_by_code[(i >> 2) & 3]
     new_target = targets_by_code[i & 3]
     entry = Marks {
-      holder: barrier.marks(:holder, :scanned, holder, old_target, new_target),
-      old_target: barrier.marks(:old_target, :scanned, holder, old_target, new_target),
-      new_target: barrier.marks(:new_target, :scanned, holder, old_target, new_target),
+      holder: barrier.marks(:holder, stack, holder, old_target, new_target),
+      old_target: barrier.marks(:old_target, stack, holder, old_target, new_target),
+      new_target: barrier.marks(:new_target, stack, holder, old_target, new_target),
     }
   }
 
@@ -67,10 +86,16 @@ pub fn Machine.new(barrier: Barrier, layout: Layout) -> Machine {
   }
 }
 
-pub inline fn Machine.marks_for(self, holder: ColorCode, old: ColorCode, new: ColorCode) -> Marks {
-  claim are_marks(result, @barrier, holder, old, new)
+pub inline fn Machine.marks_for(
+  self,
+  stack: Stack,
+  holder: ColorCode,
+  old: ColorCode,
+  new: ColorCode,
+) -> Marks {
+  claim are_marks(result, @barrier, stack, holder, old, new)
 
-  @marks[(holder << 4) | (old << 2) | new]
+  @marks[(Int(stack == :unscanned) << 6) | (holder << 4) | (old << 2) | new]
 }
 
 // Calls visit with each step that's allowed, and the state that it leads to. A new object takes the
@@ -95,23 +120,55 @@ pub inline fn Machine.add_steps(
 
   @add_collector_steps(state, edit found, visit)
 
-  reachable = @reachable(state)
+  if @layout.threads == 0 or not is_marking(state) {
+    @add_steps_by(state, :program, edit found, visit)
+    return
+  }
+
+  for thread in 0..@layout.threads {
+    invariant @has_grown(state, found, old found)
+    invariant every step: Step {
+      if @is_due(state, step) and thread_in(step) < thread { @is_listed(state, step, found) }
+    }
+
+    @add_steps_by(state, :thread(thread), edit found, visit)
+  }
+}
+
+inline fn Machine.add_steps_by(
+  self,
+  state: State,
+  writer: Writer,
+  edit found: List<State>,
+  visit: fn(Step, State),
+) {
+  proved require @world(state).can_act(writer)
+  claim @has_grown(state, found, old found)
+  claim every step: Step {
+    if @is_due_by(state, step, writer) { @is_listed(state, step, found) }
+  }
+
+  reachable = @reachable(@seen_by(state, writer))
   var unused = @colored(state, free)
   fresh = take_first(edit unused)
   for root in 0..@layout.roots {
     invariant @has_grown(state, found, old found)
     invariant every step: Step {
-      if @is_due(state, step) and comes_before(step, nil, root) { @is_listed(state, step, found) }
+      if @is_due_by(state, step, writer) and comes_before(step, nil, root) {
+        @is_listed(state, step, found)
+      }
     }
 
-    @add_writes(state, :root(root), reachable, fresh, edit found, visit)
+    if @has_root(writer, root) {
+      @add_writes(state, writer, :root(root), reachable, fresh, edit found, visit)
+    }
   }
 
   var holders = reachable
   while take_first(edit holders) is some(holder) {
     invariant @has_grown(state, found, old found) and is_within(holders, reachable)
     invariant every step: Step {
-      if @is_due(state, step) and not has_ref(holders, holder_in(step)) {
+      if @is_due_by(state, step, writer) and not has_ref(holders, holder_in(step)) {
         @is_listed(state, step, found)
       }
     }
@@ -121,10 +178,10 @@ pub inline fn Machine.add_steps(
       invariant every step: Step {
         is_done = not has_ref(holders, holder_in(step))
           and (holder_in(step) != holder or comes_before(step, holder, field))
-        if @is_due(state, step) and is_done { @is_listed(state, step, found) }
+        if @is_due_by(state, step, writer) and is_done { @is_listed(state, step, found) }
       }
 
-      @add_writes(state, :field(holder - 1, field), reachable, fresh, edit found, visit)
+      @add_writes(state, writer, :field(holder - 1, field), reachable, fresh, edit found, visit)
     }
   }
 }
@@ -154,6 +211,7 @@ pub fn Machine.is_doomed(self, state: State) -> Bool {
   is_marking(state)
     and cursor(state).0 == nil
     and is_empty(@colored(state, gray))
+    and @are_stacks_scanned(state)
     and not @needs_rescan(state)
     and overlap(@reachable(state), @colored(state, white))
 }
@@ -169,10 +227,13 @@ inline fn Machine.add_collector_steps(
     if @is_due(state, step) and slot_in(step) is none { @is_listed(state, step, found) }
   }
 
+  @add_stack_scans(state, edit found, visit)
+
   var grays = @colored(state, gray)
   (scanning, field) = cursor(state)
   if not is_marking(state) {
-    @add_step(state, :start, @mark_roots(state), edit found, visit)
+    next = if @layout.threads == 0 { @mark_roots(state) } else { with_marking(state) }
+    @add_step(state, :start, next, edit found, visit)
   } else if scanning != nil {
     next = @scan_field(state, scanning, field)
     @add_step(state, :scan_field(scanning - 1, field), next, edit found, visit)
@@ -193,16 +254,43 @@ inline fn Machine.add_collector_steps(
         @add_step(state, :scan_field(object - 1, 0), next, edit found, visit)
       }
     }
-  } else if @needs_rescan(state) {
-    @add_step(state, :rescan, @mark_roots(state), edit found, visit)
-  } else {
-    @add_step(state, :sweep, @sweep(state), edit found, visit)
+  } else if @are_stacks_scanned(state) {
+    if @needs_rescan(state) {
+      @add_step(state, :rescan, @mark_roots(state), edit found, visit)
+    } else {
+      @add_step(state, :sweep, @sweep(state), edit found, visit)
+    }
+  }
+}
+
+inline fn Machine.add_stack_scans(
+  self,
+  state: State,
+  edit found: List<State>,
+  visit: fn(Step, State),
+) {
+  claim @has_grown(state, found, old found)
+  claim every thread: Int {
+    if @is_due(state, :scan_stack(thread)) { @is_listed(state, :scan_stack(thread), found) }
+  }
+
+  if not is_marking(state) or cursor(state).0 != nil { return }
+  for thread in 0..@layout.threads {
+    invariant @has_grown(state, found, old found)
+    invariant every done in 0..thread {
+      if @is_due(state, :scan_stack(done)) { @is_listed(state, :scan_stack(done), found) }
+    }
+
+    if not is_scanned(state, thread) {
+      @add_step(state, :scan_stack(thread), @scan_stack(state, thread), edit found, visit)
+    }
   }
 }
 
 inline fn Machine.add_writes(
   self,
   state: State,
+  writer: Writer,
   slot: Slot,
   reachable: Refs,
   fresh: Ref?,
@@ -210,14 +298,14 @@ inline fn Machine.add_writes(
   visit: fn(Step, State),
 ) {
   proved require if @is_valid(state) {
-    @world(state).can_write(:program, slot)
-      and @are_reached(state, reachable)
+    @world(state).can_write(writer, slot)
+      and @are_reached(@world(state).seen_by(writer), reachable)
       and @is_first_free(state, fresh)
   }
 
   claim @has_grown(state, found, old found)
   claim every step: Step {
-    if @is_due(state, step) and slot_in(step) == slot { @is_listed(state, step, found) }
+    if @is_due_by(state, step, writer) and slot_in(step) == slot { @is_listed(state, step, found) }
   }
 
   (holder, index) = match slot {
@@ -225,45 +313,85 @@ inline fn Machine.add_writes(
     :field(name, field) => (name + 1, field)
   }
 
-  proof model.reaches_nil(@world(state))
+  stack = @stack_of(state, writer)
+  spec view = @world(state).seen_by(writer)
+  proof model.reaches_nil(view)
   prove every name: Name {
-    if @is_due(state, :write(:program, slot, name)) {
-      0 <= name < 7 and has_ref(reachable, name + 1)
-    }
+    if @is_due(state, :write(writer, slot, name)) { 0 <= name < 7 and has_ref(reachable, name + 1) }
   } by {
-    model.reached_exists(@world(state), @barrier, @layout.bounds(), name + 1)
+    model.view_is_valid(@world(state), @barrier, @layout.bounds(), writer)
+    model.reached_exists(view, @barrier, @layout.bounds(), name + 1)
   }
 
   @add_step(
     state,
-    :write(:program, slot, none),
-    @write(state, holder, index, nil),
+    :write(writer, slot, none),
+    @write(state, stack, holder, index, nil),
     edit found,
     visit,
   )
   var values = reachable
   while take_first(edit values) is some(value) {
     invariant @has_grown(state, found, old found) and is_within(values, reachable)
-    invariant if @is_valid(state) { @is_listed(state, :write(:program, slot, none), found) }
+    invariant if @is_valid(state) { @is_listed(state, :write(writer, slot, none), found) }
     invariant every name in 0..7 {
       is_done = has_ref(reachable, name + 1) and not has_ref(values, name + 1)
-      if @is_valid(state) and is_done { @is_listed(state, :write(:program, slot, name), found) }
+      if @is_valid(state) and is_done { @is_listed(state, :write(writer, slot, name), found) }
     }
 
-    next = @write(state, holder, index, value)
-    @add_step(state, :write(:program, slot, value - 1), next, edit found, visit)
+    next = @write(state, stack, holder, index, value)
+    @add_step(state, :write(writer, slot, value - 1), next, edit found, visit)
   }
 
   if fresh is some(new) {
     grown = @paint(state, new, if is_marking(state) { @new_color } else { white })
     @add_step(
       state,
-      :allocate(:program, slot, new - 1),
-      @write(grown, holder, index, new),
+      :allocate(writer, slot, new - 1),
+      @write(grown, stack, holder, index, new),
       edit found,
       visit,
     )
   }
+}
+
+inline fn Machine.has_root(self, writer: Writer, root: Int) -> Bool {
+  if writer is :thread(thread) { @layout.owner(root) == thread } else { true }
+}
+
+// The same state, but for nil in the other threads' roots.
+inline fn Machine.seen_by(self, state: State, writer: Writer) -> State {
+  claim @shows(result, @world(state).seen_by(writer))
+  claim if @layout.is_in_range(state) { @layout.is_in_range(result) }
+
+  proof model.view_shows(@world(state), @layout.bounds(), writer)
+  var seen = state
+  for root in 0..@layout.roots {
+    invariant @layout.differ_only_in(seen, state, nil) and every i in 0..@layout.roots {
+      is_hidden = i < root and not @world(state).has_root(writer, i)
+      @layout.held_by(seen, nil, i) == if is_hidden { nil } else { @layout.held_by(state, nil, i) }
+    }
+
+    if not @has_root(writer, root) { seen = @layout.store(seen, nil, root, nil) }
+  }
+
+  seen
+}
+
+inline fn Machine.stack_of(self, state: State, writer: Writer) -> Stack {
+  claim if @world(state).can_act(writer) { result == @world(state).stack_of(writer) }
+
+  if writer is :thread(thread) and not is_scanned(state, thread) { :unscanned } else { :scanned }
+}
+
+inline fn Machine.are_stacks_scanned(self, state: State) -> Bool {
+  claim result == every thread in 0..@layout.threads { @world(state).is_scanned(thread) }
+
+  for thread in 0..@layout.threads {
+    if not is_scanned(state, thread) { return false }
+  }
+
+  true
 }
 
 inline fn Machine.paint(self, state: State, object: Ref, color: ColorCode) -> State {
@@ -273,34 +401,68 @@ inline fn Machine.paint(self, state: State, object: Ref, color: ColorCode) -> St
 }
 
 // The holder is nil for a root.
-inline fn Machine.write(self, state: State, holder: Ref, index: Int, value: Ref) -> State {
+inline fn Machine.write(
+  self,
+  state: State,
+  stack: Stack,
+  holder: Ref,
+  index: Int,
+  value: Ref,
+) -> State {
   claim if @layout.is_in_range(state)
       and @layout.is_slot(holder, index)
       and value <= @layout.objects {
-    @shows(result, @world(state).written(@barrier, :scanned, holder, index, value))
+    @shows(result, @world(state).written(@barrier, stack, holder, index, value))
   }
 
   next = @layout.store(state, holder, index, value)
   if not is_marking(state) { return next }
-  @run_barrier(next, holder, @layout.held(state, holder, index), value)
+  @run_barrier(next, stack, holder, @layout.held(state, holder, index), value)
 }
 
-inline fn Machine.run_barrier(self, state: State, holder: Ref, old: Ref, new: Ref) -> State {
+inline fn Machine.run_barrier(
+  self,
+  state: State,
+  stack: Stack,
+  holder: Ref,
+  old: Ref,
+  new: Ref,
+) -> State {
   claim if max(holder, max(old, new)) <= @layout.objects and layout.is_marking_in(state) {
     @is_recolored(result, state) and every object in 0..@layout.objects + 1 {
       @layout.color_of(result, object)
-        == @world(state).color_after_write(@barrier, :scanned, holder, old, new, object)
+        == @world(state).color_after_write(@barrier, stack, holder, old, new, object)
     }
   }
 
   var next = state
   old_color = @color(state, old)
   new_color = @color(state, new)
-  marks = @marks_for(@color(state, holder), old_color, new_color)
+  marks = @marks_for(stack, @color(state, holder), old_color, new_color)
   if marks.old_target and old_color == white { next = @layout.paint(next, old, gray) }
   if marks.new_target and new_color == white { next = @layout.paint(next, new, gray) }
   if marks.holder and holder != nil { next = @layout.paint(next, holder, gray) }
   next
+}
+
+fn Machine.scan_stack(self, state: State, thread: Int) -> State {
+  claim if @layout.is_in_range(state) { @shows(result, @world(state).with_stack_scanned(thread)) }
+
+  spec view = @world(state).seen_by(:thread(thread))
+  proof model.view_shows(@world(state), @layout.bounds(), :thread(thread))
+  var next = state
+  for root in 0..@layout.roots {
+    invariant if @layout.is_in_range(state) {
+      @is_recolored(next, state) and every object in 0..@layout.objects + 1 {
+        is_held = any i in 0..root { view.held(nil, i) == object }
+        @layout.color_of(next, object) == @world(state).shade_if(is_held, object)
+      }
+    }
+
+    if @layout.owner(root) == thread { next = @shade(next, @layout.held(state, nil, root)) }
+  }
+
+  @layout.with_scanned(next, thread, true)
 }
 
 fn Machine.scan_whole(self, state: State, object: Ref) -> State {
@@ -374,7 +536,7 @@ fn Machine.sweep(self, state: State) -> State {
   kept = @colored(state, black)
   var next = @copy_kept(state, 0, nil, @layout.roots, kept)
   for object in 1..@layout.objects + 1 {
-    invariant have_same_header(next, 0)
+    invariant @layout.have_same_header(next, 0)
     invariant every each in 0..@layout.objects + 1 {
       @layout.color_of(next, each)
         == if each < object and has_ref(kept, each) { white } else { free }
@@ -416,7 +578,7 @@ inline fn Machine.copy_kept(
 }
 
 fn Machine.reachable(self, state: State) -> Refs {
-  claim if @layout.is_in_range(state) { @are_reached(state, result) }
+  claim if @layout.is_in_range(state) { @are_reached(@world(state), result) }
 
   spec world = @world(state)
   proof model.reaches_nil(world)

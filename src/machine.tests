@@ -1,12 +1,9 @@
 import random
 import ./heap { Heap }
 import ./plain
+import ./samples
 
-test "a random walk has the same steps and results as on a plain heap" (
-  barrier: Barrier,
-  layout: Layout,
-  seed: u64,
-) {
+fn expect_same_walk(barrier: Barrier, layout: Layout, seed: u64) {
   machine = Machine.new(barrier, layout)
   var rng = random.new(seed), heap = Heap.empty(layout.bounds()), state: State = 0
   for _ in 0..40 {
@@ -26,4 +23,23 @@ test "a random walk has the same steps and results as on a plain heap" (
     heap.apply(barrier, step)
     state = next
   }
+}
+
+test "a random walk has the same steps and results as on a plain heap" (
+  barrier: Barrier,
+  layout: Layout,
+  seed: u64,
+) {
+  set_time_limit(120s)
+  expect_same_walk(barrier, Layout { ..layout, threads: 0 }, seed)
+}
+
+test "so does one that may have threads" (barrier: Barrier, layout: Layout, seed: u64) {
+  set_time_limit(120s)
+  expect_same_walk(barrier, layout, seed)
+}
+
+test "so does one whose threads take the last bits of a state" (barrier: Barrier, seed: u8) {
+  set_time_limit(120s)
+  expect_same_walk(barrier, samples.fullest[Int(seed) % samples.fullest.size], u64(seed))
 }

@@ -196,7 +196,7 @@ table exit_code(verdict: Verdict) -> u8 {
 }
 
 fn read_layout(options: Options) -> Layout {
-  bits = bits_needed(options.objects, options.fields, options.roots)
+  bits = bits_needed(options.objects, options.fields, options.roots, 0)
   if bits > 64 {
     fail Refusal { message: "these bounds need {bits} bits a state, and the most is 64" }
   }

@@ -7,8 +7,8 @@ part proofs/merging
 
 import ./keys { Numbering, is_key_for, no_root, sorted_roots }
 import ./layout {
-  Layout, State, color_bits, cursor_at, differ_within, have_same_header, is_marking_in, nil,
-  ref_bits, root_at, stays_in_record, three_bits, two_bits,
+  Layout, State, color_bits, cursor_at, differ_within, is_marking_in, nil, ref_bits, root_at,
+  stays_in_record, three_bits, two_bits,
 }
 import ./renaming
 

@@ -1,6 +1,6 @@
 // Slow and obvious versions, for the tests of the packed code.
 import ./barrier { Barrier, Color }
-import ./heap { Bounds, Heap, Name, Object, Slot, Step }
+import ./heap { Bounds, Heap, Name, Object, Slot, Step, Writer }
 import ./layout { Layout, State }
 
 pub fn numbers_below(count: Int) -> List<Int> { List.filled_by(count, i => i) }
@@ -18,11 +18,19 @@ pub fn allowed_steps(heap: Heap, barrier: Barrier) -> List<Step> {
     }
   }
 
-  for slot in slots {
-    steps.push(:write(:program, slot, none))
-    for name in names { steps.push(:write(:program, slot, name)) }
-    if names.first_where(name => not heap.objects.has(name)) is some(fresh) {
-      steps.push(:allocate(:program, slot, fresh))
+  var writers: List<Writer> = [:program]
+  for thread in 0..heap.bounds.threads {
+    steps.push(:scan_stack(thread))
+    writers.push(:thread(thread))
+  }
+
+  for writer in writers {
+    for slot in slots {
+      steps.push(:write(writer, slot, none))
+      for name in names { steps.push(:write(writer, slot, name)) }
+      if names.first_where(name => not heap.objects.has(name)) is some(fresh) {
+        steps.push(:allocate(writer, slot, fresh))
+      }
     }
   }
 
@@ -44,6 +52,12 @@ pub fn can_lose_object(heap: Heap, barrier: Barrier) -> Bool {
 // Reads the bits one part after another, in the order that layout.stet gives.
 pub fn unpack(layout: Layout, state: State) -> Heap {
   var heap = Heap.empty(layout.bounds()), rest = state
+  for thread, edit is_scanned in heap.scanned {
+    bit = u64(1) << (63 - thread)
+    is_scanned = rest >= bit
+    rest %= bit
+  }
+
   heap.is_marking = take_bits(edit rest, 1) == 1
   scanning = take_reference(edit rest)
   next_field = take_bits(edit rest, 2)
@@ -125,6 +139,7 @@ fn orders_of(names: List<Name>) -> List<List<Name>> {
 // All that's in a heap, with the objects in this order, and each named by its place in it.
 fn describe(heap: Heap, order: [Name]) -> List<Int> {
   var parts: List<Int> = [Int(heap.is_marking)]
+  for is_scanned in heap.scanned { parts.push(Int(is_scanned)) }
   parts.extend(
     if heap.cursor is some((name, field)) { [place_in(order, name), field] } else { [-1, -1] }
   )

@@ -7,8 +7,8 @@
 // result is kept.
 import ./keys { Numbering, is_key_for, no_root, sorted_roots }
 import ./layout {
-  Layout, Ref, Refs, State, color_bits, cursor, each_ref, free, has, has_ref, have_same_header, nil,
-  read_ref, ref_bits, root_at, with_cursor, with_if,
+  Layout, Ref, Refs, State, color_bits, cursor, each_ref, free, has, has_ref, nil, read_ref,
+  ref_bits, root_at, with_cursor, with_if,
 }
 
 // A byte for each Ref: 32 for each root that holds it, plus 31, less one for each field that does.
@@ -175,7 +175,7 @@ inline fn renamed(layout: Layout, state: State, new_refs: [Ref; 8]) -> State {
 }
 
 inline fn with_renamed_roots(layout: Layout, state: State, new_refs: [Ref; 8]) -> State {
-  claim have_same_header(result, state)
+  claim layout.have_same_header(result, state)
     and numbering(new_refs).has_renamed_roots(layout, result, state)
 
   (a, b, c, d) = sorted_roots(
@@ -188,7 +188,7 @@ inline fn with_renamed_roots(layout: Layout, state: State, new_refs: [Ref; 8]) -
   sorted = [a, b, c, d]
   var key = state
   for root in 0..layout.roots {
-    invariant have_same_header(key, state)
+    invariant layout.have_same_header(key, state)
       and every i in 0..root { layout.held_by(key, nil, i) == sorted[i] }
 
     key = layout.store(key, nil, root, Int(sorted[root]))

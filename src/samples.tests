@@ -3,6 +3,14 @@ import random
 import ./layout { Layout, State, cursor, marking_bit, read_ref, root_at, with_cursor, write_ref }
 import ./plain
 
+// These have threads, and few bits to spare or none.
+pub const fullest = [
+  Layout { objects: 6, fields: 2, roots: 3, threads: 1 },
+  Layout { objects: 4, fields: 3, roots: 4, threads: 2 },
+  Layout { objects: 4, fields: 3, roots: 3, threads: 3 },
+  Layout { objects: 3, fields: 4, roots: 4, threads: 4 },
+]
+
 // The smaller `variety` is, the more the objects look alike, and the more ranks tie.
 pub fn random_state(layout: Layout, variety: Int, edit rng: random.Rng) -> State {
   live = (rng.below(layout.objects + 1) + layout.objects + 1) / 2

@@ -121,9 +121,11 @@ fn Budget.new(layout: Layout, memory_bytes: Size) -> Budget {
   }
 }
 
-// Each slot can be given nil or any object, old or new, and each object can be scanned.
+// Each slot can be given nil or any object, old or new, a field by each thread, and each object
+// and stack can be scanned.
 fn most_steps(layout: Layout) -> Int {
-  (layout.roots + layout.objects * layout.fields) * (layout.objects + 1) + layout.objects
+  slots = layout.roots + max(layout.threads, 1) * layout.objects * layout.fields
+  slots * (layout.objects + 1) + layout.objects + layout.threads
 }
 
 fn Search.new(graph: Graph, memory_bytes: Size) -> Search {

@@ -51,6 +51,22 @@ test "it agrees with a plain search" (extra: Barrier, base: Base, tiny: Tiny) {
   }
 }
 
+table TinyThreaded | layout: Layout {
+  one_thread       | Layout { objects: 2, fields: 1, roots: 2, threads: 1 }
+  two_threads      | Layout { objects: 2, fields: 1, roots: 2, threads: 2 }
+  three_threads    | Layout { objects: 1, fields: 2, roots: 3, threads: 3 }
+  two_each         | Layout { objects: 1, fields: 1, roots: 4, threads: 2 }
+}
+
+test "it agrees with a plain search on threads" (extra: Barrier, base: Base, tiny: TinyThreaded) {
+  set_time_limit(120s)
+  barrier = with_base(extra, base)
+  expected = plain.explore(barrier, tiny.layout.bounds())
+  apart = run(barrier, tiny.layout, plenty, merges: false)
+  expect shortest(apart) == expected.shortest
+  if expected.shortest is none { expect apart.states == expected.heaps.size }
+}
+
 // These are too large for the plain search.
 table Small  | layout: Layout {
   long_chain | Layout { objects: 4, fields: 1, roots: 1 }

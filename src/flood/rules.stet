@@ -1,5 +1,6 @@
 // What each step does to a coloring, and the tables that do it to whole sets of them. The steps are
-// proved to leave the model's colors, and the tables are only tested.
+// proved to leave the model's colors, and the tables are only tested. The flood has no threads, so
+// every writer's stack has been scanned.
 part proofs/rules
 
 import parallel
@@ -152,12 +153,12 @@ pub fn can_roots_move_freely(machine: Machine) -> Bool {
 
 inline fn ever_marks(machine: Machine, holder: ColorCode, test: fn(Marks) -> Bool) -> Bool {
   claim result == any old in 0..4 {
-    any new in 0..4 { test(machine.marks_for(holder, old, new)) }
+    any new in 0..4 { test(machine.marks_for(:scanned, holder, old, new)) }
   }
 
   for old in 0..4 {
     for new in 0..4 {
-      if test(machine.marks_for(holder, old, new)) { return true }
+      if test(machine.marks_for(:scanned, holder, old, new)) { return true }
     }
   }
 
@@ -228,7 +229,7 @@ inline fn written(machine: Machine, before: Coloring, holder: Ref, old: Ref, new
 
   if not before.is_marking { return before }
 
-  marks = machine.marks_for(before.color(holder), before.color(old), before.color(new))
+  marks = machine.marks_for(:scanned, before.color(holder), before.color(old), before.color(new))
   var after = before
   if marks.old_target { after = shaded(after, old) }
   if marks.new_target { after = shaded(after, new) }

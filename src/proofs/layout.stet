@@ -6,6 +6,7 @@ pub spec fn Layout.world(self, state: State) -> World {
 
   claim result.has_size(@bounds()) and result.is_marking == is_marking_in(state)
   claim result.scanning == three_bits(state, cursor_at) and result.next_field == two_bits(state, 4)
+  claim every thread in 0..@threads { result.is_scanned(thread) == is_scanned_in(state, thread) }
   claim every object in 0..@objects + 1 { result.color(object) == @color_of(state, object) }
   claim every holder in 0..@objects + 1 {
     every index in 0..@width(holder) {
@@ -22,7 +23,7 @@ pub spec fn Layout.world(self, state: State) -> World {
     slots: numbers.map(holder => {
       range_list(0, @width(holder)).map(index => @held_by(state, holder, index))
     }),
-    scanned: [],
+    scanned: range_list(0, @threads).map(thread => is_scanned_in(state, thread)),
   }
 }
 
@@ -52,7 +53,7 @@ pub spec fn Layout.held_by(self, state: State, holder: Int, index: Int) -> Int {
 pub spec fn Layout.record_at(self, object: Int) -> Int {
   opaque
 
-  claim if 1 <= object <= @objects { 6 + 3 * @roots <= result <= 62 - 3 * @fields }
+  claim if 1 <= object <= @objects { 6 + 3 * @roots <= result <= 62 - 3 * @fields - @threads }
 
   6 + 3 * @roots + (object - 1) * (2 + 3 * @fields)
 }
@@ -65,6 +66,12 @@ pub spec fn is_marking_in(state: State) -> Bool {
   opaque
 
   state & 1 == 1
+}
+
+pub spec fn is_scanned_in(state: State, thread: Int) -> Bool {
+  opaque
+
+  0 <= thread < 4 and (state >> (63 - thread)) & 1 == 1
 }
 
 pub spec fn three_bits(state: State, at: Int) -> Int {
@@ -86,6 +93,9 @@ pub spec fn two_bits(state: State, at: Int) -> Int {
 // Only the bits in this range may differ.
 pub spec fn differ_within(a: State, b: State, from: Int, to: Int) -> Bool {
   (from == 0 or is_marking_in(a) == is_marking_in(b))
+    and (every thread in 0..4 {
+      if to <= 63 - thread { is_scanned_in(a, thread) == is_scanned_in(b, thread) }
+    })
     and (every at in 0..64 {
       if at + 3 <= from or to <= at { three_bits(a, at) == three_bits(b, at) }
     })
@@ -94,10 +104,15 @@ pub spec fn differ_within(a: State, b: State, from: Int, to: Int) -> Bool {
     })
 }
 
-pub spec fn have_same_header(a: State, b: State) -> Bool {
+pub spec fn Layout.have_same_header(self, a: State, b: State) -> Bool {
   is_marking_in(a) == is_marking_in(b)
     and three_bits(a, cursor_at) == three_bits(b, cursor_at)
     and two_bits(a, 4) == two_bits(b, 4)
+    and @have_same_stacks(a, b)
+}
+
+pub spec fn Layout.have_same_stacks(self, a: State, b: State) -> Bool {
+  every thread in 0..@threads { is_scanned_in(a, thread) == is_scanned_in(b, thread) }
 }
 
 pub spec fn Layout.have_same_slots(self, a: State, b: State) -> Bool {
@@ -125,6 +140,7 @@ proof fn records_are_apart(layout: Layout, a: Int, b: Int) {
 
 pub proof fn zero_is_blank() {
   claim not is_marking_in(0)
+    and (every thread in 0..4 { not is_scanned_in(0, thread) })
     and every at in 0..64 { three_bits(0, at) == 0 and two_bits(0, at) == 0 }
 }
 
@@ -134,7 +150,7 @@ pub proof fn no_refs() {
 
 // Only this object's color and fields may differ.
 pub spec fn Layout.differ_only_in(self, a: State, b: State, object: Int) -> Bool {
-  have_same_header(a, b) and every other in 0..@objects + 1 {
+  @have_same_header(a, b) and every other in 0..@objects + 1 {
     other == object
       or (@color_of(a, other) == @color_of(b, other) and every index in 0..@width(other) {
         @held_by(a, other, index) == @held_by(b, other, index)

@@ -21,6 +21,10 @@ pub spec fn Machine.is_due(self, state: State, step: Step) -> Bool {
   @is_valid(state) and symmetry.is_first_choice(@world(state), @barrier, step)
 }
 
+spec fn Machine.is_due_by(self, state: State, step: Step, writer: Writer) -> Bool {
+  @is_due(state, step) and writer_in(step) == writer
+}
+
 // The step leads back to the state, or to one in the list.
 pub spec fn Machine.is_listed(self, state: State, step: Step, found: [State]) -> Bool {
   opaque
@@ -64,17 +68,25 @@ spec fn slot_in(step: Step) -> Slot? {
   }
 }
 
+spec fn writer_in(step: Step) -> Writer? {
+  match step {
+    :write(writer, _, _) | :allocate(writer, _, _) => writer
+    else => none
+  }
+}
+
+// This is -1 if it isn't a thread's.
+spec fn thread_in(step: Step) -> Int {
+  if writer_in(step) is some(:thread(thread)) { thread } else { -1 }
+}
+
 spec fn holder_in(step: Step) -> Int {
   if slot_in(step) is some(slot) { holder_of(slot) } else { nil }
 }
 
-// It's the collector's, or else it writes to an earlier slot of this holder.
+// It writes to an earlier slot of this holder.
 spec fn comes_before(step: Step, holder: Int, index: Int) -> Bool {
-  if slot_in(step) is some(slot) {
-    holder_of(slot) == holder and index_of(slot) < index
-  } else {
-    true
-  }
+  slot_in(step) is some(slot) and holder_of(slot) == holder and index_of(slot) < index
 }
 
 spec fn Machine.shows(self, state: State, world: World) -> Bool {
@@ -82,12 +94,12 @@ spec fn Machine.shows(self, state: State, world: World) -> Bool {
 }
 
 spec fn Machine.is_recolored(self, next: State, state: State) -> Bool {
-  have_same_header(next, state) and @layout.have_same_slots(next, state)
+  @layout.have_same_header(next, state) and @layout.have_same_slots(next, state)
 }
 
-spec fn Machine.are_reached(self, state: State, refs: Refs) -> Bool {
+spec fn Machine.are_reached(self, world: World, refs: Refs) -> Bool {
   every each in 0..32 {
-    has_ref(refs, each) == (1 <= each <= @layout.objects and @world(state).reaches(each))
+    has_ref(refs, each) == (1 <= each <= @layout.objects and world.reaches(each))
   }
 }
 
@@ -112,7 +124,7 @@ spec fn Machine.has_copied(
   count: Int,
   kept: Refs,
 ) -> Bool {
-  have_same_header(next, to)
+  @layout.have_same_header(next, to)
     and @layout.have_same_colors(next, to)
     and every each in 0..@layout.objects + 1 {
       every i in 0..@layout.width(each) {
