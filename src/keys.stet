@@ -3,7 +3,8 @@
 import ./layout { Layout, State, cursor_at, is_marking_in, nil, three_bits, two_bits }
 import ./symmetry { Names, count_among }
 
-// The key differs from the state only in the names of its objects and roots.
+// The key differs from the state only in the names of its objects, its threads, and the roots
+// within a thread. Without threads, any two roots can trade names.
 pub spec fn is_key_for(layout: Layout, key: State, state: State) -> Bool {
   opaque
 
@@ -11,8 +12,13 @@ pub spec fn is_key_for(layout: Layout, key: State, state: State) -> Bool {
     or symmetry.are_alike(layout.world(state), layout.world(key), layout.bounds())
 }
 
-// Sorts what the roots hold. A root that doesn't exist has to be given no_root, which goes last.
-pub inline fn sorted_roots(a: u16, b: u16, c: u16, d: u16) -> (u16, u16, u16, u16) {
+// The roots are sorted unless they belong to threads, which stack_order.stet sees to afterward. A
+// root that doesn't exist has to be given no_root, which goes last.
+pub inline fn placed_roots(layout: Layout, a: u16, b: u16, c: u16, d: u16) -> (u16, u16, u16, u16) {
+  if layout.threads == 0 { sorted_roots(a, b, c, d) } else { (a, b, c, d) }
+}
+
+inline fn sorted_roots(a: u16, b: u16, c: u16, d: u16) -> (u16, u16, u16, u16) {
   claim result.0 <= result.1 <= result.2 <= result.3
   claim every value in 0..9 {
     count_among(4, result.0, result.1, result.2, result.3, value)

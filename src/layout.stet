@@ -193,6 +193,8 @@ pub inline fn is_scanned(state: State, thread: Int) -> Bool {
   (state >> (63 - thread)) & 1 == 1
 }
 
+pub inline fn Layout.stack_bits(self) -> State { ~(u64.max_value() >> @threads) }
+
 pub inline fn Layout.with_scanned(self, state: State, thread: Int, is_set: Bool) -> State {
   require 0 <= thread < @threads
   claim differ_within(result, state, 64 - @threads, 64)

@@ -5,12 +5,13 @@
 // the order open go to renaming.stet. Whether a state does is the same for all of its renamings.
 part proofs/merging
 
-import ./keys { Numbering, is_key_for, no_root, sorted_roots }
+import ./keys { Numbering, is_key_for, no_root, placed_roots }
 import ./layout {
   Layout, State, color_bits, cursor_at, differ_within, is_marking_in, nil, ref_bits, root_at,
   stays_in_record, three_bits, two_bits,
 }
 import ./renaming
+import ./stack_order
 
 const lanes = 16
 
@@ -42,10 +43,12 @@ pub simd fn replace_with_keys(layout: Layout, edit states: [State]) {
     for k in 0..count {
       invariant has_keys_up_to(layout, states, old states, start + k)
 
-      states[start + k] = if is_open[k] == 0 {
-        renamed[k]
-      } else {
+      states[start + k] = if is_open[k] != 0 {
         renaming.canonical(layout, group[k])
+      } else if layout.threads > 0 {
+        stack_order.sorted(layout, renamed[k])
+      } else {
+        renamed[k]
       }
     }
   }
@@ -238,10 +241,13 @@ inline fn headers_and_roots(
 
   var roots = zeros, started = [State(0); lanes]
   for k in 0..lanes {
-    roots[k] = packed_roots(held[0][k], held[1][k], held[2][k], held[3][k])
+    roots[k] = packed_roots(layout, held[0][k], held[1][k], held[2][k], held[3][k])
   }
 
-  for k in 0..lanes { started[k] = start_of_key(group[k], scanning[k], roots[k]) }
+  for k in 0..lanes {
+    started[k] = start_of_key(layout, group[k], scanning[k], roots[k])
+  }
+
   prove every k in 0..lanes {
     is_built_up_to(layout, numbering(layout, new_refs, k), started[k], group[k], 1)
   } by {
@@ -261,8 +267,8 @@ inline fn headers_and_roots(
 }
 
 // The mask turns no_root into nil.
-inline fn packed_roots(a: u16, b: u16, c: u16, d: u16) -> u16 {
-  sorted = sorted_roots(a, b, c, d)
+inline fn packed_roots(layout: Layout, a: u16, b: u16, c: u16, d: u16) -> u16 {
+  sorted = placed_roots(layout, a, b, c, d)
   four_refs(sorted.0, sorted.1, sorted.2, sorted.3)
 }
 
@@ -270,9 +276,11 @@ inline fn four_refs(a: u16, b: u16, c: u16, d: u16) -> u16 {
   (a & 7) | ((b & 7) << 3) | ((c & 7) << 6) | ((d & 7) << 9)
 }
 
-inline fn start_of_key(state: State, scanning: u16, roots: u16) -> State {
+inline fn start_of_key(layout: Layout, state: State, scanning: u16, roots: u16) -> State {
   header_mask = ((u64(1) << root_at(0)) - 1) ^ (7 << cursor_at)
-  (state & header_mask) | (u64(scanning) << cursor_at) | (u64(roots) << root_at(0))
+  (state & (header_mask | layout.stack_bits()))
+    | (u64(scanning) << cursor_at)
+    | (u64(roots) << root_at(0))
 }
 
 inline fn renamed_record(layout: Layout, original: Row, new_refs: Rows) -> Row {

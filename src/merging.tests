@@ -1,6 +1,6 @@
 import random
 import ./plain
-import ./samples { random_state, shuffled }
+import ./samples { Threaded, random_state, shuffled }
 
 fn keys_of(layout: Layout, states: [State]) -> List<State> {
   var keys = copy states
@@ -24,6 +24,20 @@ test "a key is a renaming of its state, and the same for all of them" (
   expect keys_of(layout, renamed.reversed()) == keys.reversed()
   for i, key in keys {
     expect renaming.canonical(layout, key) == renaming.canonical(layout, states[i])
+  }
+}
+
+test "with threads, two states have the same key just if they have the same shape" (
+  threaded: Threaded,
+  seed: u64,
+) {
+  layout = threaded.layout
+  var rng = random.new(seed)
+  states = List.filled_by(40, i => random_state(layout, 1 + i % 3, edit rng))
+  keys = keys_of(layout, states)
+  expect keys_of(layout, states.map(state => shuffled(layout, state, edit rng))) == keys
+  for i, key in keys[..3] {
+    expect plain.shape(plain.unpack(layout, key)) == plain.shape(plain.unpack(layout, states[i]))
   }
 }
 

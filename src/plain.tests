@@ -119,16 +119,31 @@ pub fn explore(barrier: Barrier, bounds: Bounds) -> Explored {
   Explored { shortest: none, heaps }
 }
 
-// Two heaps have the same shape if they differ only in the names of their objects and roots.
+// Two heaps have the same shape if they differ only in the names of their objects and threads, and
+// of the roots within a thread.
 pub fn shape(heap: Heap) -> List<Int> {
   var descriptions = List<List<Int>>()
   for order in orders_of(heap.objects.keys()) {
-    var renamed = copy heap
-    renamed.roots.sort_by(held => place_in(order, held))
-    descriptions.push(describe(renamed, order))
+    descriptions.push(describe(with_sorted_roots(heap, order), order))
   }
 
   descriptions.min() else panic("there's always an order")
+}
+
+fn with_sorted_roots(heap: Heap, order: [Name]) -> Heap {
+  size = heap.bounds.roots / max(heap.bounds.threads, 1)
+  stacks = heap.roots.chunks(size).map(roots => roots.sorted_by(held => place_in(order, held)))
+  if heap.bounds.threads == 0 { return Heap { ..heap, roots: stacks[0] } }
+
+  threads = numbers_below(heap.bounds.threads).sorted_by(thread => {
+    (heap.scanned[thread], stacks[thread].map(held => place_in(order, held)))
+  })
+
+  Heap {
+    ..heap,
+    roots: threads.flat_map(thread => stacks[thread]),
+    scanned: threads.map(thread => heap.scanned[thread]),
+  }
 }
 
 fn orders_of(names: List<Name>) -> List<List<Name>> {

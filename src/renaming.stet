@@ -1,15 +1,16 @@
-// Picks one state to stand for all those that differ from it only in the names of their objects and
-// roots. Fields keep their order. This handles any state, and merging.stet handles most of them
-// faster.
+// Picks one state to stand for all those that differ from it only in the names of their objects,
+// threads and roots. Fields keep their order. This handles any state, and merging.stet handles most
+// of them faster.
 //
 // A walk from one object names all that it reaches, so the only choice is where to start each walk.
 // That's made by a rank that doesn't depend on names. If ranks tie, each is tried, and the smallest
 // result is kept.
-import ./keys { Numbering, is_key_for, no_root, sorted_roots }
+import ./keys { Numbering, is_key_for, no_root, placed_roots }
 import ./layout {
   Layout, Ref, Refs, State, color_bits, cursor, each_ref, free, has, has_ref, nil, read_ref,
   ref_bits, root_at, with_cursor, with_if,
 }
+import ./stack_order
 
 // A byte for each Ref: 32 for each root that holds it, plus 31, less one for each field that does.
 // Objects that few fields hold make good starts, since no other walk would name them.
@@ -81,9 +82,16 @@ inline fn Naming.best_starts(self, layout: Layout, state: State, weights: Weight
 }
 
 // Swapping two objects of the same weight changes nothing if they're alike and no field holds them.
-// Garbage is often like that, and trying each order of it would take factorial time.
+// Garbage is often like that, and trying each order of it would take factorial time. With threads,
+// no root may hold them either, since it matters whose root it is.
 inline fn are_twins(layout: Layout, state: State, weights: Weights, a: Ref, b: Ref) -> Bool {
-  weight(weights, a) & 31 == 31 and layout.record(state, a) == layout.record(state, b)
+  is_loose = if layout.threads > 0 {
+    weight(weights, a) == 31
+  } else {
+    weight(weights, a) & 31 == 31
+  }
+
+  is_loose and layout.record(state, a) == layout.record(state, b)
 }
 
 // Names the start and all that it reaches, breadth first.
@@ -171,14 +179,15 @@ inline fn renamed(layout: Layout, state: State, new_refs: [Ref; 8]) -> State {
   }
 
   proof keys.renamed_is_key(layout, numbering(new_refs), key, state)
-  key
+  if layout.threads > 0 { stack_order.sorted(layout, key) } else { key }
 }
 
 inline fn with_renamed_roots(layout: Layout, state: State, new_refs: [Ref; 8]) -> State {
   claim layout.have_same_header(result, state)
     and numbering(new_refs).has_renamed_roots(layout, result, state)
 
-  (a, b, c, d) = sorted_roots(
+  (a, b, c, d) = placed_roots(
+    layout,
     renamed_root(layout, state, 0, new_refs),
     renamed_root(layout, state, 1, new_refs),
     renamed_root(layout, state, 2, new_refs),

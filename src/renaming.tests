@@ -32,3 +32,19 @@ test "rings of garbage are told apart by their sizes" {
 
   expect rings[0] == rings[1] and rings[0] != rings[2]
 }
+
+// No field holds either object, so they'd be twins if it didn't matter whose roots do.
+test "objects that only differ in their thread are both tried first" {
+  layout = Layout { objects: 2, fields: 1, roots: 2, threads: 2 }
+  start = layout.with_scanned(layout.paint(layout.paint(1, 1, 1), 2, 1), 0, true)
+  one = layout.store(layout.store(start, nil, 0, 1), nil, 1, 2)
+  other = layout.store(layout.store(start, nil, 0, 2), nil, 1, 1)
+  expect canonical(layout, one) == canonical(layout, other)
+}
+
+test "a root can't trade places with another thread's" {
+  layout = Layout { objects: 1, fields: 1, roots: 4, threads: 2 }
+  start = layout.store(layout.paint(0, 1, 1), nil, 0, 1)
+  keys = [1, 2, 3].map(root => canonical(layout, layout.store(start, nil, root, 1)))
+  expect keys[0] != keys[1] and keys[1] == keys[2]
+}

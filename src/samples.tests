@@ -1,6 +1,8 @@
 // Random states, which needn't be ones that a search would reach.
 import random
-import ./layout { Layout, State, cursor, marking_bit, read_ref, root_at, with_cursor, write_ref }
+import ./layout {
+  Layout, State, cursor, is_scanned, marking_bit, read_ref, root_at, with_cursor, write_ref,
+}
 import ./plain
 
 // These have threads, and few bits to spare or none.
@@ -19,6 +21,10 @@ pub fn random_state(layout: Layout, variety: Int, edit rng: random.Rng) -> State
     if rng.below(3) < variety { state = write_ref(state, root_at(root), rng.below(live + 1)) }
   }
 
+  for thread in 0..layout.threads {
+    state = layout.with_scanned(state, thread, rng.below(2) == 0)
+  }
+
   for object in 1..=live {
     state = layout.paint(state, object, 1 + rng.below(variety))
     for field in 0..layout.fields {
@@ -35,12 +41,39 @@ pub fn random_state(layout: Layout, variety: Int, edit rng: random.Rng) -> State
   state
 }
 
-// Gives the objects and the roots new names at random.
+// Gives the objects, the threads and the roots new names at random.
 pub fn shuffled(layout: Layout, state: State, edit rng: random.Rng) -> State {
   var refs = plain.numbers_below(layout.objects + 1), roots = plain.numbers_below(layout.roots)
   rng.shuffle(edit refs[1..])
-  rng.shuffle(edit roots)
-  renamed(layout, state, refs, roots)
+  if layout.threads == 0 {
+    rng.shuffle(edit roots)
+    return renamed(layout, state, refs, roots)
+  }
+
+  size = layout.roots / layout.threads
+  var threads = plain.numbers_below(layout.threads)
+  rng.shuffle(edit threads)
+  for thread, new in threads {
+    for i in 0..size { roots[thread * size + i] = new * size + i }
+    rng.shuffle(edit roots[thread * size..(thread + 1) * size])
+  }
+
+  var result = renamed(layout, state, refs, roots)
+  for thread, new in threads {
+    result = layout.with_scanned(result, new, is_scanned(state, thread))
+  }
+
+  result
+}
+
+// Each way for threads to share the roots, with as many objects as make ties likely.
+pub table Threaded | layout: Layout {
+  one_thread       | Layout { objects: 4, fields: 1, roots: 4, threads: 1 }
+  one_each         | Layout { objects: 4, fields: 2, roots: 2, threads: 2 }
+  two_each         | Layout { objects: 5, fields: 1, roots: 4, threads: 2 }
+  three            | Layout { objects: 4, fields: 1, roots: 3, threads: 3 }
+  four             | Layout { objects: 5, fields: 1, roots: 4, threads: 4 }
+  every_bit        | Layout { objects: 4, fields: 3, roots: 4, threads: 2 }
 }
 
 // The lists have the new number for each Ref, and for each root.

@@ -39,16 +39,19 @@ fn shortest(outcome: Outcome) -> Int? {
   }
 }
 
-test "it agrees with a plain search" (extra: Barrier, base: Base, tiny: Tiny) {
-  barrier = with_base(extra, base)
-  expected = plain.explore(barrier, tiny.layout.bounds())
-  apart = run(barrier, tiny.layout, plenty, merges: false)
-  merged = run(barrier, tiny.layout, plenty)
+fn expect_same_as_plain(barrier: Barrier, layout: Layout) {
+  expected = plain.explore(barrier, layout.bounds())
+  apart = run(barrier, layout, plenty, merges: false)
+  merged = run(barrier, layout, plenty)
   expect shortest(apart) == expected.shortest and shortest(merged) == expected.shortest
   if expected.shortest is none {
     expect apart.states == expected.heaps.size
     expect merged.states == Set.of(expected.heaps.map(heap => plain.shape(heap))).size
   }
+}
+
+test "it agrees with a plain search" (extra: Barrier, base: Base, tiny: Tiny) {
+  expect_same_as_plain(with_base(extra, base), tiny.layout)
 }
 
 table TinyThreaded | layout: Layout {
@@ -60,11 +63,7 @@ table TinyThreaded | layout: Layout {
 
 test "it agrees with a plain search on threads" (extra: Barrier, base: Base, tiny: TinyThreaded) {
   set_time_limit(120s)
-  barrier = with_base(extra, base)
-  expected = plain.explore(barrier, tiny.layout.bounds())
-  apart = run(barrier, tiny.layout, plenty, merges: false)
-  expect shortest(apart) == expected.shortest
-  if expected.shortest is none { expect apart.states == expected.heaps.size }
+  expect_same_as_plain(with_base(extra, base), tiny.layout)
 }
 
 // These are too large for the plain search.
@@ -83,6 +82,15 @@ test "merging changes neither the verdict nor the length of the failure" (
   barrier = with_base(extra, base)
   expect shortest(run(barrier, small.layout, plenty))
     == shortest(run(barrier, small.layout, plenty, merges: false))
+}
+
+test "nor does it with threads" (extra: Barrier, base: Base, has_two_each: Bool) {
+  set_time_limit(120s)
+  barrier = with_base(extra, base)
+  (roots, threads) = if has_two_each { (4, 2) } else { (3, 3) }
+  layout = Layout { objects: 2, fields: 1, roots, threads }
+  expect shortest(run(barrier, layout, plenty))
+    == shortest(run(barrier, layout, plenty, merges: false))
 }
 
 test "every memory limit gives the same answer, or says that it's unfinished" (

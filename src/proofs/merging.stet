@@ -212,22 +212,27 @@ proof fn builds_object(
   prove names.has_renamed(layout, with_record(key, record, at), state, object)
 }
 
-proof fn starts_key(state: State, scanning: u16, a: u16, b: u16, c: u16, d: u16, roots: Int) {
-  require scanning <= 7, 1 <= roots <= 4
+proof fn starts_key(layout: Layout, state: State, scanning: u16, a: u16, b: u16, c: u16, d: u16) {
+  spec roots = layout.roots
+
+  require scanning <= 7
   require a <= 7,
     if roots > 1 { b <= 7 } else { b == 8 },
     if roots > 2 { c <= 7 } else { c == 8 },
     if roots > 3 { d <= 7 } else { d == 8 }
 
-  spec key = start_of_key(state, scanning, four_refs(a, b, c, d))
+  spec key = start_of_key(layout, state, scanning, four_refs(a, b, c, d))
   claim is_marking_in(key) == is_marking_in(state)
     and three_bits(key, cursor_at) == scanning
     and two_bits(key, 4) == two_bits(state, 4)
+    and layout.have_same_stacks(key, state)
   claim three_bits(key, 6) == a
     and (roots < 2 or three_bits(key, 9) == b)
     and (roots < 3 or three_bits(key, 12) == c)
     and (roots < 4 or three_bits(key, 15) == d)
-  claim every at in 6 + 3 * roots..64 { three_bits(key, at) == 0 and two_bits(key, at) == 0 }
+  claim every at in 6 + 3 * roots..62 - layout.threads {
+    three_bits(key, at) == 0 and two_bits(key, at) == 0
+  }
 }
 
 proof fn builds_start(
@@ -247,13 +252,13 @@ proof fn builds_start(
   claim is_built_up_to(
     layout,
     names,
-    start_of_key(state, scanning, packed_roots(a, b, c, d)),
+    start_of_key(layout, state, scanning, packed_roots(layout, a, b, c, d)),
     state,
     1,
   )
 
-  sorted = sorted_roots(a, b, c, d)
-  starts_key(state, scanning, sorted.0, sorted.1, sorted.2, sorted.3, layout.roots)
+  sorted = placed_roots(layout, a, b, c, d)
+  starts_key(layout, state, scanning, sorted.0, sorted.1, sorted.2, sorted.3)
 }
 
 spec fn root_for(layout: Layout, names: Numbering, state: State, root: Int) -> Int {
