@@ -1,11 +1,12 @@
-// barrier-check TABLE [--objects N] [--fields N] [--roots N] [--memory SIZE] [--proved]
+// barrier-check TABLE [--objects N] [--fields N] [--roots N] [--threads N] [--memory SIZE]
+// [--proved]
 import cli
 import cores
 import io
 import settings
 import system
 import tasks
-import ./barrier { Barrier }
+import ./barrier { Barrier, Stacks }
 import ./failure { Failure }
 import ./flood/flood
 import ./layout { FieldCount, Layout, ObjectCount, RootCount, bits_needed }
@@ -15,13 +16,18 @@ import ./search { Outcome, Verdict }
 import ./state_set { StateSet }
 import ./table_file
 
+type Threads = Int where 1 <= it <= 4
+
+const default_threads = 2
+
 // Looks for an ordering of program writes and marking steps in which a collector frees a reachable
 // object. Exits with 0 if the bounds were exhausted, 1 for a failure and 3 if it's unfinished.
 data Options {
   table: cli.FileOrDash,     // the barrier's table, or - for standard input
   objects: ObjectCount = 3,  // the most objects that exist at once
   fields: FieldCount = 2,    // references in each object
-  roots: RootCount = 2,      // references that the program holds
+  roots: RootCount = 2,      // references that the program holds, or that each thread does
+  threads: Threads?,         // threads, 2 by default, if the table has 'stacks: one at a time'
   memory: Text = "1G",       // the most that the search may use, as in 500M
   no_merge: Bool,            // keep states that differ only by naming apart
   proved: Bool,              // use only the proved search, to confirm an EXHAUSTED (far slower)
@@ -90,7 +96,7 @@ fn main() -> u8 {
       and was_asked_for(within) == (explore never called)
       and within.objects <= given.objects
       and within.fields <= given.fields
-      and within.roots == given.roots
+      and has_roots_asked_for(within)
       and read_memory returned method.memory_bytes
       and method.merges != given.no_merge
       and method.is_proved == given.proved
@@ -104,16 +110,12 @@ fn main() -> u8 {
   claim if table_file.parse failed _ { result == 2 }
 
   options = cli.read<Options>("barrier-check") catch e { return cli.report(e) }
-  (layout, memory_bytes, barrier) = (
-    read_layout(options),
-    read_memory(options),
-    read_barrier(options.table),
-  ) catch e {
+  (memory_bytes, barrier) = (read_memory(options), read_barrier(options.table)) catch e {
     return report_error(bad_input, e.message)
   }
 
-  if barrier.stacks == :one_at_a_time {
-    return report_error(bad_input, "stacks can't be scanned one at a time yet")
+  layout = read_layout(options, barrier.stacks) catch e {
+    return report_error(bad_input, e.message)
   }
 
   method = Method { memory_bytes, merges: not options.no_merge, is_proved: options.proved }
@@ -133,7 +135,20 @@ fn main() -> u8 {
 
 spec fn was_asked_for(layout: Layout) -> Bool {
   last cli.read<Options> returned given
-    and (layout.objects, layout.fields, layout.roots) == (given.objects, given.fields, given.roots)
+    and (layout.objects, layout.fields) == (given.objects, given.fields)
+    and has_roots_asked_for(layout)
+}
+
+// There are threads just if the table calls for them, and then each has the roots that were given.
+spec fn has_roots_asked_for(layout: Layout) -> Bool {
+  last cli.read<Options> returned given
+    and last table_file.parse returned read
+    and match read.stacks {
+      :together => given.threads is none and layout.threads == 0 and layout.roots == given.roots
+      :one_at_a_time => {
+        layout.threads == (given.threads else 2) and layout.roots == layout.threads * given.roots
+      }
+    }
 }
 
 // Looks for a failure in smaller bounds, and gives up at the first that are unfinished.
@@ -158,16 +173,18 @@ fn try_smaller(barrier: Barrier, asked: Layout, method: Method) -> Failure? {
 }
 
 // The flood is far faster, but the only answer that it can give is that the bounds are exhausted.
+// It has no threads.
 fn explore(barrier: Barrier, layout: Layout, method: Method) -> Outcome {
   claim if StateSet.add returned :full { result.verdict is :unfinished(_) }
   claim if result.verdict is :failure(found) {
     found.barrier == barrier and found.bounds == layout.bounds()
   }
 
-  // Only the flood's answer is taken on trust, and never by a method that's proved.
+  // Only the flood's answer is taken on trust, and never with threads or by a method that's proved.
   claim search.is_right(result.verdict, barrier, layout.bounds())
     or (method.merges
       and not method.is_proved
+      and layout.threads == 0
       and result.verdict is :exhausted
       and flood.count_if_safe returned some(_))
 
@@ -181,6 +198,7 @@ fn explore(barrier: Barrier, layout: Layout, method: Method) -> Outcome {
 
   if method.merges
       and not method.is_proved
+      and layout.threads == 0
       and flood.count_if_safe(Machine.new(barrier, layout), method.memory_bytes, cores.count())
         is some(states) {
     return Outcome { verdict: :exhausted, states }
@@ -195,13 +213,23 @@ table exit_code(verdict: Verdict) -> u8 {
   :unfinished(_) => 3
 }
 
-fn read_layout(options: Options) -> Layout {
-  bits = bits_needed(options.objects, options.fields, options.roots, 0)
+fn read_layout(options: Options, stacks: Stacks) -> Layout {
+  if stacks == :together and options.threads is not none {
+    fail Refusal { message: "--threads needs 'stacks: one at a time' in the table" }
+  }
+
+  threads = if stacks == :together { 0 } else { options.threads else default_threads }
+  total = max(threads, 1) * options.roots
+  roots = RootCount.of(total) else fail Refusal {
+    message: "{threads} threads with {options.roots} roots each have {total} roots, and the most is 4",
+  }
+
+  bits = bits_needed(options.objects, options.fields, roots, threads)
   if bits > 64 {
     fail Refusal { message: "these bounds need {bits} bits a state, and the most is 64" }
   }
 
-  Layout { objects: options.objects, fields: options.fields, roots: options.roots }
+  Layout { objects: options.objects, fields: options.fields, roots, threads }
 }
 
 fn read_memory(options: Options) -> Size {

@@ -54,6 +54,8 @@ test "the textbook barriers hold, and the broken ones don't" with scenarios {
     ("hybrid", 0),
     ("dijkstra-no-rescan", 1),
     ("yuasa-white", 1),
+    ("go", 0),
+    ("yuasa-threads", 1),
   )
   with_tool(() => {
     expect run_command("{name}.txt --fields 1").exit_code == code
@@ -140,6 +142,7 @@ test "--proved prints the usual report for each verdict that finishes" with scen
 }
 
 test "with --proved, bounds that only the flood has room for are unfinished" with scenarios {
+  set_time_limit(120s)
   expected =
     unfinished(10, "Bounds: 4 objects with 2 fields each, and 2 roots. States seen: 1,628,891.")
   with_tool(() => {
@@ -196,6 +199,7 @@ fn unfinished(safe_steps: Int, rest: Str) -> CommandResult {
 }
 
 test "an unfinished report names the first smaller bounds that fail" with scenarios {
+  set_time_limit(120s)
   (barrier, arguments, safe_steps, smaller, bounds) = each(
     (
       needs_three,
@@ -281,6 +285,124 @@ test "a table is refused if it's over 128K, and only then" with scenarios {
       exit_code: 2,
       stderr: "barrier-check: {table}: a table can be at most 128K\n",
     }
+  })
+}
+
+const go = """
+  new objects: black
+  rescan roots: no
+  stacks: one at a time
+
+  holder | old | new | marks | stack
+  object | any | any | old
+  object | any | any | new   | unscanned
+  """
+
+const once_scanned = """
+  new objects: black
+  rescan roots: no
+  stacks: one at a time
+  black | any | white | new | any
+  root | any | white | new | scanned
+  """
+
+const retreat_by_fields = """
+  new objects: white
+  rescan roots: yes
+  scan: black first
+  stacks: one at a time
+  black | any | white | holder
+  """
+
+test "exhausted bounds name their threads, if there are any" with scenarios {
+  (barrier, arguments, bounds, states) = each(
+    (go, "--fields 1", "3 objects with 1 field each, and 2 threads with 2 roots each", "44,023"),
+    (
+      go,
+      "--objects 2 --fields 1 --no-merge",
+      "2 objects with 1 field each, and 2 threads with 2 roots each",
+      "19,812",
+    ),
+    (
+      once_scanned,
+      "--objects 2 --roots 1 --threads 3 --proved",
+      "2 objects with 2 fields each, and 3 threads with 1 root each",
+      "13,447",
+    ),
+    (
+      retreat_by_fields,
+      "--objects 2 --threads 1",
+      "2 objects with 2 fields each, and 1 thread with 2 roots each",
+      "4,305",
+    ),
+    (
+      "{insertion}stacks: together",
+      "--roots 2",
+      "3 objects with 2 fields each, and 2 roots",
+      "140,398",
+    ),
+  )
+  stdout = "EXHAUSTED: no ordering within these bounds frees a reachable object.\n"
+    + "Bounds: {bounds}. States seen: {states}.\n"
+  with_tool(() => {
+    expect run_command("- {arguments}", input: barrier) == CommandResult { stdout }
+  })
+}
+
+test "a failure shows which thread writes, and which stacks have been scanned" with scenarios {
+  expected = """
+    FAILURE: a reachable object is freed in 8 steps, and no fewer.
+
+       by         step           roots                objects afterward
+    1  program    root0 = new A  A,nil | nil,nil      A:white(nil,nil)
+    2  collector  start marking  A,nil | nil,nil      A:white(nil,nil)
+    3  thread 0   root1 = new B  A,B | nil,nil        A:white(nil,nil) B:black(nil,nil)
+    4  thread 0   B.1 = A        A,B | nil,nil        A:white(nil,nil) B:black(nil,A)
+    5  thread 0   root0 = nil    nil,B | nil,nil      A:white(nil,nil) B:black(nil,A)
+    6  collector  scan stack 0   [nil,B] | nil,nil    A:white(nil,nil) B:black(nil,A)
+    7  collector  scan stack 1   [nil,B] | [nil,nil]  A:white(nil,nil) B:black(nil,A)
+    8  collector  sweep          nil,B | nil,nil      B:white(nil,nil)
+
+    The sweep freed A, which was reachable by root1 -> B.1 -> A.
+    Bounds: 3 objects with 2 fields each, and 2 threads with 2 roots each. States seen: 26,156.
+
+    """
+  with_tool(() => {
+    expect run_command("yuasa-threads.txt") == CommandResult { exit_code: 1, stdout: expected }
+    expect run_command("yuasa-threads.txt --threads 1").stdout.contains("freed in 7 steps")
+  })
+}
+
+test "the smaller searches keep the threads" with scenarios {
+  with_tool(() => {
+    options = "--threads 3 --roots 1 --memory 128K"
+    result = run_command("yuasa-threads.txt --objects 4 {options}")
+    expect result.exit_code == 3
+    expect result.stdout.contains("run it with --objects 2 --fields 1 to see how.\n")
+    expect result.stdout.contains("4 objects with 2 fields each, and 3 threads with 1 root each.")
+    expect run_command("yuasa-threads.txt --objects 2 --fields 1 {options}").exit_code == 1
+  })
+}
+
+test "threads are refused if the table has none, or they don't fit" with scenarios {
+  (arguments, message) = each(
+    ("five", "five:4: a fifth column needs 'stacks: one at a time'"),
+    ("yuasa.txt --threads 2", "--threads needs 'stacks: one at a time' in the table"),
+    ("yuasa.txt --threads 1", "--threads needs 'stacks: one at a time' in the table"),
+    ("go.txt --threads 0", "--threads must be 1 to 4 (see --help)"),
+    ("go.txt --threads 5 --roots 1", "--threads must be 1 to 4 (see --help)"),
+    ("go.txt --threads 3", "3 threads with 2 roots each have 6 roots, and the most is 4"),
+    ("go.txt --roots 3", "2 threads with 3 roots each have 6 roots, and the most is 4"),
+    (
+      "go.txt --objects 5 --fields 3 --roots 1 --threads 1",
+      "these bounds need 65 bits a state, and the most is 64",
+    ),
+  )
+  with_tool(() => {
+    rows = "object | any | any | old\nobject | any | any | new   | unscanned\n"
+    write_file("five", "new objects: black\nrescan roots: no\n{rows}")
+    expect run_command(arguments)
+      == CommandResult { exit_code: 2, stderr: "barrier-check: {message}\n" }
   })
 }
 

@@ -39,7 +39,11 @@ fn suggest(smaller: Bounds) -> Text {
 fn describe_bounds(bounds: Bounds) -> Text {
   objects = bounds.objects.with_noun("object", "objects")
   fields = bounds.fields.with_noun("field", "fields")
-  "{objects} with {fields} each, and {bounds.roots.with_noun("root", "roots")}"
+  roots = (bounds.roots / max(bounds.threads, 1)).with_noun("root", "roots")
+  if bounds.threads == 0 { return "{objects} with {fields} each, and {roots}" }
+
+  threads = bounds.threads.with_noun("thread", "threads")
+  "{objects} with {fields} each, and {threads} with {roots} each"
 }
 
 fn describe_failure(failure: Failure) -> Text {
@@ -53,7 +57,7 @@ fn describe_failure(failure: Failure) -> Text {
 
     heap.apply(failure.barrier, step)
     (actor, action) = describe_step(step)
-    rows.push(["{i + 1}", actor, action, references(heap.roots), describe_objects(heap)])
+    rows.push(["{i + 1}", actor, action, describe_roots(heap), describe_objects(heap)])
   }
 
   lost = letter(failure.lost)
@@ -83,6 +87,19 @@ fn describe_writer(writer: Writer) -> Text {
     :program => "program"
     :thread(thread) => "thread {thread}"
   }
+}
+
+// A stack that has been scanned is in brackets.
+fn describe_roots(heap: Heap) -> Text {
+  if heap.bounds.threads == 0 { return references(heap.roots) }
+
+  var stacks =
+    heap.roots.chunks(heap.bounds.roots / heap.bounds.threads).map(held => references(held))
+  for thread, edit stack in stacks {
+    if heap.scanned[thread] { stack = "[{stack}]" }
+  }
+
+  stacks.join(" | ")
 }
 
 fn describe_objects(heap: Heap) -> Text {
