@@ -49,3 +49,19 @@ for bounds in '7 1 4' '6 2 3' '5 3 1' '4 3 4' '3 4 4'; do
   [ "$code" = 3 ]
   grep '^UNFINISHED' out
 done
+
+# So do those with threads, whose stacks take the last bits.
+for bounds in '7 1 1 4' '7 1 2 2' '6 2 3 1' '4 3 2 2' '4 3 1 3' '3 4 1 4'; do
+  set -- $bounds
+  options="--objects $1 --fields $2 --roots $3 --threads $4"
+
+  code=0
+  "$PROGRAM" "$barriers/yuasa-threads.txt" $options > out || code=$?
+  [ "$code" = 1 ]
+  grep -F "freed in $((6 + $4)) steps" out
+
+  code=0
+  "$PROGRAM" "$barriers/go.txt" $options --memory 4M > out || code=$?
+  [ "$code" = 3 ]
+  grep '^UNFINISHED' out
+done

@@ -2,7 +2,8 @@
 """Checks what the built program prints against a model that's written from README.md.
 
 For random tables, it replays each printed failure, and compares each verdict with its own search.
-It also runs the smaller bounds that an unfinished search should have tried.
+It also runs the smaller bounds that an unfinished search should have tried. Both are done
+with stacks that are scanned together, and with threads.
 """
 import itertools
 import os
@@ -20,7 +21,8 @@ CLASSIC_ROWS = [
 
 
 class Model:
-    """A heap is (is marking, next field of a partly scanned object, colors, references by slot)."""
+    """A heap is (is marking, next field of a partly scanned object, colors, references by slot,
+    threads whose stacks have been scanned)."""
 
     def __init__(self, rng):
         self.new_color = rng.choice(COLORS)
@@ -35,72 +37,105 @@ class Model:
 
         self.objects, self.fields, roots = rng.choice([(2, 1, 2), (2, 2, 1), (2, 2, 2), (3, 1, 1)])
         self.roots = [f"root{i}" for i in range(roots)]
-        self.empty = (False, None, {}, dict.fromkeys(self.roots, "nil"))
+        self.empty = (False, None, {}, dict.fromkeys(self.roots, "nil"), frozenset())
+        self.stacks = []  # each thread's roots
+
+    def add_threads(self, threads, roots):
+        self.roots = [f"root{i}" for i in range(threads * roots)]
+        self.empty = (False, None, {}, dict.fromkeys(self.roots, "nil"), frozenset())
+        self.stacks = [self.roots[i * roots : (i + 1) * roots] for i in range(threads)]
+
+    def root_options(self):
+        if not self.stacks:
+            return f"--roots {len(self.roots)}"
+        return f"--roots {len(self.stacks[0])} --threads {len(self.stacks)}"
 
     def table(self):
         rows = "".join(" | ".join(", ".join(cell) for cell in row) + "\n" for row in self.rows)
-        return f"new objects: {self.new_color}\nrescan roots: {self.rescan}\nscan: {self.scan}\n{rows}"
+        stacks = "stacks: one at a time\n" if self.stacks else ""
+        return f"new objects: {self.new_color}\nrescan roots: {self.rescan}\nscan: {self.scan}\n{rows}{stacks}"
 
     def fields_of(self, name):
         return [f"{name}.{i}" for i in range(self.fields)]
 
-    def reachable(self, refs):
-        found, slots = [], list(self.roots)
+    def reachable(self, refs, roots):
+        found, slots = [], list(roots)
         for slot in slots:
             if refs[slot] not in found + ["nil"]:
                 found.append(refs[slot])
                 slots += self.fields_of(refs[slot])
         return found
 
-    def write(self, heap, slot, value):
-        marking, cursor, colors, refs = heap
+    def write(self, heap, thread, slot, value):
+        marking, cursor, colors, refs, scanned = heap
         holder = "root" if slot in self.roots else colors[slot[0]]
         old, new = colors.get(refs[slot], "nil"), colors.get(value, "nil")
         after = dict(colors)
-        for holders, olds, news, marks in self.rows if marking else []:
+        for holders, olds, news, marks, *stacks in self.rows if marking else []:
+            if stacks and not {"any", "scanned" if thread in scanned else "unscanned"} & set(stacks[0]):
+                continue
             holder_matches = holder in holders or ("object" in holders and holder != "root")
             if holder_matches and {old, "any"} & set(olds) and {new, "any"} & set(news):
                 for mark in marks:
                     name = {"holder": slot[0], "old": refs[slot], "new": value}[mark]
                     if mark == "holder" or colors.get(name) == "white":
                         after[name] = "gray"
-        return marking, cursor, after, {**refs, slot: value}
+        return marking, cursor, after, {**refs, slot: value}, scanned
 
-    def steps(self, heap):
-        """Returns the heap after each step that's allowed, by the step's printed name."""
-        marking, cursor, colors, refs = heap
-        live, steps = self.reachable(refs), {}
-        for slot in self.roots + [slot for name in live for slot in self.fields_of(name)]:
+    def writes(self, heap, thread, roots):
+        marking, cursor, colors, refs, scanned = heap
+        live, by = self.reachable(refs, roots), "program" if thread is None else f"thread {thread}"
+        for slot in roots + [slot for name in live for slot in self.fields_of(name)]:
             for value in live + ["nil"]:
-                steps[f"{slot} = {value}"] = self.write(heap, slot, value)
+                yield (by, f"{slot} = {value}"), self.write(heap, thread, slot, value)
             for name in set("ABC"[: self.objects]) - set(colors):
                 born = {**colors, name: self.new_color if marking else "white"}
-                grown = (marking, cursor, born, {**refs, **dict.fromkeys(self.fields_of(name), "nil")})
-                steps[f"{slot} = new {name}"] = self.write(grown, slot, name)
+                grown = (marking, cursor, born, {**refs, **dict.fromkeys(self.fields_of(name), "nil")}, scanned)
+                yield (by, f"{slot} = new {name}"), self.write(grown, thread, slot, name)
+
+    def collector_steps(self, heap):
+        marking, cursor, colors, refs, scanned = heap
 
         def shaded(slots):
             held = [refs[slot] for slot in slots]
             return {n: "gray" if c == "white" and n in held else c for n, c in colors.items()}
 
+        for thread, roots in enumerate(self.stacks):
+            if marking and not cursor and thread not in scanned:
+                yield f"scan stack {thread}", (True, None, shaded(roots), refs, scanned | {thread})
+
         grays = [name for name in colors if colors[name] == "gray"]
         if not marking:
-            steps["start marking"] = (True, None, shaded(self.roots), refs)
+            yield "start marking", (True, None, colors if self.stacks else shaded(self.roots), refs, scanned)
         elif grays and self.scan == "whole":
             for name in grays:
-                steps[f"scan {name}"] = (True, None, {**shaded(self.fields_of(name)), name: "black"}, refs)
+                yield f"scan {name}", (True, None, {**shaded(self.fields_of(name)), name: "black"}, refs, scanned)
         elif grays or cursor:
             for slot in [cursor] if cursor else [f"{name}.0" for name in grays]:
                 fields, after = self.fields_of(slot[0]), shaded([slot])
                 if slot == fields[0 if self.scan == "black first" else -1]:
                     after[slot[0]] = "black"
-                steps[f"scan {slot}"] = (True, (fields + [None])[fields.index(slot) + 1], after, refs)
+                yield f"scan {slot}", (True, (fields + [None])[fields.index(slot) + 1], after, refs, scanned)
+        elif len(scanned) < len(self.stacks):
+            return
         elif self.rescan == "yes" and shaded(self.roots) != colors:
-            steps["rescan roots"] = (True, None, shaded(self.roots), refs)
+            yield "rescan roots", (True, None, shaded(self.roots), refs, scanned)
         else:
             kept = {name: "white" for name in colors if colors[name] == "black"}
             slots = self.roots + [slot for name in kept for slot in self.fields_of(name)]
-            steps["sweep"] = (False, None, kept, {s: refs[s] if refs[s] in kept else "nil" for s in slots})
+            yield "sweep", (False, None, kept, {s: refs[s] if refs[s] in kept else "nil" for s in slots}, frozenset())
+
+    def steps(self, heap):
+        """Returns the heap after each step that's allowed, by who takes it and its printed name."""
+        steps = {("collector", name): after for name, after in self.collector_steps(heap)}
+        for thread, roots in enumerate(self.stacks) if heap[0] and self.stacks else [(None, self.roots)]:
+            steps.update(self.writes(heap, thread, roots))
         return steps
+
+    def show_roots(self, heap):
+        _, _, _, refs, scanned = heap
+        stacks = [",".join(refs[root] for root in roots) for roots in self.stacks or [self.roots]]
+        return " | ".join(f"[{stack}]" if i in scanned else stack for i, stack in enumerate(stacks))
 
     def shortest_failure(self):
         level, seen = [self.empty], set()
@@ -110,9 +145,9 @@ class Model:
             heaps, level = level, []
             for heap in heaps:
                 for after in self.steps(heap).values():
-                    if any(name not in after[2] for name in self.reachable(heap[3])):
+                    if any(name not in after[2] for name in self.reachable(heap[3], self.roots)):
                         return length
-                    key = (*after[:2], frozenset(after[2].items()), frozenset(after[3].items()))
+                    key = (*after[:2], frozenset(after[2].items()), frozenset(after[3].items()), after[4])
                     if key not in seen:
                         seen.add(key)
                         level.append(after)
@@ -121,10 +156,10 @@ class Model:
         """Returns the number of steps."""
         heap = before = self.empty
         lines = [re.split("  +", line.strip()) for line in re.findall(r"(?m)^ *\d+  .*", report)]
-        for _, _, step, roots, *objects in lines:
-            before, heap = heap, self.steps(heap)[step]
-            _, _, colors, refs = heap
-            assert roots == ",".join(refs[root] for root in self.roots)
+        for _, by, step, roots, *objects in lines:
+            before, heap = heap, self.steps(heap)[by, step]
+            _, _, colors, refs, _ = heap
+            assert roots == self.show_roots(heap)
             assert "".join(objects).split() == [
                 f"{name}:{colors[name]}({','.join(refs[slot] for slot in self.fields_of(name))})"
                 for name in sorted(colors)
@@ -137,18 +172,29 @@ class Model:
         return len(lines)
 
 
+def threaded_model(rng):
+    model = Model(rng)
+    quick = [(2, 1, 1, 2), (2, 1, 2, 1), (2, 1, 2, 1), (2, 2, 1, 1)]
+    slow = [(2, 1, 3, 1), (2, 1, 2, 2), (1, 2, 4, 1)]  # The search here takes seconds for these.
+    model.objects, model.fields, threads, roots = rng.choice(4 * quick + slow)
+    model.add_threads(threads, roots)
+    columns = [(), (), (["any"],), (["scanned"],), (["unscanned"],), (["unscanned", "scanned"],)]
+    model.rows = [row + rng.choice(columns) for row in model.rows]
+    return model
+
+
 def run_program(model, arguments):
     command = [os.environ["PROGRAM"], "-", *arguments.split()]
     return subprocess.run(command, input=model.table(), capture_output=True, text=True)
 
 
-def check_verdicts():
+def check_verdicts(new_model):
     rng, lengths = random.Random(1), []
     for _ in range(60):
-        model = Model(rng)
+        model = new_model(rng)
         expected = model.shortest_failure()
         lengths.append(expected)
-        bounds = f"--objects {model.objects} --fields {model.fields} --roots {len(model.roots)}"
+        bounds = f"--objects {model.objects} --fields {model.fields} {model.root_options()}"
         for arguments in [bounds, f"{bounds} --no-merge", f"{bounds} --proved"]:
             run = run_program(model, arguments)
             try:
@@ -180,13 +226,13 @@ def expected_hint(model, objects, fields, options):
     return []
 
 
-def check_smaller_bounds():
+def check_smaller_bounds(new_model):
     rng, hints = random.Random(2), []
     for _ in range(400):
-        model = Model(rng)
+        model = new_model(rng)
         objects, fields = rng.randint(1, 3), rng.randint(1, 4)
         method = rng.choice(["", "--proved", "--no-merge", "--proved --no-merge"])
-        options = f"--roots {len(model.roots)} --memory {rng.choice([8, 16, 32, 64, 256])}K {method}"
+        options = f"{model.root_options()} --memory {rng.choice([8, 16, 32, 64, 256])}K {method}"
         arguments = f"--objects {objects} --fields {fields} {options}"
         run = run_program(model, arguments)
         context = f"{arguments}\n{model.table()}\n{run.stdout}{run.stderr}"
@@ -204,5 +250,26 @@ def check_smaller_bounds():
     assert hints.count("") >= 20 and len(hints) - hints.count("") >= 20 and len(set(hints)) >= 3, hints
 
 
-check_verdicts()
-check_smaller_bounds()
+def check_threads_hide_no_failure():
+    rng, failures = random.Random(3), 0
+    for _ in range(200):
+        model = Model(rng)
+        roots = len(model.roots)
+        bounds = f"--objects {model.objects} --fields {model.fields}"
+        if run_program(model, f"{bounds} --roots {roots}").returncode != 1:
+            continue
+
+        failures += 1
+        for threads in range(1, 4 // roots + 1):
+            model.add_threads(threads, roots)
+            run = run_program(model, f"{bounds} {model.root_options()}")
+            assert run.returncode == 1, f"{bounds} {model.root_options()}\n{model.table()}"
+            assert f"in {model.replay(run.stdout)} steps" in run.stdout
+
+    assert failures >= 50, failures
+
+
+for new_model in [Model, threaded_model]:
+    check_verdicts(new_model)
+    check_smaller_bounds(new_model)
+check_threads_hide_no_failure()
