@@ -282,8 +282,19 @@ fn Heap.scan_stack(edit self, thread: Int) {
   proved require @is_well_formed()
   claim @has_become((old self).world().with_stack_scanned(thread), old @bounds)
 
-  @shade_each(@seen_by(:thread(thread)).roots)
+  own = @seen_by(:thread(thread))
+  spec before = @world()
+  spec view = before.seen_by(:thread(thread))
+  prove own.world() == view
+  prove every object in 1..@bounds.objects + 1 {
+    view.holds(nil, object) == own.roots.has(object - 1)
+  }
+
+  @shade_each(own.roots)
   @scanned[thread] = true
+  prove every object in 0..@bounds.objects + 1 {
+    @color_of(object) == before.shade_if(view.holds(nil, object), object)
+  }
 }
 
 fn Heap.scan(edit self, name: Name) {

@@ -1,7 +1,7 @@
 // What a state's key has to be, and the parts of making one that merging.stet and renaming.stet
 // share.
 import ./layout { Layout, State, cursor_at, is_marking_in, nil, three_bits, two_bits }
-import ./symmetry { Names, count_among }
+import ./symmetry { Names, Shuffle, in_place }
 
 // The key differs from the state only in the names of its objects, its threads, and the roots
 // within a thread. Without threads, any two roots can trade names.
@@ -10,6 +10,18 @@ pub spec fn is_key_for(layout: Layout, key: State, state: State) -> Bool {
 
   not layout.is_in_range(state)
     or symmetry.are_alike(layout.world(state), layout.world(key), layout.bounds())
+}
+
+pub proof fn key_of_key(layout: Layout, second: State, first: State, state: State) {
+  require is_key_for(layout, second, first), is_key_for(layout, first, state)
+  claim is_key_for(layout, second, state)
+
+  if layout.is_in_range(state) {
+    (a, b) = (layout.world(state), layout.world(first))
+    symmetry.stays_in_range(a, b, layout.bounds())
+    prove layout.is_in_range(first)
+    symmetry.likeness_carries_over(a, b, layout.world(second), layout.bounds())
+  }
 }
 
 // The roots are sorted unless they belong to threads, which stack_order.stet sees to afterward. A
@@ -33,6 +45,14 @@ inline fn sorted_roots(a: u16, b: u16, c: u16, d: u16) -> (u16, u16, u16, u16) {
   (min(low, other_low), min(second, third), max(second, third), max(high, other_high))
 }
 
+// How many of the first few are this value.
+spec fn count_among(size: Int, a: Int, b: Int, c: Int, d: Int, value: Int) -> Int {
+  Int(size > 0 and a == value)
+    + Int(size > 1 and b == value)
+    + Int(size > 2 and c == value)
+    + Int(size > 3 and d == value)
+}
+
 pub const no_root: u16 = 8
 
 // A new Ref for each old one.
@@ -54,6 +74,12 @@ pub spec fn Numbering.has_renamed_header(self, key: State, state: State) -> Bool
 }
 
 pub spec fn Numbering.has_renamed_roots(self, layout: Layout, key: State, state: State) -> Bool {
+  if layout.threads > 0 {
+    return layout.have_same_stacks(key, state) and every root in 0..layout.roots {
+      layout.held_by(key, nil, root) == @of(layout.held_by(state, nil, root))
+    }
+  }
+
   every value in 0..8 {
     count_among(
       layout.roots,
@@ -97,61 +123,99 @@ pub proof fn renamed_is_key(layout: Layout, numbering: Numbering, key: State, st
   claim is_key_for(layout, key, state)
 
   if layout.is_in_range(state) {
-    names = names_for(numbering, layout.objects)
-    is_shuffle(numbering, layout.objects)
     (a, b) = (layout.world(state), layout.world(key))
-    prove every object in 0..layout.objects + 1 {
-      symmetry.roots_holding(b, names.of(object)) == symmetry.roots_holding(a, object)
-    } by {
-      keeps_roots(layout, numbering, key, state, object)
+    news = range_list(0, 4).map(root => layout.held_by(key, nil, root))
+    olds = range_list(0, 4).map(root => numbering.of(layout.held_by(state, nil, root)))
+    roots = if layout.threads > 0 {
+      in_place(layout.roots)
+    } else {
+      matching(news, olds, layout.roots)
     }
 
-    prove every root in 0..layout.roots { layout.held_by(key, nil, root) <= layout.objects } by {
-      roots_stay_in_range(layout, numbering, key, state, root, layout.held_by(key, nil, root))
+    if layout.threads == 0 { matches_up(news, olds, layout.roots) }
+    prove roots.is_of(layout.roots)
+    prove every root in 0..layout.roots {
+      b.held(nil, roots.of(root)) == numbering.of(a.held(nil, root))
+    }
+
+    is_shuffle(numbering.refs, layout.objects + 1)
+    names = Names {
+      objects: shuffle_for(numbering.refs, layout.objects + 1),
+      roots,
+      threads: in_place(layout.threads),
     }
 
     prove names.turn_into(a, b, layout.bounds())
   }
 }
 
-proof fn keeps_roots(layout: Layout, numbering: Numbering, key: State, state: State, object: Int) {
-  require numbering.is_one_to_one(layout.objects), numbering.has_renamed_roots(layout, key, state)
-  require layout.is_in_range(state), 0 <= object <= layout.objects
-  claim symmetry.roots_holding(layout.world(key), numbering.of(object))
-    == symmetry.roots_holding(layout.world(state), object)
+// The nth copy of a value in one list of four goes to the nth copy in the other.
+spec fn match_in(news: [Int], olds: [Int], old: Int) -> Int {
+  opaque
 
-  prove every root in 0..layout.roots {
-    (numbering.of(layout.held_by(state, nil, root)) == numbering.of(object))
-      == (layout.held_by(state, nil, root) == object)
+  require news.size == 4, olds.size == 4, 0 <= old < 4
+
+  value = olds[old]
+  earlier = count_among(old, olds[0], olds[1], olds[2], olds[3], value)
+  Int(count_among(1, news[0], news[1], news[2], news[3], value) <= earlier)
+    + Int(count_among(2, news[0], news[1], news[2], news[3], value) <= earlier)
+    + Int(count_among(3, news[0], news[1], news[2], news[3], value) <= earlier)
+}
+
+spec fn matching(news: [Int], olds: [Int], count: Int) -> Shuffle {
+  require news.size == 4, olds.size == 4
+
+  shuffle_for(range_list(0, 4).map(old => match_in(news, olds, old)), count)
+}
+
+proof fn finds_match(news: [Int], olds: [Int], count: Int, old: Int) {
+  require news.size == 4, olds.size == 4, 0 <= old < count <= 4
+  require count_among(count, news[0], news[1], news[2], news[3], olds[old])
+    == count_among(count, olds[0], olds[1], olds[2], olds[3], olds[old])
+  claim 0 <= match_in(news, olds, old) < count and news[match_in(news, olds, old)] == olds[old]
+  claim count_among(match_in(news, olds, old), news[0], news[1], news[2], news[3], olds[old])
+    == count_among(old, olds[0], olds[1], olds[2], olds[3], olds[old])
+}
+
+proof fn matches_up(news: [Int], olds: [Int], count: Int) {
+  require news.size == 4, olds.size == 4, 0 <= count <= 4
+  require every old in 0..count {
+    count_among(count, news[0], news[1], news[2], news[3], olds[old])
+      == count_among(count, olds[0], olds[1], olds[2], olds[3], olds[old])
+  }
+
+  claim matching(news, olds, count).is_of(count)
+  claim every old in 0..count { news[matching(news, olds, count).of(old)] == olds[old] }
+
+  prove every a in 0..count {
+    every b in 0..count {
+      new = match_in(news, olds, a)
+      0 <= new < count and news[new] == olds[a] and (a == b or new != match_in(news, olds, b))
+    }
+  } by {
+    finds_match(news, olds, count, a)
+    finds_match(news, olds, count, b)
+  }
+
+  is_shuffle(range_list(0, 4).map(old => match_in(news, olds, old)), count)
+}
+
+spec fn shuffle_for(numbers: [Int], count: Int) -> Shuffle {
+  all = range_list(0, count)
+  Shuffle {
+    new_numbers: numbers,
+    old_numbers: all.map(new => all.first_where(old => (numbers.get(old) else 0) == new) else 0),
   }
 }
 
-proof fn roots_stay_in_range(
-  layout: Layout,
-  numbering: Numbering,
-  key: State,
-  state: State,
-  root: Int,
-  held: Int,
-) {
-  require numbering.is_one_to_one(layout.objects), numbering.has_renamed_roots(layout, key, state)
-  require layout.is_in_range(state),
-    0 <= root < layout.roots,
-    held == layout.held_by(key, nil, root)
-  claim held <= layout.objects
-}
-
-spec fn names_for(numbering: Numbering, objects: Int) -> Names {
-  all = range_list(0, objects + 1)
-  Names {
-    new_numbers: numbering.refs,
-    old_numbers: all.map(new => all.first_where(old => numbering.of(old) == new) else nil),
+proof fn is_shuffle(numbers: [Int], count: Int) {
+  require 0 <= count <= 8
+  require every a in 0..count {
+    0 <= (numbers.get(a) else 0) < count
+      and every b in 0..count { a == b or (numbers.get(a) else 0) != (numbers.get(b) else 0) }
   }
-}
 
-proof fn is_shuffle(numbering: Numbering, objects: Int) {
-  require 0 <= objects <= 7, numbering.is_one_to_one(objects)
-  claim names_for(numbering, objects).is_shuffle(objects)
+  claim shuffle_for(numbers, count).is_of(count)
 
-  pigeonhole_in_range(range_list(0, objects + 1), old => numbering.of(old), 0, objects + 1)
+  pigeonhole_in_range(range_list(0, count), old => numbers.get(old) else 0, 0, count)
 }

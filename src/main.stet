@@ -189,7 +189,10 @@ fn explore(barrier: Barrier, layout: Layout, method: Method) -> Outcome {
       and flood.count_if_safe returned some(_))
 
   claim before flood.count_if_safe(machine, memory_bytes, _) {
-    machine.barrier == barrier and machine.layout == layout and memory_bytes == method.memory_bytes
+    machine.barrier == barrier
+      and machine.layout == layout
+      and layout.threads == 0
+      and memory_bytes == method.memory_bytes
   }
 
   claim before search.run(_, _, memory_bytes, merges) {

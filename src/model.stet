@@ -338,6 +338,13 @@ pub spec fn World.has_no_stray_references(self, bounds: Bounds) -> Bool {
   }
 }
 
+// Neither a slot nor the cursor holds a number beyond the last object.
+pub spec fn World.is_in_range(self, bounds: Bounds) -> Bool {
+  0 <= @scanning <= bounds.objects and every holder in 0..bounds.objects + 1 {
+    every index in 0..width(bounds, holder) { 0 <= @held(holder, index) <= bounds.objects }
+  }
+}
+
 pub spec fn World.has_size(self, bounds: Bounds) -> Bool {
   @colors.size == bounds.objects + 1
     and @slots.size == bounds.objects + 1

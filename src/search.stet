@@ -105,6 +105,15 @@ pub proof fn merging_changes_nothing(barrier: Barrier, layout: Layout, memory: S
       }
     }
   }
+
+  bounds = layout.bounds()
+  prove every found: Failure {
+    if found.barrier == barrier and found.bounds == bounds {
+      not model.is_safe(barrier, bounds) and every length: Int {
+        length < found.steps.size or not model.is_safe_for(barrier, bounds, length)
+      }
+    }
+  }
 }
 
 // The outboxes and the batch get up to a sixteenth. The rest is for the tables, with four to spare:

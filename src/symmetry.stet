@@ -2,60 +2,57 @@
 // a search to visit just one of them. None of it is built.
 part proofs/symmetry
 
-import ./barrier { Barrier }
-import ./heap { Bounds, Name, Slot, Step }
+import ./barrier { Barrier, Stack }
+import ./heap { Bounds, Name, Slot, Step, Writer }
 import ./layout { black, free, gray, nil, white }
-import ./model { World, holder_of, index_of, ref_of }
+import ./model { World, holder_of, index_of, owner, ref_of }
 
-// A new number for each object, and the way back.
-pub spec data Names { new_numbers: [Int], old_numbers: [Int] }
+// A new number for each of some things, and the way back.
+pub spec data Shuffle { new_numbers: [Int], old_numbers: [Int] }
 
-pub spec fn Names.of(self, object: Int) -> Int { @new_numbers.get(object) else nil }
+pub spec fn Shuffle.of(self, number: Int) -> Int { @new_numbers.get(number) else 0 }
 
-pub spec fn Names.back(self, object: Int) -> Int { @old_numbers.get(object) else nil }
+pub spec fn Shuffle.back(self, number: Int) -> Int { @old_numbers.get(number) else 0 }
 
-pub spec fn Names.is_shuffle(self, objects: Int) -> Bool {
-  @of(nil) == nil
-    and (every each in 0..objects + 1 { 0 <= @of(each) <= objects and @back(@of(each)) == each })
-    and (every each in 0..objects + 1 { 0 <= @back(each) <= objects and @of(@back(each)) == each })
+pub spec fn Shuffle.is_of(self, count: Int) -> Bool {
+  (every each in 0..count { 0 <= @of(each) < count and @back(@of(each)) == each })
+    and (every each in 0..count { 0 <= @back(each) < count and @of(@back(each)) == each })
 }
 
-// The fields keep their order, but it doesn't matter which root holds what.
+pub spec data Names { objects: Shuffle, roots: Shuffle, threads: Shuffle }
+
+pub spec fn Names.of(self, object: Int) -> Int { @objects.of(object) }
+
+pub spec fn Names.back(self, object: Int) -> Int { @objects.back(object) }
+
+// Nil stays nil, and a thread takes its roots with it.
+pub spec fn Names.fit(self, bounds: Bounds) -> Bool {
+  @of(nil) == nil
+    and @objects.is_of(bounds.objects + 1)
+    and @roots.is_of(bounds.roots)
+    and @threads.is_of(bounds.threads)
+    and (bounds.threads == 0 or every root in 0..bounds.roots {
+      owner(@roots.of(root), bounds.roots, bounds.threads)
+        == @threads.of(owner(root, bounds.roots, bounds.threads))
+    })
+}
+
+// The fields keep their order.
 pub spec fn Names.turn_into(self, a: World, b: World, bounds: Bounds) -> Bool {
-  @is_shuffle(bounds.objects)
+  @fit(bounds)
     and a.has_size(bounds)
     and b.has_size(bounds)
     and b.is_marking == a.is_marking
     and b.scanning == @of(a.scanning)
     and b.next_field == a.next_field
-    and (every object in 0..bounds.objects + 1 { b.color(@of(object)) == a.color(object) })
-    and (every object in 0..bounds.objects + 1 {
-      roots_holding(b, @of(object)) == roots_holding(a, object)
+    and (every thread in 0..bounds.threads {
+      b.is_scanned(@threads.of(thread)) == a.is_scanned(thread)
     })
-    and (every root in 0..bounds.roots { 0 <= b.held(nil, root) <= bounds.objects })
+    and (every object in 0..bounds.objects + 1 { b.color(@of(object)) == a.color(object) })
+    and (every root in 0..bounds.roots { b.held(nil, @roots.of(root)) == @of(a.held(nil, root)) })
     and every holder in 1..bounds.objects + 1 {
       every field in 0..bounds.fields { b.held(@of(holder), field) == @of(a.held(holder, field)) }
     }
-}
-
-// There are at most four roots.
-pub spec fn roots_holding(world: World, object: Int) -> Int {
-  count_among(
-    world.slots_of(nil).size,
-    world.held(nil, 0),
-    world.held(nil, 1),
-    world.held(nil, 2),
-    world.held(nil, 3),
-    object,
-  )
-}
-
-// How many of the first few are this value.
-pub spec fn count_among(size: Int, a: Int, b: Int, c: Int, d: Int, value: Int) -> Int {
-  Int(size > 0 and a == value)
-    + Int(size > 1 and b == value)
-    + Int(size > 2 and c == value)
-    + Int(size > 3 and d == value)
 }
 
 pub spec fn are_alike(a: World, b: World, bounds: Bounds) -> Bool {

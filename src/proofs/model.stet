@@ -164,7 +164,8 @@ pub proof fn recoloring_strays_nothing(
 ) {
   require world.is_valid(barrier, bounds),
     next.slots == world.slots,
-    next.colors.size == world.colors.size
+    next.colors.size == world.colors.size,
+    next.threads() == world.threads()
   require every object in 0..world.colors.size {
     world.color(object) == free or next.color(object) != free
   }

@@ -90,7 +90,7 @@ proof fn keys_stand_in(machine: Machine, key: State, state: State) {
 
   if machine.is_valid(state) and (key == state or is_key_for(machine.layout, key, state)) {
     (world, bounds) = (machine.world(state), machine.layout.bounds())
-    symmetry.is_like_itself(world, machine.barrier, bounds)
+    symmetry.is_like_itself(world, bounds)
     symmetry.renaming_hides_no_loss(world, machine.world(key), machine.barrier, bounds)
   }
 }
@@ -339,13 +339,7 @@ proof fn has_what_is_alike(
       are_alike(a, machine.world(state), machine.layout.bounds())
     }
   } by {
-    symmetry.likeness_carries_over(
-      a,
-      b,
-      machine.world(state),
-      machine.barrier,
-      machine.layout.bounds(),
-    )
+    symmetry.likeness_carries_over(a, b, machine.world(state), machine.layout.bounds())
   }
 }
 

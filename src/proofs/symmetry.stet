@@ -5,9 +5,34 @@ spec fn is_pair(names: Names, a: World, b: World, barrier: Barrier, bounds: Boun
   is_small(bounds) and a.is_valid(barrier, bounds) and names.turn_into(a, b, bounds)
 }
 
-proof fn counts_roots(world: World, object: Int) {
-  require world.slots_of(nil).size <= 4
-  claim (roots_holding(world, object) > 0) == world.holds(nil, object)
+// The slot of the renamed world that matches one of the first's.
+spec fn Names.index(self, holder: Int, index: Int) -> Int {
+  if holder == nil { @roots.of(index) } else { index }
+}
+
+spec fn Names.slot(self, slot: Slot) -> Slot {
+  require 0 <= @index(holder_of(slot), index_of(slot)) < 1 << 56, 0 <= @of(holder_of(slot)) <= 7
+
+  index = @index(holder_of(slot), index_of(slot))
+  if slot is :root(_) { :root(index) } else { :field(@of(holder_of(slot)) - 1, index) }
+}
+
+spec fn Names.is_new_name(self, new: Writer, old: Writer) -> Bool {
+  match old {
+    :program => new is :program
+    :thread(thread) => new is :thread(renamed) and renamed == @threads.of(thread)
+  }
+}
+
+proof fn finds_old_roots(names: Names, a: World, b: World, bounds: Bounds) {
+  require names.turn_into(a, b, bounds)
+  claim every root in 0..bounds.roots {
+    b.held(nil, root) == names.of(a.held(nil, names.roots.back(root)))
+  }
+
+  claim every thread in 0..bounds.threads {
+    b.is_scanned(thread) == a.is_scanned(names.threads.back(thread))
+  }
 }
 
 proof fn keeps_held(names: Names, a: World, b: World, barrier: Barrier, bounds: Bounds) {
@@ -17,12 +42,15 @@ proof fn keeps_held(names: Names, a: World, b: World, barrier: Barrier, bounds: 
       b.holds(names.of(holder), names.of(object)) == a.holds(holder, object)
     }
   }
+
+  finds_old_roots(names, a, b, bounds)
 }
 
 proof fn keeps_valid(names: Names, a: World, b: World, barrier: Barrier, bounds: Bounds) {
   require is_pair(names, a, b, barrier, bounds)
   claim b.is_valid(barrier, bounds)
 
+  finds_old_roots(names, a, b, bounds)
   prove every object in 0..bounds.objects + 1 { b.color(object) == a.color(names.back(object)) }
 
   prove b.has_no_stray_references(bounds)
@@ -52,38 +80,33 @@ proof fn keeps_phase(names: Names, a: World, b: World, barrier: Barrier, bounds:
   require is_pair(names, a, b, barrier, bounds)
   claim b.is_drained() == a.is_drained() and b.needs_rescan(barrier) == a.needs_rescan(barrier)
 
+  finds_old_roots(names, a, b, bounds)
   prove every object in 0..bounds.objects + 1 { b.color(object) == a.color(names.back(object)) }
 }
 
-// The slot of the renamed world that matches one of the first's.
-spec fn matching_index(names: Names, a: World, b: World, holder: Int, index: Int) -> Int {
-  if holder != nil { return index }
-  wanted = names.of(a.held(nil, index))
-  if b.held(nil, 0) == wanted {
-    0
-  } else if b.held(nil, 1) == wanted {
-    1
-  } else if b.held(nil, 2) == wanted {
-    2
-  } else {
-    3
-  }
-}
-
-proof fn has_matching_slot(
+proof fn keeps_view(
   names: Names,
   a: World,
   b: World,
   barrier: Barrier,
   bounds: Bounds,
-  holder: Int,
-  index: Int,
+  writer: Writer,
+  other: Writer,
 ) {
-  require is_pair(names, a, b, barrier, bounds)
-  require 0 <= holder <= bounds.objects, 0 <= index < model.width(bounds, holder)
-  claim 0 <= matching_index(names, a, b, holder, index) < model.width(bounds, holder)
-  claim b.held(names.of(holder), matching_index(names, a, b, holder, index))
-    == names.of(a.held(holder, index))
+  require is_pair(names, a, b, barrier, bounds), a.can_act(writer), names.is_new_name(other, writer)
+  claim b.can_act(other) and b.stack_of(other) == a.stack_of(writer)
+  claim every root in 0..bounds.roots {
+    b.has_root(other, names.roots.of(root)) == a.has_root(writer, root)
+  }
+
+  claim is_pair(names, a.seen_by(writer), b.seen_by(other), barrier, bounds)
+
+  model.view_shows(a, bounds, writer)
+  model.view_shows(b, bounds, other)
+  model.view_is_valid(a, barrier, bounds, writer)
+  prove every root in 0..bounds.roots {
+    b.has_root(other, names.roots.of(root)) == a.has_root(writer, root)
+  }
 }
 
 proof fn keeps_write(
@@ -92,62 +115,30 @@ proof fn keeps_write(
   b: World,
   barrier: Barrier,
   bounds: Bounds,
+  stack: Stack,
   holder: Int,
   index: Int,
-  other: Int,
   new: Int,
 ) {
   require is_pair(names, a, b, barrier, bounds)
   require 0 <= holder <= bounds.objects,
     0 <= index < model.width(bounds, holder),
     0 <= new <= bounds.objects
-  require 0 <= other < model.width(bounds, holder), holder == nil or other == index
-  require b.held(names.of(holder), other) == names.of(a.held(holder, index))
   claim names.turn_into(
-    a.written(barrier, :scanned, holder, index, new),
-    b.written(barrier, :scanned, names.of(holder), other, names.of(new)),
+    a.written(barrier, stack, holder, index, new),
+    b.written(barrier, stack, names.of(holder), names.index(holder, index), names.of(new)),
     bounds,
   )
 
-  next_a = a.written(barrier, :scanned, holder, index, new)
-  next_b = b.written(barrier, :scanned, names.of(holder), other, names.of(new))
-  model.write_leaves(a, barrier, bounds, :scanned, holder, index, new)
-  model.write_leaves(b, barrier, bounds, :scanned, names.of(holder), other, names.of(new))
+  other = names.index(holder, index)
+  next_a = a.written(barrier, stack, holder, index, new)
+  next_b = b.written(barrier, stack, names.of(holder), other, names.of(new))
+  model.write_leaves(a, barrier, bounds, stack, holder, index, new)
+  model.write_leaves(b, barrier, bounds, stack, names.of(holder), other, names.of(new))
+  prove b.held(names.of(holder), other) == names.of(a.held(holder, index))
   prove every object in 0..bounds.objects + 1 {
     next_b.color(names.of(object)) == next_a.color(object)
   }
-
-  prove every object in 0..bounds.objects + 1 {
-    roots_holding(next_b, names.of(object)) == roots_holding(next_a, object)
-  } by {
-    write_moves_one_root(a, barrier, bounds, holder, index, new, object)
-    write_moves_one_root(
-      b,
-      barrier,
-      bounds,
-      names.of(holder),
-      other,
-      names.of(new),
-      names.of(object),
-    )
-  }
-}
-
-proof fn write_moves_one_root(
-  world: World,
-  barrier: Barrier,
-  bounds: Bounds,
-  holder: Int,
-  index: Int,
-  new: Int,
-  object: Int,
-) {
-  require is_small(bounds), world.has_size(bounds), 0 <= index < model.width(bounds, holder)
-  claim roots_holding(world.written(barrier, :scanned, holder, index, new), object)
-    == roots_holding(world, object)
-      + if holder == nil { Int(new == object) - Int(world.held(nil, index) == object) } else { 0 }
-
-  model.write_leaves(world, barrier, bounds, :scanned, holder, index, new)
 }
 
 // The next worlds have the same slots as these.
@@ -168,36 +159,20 @@ proof fn keeps_recoloring(
     next_b.color(names.of(object)) == next_a.color(object)
   }
 
+  require next_a.threads() == a.threads(), next_b.threads() == b.threads()
+  require every thread in 0..bounds.threads {
+    next_b.is_scanned(names.threads.of(thread)) == next_a.is_scanned(thread)
+  }
+
   claim names.turn_into(next_a, next_b, bounds)
 }
 
-// A sweep that frees what a root holds is a loss, and a search goes no further than that.
 proof fn keeps_sweep(names: Names, a: World, b: World, barrier: Barrier, bounds: Bounds) {
-  require is_pair(names, a, b, barrier, bounds), a.allows(barrier, :sweep), not a.is_doomed(barrier)
+  require is_pair(names, a, b, barrier, bounds), a.allows(barrier, :sweep)
   claim names.turn_into(a.swept(), b.swept(), bounds)
 
   model.sweep_leaves(a, bounds)
   model.sweep_leaves(b, bounds)
-  model.reaches_nil(a)
-  prove every root in 0..bounds.roots { a.held_after_sweep(nil, root) == a.held(nil, root) }
-
-  prove every root in 0..bounds.roots { b.held_after_sweep(nil, root) == b.held(nil, root) } by {
-    counts_roots(a, names.back(b.held(nil, root)))
-  }
-
-  prove every object in 0..bounds.objects + 1 {
-    roots_holding(a.swept(), object) == roots_holding(a, object)
-  }
-
-  prove every object in 0..bounds.objects + 1 {
-    roots_holding(b.swept(), object) == roots_holding(b, object)
-  }
-}
-
-spec fn with_name(names: Names, slot: Slot, index: Int) -> Slot {
-  require 0 <= index < 1 << 56, 0 <= names.of(holder_of(slot)) <= 7
-
-  if slot is :root(_) { :root(index) } else { :field(names.of(holder_of(slot)) - 1, index) }
 }
 
 proof fn follows_by(
@@ -224,13 +199,15 @@ proof fn follows_step(
   claim can_follow(a.after(barrier, step), b, barrier, bounds)
 
   match step {
-    :write(_, slot, value) => follows_write(names, a, b, barrier, bounds, slot, value)
-    :allocate(_, slot, name) => follows_allocation(names, a, b, barrier, bounds, slot, name)
+    :write(writer, slot, value) => follows_write(names, a, b, barrier, bounds, writer, slot, value)
+    :allocate(writer, slot, name) =>
+      follows_allocation(names, a, b, barrier, bounds, writer, slot, name)
     :sweep => {
       keeps_phase(names, a, b, barrier, bounds)
       keeps_sweep(names, a, b, barrier, bounds)
     }
-    :start | :rescan | :scan_stack(_) => follows_marking(names, a, b, barrier, bounds, step, step)
+    :scan_stack(thread) => follows_stack_scan(names, a, b, barrier, bounds, thread)
+    :start | :rescan => follows_marking(names, a, b, barrier, bounds, step, step)
     :scan(name) =>
       follows_marking(names, a, b, barrier, bounds, step, :scan(names.of(name + 1) - 1))
     :scan_field(name, field) => follows_marking(
@@ -271,31 +248,66 @@ proof fn follows_marking(
   keeps_recoloring(names, a, b, a.after(barrier, step), b.after(barrier, other), bounds)
 }
 
+proof fn follows_stack_scan(
+  names: Names,
+  a: World,
+  b: World,
+  barrier: Barrier,
+  bounds: Bounds,
+  thread: Int,
+) {
+  require is_pair(names, a, b, barrier, bounds), a.allows(barrier, :scan_stack(thread))
+  claim can_follow(a.after(barrier, :scan_stack(thread)), b, barrier, bounds)
+
+  other = names.threads.of(thread)
+  keeps_view(names, a, b, barrier, bounds, :thread(thread), :thread(other))
+  keeps_held(names, a.seen_by(:thread(thread)), b.seen_by(:thread(other)), barrier, bounds)
+  keeps_recoloring(names, a, b, a.with_stack_scanned(thread), b.with_stack_scanned(other), bounds)
+  follows_by(names, a.with_stack_scanned(thread), b, barrier, bounds, :scan_stack(other))
+}
+
 proof fn follows_write(
   names: Names,
   a: World,
   b: World,
   barrier: Barrier,
   bounds: Bounds,
+  writer: Writer,
   slot: Slot,
   value: Name?,
 ) {
-  require is_pair(names, a, b, barrier, bounds), a.allows(barrier, :write(:program, slot, value))
-  claim can_follow(a.after(barrier, :write(:program, slot, value)), b, barrier, bounds)
+  require is_pair(names, a, b, barrier, bounds), a.allows(barrier, :write(writer, slot, value))
+  claim can_follow(a.after(barrier, :write(writer, slot, value)), b, barrier, bounds)
 
-  model.reached_exists(a, barrier, bounds, ref_of(value))
-  keeps_reached(names, a, b, barrier, bounds)
-  has_matching_slot(names, a, b, barrier, bounds, holder_of(slot), index_of(slot))
-  index = matching_index(names, a, b, holder_of(slot), index_of(slot))
-  keeps_write(names, a, b, barrier, bounds, holder_of(slot), index_of(slot), index, ref_of(value))
-  renamed: Name? = if value is none { none } else { names.of(ref_of(value)) - 1 }
-  follows_by(
+  other: Writer = if writer is :thread(thread) {
+    :thread(names.threads.of(thread))
+  } else {
+    :program
+  }
+
+  keeps_view(names, a, b, barrier, bounds, writer, other)
+  keeps_reached(names, a.seen_by(writer), b.seen_by(other), barrier, bounds)
+  model.reached_exists(a.seen_by(writer), barrier, bounds, holder_of(slot))
+  model.reached_exists(a.seen_by(writer), barrier, bounds, ref_of(value))
+  keeps_write(
     names,
-    a.after(barrier, :write(:program, slot, value)),
+    a,
     b,
     barrier,
     bounds,
-    :write(:program, with_name(names, slot, index), renamed),
+    a.stack_of(writer),
+    holder_of(slot),
+    index_of(slot),
+    ref_of(value),
+  )
+  renamed: Name? = if value is none { none } else { names.of(ref_of(value)) - 1 }
+  follows_by(
+    names,
+    a.after(barrier, :write(writer, slot, value)),
+    b,
+    barrier,
+    bounds,
+    :write(other, names.slot(slot), renamed),
   )
 }
 
@@ -306,20 +318,21 @@ proof fn follows_allocation(
   b: World,
   barrier: Barrier,
   bounds: Bounds,
+  writer: Writer,
   slot: Slot,
   name: Name,
 ) {
-  require is_pair(names, a, b, barrier, bounds), a.allows(barrier, :allocate(:program, slot, name))
-  claim can_follow(a.after(barrier, :allocate(:program, slot, name)), b, barrier, bounds)
+  require is_pair(names, a, b, barrier, bounds), a.allows(barrier, :allocate(writer, slot, name))
+  claim can_follow(a.after(barrier, :allocate(writer, slot, name)), b, barrier, bounds)
 
   first = first_free(b, names.of(name + 1))
-  swap = swapping(bounds.objects, first, names.of(name + 1))
+  swap = swapping_objects(bounds, first, names.of(name + 1))
   keeps_valid(names, a, b, barrier, bounds)
 
   // Free objects are all alike, so the new one may as well be the first of them.
   swaps_free_objects(b, barrier, bounds, first, names.of(name + 1))
-  composes(names, swap, a, b, b, barrier, bounds)
-  follows_first_allocation(names.then(swap, bounds.objects), a, b, barrier, bounds, slot, name)
+  composes(names, swap, a, b, b, bounds)
+  follows_first_allocation(names.then(swap, bounds), a, b, barrier, bounds, writer, slot, name)
 }
 
 spec fn first_free(world: World, last: Int) -> Int {
@@ -341,20 +354,26 @@ proof fn follows_first_allocation(
   b: World,
   barrier: Barrier,
   bounds: Bounds,
+  writer: Writer,
   slot: Slot,
   name: Name,
 ) {
-  require is_pair(names, a, b, barrier, bounds), a.allows(barrier, :allocate(:program, slot, name))
+  require is_pair(names, a, b, barrier, bounds), a.allows(barrier, :allocate(writer, slot, name))
   require every earlier in 1..names.of(name + 1) { b.color(earlier) != free }
-  claim can_follow(a.after(barrier, :allocate(:program, slot, name)), b, barrier, bounds)
+  claim can_follow(a.after(barrier, :allocate(writer, slot, name)), b, barrier, bounds)
 
   color = if a.is_marking { model.code_of(barrier.new_color) } else { white }
   grown_a = a.painted(name + 1, color)
   grown_b = b.painted(names.of(name + 1), color)
-  model.reached_exists(a, barrier, bounds, holder_of(slot))
-  keeps_reached(names, a, b, barrier, bounds)
-  has_matching_slot(names, a, b, barrier, bounds, holder_of(slot), index_of(slot))
-  index = matching_index(names, a, b, holder_of(slot), index_of(slot))
+  other: Writer = if writer is :thread(thread) {
+    :thread(names.threads.of(thread))
+  } else {
+    :program
+  }
+
+  keeps_view(names, a, b, barrier, bounds, writer, other)
+  keeps_reached(names, a.seen_by(writer), b.seen_by(other), barrier, bounds)
+  model.reached_exists(a.seen_by(writer), barrier, bounds, holder_of(slot))
   keeps_recoloring(names, a, b, grown_a, grown_b, bounds)
   model.recoloring_strays_nothing(a, grown_a, barrier, bounds)
   keeps_write(
@@ -363,26 +382,36 @@ proof fn follows_first_allocation(
     grown_b,
     barrier,
     bounds,
+    a.stack_of(writer),
     holder_of(slot),
     index_of(slot),
-    index,
     name + 1,
   )
-  step = Step.allocate(:program, with_name(names, slot, index), names.of(name + 1) - 1)
-  follows_by(names, a.after(barrier, :allocate(:program, slot, name)), b, barrier, bounds, step)
+  step = Step.allocate(other, names.slot(slot), names.of(name + 1) - 1)
+  follows_by(names, a.after(barrier, :allocate(writer, slot, name)), b, barrier, bounds, step)
 }
 
-spec fn swapping(objects: Int, x: Int, y: Int) -> Names {
+pub spec fn swapping(count: Int, x: Int, y: Int) -> Shuffle {
   opaque
 
-  claim every each in 0..objects + 1 {
+  claim every each in 0..count {
     other = if each == x { y } else if each == y { x } else { each }
     result.of(each) == other and result.back(each) == other
   }
 
   numbers =
-    range_list(0, objects + 1).map(each => if each == x { y } else if each == y { x } else { each })
-  Names { new_numbers: numbers, old_numbers: numbers }
+    range_list(0, count).map(each => if each == x { y } else if each == y { x } else { each })
+  Shuffle { new_numbers: numbers, old_numbers: numbers }
+}
+
+pub spec fn in_place(count: Int) -> Shuffle { swapping(count, 0, 0) }
+
+spec fn swapping_objects(bounds: Bounds, x: Int, y: Int) -> Names {
+  Names {
+    objects: swapping(bounds.objects + 1, x, y),
+    roots: in_place(bounds.roots),
+    threads: in_place(bounds.threads),
+  }
 }
 
 proof fn swaps_free_objects(world: World, barrier: Barrier, bounds: Bounds, x: Int, y: Int) {
@@ -391,46 +420,62 @@ proof fn swaps_free_objects(world: World, barrier: Barrier, bounds: Bounds, x: I
     0 <= x <= bounds.objects,
     0 <= y <= bounds.objects
   require x == y or (x != nil and y != nil and world.color(x) == free and world.color(y) == free)
-  claim swapping(bounds.objects, x, y).turn_into(world, world, bounds)
+  claim swapping_objects(bounds, x, y).turn_into(world, world, bounds)
 }
 
-spec fn Names.then(self, next: Names, objects: Int) -> Names {
+pub spec fn Shuffle.then(self, next: Shuffle, count: Int) -> Shuffle {
   opaque
 
-  claim every each in 0..objects + 1 { result.of(each) == next.of(@of(each)) }
-  claim every each in 0..objects + 1 { result.back(each) == @back(next.back(each)) }
+  claim every each in 0..count { result.of(each) == next.of(@of(each)) }
+  claim every each in 0..count { result.back(each) == @back(next.back(each)) }
 
-  Names {
-    new_numbers: range_list(0, objects + 1).map(each => next.of(@of(each))),
-    old_numbers: range_list(0, objects + 1).map(each => @back(next.back(each))),
+  Shuffle {
+    new_numbers: range_list(0, count).map(each => next.of(@of(each))),
+    old_numbers: range_list(0, count).map(each => @back(next.back(each))),
   }
 }
 
-proof fn composes(
-  first: Names,
-  second: Names,
-  a: World,
-  b: World,
-  c: World,
-  barrier: Barrier,
-  bounds: Bounds,
-) {
-  require is_pair(first, a, b, barrier, bounds), second.turn_into(b, c, bounds)
-  claim first.then(second, bounds.objects).turn_into(a, c, bounds)
+spec fn Names.then(self, next: Names, bounds: Bounds) -> Names {
+  Names {
+    objects: @objects.then(next.objects, bounds.objects + 1),
+    roots: @roots.then(next.roots, bounds.roots),
+    threads: @threads.then(next.threads, bounds.threads),
+  }
 }
 
-pub proof fn is_like_itself(world: World, barrier: Barrier, bounds: Bounds) {
-  require is_small(bounds), world.is_valid(barrier, bounds)
+proof fn composes(first: Names, second: Names, a: World, b: World, c: World, bounds: Bounds) {
+  require is_small(bounds),
+    a.is_in_range(bounds),
+    first.turn_into(a, b, bounds),
+    second.turn_into(b, c, bounds)
+  claim first.then(second, bounds).turn_into(a, c, bounds)
+}
+
+pub proof fn is_like_itself(world: World, bounds: Bounds) {
+  require is_small(bounds), world.has_size(bounds), world.is_in_range(bounds)
   claim are_alike(world, world, bounds)
 
-  swaps_free_objects(world, barrier, bounds, nil, nil)
+  prove swapping_objects(bounds, nil, nil).turn_into(world, world, bounds)
 }
 
-pub proof fn likeness_carries_over(a: World, b: World, c: World, barrier: Barrier, bounds: Bounds) {
-  require is_small(bounds),
-    a.is_valid(barrier, bounds),
-    are_alike(a, b, bounds),
-    are_alike(b, c, bounds)
+pub proof fn stays_in_range(a: World, b: World, bounds: Bounds) {
+  require a.is_in_range(bounds), are_alike(a, b, bounds)
+  claim b.is_in_range(bounds)
+
+  prove every names: Names {
+    if names.turn_into(a, b, bounds) { b.is_in_range(bounds) }
+  } by {
+    finds_old_roots(names, a, b, bounds)
+    prove every holder in 1..bounds.objects + 1 {
+      every field in 0..bounds.fields {
+        b.held(holder, field) == names.of(a.held(names.back(holder), field))
+      }
+    }
+  }
+}
+
+pub proof fn likeness_carries_over(a: World, b: World, c: World, bounds: Bounds) {
+  require is_small(bounds), a.is_in_range(bounds), are_alike(a, b, bounds), are_alike(b, c, bounds)
   claim are_alike(a, c, bounds)
 
   prove every first: Names {
@@ -440,6 +485,6 @@ pub proof fn likeness_carries_over(a: World, b: World, c: World, barrier: Barrie
       }
     }
   } by {
-    composes(first, second, a, b, c, barrier, bounds)
+    composes(first, second, a, b, c, bounds)
   }
 }
