@@ -17,6 +17,7 @@ import ./merging
 import ./model { World }
 import ./state_set { Depth, StateSet, shard_count, slot_bytes, table_of }
 import ./symmetry { are_alike }
+import ./threads
 
 const empty_heap: State = 0
 const worker_count = 32
@@ -61,6 +62,7 @@ pub fn run(barrier: Barrier, layout: Layout, memory_bytes: Size, merges: Bool = 
   }
 
   claim is_right(result.verdict, barrier, layout.bounds())
+  claim if result.verdict is :failure(found) { found.steps.size <= 256 }
 
   graph = Graph { machine: Machine.new(barrier, layout), merges }
   var search = Search.new(graph, memory_bytes), depth = 0
@@ -114,6 +116,28 @@ pub proof fn merging_changes_nothing(barrier: Barrier, layout: Layout, memory: S
       }
     }
   }
+}
+
+// A table that fails without threads is never exhausted with them, if each has as many roots.
+pub proof fn threads_hide_no_failure(
+  failure: Failure,
+  threaded: Barrier,
+  wide: Layout,
+  memory: Size,
+  merges: Bool,
+) {
+  require threads.is_threaded_form(threaded, wide.bounds(), failure.barrier, failure.bounds),
+    failure.steps.size <= 256
+  claim if run(threaded, wide, memory, merges) returns outcome { outcome.verdict is not :exhausted }
+
+  threads.threads_keep_a_loss(
+    threaded,
+    wide.bounds(),
+    failure.barrier,
+    failure.bounds,
+    failure.steps,
+    failure.lost + 1,
+  )
 }
 
 // The outboxes and the batch get up to a sixteenth. The rest is for the tables, with four to spare:
