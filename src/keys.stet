@@ -19,7 +19,6 @@ pub proof fn key_of_key(layout: Layout, second: State, first: State, state: Stat
   if layout.is_in_range(state) {
     (a, b) = (layout.world(state), layout.world(first))
     symmetry.stays_in_range(a, b, layout.bounds())
-    prove layout.is_in_range(first)
     symmetry.likeness_carries_over(a, b, layout.world(second), layout.bounds())
   }
 }

@@ -276,7 +276,6 @@ inline fn Machine.add_stack_scans(
 
   if not is_marking(state) or cursor(state).0 != nil { return }
   for thread in 0..@layout.threads {
-    invariant @has_grown(state, found, old found)
     invariant every done in 0..thread {
       if @is_due(state, :scan_stack(done)) { @is_listed(state, :scan_stack(done), found) }
     }

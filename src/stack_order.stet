@@ -24,8 +24,6 @@ pub inline fn sorted(layout: Layout, state: State) -> State {
     invariant stands_in(layout, key, state)
 
     for earlier in 0..root {
-      invariant stands_in(layout, key, state)
-
       if layout.owner(earlier) == layout.owner(root)
           and layout.held(key, nil, root) < layout.held(key, nil, earlier) {
         key = swap_own_roots(layout, key, earlier, root)
@@ -34,11 +32,7 @@ pub inline fn sorted(layout: Layout, state: State) -> State {
   }
 
   for thread in 1..layout.threads {
-    invariant stands_in(layout, key, state)
-
     for earlier in 0..thread {
-      invariant stands_in(layout, key, state)
-
       if rank(layout, key, thread) < rank(layout, key, earlier) {
         key = swap_threads(layout, key, earlier, thread)
       }
@@ -115,7 +109,6 @@ proof fn moves_roots(layout: Layout, next: State, state: State, roots: Shuffle, 
     names.turn_into(layout.world(state), layout.world(next), layout.bounds())
   }
 
-  prove is_key_for(layout, next, state)
   prove every original: State {
     if is_key_for(layout, state, original) { is_key_for(layout, next, original) }
   } by {

@@ -27,7 +27,6 @@ pub proof fn writes_stay_within_reach(
     :write(writer, slot, value) =>
       stays_within_reach(barrier, bounds, world, writer, slot, ref_of(value), set)
     :allocate(writer, slot, _) => {
-      model.reaches_nil(world.seen_by(writer))
       stays_within_reach(barrier, bounds, world, writer, slot, nil, set)
     }
     else => {}
@@ -112,7 +111,6 @@ pub proof fn threads_keep_a_loss(
 
   earlier = steps[..steps.size - 1]
   world = run(barrier, bounds, earlier)
-  model.can_run_earlier(barrier, bounds, steps)
   model.runs_stay_valid(barrier, bounds, earlier)
   model.loss_follows_doom(barrier, bounds, steps, object)
   mirrors_run(threaded, wide, barrier, bounds, earlier)

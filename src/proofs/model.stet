@@ -125,16 +125,11 @@ pub proof fn view_shows(world: World, bounds: Bounds, writer: Writer) {
 pub proof fn view_is_valid(world: World, barrier: Barrier, bounds: Bounds, writer: Writer) {
   require world.is_valid(barrier, bounds)
   claim world.seen_by(writer).is_valid(barrier, bounds)
-
-  view_shows(world, bounds, writer)
 }
 
 pub proof fn program_sees_all(world: World, bounds: Bounds) {
   require world.has_size(bounds)
   claim world.seen_by(:program) == world
-
-  view_shows(world, bounds, :program)
-  alike_are_equal(world.seen_by(:program), world, bounds)
 }
 
 pub proof fn reached_exists(world: World, barrier: Barrier, bounds: Bounds, object: Int) {

@@ -52,8 +52,6 @@ proof fn keeps_valid(names: Names, a: World, b: World, barrier: Barrier, bounds:
 
   finds_old_roots(names, a, b, bounds)
   prove every object in 0..bounds.objects + 1 { b.color(object) == a.color(names.back(object)) }
-
-  prove b.has_no_stray_references(bounds)
 }
 
 proof fn keeps_reached(names: Names, a: World, b: World, barrier: Barrier, bounds: Bounds) {
@@ -79,9 +77,6 @@ proof fn keeps_reached(names: Names, a: World, b: World, barrier: Barrier, bound
 proof fn keeps_phase(names: Names, a: World, b: World, barrier: Barrier, bounds: Bounds) {
   require is_pair(names, a, b, barrier, bounds)
   claim b.is_drained() == a.is_drained() and b.needs_rescan(barrier) == a.needs_rescan(barrier)
-
-  finds_old_roots(names, a, b, bounds)
-  prove every object in 0..bounds.objects + 1 { b.color(object) == a.color(names.back(object)) }
 }
 
 proof fn keeps_view(
@@ -104,9 +99,6 @@ proof fn keeps_view(
   model.view_shows(a, bounds, writer)
   model.view_shows(b, bounds, other)
   model.view_is_valid(a, barrier, bounds, writer)
-  prove every root in 0..bounds.roots {
-    b.has_root(other, names.roots.of(root)) == a.has_root(writer, root)
-  }
 }
 
 proof fn keeps_write(
@@ -131,14 +123,9 @@ proof fn keeps_write(
   )
 
   other = names.index(holder, index)
-  next_a = a.written(barrier, stack, holder, index, new)
-  next_b = b.written(barrier, stack, names.of(holder), other, names.of(new))
   model.write_leaves(a, barrier, bounds, stack, holder, index, new)
   model.write_leaves(b, barrier, bounds, stack, names.of(holder), other, names.of(new))
   prove b.held(names.of(holder), other) == names.of(a.held(holder, index))
-  prove every object in 0..bounds.objects + 1 {
-    next_b.color(names.of(object)) == next_a.color(object)
-  }
 }
 
 // The next worlds have the same slots as these.
@@ -464,13 +451,6 @@ pub proof fn stays_in_range(a: World, b: World, bounds: Bounds) {
 
   prove every names: Names {
     if names.turn_into(a, b, bounds) { b.is_in_range(bounds) }
-  } by {
-    finds_old_roots(names, a, b, bounds)
-    prove every holder in 1..bounds.objects + 1 {
-      every field in 0..bounds.fields {
-        b.held(holder, field) == names.of(a.held(names.back(holder), field))
-      }
-    }
   }
 }
 

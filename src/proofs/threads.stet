@@ -19,23 +19,13 @@ proof fn stays_within_reach(
 
   view = world.seen_by(writer)
   model.view_shows(world, bounds, writer)
-  model.view_is_valid(world, barrier, bounds, writer)
-  model.reached_exists(view, barrier, bounds, value)
-  model.reached_exists(view, barrier, bounds, holder_of(slot))
   if writer is :thread(thread) {
     prove every root in 0..bounds.roots {
       world.has_root(writer, root) == is_own(bounds, thread, root)
-    } by {
-      owns_its_share(bounds, thread, root)
     }
   }
 
   if view.is_closed(set) { model.closed_has_reached(view, set) }
-}
-
-proof fn owns_its_share(bounds: Bounds, thread: Int, root: Int) {
-  require 0 <= thread < bounds.threads, 0 <= root < bounds.roots <= 4
-  claim (model.owner(root, bounds.roots, bounds.threads) == thread) == is_own(bounds, thread, root)
 }
 
 proof fn remembers_scan(barrier: Barrier, bounds: Bounds, steps: [Step], thread: Int) {
@@ -45,12 +35,8 @@ proof fn remembers_scan(barrier: Barrier, bounds: Bounds, steps: [Step], thread:
 
   if steps.last() is some(last) {
     earlier = steps[..steps.size - 1]
-    model.can_run_earlier(barrier, bounds, steps)
     model.runs_stay_valid(barrier, bounds, earlier)
-    if last != :scan_stack(thread) {
-      prove run(barrier, bounds, earlier).is_scanned(thread) and last is not :start | :sweep
-      remembers_scan(barrier, bounds, earlier, thread)
-    }
+    if last != :scan_stack(thread) { remembers_scan(barrier, bounds, earlier, thread) }
   }
 }
 
@@ -113,8 +99,6 @@ proof fn adds_step(barrier: Barrier, bounds: Bounds, steps: [Step], step: Step) 
   require can_run(barrier, bounds, steps), run(barrier, bounds, steps).allows(barrier, step)
   claim can_run(barrier, bounds, steps + [step])
   claim run(barrier, bounds, steps + [step]) == run(barrier, bounds, steps).after(barrier, step)
-
-  prove every i in 0..steps.size + 1 { (steps + [step])[..i] == steps[..i] }
 }
 
 proof fn goes_on(
@@ -137,7 +121,6 @@ proof fn goes_on(
     }
   } by {
     adds_step(barrier, bounds, steps, step)
-    gets_to_end(barrier, bounds, steps + [step], length + 1)
   }
 }
 
@@ -148,7 +131,6 @@ proof fn doom_is_unsafe(barrier: Barrier, bounds: Bounds, world: World, length: 
     world.has_size(bounds)
   claim not model.is_safe(barrier, bounds)
 
-  model.sweep_leaves(world, bounds)
   prove every steps: List<Step> {
     every object in 1..bounds.objects + 1 {
       if steps.size <= length
@@ -161,16 +143,7 @@ proof fn doom_is_unsafe(barrier: Barrier, bounds: Bounds, world: World, length: 
     }
   } by {
     adds_step(barrier, bounds, steps, :sweep)
-    prove (steps + [:sweep])[..steps.size] == steps
-    loss_is_unsafe(barrier, bounds, steps + [:sweep], object)
   }
-}
-
-proof fn loss_is_unsafe(barrier: Barrier, bounds: Bounds, steps: List<Step>, object: Int) {
-  require steps.size <= 1 << 40,
-    0 <= object <= bounds.objects,
-    loses(barrier, bounds, steps, object)
-  claim not model.is_safe(barrier, bounds)
 }
 
 proof fn first_thread_has_roots(threaded: Barrier, wide: Bounds, barrier: Barrier, bounds: Bounds) {
@@ -195,8 +168,6 @@ proof fn mirrors_held(
       widened(world, wide, scanned).holds(holder, object) == world.holds(holder, object)
     }
   }
-
-  first_thread_has_roots(threaded, wide, barrier, bounds)
 }
 
 proof fn mirrors_reach(
@@ -225,20 +196,6 @@ proof fn mirrors_reach(
   model.closed_has_reached(world, set)
 }
 
-proof fn mirrors_phase(
-  threaded: Barrier,
-  wide: Bounds,
-  barrier: Barrier,
-  bounds: Bounds,
-  world: World,
-) {
-  require is_mirrored(threaded, wide, barrier, bounds, world)
-  claim mirror(world, wide).is_drained() == world.is_drained()
-  claim mirror(world, wide).needs_rescan(threaded) == world.needs_rescan(barrier)
-
-  first_thread_has_roots(threaded, wide, barrier, bounds)
-}
-
 proof fn mirrors_doom(
   threaded: Barrier,
   wide: Bounds,
@@ -250,7 +207,6 @@ proof fn mirrors_doom(
   claim mirror(world, wide).is_doomed(threaded)
 
   mirrors_reach(threaded, wide, barrier, bounds, world)
-  mirrors_phase(threaded, wide, barrier, bounds, world)
 }
 
 // Only thread 0 holds anything.
@@ -266,10 +222,7 @@ proof fn mirrors_view(
   require is_mirrored(threaded, wide, barrier, bounds, world), writer is :program | :thread(0)
   claim widened(world, wide, scanned).seen_by(writer) == widened(world, wide, scanned)
 
-  other = widened(world, wide, scanned)
   first_thread_has_roots(threaded, wide, barrier, bounds)
-  model.view_shows(other, wide, writer)
-  model.alike_are_equal(other.seen_by(writer), other, wide)
 }
 
 spec fn mirrored(world: World, step: Step) -> Step {
@@ -292,9 +245,7 @@ proof fn mirror_allows(
   require is_mirrored(threaded, wide, barrier, bounds, world), world.allows(barrier, step)
   claim mirror(world, wide).allows(threaded, mirrored(world, step))
 
-  first_thread_has_roots(threaded, wide, barrier, bounds)
   mirrors_reach(threaded, wide, barrier, bounds, world)
-  mirrors_phase(threaded, wide, barrier, bounds, world)
   model.program_sees_all(world, bounds)
   mirrors_view(threaded, wide, barrier, bounds, world, 0, :program)
   mirrors_view(threaded, wide, barrier, bounds, world, wide.threads, :thread(0))
@@ -450,7 +401,6 @@ proof fn mirrors_run(
   if steps.last() is some(last) {
     earlier = steps[..steps.size - 1]
     world = run(barrier, bounds, earlier)
-    model.can_run_earlier(barrier, bounds, steps)
     model.runs_stay_valid(barrier, bounds, earlier)
     mirrors_run(threaded, wide, barrier, bounds, earlier)
     if last is :start {
