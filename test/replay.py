@@ -10,6 +10,7 @@ import os
 import random
 import re
 import subprocess
+from concurrent.futures import ProcessPoolExecutor
 
 COLORS = ["white", "gray", "black"]
 CLASSIC_ROWS = [
@@ -269,7 +270,12 @@ def check_threads_hide_no_failure():
     assert failures >= 50, failures
 
 
-for new_model in [Model, threaded_model]:
-    check_verdicts(new_model)
-    check_smaller_bounds(new_model)
-check_threads_hide_no_failure()
+if __name__ == "__main__":
+    with ProcessPoolExecutor() as pool:
+        checks = [
+            pool.submit(check, new_model)
+            for check in [check_verdicts, check_smaller_bounds]
+            for new_model in [Model, threaded_model]
+        ]
+        for check in checks + [pool.submit(check_threads_hide_no_failure)]:
+            check.result()
