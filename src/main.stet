@@ -223,8 +223,9 @@ fn read_layout(options: Options, stacks: Stacks) -> Layout {
 
   threads = if stacks == :together { 0 } else { options.threads else default_threads }
   total = max(threads, 1) * options.roots
-  roots = RootCount.of(total) else fail Refusal {
-    message: "{threads} threads with {options.roots} roots each have {total} roots, and the most is 4",
+  roots = RootCount.of(total) else {
+    shares = "{threads} threads with {options.roots} roots each"
+    fail Refusal { message: "{shares} have {total} roots, and the most is 4" }
   }
 
   bits = bits_needed(options.objects, options.fields, roots, threads)

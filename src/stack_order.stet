@@ -2,8 +2,8 @@
 // names, that's all that's left of making a key.
 import ./keys { is_key_for }
 import ./layout {
-  Layout, State, cursor_at, is_marking_in, three_bits, two_bits, is_scanned, is_scanned_in, nil,
-  ref_bits,
+  Layout, State, cursor_at, is_marking_in, is_scanned, is_scanned_in, nil, ref_bits, three_bits,
+  two_bits,
 }
 import ./model
 import ./symmetry { Names, Shuffle, in_place, swapping }
@@ -80,6 +80,8 @@ inline fn swap_threads(layout: Layout, state: State, a: Int, b: Int) -> State {
 
   next = layout.with_scanned(next, a, is_scanned(state, b))
   next = layout.with_scanned(next, b, is_scanned(state, a))
+
+  // With at most four roots, threads that have several are just two, with two each.
   spec roots = if count == 1 {
     swapping(layout.roots, a, b)
   } else {
