@@ -16,6 +16,8 @@ SETTINGS = "new objects: black\nrescan roots: yes\n"
 INSERTION = SETTINGS + "black | any | white | new\n"
 ON_ROOTS = SETTINGS + "root, object | any | any | old, new\n"
 RETREAT_BY_FIELDS = SETTINGS + "scan: black first\nblack | any | white | holder\n"
+GO = "new objects: black\nrescan roots: no\nstacks: one at a time\n"
+GO += "object | any | any | old\nobject | any | any | new | unscanned\n"
 
 # The breadth-first search can't finish any of these in the memory that the flood needs.
 SEARCHES = [
@@ -78,3 +80,8 @@ for table, options, limits_mb in [
 ]:
     for limit_mb in limits_mb:
         assert not is_exhausted(table, options, limit_mb)
+
+# Threads have more steps from each state, so their buffers are larger.
+for options, limits_mb in [("--objects 4", [16, 64, 300]), ("--objects 4 --roots 1 --threads 4", [8, 100, 1024])]:
+    for limit_mb in limits_mb:
+        assert not is_exhausted(GO, options, limit_mb)
