@@ -29,7 +29,7 @@ What counts as one step can change a verdict.
 - "Shortest" counts every step from the empty heap, including those that build the heap, and the sweep.
 
 The searches and their reports:
-- The usual "exhausted" is the flood's, which is tested. With `--proved` the flood is never used, in the smaller searches either, and the breadth-first search merges unless `--no-merge` is given too. It's never used with threads either.
+- The usual "exhausted" is the flood's, which is tested. With `--proved` the flood is never used, in the smaller searches either, and the breadth-first search merges unless `--no-merge` is given too. Tables with threads always get that search.
 - With threads, merged states are those that differ only in the names of objects, of threads, and of the roots within a thread. That goes for states outside marking too, where no stack counts as scanned.
 - An unfinished search is followed by smaller ones: each number of objects from 1 up to the number asked for, and for each of those, each number of fields from 1 up to the number asked for. The bounds that were asked for are left out. The table, the roots, the threads and every other option stay the same, including `--memory`.
 - They stop at the first bounds that fail or are unfinished. If those fail, the report names them just before its `Bounds:` line. Its other lines and its exit code are for the search that was asked for.

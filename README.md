@@ -26,12 +26,13 @@ Looks for an ordering of program writes and marking steps that makes an incremen
 |-|-|-|
 | `--objects N` | 3 | The most objects that exist at once, garbage included, from 1 to 7 |
 | `--fields N` | 2 | References in each object, from 1 to 4 |
-| `--roots N` | 2 | From 1 to 4 |
+| `--roots N` | 2 | From 1 to 4. With threads, each has this many, and there can be at most 4 in all |
+| `--threads N` | 2 | From 1 to 4. It's refused unless the table has `stacks: one at a time` |
 | `--memory SIZE` | 1G | The most that the search's tables and buffers may take. The process can take some 20 MB more |
-| `--no-merge` | | Keep states apart even if they differ only in the names of their objects and roots |
+| `--no-merge` | | Keep states apart even if they differ only in the names of their objects, threads and roots |
 | `--proved` | | Use only the search that's proved. Pass it to confirm an "exhausted" that you're going to rely on. It takes far more time and memory, so it may leave the same bounds unfinished |
 
-A state is one 64-bit word, so `6 + 3 × roots + objects × (2 + 3 × fields)` can be at most 64. A table can be at most 128K. Give `-` as the table to read standard input.
+A state is one 64-bit word, so `6 + 3 × roots + objects × (2 + 3 × fields)` can be at most 64. With threads, `roots` there counts those of every thread, and each thread takes one more bit. A table can be at most 128K. Give `-` as the table to read standard input.
 
 The exit code is 0 if the bounds were exhausted, 1 for a failure, 2 for a bad table or option, 3 if the memory limit left the search unfinished, and 4 if the report couldn't be written.
 
@@ -58,6 +59,7 @@ A report without that line doesn't mean that all smaller bounds are safe, since 
 | `new objects` | `white`, `gray` or `black`: the color of an object that's allocated during marking |
 | `rescan roots` | `yes` if the sweep waits until no root holds a white object, or else `no` |
 | `scan` | Optional. With `whole`, the default, an object is scanned in one step. With `black first` or `black last` it's scanned a field at a time, and turns black with its first or its last field. With `black last`, marking a partly scanned holder does nothing, since it's still gray |
+| `stacks` | Optional. With `together`, the default, the start of marking reads all the roots in one step. With `one at a time` there are threads, and each one's stack is scanned while the others run |
 
 During marking, each write is matched against the rows, by the colors from before the write. Every row that matches applies. A cell may list several words, with commas between them.
 
@@ -67,16 +69,56 @@ During marking, each write is matched against the rows, by the colors from befor
 | `old` | `white`, `gray`, `black`, `nil`, `any` | What was there |
 | `new` | The same | What is stored, which may be a new object |
 | `marks` | `old`, `new`, `holder` | `old` and `new` turn that object gray if it's white. `holder` turns it gray even if it's black |
+| `stack` | `scanned`, `unscanned`, `any` | The writing thread's stack. This column is refused without `stacks: one at a time`. A row that leaves it out means `any` |
 
 A comment runs from `#` to the end of its line. Lines end with LF or CR LF, and a comment that goes on past any other line break is refused.
 
-barriers/ has Dijkstra's, Steele's, Yuasa's and a hybrid barrier, and three that are wrong.
+barriers/ has Dijkstra's, Steele's, Yuasa's and a hybrid barrier, and three that are wrong. For threads it has Go's, and Yuasa's, which is wrong there.
 
 ## What's explored
 
 The heap starts empty. At any point the program may store nil, a new object or any reachable object in a root, or in a field of a reachable object. The collector starts by marking what the roots hold, scans gray objects in any order, rescans the roots if the table says so, and then sweeps away the white objects. Then it may start again.
 
 Exhausted bounds say nothing about larger heaps, or about a collector whose steps are finer than these.
+
+## Threads
+
+    # Go's barrier
+    new objects: black
+    rescan roots: no
+    stacks: one at a time
+
+    holder | old | new | marks | stack
+    object | any | any | old
+    object | any | any | new   | unscanned
+
+Each thread has `--roots` roots, numbered straight through: with 2 each, thread 1 has root2 and root3.
+
+- Outside marking the program writes across all the roots, which is how threads come to share objects.
+- `start marking` marks nothing, and every stack is then unscanned.
+- During marking each write is one thread's. It stores nil, a new object or an object that its own roots reach, in one of its own roots or in a field of an object that they reach. **So during marking a thread can only hand a reference to another through an object.** Exhausted bounds say nothing about a runtime that copies one straight from stack to stack.
+- `scan stack 1` marks what thread 1's roots hold, in one step. Each stack is scanned once in a cycle, in any order, before, between or after scans of objects, but never while an object is partly scanned.
+- The rescan and the sweep wait until every stack is scanned. A rescan reads all the roots in one step. Freeing an object that any thread can reach is a failure.
+
+Without its second row that barrier fails. A report has ` | ` between threads, and brackets around a scanned stack.
+
+    $ tmp/barrier-check barriers/yuasa-threads.txt
+    FAILURE: a reachable object is freed in 8 steps, and no fewer.
+
+       by         step           roots                objects afterward
+    1  program    root0 = new A  A,nil | nil,nil      A:white(nil,nil)
+    2  collector  start marking  A,nil | nil,nil      A:white(nil,nil)
+    3  thread 0   root1 = new B  A,B | nil,nil        A:white(nil,nil) B:black(nil,nil)
+    4  thread 0   B.1 = A        A,B | nil,nil        A:white(nil,nil) B:black(nil,A)
+    5  thread 0   root0 = nil    nil,B | nil,nil      A:white(nil,nil) B:black(nil,A)
+    6  collector  scan stack 0   [nil,B] | nil,nil    A:white(nil,nil) B:black(nil,A)
+    7  collector  scan stack 1   [nil,B] | [nil,nil]  A:white(nil,nil) B:black(nil,A)
+    8  collector  sweep          nil,B | nil,nil      B:white(nil,nil)
+
+    The sweep freed A, which was reachable by root1 -> B.1 -> A.
+    Bounds: 3 objects with 2 fields each, and 2 threads with 2 roots each. States seen: 26,156.
+
+States are merged if they differ only in the names of objects, of threads, and of the roots within a thread.
 
 ## Time and memory
 
@@ -87,31 +129,39 @@ Exhausted bounds say nothing about larger heaps, or about a collector whose step
 | 7 objects with 1 field | 21,415,385 | 50 ms | 15 MB |
 | 5 objects with 2 fields | 1,187,800,419 | 1.1 s | 133 MB |
 
+| Go's barrier, with 2 fields | States | Time on 4 cores | Memory |
+|-|-:|-:|-:|
+| 3 objects, and 2 threads with 2 roots each | 2,601,556 | 3.5 s | 44 MB |
+| 3 objects, and 4 threads with 1 root each | 4,038,828 | 9 s | 76 MB |
+| 4 objects, and 2 threads with 2 roots each | Unfinished | 81 s | 1 GB |
+
 An unfinished report also waits for the smaller searches. The last of those may fill the memory again, which takes about as long as the first did.
 
 There are two searches.
 
-- **The flood,** in src/flood, goes first. It keeps about a bit for each state that could exist, and takes a step from hundreds of states at once. All that it can report is that the bounds are exhausted. A table with rows for `root` takes it several times longer, and far longer with many roots.
-- **The breadth-first search** runs if the flood meets a failure or doesn't fit in the memory limit, or with `--proved` or `--no-merge`. It visits about a million states a second, and finds the shortest failure. There a state takes an 8-byte slot, and 1G holds about 108 million of them. With `--proved`, 4 objects with 2 fields take 5 to 10 seconds.
+- **The flood,** in src/flood, goes first, unless there are threads. It keeps about a bit for each state that could exist, and takes a step from hundreds of states at once. All that it can report is that the bounds are exhausted. A table with rows for `root` takes it several times longer, and far longer with many roots.
+- **The breadth-first search** runs if the flood meets a failure or doesn't fit in the memory limit, or with threads, `--proved` or `--no-merge`. It visits about a million states a second, or down to half that with threads, and finds the shortest failure. There a state takes an 8-byte slot, and 1G holds about 108 million of them. With `--proved`, 4 objects with 2 fields take 5 to 10 seconds.
 
 ## What's proved, and what isn't
 
-The proofs are about src/model.stet, which gives the steps under "What's explored" as plain rules, and src/table_format.stet, which says what a table means. They cover every table and all bounds, in any run that ends with a report. A run that panics prints no verdict.
+The proofs are about src/model.stet, which gives the steps under "What's explored" and "Threads" as plain rules, and src/table_format.stet, which says what a table means. They cover every table and all bounds, in any run that ends with a report. A run that panics prints no verdict.
 
 **Proved.**
-- If a table is accepted, the barrier that's searched has just its rows and settings. No line is ignored, and an unknown word or a missing setting is refused, with exit code 2.
+- If a table is accepted, the barrier that's searched has just its rows and settings. No line is ignored, and an unknown word or a missing setting is refused, with exit code 2. A fifth column or `--threads` is only accepted with `stacks: one at a time`.
 - When the breadth-first search gives the answer, no failure is shorter than the one that it finds, exhausted bounds hold none, and an unfinished search's count of safe steps is true. That covers its packed steps, its merging and its table of states.
-- With `--proved`, the flood is never used, so that search gives every answer, in the smaller bounds too.
+- With `--proved` or with threads, the flood is never used, so that search gives every answer, in the smaller bounds too.
 - That search gives the same verdict and length of failure with merging as without, if both runs finish.
-- If its table of states ever refuses one for lack of room, the verdict is "unfinished".
+- In the model, which each failure is replayed against, a write during marking uses only its thread's roots and what they reach. Every stack is scanned between the start of marking and its sweep.
+- A table that fails with `together` is never exhausted with `one at a time` and the same `--objects`, `--fields` and `--roots`, whatever the number of threads.
+- If the breadth-first search's table of states ever refuses one for lack of room, the verdict is "unfinished".
 - The report's first word and the exit code give the verdict for the bounds that you asked for, whatever the smaller searches find.
-- The smaller searches have your table, roots and other options, and no more objects or fields than you asked for. The report is only given smaller bounds to name if a search in them found a failure, which was replayed like any other.
+- The smaller searches have your table, roots, threads and other options, and no more objects or fields than you asked for. The report is only given smaller bounds to name if a search in them found a failure, which was replayed like any other.
 
 **Checked on every run.**
 - A failure is replayed on a plain heap, which has its own code for each step and for matching rows. It's proved that no failure can skip that check, and that one which passes takes only steps that the model allows, and ends by freeing a reachable object.
 - Where merging has to choose among objects that look alike, it checks that no two got the same name.
 
-**The flood's "exhausted" isn't proved,** and it's the one that you usually get. For a proved one, pass `--proved`, which takes far more time and memory. These parts of the flood are proved:
+**The flood's "exhausted" isn't proved,** and it's the one that you usually get without threads. For a proved one, pass `--proved`, which takes far more time and memory. These parts of the flood are proved:
 - It's given the table's barrier, and the bounds of the search that it answers for.
 - It answers only once it has a pool of states for each number of objects, and none is marked as having work left. So it never answers from a search that the memory limit cut short.
 - After it fills a pool it looks for a loss, and it gives no answer if it sees one.
@@ -132,4 +182,4 @@ The rest of it is only tested: its lists of graphs, the tables and vector code t
 - The count of states is exact: all the renamings of a state are merged.
 - A report is the same on any number of cores.
 
-**Measured by hand.** slow/memory.py compares the process's peak memory with `--memory`, in some 135 searches that include the least limits at which the flood answers, and unfinished ones that go on to smaller bounds. The most that it went over was just under 20 MB. The gate doesn't run anything in slow/.
+**Measured by hand.** slow/memory.py compares the process's peak memory with `--memory`, in some 140 searches that include the least limits at which the flood answers, and unfinished ones that go on to smaller bounds. The most that it went over was just under 20 MB. The gate doesn't run anything in slow/.
