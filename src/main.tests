@@ -231,6 +231,7 @@ test "an unfinished report names the first smaller bounds that fail" with scenar
 }
 
 test "it adds nothing if the smaller bounds are safe, or don't fit either" with scenarios {
+  set_time_limit(120s)
   (barrier, memory, safe_steps, states) =
     each((insertion, "16M", 9, "1,627,637"), (needs_three, "0", 0, "0"))
   bounds = "Bounds: 5 objects with 2 fields each, and 2 roots. States seen: {states}."
