@@ -1,7 +1,7 @@
 # Notes
 
 ## Open questions
-There are none.
+- What should a failure's line about smaller bounds say when the numbers from its steps don't fail? If objects are scanned a field at a time, a failure can need a field that it never writes, just so that an object is partly scanned. With `scan: black last`, the failure of barriers/dijkstra.txt writes only `A.0`, but that table is exhausted with `--fields 1`. Rule 7 comes first, so there the line adds fields until it does fail, and names `--objects 2 --fields 2`. It could leave the line out instead.
 
 ## Rules that must always hold
 They hold with threads too.
@@ -15,6 +15,8 @@ They hold with threads too.
 8. With `--proved`, every verdict comes from the proved search.
 9. In a failure that I'm shown, no thread uses what it can't reach from its own roots, and every stack is scanned before the sweep.
 10. A table that fails with `stacks: together` is never exhausted with `one at a time` and the same `--objects`, `--fields` and `--roots`.
+11. The line about smaller bounds never names more objects or more fields than I asked for, and never names my own bounds.
+12. The steps, the heaps and the count of states that I'm shown are those of the bounds that I asked for.
 
 ## Other rules
 What counts as one step can change a verdict.
@@ -33,6 +35,8 @@ The searches and their reports:
 - With threads, merged states are those that differ only in the names of objects, of threads, and of the roots within a thread. That goes for states outside marking too, where no stack counts as scanned.
 - An unfinished search is followed by smaller ones: each number of objects from 1 up to the number asked for, and for each of those, each number of fields from 1 up to the number asked for. The bounds that were asked for are left out. The table, the roots, the threads and every other option stay the same, including `--memory`.
 - They stop at the first bounds that fail or are unfinished. If those fail, the report names them just before its `Bounds:` line. Its other lines and its exit code are for the search that was asked for.
+- A failure's report names smaller bounds if the steps that it shows use fewer objects or fields than were asked for. The objects are the most that exist at once, garbage included. The fields are the most that are written in any one object, and at least 1. Storing nil is a write, and scanning a field isn't a use.
+- Those bounds are searched before they're named, with the same table, roots, threads and other options, including `--memory`. If they're exhausted or unfinished, it tries one more field at a time, up to the number asked for, and names the first bounds that fail. If none do but the bounds that were asked for, there's no line. The report is a failure either way.
 - The same table and options always give the same report, on any number of cores. Another `--memory`, or `--no-merge`, may give another failure of the same length.
 - An unfinished report says how many steps are known to be safe.
 - The units of `--memory` are powers of 1,024. A limit that's too small for any search, even 0, gives an unfinished report.
