@@ -75,3 +75,33 @@ pub fn Failure.simplified(self) -> Failure {
 
   simplest
 }
+
+// The most objects that exist at once, garbage included.
+pub fn Failure.objects_used(self) -> Int {
+  var heap = Heap.empty(@bounds), most = 0
+  for i, step in @steps {
+    invariant heap.bounds == @bounds and heap.is_valid(@barrier)
+    invariant heap.world() == model.run(@barrier, @bounds, @steps[..i])
+
+    heap.apply(@barrier, step)
+    most = max(most, heap.objects.size)
+  }
+
+  most
+}
+
+// The most fields that are written in any one object, and at least 1.
+pub fn Failure.fields_used(self) -> Int {
+  var written = Map<Name, Set<Int>>(), most = 1
+  for step in @steps {
+    if step is :write(_, :field(holder, field), _) | :allocate(_, :field(holder, field), _) {
+      written[holder].add(field)
+      most = max(most, written[holder].size)
+    }
+
+    // A freed object's name may be used again.
+    if step is :allocate(_, _, name) { written[name] = Set() }
+  }
+
+  most
+}
