@@ -120,10 +120,10 @@ fn main() -> u8 {
 
   method = Method { memory_bytes, merges: not options.no_merge, is_proved: options.proved }
   outcome = explore(barrier, layout, method)
-  smaller = if outcome.verdict is :unfinished(_) {
-    try_smaller(barrier, layout, method)
-  } else {
-    none
+  smaller = match outcome.verdict {
+    :failure(shown) => try_bounds_used(shown, layout, method)
+    :exhausted => none
+    :unfinished(_) => try_smaller(barrier, layout, method)
   }
 
   io.write_stdout(report.describe(outcome, layout.bounds(), smaller)) catch e {
@@ -167,6 +167,21 @@ fn try_smaller(barrier: Barrier, asked: Layout, method: Method) -> Failure? {
         :unfinished(_) => return none
       }
     }
+  }
+
+  none
+}
+
+// Looks for a failure in just the objects and fields that this one uses. If objects are scanned a
+// field at a time, it may also need fields that it never writes, so those are added one by one.
+fn try_bounds_used(shown: Failure, asked: Layout, method: Method) -> Failure? {
+  tasks.set_process_memory_limit(method.memory_bytes)  // for the same reason as in try_smaller
+
+  objects = shown.objects_used()
+  for fields in shown.fields_used()..=asked.fields {
+    layout = Layout { ..asked, objects, fields }
+    if layout == asked { continue }
+    if explore(shown.barrier, layout, method).verdict is :failure(found) { return found }
   }
 
   none

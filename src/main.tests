@@ -130,10 +130,10 @@ test "--proved prints the usual report for each verdict that finishes" with scen
     7  collector  sweep          A,nil  A:white(nil)
 
     The sweep freed B, which was reachable by root1 -> B.
+    It also fails within smaller bounds: run it with --objects 2 --fields 1 to see how.
     Bounds: 3 objects with 1 field each, and 2 roots. States seen: 1,106.
 
     """
-  no_rescan = "new objects: black\nrescan roots: no\nblack | any | white | new\n"
   with_tool(() => {
     expect run_command("- --proved", input: insertion) == CommandResult { stdout: exhausted }
     expect run_command("- --fields 1 --proved", input: no_rescan)
@@ -175,6 +175,7 @@ test "an unfinished report gives the steps that are known to be safe" with scena
 }
 
 const insertion = "new objects: white\nrescan roots: yes\nblack | any | white | new\n"
+const no_rescan = "new objects: black\nrescan roots: no\nblack | any | white | new\n"
 
 // It takes three objects to lose one.
 const needs_three = """
@@ -250,6 +251,212 @@ test "it stops at smaller bounds that are unfinished, though later ones fail" wi
 
     result = run_command("{run} 3 --fields 4", input: needs_three)
     expect result.exit_code == 3 and not result.stdout.contains("smaller bounds")
+  })
+}
+
+test "a failure names the smaller bounds that it uses" with scenarios {
+  expected = """
+    FAILURE: a reachable object is freed in 7 steps, and no fewer.
+
+       by         step           roots  objects afterward
+    1  program    root0 = new A  A,nil  A:white(nil,nil)
+    2  program    A.1 = new B    A,nil  A:white(nil,B) B:white(nil,nil)
+    3  collector  start marking  A,nil  A:gray(nil,B) B:white(nil,nil)
+    4  program    root1 = B      A,B    A:gray(nil,B) B:white(nil,nil)
+    5  program    A.1 = nil      A,B    A:gray(nil,nil) B:white(nil,nil)
+    6  collector  scan A         A,B    A:black(nil,nil) B:white(nil,nil)
+    7  collector  sweep          A,nil  A:white(nil,nil)
+
+    The sweep freed B, which was reachable by root1 -> B.
+    It also fails within smaller bounds: run it with --objects 2 --fields 1 to see how.
+    Bounds: 3 objects with 2 fields each, and 2 roots. States seen: 3,104.
+
+    """
+  with_tool(() => {
+    expect run_command("-", input: no_rescan) == CommandResult { exit_code: 1, stdout: expected }
+  })
+}
+
+test "a failure that uses all of its bounds names no others" with scenarios {
+  expected = """
+    FAILURE: a reachable object is freed in 7 steps, and no fewer.
+
+       by         step           roots  objects afterward
+    1  program    root0 = new A  A,nil  A:white(nil)
+    2  program    A.0 = new B    A,nil  A:white(B) B:white(nil)
+    3  collector  start marking  A,nil  A:gray(B) B:white(nil)
+    4  program    root1 = B      A,B    A:gray(B) B:white(nil)
+    5  program    A.0 = nil      A,B    A:gray(nil) B:white(nil)
+    6  collector  scan A         A,B    A:black(nil) B:white(nil)
+    7  collector  sweep          A,nil  A:white(nil)
+
+    The sweep freed B, which was reachable by root1 -> B.
+    Bounds: 2 objects with 1 field each, and 2 roots. States seen: 220.
+
+    """
+  with_tool(() => {
+    expect run_command("- --objects 2 --fields 1", input: no_rescan)
+      == CommandResult { exit_code: 1, stdout: expected }
+  })
+}
+
+test "both numbers are named when only the fields are fewer" with scenarios {
+  expected = """
+    FAILURE: a reachable object is freed in 7 steps, and no fewer.
+
+       by         step           roots  objects afterward
+    1  program    root0 = new A  A,nil  A:white(nil,nil,nil)
+    2  program    A.0 = new B    A,nil  A:white(B,nil,nil) B:white(nil,nil,nil)
+    3  collector  start marking  A,nil  A:gray(B,nil,nil) B:white(nil,nil,nil)
+    4  program    root1 = B      A,B    A:gray(B,nil,nil) B:white(nil,nil,nil)
+    5  program    A.0 = nil      A,B    A:gray(nil,nil,nil) B:white(nil,nil,nil)
+    6  collector  scan A         A,B    A:black(nil,nil,nil) B:white(nil,nil,nil)
+    7  collector  sweep          A,nil  A:white(nil,nil,nil)
+
+    The sweep freed B, which was reachable by root1 -> B.
+    It also fails within smaller bounds: run it with --objects 2 --fields 1 to see how.
+    Bounds: 2 objects with 3 fields each, and 2 roots. States seen: 6,596.
+
+    """
+  with_tool(() => {
+    expect run_command("- --objects 2 --fields 3 --no-merge", input: no_rescan)
+      == CommandResult { exit_code: 1, stdout: expected }
+  })
+}
+
+test "a failure that writes no field names one" with scenarios {
+  expected = """
+    FAILURE: a reachable object is freed in 3 steps, and no fewer.
+
+       by         step           roots    objects afterward
+    1  collector  start marking  nil,nil
+    2  program    root0 = new A  A,nil    A:white(nil,nil)
+    3  collector  sweep          nil,nil
+
+    The sweep freed A, which was reachable by root0 -> A.
+    It also fails within smaller bounds: run it with --objects 1 --fields 1 to see how.
+    Bounds: 4 objects with 2 fields each, and 2 roots. States seen: 3.
+
+    """
+  barrier = "new objects: white\nrescan roots: no\nblack | any | white | new\n"
+  with_tool(() => {
+    expect run_command("- --objects 4", input: barrier)
+      == CommandResult { exit_code: 1, stdout: expected }
+  })
+}
+
+test "fields of different objects don't add up" with scenarios {
+  expected = """
+    FAILURE: a reachable object is freed in 11 steps, and no fewer.
+
+        by         step           roots  objects afterward
+     1  program    root0 = new A  A,nil  A:white(nil,nil)
+     2  program    A.0 = new B    A,nil  A:white(B,nil) B:white(nil,nil)
+     3  program    B.0 = new C    A,nil  A:white(B,nil) B:white(C,nil) C:white(nil,nil)
+     4  collector  start marking  A,nil  A:gray(B,nil) B:white(C,nil) C:white(nil,nil)
+     5  program    root1 = C      A,C    A:gray(B,nil) B:white(C,nil) C:white(nil,nil)
+     6  program    B.0 = nil      A,C    A:gray(B,nil) B:white(nil,nil) C:white(nil,nil)
+     7  collector  scan A         A,C    A:black(B,nil) B:gray(nil,nil) C:white(nil,nil)
+     8  program    A.0 = C        A,C    A:black(C,nil) B:gray(nil,nil) C:white(nil,nil)
+     9  program    root1 = nil    A,nil  A:black(C,nil) B:gray(nil,nil) C:white(nil,nil)
+    10  collector  scan B         A,nil  A:black(C,nil) B:black(nil,nil) C:white(nil,nil)
+    11  collector  sweep          A,nil  A:white(nil,nil) B:white(nil,nil)
+
+    The sweep freed C, which was reachable by root0 -> A.0 -> C.
+    It also fails within smaller bounds: run it with --objects 3 --fields 1 to see how.
+    Bounds: 3 objects with 2 fields each, and 2 roots. States seen: 115,325.
+
+    """
+  barrier = "new objects: black\nrescan roots: yes\ngray | white | any | old\n"
+  with_tool(() => {
+    expect run_command("- --proved", input: barrier)
+      == CommandResult { exit_code: 1, stdout: expected }
+  })
+}
+
+test "two fields of one object do add up" with scenarios {
+  steps = """
+    FAILURE: a reachable object is freed in 8 steps, and no fewer.
+
+       by         step           roots  objects afterward
+    1  program    root0 = new A  A,nil  A:white(nil,nil)
+    2  program    A.0 = new B    A,nil  A:white(B,nil) B:white(nil,nil)
+    3  collector  start marking  A,nil  A:gray(B,nil) B:white(nil,nil)
+    4  program    A.1 = new C    A,nil  A:gray(B,C) B:white(nil,nil) C:black(nil,nil)
+    5  program    C.0 = B        A,nil  A:gray(B,C) B:white(nil,nil) C:black(B,nil)
+    6  program    A.0 = A        A,nil  A:gray(A,C) B:white(nil,nil) C:black(B,nil)
+    7  collector  scan A         A,nil  A:black(A,C) B:white(nil,nil) C:black(B,nil)
+    8  collector  sweep          A,nil  A:white(A,C) C:white(nil,nil)
+
+    The sweep freed B, which was reachable by root0 -> A.1 -> C.0 -> B.
+    """
+  (arguments, rest) = each(
+    ("-", "Bounds: 3 objects with 2 fields each, and 2 roots. States seen: 12,902."),
+    (
+      "- --objects 4",
+      "It also fails within smaller bounds: run it with --objects 3 --fields 2 to see how.\n"
+        + "Bounds: 4 objects with 2 fields each, and 2 roots. States seen: 83,137.",
+    ),
+  )
+  barrier = "new objects: black\nrescan roots: yes\nobject | white | nil, white, black | old\n"
+  with_tool(() => {
+    expect run_command(arguments, input: barrier)
+      == CommandResult { exit_code: 1, stdout: "{steps}\n{rest}\n" }
+  })
+}
+
+// Returns the options that a failure's report names, having seen that they fail too.
+fn smaller_bounds(barrier: Str, bounds: Str, options: Str = "--roots 2") -> Text? {
+  result = run_command("- {bounds} {options}", input: barrier)
+  expect result.exit_code == 1 and result.stdout.starts_with("FAILURE:")
+  rest = try result.stdout.cut_text("It also fails within smaller bounds: run it with ").1
+  named = rest.cut_text(" to see how.\nBounds: ").0
+  expect run_command("- {named} {options}", input: barrier).exit_code == 1
+  named
+}
+
+test "scanning a field doesn't count as using it" with scenarios {
+  barrier = "{no_rescan}gray | any | white | new\nscan: {each("black first", "black last")}"
+  with_tool(() => {
+    expect smaller_bounds(barrier, "--objects 2 --fields 3") == "--objects 2 --fields 1"
+  })
+}
+
+// Each of these failures writes just one field, while its object is partly scanned.
+test "a failure that needs a field that it never writes isn't offered without it" with scenarios {
+  barrier = "{insertion}scan: black last"
+  with_tool(() => {
+    expect run_command("- --objects 2 --fields 1", input: barrier).exit_code == 0
+    expect smaller_bounds(barrier, "--objects 3 --fields 2") == "--objects 2 --fields 2"
+    expect smaller_bounds(barrier, "--objects 2 --fields 4") == "--objects 2 --fields 2"
+    expect smaller_bounds(barrier, "--objects 2 --fields 2") is none
+  })
+}
+
+// The failure that's shown needs a partly scanned object, but a longer one doesn't.
+test "the numbers from the steps are named if they fail in any way" with scenarios {
+  barrier = """
+    new objects: white
+    rescan roots: no
+    scan: black last
+    stacks: one at a time
+    black, root | nil, gray, black | any | new | scanned
+    object | any | nil | old | unscanned
+    """
+  with_tool(() => {
+    expect smaller_bounds(barrier, "--objects 3", "--roots 1 --threads 1")
+      == "--objects 2 --fields 1"
+  })
+}
+
+// With one field this barrier is safe, and has more states than there's room for.
+test "a failure is still reported if a smaller search runs out of memory" with scenarios {
+  barrier = "{insertion}scan: black last"
+  options = "--roots 4 --memory 19K"
+  with_tool(() => {
+    expect run_command("- --objects 2 --fields 1 {options}", input: barrier).exit_code == 3
+    expect smaller_bounds(barrier, "--objects 2 --fields 2", options) is none
+    expect smaller_bounds(barrier, "--objects 3 --fields 2", options) == "--objects 2 --fields 2"
   })
 }
 
@@ -365,6 +572,7 @@ test "a failure shows which thread writes, and which stacks have been scanned" w
     8  collector  sweep          nil,B | nil,nil      B:white(nil,nil)
 
     The sweep freed A, which was reachable by root1 -> B.1 -> A.
+    It also fails within smaller bounds: run it with --objects 2 --fields 1 to see how.
     Bounds: 3 objects with 2 fields each, and 2 threads with 2 roots each. States seen: 26,156.
 
     """

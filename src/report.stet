@@ -14,26 +14,27 @@ pub spec fn announces(report: [u8], verdict: Verdict) -> Bool {
   }
 }
 
-// If the search is unfinished, `smaller` is any failure that was then found in smaller bounds.
+// `smaller` is any failure that was then found in smaller bounds.
 pub fn describe(outcome: Outcome, bounds: Bounds, smaller: Failure?) -> Text {
   claim announces(result, outcome.verdict)
 
   summary = match outcome.verdict {
-    :failure(found) => describe_failure(found)
+    :failure(found) => describe_failure(found) + suggest("also fails", smaller)
     :exhausted => "EXHAUSTED: no ordering within these bounds frees a reachable object.\n"
     :unfinished(safe_steps) => {
       "UNFINISHED: the memory limit was reached, so longer orderings may still fail.\n"
         + "No ordering of up to {safe_steps.with_noun("step", "steps")} frees a reachable object.\n"
-        + (smaller.map(found => suggest(found.bounds)) else "")
+        + suggest("does fail", smaller)
     }
   }
 
   "{summary}Bounds: {describe_bounds(bounds)}. States seen: {outcome.states.with_commas()}.\n"
 }
 
-fn suggest(smaller: Bounds) -> Text {
-  options = "--objects {smaller.objects} --fields {smaller.fields}"
-  "It does fail within smaller bounds: run it with {options} to see how.\n"
+fn suggest(verb: Str, smaller: Failure?) -> Text {
+  found = smaller else return ""
+  options = "--objects {found.bounds.objects} --fields {found.bounds.fields}"
+  "It {verb} within smaller bounds: run it with {options} to see how.\n"
 }
 
 fn describe_bounds(bounds: Bounds) -> Text {

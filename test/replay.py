@@ -2,8 +2,8 @@
 """Checks what the built program prints against a model that's written from README.md.
 
 For random tables, it replays each printed failure, and compares each verdict with its own search.
-It also runs the smaller bounds that an unfinished search should have tried. Both are done
-with stacks that are scanned together, and with threads.
+It also runs the smaller bounds that a failure uses, or that an unfinished search should have tried.
+All of that is done with stacks that are scanned together, and with threads.
 """
 import itertools
 import os
@@ -227,8 +227,28 @@ def expected_hint(model, objects, fields, options):
     return []
 
 
+def expected_failure_hint(model, report, options):
+    """Counts what the printed steps use, and runs those bounds as the user would."""
+    asked = model.objects, model.fields
+    objects = max(len(re.findall(r"[A-G]:", line)) for line in report.splitlines())
+    holders = [slot[0] for slot in set(re.findall(r"([A-G]\.\d) = ", report))]
+    model.objects = objects
+    for model.fields in range(max(map(holders.count, holders), default=1), asked[1] + 1):
+        if (model.objects, model.fields) == asked:
+            break
+        bounds = f"--objects {model.objects} --fields {model.fields}"
+        run = run_program(model, f"{bounds} {options}")
+        if run.returncode == 1:
+            assert f"in {model.replay(run.stdout)} steps" in run.stdout
+            return [f"It also fails within smaller bounds: run it with {bounds} to see how."]
+
+        # Only a partly scanned object can need a field that's never written.
+        assert model.scan != "whole" or run.returncode == 3
+    return []
+
+
 def check_smaller_bounds(new_model):
-    rng, hints = random.Random(2), []
+    rng, hints, failure_hints = random.Random(2), [], []
     for _ in range(400):
         model = new_model(rng)
         objects, fields = rng.randint(1, 3), rng.randint(1, 4)
@@ -237,8 +257,17 @@ def check_smaller_bounds(new_model):
         arguments = f"--objects {objects} --fields {fields} {options}"
         run = run_program(model, arguments)
         context = f"{arguments}\n{model.table()}\n{run.stdout}{run.stderr}"
-        if run.returncode in (0, 1):
+        if run.returncode == 0:
             assert "smaller" not in run.stdout, context
+            continue
+
+        if run.returncode == 1:
+            model.objects, model.fields = objects, fields
+            model.replay(run.stdout)
+            *hint, last = run.stdout.split("The sweep freed")[1].splitlines()[1:]
+            assert re.match(f"Bounds: {objects} objects? with {fields} field", last), context
+            assert hint == expected_failure_hint(model, run.stdout, options), context
+            failure_hints.append("".join(hint))
             continue
 
         first, _, *hint, last = run.stdout.splitlines()
@@ -249,6 +278,7 @@ def check_smaller_bounds(new_model):
 
     # Reports that all had the same line, or none, would show little.
     assert hints.count("") >= 20 and len(hints) - hints.count("") >= 20 and len(set(hints)) >= 3, hints
+    assert "" in failure_hints and len(set(failure_hints)) >= 3, set(failure_hints)
 
 
 def check_threads_hide_no_failure():
