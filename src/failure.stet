@@ -78,12 +78,16 @@ pub fn Failure.simplified(self) -> Failure {
 
 // The most objects that exist at once, garbage included.
 pub fn Failure.objects_used(self) -> Int {
+  claim result <= @bounds.objects
+
   var heap = Heap.empty(@bounds), most = 0
   for i, step in @steps {
     invariant heap.bounds == @bounds and heap.is_valid(@barrier)
     invariant heap.world() == model.run(@barrier, @bounds, @steps[..i])
+    invariant most <= @bounds.objects
 
     heap.apply(@barrier, step)
+    proof pigeonhole_in_range(heap.objects.keys(), name => name, 0, @bounds.objects)
     most = max(most, heap.objects.size)
   }
 

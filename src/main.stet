@@ -50,9 +50,16 @@ type Refusal { message: Text }
 
 fn main() -> u8 {
   // A search that ran out of room is never passed off as finished, in words or by the exit code.
-  claim if StateSet.add returned :full { result == 3 or result == 4 }
+  // That leaves out only the smaller searches that follow a failure which was found with room.
+  claim before try_bounds_used(_, _, _) { not StateSet.add returned :full }
+  claim if StateSet.add returned :full and try_bounds_used never called {
+    result == 3 or result == 4
+  }
+
   claim before io.write_stdout(text) {
-    if StateSet.add returned :full { appears_at(text, "UNFINISHED:", 0) }
+    if StateSet.add returned :full and try_bounds_used never called {
+      appears_at(text, "UNFINISHED:", 0)
+    }
   }
 
   // The report and the exit code both give the verdict for the bounds that were asked for.
@@ -71,6 +78,13 @@ fn main() -> u8 {
       } else {
         result == 4
       }
+    }
+  }
+
+  // So do the steps and the count of states that the report is given.
+  claim before report.describe(outcome, bounds, _) {
+    any explore(_, within, _) returned found {
+      was_asked_for(within) and found == outcome and bounds == within.bounds()
     }
   }
 
@@ -153,6 +167,8 @@ spec fn has_roots_asked_for(layout: Layout) -> Bool {
 
 // Looks for a failure in smaller bounds, and gives up at the first that are unfinished.
 fn try_smaller(barrier: Barrier, asked: Layout, method: Method) -> Failure? {
+  claim every explore(_, within, _) returned _ { within != asked }
+
   // Without a limit the runtime holds on to what one search freed, and the next adds to that. It
   // doesn't enforce the limit on main's task, so this can't stop a search.
   tasks.set_process_memory_limit(method.memory_bytes)
@@ -175,6 +191,8 @@ fn try_smaller(barrier: Barrier, asked: Layout, method: Method) -> Failure? {
 // Looks for a failure in just the objects and fields that this one uses. If objects are scanned a
 // field at a time, it may also need fields that it never writes, so those are added one by one.
 fn try_bounds_used(shown: Failure, asked: Layout, method: Method) -> Failure? {
+  claim every explore(_, within, _) returned _ { within != asked }
+
   tasks.set_process_memory_limit(method.memory_bytes)  // for the same reason as in try_smaller
 
   objects = shown.objects_used()
