@@ -20,6 +20,7 @@ Looks for an ordering of program writes and marking steps that makes an incremen
     7  collector  sweep          A,nil  A:white(nil)
 
     The sweep freed B, which was reachable by root1 -> B.
+    It also fails within smaller bounds: run it with --objects 2 --fields 1 to see how.
     Bounds: 3 objects with 1 field each, and 2 roots. States seen: 1,106.
 
 | Option | Default | |
@@ -35,6 +36,10 @@ Looks for an ordering of program writes and marking steps that makes an incremen
 A state is one 64-bit word, so `6 + 3 × roots + objects × (2 + 3 × fields)` can be at most 64. With threads, `roots` there counts those of every thread, and each thread takes one more bit. A table can be at most 128K. Give `-` as the table to read standard input.
 
 The exit code is 0 if the bounds were exhausted, 1 for a failure, 2 for a bad table or option, 3 if the memory limit left the search unfinished, and 4 if the report couldn't be written.
+
+If a failure uses fewer objects or fields than you allowed, its report names those smaller bounds, as above. `--objects` is the most objects that exist at once in its steps, garbage included. `--fields` is the most fields that it writes in any one object, whichever they are, and at least 1. Keep the table and your other options the same. The rest of the report is about your bounds, and the table may fail in some other way in bounds that are smaller still.
+
+The line is only given once a search in those bounds has failed too. If objects are scanned a field at a time, a failure can need a field that it never writes, so that an object can be partly scanned. So if those bounds are exhausted, or don't fit in `--memory`, the line names the fewest fields above that number that do fail. If that leaves nothing smaller than your own bounds, there's no line.
 
 If the search is unfinished, it tries smaller bounds before it reports. It takes each number of objects from 1 up to yours, and for each of those, each number of fields from 1 up to yours, leaving out your own bounds. The table and the other options stay the same. It stops at the first bounds that fail or are unfinished, and if they fail, the report says so. The exit code is still 3, and the other lines are about your bounds.
 
@@ -116,6 +121,7 @@ Without its second row that barrier fails. A report has ` | ` between threads, a
     8  collector  sweep          nil,B | nil,nil      B:white(nil,nil)
 
     The sweep freed A, which was reachable by root1 -> B.1 -> A.
+    It also fails within smaller bounds: run it with --objects 2 --fields 1 to see how.
     Bounds: 3 objects with 2 fields each, and 2 threads with 2 roots each. States seen: 26,156.
 
 States are merged if they differ only in the names of objects, of threads, and of the roots within a thread.
@@ -135,7 +141,7 @@ States are merged if they differ only in the names of objects, of threads, and o
 | 3 objects, and 4 threads with 1 root each | 4,038,828 | 9 s | 76 MB |
 | 4 objects, and 2 threads with 2 roots each | Unfinished | 81 s | 1 GB |
 
-An unfinished report also waits for the smaller searches. The last of those may fill the memory again, which takes about as long as the first did.
+An unfinished report also waits for the smaller searches. The last of those may fill the memory again, which takes about as long as the first did. A failure waits for a search in the bounds that it uses, which added 7% in all to some 570 random runs.
 
 There are two searches.
 
@@ -153,9 +159,9 @@ The proofs are about src/model.stet, which gives the steps under "What's explore
 - That search gives the same verdict and length of failure with merging as without, if both runs finish.
 - In the model, which each failure is replayed against, a write during marking uses only its thread's roots and what they reach. Every stack is scanned between the start of marking and its sweep.
 - A table that fails with `together` is never exhausted with `one at a time` and the same `--objects`, `--fields` and `--roots`, whatever the number of threads.
-- If the breadth-first search's table of states ever refuses one for lack of room, the verdict is "unfinished".
-- The report's first word and the exit code give the verdict for the bounds that you asked for, whatever the smaller searches find.
-- The smaller searches have your table, roots, threads and other options, and no more objects or fields than you asked for. The report is only given smaller bounds to name if a search in them found a failure, which was replayed like any other.
+- If the breadth-first search's table of states ever refuses one for lack of room, that search's verdict is "unfinished". So is the report, unless that was a smaller search after a failure.
+- The report's first word and the exit code give the verdict for the bounds that you asked for, whatever the smaller searches find. The failure and the count of states that the report is given are from those bounds too.
+- The smaller searches have your table, roots, threads and other options, and no more objects or fields than you asked for. The report is never given your own bounds to name, and is only given smaller ones if a search in them found a failure, which was replayed like any other.
 
 **Checked on every run.**
 - A failure is replayed on a plain heap, which has its own code for each step and for matching rows. It's proved that no failure can skip that check, and that one which passes takes only steps that the model allows, and ends by freeing a reachable object.
@@ -178,7 +184,9 @@ The rest of it is only tested: its lists of graphs, the tables and vector code t
 - A search that has the room does finish, and a table with no mistake is accepted.
 - A comment can't hide the next line behind a lone CR or another rare line break. To the proof, only LF and CR LF end a line.
 - The table's file and `--memory` are read correctly, and the rest of the report shows the right steps, heaps and numbers.
-- The smaller bounds are tried in order, up to the first that fail or are unfinished. The line names those that failed, and running with them shows the failure.
+- The objects and fields that a failure uses are counted correctly, and its line names the first bounds from there that fail.
+- After an unfinished search, the smaller bounds are tried in order, up to the first that fail or are unfinished. The line names those that failed.
+- Running with the bounds that either line names shows a failure.
 - The count of states is exact: all the renamings of a state are merged.
 - A report is the same on any number of cores.
 
