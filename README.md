@@ -150,31 +150,34 @@ There are two searches.
 
 ## What's proved, and what isn't
 
-The proofs are about src/model.stet, which gives the steps under "What's explored" and "Threads" as plain rules, and src/table_format.stet, which says what a table means. They cover every table and all bounds, in any run that ends with a report. A run that panics prints no verdict.
+The breadth-first search's answers are proved. **The flood's "exhausted" isn't,** and it's the one that you usually get without threads. For a proved one, pass `--proved`, which takes far more time and memory.
+
+The proofs rest on two definitions. The model, in src/model.stet, gives the steps under "What's explored" and "Threads" as plain rules, and src/table_format.stet says what a table means. The proofs cover every table and all bounds, in any run that ends with a report. A run that panics prints no verdict.
 
 **Proved.**
-- If a table is accepted, the barrier that's searched has just its rows and settings. No line is ignored, and an unknown word or a missing setting is refused, with exit code 2. A fifth column or `--threads` is only accepted with `stacks: one at a time`.
-- When the breadth-first search gives the answer, no failure is shorter than the one that it finds, exhausted bounds hold none, and an unfinished search's count of safe steps is true. That covers its packed steps, its merging and its table of states.
-- With `--proved` or with threads, the flood is never used, so that search gives every answer, in the smaller bounds too.
+- If your table is accepted, the barrier that's searched has just its rows and settings, and no line is ignored. A table with an unknown word, or without `new objects` or `rescan roots`, is refused with exit code 2. A fifth column or `--threads` is only accepted with `stacks: one at a time`.
+- The breadth-first search is right. No failure is shorter than the one that it finds. If it exhausts the bounds, they hold no failure. If it's unfinished, no failure fits in the steps that it calls safe.
+- With `--proved` or with threads, that search gives every answer, in smaller bounds too.
 - That search gives the same verdict and length of failure with merging as without, if both runs finish.
-- In the model, which each failure is replayed against, a write during marking uses only its thread's roots and what they reach. Every stack is scanned between the start of marking and its sweep.
-- A table that fails with `together` is never exhausted with `one at a time` and the same `--objects`, `--fields` and `--roots`, whatever the number of threads.
-- If the breadth-first search's table of states ever refuses one for lack of room, that search's verdict is "unfinished". So is the report, unless that was a smaller search after a failure.
-- The report's first word and the exit code give the verdict for the bounds that you asked for, whatever the smaller searches find. The failure and the count of states that the report is given are from those bounds too.
-- The smaller searches have your table, roots, threads and other options, and no more objects or fields than you asked for. The report is never given your own bounds to name, and is only given smaller ones if a search in them found a failure, which was replayed like any other.
+- If that search has no room for a state in your bounds, the report is "unfinished". If it has none in smaller bounds, those aren't named.
+- The report's first word and the exit code are the verdict of the search in your bounds, whatever the smaller searches find.
+- The smaller searches have your table, roots, threads and other options, and no more objects or fields than you asked for.
+- The failure and the count of states come from your bounds. Smaller bounds are only chosen for the report if a failure in them was found and replayed, and they're never your own. Printing these correctly is only tested.
+- During marking, a thread's write uses only its own roots and what they reach. Every stack is scanned between the start of marking and its sweep.
+- A table that fails with `stacks: together` is never exhausted with `one at a time` and the same `--objects`, `--fields` and `--roots`, whatever the number of threads.
 
 **Checked on every run.**
-- A failure is replayed on a plain heap, which has its own code for each step and for matching rows. It's proved that no failure can skip that check, and that one which passes takes only steps that the model allows, and ends by freeing a reachable object.
+- Before a failure is shown, it's replayed by separate, simpler code. It's proved that no failure can skip that check, and that one which passes takes only steps that the model allows, and ends by freeing a reachable object.
 - Where merging has to choose among objects that look alike, it checks that no two got the same name.
 
-**The flood's "exhausted" isn't proved,** and it's the one that you usually get without threads. For a proved one, pass `--proved`, which takes far more time and memory. These parts of the flood are proved:
-- It's given the table's barrier, and the bounds of the search that it answers for.
-- It answers only once it has a pool of states for each number of objects, and none is marked as having work left. So it never answers from a search that the memory limit cut short.
-- After it fills a pool it looks for a loss, and it gives no answer if it sees one.
-- Its rules for a write, an allocation, a scan, a start, a rescan and a sweep that frees nothing leave the colors that the model's do.
-- It has shortcuts for roots, for splitting a write in two and for a partly scanned object. The function that decides on each one only says yes if the barrier allows it.
+**The flood is only partly proved.** It keeps a set of states for each number of objects, and takes steps from each set until none adds a state. This much is proved:
+- It's given your table's barrier, and the bounds that it answers for.
+- It answers only once it has every set, and none is marked as having work left. So it gives no answer if the memory limit leaves no room for a set.
+- After it fills a set it looks for a lost object, and it gives no answer if it sees one.
+- Its rules for a write, an allocation, a scan, a start, a rescan and a sweep that frees nothing color the objects as the model does.
+- It has three shortcuts: for roots, for splitting a write in two and for a partly scanned object. It only decides on one if the barrier allows it.
 
-The rest of it is only tested: its lists of graphs, the tables and vector code that apply those rules to sets of states, that it takes just the shortcuts that were decided on, its sweeps of garbage, where and how it looks for a loss, and how it marks the work that's left.
+The rest of the flood is only tested: its lists of graphs, the tables and vector code that apply those rules to sets of states, that it takes just the shortcuts that were decided on, its sweeps of garbage, where and how it looks for a lost object, and how it marks the work that's left.
 - Each kind of step is taken alone, from generated heaps of up to 7 objects, and compared with the proved steps.
 - Its verdict and its count of states are compared with the breadth-first search's, on generated tables, on every row that matches just one kind of write, and on the large searches in test/large.sh.
 - slow/compare.stet does that for 72 more tables, with up to 18 million states, and slow/billion.stet for the largest search above.
@@ -183,7 +186,8 @@ The rest of it is only tested: its lists of graphs, the tables and vector code t
 - The model is what this page describes. test/replay.py compares the built program's reports with a separate model.
 - A search that has the room does finish, and a table with no mistake is accepted.
 - A comment can't hide the next line behind a lone CR or another rare line break. To the proof, only LF and CR LF end a line.
-- The table's file and `--memory` are read correctly, and the rest of the report shows the right steps, heaps and numbers.
+- The table's file and `--memory` are read correctly.
+- After its first word, the report prints the right steps, heaps and numbers.
 - The objects and fields that a failure uses are counted correctly, and its line names the first bounds from there that fail.
 - After an unfinished search, the smaller bounds are tried in order, up to the first that fail or are unfinished. The line names those that failed.
 - Running with the bounds that either line names shows a failure.
