@@ -193,6 +193,41 @@ const needs_two_fields = """
   black | any | white | new
   """
 
+// It takes four objects to lose one.
+const needs_four = """
+  new objects: gray
+  rescan roots: no
+  gray  | white | any              | old
+  white | white | nil, white, gray | old
+  """
+
+test "the default bounds catch a barrier that takes four objects to fail" with scenarios {
+  set_time_limit(120s)
+  expected = """
+    FAILURE: a reachable object is freed in 11 steps, and no fewer.
+
+        by         step           roots  objects afterward
+     1  program    root0 = new A  A,nil  A:white(nil,nil)
+     2  program    A.1 = new B    A,nil  A:white(nil,B) B:white(nil,nil)
+     3  program    B.1 = new C    A,nil  A:white(nil,B) B:white(nil,C) C:white(nil,nil)
+     4  collector  start marking  A,nil  A:gray(nil,B) B:white(nil,C) C:white(nil,nil)
+     5  program    A.0 = new D    A,nil  A:gray(D,B) B:white(nil,C) C:white(nil,nil) D:gray(nil,nil)
+     6  collector  scan D         A,nil  A:gray(D,B) B:white(nil,C) C:white(nil,nil) D:black(nil,nil)
+     7  program    D.0 = C        A,nil  A:gray(D,B) B:white(nil,C) C:white(nil,nil) D:black(C,nil)
+     8  program    B.1 = D        A,nil  A:gray(D,B) B:white(nil,D) C:white(nil,nil) D:black(C,nil)
+     9  collector  scan A         A,nil  A:black(D,B) B:gray(nil,D) C:white(nil,nil) D:black(C,nil)
+    10  collector  scan B         A,nil  A:black(D,B) B:black(nil,D) C:white(nil,nil) D:black(C,nil)
+    11  collector  sweep          A,nil  A:white(D,B) B:white(nil,D) D:white(nil,nil)
+
+    The sweep freed C, which was reachable by root0 -> A.0 -> D.0 -> C.
+    Bounds: 4 objects with 2 fields each, and 2 roots. States seen: 1,551,017.
+
+    """
+  with_tool(() => {
+    expect run_command("-", input: needs_four) == CommandResult { exit_code: 1, stdout: expected }
+  })
+}
+
 fn unfinished(safe_steps: Int, rest: Str) -> CommandResult {
   summary = "UNFINISHED: the memory limit was reached, so longer orderings may still fail.\n"
     + "No ordering of up to {safe_steps} steps frees a reachable object.\n"
