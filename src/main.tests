@@ -228,6 +228,33 @@ test "the default bounds catch a barrier that takes four objects to fail" with s
   })
 }
 
+table Flags | text: Str {
+  usual     | ""
+  proved    | "--proved"
+  apart     | "--no-merge"
+  both      | "--proved --no-merge"
+}
+
+test "leaving out --objects is the same as giving 4, or 3 with threads" (
+  fields: FieldCount,
+  roots: RootCount,
+  flags: Flags,
+  is_sound: Bool,
+) with scenarios {
+  (setting, threads, objects) = each(
+    ("", "", 4),
+    ("stacks: together", "", 4),
+    ("stacks: one at a time", "", 3),
+    ("stacks: one at a time", "--threads 1", 3),
+  )
+  barrier = (if is_sound { insertion } else { no_rescan }) + setting
+  arguments = "- --fields {fields} --roots {roots} --memory 64K {threads} {flags.text}"
+  with_tool(() => {
+    expect run_command(arguments, input: barrier)
+      == run_command("{arguments} --objects {objects}", input: barrier)
+  })
+}
+
 fn unfinished(safe_steps: Int, rest: Str) -> CommandResult {
   summary = "UNFINISHED: the memory limit was reached, so longer orderings may still fail.\n"
     + "No ordering of up to {safe_steps} steps frees a reachable object.\n"
