@@ -14,7 +14,7 @@ They hold with threads too.
 7. If I'm told that it fails within smaller bounds, a failure in those bounds has been replayed, and running with them shows it.
 8. With `--proved`, every verdict comes from the proved search.
 9. In a failure that I'm shown, no thread uses what it can't reach from its own roots, and every stack is scanned before the sweep.
-10. A table that fails with `stacks: together` is never exhausted with `one at a time` and the same `--objects`, `--fields` and `--roots`.
+10. A table that fails with `stacks: together` is never exhausted with `one at a time` and the same `--objects`, `--fields` and `--roots`. The two have different defaults for `--objects`, so leaving it out doesn't make it the same.
 11. The line about smaller bounds never names more objects or more fields than I asked for, and never names my own bounds.
 12. The steps, the heaps and the count of states that I'm shown are those of the bounds that I asked for.
 

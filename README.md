@@ -5,7 +5,7 @@ Looks for an ordering of program writes and marking steps that makes an incremen
     $ stet build -o tmp/barrier-check
     $ tmp/barrier-check barriers/dijkstra.txt
     EXHAUSTED: no ordering within these bounds frees a reachable object.
-    Bounds: 3 objects with 2 fields each, and 2 roots. States seen: 140,398.
+    Bounds: 4 objects with 2 fields each, and 2 roots. States seen: 11,537,396.
 
     $ tmp/barrier-check barriers/dijkstra-no-rescan.txt --fields 1
     FAILURE: a reachable object is freed in 7 steps, and no fewer.
@@ -21,19 +21,19 @@ Looks for an ordering of program writes and marking steps that makes an incremen
 
     The sweep freed B, which was reachable by root1 -> B.
     It also fails within smaller bounds: run it with --objects 2 --fields 1 to see how.
-    Bounds: 3 objects with 1 field each, and 2 roots. States seen: 1,106.
+    Bounds: 4 objects with 1 field each, and 2 roots. States seen: 1,356.
 
 | Option | Default | |
 |-|-|-|
-| `--objects N` | 3 | The most objects that exist at once, garbage included, from 1 to 7 |
+| `--objects N` | 4, or 3 with `stacks: one at a time` | The most objects that exist at once, garbage included, from 1 to 7 |
 | `--fields N` | 2 | References in each object, from 1 to 4 |
 | `--roots N` | 2 | From 1 to 4. With threads, each has this many, and there can be at most 4 in all |
 | `--threads N` | 2 | From 1 to 4. It's refused unless the table has `stacks: one at a time` |
 | `--memory SIZE` | 1G | The most that the search's tables and buffers may take. The process can take some 20 MB more |
-| `--no-merge` | | Keep states apart even if they differ only in the names of their objects, threads and roots |
-| `--proved` | | Use only the search that's proved. Pass it to confirm an "exhausted" that you're going to rely on. It takes far more time and memory, so it may leave the same bounds unfinished |
+| `--no-merge` | | Keep states apart even if they differ only in the names of their objects, threads and roots. It may need `--objects 3` to finish |
+| `--proved` | | Use only the search that's proved. Pass it to confirm an "exhausted" that you're going to rely on. It takes far more time and memory, so the default bounds take seconds, and larger ones may be left unfinished |
 
-A state is one 64-bit word, so `6 + 3 × roots + objects × (2 + 3 × fields)` can be at most 64. With threads, `roots` there counts those of every thread, and each thread takes one more bit. A table can be at most 128K. Give `-` as the table to read standard input.
+A state is one 64-bit word, so `6 + 3 × roots + objects × (2 + 3 × fields)` can be at most 64. With threads, `roots` there counts those of every thread, and each thread takes one more bit. The default for `--objects` isn't lowered to fit, so `--fields 4` needs `--objects 3` or fewer. A table can be at most 128K. Give `-` as the table to read standard input.
 
 The exit code is 0 if the bounds were exhausted, 1 for a failure, 2 for a bad table or option, 3 if the memory limit left the search unfinished, and 4 if the report couldn't be written.
 
@@ -123,6 +123,8 @@ Without its second row that barrier fails. A report has ` | ` between threads, a
     The sweep freed A, which was reachable by root1 -> B.1 -> A.
     It also fails within smaller bounds: run it with --objects 2 --fields 1 to see how.
     Bounds: 3 objects with 2 fields each, and 2 threads with 2 roots each. States seen: 26,156.
+
+`--objects` is 3 by default here, so pass `--objects 4` to look for a failure that takes 4 objects.
 
 States are merged if they differ only in the names of objects, of threads, and of the roots within a thread.
 

@@ -20,17 +20,23 @@ type Threads = Int where 1 <= it <= 4
 
 const default_threads = 2
 
+// With threads, a safe barrier's states for 4 objects don't fit in the default memory.
+table default_objects(stacks: Stacks) -> ObjectCount {
+  :together      => 4
+  :one_at_a_time => 3
+}
+
 // Looks for an ordering of program writes and marking steps in which a collector frees a reachable
 // object. Exits with 0 if the bounds were exhausted, 1 for a failure and 3 if it's unfinished.
 data Options {
-  table: cli.FileOrDash,     // the barrier's table, or - for standard input
-  objects: ObjectCount = 3,  // the most objects that exist at once
-  fields: FieldCount = 2,    // references in each object
-  roots: RootCount = 2,      // references that the program holds, or that each thread does
-  threads: Threads?,         // threads, 2 by default, if the table has 'stacks: one at a time'
-  memory: Text = "1G",       // the most that the search may use, as in 500M
-  no_merge: Bool,            // keep states that differ only by naming apart
-  proved: Bool,              // use only the proved search, to confirm an EXHAUSTED (far slower)
+  table: cli.FileOrDash,   // the barrier's table, or - for standard input
+  objects: ObjectCount?,   // the most objects that exist at once, 4 by default or 3 with threads
+  fields: FieldCount = 2,  // references in each object
+  roots: RootCount = 2,    // references that the program holds, or that each thread does
+  threads: Threads?,       // threads, 2 by default, if the table has 'stacks: one at a time'
+  memory: Text = "1G",     // the most that the search may use, as in 500M
+  no_merge: Bool,          // keep states that differ only by naming apart (may need --objects 3)
+  proved: Bool,            // use only the proved search, to confirm an EXHAUSTED (far slower)
 }
 
 Options is cli.Cli { table as "TABLE", memory as "--memory SIZE" }
@@ -107,8 +113,9 @@ fn main() -> u8 {
 
   claim before explore(_, within, method) {
     last cli.read<Options> returned given
+      and last table_file.parse returned read
       and was_asked_for(within) == (explore never called)
-      and within.objects <= given.objects
+      and within.objects <= objects_asked_for(given, read)
       and within.fields <= given.fields
       and has_roots_asked_for(within)
       and read_memory returned method.memory_bytes
@@ -149,8 +156,13 @@ fn main() -> u8 {
 
 spec fn was_asked_for(layout: Layout) -> Bool {
   last cli.read<Options> returned given
-    and (layout.objects, layout.fields) == (given.objects, given.fields)
+    and last table_file.parse returned read
+    and (layout.objects, layout.fields) == (objects_asked_for(given, read), given.fields)
     and has_roots_asked_for(layout)
+}
+
+spec fn objects_asked_for(given: Options, barrier: Barrier) -> ObjectCount {
+  given.objects else if barrier.stacks is :one_at_a_time { 3 } else { 4 }
 }
 
 // There are threads just if the table calls for them, and then each has the roots that were given.
@@ -261,12 +273,13 @@ fn read_layout(options: Options, stacks: Stacks) -> Layout {
     fail Refusal { message: "{shares} have {total} roots, and the most is 4" }
   }
 
-  bits = bits_needed(options.objects, options.fields, roots, threads)
+  objects = options.objects else default_objects(stacks)
+  bits = bits_needed(objects, options.fields, roots, threads)
   if bits > 64 {
     fail Refusal { message: "these bounds need {bits} bits a state, and the most is 64" }
   }
 
-  Layout { objects: options.objects, fields: options.fields, roots, threads }
+  Layout { objects, fields: options.fields, roots, threads }
 }
 
 fn read_memory(options: Options) -> Size {

@@ -100,8 +100,8 @@ test "--no-merge sees more states" with scenarios {
 
 test "--proved gives the same reports, and merges unless it's told not to" with scenarios {
   (arguments, code, states) = each(
-    ("dijkstra.txt", 0, "140,398"),
-    ("dijkstra-no-rescan.txt --fields 1", 1, "1,106"),
+    ("dijkstra.txt --objects 3", 0, "140,398"),
+    ("dijkstra-no-rescan.txt --fields 1", 1, "1,356"),
     ("yuasa.txt --objects 1 --fields 1 --no-merge", 0, "28"),
   )
   with_tool(() => {
@@ -131,11 +131,12 @@ test "--proved prints the usual report for each verdict that finishes" with scen
 
     The sweep freed B, which was reachable by root1 -> B.
     It also fails within smaller bounds: run it with --objects 2 --fields 1 to see how.
-    Bounds: 3 objects with 1 field each, and 2 roots. States seen: 1,106.
+    Bounds: 4 objects with 1 field each, and 2 roots. States seen: 1,356.
 
     """
   with_tool(() => {
-    expect run_command("- --proved", input: insertion) == CommandResult { stdout: exhausted }
+    expect run_command("- --objects 3 --proved", input: insertion)
+      == CommandResult { stdout: exhausted }
     expect run_command("- --fields 1 --proved", input: no_rescan)
       == CommandResult { exit_code: 1, stdout: failure }
   })
@@ -169,7 +170,7 @@ test "an unfinished report gives the steps that are known to be safe" with scena
     Bounds: 3 objects with 2 fields each, and 2 roots. States seen:
     """
   with_tool(() => {
-    result = run_command("dijkstra-no-rescan.txt --memory 48K")
+    result = run_command("dijkstra-no-rescan.txt --objects 3 --memory 48K")
     expect result.exit_code == 3 and result.stdout.starts_with(expected)
   })
 }
@@ -280,7 +281,7 @@ test "an unfinished report names the first smaller bounds that fail" with scenar
     ),
     (
       needs_three,
-      "--fields 3 --memory 16M --proved",
+      "--objects 3 --fields 3 --memory 16M --proved",
       9,
       "--objects 3 --fields 1",
       "3 objects with 3 fields each, and 2 roots. States seen: 1,638,201",
@@ -331,7 +332,7 @@ test "a failure names the smaller bounds that it uses" with scenarios {
 
     The sweep freed B, which was reachable by root1 -> B.
     It also fails within smaller bounds: run it with --objects 2 --fields 1 to see how.
-    Bounds: 3 objects with 2 fields each, and 2 roots. States seen: 3,104.
+    Bounds: 4 objects with 2 fields each, and 2 roots. States seen: 5,694.
 
     """
   with_tool(() => {
@@ -431,7 +432,7 @@ test "fields of different objects don't add up" with scenarios {
     """
   barrier = "new objects: black\nrescan roots: yes\ngray | white | any | old\n"
   with_tool(() => {
-    expect run_command("- --proved", input: barrier)
+    expect run_command("- --objects 3 --proved", input: barrier)
       == CommandResult { exit_code: 1, stdout: expected }
   })
 }
@@ -453,7 +454,7 @@ test "two fields of one object do add up" with scenarios {
     The sweep freed B, which was reachable by root0 -> A.1 -> C.0 -> B.
     """
   (arguments, rest) = each(
-    ("-", "Bounds: 3 objects with 2 fields each, and 2 roots. States seen: 12,902."),
+    ("- --objects 3", "Bounds: 3 objects with 2 fields each, and 2 roots. States seen: 12,902."),
     (
       "- --objects 4",
       "It also fails within smaller bounds: run it with --objects 3 --fields 2 to see how.\n"
@@ -531,6 +532,7 @@ test "bad input is refused, with the reason" with scenarios {
     ("yuasa.txt --objects 8", "--objects must be 1 to 7 (see --help)"),
     ("yuasa.txt --roots 0", "--roots must be 1 to 4 (see --help)"),
     ("yuasa.txt --objects 7 --fields 3", "these bounds need 89 bits a state, and the most is 64"),
+    ("yuasa.txt --fields 4", "these bounds need 68 bits a state, and the most is 64"),
     ("yuasa.txt --memory lots", "--memory needs a size, such as 500M or 4G"),
   )
   with_tool(() => {
@@ -608,8 +610,8 @@ test "exhausted bounds name their threads, if there are any" with scenarios {
     (
       "{insertion}stacks: together",
       "--roots 2",
-      "3 objects with 2 fields each, and 2 roots",
-      "140,398",
+      "4 objects with 2 fields each, and 2 roots",
+      "11,537,396",
     ),
   )
   stdout = "EXHAUSTED: no ordering within these bounds frees a reachable object.\n"

@@ -13,7 +13,7 @@ barriers=$(dirname "$0")/../barriers
 "$PROGRAM" "$barriers/yuasa.txt" --objects 4 | grep -F 'States seen: 12,567,937.'
 "$PROGRAM" "$barriers/hybrid.txt" --objects 4 | grep -F 'States seen: 10,587,868.'
 "$PROGRAM" "$barriers/dijkstra.txt" --objects 7 --fields 1 | grep -F 'States seen: 21,415,385.'
-"$PROGRAM" "$barriers/dijkstra.txt" --fields 3 | grep -F 'States seen: 8,084,326.'
+"$PROGRAM" "$barriers/dijkstra.txt" --objects 3 --fields 3 | grep -F 'States seen: 8,084,326.'
 printf 'new objects: black\nrescan roots: yes\nscan: black first\nblack | any | white | new\n' |
   "$PROGRAM" - --objects 4 | grep -F 'States seen: 28,394,467.'
 
@@ -28,11 +28,12 @@ printf 'new objects: white\nrescan roots: yes\nblack | any | white | new\nobject
 
 # The flood once left out writes of nil over nil, and saw only 140,398 of these states.
 printf 'new objects: white\nrescan roots: yes\nblack | any | white | new\nblack | nil | nil | holder\n' |
-  "$PROGRAM" - | grep -F 'States seen: 147,358.'
+  "$PROGRAM" - --objects 3 | grep -F 'States seen: 147,358.'
 
 # Here an object's fields take all 256 values of the flood's byte for them. This count came from a
 # separate program, which visited every state and tried each renaming.
-"$PROGRAM" "$barriers/dijkstra.txt" --fields 4 --roots 1 | grep -F 'States seen: 161,011,030.'
+"$PROGRAM" "$barriers/dijkstra.txt" --objects 3 --fields 4 --roots 1 |
+  grep -F 'States seen: 161,011,030.'
 
 # The bounds at each edge of what a state can hold find a failure, and give up honestly without one.
 for bounds in '7 1 4' '6 2 3' '5 3 1' '4 3 4' '3 4 4'; do

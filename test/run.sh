@@ -52,4 +52,5 @@ expect_text err 'a table can be at most 128K'
 
 expect_exit 0 "$PROGRAM" --help
 expect_text out usage
+expect_text out '4 by default or 3 with threads'
 expect_text out 'to confirm an EXHAUSTED'
