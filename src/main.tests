@@ -46,6 +46,27 @@ test "bounds that are exhausted are named" with scenarios {
   })
 }
 
+const scan_note = "The table has no 'scan' line, so each object was scanned in one step.\n"
+
+test "an exhausted report says so if the table left out its scan" with scenarios {
+  (barrier, arguments, rest) = each(
+    (
+      "# scan: black last\nnew objects: white\nrescan roots: yes\nblack | any | white | holder\n",
+      "- --fields 1 --roots 1 --no-merge",
+      "{scan_note}Bounds: 4 objects with 1 field each, and 1 root. States seen: 215,583.",
+    ),
+    (
+      "new objects: black\nrescan roots: no\nscan: whole\nobject | white | any | old\n",
+      "-",
+      "Bounds: 4 objects with 2 fields each, and 2 roots. States seen: 12,567,937.",
+    ),
+  )
+  stdout = "EXHAUSTED: no ordering within these bounds frees a reachable object.\n{rest}\n"
+  with_tool(() => {
+    expect run_command(arguments, input: barrier) == CommandResult { stdout }
+  })
+}
+
 test "the textbook barriers hold, and the broken ones don't" with scenarios {
   (name, code) = each(
     ("dijkstra", 0),
