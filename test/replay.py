@@ -13,6 +13,7 @@ import subprocess
 from concurrent.futures import ProcessPoolExecutor
 
 COLORS = ["white", "gray", "black"]
+METHODS = ["", "--proved", "--no-merge", "--proved --no-merge"]
 CLASSIC_ROWS = [
     (["black"], ["any"], ["white"], ["new"]),
     (["black"], ["any"], ["white"], ["holder"]),
@@ -184,9 +185,13 @@ def threaded_model(rng):
     return model
 
 
-def run_program(model, arguments):
+def run_table(table, arguments):
     command = [os.environ["PROGRAM"], "-", *arguments.split()]
-    return subprocess.run(command, input=model.table(), capture_output=True, text=True)
+    return subprocess.run(command, input=table, capture_output=True, text=True)
+
+
+def run_program(model, arguments):
+    return run_table(model.table(), arguments)
 
 
 def check_verdicts(new_model):
@@ -252,7 +257,7 @@ def check_smaller_bounds(new_model):
     for _ in range(400):
         model = new_model(rng)
         objects, fields = rng.randint(1, 3), rng.randint(1, 4)
-        method = rng.choice(["", "--proved", "--no-merge", "--proved --no-merge"])
+        method = rng.choice(METHODS)
         options = f"{model.root_options()} --memory {rng.choice([8, 16, 32, 64, 256])}K {method}"
         arguments = f"--objects {objects} --fields {fields} {options}"
         run = run_program(model, arguments)
@@ -281,6 +286,29 @@ def check_smaller_bounds(new_model):
     assert "" in failure_hints and len(set(failure_hints)) >= 3, set(failure_hints)
 
 
+def check_assumed_scan(new_model):
+    """Leaving out 'scan: whole' adds a line to an exhausted report, and changes nothing else."""
+    note = "The table has no 'scan' line, so each object was scanned in one step.\n"
+    rng, codes = random.Random(4), []
+    for _ in range(200):
+        model = new_model(rng)
+        bounds = f"--objects {model.objects} --fields {model.fields} {model.root_options()}"
+        arguments = f"{bounds} --memory {rng.choice(['4K', '1G', '1G'])} {rng.choice(METHODS)}"
+        given = run_program(model, arguments)
+        context = f"{arguments}\n{model.table()}"
+        assert note not in given.stdout, context
+        if model.scan != "whole":
+            continue
+
+        instead = rng.choice(["", "# scan: whole", "# scan: black last"])
+        assumed = run_table(model.table().replace("scan: whole", instead), arguments)
+        expected = given.stdout.replace("Bounds:", f"{note}Bounds:") if given.returncode == 0 else given.stdout
+        assert (assumed.returncode, assumed.stdout) == (given.returncode, expected), context + assumed.stdout
+        codes.append(given.returncode)
+
+    assert all(codes.count(code) >= 5 for code in [0, 1, 3]), codes
+
+
 def check_threads_hide_no_failure():
     rng, failures = random.Random(3), 0
     for _ in range(200):
@@ -304,7 +332,7 @@ if __name__ == "__main__":
     with ProcessPoolExecutor() as pool:
         checks = [
             pool.submit(check, new_model)
-            for check in [check_verdicts, check_smaller_bounds]
+            for check in [check_verdicts, check_smaller_bounds, check_assumed_scan]
             for new_model in [Model, threaded_model]
         ]
         for check in checks + [pool.submit(check_threads_hide_no_failure)]:
