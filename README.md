@@ -5,6 +5,7 @@ Looks for an ordering of program writes and marking steps that makes an incremen
     $ stet build -o tmp/barrier-check
     $ tmp/barrier-check barriers/dijkstra.txt
     EXHAUSTED: no ordering within these bounds frees a reachable object.
+    The table has no 'scan' line, so each object was scanned in one step.
     Bounds: 4 objects with 2 fields each, and 2 roots. States seen: 11,537,396.
 
     $ tmp/barrier-check barriers/dijkstra-no-rescan.txt --fields 1
@@ -63,7 +64,7 @@ A report without that line doesn't mean that all smaller bounds are safe, since 
 |-|-|
 | `new objects` | `white`, `gray` or `black`: the color of an object that's allocated during marking |
 | `rescan roots` | `yes` if the sweep waits until no root holds a white object, or else `no` |
-| `scan` | Optional. With `whole`, the default, an object is scanned in one step. With `black first` or `black last` it's scanned a field at a time, and turns black with its first or its last field. With `black last`, marking a partly scanned holder does nothing, since it's still gray |
+| `scan` | Optional. With `whole`, the default, an object is scanned in one step. With `black first` or `black last` it's scanned a field at a time, and turns black with its first or its last field. With `black last`, marking a partly scanned holder does nothing, since it's still gray. If you leave this setting out, an exhausted report says so |
 | `stacks` | Optional. With `together`, the default, the start of marking reads all the roots in one step. With `one at a time` there are threads, and each one's stack is scanned while the others run |
 
 During marking, each write is matched against the rows, by the colors from before the write. Every row that matches applies. A cell may list several words, with commas between them.
@@ -157,7 +158,7 @@ The breadth-first search's answers are proved. **The flood's "exhausted" isn't,*
 The proofs rest on two definitions. The model, in src/model.stet, gives the steps under "What's explored" and "Threads" as plain rules, and src/table_format.stet says what a table means. The proofs cover every table and all bounds, in any run that ends with a report. A run that panics prints no verdict.
 
 **Proved.**
-- If your table is accepted, the barrier that's searched has just its rows and settings, and no line is ignored. A table with an unknown word, or without `new objects` or `rescan roots`, is refused with exit code 2. A fifth column or `--threads` is only accepted with `stacks: one at a time`.
+- If your table is accepted, the barrier that's searched has just its rows and settings, and no line is ignored. The report is given that barrier, and whether the table has a `scan` line. A table with an unknown word, or without `new objects` or `rescan roots`, is refused with exit code 2. A fifth column or `--threads` is only accepted with `stacks: one at a time`.
 - The breadth-first search is right. No failure is shorter than the one that it finds. If it exhausts the bounds, they hold no failure. If it's unfinished, no failure fits in the steps that it calls safe.
 - With `--proved` or with threads, that search gives every answer, in smaller bounds too.
 - That search gives the same verdict and length of failure with merging as without, if both runs finish.
@@ -189,7 +190,7 @@ The rest of the flood is only tested: its lists of graphs, the tables and vector
 - A search that has the room does finish, and a table with no mistake is accepted.
 - A comment can't hide the next line behind a lone CR or another rare line break. To the proof, only LF and CR LF end a line.
 - The table's file and `--memory` are read correctly.
-- After its first word, the report prints the right steps, heaps and numbers.
+- After its first word, the report prints the right steps, heaps and numbers, and has the line about `scan` just when it should.
 - The objects and fields that a failure uses are counted correctly, and its line names the first bounds from there that fail.
 - After an unfinished search, the smaller bounds are tried in order, up to the first that fail or are unfinished. The line names those that failed.
 - Running with the bounds that either line names shows a failure.

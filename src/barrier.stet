@@ -36,6 +36,7 @@ pub data Barrier {
   new_color: Color,  // of an object that's allocated during marking
   rescans_roots: Bool,
   scan: Scan = :whole,
+  has_scan_line: Bool = false,  // whether the designer chose that scan
   stacks: Stacks = :together,
 }
 

@@ -87,15 +87,18 @@ fn main() -> u8 {
     }
   }
 
-  // So do the steps and the count of states that the report is given.
-  claim before report.describe(outcome, bounds, _) {
-    any explore(_, within, _) returned found {
-      was_asked_for(within) and found == outcome and bounds == within.bounds()
+  // So do the steps, the count of states and the barrier that the report is given.
+  claim before report.describe(outcome, described, bounds, _) {
+    any explore(searched, within, _) returned found {
+      was_asked_for(within)
+        and found == outcome
+        and searched == described
+        and bounds == within.bounds()
     }
   }
 
   // Smaller bounds are only named for a failure that this table's search found in them.
-  claim before report.describe(_, _, smaller) {
+  claim before report.describe(_, _, _, smaller) {
     if smaller is some(named) {
       last explore(_, within, _) returned found
         and found.verdict == :failure(named)
@@ -147,7 +150,7 @@ fn main() -> u8 {
     :unfinished(_) => try_smaller(barrier, layout, method)
   }
 
-  io.write_stdout(report.describe(outcome, layout.bounds(), smaller)) catch e {
+  io.write_stdout(report.describe(outcome, barrier, layout.bounds(), smaller)) catch e {
     return report_error(output_lost, "the report is incomplete: {e.text()}")
   }
 

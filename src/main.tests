@@ -37,6 +37,7 @@ test "a failure is shown step by step" with scenarios {
 test "bounds that are exhausted are named" with scenarios {
   expected = """
     EXHAUSTED: no ordering within these bounds frees a reachable object.
+    The table has no 'scan' line, so each object was scanned in one step.
     Bounds: 1 object with 1 field each, and 1 root. States seen: 16.
 
     """
@@ -135,6 +136,7 @@ test "--proved gives the same reports, and merges unless it's told not to" with 
 test "--proved prints the usual report for each verdict that finishes" with scenarios {
   exhausted = """
     EXHAUSTED: no ordering within these bounds frees a reachable object.
+    The table has no 'scan' line, so each object was scanned in one step.
     Bounds: 3 objects with 2 fields each, and 2 roots. States seen: 140,398.
 
     """
@@ -636,6 +638,7 @@ test "exhausted bounds name their threads, if there are any" with scenarios {
     ),
   )
   stdout = "EXHAUSTED: no ordering within these bounds frees a reachable object.\n"
+    + (if barrier == retreat_by_fields { "" } else { scan_note })
     + "Bounds: {bounds}. States seen: {states}.\n"
   with_tool(() => {
     expect run_command("- {arguments}", input: barrier) == CommandResult { stdout }

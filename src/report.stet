@@ -1,5 +1,6 @@
 // Puts a search's outcome into words.
 import unicode
+import ./barrier { Barrier }
 import ./failure { Failure }
 import ./heap { Bounds, Heap, Name, Slot, Step, Writer }
 import ./model
@@ -15,12 +16,15 @@ pub spec fn announces(report: [u8], verdict: Verdict) -> Bool {
 }
 
 // `smaller` is any failure that was then found in smaller bounds.
-pub fn describe(outcome: Outcome, bounds: Bounds, smaller: Failure?) -> Text {
+pub fn describe(outcome: Outcome, barrier: Barrier, bounds: Bounds, smaller: Failure?) -> Text {
   claim announces(result, outcome.verdict)
 
   summary = match outcome.verdict {
     :failure(found) => describe_failure(found) + suggest("also fails", smaller)
-    :exhausted => "EXHAUSTED: no ordering within these bounds frees a reachable object.\n"
+    :exhausted => {
+      "EXHAUSTED: no ordering within these bounds frees a reachable object.\n"
+        + describe_assumption(barrier)
+    }
     :unfinished(safe_steps) => {
       "UNFINISHED: the memory limit was reached, so longer orderings may still fail.\n"
         + "No ordering of up to {safe_steps.with_noun("step", "steps")} frees a reachable object.\n"
@@ -29,6 +33,11 @@ pub fn describe(outcome: Outcome, bounds: Bounds, smaller: Failure?) -> Text {
   }
 
   "{summary}Bounds: {describe_bounds(bounds)}. States seen: {outcome.states.with_commas()}.\n"
+}
+
+fn describe_assumption(barrier: Barrier) -> Text {
+  if barrier.has_scan_line { return "" }
+  "The table has no 'scan' line, so each object was scanned in one step.\n"
 }
 
 fn suggest(verb: Str, smaller: Failure?) -> Text {

@@ -63,11 +63,16 @@ pub fn parse(text: Str) -> Barrier {
       if draft.has_set(name) { is_set(lines, name) }
     }
 
+    invariant every done in 0..index {
+      if sets(uncommented(lines[done]), "scan") { draft.has_set("scan") }
+    }
+
     (content, comment) = line.cut('#')
     if comment is some(words) and could_hide_a_line(words) {
       fail TableError { line: index + 1, message: "a line has to end with LF or CR LF" }
     }
 
+    proof table_format.blank_sets_nothing(content, "scan")
     if content.is_blank() { continue }
     draft.read_line(content) catch e { fail TableError { line: index + 1, message: e.message } }
   }
@@ -84,6 +89,7 @@ pub fn parse(text: Str) -> Barrier {
     new_color: draft.new_color else fail missing("new objects"),
     rescans_roots: draft.rescans_roots else fail missing("rescan roots"),
     scan: draft.scan else :whole,
+    has_scan_line: draft.scan is not none,
     stacks,
   }
 }
@@ -109,6 +115,8 @@ fn Draft.read_line(edit self, line: Str) {
   claim every name: Text {
     if @has_set(name) { (old self).has_set(name) or sets(line, name) }
   }
+
+  claim if succeeds and ((old self).has_set("scan") or sets(line, "scan")) { @has_set("scan") }
 
   if line.cut(':') is (name, some(value)) { return @read_setting(name.trim(), value.trim()) }
   cells = split_and_trim(line, '|')
@@ -148,6 +156,8 @@ fn Draft.read_setting(edit self, name: Str, value: Str) {
   claim every other: Text {
     if @has_set(other) { (old self).has_set(other) or other == name }
   }
+
+  claim if succeeds and ((old self).has_set("scan") or name == "scan") { @has_set("scan") }
 
   match name {
     "new objects" => {

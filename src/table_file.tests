@@ -31,6 +31,7 @@ test "a table with every part of the format" {
     new_color: :black,
     rescans_roots: false,
     scan: :black_last,
+    has_scan_line: true,
   }
 }
 
@@ -168,7 +169,7 @@ fn as_lines(barrier: Barrier, edit rng: random.Rng) -> (Barrier, List<Text>) {
   for other in [
     "new objects:{barrier.new_color.name}",
     "rescan roots:{if barrier.rescans_roots { "yes" } else { "no" }}",
-    "scan:{barrier.scan.name.replace("_", " ")}",
+    if barrier.has_scan_line { "scan:{barrier.scan.name.replace("_", " ")}" } else { "" },
     "stacks:{barrier.stacks.name.replace("_", " ")}",
     "holder|old|new|marks",
     "",
@@ -176,7 +177,8 @@ fn as_lines(barrier: Barrier, edit rng: random.Rng) -> (Barrier, List<Text>) {
     lines.insert(rng.below(lines.size + 1), other)
   }
 
-  (Barrier { ..barrier, rows }, lines)
+  scan = if barrier.has_scan_line { barrier.scan } else { :whole }
+  (Barrier { ..barrier, rows, scan }, lines)
 }
 
 fn can_be_written(row: Row) -> Bool {

@@ -11,6 +11,7 @@ pub spec fn describes(text: Str, barrier: Barrier) -> Bool {
     and is_set(lines, "new objects")
     and is_set(lines, "rescan roots")
     and (is_set(lines, "scan") or barrier.scan == :whole)
+    and barrier.has_scan_line == is_set(lines, "scan")
     and (is_set(lines, "stacks") or barrier.stacks == :together)
     and (barrier.stacks == :one_at_a_time
       or every line in lines { pieces(uncommented(line), '|').size != 5 })
@@ -26,6 +27,16 @@ pub spec fn sets(line: [u8], name: [u8]) -> Bool {
   opaque
 
   line.cut(':') is (found, some(_)) and found.trim() == name
+}
+
+pub proof fn blank_sets_nothing(line: Str, name: [u8]) {
+  claim not (line.is_blank() and sets(line, name))
+
+  if line.find(':') is some(colon) {
+    utf8_chars_cut(line, colon)
+    prove utf8_chars(line[colon..])[0] == ':'
+    prove utf8_chars(line).has(':')
+  }
 }
 
 // The line is blank or names the columns, or else the barrier has its setting or its row.
