@@ -1,0 +1,35 @@
+#!/bin/sh
+# Tests unfinished reports that take too many states for src/main.tests.
+set -eu
+
+# Takes the arguments, the steps that are safe, and the lines that follow those.
+expect_unfinished() {
+  code=0
+  "$PROGRAM" $1 > out || code=$?
+  safe_steps=$2
+  shift 2
+  printf '%s\n' 'UNFINISHED: the memory limit was reached, so longer orderings may still fail.' \
+    "No ordering of up to $safe_steps steps frees a reachable object." "$@" | diff - out
+  [ "$code" = 3 ]
+}
+
+# With 4 objects, 2 fields and 1 root, it takes 14 steps to fail.
+cat > fails-late << 'END'
+new objects: black
+rescan roots: yes
+scan: black first
+object, root | white | nil, gray, black | old
+white, gray  | white | white            | old
+black        | white | white            | holder
+END
+
+likely='A failure is likely: run it with a larger --memory to look for it.'
+expect_unfinished 'fails-late --objects 4 --roots 1 --memory 64M' 11 "$likely" \
+  'Bounds: 4 objects with 2 fields each, and 1 root. States seen: 6,646,378.'
+
+# The flood can't take 6 objects, and meets the loss in one of the smaller searches.
+expect_unfinished 'fails-late --objects 6 --roots 1 --memory 32M' 9 "$likely" \
+  'Bounds: 6 objects with 2 fields each, and 1 root. States seen: 3,305,490.'
+
+expect_unfinished 'fails-late --objects 4 --roots 1 --memory 32M --proved' 10 \
+  'Bounds: 4 objects with 2 fields each, and 1 root. States seen: 3,299,397.'
