@@ -13,8 +13,8 @@ const memory_bytes = 13 << 30
 fn main() -> u8 {
   barrier = table_file.parse(dijkstra.utf8_lossy()) catch _ { panic("bad table") }
   layout = Layout { objects: 5, fields: 2, roots: 2 }
-  flooded = flood.count_if_safe(Machine.new(barrier, layout), memory_bytes, cores.count())
+  flooded = flood.run(Machine.new(barrier, layout), memory_bytes, cores.count())
   searched = search.run(barrier, layout, memory_bytes)
-  Console.print("flood: {flooded else -1} states, search: {searched.states} states")
-  if searched.verdict is :exhausted and flooded == searched.states { 0 } else { 1 }
+  Console.print("flood: {flooded}, search: {searched.states} states")
+  if searched.verdict is :exhausted and flooded == :safe(searched.states) { 0 } else { 1 }
 }

@@ -3,7 +3,7 @@
 import cores
 import random
 import ../src/barrier { Barrier, Color, Holder, Mark, Row, Scan, Target }
-import ../src/flood/flood
+import ../src/flood/flood { Finding }
 import ../src/layout { Layout }
 import ../src/machine { Machine }
 import ../src/search
@@ -25,16 +25,21 @@ fn main() -> u8 {
   for layout in layouts {
     for _ in 0..tables_per_layout {
       barrier = any_barrier(edit rng)
-      flooded = flood.count_if_safe(Machine.new(barrier, layout), memory_bytes, cores.count())
+      flooded = flood.run(Machine.new(barrier, layout), memory_bytes, cores.count())
       searched = search.run(barrier, layout, memory_bytes)
-      expected = if searched.verdict is :exhausted { searched.states } else { none }
-      Console.print("flood: {flooded else -1} states, search: {expected else -1} states")
+      expected: Finding = if searched.verdict is :exhausted {
+        :safe(searched.states)
+      } else {
+        :loss
+      }
+
+      Console.print("flood: {flooded}, search: {expected}")
       if flooded != expected or searched.verdict is :unfinished(_) {
         Console.print("They don't agree on {barrier}")
         return 1
       }
 
-      exhausted += Int(expected is not none)
+      exhausted += Int(expected is :safe(_))
     }
   }
 

@@ -107,6 +107,11 @@ fn main() -> u8 {
     }
   }
 
+  // Once any flood has met a loss, an unfinished report never reads as a safe table's would.
+  claim before report.describe(outcome, _, _, hint) {
+    if outcome.verdict is :unfinished(_) and flood.run returned :loss { hint is not none }
+  }
+
   // Once the command line has been read, there's no verdict's exit code without a search.
   claim result == 2 or explore called or cli.read<Options> failed _
 
@@ -127,9 +132,7 @@ fn main() -> u8 {
   }
 
   // With --proved, the flood is never used.
-  claim before flood.count_if_safe(_, _, _) {
-    last cli.read<Options> returned given and not given.proved
-  }
+  claim before flood.run(_, _, _) { last cli.read<Options> returned given and not given.proved }
 
   claim if table_file.parse failed _ { result == 2 }
 
@@ -234,9 +237,9 @@ fn explore(barrier: Barrier, layout: Layout, method: Method) -> Outcome {
       and not method.is_proved
       and layout.threads == 0
       and result.verdict is :exhausted
-      and flood.count_if_safe returned some(_))
+      and flood.run returned :safe(_))
 
-  claim before flood.count_if_safe(machine, memory_bytes, _) {
+  claim before flood.run(machine, memory_bytes, _) {
     machine.barrier == barrier
       and machine.layout == layout
       and layout.threads == 0
@@ -250,8 +253,8 @@ fn explore(barrier: Barrier, layout: Layout, method: Method) -> Outcome {
   if method.merges
       and not method.is_proved
       and layout.threads == 0
-      and flood.count_if_safe(Machine.new(barrier, layout), method.memory_bytes, cores.count())
-        is some(states) {
+      and flood.run(Machine.new(barrier, layout), method.memory_bytes, cores.count())
+        is :safe(states) {
     return Outcome { verdict: :exhausted, states }
   }
 

@@ -2,7 +2,7 @@
 // exist, and takes a step from hundreds of them in one instruction, until no step sets a new bit.
 //
 // That gives no distances, so it can't say how a state is reached. If it meets a failure, or lacks
-// the memory, it gives no answer and leaves the job to the breadth-first search.
+// the memory, it says which, and leaves the job to the breadth-first search.
 import ../machine { Machine }
 import ./allocating { allocate }
 import ./budget { could_fit, overhead_bytes }
@@ -12,35 +12,39 @@ import ./pool { Pool }
 import ./store { Worker, most_words, new_crew, store_bytes }
 import ./sweeping { is_doomed, sweep }
 
-// Returns the number of merged states, if none of them is about to lose an object.
-pub fn count_if_safe(machine: Machine, memory_bytes: Size, threads: Int) -> Int? {
-  // A loss is never passed over.
-  claim if is_doomed returned true { result is none }
+pub type Finding =
+  | safe(states: Int)  // None of these merged states is about to lose an object.
+  | loss
+  | no_room
 
-  // It never answers from part of the search: there's a pool for each number of objects, and none
-  // of them has work left.
-  claim if result is not none { count_all called }
+pub fn run(machine: Machine, memory_bytes: Size, threads: Int) -> Finding {
+  // A loss is never passed over, and a lack of room is never taken for one.
+  claim (result is :loss) == (is_doomed returned true)
+
+  // It never calls bounds safe from part of the search: there's a pool for each number of objects,
+  // and none of them has work left.
+  claim if result is :safe(_) { count_all called }
   claim before count_all(pools) {
     pools.size == machine.layout.objects + 1 and are_in_order(pools) and is_finished(pools)
   }
 
   var room = memory_bytes - overhead_bytes(machine)
-  if not could_fit(machine, machine.layout.objects, room) { return none }
+  if not could_fit(machine, machine.layout.objects, room) { return :no_room }
 
   var pools = List<Pool>(), crew = new_crew(threads)
   for objects in 0..machine.layout.objects + 1 {
     // A layer is only built once all of those below it are finished.
     invariant pools.size == objects and are_in_order(pools) and is_finished(pools)
 
-    if not could_fit(machine, objects, room) { return none }
+    if not could_fit(machine, objects, room) { return :no_room }
     layer = Layer.new(machine, objects)
     room -= layer.bytes() + store_bytes(layer)
-    if room < 0 or layer.total_words > most_words { return none }
+    if room < 0 or layer.total_words > most_words { return :no_room }
     pools.push(Pool.new(layer, edit crew))
-    if not spread(machine, edit pools, edit crew) { return none }
+    if not spread(machine, edit pools, edit crew) { return :loss }
   }
 
-  count_all(pools)
+  :safe(count_all(pools))
 }
 
 fn count_all(pools: [Pool]) -> Int { pools.sum(pool => count_states(pool.layer, pool.store)) }
@@ -63,7 +67,7 @@ spec fn is_finished(pools: [Pool]) -> Bool {
 fn spread(machine: Machine, edit pools: [Pool], edit crew: [Worker]) -> Bool {
   claim if result { is_finished(pools) }
   claim if are_in_order(old pools) { are_in_order(pools) }
-  claim if is_doomed returned true { not result }
+  claim result != (is_doomed returned true)
   claim after Pool.fill returned _ { is_doomed called }
 
   while lowest_with_work(pools) is some(objects) {

@@ -30,8 +30,8 @@ table Small  | layout: Layout {
 fn expect_same_as_search(barrier: Barrier, layout: Layout) {
   expected = search.run(barrier, layout, 1 << 26)
   expect expected.verdict is not :unfinished(_)
-  expect count_if_safe(Machine.new(barrier, layout), 1 << 26, threads: 3)
-    == if expected.verdict is :exhausted { expected.states } else { none }
+  expect run(Machine.new(barrier, layout), 1 << 26, threads: 3)
+    == if expected.verdict is :exhausted { Finding.safe(expected.states) } else { :loss }
 }
 
 test "it agrees with the breadth-first search" (extra: Barrier, base: Base, small: Small) {
@@ -103,12 +103,12 @@ test "it gives no answer unless its tables fit" {
   barrier = table_file.parse("new objects: black\nrescan roots: no\nobject | white | any | old")
   machine = Machine.new(barrier, Layout { objects: 3, fields: 2, roots: 2 })
   overhead = overhead_bytes(machine)
-  expect count_if_safe(machine, overhead + (1 << 20), threads: 3) is not none
+  expect run(machine, overhead + (1 << 20), threads: 3) is :safe(_)
 
   // The last of these leaves nothing for the lower layers.
   top = Layer.new(machine, 3)
   limit = each(0, overhead, overhead + top.bytes() + store_bytes(top))
-  expect count_if_safe(machine, limit, threads: 3) is none
+  expect run(machine, limit, threads: 3) is :no_room
 }
 
 test "it doesn't begin on more graphs than it can number, whatever the memory" {
