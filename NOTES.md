@@ -17,6 +17,7 @@ They hold with threads too.
 10. A table that fails with `stacks: together` is never exhausted with `one at a time` and the same `--objects`, `--fields` and `--roots`. The two have different defaults for `--objects`, so leaving it out doesn't make it the same.
 11. The line about smaller bounds never names more objects or more fields than I asked for, and never names my own bounds.
 12. The steps, the heaps and the count of states that I'm shown are those of the bounds that I asked for.
+13. I'm told that a failure is likely only if a search of my table, within my bounds, met a lost object.
 
 ## Other rules
 What counts as one step can change a verdict.

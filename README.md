@@ -51,6 +51,12 @@ If the search is unfinished, it tries smaller bounds before it reports. It takes
 
 A report without that line doesn't mean that all smaller bounds are safe, since those after an unfinished one aren't tried. If objects are scanned a field at a time, fewer fields take fewer steps, so the smaller failure may be no longer than the steps that are safe in your bounds.
 
+If it names no smaller bounds, but the flood (see "Time and memory") met a lost object in your bounds or in smaller ones that were tried, the report has this line instead:
+
+    A failure is likely: run it with a larger --memory to look for it.
+
+It says "likely" because nothing was replayed, and the exit code is still 3. A flood that only lacks room doesn't cause it, and there's no flood with threads, `--proved` or `--no-merge`. So a report without it may still be of a wrong barrier.
+
 ## The table
 
     # Dijkstra's insertion barrier
@@ -148,7 +154,7 @@ An unfinished report also waits for the smaller searches. The last of those may 
 
 There are two searches.
 
-- **The flood,** in src/flood, goes first, unless there are threads. It keeps about a bit for each state that could exist, and takes a step from hundreds of states at once. All that it can report is that the bounds are exhausted. A table with rows for `root` takes it several times longer, and far longer with many roots.
+- **The flood,** in src/flood, goes first, unless there are threads. It keeps about a bit for each state that could exist, and takes a step from hundreds of states at once. It can report that the bounds are exhausted, or that it met a lost object, but not the steps that lose it. A table with rows for `root` takes it several times longer, and far longer with many roots.
 - **The breadth-first search** runs if the flood meets a failure or doesn't fit in the memory limit, or with threads, `--proved` or `--no-merge`. It visits about a million states a second, or down to half that with threads, and finds the shortest failure. There a state takes an 8-byte slot, and 1G holds about 108 million of them. With `--proved`, 4 objects with 2 fields take 5 to 10 seconds.
 
 ## What's proved, and what isn't
@@ -166,6 +172,7 @@ The proofs rest on two definitions. The model, in src/model.stet, gives the step
 - The report's first word and the exit code are the verdict of the search in your bounds, whatever the smaller searches find.
 - The smaller searches have your table, roots, threads and other options, and no more objects or fields than you asked for.
 - The failure and the count of states come from your bounds. Smaller bounds are only chosen for the report if a failure in them was found and replayed, and they're never your own. Printing these correctly is only tested.
+- The line that a failure is likely is only chosen for an unfinished report, and only if a flood of your table, within your bounds, saw a lost object. If one did, an unfinished report gets that line or smaller bounds. That the flood sees only real losses, and that the line is printed, are only tested.
 - During marking, a thread's write uses only its own roots and what they reach. Every stack is scanned between the start of marking and its sweep.
 - A table that fails with `stacks: together` is never exhausted with `one at a time` and the same `--objects`, `--fields` and `--roots`, whatever the number of threads.
 
@@ -175,8 +182,8 @@ The proofs rest on two definitions. The model, in src/model.stet, gives the step
 
 **The flood is only partly proved.** It keeps a set of states for each number of objects, and takes steps from each set until none adds a state. This much is proved:
 - It's given your table's barrier, and the bounds that it answers for.
-- It answers only once it has every set, and none is marked as having work left. So it gives no answer if the memory limit leaves no room for a set.
-- After it fills a set it looks for a lost object, and it gives no answer if it sees one.
+- It calls the bounds exhausted only once it has every set, and none is marked as having work left. So it never does if it has no room for a set.
+- After it fills a set it looks for a lost object, and it reports a loss just if it sees one.
 - Its rules for a write, an allocation, a scan, a start, a rescan and a sweep that frees nothing color the objects as the model does.
 - It has three shortcuts: for roots, for splitting a write in two and for a partly scanned object. It only decides on one if the barrier allows it.
 

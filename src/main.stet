@@ -11,7 +11,7 @@ import ./failure { Failure }
 import ./flood/flood
 import ./layout { FieldCount, Layout, ObjectCount, RootCount, bits_needed }
 import ./machine { Machine }
-import ./report
+import ./report { Hint }
 import ./search { Outcome, Verdict }
 import ./state_set { StateSet }
 import ./table_file
@@ -98,8 +98,8 @@ fn main() -> u8 {
   }
 
   // Smaller bounds are only named for a failure that this table's search found in them.
-  claim before report.describe(_, _, _, smaller) {
-    if smaller is some(named) {
+  claim before report.describe(_, _, _, hint) {
+    if hint is some(:smaller(named)) {
       last explore(_, within, _) returned found
         and found.verdict == :failure(named)
         and named.bounds == within.bounds()
@@ -110,6 +110,13 @@ fn main() -> u8 {
   // Once any flood has met a loss, an unfinished report never reads as a safe table's would.
   claim before report.describe(outcome, _, _, hint) {
     if outcome.verdict is :unfinished(_) and flood.run returned :loss { hint is not none }
+  }
+
+  // Nor is a failure called likely for any other reason, or in any other report.
+  claim before report.describe(outcome, _, _, hint) {
+    if hint is some(:likely_failure) {
+      outcome.verdict is :unfinished(_) and flood.run returned :loss
+    }
   }
 
   // Once the command line has been read, there's no verdict's exit code without a search.
@@ -131,8 +138,16 @@ fn main() -> u8 {
       and method.is_proved == given.proved
   }
 
-  // With --proved, the flood is never used.
-  claim before flood.run(_, _, _) { last cli.read<Options> returned given and not given.proved }
+  // Every flood is of this table, within these bounds. With --proved, there's none.
+  claim before flood.run(machine, _, _) {
+    last cli.read<Options> returned given
+      and last table_file.parse returned read
+      and machine.barrier == read
+      and machine.layout.objects <= objects_asked_for(given, read)
+      and machine.layout.fields <= given.fields
+      and has_roots_asked_for(machine.layout)
+      and not given.proved
+  }
 
   claim if table_file.parse failed _ { result == 2 }
 
@@ -147,13 +162,13 @@ fn main() -> u8 {
 
   method = Method { memory_bytes, merges: not options.no_merge, is_proved: options.proved }
   outcome = explore(barrier, layout, method)
-  smaller = match outcome.verdict {
+  hint = match outcome.verdict {
     :failure(shown) => try_bounds_used(shown, layout, method)
     :exhausted => none
-    :unfinished(_) => try_smaller(barrier, layout, method)
+    :unfinished(_) => try_smaller(barrier, layout, method, outcome.flood_met_loss)
   }
 
-  io.write_stdout(report.describe(outcome, barrier, layout.bounds(), smaller)) catch e {
+  io.write_stdout(report.describe(outcome, barrier, layout.bounds(), hint)) catch e {
     return report_error(output_lost, "the report is incomplete: {e.text()}")
   }
 
@@ -183,32 +198,37 @@ spec fn has_roots_asked_for(layout: Layout) -> Bool {
     }
 }
 
-// Looks for a failure in smaller bounds, and gives up at the first that are unfinished.
-fn try_smaller(barrier: Barrier, asked: Layout, method: Method) -> Failure? {
+// Looks for a failure in smaller bounds, and gives up at the first that are unfinished. If it
+// finds none, one is still likely if a flood met a loss, there or in the bounds that were asked
+// for.
+fn try_smaller(barrier: Barrier, asked: Layout, method: Method, asked_met_loss: Bool) -> Hint? {
   claim every explore(_, within, _) returned _ { within != asked }
 
   // Without a limit the runtime holds on to what one search freed, and the next adds to that. It
   // doesn't enforce the limit on main's task, so this can't stop a search.
   tasks.set_process_memory_limit(method.memory_bytes)
 
+  var met_loss = asked_met_loss
   for objects in 1..=asked.objects {
     for fields in 1..=asked.fields {
       layout = Layout { ..asked, objects, fields }
       if layout == asked { continue }
-      match explore(barrier, layout, method).verdict {
+      outcome = explore(barrier, layout, method)
+      met_loss = met_loss or outcome.flood_met_loss
+      match outcome.verdict {
         :exhausted => {}
-        :failure(found) => return found
-        :unfinished(_) => return none
+        :failure(found) => return :smaller(found)
+        :unfinished(_) => return if met_loss { :likely_failure } else { none }
       }
     }
   }
 
-  none
+  if met_loss { :likely_failure } else { none }
 }
 
 // Looks for a failure in just the objects and fields that this one uses. If objects are scanned a
 // field at a time, it may also need fields that it never writes, so those are added one by one.
-fn try_bounds_used(shown: Failure, asked: Layout, method: Method) -> Failure? {
+fn try_bounds_used(shown: Failure, asked: Layout, method: Method) -> Hint? {
   claim every explore(_, within, _) returned _ { within != asked }
 
   tasks.set_process_memory_limit(method.memory_bytes)  // for the same reason as in try_smaller
@@ -217,16 +237,17 @@ fn try_bounds_used(shown: Failure, asked: Layout, method: Method) -> Failure? {
   for fields in shown.fields_used()..=asked.fields {
     layout = Layout { ..asked, objects, fields }
     if layout == asked { continue }
-    if explore(shown.barrier, layout, method).verdict is :failure(found) { return found }
+    if explore(shown.barrier, layout, method).verdict is :failure(found) { return :smaller(found) }
   }
 
   none
 }
 
-// The flood is far faster, but the only answer that it can give is that the bounds are exhausted.
+// The flood is far faster, but the only verdict that it can give is that the bounds are exhausted.
 // It has no threads.
 fn explore(barrier: Barrier, layout: Layout, method: Method) -> Outcome {
   claim if StateSet.add returned :full { result.verdict is :unfinished(_) }
+  claim result.flood_met_loss == (flood.run returned :loss)
   claim if result.verdict is :failure(found) {
     found.barrier == barrier and found.bounds == layout.bounds()
   }
@@ -250,15 +271,16 @@ fn explore(barrier: Barrier, layout: Layout, method: Method) -> Outcome {
     memory_bytes == method.memory_bytes and merges == method.merges
   }
 
-  if method.merges
-      and not method.is_proved
-      and layout.threads == 0
-      and flood.run(Machine.new(barrier, layout), method.memory_bytes, cores.count())
-        is :safe(states) {
-    return Outcome { verdict: :exhausted, states }
+  var flood_met_loss = false
+  if method.merges and not method.is_proved and layout.threads == 0 {
+    match flood.run(Machine.new(barrier, layout), method.memory_bytes, cores.count()) {
+      :safe(states) => return Outcome { verdict: :exhausted, states }
+      :loss => flood_met_loss = true
+      :no_room => {}
+    }
   }
 
-  search.run(barrier, layout, method.memory_bytes, method.merges)
+  Outcome { ..search.run(barrier, layout, method.memory_bytes, method.merges), flood_met_loss }
 }
 
 table exit_code(verdict: Verdict) -> u8 {

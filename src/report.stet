@@ -15,12 +15,16 @@ pub spec fn announces(report: [u8], verdict: Verdict) -> Bool {
   }
 }
 
-// `smaller` is any failure that was then found in smaller bounds.
-pub fn describe(outcome: Outcome, barrier: Barrier, bounds: Bounds, smaller: Failure?) -> Text {
+// What the other searches add to a verdict.
+pub type Hint =
+  | smaller(Failure)  // It was found in smaller bounds.
+  | likely_failure    // A flood met a loss, which has no steps to replay.
+
+pub fn describe(outcome: Outcome, barrier: Barrier, bounds: Bounds, hint: Hint?) -> Text {
   claim announces(result, outcome.verdict)
 
   summary = match outcome.verdict {
-    :failure(found) => describe_failure(found) + suggest("also fails", smaller)
+    :failure(found) => describe_failure(found) + suggest("also fails", hint)
     :exhausted => {
       "EXHAUSTED: no ordering within these bounds frees a reachable object.\n"
         + describe_assumption(barrier)
@@ -28,7 +32,7 @@ pub fn describe(outcome: Outcome, barrier: Barrier, bounds: Bounds, smaller: Fai
     :unfinished(safe_steps) => {
       "UNFINISHED: the memory limit was reached, so longer orderings may still fail.\n"
         + "No ordering of up to {safe_steps.with_noun("step", "steps")} frees a reachable object.\n"
-        + suggest("does fail", smaller)
+        + suggest("does fail", hint)
     }
   }
 
@@ -40,10 +44,15 @@ fn describe_assumption(barrier: Barrier) -> Text {
   "The table has no 'scan' line, so each object was scanned in one step.\n"
 }
 
-fn suggest(verb: Str, smaller: Failure?) -> Text {
-  found = smaller else return ""
-  options = "--objects {found.bounds.objects} --fields {found.bounds.fields}"
-  "It {verb} within smaller bounds: run it with {options} to see how.\n"
+fn suggest(verb: Str, hint: Hint?) -> Text {
+  match hint {
+    none => ""
+    some(:smaller(found)) => {
+      options = "--objects {found.bounds.objects} --fields {found.bounds.fields}"
+      "It {verb} within smaller bounds: run it with {options} to see how.\n"
+    }
+    some(:likely_failure) => "A failure is likely: run it with a larger --memory to look for it.\n"
+  }
 }
 
 fn describe_bounds(bounds: Bounds) -> Text {

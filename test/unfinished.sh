@@ -33,3 +33,11 @@ expect_unfinished 'fails-late --objects 6 --roots 1 --memory 32M' 9 "$likely" \
 
 expect_unfinished 'fails-late --objects 4 --roots 1 --memory 32M --proved' 10 \
   'Bounds: 4 objects with 2 fields each, and 1 root. States seen: 3,299,397.'
+
+# The flood has room in the first of these, but not in the second, and the third has no flood.
+expect_unfinished 'fails-late --roots 1 --memory 10M' 9 "$likely" \
+  'Bounds: 4 objects with 2 fields each, and 1 root. States seen: 997,637.'
+expect_unfinished 'fails-late --roots 1 --memory 9M' 9 \
+  'Bounds: 4 objects with 2 fields each, and 1 root. States seen: 897,380.'
+expect_unfinished 'fails-late --roots 1 --memory 10M --no-merge' 8 \
+  'Bounds: 4 objects with 2 fields each, and 1 root. States seen: 1,009,819.'
