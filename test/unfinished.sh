@@ -41,3 +41,19 @@ expect_unfinished 'fails-late --roots 1 --memory 9M' 9 \
   'Bounds: 4 objects with 2 fields each, and 1 root. States seen: 897,380.'
 expect_unfinished 'fails-late --roots 1 --memory 10M --no-merge' 8 \
   'Bounds: 4 objects with 2 fields each, and 1 root. States seen: 1,009,819.'
+
+cat > needs-four << 'END'
+new objects: gray
+rescan roots: no
+gray  | white | any              | old
+white | white | nil, white, gray | old
+END
+
+# With --proved, 3 objects with 3 fields are unfinished, and they come before 4 objects with 1.
+smaller='It does fail within smaller bounds: run it with --objects 4 --fields 1 to see how.'
+expect_unfinished 'needs-four --objects 4 --fields 3 --memory 16M --proved' 8 "$smaller" \
+  'Bounds: 4 objects with 3 fields each, and 2 roots. States seen: 1,637,030.'
+
+# Here a flood meets the loss too, but bounds that do fail say more.
+expect_unfinished 'needs-four --objects 4 --fields 3 --memory 64M' 9 "$smaller" \
+  'Bounds: 4 objects with 3 fields each, and 2 roots. States seen: 6,676,415.'
