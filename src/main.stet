@@ -107,6 +107,15 @@ fn main() -> u8 {
     }
   }
 
+  // An unfinished report only goes without them once no smaller bounds are worth a search.
+  claim before report.describe(outcome, _, bounds, hint) {
+    if outcome.verdict is :unfinished(_) and hint is not some(:smaller(_)) {
+      every objects in 1..=bounds.objects {
+        every fields in 1..=bounds.fields { is_ruled_out(objects, fields) }
+      }
+    }
+  }
+
   // Once any flood has met a loss, an unfinished report never reads as a safe table's would.
   claim before report.describe(outcome, _, _, hint) {
     if outcome.verdict is :unfinished(_) and flood.run returned :loss { hint is not none }
@@ -196,6 +205,17 @@ spec fn has_roots_asked_for(layout: Layout) -> Bool {
         layout.threads == (given.threads else 2) and layout.roots == layout.threads * given.roots
       }
     }
+}
+
+// These bounds were exhausted, or else some that are no larger in either way didn't fit.
+spec fn is_ruled_out(objects: Int, fields: Int) -> Bool {
+  any explore(_, within, _) returned found {
+    match found.verdict {
+      :exhausted => within.objects == objects and within.fields == fields
+      :unfinished(_) => within.objects <= objects and within.fields <= fields
+      :failure(_) => false
+    }
+  }
 }
 
 // Looks for a failure in smaller bounds, and gives up at the first that are unfinished. If it

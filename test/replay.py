@@ -220,15 +220,19 @@ def check_verdicts(new_model):
 def expected_hint(model, objects, fields, options):
     """Runs each of the smaller bounds by itself, as the user would, and replays any failure."""
     smaller = list(itertools.product(range(1, objects + 1), range(1, fields + 1)))[:-1]
+    unfinished_fields = []
     for model.objects, model.fields in smaller:
+        if any(model.fields >= too_many for too_many in unfinished_fields):
+            continue
         bounds = f"--objects {model.objects} --fields {model.fields}"
         run = run_program(model, f"{bounds} {options}")
         if run.returncode == 1:
             assert f"in {model.replay(run.stdout)} steps" in run.stdout
             return [f"It does fail within smaller bounds: run it with {bounds} to see how."]
         if run.returncode == 3:
-            return []
-        assert run.returncode == 0
+            unfinished_fields.append(model.fields)
+        else:
+            assert run.returncode == 0
     return []
 
 
