@@ -35,7 +35,7 @@ The searches and their reports:
 - The usual "exhausted" is the flood's, which is tested. With `--proved` the flood is never used, in the smaller searches either, and the breadth-first search merges unless `--no-merge` is given too. Tables with threads always get that search.
 - With threads, merged states are those that differ only in the names of objects, of threads, and of the roots within a thread. That goes for states outside marking too, where no stack counts as scanned.
 - An unfinished search is followed by smaller ones: each number of objects from 1 up to the number asked for, and for each of those, each number of fields from 1 up to the number asked for. The bounds that were asked for are left out. The table, the roots, the threads and every other option stay the same, including `--memory`.
-- They stop at the first bounds that fail or are unfinished. If those fail, the report names them just before its `Bounds:` line. Its other lines and its exit code are for the search that was asked for.
+- When one is unfinished, they go on to the next number of objects, and from then on have fewer fields than it had. They stop at the first bounds that fail, which the report names just before its `Bounds:` line. Its other lines and its exit code are for the search that was asked for.
 - A failure's report names smaller bounds if the steps that it shows use fewer objects or fields than were asked for. The objects are the most that exist at once, garbage included. The fields are the most that are written in any one object, and at least 1. Storing nil is a write, and scanning a field isn't a use.
 - Those bounds are searched before they're named, with the same table, roots, threads and other options, including `--memory`. If they're exhausted or unfinished, it tries one more field at a time, up to the number asked for, and names the first bounds that fail. If none do but the bounds that were asked for, there's no line. The report is a failure either way.
 - The same table and options always give the same report, on any number of cores. Another `--memory`, or `--no-merge`, may give another failure of the same length.

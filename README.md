@@ -42,14 +42,14 @@ If a failure uses fewer objects or fields than you allowed, its report names tho
 
 The line is only given once a search in those bounds has failed too. If objects are scanned a field at a time, a failure can need a field that it never writes, so that an object can be partly scanned. So if those bounds are exhausted, or don't fit in `--memory`, the line names the fewest fields above that number that do fail. If that leaves nothing smaller than your own bounds, there's no line.
 
-If the search is unfinished, it tries smaller bounds before it reports. It takes each number of objects from 1 up to yours, and for each of those, each number of fields from 1 up to yours, leaving out your own bounds. The table and the other options stay the same. It stops at the first bounds that fail or are unfinished, and if they fail, the report says so. The exit code is still 3, and the other lines are about your bounds.
+If the search is unfinished, it tries smaller bounds before it reports. It takes each number of objects from 1 up to yours, and for each of those, each number of fields from 1 up to yours, leaving out your own bounds. The table and the other options stay the same. When one of these searches is unfinished, it goes on to the next number of objects, and from then on tries only fewer fields than that search had. It stops at the first bounds that fail, which the report names, or when none are left. The exit code is still 3, and the other lines are about your bounds.
 
     UNFINISHED: the memory limit was reached, so longer orderings may still fail.
     No ordering of up to 8 steps frees a reachable object.
     It does fail within smaller bounds: run it with --objects 3 --fields 1 to see how.
     Bounds: 5 objects with 2 fields each, and 2 roots. States seen: 1,630,900.
 
-A report without that line doesn't mean that all smaller bounds are safe, since those after an unfinished one aren't tried. If objects are scanned a field at a time, fewer fields take fewer steps, so the smaller failure may be no longer than the steps that are safe in your bounds.
+A report without that line doesn't mean that all smaller bounds are safe, since some may have been unfinished, or not tried. If objects are scanned a field at a time, fewer fields take fewer steps, so the smaller failure may be no longer than the steps that are safe in your bounds.
 
 If it names no smaller bounds, but the flood (see "Time and memory") met a lost object in your bounds or in smaller ones that were tried, the report has this line instead:
 
@@ -150,7 +150,7 @@ States are merged if they differ only in the names of objects, of threads, and o
 | 3 objects, and 4 threads with 1 root each | 4,038,828 | 9 s | 76 MB |
 | 4 objects, and 2 threads with 2 roots each | Unfinished | 81 s | 1 GB |
 
-An unfinished report also waits for the smaller searches. The last of those may fill the memory again, which takes about as long as the first did. A failure waits for a search in the bounds that it uses, which added 7% in all to some 570 random runs.
+An unfinished report also waits for the smaller searches. Several of those may fill the memory again, though no more than `--fields` of them, and each then takes about as long as the first did. A failure waits for a search in the bounds that it uses, which added 7% in all to some 570 random runs.
 
 There are two searches.
 
@@ -172,6 +172,7 @@ The proofs rest on two definitions. The model, in src/model.stet, gives the step
 - The report's first word and the exit code are the verdict of the search in your bounds, whatever the smaller searches find.
 - The smaller searches have your table, roots, threads and other options, and no more objects or fields than you asked for.
 - The failure and the count of states come from your bounds. Smaller bounds are only chosen for the report if a failure in them was found and replayed, and they're never your own. Printing these correctly is only tested.
+- After an unfinished search, smaller bounds are tried in order, up to the first that fail, and with fewer fields after any that are unfinished. If none are chosen for the report, then all smaller bounds were exhausted, but for those with at least the objects and the fields of an unfinished search.
 - The line that a failure is likely is only chosen for an unfinished report, and only if a flood of your table, within your bounds, saw a lost object. If one did, an unfinished report gets that line or smaller bounds. That the flood sees only real losses, and that the line is printed, are only tested.
 - During marking, a thread's write uses only its own roots and what they reach. Every stack is scanned between the start of marking and its sweep.
 - A table that fails with `stacks: together` is never exhausted with `one at a time` and the same `--objects`, `--fields` and `--roots`, whatever the number of threads.
@@ -199,7 +200,6 @@ The rest of the flood is only tested: its lists of graphs, the tables and vector
 - The table's file and `--memory` are read correctly.
 - After its first word, the report prints the right steps, heaps and numbers, and has the line about `scan` just when it should.
 - The objects and fields that a failure uses are counted correctly, and its line names the first bounds from there that fail.
-- After an unfinished search, the smaller bounds are tried in order, up to the first that fail or are unfinished. The line names those that failed.
 - Running with the bounds that either line names shows a failure.
 - The count of states is exact: all the renamings of a state are merged.
 - A report is the same on any number of cores.

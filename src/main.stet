@@ -218,19 +218,29 @@ spec fn is_ruled_out(objects: Int, fields: Int) -> Bool {
   }
 }
 
-// Looks for a failure in smaller bounds, and gives up at the first that are unfinished. If it
-// finds none, one is still likely if a flood met a loss, there or in the bounds that were asked
-// for.
+// Looks for a failure in smaller bounds. Once some are unfinished, it only tries fewer fields.
+// If it finds none, one is still likely if a flood met a loss, there or in the bounds asked for.
 fn try_smaller(barrier: Barrier, asked: Layout, method: Method, asked_met_loss: Bool) -> Hint? {
   claim every explore(_, within, _) returned _ { within != asked }
+
+  // They go in order, and none follows a failure, or an unfinished search with as few fields.
+  claim before explore(_, next, _) {
+    every explore(_, earlier, _) returned found {
+      (earlier.objects, earlier.fields) < (next.objects, next.fields)
+        and found.verdict is not :failure(_)
+        and (found.verdict is :exhausted or next.fields < earlier.fields)
+    }
+  }
 
   // Without a limit the runtime holds on to what one search freed, and the next adds to that. It
   // doesn't enforce the limit on main's task, so this can't stop a search.
   tasks.set_process_memory_limit(method.memory_bytes)
 
-  var met_loss = asked_met_loss
+  var met_loss = asked_met_loss, most_fields: Int = asked.fields
   for objects in 1..=asked.objects {
-    for fields in 1..=asked.fields {
+    invariant most_fields <= asked.fields
+
+    for fields in 1..=most_fields {
       layout = Layout { ..asked, objects, fields }
       if layout == asked { continue }
       outcome = explore(barrier, layout, method)
@@ -238,7 +248,10 @@ fn try_smaller(barrier: Barrier, asked: Layout, method: Method, asked_met_loss: 
       match outcome.verdict {
         :exhausted => {}
         :failure(found) => return :smaller(found)
-        :unfinished(_) => return if met_loss { :likely_failure } else { none }
+        :unfinished(_) => {
+          most_fields = fields - 1
+          break
+        }
       }
     }
   }

@@ -329,14 +329,16 @@ test "it adds nothing if the smaller bounds are safe, or don't fit either" with 
 }
 
 // Two objects with four fields come before three with one.
-test "it stops at smaller bounds that are unfinished, though later ones fail" with scenarios {
+test "it goes on past smaller bounds that are unfinished, with fewer fields" with scenarios {
+  barrier = "{needs_three}\nstacks: {each("together", "one at a time")}"
   with_tool(() => {
     run = "- --memory 1M --objects"
-    expect run_command("{run} 2 --fields 4", input: needs_three).exit_code == 3
-    expect run_command("{run} 3 --fields 1", input: needs_three).exit_code == 1
+    expect run_command("{run} 2 --fields 4", input: barrier).exit_code == 3
+    expect run_command("{run} 3 --fields 1", input: barrier).exit_code == 1
 
-    result = run_command("{run} 3 --fields 4", input: needs_three)
-    expect result.exit_code == 3 and not result.stdout.contains("smaller bounds")
+    result = run_command("{run} 3 --fields 4", input: barrier)
+    expect result.exit_code == 3
+    expect result.stdout.contains("run it with --objects 3 --fields 1 to see how.\n")
   })
 }
 
