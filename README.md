@@ -155,7 +155,16 @@ An unfinished report also waits for the smaller searches. Several of those may f
 There are two searches.
 
 - **The flood,** in src/flood, goes first, unless there are threads. It keeps about a bit for each state that could exist, and takes a step from hundreds of states at once. It can report that the bounds are exhausted, or that it met a lost object, but not the steps that lose it. A table with rows for `root` takes it several times longer, and far longer with many roots.
-- **The breadth-first search** runs if the flood meets a failure or doesn't fit in the memory limit, or with threads, `--proved` or `--no-merge`. It visits about a million states a second, or down to half that with threads, and finds the shortest failure. There a state takes an 8-byte slot, and 1G holds about 108 million of them. With `--proved`, 4 objects with 2 fields take 5 to 10 seconds.
+- **The breadth-first search** runs if the flood meets a loss or lacks room, or with threads, `--proved` or `--no-merge`. It visits about a million states a second, or down to half that with threads, and finds the shortest failure. There a state takes an 8-byte slot, and 1G holds about 108 million of them. With `--proved`, 4 objects with 2 fields take 5 to 10 seconds.
+
+The flood has two limits that no `--memory` raises.
+
+- **It keeps at most 4G of states for each number of objects.**
+- It never takes 6 objects with 2 fields, or 5 objects with 3, which have more graphs than it can number.
+
+Beyond either, the breadth-first search starts from the empty heap, with all of `--memory`. It takes far more room for each state, so expect it to fill that memory and end unfinished. A larger `--memory` then means a longer wait, for a search that's only a little deeper.
+
+For example, Steele's barrier with `scan: black first` and `--objects 4 --fields 3 --roots 1 --memory 8G` is exhausted in 16 seconds and 3.4G. The extra row `root | gray | any | old` takes the flood past 4G, and the report is then unfinished, after five minutes or more.
 
 ## What's proved, and what isn't
 
