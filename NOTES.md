@@ -1,7 +1,7 @@
 # Notes
 
 ## Open questions
-- What should a failure's line about smaller bounds say when the numbers from its steps don't fail? If objects are scanned a field at a time, a failure can need a field that it never writes, just so that an object is partly scanned. With `scan: black last`, the failure of barriers/dijkstra.txt writes only `A.0`, but that table is exhausted with `--fields 1`. Rule 7 comes first, so there the line adds fields until it does fail, and names `--objects 2 --fields 2`. It could leave the line out instead.
+There are none.
 
 ## Rules that must always hold
 They hold with threads too.
