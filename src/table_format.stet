@@ -32,11 +32,7 @@ pub spec fn sets(line: [u8], name: [u8]) -> Bool {
 pub proof fn blank_sets_nothing(line: Str, name: [u8]) {
   claim not (line.is_blank() and sets(line, name))
 
-  if line.find(':') is some(colon) {
-    utf8_chars_cut(line, colon)
-    prove utf8_chars(line[colon..])[0] == ':'
-    prove utf8_chars(line).has(':')
-  }
+  if line.find(':') is some(colon) { utf8_chars_cut(line, colon) }
 }
 
 // The line is blank or names the columns, or else the barrier has its setting or its row.
