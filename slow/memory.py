@@ -70,12 +70,13 @@ for limit_mb in [572, 586]:
 for limit_mb in [70, 140, 364, 1024]:
     assert not is_exhausted(INSERTION, "--objects 5 --no-merge", limit_mb)
 
-# Each of these is followed by smaller searches, of which the last fills the limit again. What the
+# Each of these is followed by smaller searches, of which some fill the limit again. What the
 # earlier ones had freed used to stay in the process, which went up to 62 MB over.
 for table, options, limits_mb in [
     (INSERTION, "--objects 6", [16, 64, 100, 300]),
     (INSERTION, "--objects 6 --proved", [64, 200]),
     (INSERTION, "--objects 5 --fields 3 --roots 1", [572, 586, 600, 1024]),
+    (INSERTION, "--objects 5 --fields 3 --roots 1 --no-merge", [16, 64, 200]),
     (RETREAT_BY_FIELDS, "--objects 6", [100, 400]),
 ]:
     for limit_mb in limits_mb:
