@@ -1,18 +1,18 @@
 // barrier-check TABLE [--objects N] [--fields N] [--roots N] [--threads N] [--memory SIZE]
 // [--proved]
 import cli
-import cores
 import io
 import settings
 import system
 import tasks
 import ./barrier { Barrier, Stacks }
-import ./failure { Failure }
+import ./exploring { Method, explore }
 import ./flood/flood
 import ./layout { FieldCount, Layout, ObjectCount, RootCount, bits_needed }
 import ./machine { Machine }
 import ./report { Hint }
 import ./search { Outcome, Verdict }
+import ./smaller
 import ./state_set { StateSet }
 import ./table_file
 
@@ -48,22 +48,19 @@ const output_lost: u8 = 4
 // each kind of write and each mark is under 8K.
 const max_table_bytes = 128 << 10
 
-// How to search, whatever the bounds are.
-type Method { memory_bytes: Size, merges: Bool, is_proved: Bool }
-
 // Why a search can't start.
 type Refusal { message: Text }
 
 fn main() -> u8 {
   // A search that ran out of room is never passed off as finished, in words or by the exit code.
   // That leaves out only the smaller searches that follow a failure which was found with room.
-  claim before try_bounds_used(_, _, _) { not StateSet.add returned :full }
-  claim if StateSet.add returned :full and try_bounds_used never called {
+  claim before smaller.try_bounds_used(_, _, _) { not StateSet.add returned :full }
+  claim if StateSet.add returned :full and smaller.try_bounds_used never called {
     result == 3 or result == 4
   }
 
   claim before io.write_stdout(text) {
-    if StateSet.add returned :full and try_bounds_used never called {
+    if StateSet.add returned :full and smaller.try_bounds_used never called {
       appears_at(text, "UNFINISHED:", 0)
     }
   }
@@ -71,16 +68,16 @@ fn main() -> u8 {
   // The report and the exit code both give the verdict for the bounds that were asked for.
   claim before io.write_stdout(text) {
     any explore(_, within, _) returned found {
-      was_asked_for(within) and report.announces(text, found.verdict)
+      was_asked_for(within) and report.announces(text, found.outcome.verdict)
     }
   }
 
   claim every explore(_, within, _) returned found {
     if was_asked_for(within) {
       if io.write_stdout returned _ {
-        (result == 0) == (found.verdict is :exhausted)
-          and (result == 1) == (found.verdict is :failure(_))
-          and (result == 3) == (found.verdict is :unfinished(_))
+        (result == 0) == (found.outcome.verdict is :exhausted)
+          and (result == 1) == (found.outcome.verdict is :failure(_))
+          and (result == 3) == (found.outcome.verdict is :unfinished(_))
       } else {
         result == 4
       }
@@ -91,7 +88,7 @@ fn main() -> u8 {
   claim before report.describe(outcome, described, bounds, _) {
     any explore(searched, within, _) returned found {
       was_asked_for(within)
-        and found == outcome
+        and found.outcome == outcome
         and searched == described
         and bounds == within.bounds()
     }
@@ -101,7 +98,7 @@ fn main() -> u8 {
   claim before report.describe(_, _, _, hint) {
     if hint is some(:smaller(named)) {
       last explore(_, within, _) returned found
-        and found.verdict == :failure(named)
+        and found.outcome.verdict == :failure(named)
         and named.bounds == within.bounds()
         and not was_asked_for(within)
     }
@@ -170,18 +167,13 @@ fn main() -> u8 {
   }
 
   method = Method { memory_bytes, merges: not options.no_merge, is_proved: options.proved }
-  outcome = explore(barrier, layout, method)
-  hint = match outcome.verdict {
-    :failure(shown) => try_bounds_used(shown, layout, method)
-    :exhausted => none
-    :unfinished(_) => try_smaller(barrier, layout, method, outcome.flood_met_loss)
-  }
-
-  io.write_stdout(report.describe(outcome, barrier, layout.bounds(), hint)) catch e {
+  first = explore(barrier, layout, method)
+  hint = smaller.find_hint(barrier, layout, method, first)
+  io.write_stdout(report.describe(first.outcome, barrier, layout.bounds(), hint)) catch e {
     return report_error(output_lost, "the report is incomplete: {e.text()}")
   }
 
-  exit_code(outcome.verdict)
+  exit_code(first.outcome.verdict)
 }
 
 spec fn was_asked_for(layout: Layout) -> Bool {
@@ -210,110 +202,12 @@ spec fn has_roots_asked_for(layout: Layout) -> Bool {
 // These bounds were exhausted, or else some that are no larger in either way didn't fit.
 spec fn is_ruled_out(objects: Int, fields: Int) -> Bool {
   any explore(_, within, _) returned found {
-    match found.verdict {
+    match found.outcome.verdict {
       :exhausted => within.objects == objects and within.fields == fields
       :unfinished(_) => within.objects <= objects and within.fields <= fields
       :failure(_) => false
     }
   }
-}
-
-// Looks for a failure in smaller bounds. Once some are unfinished, it only tries fewer fields.
-// If it finds none, one is still likely if a flood met a loss, there or in the bounds asked for.
-fn try_smaller(barrier: Barrier, asked: Layout, method: Method, asked_met_loss: Bool) -> Hint? {
-  claim every explore(_, within, _) returned _ { within != asked }
-
-  // They go in order, and none follows a failure, or an unfinished search with as few fields.
-  claim before explore(_, next, _) {
-    every explore(_, earlier, _) returned found {
-      (earlier.objects, earlier.fields) < (next.objects, next.fields)
-        and found.verdict is not :failure(_)
-        and (found.verdict is :exhausted or next.fields < earlier.fields)
-    }
-  }
-
-  // Without a limit the runtime holds on to what one search freed, and the next adds to that. It
-  // doesn't enforce the limit on main's task, so this can't stop a search.
-  tasks.set_process_memory_limit(method.memory_bytes)
-
-  var met_loss = asked_met_loss, most_fields: Int = asked.fields
-  for objects in 1..=asked.objects {
-    invariant most_fields <= asked.fields
-
-    for fields in 1..=most_fields {
-      layout = Layout { ..asked, objects, fields }
-      if layout == asked { continue }
-      outcome = explore(barrier, layout, method)
-      met_loss = met_loss or outcome.flood_met_loss
-      match outcome.verdict {
-        :exhausted => {}
-        :failure(found) => return :smaller(found)
-        :unfinished(_) => {
-          most_fields = fields - 1
-          break
-        }
-      }
-    }
-  }
-
-  if met_loss { :likely_failure } else { none }
-}
-
-// Looks for a failure in just the objects and fields that this one uses. If objects are scanned a
-// field at a time, it may also need fields that it never writes, so those are added one by one.
-fn try_bounds_used(shown: Failure, asked: Layout, method: Method) -> Hint? {
-  claim every explore(_, within, _) returned _ { within != asked }
-
-  tasks.set_process_memory_limit(method.memory_bytes)  // for the same reason as in try_smaller
-
-  objects = shown.objects_used()
-  for fields in shown.fields_used()..=asked.fields {
-    layout = Layout { ..asked, objects, fields }
-    if layout == asked { continue }
-    if explore(shown.barrier, layout, method).verdict is :failure(found) { return :smaller(found) }
-  }
-
-  none
-}
-
-// The flood is far faster, but the only verdict that it can give is that the bounds are exhausted.
-// It has no threads.
-fn explore(barrier: Barrier, layout: Layout, method: Method) -> Outcome {
-  claim if StateSet.add returned :full { result.verdict is :unfinished(_) }
-  claim result.flood_met_loss == (flood.run returned :loss)
-  claim if result.verdict is :failure(found) {
-    found.barrier == barrier and found.bounds == layout.bounds()
-  }
-
-  // Only the flood's answer is taken on trust, and never with threads or by a method that's proved.
-  claim search.is_right(result.verdict, barrier, layout.bounds())
-    or (method.merges
-      and not method.is_proved
-      and layout.threads == 0
-      and result.verdict is :exhausted
-      and flood.run returned :safe(_))
-
-  claim before flood.run(machine, memory_bytes, _) {
-    machine.barrier == barrier
-      and machine.layout == layout
-      and layout.threads == 0
-      and memory_bytes == method.memory_bytes
-  }
-
-  claim before search.run(_, _, memory_bytes, merges) {
-    memory_bytes == method.memory_bytes and merges == method.merges
-  }
-
-  var flood_met_loss = false
-  if method.merges and not method.is_proved and layout.threads == 0 {
-    match flood.run(Machine.new(barrier, layout), method.memory_bytes, cores.count()) {
-      :safe(states) => return Outcome { verdict: :exhausted, states }
-      :loss => flood_met_loss = true
-      :no_room => {}
-    }
-  }
-
-  Outcome { ..search.run(barrier, layout, method.memory_bytes, method.merges), flood_met_loss }
 }
 
 table exit_code(verdict: Verdict) -> u8 {

@@ -39,11 +39,7 @@ pub spec fn is_right(verdict: Verdict, barrier: Barrier, bounds: Bounds) -> Bool
   }
 }
 
-pub data Outcome {
-  verdict: Verdict,
-  states: Int,
-  flood_met_loss: Bool = false,  // in the same bounds, before this search ran
-}
+pub data Outcome { verdict: Verdict, states: Int }
 
 // How a memory limit is divided up.
 type Budget { states_per_worker: Size, slots_per_shard: Size }
