@@ -1,55 +1,28 @@
 // barrier-check TABLE [--objects N] [--fields N] [--roots N] [--threads N] [--memory SIZE]
-// [--proved]
+// [--no-merge] [--proved]
 import cli
 import io
-import settings
 import system
-import tasks
-import ./barrier { Barrier, Stacks }
-import ./exploring { Method, explore }
+import ./barrier { Barrier }
+import ./exploring { explore }
 import ./flood/flood
-import ./layout { FieldCount, Layout, ObjectCount, RootCount, bits_needed }
-import ./machine { Machine }
-import ./report { Hint }
-import ./search { Outcome, Verdict }
+import ./layout { Layout, ObjectCount }
+import ./options { Options }
+import ./report
+import ./search { Verdict }
 import ./smaller
 import ./state_set { StateSet }
 import ./table_file
 
-type Threads = Int where 1 <= it <= 4
+type Ending = reported(Verdict) | bad_input | output_lost
 
-const default_threads = 2
-
-// With threads, a safe barrier's states for 4 objects don't fit in the default memory.
-table default_objects(stacks: Stacks) -> ObjectCount {
-  :together      => 4
-  :one_at_a_time => 3
+table exit_code(ending: Ending) -> u8 {
+  :reported(:exhausted)     => 0
+  :reported(:failure(_))    => 1
+  :bad_input                => 2
+  :reported(:unfinished(_)) => 3
+  :output_lost              => 4
 }
-
-// Looks for an ordering of program writes and marking steps in which a collector frees a reachable
-// object. Exits with 0 if the bounds were exhausted, 1 for a failure and 3 if it's unfinished.
-data Options {
-  table: cli.FileOrDash,   // the barrier's table, or - for standard input
-  objects: ObjectCount?,   // the most objects that exist at once, 4 by default or 3 with threads
-  fields: FieldCount = 2,  // references in each object
-  roots: RootCount = 2,    // references that the program holds, or that each thread does
-  threads: Threads?,       // threads, 2 by default, if the table has 'stacks: one at a time'
-  memory: Text = "1G",     // the most that the search may use, as in 500M
-  no_merge: Bool,          // keep states that differ only by naming apart (may need --objects 3)
-  proved: Bool,            // use only the proved search, to confirm an EXHAUSTED (far slower)
-}
-
-Options is cli.Cli { table as "TABLE", memory as "--memory SIZE" }
-
-const bad_input: u8 = 2
-const output_lost: u8 = 4
-
-// Reading a table can take 25 times its size, and --memory doesn't count that. One with a row for
-// each kind of write and each mark is under 8K.
-const max_table_bytes = 128 << 10
-
-// Why a search can't start.
-type Refusal { message: Text }
 
 fn main() -> u8 {
   // A search that ran out of room is never passed off as finished, in words or by the exit code.
@@ -139,7 +112,7 @@ fn main() -> u8 {
       and within.objects <= objects_asked_for(given, read)
       and within.fields <= given.fields
       and has_roots_asked_for(within)
-      and read_memory returned method.memory_bytes
+      and options.read_memory returned method.memory_bytes
       and method.merges != given.no_merge
       and method.is_proved == given.proved
   }
@@ -157,23 +130,15 @@ fn main() -> u8 {
 
   claim if table_file.parse failed _ { result == 2 }
 
-  options = cli.read<Options>("barrier-check") catch e { return cli.report(e) }
-  (memory_bytes, barrier) = (read_memory(options), read_barrier(options.table)) catch e {
-    return report_error(bad_input, e.message)
-  }
-
-  layout = read_layout(options, barrier.stacks) catch e {
-    return report_error(bad_input, e.message)
-  }
-
-  method = Method { memory_bytes, merges: not options.no_merge, is_proved: options.proved }
+  given = cli.read<Options>("barrier-check") catch e { return cli.report(e) }
+  (barrier, layout, method) = given.read() catch e { return report_error(:bad_input, e.message) }
   first = explore(barrier, layout, method)
   hint = smaller.find_hint(barrier, layout, method, first)
   io.write_stdout(report.describe(first.outcome, barrier, layout.bounds(), hint)) catch e {
-    return report_error(output_lost, "the report is incomplete: {e.text()}")
+    return report_error(:output_lost, "the report is incomplete: {e.text()}")
   }
 
-  exit_code(first.outcome.verdict)
+  exit_code(:reported(first.outcome.verdict))
 }
 
 spec fn was_asked_for(layout: Layout) -> Bool {
@@ -210,55 +175,6 @@ spec fn is_ruled_out(objects: Int, fields: Int) -> Bool {
   }
 }
 
-table exit_code(verdict: Verdict) -> u8 {
-  :exhausted     => 0
-  :failure(_)    => 1
-  :unfinished(_) => 3
-}
-
-fn read_layout(options: Options, stacks: Stacks) -> Layout {
-  if stacks == :together and options.threads is not none {
-    fail Refusal { message: "--threads needs 'stacks: one at a time' in the table" }
-  }
-
-  threads = if stacks == :together { 0 } else { options.threads else default_threads }
-  total = max(threads, 1) * options.roots
-  roots = RootCount.of(total) else {
-    shares = "{threads} threads with {options.roots} roots each"
-    fail Refusal { message: "{shares} have {total} roots, and the most is 4" }
-  }
-
-  objects = options.objects else default_objects(stacks)
-  bits = bits_needed(objects, options.fields, roots, threads)
-  if bits > 64 {
-    fail Refusal { message: "these bounds need {bits} bits a state, and the most is 64" }
-  }
-
-  Layout { objects, fields: options.fields, roots, threads }
-}
-
-fn read_memory(options: Options) -> Size {
-  if settings.SizeBase.binary.parse_size(options.memory) is some(number)
-      and Size.of(number) is some(bytes) {
-    return bytes
-  }
-
-  fail Refusal { message: "--memory needs a size, such as 500M or 4G" }
-}
-
-fn read_barrier(table: cli.FileOrDash) -> Barrier {
-  contents = io.reader_or_stdin(table.path()).read_all(max_table_bytes) catch e {
-    if e.reason is not :too_large { fail Refusal { message: "{e}" } }
-    fail Refusal { message: "{table.text()}: a table can be at most {max_table_bytes >> 10}K" }
-  }
-
-  text = contents.utf8() else fail Refusal { message: "{table.text()}: it isn't UTF-8" }
-  table_file.parse(text) catch e {
-    place = if e.line is some(line) { ":{line}" } else { "" }
-    fail Refusal { message: "{table.text()}{place}: {e.message}" }
-  }
-}
-
-fn report_error(code: u8, message: Str) -> u8 {
-  io.report(code, "barrier-check: {system.unquoted_line(message)}")
+fn report_error(ending: Ending, message: Str) -> u8 {
+  io.report(exit_code(ending), "barrier-check: {system.unquoted_line(message)}")
 }

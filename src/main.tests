@@ -1,5 +1,6 @@
 // These tests run the real main on a simulated machine, which has the tables in barriers/.
 import server/scenarios { CommandResult, run_command, start_command, write_file }
+import ./layout { FieldCount, RootCount }
 
 const tables = embed "../barriers/"
 
