@@ -16,119 +16,13 @@ import ./table_file
 
 type Ending = reported(Verdict) | bad_input | output_lost
 
-table exit_code(ending: Ending) -> u8 {
-  :reported(:exhausted)     => 0
-  :reported(:failure(_))    => 1
-  :bad_input                => 2
-  :reported(:unfinished(_)) => 3
-  :output_lost              => 4
-}
-
 fn main() -> u8 {
-  // A search that ran out of room is never passed off as finished, in words or by the exit code.
-  // That leaves out only the smaller searches that follow a failure which was found with room.
-  claim before smaller.try_bounds_used(_, _, _) { not StateSet.add returned :full }
-  claim if StateSet.add returned :full and smaller.try_bounds_used never called {
-    result == 3 or result == 4
-  }
-
-  claim before io.write_stdout(text) {
-    if StateSet.add returned :full and smaller.try_bounds_used never called {
-      appears_at(text, "UNFINISHED:", 0)
-    }
-  }
-
-  // The report and the exit code both give the verdict for the bounds that were asked for.
-  claim before io.write_stdout(text) {
-    any explore(_, within, _) returned found {
-      was_asked_for(within) and report.announces(text, found.outcome.verdict)
-    }
-  }
-
-  claim every explore(_, within, _) returned found {
-    if was_asked_for(within) {
-      if io.write_stdout returned _ {
-        (result == 0) == (found.outcome.verdict is :exhausted)
-          and (result == 1) == (found.outcome.verdict is :failure(_))
-          and (result == 3) == (found.outcome.verdict is :unfinished(_))
-      } else {
-        result == 4
-      }
-    }
-  }
-
-  // So do the steps, the count of states and the barrier that the report is given.
-  claim before report.describe(outcome, described, bounds, _) {
-    any explore(searched, within, _) returned found {
-      was_asked_for(within)
-        and found.outcome == outcome
-        and searched == described
-        and bounds == within.bounds()
-    }
-  }
-
-  // Smaller bounds are only named for a failure that this table's search found in them.
-  claim before report.describe(_, _, _, hint) {
-    if hint is some(:smaller(named)) {
-      last explore(_, within, _) returned found
-        and found.outcome.verdict == :failure(named)
-        and named.bounds == within.bounds()
-        and not was_asked_for(within)
-    }
-  }
-
-  // An unfinished report only goes without them once no smaller bounds are worth a search.
-  claim before report.describe(outcome, _, bounds, hint) {
-    if outcome.verdict is :unfinished(_) and hint is not some(:smaller(_)) {
-      every objects in 1..=bounds.objects {
-        every fields in 1..=bounds.fields { is_ruled_out(objects, fields) }
-      }
-    }
-  }
-
-  // Once any flood has met a loss, an unfinished report never reads as a safe table's would.
-  claim before report.describe(outcome, _, _, hint) {
-    if outcome.verdict is :unfinished(_) and flood.run returned :loss { hint is not none }
-  }
-
-  // Nor is a failure called likely for any other reason, or in any other report.
-  claim before report.describe(outcome, _, _, hint) {
-    if hint is some(:likely_failure) {
-      outcome.verdict is :unfinished(_) and flood.run returned :loss
-    }
-  }
+  claim has_code_of_verdict(result)
+  claim if ran_out_of_room() { result == 3 or result == 4 }
+  claim if table_file.parse failed _ { result == 2 }
 
   // Once the command line has been read, there's no verdict's exit code without a search.
   claim result == 2 or explore called or cli.read<Options> failed _
-
-  // Every search has the table and the options that were given, and a mistake in the table stops
-  // it. The first has the bounds that were given too, and any others have smaller ones.
-  claim before explore(searched, _, _) { last table_file.parse returned read and read == searched }
-
-  claim before explore(_, within, method) {
-    last cli.read<Options> returned given
-      and last table_file.parse returned read
-      and was_asked_for(within) == (explore never called)
-      and within.objects <= objects_asked_for(given, read)
-      and within.fields <= given.fields
-      and has_roots_asked_for(within)
-      and options.read_memory returned method.memory_bytes
-      and method.merges != given.no_merge
-      and method.is_proved == given.proved
-  }
-
-  // Every flood is of this table, within these bounds. With --proved, there's none.
-  claim before flood.run(machine, _, _) {
-    last cli.read<Options> returned given
-      and last table_file.parse returned read
-      and machine.barrier == read
-      and machine.layout.objects <= objects_asked_for(given, read)
-      and machine.layout.fields <= given.fields
-      and has_roots_asked_for(machine.layout)
-      and not given.proved
-  }
-
-  claim if table_file.parse failed _ { result == 2 }
 
   given = cli.read<Options>("barrier-check") catch e { return cli.report(e) }
   (barrier, layout, method) = given.read() catch e { return report_error(:bad_input, e.message) }
@@ -141,10 +35,131 @@ fn main() -> u8 {
   exit_code(:reported(first.outcome.verdict))
 }
 
+table exit_code(ending: Ending) -> u8 {
+  :reported(:exhausted)     => 0
+  :reported(:failure(_))    => 1
+  :bad_input                => 2
+  :reported(:unfinished(_)) => 3
+  :output_lost              => 4
+}
+
+fn report_error(ending: Ending, message: Str) -> u8 {
+  io.report(exit_code(ending), "barrier-check: {system.unquoted_line(message)}")
+}
+
+// The rest of this file isn't built. It has the claims about what a whole run searches and reports,
+// which have to be in main's own file, and then the terms that the claims use.
+
+// Every search has the table and the options that were given, and a mistake in the table stops it.
+// The first has the bounds that were given too, and any others have smaller ones.
+claim before explore(searched, _, _) { last table_file.parse returned read and read == searched }
+
+claim before explore(_, within, method) {
+  last cli.read<Options> returned given
+    and is_within_asked(within)
+    and was_asked_for(within) == (explore never called)
+    and options.read_memory returned method.memory_bytes
+    and method.merges != given.no_merge
+    and method.is_proved == given.proved
+}
+
+// Every flood is of this table, within these bounds. With --proved, there's none.
+claim before flood.run(machine, _, _) {
+  last cli.read<Options> returned given
+    and last table_file.parse returned read
+    and machine.barrier == read
+    and is_within_asked(machine.layout)
+    and not given.proved
+}
+
+// The report gives the verdict for the bounds that were asked for.
+claim before io.write_stdout(text) {
+  any explore(_, within, _) returned found {
+    was_asked_for(within) and report.announces(text, found.outcome.verdict)
+  }
+}
+
+// The steps, the count of states and the barrier that it's given are that search's too.
+claim before report.describe(outcome, described, bounds, _) {
+  any explore(searched, within, _) returned found {
+    was_asked_for(within)
+      and found.outcome == outcome
+      and searched == described
+      and bounds == within.bounds()
+  }
+}
+
+// A search that ran out of room is never passed off as finished.
+claim before io.write_stdout(text) {
+  if ran_out_of_room() { appears_at(text, "UNFINISHED:", 0) }
+}
+
+claim before smaller.try_bounds_used(_, _, _) { not StateSet.add returned :full }
+
+// Smaller bounds are only named for a failure that this table's search found in them.
+claim before report.describe(_, _, _, hint) {
+  if hint is some(:smaller(named)) {
+    last explore(_, within, _) returned found
+      and found.outcome.verdict == :failure(named)
+      and named.bounds == within.bounds()
+      and not was_asked_for(within)
+  }
+}
+
+// An unfinished report only goes without them once no smaller bounds are worth a search.
+claim before report.describe(outcome, _, bounds, hint) {
+  if outcome.verdict is :unfinished(_) and hint is not some(:smaller(_)) {
+    every objects in 1..=bounds.objects {
+      every fields in 1..=bounds.fields { is_ruled_out(objects, fields) }
+    }
+  }
+}
+
+// Once any flood has met a loss, an unfinished report never reads as a safe table's would.
+claim before report.describe(outcome, _, _, hint) {
+  if outcome.verdict is :unfinished(_) and flood.run returned :loss { hint is not none }
+}
+
+// Nor is a failure called likely for any other reason, or in any other report.
+claim before report.describe(outcome, _, _, hint) {
+  if hint is some(:likely_failure) {
+    outcome.verdict is :unfinished(_) and flood.run returned :loss
+  }
+}
+
+// The exit code gives the verdict for the bounds that were asked for, unless the report was lost.
+spec fn has_code_of_verdict(code: u8) -> Bool {
+  every explore(_, within, _) returned found {
+    if was_asked_for(within) {
+      if io.write_stdout returned _ {
+        (code == 0) == (found.outcome.verdict is :exhausted)
+          and (code == 1) == (found.outcome.verdict is :failure(_))
+          and (code == 3) == (found.outcome.verdict is :unfinished(_))
+      } else {
+        code == 4
+      }
+    }
+  }
+}
+
+// This leaves out only the smaller searches that follow a failure which was found with room.
+spec fn ran_out_of_room() -> Bool {
+  StateSet.add returned :full and smaller.try_bounds_used never called
+}
+
 spec fn was_asked_for(layout: Layout) -> Bool {
   last cli.read<Options> returned given
     and last table_file.parse returned read
     and (layout.objects, layout.fields) == (objects_asked_for(given, read), given.fields)
+    and has_roots_asked_for(layout)
+}
+
+// Only the objects and the fields may be fewer.
+spec fn is_within_asked(layout: Layout) -> Bool {
+  last cli.read<Options> returned given
+    and last table_file.parse returned read
+    and layout.objects <= objects_asked_for(given, read)
+    and layout.fields <= given.fields
     and has_roots_asked_for(layout)
 }
 
@@ -173,8 +188,4 @@ spec fn is_ruled_out(objects: Int, fields: Int) -> Bool {
       :failure(_) => false
     }
   }
-}
-
-fn report_error(ending: Ending, message: Str) -> u8 {
-  io.report(exit_code(ending), "barrier-check: {system.unquoted_line(message)}")
 }

@@ -7,8 +7,14 @@ import ./failure { Failure }
 import ./layout { Layout }
 import ./report { Hint }
 
-// The first exploration is that of the bounds that were asked for.
-pub fn find_hint(barrier: Barrier, asked: Layout, method: Method, first: Exploration) -> Hint? {
+// The first exploration is that of the bounds that were asked for. It's inline so that the proof
+// of main's claims can follow the searches.
+pub inline fn find_hint(
+  barrier: Barrier,
+  asked: Layout,
+  method: Method,
+  first: Exploration,
+) -> Hint? {
   if first.outcome.verdict is :exhausted { return none }
 
   // Without a limit the runtime holds on to what one search freed, and the next adds to that. It
