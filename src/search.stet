@@ -2,7 +2,7 @@
 // meets is a shortest one.
 //
 // Each depth is expanded in batches. All cores work out where a batch leads, and drop what has been
-// seen, which is nearly all of it. One thread then adds the rest in a fixed order, so the answer is
+// seen, which is nearly all of it. One core then adds the rest in a fixed order, so the answer is
 // the same on every run and on any number of cores.
 part proofs/search
 

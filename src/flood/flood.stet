@@ -17,7 +17,8 @@ pub type Finding =
   | loss
   | no_room
 
-pub fn run(machine: Machine, memory_bytes: Size, threads: Int) -> Finding {
+// The workers share the job, each on a core of its own.
+pub fn run(machine: Machine, memory_bytes: Size, workers: Int) -> Finding {
   // A loss is never passed over, and a lack of room is never taken for one.
   claim (result is :loss) == (is_doomed returned true)
 
@@ -31,7 +32,7 @@ pub fn run(machine: Machine, memory_bytes: Size, threads: Int) -> Finding {
   var room = memory_bytes - overhead_bytes(machine)
   if not could_fit(machine, machine.layout.objects, room) { return :no_room }
 
-  var pools = List<Pool>(), crew = new_crew(threads)
+  var pools = List<Pool>(), crew = new_crew(workers)
   for objects in 0..machine.layout.objects + 1 {
     // A layer is only built once all of those below it are finished.
     invariant pools.size == objects and are_in_order(pools) and is_finished(pools)

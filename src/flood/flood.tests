@@ -30,7 +30,7 @@ table Small  | layout: Layout {
 fn expect_same_as_search(barrier: Barrier, layout: Layout) {
   expected = search.run(barrier, layout, 1 << 26)
   expect expected.verdict is not :unfinished(_)
-  expect run(Machine.new(barrier, layout), 1 << 26, threads: 3)
+  expect run(Machine.new(barrier, layout), 1 << 26, workers: 3)
     == if expected.verdict is :exhausted { Finding.safe(expected.states) } else { :loss }
 }
 
@@ -103,12 +103,12 @@ test "it gives no answer unless its tables fit" {
   barrier = table_file.parse("new objects: black\nrescan roots: no\nobject | white | any | old")
   machine = Machine.new(barrier, Layout { objects: 3, fields: 2, roots: 2 })
   overhead = overhead_bytes(machine)
-  expect run(machine, overhead + (1 << 20), threads: 3) is :safe(_)
+  expect run(machine, overhead + (1 << 20), workers: 3) is :safe(_)
 
   // The last of these leaves nothing for the lower layers.
   top = Layer.new(machine, 3)
   limit = each(0, overhead, overhead + top.bytes() + store_bytes(top))
-  expect run(machine, limit, threads: 3) is :no_room
+  expect run(machine, limit, workers: 3) is :no_room
 }
 
 test "it doesn't begin on more graphs than it can number, whatever the memory" {

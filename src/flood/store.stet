@@ -1,7 +1,7 @@
 // The states of a layer that have been reached, a bit for each.
 //
 // The graphs are dealt out to some parts. Workers read any part, and post what they find to it.
-// Then each part takes in its own post, so no two threads ever write to the same memory.
+// Then each part takes in its own post, so no two cores ever write to the same memory.
 import parallel
 import ./desk { Desk }
 import ./layer { Layer, View }
@@ -35,7 +35,7 @@ pub const most_parts = 16
 
 pub fn new_crew(size: Int) -> List<Worker> { List.filled(size.clamp(1, most_parts), Worker {}) }
 
-// With fewer rows than this in all, a layer isn't worth sharing between threads.
+// With fewer rows than this in all, a layer isn't worth sharing between cores.
 const shared_rows = 512
 
 // More words than this couldn't be found by a lane, once the parts have been evened out.
@@ -142,7 +142,7 @@ fn Store.deliver(edit self, workers: [Worker]) {
   @now += 1
 }
 
-// Lets `extend` add to the words of each graph that has changed. Each thread gives it spare rows.
+// Lets `extend` add to the words of each graph that has changed. Each part gives it spare rows.
 pub inline fn Store.extend_changed(
   edit self,
   since: Time,
