@@ -26,14 +26,14 @@ pub fn explore(barrier: Barrier, layout: Layout, method: Method) -> Exploration 
   claim search.is_right(result.outcome.verdict, barrier, layout.bounds())
     or (method.merges
       and not method.is_proved
-      and layout.threads == 0
+      and layout.threads is none
       and result.outcome.verdict is :exhausted
       and flood.run returned :safe(_))
 
   claim before flood.run(machine, memory_bytes, _) {
     machine.barrier == barrier
       and machine.layout == layout
-      and layout.threads == 0
+      and layout.threads is none
       and memory_bytes == method.memory_bytes
   }
 
@@ -42,7 +42,7 @@ pub fn explore(barrier: Barrier, layout: Layout, method: Method) -> Exploration 
   }
 
   var flood_met_loss = false
-  if method.merges and not method.is_proved and layout.threads == 0 {
+  if method.merges and not method.is_proved and layout.threads is none {
     match flood.run(Machine.new(barrier, layout), method.memory_bytes, cores.count()) {
       :safe(states) => {
         return Exploration { outcome: Outcome { verdict: :exhausted, states }, flood_met_loss }

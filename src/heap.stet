@@ -27,8 +27,14 @@ pub type Step =
 
 // The most objects that exist at once, the fields that each one has, and the roots in all.
 // The threads have equal shares of those. There are no threads if the stacks are scanned together.
-pub data Bounds { objects: Size, fields: Size, roots: Size, threads: Size = 0 }
-  where fields > 0 and (threads == 0 or (threads <= roots and roots % threads == 0))
+pub data Bounds { objects: Size, fields: Size, roots: Size, threads: Size? = none }
+  where fields > 0
+    and (if threads is some(count) { 0 < count <= roots and roots % count == 0 } else { true })
+
+pub inline fn Bounds.thread_count(self) -> Int { @threads else 0 }
+
+// Without threads, the program has them all.
+pub inline fn Bounds.roots_per_thread(self) -> Int { @roots / (@threads else 1) }
 
 pub data Object { color: Color, fields: List<Name?> }
 
@@ -49,7 +55,7 @@ pub fn Heap.empty(bounds: Bounds) -> Heap {
     bounds,
     is_marking: false,
     roots: List.filled(bounds.roots, none),
-    scanned: List.filled(bounds.threads, false),
+    scanned: List.filled(bounds.thread_count(), false),
     objects: Map(),
   }
 }
@@ -113,7 +119,7 @@ pub fn Heap.apply(edit self, barrier: Barrier, step: Step) {
       @create(name, if @is_marking { barrier.new_color } else { :white })
       @write(barrier, @stack_of(writer), slot, name)
     }
-    :start if @bounds.threads > 0 => @is_marking = true
+    :start if @bounds.threads is not none => @is_marking = true
     :start | :rescan => @mark_roots()
     :scan_stack(thread) => @scan_stack(thread)
     :scan(name) => @scan(name)
@@ -215,8 +221,8 @@ fn Heap.can_write(self, writer: Writer, slot: Slot) -> Bool {
   claim result == @world().can_write(writer, slot)
 
   can_act = match writer {
-    :program => not @is_marking or @bounds.threads == 0
-    :thread(thread) => @is_marking and 0 <= thread < @bounds.threads
+    :program => not @is_marking or @bounds.threads is none
+    :thread(thread) => @is_marking and 0 <= thread < @bounds.thread_count()
   }
 
   can_act and match slot {
@@ -229,7 +235,9 @@ fn Heap.has_root(self, writer: Writer, root: Int) -> Bool {
   claim if 0 <= root < @bounds.roots { result == @world().has_root(writer, root) }
 
   :thread(thread) = writer else return true
-  root / (@bounds.roots / @bounds.threads) == thread
+
+  // The searches use roots_per_thread, so a replay works that out for itself.
+  root / (@bounds.roots / @bounds.thread_count()) == thread
 }
 
 fn Heap.reaches(self, writer: Writer, name: Name) -> Bool {
@@ -432,7 +440,7 @@ fn Heap.sweep(edit self) {
   forget_freed(edit @roots, kept)
   whiten(edit @objects, kept)
   @is_marking = false
-  @scanned = List.filled(@bounds.threads, false)
+  @scanned = List.filled(@bounds.thread_count(), false)
   prove every object in 0..@bounds.objects + 1 {
     @color_of(object) == if before.survives(object) { layout.white } else { free }
   }

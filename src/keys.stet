@@ -26,7 +26,7 @@ pub proof fn key_of_key(layout: Layout, second: State, first: State, state: Stat
 // The roots are sorted unless they belong to threads, which stack_order.stet sees to afterward. A
 // root that doesn't exist has to be given no_root, which goes last.
 pub inline fn placed_roots(layout: Layout, a: u16, b: u16, c: u16, d: u16) -> (u16, u16, u16, u16) {
-  if layout.threads == 0 { sorted_roots(a, b, c, d) } else { (a, b, c, d) }
+  if layout.threads is none { sorted_roots(a, b, c, d) } else { (a, b, c, d) }
 }
 
 inline fn sorted_roots(a: u16, b: u16, c: u16, d: u16) -> (u16, u16, u16, u16) {
@@ -73,7 +73,7 @@ pub spec fn Numbering.has_renamed_header(self, key: State, state: State) -> Bool
 }
 
 pub spec fn Numbering.has_renamed_roots(self, layout: Layout, key: State, state: State) -> Bool {
-  if layout.threads > 0 {
+  if layout.threads is not none {
     return layout.have_same_stacks(key, state) and every root in 0..layout.roots {
       layout.held_by(key, nil, root) == @of(layout.held_by(state, nil, root))
     }
@@ -125,13 +125,13 @@ pub proof fn renamed_is_key(layout: Layout, numbering: Numbering, key: State, st
     (a, b) = (layout.world(state), layout.world(key))
     news = range_list(0, 4).map(root => layout.held_by(key, nil, root))
     olds = range_list(0, 4).map(root => numbering.of(layout.held_by(state, nil, root)))
-    roots = if layout.threads > 0 {
+    roots = if layout.threads is not none {
       in_place(layout.roots)
     } else {
       matching(news, olds, layout.roots)
     }
 
-    if layout.threads == 0 { matches_up(news, olds, layout.roots) }
+    if layout.threads is none { matches_up(news, olds, layout.roots) }
     prove roots.is_of(layout.roots)
     prove every root in 0..layout.roots {
       b.held(nil, roots.of(root)) == numbering.of(a.held(nil, root))
@@ -141,7 +141,7 @@ pub proof fn renamed_is_key(layout: Layout, numbering: Numbering, key: State, st
     names = Names {
       objects: shuffle_for(numbering.refs, layout.objects + 1),
       roots,
-      threads: in_place(layout.threads),
+      threads: in_place(layout.thread_count()),
     }
 
     prove names.turn_into(a, b, layout.bounds())

@@ -41,35 +41,37 @@ const header_bits = 6
 pub type ObjectCount = Int where 1 <= it <= 7
 pub type FieldCount = Int where 1 <= it <= 4
 pub type RootCount = Int where 1 <= it <= 4
-pub type ThreadCount = Int where 0 <= it <= 4
+pub type ThreadCount = Int where 1 <= it <= 4
 
 // As in Bounds, the threads have equal shares of the roots, and there may be no threads.
 pub data Layout {
   objects: ObjectCount,
   fields: FieldCount,
   roots: RootCount,
-  threads: ThreadCount = 0,
+  threads: ThreadCount? = none,
 }
   where bits_needed(objects, fields, roots, threads) <= 64
-    and (threads == 0 or roots % threads == 0)
+    and (if threads is some(count) { roots % count == 0 } else { true })
 
 pub fn bits_needed(
   objects: ObjectCount,
   fields: FieldCount,
   roots: RootCount,
-  threads: ThreadCount,
+  threads: ThreadCount?,
 ) -> Int {
-  header_bits + ref_bits * roots + objects * (color_bits + ref_bits * fields) + threads
+  header_bits + ref_bits * roots + objects * (color_bits + ref_bits * fields) + (threads else 0)
 }
 
-pub fn Layout.bounds(self) -> Bounds {
+pub inline fn Layout.bounds(self) -> Bounds {
   Bounds { objects: @objects, fields: @fields, roots: @roots, threads: @threads }
 }
 
-pub inline fn Layout.roots_per_thread(self) -> Int { @roots / @threads }
+pub inline fn Layout.thread_count(self) -> Int { @threads else 0 }
+
+pub inline fn Layout.roots_per_thread(self) -> Int { @bounds().roots_per_thread() }
 
 pub inline fn Layout.owner(self, root: Int) -> Int {
-  claim if 0 <= root < @roots { result == model.owner(root, @roots, @threads) }
+  claim if 0 <= root < @roots { result == model.owner(root, @roots, @thread_count()) }
 
   root / @roots_per_thread()
 }
@@ -193,12 +195,12 @@ pub inline fn is_scanned(state: State, thread: Int) -> Bool {
   (state >> (63 - thread)) & 1 == 1
 }
 
-pub inline fn Layout.stack_bits(self) -> State { ~(u64.max_value() >> @threads) }
+pub inline fn Layout.stack_bits(self) -> State { ~(u64.max_value() >> @thread_count()) }
 
 pub inline fn Layout.with_scanned(self, state: State, thread: Int, is_set: Bool) -> State {
-  require 0 <= thread < @threads
-  claim differ_within(result, state, 64 - @threads, 64)
-  claim every each in 0..@threads {
+  require 0 <= thread < @thread_count()
+  claim differ_within(result, state, 64 - @thread_count(), 64)
+  claim every each in 0..@thread_count() {
     is_scanned_in(result, each) == if each == thread { is_set } else { is_scanned_in(state, each) }
   }
 

@@ -120,12 +120,12 @@ pub inline fn Machine.add_steps(
 
   @add_collector_steps(state, edit found, visit)
 
-  if @layout.threads == 0 or not is_marking(state) {
+  if @layout.threads is none or not is_marking(state) {
     @add_steps_by(state, :program, edit found, visit)
     return
   }
 
-  for thread in 0..@layout.threads {
+  for thread in 0..@layout.thread_count() {
     invariant @has_grown(state, found, old found)
     invariant every step: Step {
       if @is_due(state, step) and thread_in(step) < thread { @is_listed(state, step, found) }
@@ -232,7 +232,7 @@ inline fn Machine.add_collector_steps(
   var grays = @colored(state, gray)
   (scanning, field) = cursor(state)
   if not is_marking(state) {
-    next = if @layout.threads == 0 { @mark_roots(state) } else { with_marking(state) }
+    next = if @layout.threads is none { @mark_roots(state) } else { with_marking(state) }
     @add_step(state, :start, next, edit found, visit)
   } else if scanning != nil {
     next = @scan_field(state, scanning, field)
@@ -275,7 +275,7 @@ inline fn Machine.add_stack_scans(
   }
 
   if not is_marking(state) or cursor(state).0 != nil { return }
-  for thread in 0..@layout.threads {
+  for thread in 0..@layout.thread_count() {
     invariant every done in 0..thread {
       if @is_due(state, :scan_stack(done)) { @is_listed(state, :scan_stack(done), found) }
     }
@@ -384,9 +384,9 @@ inline fn Machine.stack_of(self, state: State, writer: Writer) -> Stack {
 }
 
 inline fn Machine.are_stacks_scanned(self, state: State) -> Bool {
-  claim result == every thread in 0..@layout.threads { @world(state).is_scanned(thread) }
+  claim result == every thread in 0..@layout.thread_count() { @world(state).is_scanned(thread) }
 
-  for thread in 0..@layout.threads {
+  for thread in 0..@layout.thread_count() {
     if not is_scanned(state, thread) { return false }
   }
 

@@ -31,7 +31,7 @@ test "a random walk has the same steps and results as on a plain heap" (
   seed: u64,
 ) {
   set_time_limit(120s)
-  expect_same_walk(barrier, Layout { ..layout, threads: 0 }, seed)
+  expect_same_walk(barrier, Layout { ..layout, threads: none }, seed)
 }
 
 test "so does one that may have threads" (barrier: Barrier, layout: Layout, seed: u64) {

@@ -172,9 +172,11 @@ spec fn has_roots_asked_for(layout: Layout) -> Bool {
   last cli.read<Options> returned given
     and last table_file.parse returned read
     and match read.stacks {
-      :together => given.threads is none and layout.threads == 0 and layout.roots == given.roots
+      :together => given.threads is none and layout.threads is none and layout.roots == given.roots
       :one_at_a_time => {
-        layout.threads == (given.threads else 2) and layout.roots == layout.threads * given.roots
+        layout.threads is some(threads)
+          and threads == (given.threads else 2)
+          and layout.roots == threads * given.roots
       }
     }
 }

@@ -45,7 +45,7 @@ pub simd fn replace_with_keys(layout: Layout, edit states: [State]) {
 
       states[start + k] = if is_open[k] != 0 {
         renaming.canonical(layout, group[k])
-      } else if layout.threads > 0 {
+      } else if layout.threads is not none {
         stack_order.sorted(layout, renamed[k])
       } else {
         renamed[k]

@@ -25,7 +25,7 @@ pub spec fn empty(bounds: Bounds) -> World {
     next_field: 0,
     colors: numbers.map(_ => free),
     slots: numbers.map(holder => range_list(0, width(bounds, holder)).map(_ => nil)),
-    scanned: range_list(0, bounds.threads).map(_ => false),
+    scanned: range_list(0, bounds.threads else 0).map(_ => false),
   }
 }
 
@@ -348,7 +348,7 @@ pub spec fn World.is_in_range(self, bounds: Bounds) -> Bool {
 pub spec fn World.has_size(self, bounds: Bounds) -> Bool {
   @colors.size == bounds.objects + 1
     and @slots.size == bounds.objects + 1
-    and @threads() == bounds.threads
+    and @threads() == (bounds.threads else 0)
     and every holder in 0..@colors.size { @slots_of(holder).size == width(bounds, holder) }
 }
 

@@ -4,10 +4,8 @@ import io
 import settings
 import ./barrier { Barrier, Stacks }
 import ./exploring { Method }
-import ./layout { FieldCount, Layout, ObjectCount, RootCount, bits_needed }
+import ./layout { FieldCount, Layout, ObjectCount, RootCount, ThreadCount, bits_needed }
 import ./table_file
-
-type Threads = Int where 1 <= it <= 4
 
 const default_threads = 2
 
@@ -24,7 +22,7 @@ pub data Options {
   objects: ObjectCount?,   // the most objects that exist at once, 4 by default or 3 with threads
   fields: FieldCount = 2,  // references in each object
   roots: RootCount = 2,    // references that the program holds, or that each thread does
-  threads: Threads?,       // threads, 2 by default, if the table has 'stacks: one at a time'
+  threads: ThreadCount?,   // threads, 2 by default, if the table has 'stacks: one at a time'
   memory: Text = "1G",     // the most that the search may use, as in 500M
   no_merge: Bool,          // keep states that differ only by naming apart (may need --objects 3)
   proved: Bool,            // use only the proved search, to confirm an EXHAUSTED (far slower)
@@ -48,17 +46,8 @@ pub fn Options.read(self) -> (Barrier, Layout, Method) {
 }
 
 fn read_layout(options: Options, stacks: Stacks) -> Layout {
-  if stacks == :together and options.threads is not none {
-    fail Refusal { message: "--threads needs 'stacks: one at a time' in the table" }
-  }
-
-  threads = if stacks == :together { 0 } else { options.threads else default_threads }
-  total = max(threads, 1) * options.roots
-  roots = RootCount.of(total) else {
-    shares = "{threads} threads with {options.roots} roots each"
-    fail Refusal { message: "{shares} have {total} roots, and the most is 4" }
-  }
-
+  threads = read_threads(options, stacks)
+  roots = if threads is some(count) { total_roots(count, options.roots) } else { options.roots }
   objects = options.objects else default_objects(stacks)
   bits = bits_needed(objects, options.fields, roots, threads)
   if bits > 64 {
@@ -66,6 +55,23 @@ fn read_layout(options: Options, stacks: Stacks) -> Layout {
   }
 
   Layout { objects, fields: options.fields, roots, threads }
+}
+
+fn read_threads(options: Options, stacks: Stacks) -> ThreadCount? {
+  if stacks == :one_at_a_time { return options.threads else default_threads }
+  if options.threads is not none {
+    fail Refusal { message: "--threads needs 'stacks: one at a time' in the table" }
+  }
+
+  none
+}
+
+fn total_roots(threads: ThreadCount, roots_each: RootCount) -> RootCount {
+  total = threads * roots_each
+  RootCount.of(total) else {
+    shares = "{threads} threads with {roots_each} roots each"
+    fail Refusal { message: "{shares} have {total} roots, and the most is 4" }
+  }
 }
 
 fn read_memory(options: Options) -> Size {

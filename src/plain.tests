@@ -19,7 +19,7 @@ pub fn allowed_steps(heap: Heap, barrier: Barrier) -> List<Step> {
   }
 
   var writers: List<Writer> = [:program]
-  for thread in 0..heap.bounds.threads {
+  for thread in 0..heap.bounds.thread_count() {
     steps.push(:scan_stack(thread))
     writers.push(:thread(thread))
   }
@@ -131,11 +131,11 @@ pub fn shape(heap: Heap) -> List<Int> {
 }
 
 fn with_sorted_roots(heap: Heap, order: [Name]) -> Heap {
-  size = heap.bounds.roots / max(heap.bounds.threads, 1)
+  size = heap.bounds.roots / (heap.bounds.threads else 1)
   stacks = heap.roots.chunks(size).map(roots => roots.sorted_by(held => place_in(order, held)))
-  if heap.bounds.threads == 0 { return Heap { ..heap, roots: stacks[0] } }
+  if heap.bounds.threads is none { return Heap { ..heap, roots: stacks[0] } }
 
-  threads = numbers_below(heap.bounds.threads).sorted_by(thread => {
+  threads = numbers_below(heap.bounds.thread_count()).sorted_by(thread => {
     (heap.scanned[thread], stacks[thread].map(held => place_in(order, held)))
   })
 

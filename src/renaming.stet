@@ -85,7 +85,7 @@ inline fn Naming.best_starts(self, layout: Layout, state: State, weights: Weight
 // Garbage is often like that, and trying each order of it would take factorial time. With threads,
 // no root may hold them either, since it matters whose root it is.
 inline fn are_twins(layout: Layout, state: State, weights: Weights, a: Ref, b: Ref) -> Bool {
-  is_loose = if layout.threads > 0 {
+  is_loose = if layout.threads is not none {
     weight(weights, a) == 31
   } else {
     weight(weights, a) & 31 == 31
@@ -179,7 +179,7 @@ inline fn renamed(layout: Layout, state: State, new_refs: [Ref; 8]) -> State {
   }
 
   proof keys.renamed_is_key(layout, numbering(new_refs), key, state)
-  if layout.threads > 0 { stack_order.sorted(layout, key) } else { key }
+  if layout.threads is not none { stack_order.sorted(layout, key) } else { key }
 }
 
 inline fn with_renamed_roots(layout: Layout, state: State, new_refs: [Ref; 8]) -> State {

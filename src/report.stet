@@ -58,11 +58,9 @@ fn suggest(verb: Str, hint: Hint?) -> Text {
 fn describe_bounds(bounds: Bounds) -> Text {
   objects = bounds.objects.with_noun("object", "objects")
   fields = bounds.fields.with_noun("field", "fields")
-  roots = (bounds.roots / max(bounds.threads, 1)).with_noun("root", "roots")
-  if bounds.threads == 0 { return "{objects} with {fields} each, and {roots}" }
-
-  threads = bounds.threads.with_noun("thread", "threads")
-  "{objects} with {fields} each, and {threads} with {roots} each"
+  roots = bounds.roots_per_thread().with_noun("root", "roots")
+  threads = bounds.threads else return "{objects} with {fields} each, and {roots}"
+  "{objects} with {fields} each, and {threads.with_noun("thread", "threads")} with {roots} each"
 }
 
 fn describe_failure(failure: Failure) -> Text {
@@ -110,12 +108,9 @@ fn describe_writer(writer: Writer) -> Text {
 
 // A stack that has been scanned is in brackets.
 fn describe_roots(heap: Heap) -> Text {
-  if heap.bounds.threads == 0 { return references(heap.roots) }
-
-  var stacks =
-    heap.roots.chunks(heap.bounds.roots / heap.bounds.threads).map(held => references(held))
-  for thread, edit stack in stacks {
-    if heap.scanned[thread] { stack = "[{stack}]" }
+  var stacks = heap.roots.chunks(heap.bounds.roots_per_thread()).map(held => references(held))
+  for thread, is_scanned in heap.scanned {
+    if is_scanned { stacks[thread] = "[{stacks[thread]}]" }
   }
 
   stacks.join(" | ")

@@ -21,7 +21,7 @@ pub fn random_state(layout: Layout, variety: Int, edit rng: random.Rng) -> State
     if rng.below(3) < variety { state = write_ref(state, root_at(root), rng.below(live + 1)) }
   }
 
-  for thread in 0..layout.threads {
+  for thread in 0..layout.thread_count() {
     state = layout.with_scanned(state, thread, rng.below(2) == 0)
   }
 
@@ -45,13 +45,13 @@ pub fn random_state(layout: Layout, variety: Int, edit rng: random.Rng) -> State
 pub fn shuffled(layout: Layout, state: State, edit rng: random.Rng) -> State {
   var refs = plain.numbers_below(layout.objects + 1), roots = plain.numbers_below(layout.roots)
   rng.shuffle(edit refs[1..])
-  if layout.threads == 0 {
+  if layout.threads is none {
     rng.shuffle(edit roots)
     return renamed(layout, state, refs, roots)
   }
 
-  size = layout.roots / layout.threads
-  var threads = plain.numbers_below(layout.threads)
+  size = layout.roots / layout.thread_count()
+  var threads = plain.numbers_below(layout.thread_count())
   rng.shuffle(edit threads)
   for thread, new in threads {
     for i in 0..size { roots[thread * size + i] = new * size + i }

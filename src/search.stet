@@ -154,11 +154,12 @@ fn Budget.new(layout: Layout, memory_bytes: Size) -> Budget {
   }
 }
 
-// Each slot can be given nil or any object, old or new, a field by each thread, and each object
+// Each slot can be given nil or any object, old or new, a field by each writer, and each object
 // and stack can be scanned.
 fn most_steps(layout: Layout) -> Int {
-  slots = layout.roots + max(layout.threads, 1) * layout.objects * layout.fields
-  slots * (layout.objects + 1) + layout.objects + layout.threads
+  writers = layout.threads else 1  // Without threads, the program is the only one.
+  slots = layout.roots + writers * layout.objects * layout.fields
+  slots * (layout.objects + 1) + layout.objects + layout.thread_count()
 }
 
 fn Search.new(graph: Graph, memory_bytes: Size) -> Search {

@@ -16,22 +16,21 @@ pub spec fn stands_in(layout: Layout, key: State, other: State) -> Bool {
 }
 
 pub inline fn sorted(layout: Layout, state: State) -> State {
-  require layout.threads > 0
+  require layout.threads is not none
   claim stands_in(layout, result, state)
 
   var key = state
   for root in 1..layout.roots {
     invariant stands_in(layout, key, state)
 
-    for earlier in 0..root {
-      if layout.owner(earlier) == layout.owner(root)
-          and layout.held(key, nil, root) < layout.held(key, nil, earlier) {
+    for earlier in layout.owner(root) * layout.roots_per_thread()..root {
+      if layout.held(key, nil, root) < layout.held(key, nil, earlier) {
         key = swap_own_roots(layout, key, earlier, root)
       }
     }
   }
 
-  for thread in 1..layout.threads {
+  for thread in 1..layout.thread_count() {
     for earlier in 0..thread {
       if rank(layout, key, thread) < rank(layout, key, earlier) {
         key = swap_threads(layout, key, earlier, thread)
@@ -55,11 +54,18 @@ inline fn rank(layout: Layout, state: State, thread: Int) -> Int {
 
 inline fn swap_own_roots(layout: Layout, state: State, a: Int, b: Int) -> State {
   proved require 0 <= a < b < layout.roots
-    and model.owner(a, layout.roots, layout.threads) == model.owner(b, layout.roots, layout.threads)
+    and model.owner(a, layout.roots, layout.thread_count())
+      == model.owner(b, layout.roots, layout.thread_count())
   claim stands_in(layout, result, state)
 
   next = swap_roots(layout, state, a, b)
-  proof moves_roots(layout, next, state, swapping(layout.roots, a, b), in_place(layout.threads))
+  proof moves_roots(
+    layout,
+    next,
+    state,
+    swapping(layout.roots, a, b),
+    in_place(layout.thread_count()),
+  )
   next
 }
 
@@ -69,7 +75,7 @@ inline fn swap_roots(layout: Layout, state: State, a: Int, b: Int) -> State {
 }
 
 inline fn swap_threads(layout: Layout, state: State, a: Int, b: Int) -> State {
-  proved require 0 <= a < b < layout.threads
+  proved require 0 <= a < b < layout.thread_count()
   claim stands_in(layout, result, state)
 
   count = layout.roots_per_thread()
@@ -88,7 +94,7 @@ inline fn swap_threads(layout: Layout, state: State, a: Int, b: Int) -> State {
     swapping(4, 0, 2).then(swapping(4, 1, 3), 4)
   }
 
-  proof moves_roots(layout, next, state, roots, swapping(layout.threads, a, b))
+  proof moves_roots(layout, next, state, roots, swapping(layout.thread_count(), a, b))
   next
 }
 
@@ -101,7 +107,7 @@ proof fn moves_roots(layout: Layout, next: State, state: State, roots: Shuffle, 
     layout.held_by(next, nil, roots.of(root)) == layout.held_by(state, nil, root)
   }
 
-  require every thread in 0..layout.threads {
+  require every thread in 0..layout.thread_count() {
     is_scanned_in(next, threads.of(thread)) == is_scanned_in(state, thread)
   }
 

@@ -30,10 +30,10 @@ pub spec fn Names.fit(self, bounds: Bounds) -> Bool {
   @of(nil) == nil
     and @objects.is_of(bounds.objects + 1)
     and @roots.is_of(bounds.roots)
-    and @threads.is_of(bounds.threads)
-    and (bounds.threads == 0 or every root in 0..bounds.roots {
-      owner(@roots.of(root), bounds.roots, bounds.threads)
-        == @threads.of(owner(root, bounds.roots, bounds.threads))
+    and @threads.is_of(bounds.thread_count())
+    and (bounds.threads is none or every root in 0..bounds.roots {
+      owner(@roots.of(root), bounds.roots, bounds.thread_count())
+        == @threads.of(owner(root, bounds.roots, bounds.thread_count()))
     })
 }
 
@@ -45,7 +45,7 @@ pub spec fn Names.turn_into(self, a: World, b: World, bounds: Bounds) -> Bool {
     and b.is_marking == a.is_marking
     and b.scanning == @of(a.scanning)
     and b.next_field == a.next_field
-    and (every thread in 0..bounds.threads {
+    and (every thread in 0..bounds.thread_count() {
       b.is_scanned(@threads.of(thread)) == a.is_scanned(thread)
     })
     and (every object in 0..bounds.objects + 1 { b.color(@of(object)) == a.color(object) })

@@ -15,7 +15,10 @@ pub proof fn writes_stay_within_reach(
   step: Step,
   set: [Int],
 ) {
-  require bounds.threads > 0, bounds.roots <= 4, world.is_valid(barrier, bounds), world.is_marking
+  require bounds.threads is not none,
+    bounds.roots <= 4,
+    world.is_valid(barrier, bounds),
+    world.is_marking
   require world.allows(barrier, step)
   claim match step {
     :write(writer, slot, value) => is_within_reach(world, bounds, writer, slot, ref_of(value), set)
@@ -50,13 +53,13 @@ pub spec fn is_within_reach(
       every field in 0..bounds.fields { holder == nil or set.has(world.held(holder, field)) }
     }
 
-  0 <= thread < bounds.threads
+  0 <= thread < bounds.thread_count()
     and (if slot is :root(root) { is_own(bounds, thread, root) } else { true })
     and (not is_closed or (set.has(holder_of(slot)) and set.has(value)))
 }
 
 spec fn is_own(bounds: Bounds, thread: Int, root: Int) -> Bool {
-  thread * bounds.roots <= root * bounds.threads < (thread + 1) * bounds.roots
+  thread * bounds.roots <= root * bounds.thread_count() < (thread + 1) * bounds.roots
 }
 
 // Each stack is scanned between a sweep and the start of marking that it follows.
@@ -67,7 +70,7 @@ pub proof fn sweep_follows_every_stack(
   thread: Int,
 ) {
   require can_run(barrier, bounds, steps), run(barrier, bounds, steps).allows(barrier, :sweep)
-  require 0 <= thread < bounds.threads
+  require 0 <= thread < bounds.thread_count()
   claim was_scanned(steps, thread)
 
   model.runs_stay_valid(barrier, bounds, steps)
@@ -90,9 +93,9 @@ pub spec fn is_threaded_form(
 ) -> Bool {
   threaded == Barrier { ..barrier, stacks: threaded.stacks }
     and (wide.objects, wide.fields) == (bounds.objects, bounds.fields)
-    and bounds.threads == 0
-    and wide.threads > 0
-    and wide.roots == wide.threads * bounds.roots
+    and bounds.threads is none
+    and wide.threads is not none
+    and wide.roots == wide.thread_count() * bounds.roots
     and wide.roots <= 4
 }
 

@@ -7,7 +7,7 @@ pub spec fn Heap.world(self) -> World {
   claim result.has_size(@bounds) and result.is_marking == @is_marking
   claim result.scanning == if @cursor is some((name, _)) { name + 1 } else { nil }
   claim result.next_field == if @cursor is some((_, field)) { field } else { 0 }
-  claim every thread in 0..@bounds.threads {
+  claim every thread in 0..@bounds.thread_count() {
     result.is_scanned(thread) == (@scanned.get(thread) else false)
   }
 
@@ -27,7 +27,7 @@ pub spec fn Heap.world(self) -> World {
     slots: numbers.map(holder => {
       range_list(0, model.width(@bounds, holder)).map(index => @held_by(holder, index))
     }),
-    scanned: range_list(0, @bounds.threads).map(thread => @scanned.get(thread) else false),
+    scanned: range_list(0, @bounds.thread_count()).map(thread => @scanned.get(thread) else false),
   }
 }
 
@@ -55,7 +55,7 @@ spec fn is_name(held: Name?) -> Bool {
 // Its world shows all that's in it.
 pub spec fn Heap.is_well_formed(self) -> Bool {
   @roots.size == @bounds.roots
-    and @scanned.size == @bounds.threads
+    and @scanned.size == @bounds.thread_count()
     and (every held in @roots { is_name(held) })
     and (every name, object in @objects {
       0 <= name < @bounds.objects

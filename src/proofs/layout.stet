@@ -6,7 +6,10 @@ pub spec fn Layout.world(self, state: State) -> World {
 
   claim result.has_size(@bounds()) and result.is_marking == is_marking_in(state)
   claim result.scanning == three_bits(state, cursor_at) and result.next_field == two_bits(state, 4)
-  claim every thread in 0..@threads { result.is_scanned(thread) == is_scanned_in(state, thread) }
+  claim every thread in 0..@thread_count() {
+    result.is_scanned(thread) == is_scanned_in(state, thread)
+  }
+
   claim every object in 0..@objects + 1 { result.color(object) == @color_of(state, object) }
   claim every holder in 0..@objects + 1 {
     every index in 0..@width(holder) {
@@ -23,7 +26,7 @@ pub spec fn Layout.world(self, state: State) -> World {
     slots: numbers.map(holder => {
       range_list(0, @width(holder)).map(index => @held_by(state, holder, index))
     }),
-    scanned: range_list(0, @threads).map(thread => is_scanned_in(state, thread)),
+    scanned: range_list(0, @thread_count()).map(thread => is_scanned_in(state, thread)),
   }
 }
 
@@ -53,7 +56,9 @@ pub spec fn Layout.held_by(self, state: State, holder: Int, index: Int) -> Int {
 pub spec fn Layout.record_at(self, object: Int) -> Int {
   opaque
 
-  claim if 1 <= object <= @objects { 6 + 3 * @roots <= result <= 62 - 3 * @fields - @threads }
+  claim if 1 <= object <= @objects {
+    6 + 3 * @roots <= result <= 62 - 3 * @fields - @thread_count()
+  }
 
   6 + 3 * @roots + (object - 1) * (2 + 3 * @fields)
 }
@@ -112,7 +117,7 @@ pub spec fn Layout.have_same_header(self, a: State, b: State) -> Bool {
 }
 
 pub spec fn Layout.have_same_stacks(self, a: State, b: State) -> Bool {
-  every thread in 0..@threads { is_scanned_in(a, thread) == is_scanned_in(b, thread) }
+  every thread in 0..@thread_count() { is_scanned_in(a, thread) == is_scanned_in(b, thread) }
 }
 
 pub spec fn Layout.have_same_slots(self, a: State, b: State) -> Bool {

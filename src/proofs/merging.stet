@@ -230,7 +230,7 @@ proof fn starts_key(layout: Layout, state: State, scanning: u16, a: u16, b: u16,
     and (roots < 2 or three_bits(key, 9) == b)
     and (roots < 3 or three_bits(key, 12) == c)
     and (roots < 4 or three_bits(key, 15) == d)
-  claim every at in 6 + 3 * roots..62 - layout.threads {
+  claim every at in 6 + 3 * roots..62 - layout.thread_count() {
     three_bits(key, at) == 0 and two_bits(key, at) == 0
   }
 }

@@ -59,7 +59,9 @@ pub spec fn World.is_like(self, other: World, bounds: Bounds) -> Bool {
     and @is_marking == other.is_marking
     and @scanning == other.scanning
     and @next_field == other.next_field
-    and (every thread in 0..bounds.threads { @is_scanned(thread) == other.is_scanned(thread) })
+    and (every thread in 0..bounds.thread_count() {
+      @is_scanned(thread) == other.is_scanned(thread)
+    })
     and (every object in 0..bounds.objects + 1 { @color(object) == other.color(object) })
     and every holder in 0..bounds.objects + 1 {
       every index in 0..width(bounds, holder) { @held(holder, index) == other.held(holder, index) }

@@ -30,7 +30,7 @@ proof fn finds_old_roots(names: Names, a: World, b: World, bounds: Bounds) {
     b.held(nil, root) == names.of(a.held(nil, names.roots.back(root)))
   }
 
-  claim every thread in 0..bounds.threads {
+  claim every thread in 0..bounds.thread_count() {
     b.is_scanned(thread) == a.is_scanned(names.threads.back(thread))
   }
 }
@@ -147,7 +147,7 @@ proof fn keeps_recoloring(
   }
 
   require next_a.threads() == a.threads(), next_b.threads() == b.threads()
-  require every thread in 0..bounds.threads {
+  require every thread in 0..bounds.thread_count() {
     next_b.is_scanned(names.threads.of(thread)) == next_a.is_scanned(thread)
   }
 
@@ -397,7 +397,7 @@ spec fn swapping_objects(bounds: Bounds, x: Int, y: Int) -> Names {
   Names {
     objects: swapping(bounds.objects + 1, x, y),
     roots: in_place(bounds.roots),
-    threads: in_place(bounds.threads),
+    threads: in_place(bounds.thread_count()),
   }
 }
 
@@ -426,7 +426,7 @@ spec fn Names.then(self, next: Names, bounds: Bounds) -> Names {
   Names {
     objects: @objects.then(next.objects, bounds.objects + 1),
     roots: @roots.then(next.roots, bounds.roots),
-    threads: @threads.then(next.threads, bounds.threads),
+    threads: @threads.then(next.threads, bounds.thread_count()),
   }
 }
 

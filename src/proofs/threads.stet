@@ -13,7 +13,10 @@ proof fn stays_within_reach(
   value: Int,
   set: [Int],
 ) {
-  require bounds.threads > 0, bounds.roots <= 4, world.is_valid(barrier, bounds), world.is_marking
+  require bounds.threads is not none,
+    bounds.roots <= 4,
+    world.is_valid(barrier, bounds),
+    world.is_marking
   require world.can_write(writer, slot), world.seen_by(writer).reaches(value)
   claim is_within_reach(world, bounds, writer, slot, value, set)
 
@@ -46,7 +49,7 @@ spec fn widened(world: World, wide: Bounds, scanned: Int) -> World {
 
   claim result.has_size(wide) and result.is_marking == world.is_marking
   claim result.scanning == world.scanning and result.next_field == world.next_field
-  claim every thread in 0..wide.threads { result.is_scanned(thread) == (thread < scanned) }
+  claim every thread in 0..wide.thread_count() { result.is_scanned(thread) == (thread < scanned) }
   claim every object in 0..wide.objects + 1 { result.color(object) == world.color(object) }
   claim every holder in 0..wide.objects + 1 {
     every index in 0..model.width(wide, holder) {
@@ -61,12 +64,12 @@ spec fn widened(world: World, wide: Bounds, scanned: Int) -> World {
     slots: numbers.map(
       holder => range_list(0, model.width(wide, holder)).map(index => world.held(holder, index))
     ),
-    scanned: range_list(0, wide.threads).map(thread => thread < scanned),
+    scanned: range_list(0, wide.thread_count()).map(thread => thread < scanned),
   }
 }
 
 spec fn mirror(world: World, wide: Bounds) -> World {
-  widened(world, wide, if world.is_marking { wide.threads } else { 0 })
+  widened(world, wide, if world.is_marking { wide.thread_count() } else { 0 })
 }
 
 spec fn is_mirrored(
@@ -148,9 +151,9 @@ proof fn doom_is_unsafe(barrier: Barrier, bounds: Bounds, world: World, length: 
 
 proof fn first_thread_has_roots(threaded: Barrier, wide: Bounds, barrier: Barrier, bounds: Bounds) {
   require is_threaded_form(threaded, wide, barrier, bounds)
-  claim 0 < bounds.roots <= wide.roots and wide.threads <= 4
+  claim 0 < bounds.roots <= wide.roots and wide.thread_count() <= 4
   claim every root in 0..wide.roots {
-    (model.owner(root, wide.roots, wide.threads) == 0) == (root < bounds.roots)
+    (model.owner(root, wide.roots, wide.thread_count()) == 0) == (root < bounds.roots)
   }
 }
 
@@ -248,7 +251,7 @@ proof fn mirror_allows(
   mirrors_reach(threaded, wide, barrier, bounds, world)
   model.program_sees_all(world, bounds)
   mirrors_view(threaded, wide, barrier, bounds, world, 0, :program)
-  mirrors_view(threaded, wide, barrier, bounds, world, wide.threads, :thread(0))
+  mirrors_view(threaded, wide, barrier, bounds, world, wide.thread_count(), :thread(0))
   if step is :write(_, _, value) { model.reached_exists(world, barrier, bounds, ref_of(value)) }
 }
 
@@ -334,7 +337,7 @@ proof fn mirrors_step(
       prove other.swept().is_like(next, wide)
     }
     else => {
-      mirrors_held(threaded, wide, barrier, bounds, world, wide.threads)
+      mirrors_held(threaded, wide, barrier, bounds, world, wide.thread_count())
       prove other.after(threaded, step).is_like(next, wide)
     }
   }
@@ -353,7 +356,7 @@ proof fn mirrors_start(
   require is_mirrored(threaded, wide, barrier, bounds, world), not world.is_marking
   require can_get_to(threaded, wide, mirror(world, wide), length),
     length < 1 << 39,
-    1 <= count <= wide.threads
+    1 <= count <= wide.thread_count()
   decreases count
   claim can_get_to(
     threaded,
@@ -404,7 +407,7 @@ proof fn mirrors_run(
     model.runs_stay_valid(barrier, bounds, earlier)
     mirrors_run(threaded, wide, barrier, bounds, earlier)
     if last is :start {
-      mirrors_start(threaded, wide, barrier, bounds, world, 5 * earlier.size, wide.threads)
+      mirrors_start(threaded, wide, barrier, bounds, world, 5 * earlier.size, wide.thread_count())
     } else {
       mirror_allows(threaded, wide, barrier, bounds, world, last)
       mirrors_step(threaded, wide, barrier, bounds, world, last)

@@ -2,7 +2,7 @@
 part of rules
 
 pub spec fn is_possible(machine: Machine, world: World) -> Bool {
-  machine.layout.threads == 0 and world.is_valid(machine.barrier, machine.layout.bounds())
+  machine.layout.threads is none and world.is_valid(machine.barrier, machine.layout.bounds())
 }
 
 spec fn is_colored_as(coloring: Coloring, world: World) -> Bool {
