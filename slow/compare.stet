@@ -66,7 +66,7 @@ fn any_barrier(edit rng: random.Rng) -> Barrier {
     rows,
     new_color: Color.all[rng.below(3)],
     rescans_roots: rng.below(8) != 0,
-    scan: Scan.all[rng.below(3)],
+    chosen_scan: Scan.all[rng.below(3)],
   }
 }
 

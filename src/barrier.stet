@@ -35,10 +35,11 @@ pub data Barrier {
   rows: List<Row>,
   new_color: Color,  // of an object that's allocated during marking
   rescans_roots: Bool,
-  scan: Scan = :whole,
-  has_scan_line: Bool = false,  // whether the designer chose that scan
+  chosen_scan: Scan? = none,  // none if the table has no line for it
   stacks: Stacks = :together,
 }
+
+pub fn Barrier.scan(self) -> Scan { @chosen_scan else :whole }
 
 // Every row that matches a write applies to it, so the order of the rows doesn't matter.
 pub fn Barrier.marks(

@@ -98,8 +98,8 @@ pub fn Heap.allows(self, barrier: Barrier, step: Step) -> Bool {
     }
     :start => not @is_marking
     :scan_stack(thread) => @is_marking and @cursor is none and @scanned.get(thread) == false
-    :scan(name) => barrier.scan == :whole and @is_gray(name)
-    :scan_field(name, 0) => barrier.scan != :whole and @cursor is none and @is_gray(name)
+    :scan(name) => barrier.scan() == :whole and @is_gray(name)
+    :scan_field(name, 0) => barrier.scan() != :whole and @cursor is none and @is_gray(name)
     :scan_field(name, field) => @cursor == (name, field)
     :rescan => is_drained and needs_rescan
     :sweep => is_drained and not needs_rescan
@@ -335,7 +335,7 @@ fn Heap.scan_field(edit self, barrier: Barrier, name: Name, field: Int) {
   claim @has_become((old self).world().with_field_scanned(barrier, name + 1, field), old @bounds)
 
   is_last = field == @bounds.fields - 1
-  turns_black = if barrier.scan == :black_first { field == 0 } else { is_last }
+  turns_black = if barrier.scan() == :black_first { field == 0 } else { is_last }
   @shade(@objects[name].fields[field])
   if turns_black { @objects[name].color = :black }
   @cursor = if is_last { none } else { (name, field + 1) }

@@ -29,7 +29,7 @@ pub type Machine {
   pub readonly barrier: ProofOnly<Barrier>,
 }
   claim @new_color == model.code_of(@barrier.new_color)
-  claim @rescans_roots == @barrier.rescans_roots and @scan == @barrier.scan
+  claim @rescans_roots == @barrier.rescans_roots and @scan == @barrier.scan()
   claim every i in 0..128 {
     are_marks(
       @marks[i],
@@ -81,7 +81,7 @@ pub fn Machine.new(barrier: Barrier, layout: Layout) -> Machine {
     marks,
     new_color,
     rescans_roots: barrier.rescans_roots,
-    scan: barrier.scan,
+    scan: barrier.scan(),
     barrier: proof_only(barrier),
   }
 }

@@ -118,10 +118,10 @@ pub spec fn World.allows(self, barrier: Barrier, step: Step) -> Bool {
     :scan_stack(thread) => {
       @is_marking and @scanning == nil and 0 <= thread < @threads() and not @is_scanned(thread)
     }
-    :scan(name) => barrier.scan == :whole and @color(name + 1) == gray
+    :scan(name) => barrier.scan() == :whole and @color(name + 1) == gray
     :scan_field(name, field) => {
       if field == 0 {
-        barrier.scan != :whole and @scanning == nil and @color(name + 1) == gray
+        barrier.scan() != :whole and @scanning == nil and @color(name + 1) == gray
       } else {
         @scanning != nil and @scanning == name + 1 and @next_field == field
       }
@@ -271,7 +271,7 @@ pub spec fn World.shade_if(self, is_marked: Bool, object: Int) -> Int {
 
 pub spec fn World.with_field_scanned(self, barrier: Barrier, object: Int, field: Int) -> World {
   is_last = field == @slots_of(object).size - 1
-  turns_black = if barrier.scan == :black_first { field == 0 } else { is_last }
+  turns_black = if barrier.scan() == :black_first { field == 0 } else { is_last }
   World {
     ..self,
     scanning: if is_last { nil } else { object },
@@ -315,7 +315,7 @@ pub spec fn World.is_doomed(self, barrier: Barrier) -> Bool {
 // What every step keeps true. Colors, the cursor and scanned stacks are only for marking.
 pub spec fn World.is_valid(self, barrier: Barrier, bounds: Bounds) -> Bool {
   darkest = if @is_marking { black } else { white }
-  is_scanning = @is_marking and barrier.scan != :whole and @color(@scanning) != free
+  is_scanning = @is_marking and barrier.scan() != :whole and @color(@scanning) != free
   @has_size(bounds)
     and @has_no_stray_references(bounds)
     and @color(nil) == free

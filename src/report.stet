@@ -24,7 +24,7 @@ pub fn describe(outcome: Outcome, barrier: Barrier, bounds: Bounds, hint: Hint?)
   claim announces(result, outcome.verdict)
 
   summary = match outcome.verdict {
-    :failure(found) => describe_failure(found) + suggest("also fails", hint)
+    :failure(found) => describe_failure(found) + describe_hint(hint, outcome.verdict)
     :exhausted => {
       "EXHAUSTED: no ordering within these bounds frees a reachable object.\n"
         + describe_assumption(barrier)
@@ -32,7 +32,7 @@ pub fn describe(outcome: Outcome, barrier: Barrier, bounds: Bounds, hint: Hint?)
     :unfinished(safe_steps) => {
       "UNFINISHED: the memory limit was reached, so longer orderings may still fail.\n"
         + "No ordering of up to {safe_steps.with_noun("step", "steps")} frees a reachable object.\n"
-        + suggest("does fail", hint)
+        + describe_hint(hint, outcome.verdict)
     }
   }
 
@@ -40,14 +40,15 @@ pub fn describe(outcome: Outcome, barrier: Barrier, bounds: Bounds, hint: Hint?)
 }
 
 fn describe_assumption(barrier: Barrier) -> Text {
-  if barrier.has_scan_line { return "" }
+  if barrier.chosen_scan is not none { return "" }
   "The table has no 'scan' line, so each object was scanned in one step.\n"
 }
 
-fn suggest(verb: Str, hint: Hint?) -> Text {
+fn describe_hint(hint: Hint?, verdict: Verdict) -> Text {
   match hint {
     none => ""
     some(:smaller(found)) => {
+      verb = if verdict is :failure(_) { "also fails" } else { "does fail" }
       options = "--objects {found.bounds.objects} --fields {found.bounds.fields}"
       "It {verb} within smaller bounds: run it with {options} to see how.\n"
     }

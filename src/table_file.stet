@@ -30,7 +30,7 @@ spec fn Draft.is_part_of(self, barrier: Barrier) -> Bool {
   (every row in @rows { barrier.rows.has(row) })
     and (@new_color is none or @new_color == barrier.new_color)
     and (@rescans_roots is none or @rescans_roots == barrier.rescans_roots)
-    and (@scan is none or @scan == barrier.scan)
+    and (@scan is none or @scan == barrier.chosen_scan)
     and (@stacks is none or @stacks == barrier.stacks)
 }
 
@@ -88,8 +88,7 @@ pub fn parse(text: Str) -> Barrier {
     rows: draft.rows,
     new_color: draft.new_color else fail missing("new objects"),
     rescans_roots: draft.rescans_roots else fail missing("rescan roots"),
-    scan: draft.scan else :whole,
-    has_scan_line: draft.scan is not none,
+    chosen_scan: draft.scan,
     stacks,
   }
 }

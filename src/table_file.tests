@@ -30,8 +30,7 @@ test "a table with every part of the format" {
     ],
     new_color: :black,
     rescans_roots: false,
-    scan: :black_last,
-    has_scan_line: true,
+    chosen_scan: :black_last,
   }
 }
 
@@ -61,7 +60,7 @@ test "a table may have no rows, and CR LF" {
 }
 
 test "a comment may hold any language, and end in a spare CR" {
-  expect parse("{settings}# Größe ≤ 7 … 灰色\r\r\nscan: black last").scan == :black_last
+  expect parse("{settings}# Größe ≤ 7 … 灰色\r\r\nscan: black last").scan() == :black_last
 }
 
 test "every row that matches applies" {
@@ -169,7 +168,7 @@ fn as_lines(barrier: Barrier, edit rng: random.Rng) -> (Barrier, List<Text>) {
   for other in [
     "new objects:{barrier.new_color.name}",
     "rescan roots:{if barrier.rescans_roots { "yes" } else { "no" }}",
-    if barrier.has_scan_line { "scan:{barrier.scan.name.replace("_", " ")}" } else { "" },
+    if barrier.chosen_scan is some(scan) { "scan:{scan.name.replace("_", " ")}" } else { "" },
     "stacks:{barrier.stacks.name.replace("_", " ")}",
     "holder|old|new|marks",
     "",
@@ -177,8 +176,7 @@ fn as_lines(barrier: Barrier, edit rng: random.Rng) -> (Barrier, List<Text>) {
     lines.insert(rng.below(lines.size + 1), other)
   }
 
-  scan = if barrier.has_scan_line { barrier.scan } else { :whole }
-  (Barrier { ..barrier, rows, scan }, lines)
+  (Barrier { ..barrier, rows }, lines)
 }
 
 fn can_be_written(row: Row) -> Bool {

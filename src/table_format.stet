@@ -10,8 +10,8 @@ pub spec fn describes(text: Str, barrier: Barrier) -> Bool {
     })
     and is_set(lines, "new objects")
     and is_set(lines, "rescan roots")
-    and (is_set(lines, "scan") or barrier.scan == :whole)
-    and barrier.has_scan_line == is_set(lines, "scan")
+    and (is_set(lines, "scan") or barrier.scan() == :whole)
+    and (barrier.chosen_scan is not none) == is_set(lines, "scan")
     and (is_set(lines, "stacks") or barrier.stacks == :together)
     and (barrier.stacks == :one_at_a_time
       or every line in lines { pieces(uncommented(line), '|').size != 5 })
@@ -55,7 +55,7 @@ pub spec fn has_setting(barrier: Barrier, name: [u8], value: [u8]) -> Bool {
     :black => "black"
   }
 
-  scan = match barrier.scan {
+  scan = match barrier.scan() {
     :whole => "whole"
     :black_first => "black first"
     :black_last => "black last"

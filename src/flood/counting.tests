@@ -23,7 +23,7 @@ test "it counts as many states as merging leaves" {
     Layout { objects: 3, fields: 1, roots: 2 },
     Layout { objects: 4, fields: 1, roots: 1 },
   )
-  barrier = Barrier { rows: [], new_color: :white, rescans_roots: true, scan: :black_last }
+  barrier = Barrier { rows: [], new_color: :white, rescans_roots: true, chosen_scan: :black_last }
   layer = Layer.new(Machine.new(barrier, layout), layout.objects)
 
   // Any rule would do here that doesn't depend on names.

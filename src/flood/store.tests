@@ -7,7 +7,7 @@ import ./row { first_lanes, only, zeros }
 import ./permutation
 
 fn layer_of(layout: Layout, scan: Scan) -> Layer {
-  barrier = Barrier { rows: [], new_color: :white, rescans_roots: true, scan }
+  barrier = Barrier { rows: [], new_color: :white, rescans_roots: true, chosen_scan: scan }
   Layer.new(Machine.new(barrier, layout), layout.objects)
 }
 

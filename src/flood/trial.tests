@@ -48,7 +48,7 @@ pub fn each_machine(edit rng: random.Rng) -> Machine {
     rows,
     new_color: Color.all[rng.below(3)],
     rescans_roots: rng.below(2) == 0,
-    scan: Scan.all[rng.below(3)],
+    chosen_scan: Scan.all[rng.below(3)],
   }
 
   Machine.new(barrier, layout)
