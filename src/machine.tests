@@ -1,4 +1,5 @@
 import random
+import ./designs { Generated }
 import ./heap { Heap }
 import ./plain
 import ./samples
@@ -26,7 +27,7 @@ fn expect_same_walk(barrier: Barrier, layout: Layout, seed: u64) {
 }
 
 test "a random walk has the same steps and results as on a plain heap" (
-  barrier: Barrier,
+  barrier: Generated,
   layout: Layout,
   seed: u64,
 ) {
@@ -34,12 +35,12 @@ test "a random walk has the same steps and results as on a plain heap" (
   expect_same_walk(barrier, Layout { ..layout, threads: none }, seed)
 }
 
-test "so does one that may have threads" (barrier: Barrier, layout: Layout, seed: u64) {
+test "so does one that may have threads" (barrier: Generated, layout: Layout, seed: u64) {
   set_time_limit(120s)
   expect_same_walk(barrier, layout, seed)
 }
 
-test "so does one whose threads take the last bits of a state" (barrier: Barrier, seed: u8) {
+test "so does one whose threads take the last bits of a state" (barrier: Generated, seed: u8) {
   set_time_limit(120s)
   expect_same_walk(barrier, samples.fullest[Int(seed) % samples.fullest.size], u64(seed))
 }

@@ -1,5 +1,5 @@
+import ./designs { Base, Generated, with_base }
 import ./plain
-import ./table_file
 
 const plenty = 1 << 24
 
@@ -8,19 +8,6 @@ table Tiny   | layout: Layout {
   chain      | Layout { objects: 2, fields: 1, roots: 1 }
   two_roots  | Layout { objects: 2, fields: 1, roots: 2 }
   two_fields | Layout { objects: 2, fields: 2, roots: 1 }
-}
-
-// A random table nearly always fails at once. Adding it to one of these gets further.
-table Base  | rows: Str {
-  bare      | ""
-  insertion | "black | any | white | new"
-  retreat   | "black | any | white | holder"
-  deletion  | "object | white | any | old"
-}
-
-fn with_base(barrier: Barrier, base: Base) -> Barrier {
-  extra = table_file.parse("new objects: white\nrescan roots: no\n{base.rows}")
-  Barrier { ..barrier, rows: barrier.rows + extra.rows }
 }
 
 const dijkstra = with_base(
@@ -50,7 +37,7 @@ fn expect_same_as_plain(barrier: Barrier, layout: Layout) {
   }
 }
 
-test "it agrees with a plain search" (extra: Barrier, base: Base, tiny: Tiny) {
+test "it agrees with a plain search" (extra: Generated, base: Base, tiny: Tiny) {
   expect_same_as_plain(with_base(extra, base), tiny.layout)
 }
 
@@ -61,7 +48,7 @@ table TinyThreaded | layout: Layout {
   two_each         | Layout { objects: 1, fields: 1, roots: 4, threads: 2 }
 }
 
-test "it agrees with a plain search on threads" (extra: Barrier, base: Base, tiny: TinyThreaded) {
+test "it agrees with a plain search on threads" (extra: Generated, base: Base, tiny: TinyThreaded) {
   set_time_limit(120s)
   expect_same_as_plain(with_base(extra, base), tiny.layout)
 }
@@ -74,7 +61,7 @@ table Small  | layout: Layout {
 }
 
 test "merging changes neither the verdict nor the length of the failure" (
-  extra: Barrier,
+  extra: Generated,
   base: Base,
   small: Small,
 ) {
@@ -84,7 +71,7 @@ test "merging changes neither the verdict nor the length of the failure" (
     == shortest(run(barrier, small.layout, plenty, merges: false))
 }
 
-test "nor does it with threads" (extra: Barrier, base: Base, has_two_each: Bool) {
+test "nor does it with threads" (extra: Generated, base: Base, has_two_each: Bool) {
   set_time_limit(120s)
   barrier = with_base(extra, base)
   (roots, threads) = if has_two_each { (4, 2) } else { (3, 3) }
@@ -94,7 +81,7 @@ test "nor does it with threads" (extra: Barrier, base: Base, has_two_each: Bool)
 }
 
 test "every memory limit gives the same answer, or says that it's unfinished" (
-  extra: Barrier,
+  extra: Generated,
   base: Base,
 ) {
   barrier = with_base(extra, base)

@@ -1,23 +1,10 @@
 import random
 import ../barrier { Barrier, Holder, Mark, Row, Target }
+import ../designs { Base, Generated, with_base }
 import ../layout { Layout, State, white }
 import ../search
 import ../table_file
 import ./packed { closure, pool_of, random_state }
-
-// A random table nearly always fails at once. Adding it to one of these gets further.
-table Base  | rows: Str {
-  bare      | ""
-  insertion | "black | any | white | new"
-  retreat   | "black | any | white | holder"
-  deletion  | "object | white | any | old"
-  sound     | "root, object | any | any | old, new"
-}
-
-fn with_base(barrier: Barrier, base: Base) -> Barrier {
-  rows = table_file.parse("new objects: white\nrescan roots: no\n{base.rows}").rows
-  Barrier { ..barrier, rows: barrier.rows + rows }
-}
 
 table Small  | layout: Layout {
   single     | Layout { objects: 1, fields: 4, roots: 3 }
@@ -34,7 +21,7 @@ fn expect_same_as_search(barrier: Barrier, layout: Layout) {
     == if expected.verdict is :exhausted { Finding.safe(expected.states) } else { :loss }
 }
 
-test "it agrees with the breadth-first search" (extra: Barrier, base: Base, small: Small) {
+test "it agrees with the breadth-first search" (extra: Generated, base: Base, small: Small) {
   set_time_limit(120s)
   expect_same_as_search(with_base(extra, base), small.layout)
 }
@@ -77,7 +64,7 @@ fn expect_spreads_from(machine: Machine, starts: [State?]) {
 
 // From the empty heap, sweeps seldom find anything new, so the work hardly ever goes back down.
 test "it spreads from any states to just those that they lead to" (
-  extra: Barrier,
+  extra: Generated,
   base: Base,
   seed: u64,
 ) {

@@ -1,8 +1,8 @@
 import random
 import ../barrier { Barrier }
+import ../designs { Generated, parse_rows }
 import ../layout { Layout, State }
 import ../machine { Machine }
-import ../table_file
 import ./allocating { allocate }
 import ./counting { count_states }
 import ./packed { closure, compacted, holds, object_count, pool_of, random_state }
@@ -26,12 +26,11 @@ table Rows    | text: Str {
   paired_root | "root | white | white, gray, black | old"
 }
 
-data Design { barrier: Barrier, rows: Rows? }
+data Design { barrier: Generated, rows: Rows? }
 
 fn Design.machine(self, layout: Layout) -> Machine {
   rows = @rows else return Machine.new(@barrier, layout)
-  parsed = table_file.parse("new objects: white\nrescan roots: no\n{rows.text}")
-  Machine.new(Barrier { ..@barrier, rows: parsed.rows }, layout)
+  Machine.new(Barrier { ..@barrier, rows: parse_rows(rows.text) }, layout)
 }
 
 // A search from the empty heap reaches most states in many ways, and so would hide a step that's

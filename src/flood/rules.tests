@@ -1,5 +1,5 @@
 import random
-import ../barrier { Barrier }
+import ../designs { Generated }
 import ../heap { Slot, Step }
 import ../layout { Layout, State, read_ref, root_at }
 import ../table_file
@@ -39,7 +39,7 @@ fn recolored(machine: Machine, state: State, step: Step) -> Coloring? {
   }
 }
 
-test "each step leaves the colors that it does in a packed state" (barrier: Barrier, seed: u64) {
+test "each step leaves the colors that it does in a packed state" (barrier: Generated, seed: u64) {
   var rng = random.new(seed)
   layout = Layout { objects: 4, fields: 1 + rng.below(3), roots: 2 }
   machine = Machine.new(barrier, layout)
