@@ -200,7 +200,7 @@ The proofs rest on two definitions. The model, in src/model.stet, gives the step
 The rest of the flood is only tested: its lists of graphs, the tables and vector code that apply those rules to sets of states, that it takes just the shortcuts that were decided on, its sweeps of garbage, where and how it looks for a lost object, and how it marks the work that's left.
 - Each kind of step is taken alone, from generated heaps of up to 7 objects, and compared with the proved steps.
 - Its verdict and its count of states are compared with the breadth-first search's, on generated tables, on every row that matches just one kind of write, and on the large searches in test/large.sh.
-- slow/compare.stet does that for 72 more tables, with up to 18 million states, and slow/billion.stet for the largest search above.
+- slow/compare.stet does that for 84 more tables, with up to 17 million states, and slow/billion.stet for the largest search above.
 
 **Also only tested.**
 - The model is what this page describes. test/replay.py compares the built program's reports with a separate model.

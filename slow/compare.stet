@@ -2,14 +2,15 @@
 // for the tests. It takes a few minutes: stet build slow/compare.stet -o tmp/compare
 import cores
 import random
-import ../src/barrier { Barrier, Color, Holder, Mark, Row, Scan, Target }
+import ../src/barrier { Barrier, Holder, Mark, Row, Target }
 import ../src/flood/flood { Finding }
 import ../src/layout { Layout }
 import ../src/machine { Machine }
+import ../src/random_barriers { any_barrier }
 import ../src/search
 
 const memory_bytes = 1 << 30
-const tables_per_layout = 12
+const tables_per_layout = 14
 
 const layouts = [
   Layout { objects: 2, fields: 4, roots: 4 },
@@ -24,7 +25,7 @@ fn main() -> u8 {
   var rng = random.new(1), exhausted = 0
   for layout in layouts {
     for _ in 0..tables_per_layout {
-      barrier = any_barrier(edit rng)
+      barrier = likely_safe_barrier(edit rng)
       flooded = flood.run(Machine.new(barrier, layout), memory_bytes, cores.count())
       searched = search.run(barrier, layout, memory_bytes)
       expected: Finding = if searched.verdict is :exhausted {
@@ -47,27 +48,11 @@ fn main() -> u8 {
   if 2 * exhausted >= layouts.size * tables_per_layout { 0 } else { 1 }
 }
 
-// A textbook row, which is often enough to exhaust the bounds, and a few that match less.
-fn any_barrier(edit rng: random.Rng) -> Barrier {
-  var rows: List<Row> = [textbook_row(Mark.all[rng.below(3)])]
-  for _ in 0..1 + rng.below(3) {
-    holder = Holder.all[rng.below(4)]
-    mark = Mark.all[rng.below(3)]
-    if holder is :root and mark is :holder { continue }
-    rows.push(Row {
-      holders: [holder],
-      old_targets: any_targets(edit rng),
-      new_targets: any_targets(edit rng),
-      marks: [mark],
-    })
-  }
-
-  Barrier {
-    rows,
-    new_color: Color.all[rng.below(3)],
-    rescans_roots: rng.below(8) != 0,
-    chosen_scan: Scan.all[rng.below(3)],
-  }
+// A textbook row and a rescan are often enough to exhaust the bounds.
+fn likely_safe_barrier(edit rng: random.Rng) -> Barrier {
+  drawn = any_barrier(edit rng)
+  rows = drawn.rows + [textbook_row(Mark.all[rng.below(3)])]
+  Barrier { ..drawn, rows, rescans_roots: rng.below(8) != 0 }
 }
 
 fn textbook_row(mark: Mark) -> Row {
@@ -78,8 +63,4 @@ fn textbook_row(mark: Mark) -> Row {
   }
 
   Row { holders, old_targets: Target.all, new_targets: Target.all, marks: [mark] }
-}
-
-fn any_targets(edit rng: random.Rng) -> List<Target> {
-  if rng.below(2) == 0 { Target.all } else { [Target.all[rng.below(4)]] }
 }

@@ -4,7 +4,7 @@ import ../designs { Base, Generated, with_base }
 import ../layout { Layout, State, white }
 import ../search
 import ../table_file
-import ./packed { closure, pool_of, random_state }
+import ./packed { closure, pool_of, walked_state }
 
 table Small  | layout: Layout {
   single     | Layout { objects: 1, fields: 4, roots: 3 }
@@ -72,7 +72,7 @@ test "it spreads from any states to just those that they lead to" (
   machine = Machine.new(with_base(extra, base), Layout { objects: 3, fields: 1, roots: 1 })
   var starts = List<State?>()
   for objects in 0..=3 {
-    starts.push(if rng.below(2) == 0 { random_state(machine, objects, edit rng) } else { none })
+    starts.push(if rng.below(2) == 0 { walked_state(machine, objects, edit rng) } else { none })
   }
 
   expect_spreads_from(machine, starts)

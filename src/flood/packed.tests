@@ -80,7 +80,7 @@ pub fn holds(layer: Layer, store: Store, layout: Layout, state: State) -> Bool {
 }
 
 // A heap with this many objects and any references, a few steps later.
-pub fn random_state(machine: Machine, objects: Int, edit rng: random.Rng) -> State {
+pub fn walked_state(machine: Machine, objects: Int, edit rng: random.Rng) -> State {
   layout = machine.layout
   var state: State = 0
   for root in 0..layout.roots {

@@ -5,7 +5,7 @@ import ../layout { Layout, State }
 import ../machine { Machine }
 import ./allocating { allocate }
 import ./counting { count_states }
-import ./packed { closure, compacted, holds, object_count, pool_of, random_state }
+import ./packed { closure, compacted, holds, object_count, pool_of, walked_state }
 import ./store { new_crew }
 import ./sweeping { is_doomed, sweep }
 
@@ -49,7 +49,7 @@ test "it fills up with just the states that a state leads to" (
   var rng = random.new(seed), crew = new_crew(2)
   layout = bounds.layout
   machine = design.machine(layout)
-  start = random_state(machine, layout.objects, edit rng)
+  start = walked_state(machine, layout.objects, edit rng)
   var pool = pool_of(machine, layout.objects, [start])
   _ = pool.fill(edit crew)
 
@@ -62,7 +62,7 @@ test "one round of writes takes each write to a field" (design: Design, bounds: 
   var rng = random.new(seed), crew = new_crew(1)
   layout = bounds.layout
   machine = design.machine(layout)
-  start = random_state(machine, layout.objects, edit rng)
+  start = walked_state(machine, layout.objects, edit rng)
   var pool = pool_of(machine, layout.objects, [start])
   pool.settle(1)
   pool.store.add_found(edit crew, 1, (known, _, _, edit worker) => {
@@ -87,7 +87,7 @@ test "each allocation is added to the next pool" (design: Design, bounds: Bounds
   layout = Layout { ..bounds.layout, objects: bounds.layout.objects + 1 }
   machine = design.machine(layout)
   fewer = bounds.layout.objects
-  start = random_state(machine, fewer, edit rng)
+  start = walked_state(machine, fewer, edit rng)
   var lower = pool_of(machine, fewer, [start]), upper = pool_of(machine, layout.objects, [])
   _ = lower.fill(edit crew)
   allocate(edit lower, edit upper, edit crew)
@@ -105,7 +105,7 @@ test "each sweep of garbage is added to a lower pool" (design: Design, bounds: B
   var rng = random.new(seed), crew = new_crew(2)
   layout = bounds.layout
   machine = design.machine(layout)
-  start = random_state(machine, layout.objects, edit rng)
+  start = walked_state(machine, layout.objects, edit rng)
   var upper = pool_of(machine, layout.objects, [start])
   _ = upper.fill(edit crew)
 

@@ -1,12 +1,12 @@
 // For tests that take one kind of step from one state, and read back exactly what it led to. In a
 // whole search, other steps would reach nearly all the same states, and hide one that's missing.
 import random
-import ../barrier { Barrier, Color, Holder, Mark, Row, Scan, Target }
 import ../heap { Step }
 import ../layout { Layout, State, marking_bit, root_at, with_cursor, write_ref }
 import ../machine { Machine }
 import ../merging
 import ../plain
+import ../random_barriers { any_barrier }
 import ../samples
 import ./colorings { every_coloring }
 import ./layer { Layer }
@@ -32,43 +32,10 @@ const layouts = [
 // A layer with as many objects as its machine allows.
 pub data Trial { machine: Machine, layer: Layer, colorings: List<Coloring> }
 
-// Each layout is tried. Half of the barriers have a row for roots, which are then stored otherwise.
+// Each layout is tried.
 pub fn each_machine(edit rng: random.Rng) -> Machine {
   layout = each(layouts)
-  var rows = List<Row>()
-  for _ in 0..rng.below(4) { rows.push(any_row([:white, :gray, :black], edit rng)) }
-  if rng.below(2) == 0 {
-    rows.push(Row {
-      ..any_row([:root], edit rng),
-      marks: some_of([:old_target, :new_target], edit rng),
-    })
-  }
-
-  barrier = Barrier {
-    rows,
-    new_color: Color.all[rng.below(3)],
-    rescans_roots: rng.below(2) == 0,
-    chosen_scan: Scan.all[rng.below(3)],
-  }
-
-  Machine.new(barrier, layout)
-}
-
-fn any_row(holders: [Holder], edit rng: random.Rng) -> Row {
-  Row {
-    holders: some_of(holders, edit rng),
-    old_targets: some_of(Target.all, edit rng),
-    new_targets: some_of(Target.all, edit rng),
-    marks: some_of(Mark.all, edit rng),
-  }
-}
-
-// This is often all of them, or just one, as the cells of real tables are.
-fn some_of<T: Copy>(values: [T], edit rng: random.Rng) -> List<T> {
-  var chosen = copy values
-  rng.shuffle(edit chosen)
-  chosen.truncate([1, 2, values.size][rng.below(3)])
-  chosen
+  Machine.new(any_barrier(edit rng), layout)
 }
 
 pub fn Trial.new(machine: Machine, objects: Int) -> Trial {
