@@ -1,6 +1,7 @@
 import random
 import ../barrier { Barrier }
 import ../layout { Layout, State, gray, with_marking }
+import ./filling { Bounds, Design, filled_pool }
 import ./packed { compacted, object_count }
 import ./rules { colored }
 import ./store { new_crew }
@@ -25,25 +26,38 @@ test "it sees a loss in just the states that are about to have one" (seed: u64) 
   }
 }
 
-test "it adds just what one sweep of garbage leads to" (seed: u64) {
-  set_time_limit(120s)
-  var rng = random.new(seed), crew = new_crew(2)
-  machine = each_machine(edit rng)
+// The pool holds the starts, and has as many objects as the machine allows.
+fn expect_sweeps(machine: Machine, from: Pool, starts: [State]) {
   layout = machine.layout
-  upper = Trial.new(machine, layout.objects)
-  var starts = List<State>()
-  for _ in 0..30 { starts.push(any_late_state(upper, edit rng)) }
-
-  from = upper.pool_of(starts)
-  safe = upper.states_in(from.store).filter(state => not machine.is_doomed(state))
-  swept = upper.after(safe, step => step is :sweep).map(state => compacted(layout, state))
+  safe = starts.filter(state => not machine.is_doomed(state))
+  var crew = new_crew(2)
   for objects in 0..layout.objects {
     lower = Trial.new(machine, objects)
     var to = lower.pool_of([])
     sweep(from, 1, edit to, edit crew)
+    swept = lower.after(safe, step => step is :sweep).map(state => compacted(layout, state))
     expected = swept.filter(state => object_count(layout, state) == objects)
     expect lower.keys_in(to.store) == lower.keys_with(expected)
   }
+}
+
+test "it adds just what one sweep of garbage leads to" (seed: u64) {
+  set_time_limit(120s)
+  var rng = random.new(seed)
+  machine = each_machine(edit rng)
+  upper = Trial.new(machine, machine.layout.objects)
+  var starts = List<State>()
+  for _ in 0..30 { starts.push(any_late_state(upper, edit rng)) }
+
+  from = upper.pool_of(starts)
+  expect_sweeps(machine, from, upper.states_in(from.store))
+}
+
+test "so it does from a full pool" (design: Design, bounds: Bounds, seed: u64) {
+  set_time_limit(120s)
+  machine = design.machine(bounds.layout)
+  (from, starts) = filled_pool(machine, bounds.layout.objects, seed)
+  expect_sweeps(machine, from, starts)
 }
 
 // It skips a pool that has every idle state, as nearly all do by then.
