@@ -4,11 +4,88 @@ import ./layout { FieldCount, RootCount }
 
 const tables = embed "../barriers/"
 
+fn table_text(file: Str) -> Text {
+  (_, contents) = tables.first_where(table => table.0 == file) else panic("no such table")
+  contents.utf8_lossy()
+}
+
+const dijkstra = table_text("dijkstra.txt")
+const no_rescan = table_text("dijkstra-no-rescan.txt")
+const steele = table_text("steele.txt")
+const yuasa = table_text("yuasa.txt")
+const go = table_text("go.txt")
+
+// It's safe with one field, however many objects there are.
+const needs_two_fields = table_text("dijkstra-black-last.txt")
+
+// It takes three objects to lose one.
+const needs_three = """
+  new objects: black
+  rescan roots: yes
+  scan: black first
+  black, gray | nil, white, black | any | old, new
+  """
+
+// It takes four objects to lose one.
+const needs_four = """
+  new objects: gray
+  rescan roots: no
+  gray  | white | any              | old
+  white | white | nil, white, gray | old
+  """
+
+const once_scanned = """
+  new objects: black
+  rescan roots: no
+  stacks: one at a time
+  black | any | white | new | any
+  root | any | white | new | scanned
+  """
+
 fn with_tool(scene: fn()) {
   scenarios.run(main, autostart: false, () => {
     for (name, contents) in tables { write_file(name, contents) }
     scene()
   })
+}
+
+const scan_note = "The table has no 'scan' line, so each object was scanned in one step.\n"
+
+// Each of these takes the lines that end the report, without the last line break.
+fn exhausted(rest: Str) -> CommandResult {
+  summary = "EXHAUSTED: no ordering within these bounds frees a reachable object.\n"
+  CommandResult { stdout: "{summary}{rest}\n" }
+}
+
+fn unfinished(safe_steps: Int, rest: Str) -> CommandResult {
+  summary = "UNFINISHED: the memory limit was reached, so longer orderings may still fail.\n"
+    + "No ordering of up to {safe_steps} steps frees a reachable object.\n"
+  CommandResult { exit_code: 3, stdout: "{summary}{rest}\n" }
+}
+
+// It's how no_rescan fails, if objects have this many fields and B is stored in that one of A's.
+fn no_rescan_failure(fields: Int, field: Int, rest: Str) -> CommandResult {
+  nils = List.filled(fields, Text("nil")).join(",")
+  with_b = List.filled_by(fields, i => Text(if i == field { "B" } else { "nil" })).join(",")
+  steps = """
+    FAILURE: a reachable object is freed in 7 steps, and no fewer.
+
+       by         step           roots  objects afterward
+    1  program    root0 = new A  A,nil  A:white({nils})
+    2  program    A.{field} = new B    A,nil  A:white({with_b}) B:white({nils})
+    3  collector  start marking  A,nil  A:gray({with_b}) B:white({nils})
+    4  program    root1 = B      A,B    A:gray({with_b}) B:white({nils})
+    5  program    A.{field} = nil      A,B    A:gray({nils}) B:white({nils})
+    6  collector  scan A         A,B    A:black({nils}) B:white({nils})
+    7  collector  sweep          A,nil  A:white({nils})
+
+    The sweep freed B, which was reachable by root1 -> B.
+    """
+  CommandResult { exit_code: 1, stdout: "{steps}\n{rest}\n" }
+}
+
+fn refused(message: Str) -> CommandResult {
+  CommandResult { exit_code: 2, stderr: "barrier-check: {message}\n" }
 }
 
 test "a failure is shown step by step" with scenarios {
@@ -36,36 +113,28 @@ test "a failure is shown step by step" with scenarios {
 // outside marking, and gray or black during it. It's also white there if it was garbage at the
 // start.
 test "bounds that are exhausted are named" with scenarios {
-  expected = """
-    EXHAUSTED: no ordering within these bounds frees a reachable object.
-    The table has no 'scan' line, so each object was scanned in one step.
-    Bounds: 1 object with 1 field each, and 1 root. States seen: 16.
-
-    """
+  bounds = "Bounds: 1 object with 1 field each, and 1 root. States seen: 16."
   with_tool(() => {
     expect run_command("yuasa.txt --objects 1 --fields 1 --roots 1")
-      == CommandResult { stdout: expected }
+      == exhausted(scan_note + bounds)
   })
 }
-
-const scan_note = "The table has no 'scan' line, so each object was scanned in one step.\n"
 
 test "an exhausted report says so if the table left out its scan" with scenarios {
   (barrier, arguments, rest) = each(
     (
-      "# scan: black last\nnew objects: white\nrescan roots: yes\nblack | any | white | holder\n",
+      "# scan: black last\n{steele}",
       "- --fields 1 --roots 1 --no-merge",
       "{scan_note}Bounds: 4 objects with 1 field each, and 1 root. States seen: 215,583.",
     ),
     (
-      "new objects: black\nrescan roots: no\nscan: whole\nobject | white | any | old\n",
+      "{yuasa}scan: whole\n",
       "-",
       "Bounds: 4 objects with 2 fields each, and 2 roots. States seen: 12,567,937.",
     ),
   )
-  stdout = "EXHAUSTED: no ordering within these bounds frees a reachable object.\n{rest}\n"
   with_tool(() => {
-    expect run_command(arguments, input: barrier) == CommandResult { stdout }
+    expect run_command(arguments, input: barrier) == exhausted(rest)
   })
 }
 
@@ -106,10 +175,8 @@ test "a scan by fields finds what a whole scan can't" with scenarios {
 test "a setting after a comment and a lone CR isn't ignored" with scenarios {
   barrier = "new objects: black\nrescan roots: yes\nblack | any | white | new\n"
   with_tool(() => {
-    expect run_command("-", input: "{barrier}# by fields\rscan: black last\n") == CommandResult {
-      exit_code: 2,
-      stderr: "barrier-check: -:4: a line has to end with LF or CR LF\n",
-    }
+    expect run_command("-", input: "{barrier}# by fields\rscan: black last\n")
+      == refused("-:4: a line has to end with LF or CR LF")
   })
 }
 
@@ -135,34 +202,15 @@ test "--proved gives the same reports, and merges unless it's told not to" with 
 }
 
 test "--proved prints the usual report for each verdict that finishes" with scenarios {
-  exhausted = """
-    EXHAUSTED: no ordering within these bounds frees a reachable object.
-    The table has no 'scan' line, so each object was scanned in one step.
-    Bounds: 3 objects with 2 fields each, and 2 roots. States seen: 140,398.
-
-    """
-  failure = """
-    FAILURE: a reachable object is freed in 7 steps, and no fewer.
-
-       by         step           roots  objects afterward
-    1  program    root0 = new A  A,nil  A:white(nil)
-    2  program    A.0 = new B    A,nil  A:white(B) B:white(nil)
-    3  collector  start marking  A,nil  A:gray(B) B:white(nil)
-    4  program    root1 = B      A,B    A:gray(B) B:white(nil)
-    5  program    A.0 = nil      A,B    A:gray(nil) B:white(nil)
-    6  collector  scan A         A,B    A:black(nil) B:white(nil)
-    7  collector  sweep          A,nil  A:white(nil)
-
-    The sweep freed B, which was reachable by root1 -> B.
+  safe = "Bounds: 3 objects with 2 fields each, and 2 roots. States seen: 140,398."
+  failing = """
     It also fails within smaller bounds: run it with --objects 2 --fields 1 to see how.
     Bounds: 4 objects with 1 field each, and 2 roots. States seen: 1,356.
-
     """
   with_tool(() => {
-    expect run_command("- --objects 3 --proved", input: insertion)
-      == CommandResult { stdout: exhausted }
+    expect run_command("- --objects 3 --proved", input: dijkstra) == exhausted(scan_note + safe)
     expect run_command("- --fields 1 --proved", input: no_rescan)
-      == CommandResult { exit_code: 1, stdout: failure }
+      == no_rescan_failure(1, 0, failing)
   })
 }
 
@@ -198,33 +246,6 @@ test "an unfinished report gives the steps that are known to be safe" with scena
     expect result.exit_code == 3 and result.stdout.starts_with(expected)
   })
 }
-
-const insertion = "new objects: white\nrescan roots: yes\nblack | any | white | new\n"
-const no_rescan = "new objects: black\nrescan roots: no\nblack | any | white | new\n"
-
-// It takes three objects to lose one.
-const needs_three = """
-  new objects: black
-  rescan roots: yes
-  scan: black first
-  black, gray | nil, white, black | any | old, new
-  """
-
-// It's safe with one field, however many objects there are.
-const needs_two_fields = """
-  new objects: black
-  rescan roots: yes
-  scan: black last
-  black | any | white | new
-  """
-
-// It takes four objects to lose one.
-const needs_four = """
-  new objects: gray
-  rescan roots: no
-  gray  | white | any              | old
-  white | white | nil, white, gray | old
-  """
 
 test "the default bounds catch a barrier that takes four objects to fail" with scenarios {
   set_time_limit(120s)
@@ -272,18 +293,12 @@ test "leaving out --objects is the same as giving 4, or 3 with threads" (
     ("stacks: one at a time", "", 3),
     ("stacks: one at a time", "--threads 1", 3),
   )
-  barrier = (if is_sound { insertion } else { no_rescan }) + setting
+  barrier = (if is_sound { dijkstra } else { no_rescan }) + setting
   arguments = "- --fields {fields} --roots {roots} --memory 64K {threads} {flags.text}"
   with_tool(() => {
     expect run_command(arguments, input: barrier)
       == run_command("{arguments} --objects {objects}", input: barrier)
   })
-}
-
-fn unfinished(safe_steps: Int, rest: Str) -> CommandResult {
-  summary = "UNFINISHED: the memory limit was reached, so longer orderings may still fail.\n"
-    + "No ordering of up to {safe_steps} steps frees a reachable object.\n"
-  CommandResult { exit_code: 3, stdout: "{summary}{rest}\n" }
 }
 
 test "an unfinished report names the first smaller bounds that fail" with scenarios {
@@ -321,7 +336,7 @@ test "an unfinished report names the first smaller bounds that fail" with scenar
 test "it adds nothing if the smaller bounds are safe, or don't fit either" with scenarios {
   set_time_limit(120s)
   (barrier, memory, safe_steps, states) =
-    each((insertion, "16M", 9, "1,627,637"), (needs_three, "0", 0, "0"))
+    each((dijkstra, "16M", 9, "1,627,637"), (needs_three, "0", 0, "0"))
   bounds = "Bounds: 5 objects with 2 fields each, and 2 roots. States seen: {states}."
   with_tool(() => {
     expect run_command("- --objects 5 --memory {memory}", input: barrier)
@@ -344,72 +359,31 @@ test "it goes on past smaller bounds that are unfinished, with fewer fields" wit
 }
 
 test "a failure names the smaller bounds that it uses" with scenarios {
-  expected = """
-    FAILURE: a reachable object is freed in 7 steps, and no fewer.
-
-       by         step           roots  objects afterward
-    1  program    root0 = new A  A,nil  A:white(nil,nil)
-    2  program    A.1 = new B    A,nil  A:white(nil,B) B:white(nil,nil)
-    3  collector  start marking  A,nil  A:gray(nil,B) B:white(nil,nil)
-    4  program    root1 = B      A,B    A:gray(nil,B) B:white(nil,nil)
-    5  program    A.1 = nil      A,B    A:gray(nil,nil) B:white(nil,nil)
-    6  collector  scan A         A,B    A:black(nil,nil) B:white(nil,nil)
-    7  collector  sweep          A,nil  A:white(nil,nil)
-
-    The sweep freed B, which was reachable by root1 -> B.
+  rest = """
     It also fails within smaller bounds: run it with --objects 2 --fields 1 to see how.
     Bounds: 4 objects with 2 fields each, and 2 roots. States seen: 5,694.
-
     """
   with_tool(() => {
-    expect run_command("-", input: no_rescan) == CommandResult { exit_code: 1, stdout: expected }
+    expect run_command("-", input: no_rescan) == no_rescan_failure(2, 1, rest)
   })
 }
 
 test "a failure that uses all of its bounds names no others" with scenarios {
-  expected = """
-    FAILURE: a reachable object is freed in 7 steps, and no fewer.
-
-       by         step           roots  objects afterward
-    1  program    root0 = new A  A,nil  A:white(nil)
-    2  program    A.0 = new B    A,nil  A:white(B) B:white(nil)
-    3  collector  start marking  A,nil  A:gray(B) B:white(nil)
-    4  program    root1 = B      A,B    A:gray(B) B:white(nil)
-    5  program    A.0 = nil      A,B    A:gray(nil) B:white(nil)
-    6  collector  scan A         A,B    A:black(nil) B:white(nil)
-    7  collector  sweep          A,nil  A:white(nil)
-
-    The sweep freed B, which was reachable by root1 -> B.
-    Bounds: 2 objects with 1 field each, and 2 roots. States seen: 220.
-
-    """
+  rest = "Bounds: 2 objects with 1 field each, and 2 roots. States seen: 220."
   with_tool(() => {
     expect run_command("- --objects 2 --fields 1", input: no_rescan)
-      == CommandResult { exit_code: 1, stdout: expected }
+      == no_rescan_failure(1, 0, rest)
   })
 }
 
 test "both numbers are named when only the fields are fewer" with scenarios {
-  expected = """
-    FAILURE: a reachable object is freed in 7 steps, and no fewer.
-
-       by         step           roots  objects afterward
-    1  program    root0 = new A  A,nil  A:white(nil,nil,nil)
-    2  program    A.0 = new B    A,nil  A:white(B,nil,nil) B:white(nil,nil,nil)
-    3  collector  start marking  A,nil  A:gray(B,nil,nil) B:white(nil,nil,nil)
-    4  program    root1 = B      A,B    A:gray(B,nil,nil) B:white(nil,nil,nil)
-    5  program    A.0 = nil      A,B    A:gray(nil,nil,nil) B:white(nil,nil,nil)
-    6  collector  scan A         A,B    A:black(nil,nil,nil) B:white(nil,nil,nil)
-    7  collector  sweep          A,nil  A:white(nil,nil,nil)
-
-    The sweep freed B, which was reachable by root1 -> B.
+  rest = """
     It also fails within smaller bounds: run it with --objects 2 --fields 1 to see how.
     Bounds: 2 objects with 3 fields each, and 2 roots. States seen: 6,596.
-
     """
   with_tool(() => {
     expect run_command("- --objects 2 --fields 3 --no-merge", input: no_rescan)
-      == CommandResult { exit_code: 1, stdout: expected }
+      == no_rescan_failure(3, 0, rest)
   })
 }
 
@@ -513,7 +487,7 @@ test "scanning a field doesn't count as using it" with scenarios {
 
 // Each of these failures writes just one field, while its object is partly scanned.
 test "a failure that needs a field that it never writes isn't offered without it" with scenarios {
-  barrier = "{insertion}scan: black last"
+  barrier = "{dijkstra}scan: black last"
   with_tool(() => {
     expect run_command("- --objects 2 --fields 1", input: barrier).exit_code == 0
     expect smaller_bounds(barrier, "--objects 3 --fields 2") == "--objects 2 --fields 2"
@@ -540,7 +514,7 @@ test "the numbers from the steps are named if they fail in any way" with scenari
 
 // With one field this barrier is safe, and has more states than there's room for.
 test "a failure is still reported if a smaller search runs out of memory" with scenarios {
-  barrier = "{insertion}scan: black last"
+  barrier = "{dijkstra}scan: black last"
   options = "--roots 4 --memory 19K"
   with_tool(() => {
     expect run_command("- --objects 2 --fields 1 {options}", input: barrier).exit_code == 3
@@ -564,8 +538,7 @@ test "bad input is refused, with the reason" with scenarios {
   with_tool(() => {
     write_file("typo", "\nrescan roots: maybe\n")
     write_file("binary", [u8(0xff)])
-    expect run_command(arguments)
-      == CommandResult { exit_code: 2, stderr: "barrier-check: {message}\n" }
+    expect run_command(arguments) == refused(message)
   })
 }
 
@@ -579,72 +552,46 @@ test "a table is refused if it's over 128K, and only then" with scenarios {
     expect run_command(table, input: largest).exit_code == 1
 
     write_file("large", "{largest}#")
-    expect run_command(table, input: "{largest}#") == CommandResult {
-      exit_code: 2,
-      stderr: "barrier-check: {table}: a table can be at most 128K\n",
-    }
+    expect run_command(table, input: "{largest}#")
+      == refused("{table}: a table can be at most 128K")
   })
 }
 
-const go = """
-  new objects: black
-  rescan roots: no
-  stacks: one at a time
-
-  holder | old | new | marks | stack
-  object | any | any | old
-  object | any | any | new   | unscanned
-  """
-
-const once_scanned = """
-  new objects: black
-  rescan roots: no
-  stacks: one at a time
-  black | any | white | new | any
-  root | any | white | new | scanned
-  """
-
-const retreat_by_fields = """
-  new objects: white
-  rescan roots: yes
-  scan: black first
-  stacks: one at a time
-  black | any | white | holder
-  """
-
 test "exhausted bounds name their threads, if there are any" with scenarios {
-  (barrier, arguments, bounds, states) = each(
-    (go, "--fields 1", "3 objects with 1 field each, and 2 threads with 2 roots each", "44,023"),
+  (barrier, arguments, note, bounds) = each(
+    (
+      go,
+      "--fields 1",
+      scan_note,
+      "3 objects with 1 field each, and 2 threads with 2 roots each. States seen: 44,023",
+    ),
     (
       go,
       "--objects 2 --fields 1 --no-merge",
-      "2 objects with 1 field each, and 2 threads with 2 roots each",
-      "19,812",
+      scan_note,
+      "2 objects with 1 field each, and 2 threads with 2 roots each. States seen: 19,812",
     ),
     (
       once_scanned,
       "--objects 2 --roots 1 --threads 3 --proved",
-      "2 objects with 2 fields each, and 3 threads with 1 root each",
-      "13,447",
+      scan_note,
+      "2 objects with 2 fields each, and 3 threads with 1 root each. States seen: 13,447",
     ),
     (
-      retreat_by_fields,
+      "{steele}scan: black first\nstacks: one at a time",
       "--objects 2 --threads 1",
-      "2 objects with 2 fields each, and 1 thread with 2 roots each",
-      "4,305",
+      "",
+      "2 objects with 2 fields each, and 1 thread with 2 roots each. States seen: 4,305",
     ),
     (
-      "{insertion}stacks: together",
+      "{dijkstra}stacks: together",
       "--roots 2",
-      "4 objects with 2 fields each, and 2 roots",
-      "11,537,396",
+      scan_note,
+      "4 objects with 2 fields each, and 2 roots. States seen: 11,537,396",
     ),
   )
-  stdout = "EXHAUSTED: no ordering within these bounds frees a reachable object.\n"
-    + (if barrier == retreat_by_fields { "" } else { scan_note })
-    + "Bounds: {bounds}. States seen: {states}.\n"
   with_tool(() => {
-    expect run_command("- {arguments}", input: barrier) == CommandResult { stdout }
+    expect run_command("- {arguments}", input: barrier) == exhausted("{note}Bounds: {bounds}.")
   })
 }
 
@@ -701,8 +648,7 @@ test "threads are refused if the table has none, or they don't fit" with scenari
   with_tool(() => {
     rows = "object | any | any | old\nobject | any | any | new   | unscanned\n"
     write_file("five", "new objects: black\nrescan roots: no\n{rows}")
-    expect run_command(arguments)
-      == CommandResult { exit_code: 2, stderr: "barrier-check: {message}\n" }
+    expect run_command(arguments) == refused(message)
   })
 }
 
