@@ -28,6 +28,42 @@ test "the textbook barriers hold, and the broken ones don't" with scenarios {
   })
 }
 
+test "the table that turns objects black last is wrong, once they have two fields" with scenarios {
+  with_tool(() => {
+    result = run_command("dijkstra-black-last.txt")
+    expect result.exit_code == 1
+    expect result.stdout.starts_with("FAILURE: a reachable object is freed in 8 steps")
+    expect run_command("dijkstra-black-last.txt --fields 1").exit_code == 0
+  })
+}
+
+test "a rescan is no substitute for a barrier" with scenarios {
+  expected = """
+    FAILURE: a reachable object is freed in 10 steps, and no fewer.
+
+        by         step           roots  objects afterward
+     1  program    root0 = new A  A      A:white(nil)
+     2  program    A.0 = new B    A      A:white(B) B:white(nil)
+     3  collector  start marking  A      A:gray(B) B:white(nil)
+     4  program    B.0 = A        A      A:gray(B) B:white(A)
+     5  program    root0 = B      B      A:gray(B) B:white(A)
+     6  program    A.0 = nil      B      A:gray(nil) B:white(A)
+     7  collector  scan A         B      A:black(nil) B:white(A)
+     8  program    A.0 = B        B      A:black(B) B:white(A)
+     9  program    root0 = A      A      A:black(B) B:white(A)
+    10  collector  sweep          A      A:white(nil)
+
+    The sweep freed B, which was reachable by root0 -> A.0 -> B.
+    Bounds: 2 objects with 1 field each, and 1 root. States seen: 126.
+
+    """
+  barrier = "new objects: black\nrescan roots: yes\n"
+  with_tool(() => {
+    expect run_command("- --objects 2 --fields 1 --roots 1", input: barrier)
+      == CommandResult { exit_code: 1, stdout: expected }
+  })
+}
+
 // Each of these is only safe if a partly scanned object has the color that the barrier looks for.
 test "a scan by fields finds what a whole scan can't" with scenarios {
   (row, scan, code) = each(

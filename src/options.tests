@@ -1,6 +1,6 @@
-// The command's defaults, and the options and tables that it refuses.
+// The command's defaults, and the options and tables that it takes or refuses.
 import server/scenarios { run_command, write_file }
-import ./command { dijkstra, no_rescan, refused }
+import ./command { dijkstra, exhausted, no_rescan, refused }
 import ./main { with_tool }
 
 table Flags | text: Str {
@@ -39,6 +39,7 @@ test "bad input is refused, with the reason" with scenarios {
     ("yuasa.txt --objects 8", "--objects must be 1 to 7 (see --help)"),
     ("yuasa.txt --roots 0", "--roots must be 1 to 4 (see --help)"),
     ("yuasa.txt --objects 7 --fields 3", "these bounds need 89 bits a state, and the most is 64"),
+    ("dijkstra.txt --fields 4", "these bounds need 68 bits a state, and the most is 64"),
     ("yuasa.txt --fields 4", "these bounds need 68 bits a state, and the most is 64"),
     ("yuasa.txt --memory lots", "--memory needs a size, such as 500M or 4G"),
   )
@@ -46,6 +47,23 @@ test "bad input is refused, with the reason" with scenarios {
     write_file("typo", "\nrescan roots: maybe\n")
     write_file("binary", [u8(0xff)])
     expect run_command(arguments) == refused(message)
+  })
+}
+
+test "a mistake in a table is refused, with its file and any line" with scenarios {
+  (rest, message) = each(
+    (
+      "rescan roots: yes\ngrey | any | white | new\n",
+      ":3: expected root, object, white, gray or black, but found 'grey'",
+    ),
+    ("rescan roots: yes\nroot | any | white | holder\n", ":3: a root has no holder to mark"),
+    ("black | any | white | new\n", ": the setting 'rescan roots' is missing"),
+  )
+  barrier = "new objects: white\n{rest}"
+  file = each("typo.txt", "-")
+  with_tool(() => {
+    write_file("typo.txt", barrier)
+    expect run_command(file, input: barrier) == refused("{file}{message}")
   })
 }
 
@@ -67,6 +85,24 @@ test "threads are refused if the table has none, or they don't fit" with scenari
     rows = "object | any | any | old\nobject | any | any | new   | unscanned\n"
     write_file("five", "new objects: black\nrescan roots: no\n{rows}")
     expect run_command(arguments) == refused(message)
+  })
+}
+
+test "a table's file may have CR LF, comments and lists" with scenarios {
+  barrier = """
+    # Steele's barrier
+    new objects: white
+    rescan roots: yes  # before the sweep
+    scan: whole
+
+    holder | old | new | marks
+    black | nil, white, gray, black | white | holder
+
+    """
+  with_tool(() => {
+    write_file("crlf.txt", barrier.replace("\n", "\r\n"))
+    expect run_command("crlf.txt --objects 3 --fields 1")
+      == exhausted("Bounds: 3 objects with 1 field each, and 2 roots. States seen: 2,854.")
   })
 }
 

@@ -24,6 +24,29 @@ test "a failure is shown step by step" with scenarios {
   })
 }
 
+test "a failure shows each field that's scanned" with scenarios {
+  expected = """
+    FAILURE: a reachable object is freed in 6 steps, and no fewer.
+
+       by         step           roots  objects afterward
+    1  program    root0 = new A  A,nil  A:white(nil,nil)
+    2  collector  start marking  A,nil  A:gray(nil,nil)
+    3  collector  scan A.0       A,nil  A:gray(nil,nil)
+    4  program    A.0 = new B    A,nil  A:gray(B,nil) B:white(nil,nil)
+    5  collector  scan A.1       A,nil  A:black(B,nil) B:white(nil,nil)
+    6  collector  sweep          A,nil  A:white(nil,nil)
+
+    The sweep freed B, which was reachable by root0 -> A.0 -> B.
+    It also fails within smaller bounds: run it with --objects 2 --fields 2 to see how.
+    Bounds: 3 objects with 2 fields each, and 2 roots. States seen: 2,068.
+
+    """
+  with_tool(() => {
+    expect run_command("- --objects 3", input: "{dijkstra}scan: black last\n")
+      == CommandResult { exit_code: 1, stdout: expected }
+  })
+}
+
 test "a failure shows which thread writes, and which stacks have been scanned" with scenarios {
   expected = """
     FAILURE: a reachable object is freed in 8 steps, and no fewer.

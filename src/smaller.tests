@@ -227,6 +227,23 @@ test "it goes on past smaller bounds that are unfinished, with fewer fields" wit
   })
 }
 
+test "an unfinished report with threads names smaller bounds too" with scenarios {
+  barrier = """
+    new objects: black
+    rescan roots: no
+    scan: whole
+    stacks: one at a time
+    object | any | any | old
+    """
+  rest = """
+    It does fail within smaller bounds: run it with --objects 2 --fields 1 to see how.
+    Bounds: 3 objects with 2 fields each, and 2 threads with 2 roots each. States seen: 8,840.
+    """
+  with_tool(() => {
+    expect run_command("- --memory 128K", input: barrier) == unfinished(6, rest)
+  })
+}
+
 test "the smaller searches keep the threads" with scenarios {
   with_tool(() => {
     options = "--threads 3 --roots 1 --memory 128K"
