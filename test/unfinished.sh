@@ -1,16 +1,13 @@
 #!/bin/sh
-# Tests unfinished reports that take too many states for src/main.tests.
-set -eu
+# Tests unfinished reports that take too many states for the tests in src/.
+. "$(dirname "$0")/expect.sh"
 
 # Takes the arguments, the steps that are safe, and the lines that follow those.
 expect_unfinished() {
-  code=0
-  "$PROGRAM" $1 > out || code=$?
-  safe_steps=$2
+  expect_exit 3 "$PROGRAM" $1
+  safe="No ordering of up to $2 steps frees a reachable object."
   shift 2
-  printf '%s\n' 'UNFINISHED: the memory limit was reached, so longer orderings may still fail.' \
-    "No ordering of up to $safe_steps steps frees a reachable object." "$@" | diff - out
-  [ "$code" = 3 ]
+  printf '%s\n' "$unfinished" "$safe" "$@" | diff - out
 }
 
 # With 4 objects, 2 fields and 1 root, it takes 14 steps to fail.
