@@ -5,6 +5,7 @@ For random tables, it replays each printed failure, and compares each verdict wi
 It also runs the smaller bounds that a failure uses, or that an unfinished search should have tried.
 All of that is done with stacks that are scanned together, and with threads.
 """
+import copy
 import itertools
 import os
 import random
@@ -46,6 +47,15 @@ class Model:
         self.roots = [f"root{i}" for i in range(threads * roots)]
         self.empty = (False, None, {}, dict.fromkeys(self.roots, "nil"), frozenset())
         self.stacks = [self.roots[i * roots : (i + 1) * roots] for i in range(threads)]
+
+    def within(self, objects, fields):
+        """Returns the same table in other bounds."""
+        model = copy.copy(self)
+        model.objects, model.fields = objects, fields
+        return model
+
+    def bounds(self):
+        return f"--objects {self.objects} --fields {self.fields}"
 
     def root_options(self):
         if not self.stacks:
@@ -200,7 +210,7 @@ def check_verdicts(new_model):
         model = new_model(rng)
         expected = model.shortest_failure()
         lengths.append(expected)
-        bounds = f"--objects {model.objects} --fields {model.fields} {model.root_options()}"
+        bounds = f"{model.bounds()} {model.root_options()}"
         for arguments in [bounds, f"{bounds} --no-merge", f"{bounds} --proved"]:
             run = run_program(model, arguments)
             try:
@@ -217,39 +227,37 @@ def check_verdicts(new_model):
     assert lengths.count(None) >= 15 and len(set(lengths)) >= 6, lengths
 
 
-def expected_hint(model, objects, fields, options):
+def expected_hint(asked, options):
     """Runs each of the smaller bounds by itself, as the user would, and replays any failure."""
-    smaller = list(itertools.product(range(1, objects + 1), range(1, fields + 1)))[:-1]
+    smaller = list(itertools.product(range(1, asked.objects + 1), range(1, asked.fields + 1)))[:-1]
     unfinished_fields = []
-    for model.objects, model.fields in smaller:
-        if any(model.fields >= too_many for too_many in unfinished_fields):
+    for objects, fields in smaller:
+        if any(fields >= too_many for too_many in unfinished_fields):
             continue
-        bounds = f"--objects {model.objects} --fields {model.fields}"
-        run = run_program(model, f"{bounds} {options}")
+        model = asked.within(objects, fields)
+        run = run_program(model, f"{model.bounds()} {options}")
         if run.returncode == 1:
             assert f"in {model.replay(run.stdout)} steps" in run.stdout
-            return [f"It does fail within smaller bounds: run it with {bounds} to see how."]
+            return [f"It does fail within smaller bounds: run it with {model.bounds()} to see how."]
         if run.returncode == 3:
-            unfinished_fields.append(model.fields)
+            unfinished_fields.append(fields)
         else:
             assert run.returncode == 0
     return []
 
 
-def expected_failure_hint(model, report, options):
+def expected_failure_hint(asked, report, options):
     """Counts what the printed steps use, and runs those bounds as the user would."""
-    asked = model.objects, model.fields
     objects = max(len(re.findall(r"[A-G]:", line)) for line in report.splitlines())
     holders = [slot[0] for slot in set(re.findall(r"([A-G]\.\d) = ", report))]
-    model.objects = objects
-    for model.fields in range(max(map(holders.count, holders), default=1), asked[1] + 1):
-        if (model.objects, model.fields) == asked:
+    for fields in range(max(map(holders.count, holders), default=1), asked.fields + 1):
+        if (objects, fields) == (asked.objects, asked.fields):
             break
-        bounds = f"--objects {model.objects} --fields {model.fields}"
-        run = run_program(model, f"{bounds} {options}")
+        model = asked.within(objects, fields)
+        run = run_program(model, f"{model.bounds()} {options}")
         if run.returncode == 1:
             assert f"in {model.replay(run.stdout)} steps" in run.stdout
-            return [f"It also fails within smaller bounds: run it with {bounds} to see how."]
+            return [f"It also fails within smaller bounds: run it with {model.bounds()} to see how."]
 
         # Only a partly scanned object can need a field that's never written.
         assert model.scan != "whole" or run.returncode == 3
@@ -259,11 +267,10 @@ def expected_failure_hint(model, report, options):
 def check_smaller_bounds(new_model):
     rng, hints, failure_hints = random.Random(2), [], []
     for _ in range(400):
-        model = new_model(rng)
-        objects, fields = rng.randint(1, 3), rng.randint(1, 4)
+        model = new_model(rng).within(rng.randint(1, 3), rng.randint(1, 4))
         method = rng.choice(METHODS)
         options = f"{model.root_options()} --memory {rng.choice([8, 16, 32, 64, 256])}K {method}"
-        arguments = f"--objects {objects} --fields {fields} {options}"
+        arguments = f"{model.bounds()} {options}"
         run = run_program(model, arguments)
         context = f"{arguments}\n{model.table()}\n{run.stdout}{run.stderr}"
         if run.returncode == 0:
@@ -271,18 +278,17 @@ def check_smaller_bounds(new_model):
             continue
 
         if run.returncode == 1:
-            model.objects, model.fields = objects, fields
             model.replay(run.stdout)
             *hint, last = run.stdout.split("The sweep freed")[1].splitlines()[1:]
-            assert re.match(f"Bounds: {objects} objects? with {fields} field", last), context
+            assert re.match(f"Bounds: {model.objects} objects? with {model.fields} field", last), context
             assert hint == expected_failure_hint(model, run.stdout, options), context
             failure_hints.append("".join(hint))
             continue
 
         first, _, *hint, last = run.stdout.splitlines()
         assert run.returncode == 3 and first.startswith("UNFINISHED:"), context
-        assert re.match(f"Bounds: {objects} objects? with {fields} field", last), context
-        assert hint == expected_hint(model, objects, fields, options), context
+        assert re.match(f"Bounds: {model.objects} objects? with {model.fields} field", last), context
+        assert hint == expected_hint(model, options), context
         hints.append("".join(hint))
 
     # Reports that all had the same line, or none, would show little.
@@ -296,7 +302,7 @@ def check_assumed_scan(new_model):
     rng, codes = random.Random(4), []
     for _ in range(200):
         model = new_model(rng)
-        bounds = f"--objects {model.objects} --fields {model.fields} {model.root_options()}"
+        bounds = f"{model.bounds()} {model.root_options()}"
         arguments = f"{bounds} --memory {rng.choice(['4K', '1G', '1G'])} {rng.choice(METHODS)}"
         given = run_program(model, arguments)
         context = f"{arguments}\n{model.table()}"
@@ -318,7 +324,7 @@ def check_threads_hide_no_failure():
     for _ in range(200):
         model = Model(rng)
         roots = len(model.roots)
-        bounds = f"--objects {model.objects} --fields {model.fields}"
+        bounds = model.bounds()
         if run_program(model, f"{bounds} --roots {roots}").returncode != 1:
             continue
 
