@@ -274,12 +274,8 @@ fn add_outboxes(
     every outbox in outboxes { has_all(seen, outbox) }
   }
 
-  for worker, outbox in outboxes {
-    invariant every done in 0..worker { has_all(seen, outboxes[done]) }
-
+  for outbox in outboxes {
     for i, state in outbox {
-      invariant are_safe(machine, seen) and has_deepened(seen, old seen, depth)
-
       if outbox.get(i + prefetch_distance) is some(later) { seen.prefetch(later) }
       if machine.is_doomed(state) { return :doomed(state) }
       if seen.add(state, depth + 1) is :full { return :out_of_memory }

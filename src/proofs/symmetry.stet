@@ -50,7 +50,6 @@ proof fn keeps_valid(names: Names, a: World, b: World, barrier: Barrier, bounds:
   require is_pair(names, a, b, barrier, bounds)
   claim b.is_valid(barrier, bounds)
 
-  finds_old_roots(names, a, b, bounds)
   prove every object in 0..bounds.objects + 1 { b.color(object) == a.color(names.back(object)) }
 }
 

@@ -93,11 +93,6 @@ spec fn can_get_to(barrier: Barrier, bounds: Bounds, world: World, length: Int) 
   }
 }
 
-proof fn gets_to_end(barrier: Barrier, bounds: Bounds, steps: List<Step>, length: Int) {
-  require steps.size <= length <= 1 << 40, can_run(barrier, bounds, steps)
-  claim can_get_to(barrier, bounds, run(barrier, bounds, steps), length)
-}
-
 proof fn adds_step(barrier: Barrier, bounds: Bounds, steps: [Step], step: Step) {
   require can_run(barrier, bounds, steps), run(barrier, bounds, steps).allows(barrier, step)
   claim can_run(barrier, bounds, steps + [step])
@@ -224,8 +219,6 @@ proof fn mirrors_view(
 ) {
   require is_mirrored(threaded, wide, barrier, bounds, world), writer is :program | :thread(0)
   claim widened(world, wide, scanned).seen_by(writer) == widened(world, wide, scanned)
-
-  first_thread_has_roots(threaded, wide, barrier, bounds)
 }
 
 spec fn mirrored(world: World, step: Step) -> Step {
@@ -275,10 +268,6 @@ proof fn mirrors_write(
   model.write_leaves(world, barrier, bounds, :scanned, holder, index, new)
   model.write_leaves(other, threaded, wide, :scanned, holder, index, new)
   prove other.colors == world.colors
-  prove every object in 0..wide.objects + 1 {
-    other.color_after_write(threaded, :scanned, holder, world.held(holder, index), new, object)
-      == world.color_after_write(barrier, :scanned, holder, world.held(holder, index), new, object)
-  }
 
   model.alike_are_equal(
     other.written(threaded, :scanned, holder, index, new),
@@ -422,6 +411,5 @@ proof fn mirrors_run(
     }
   } else {
     prove model.empty(wide).is_like(mirror(model.empty(bounds), wide), wide)
-    gets_to_end(threaded, wide, [], 0)
   }
 }
