@@ -18,6 +18,12 @@ const lanes = 16
 // Each round lets a signature see one reference further.
 const rounds = 2
 
+// What each kind of holder adds to an object's count of them. Fewer than 32 fields can hold it, and
+// only one cursor, so the three kinds have bits of their own and are never mistaken for each other.
+const field_weight: u16 = 1
+const cursor_weight: u16 = 32
+const root_weight: u16 = 2 * cursor_weight
+
 // A number for each of the states.
 type Row = [u16; lanes]
 
@@ -68,14 +74,14 @@ inline fn records_in(layout: Layout, group: [State; lanes]) -> Rows {
 // Returns each object's signature, and a number that's 0 only if nothing holds the object.
 inline fn sign(layout: Layout, group: [State; lanes], records: Rows) -> (Rows, Rows) {
   var signatures = [zeros; 8], holds = [zeros; 8]
-  add_where_held(layout, edit holds, refs_at(group, cursor_at), [32; lanes])
+  add_where_held(layout, edit holds, refs_at(group, cursor_at), [cursor_weight; lanes])
   for root in 0..layout.roots {
-    add_where_held(layout, edit holds, refs_at(group, root_at(root)), [64; lanes])
+    add_where_held(layout, edit holds, refs_at(group, root_at(root)), [root_weight; lanes])
   }
 
   for object in 1..=layout.objects {
     for field in 0..layout.fields {
-      add_where_held(layout, edit holds, field_of(records[object], field), [1; lanes])
+      add_where_held(layout, edit holds, field_of(records[object], field), [field_weight; lanes])
     }
   }
 

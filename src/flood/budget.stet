@@ -12,6 +12,12 @@ import ./store { most_parts }
 // For the tables that are small in any layer, and for the outboxes' batch.
 const fixed_bytes = 2 << 20
 
+// A Move takes 12 bytes, in a list that may have doubled its room as it grew.
+const move_bytes = 2 * 12
+
+// A RootMove takes 40 bytes, and is held twice: in its tuple's list, and in the list of them all.
+const root_move_bytes = 2 * 40
+
 // A generous estimate of all that doesn't grow with the number of graphs.
 pub fn overhead_bytes(machine: Machine) -> Int {
   layout = machine.layout
@@ -23,11 +29,11 @@ pub fn overhead_bytes(machine: Machine) -> Int {
   // A worker has each row of a family three times on its desk, and twice in its outbox.
   workers = most_parts * 5 * records * rows * lanes * 4
 
-  // A step has about two moves for each row. Those from roots take more, and are copied twice.
+  // A step has about two moves for each row.
   steps = 2 * refs * refs + layout.objects * records
   root_writes = if can_roots_move_freely(machine) { 0 } else { layout.roots * refs }
   root_steps = tuple_count(refs, layout.roots) * (1 + root_writes)
-  fixed_bytes + workers + 2 * rows * (24 * steps + 80 * root_steps)
+  fixed_bytes + workers + 2 * rows * (move_bytes * steps + root_move_bytes * root_steps)
 }
 
 // Whether it's worth building the layer to see how large it is. If so, that fits in the room.
