@@ -1,12 +1,48 @@
 # barrier-check
 
-Looks for an ordering of program writes and marking steps that makes an incremental collector free a reachable object. You describe the collector's write barrier in a table. It tries every ordering on a small heap, and prints a shortest failure or the bounds that it exhausted.
+A write barrier is the small action that an incremental garbage collector takes whenever the program changes a reference. A wrong one fails very rarely, so it's hard to catch by running programs.
 
-    $ stet build -o tmp/barrier-check
-    $ tmp/barrier-check barriers/dijkstra.txt
+You describe your barrier in a short table. This command then tries every ordering of program writes and marking steps on a small heap, and looks for one in which the collector frees an object that's still reachable. It prints a shortest failure, or the bounds that it exhausted without finding one.
+
+## Check a barrier
+
+Build the command with the Stet toolchain, from the top of this project.
+
+    stet build -o tmp/barrier-check
+
+Then write a table. This one is Dijkstra's barrier, and barriers/dijkstra.txt has it too.
+
+    $ cat > tmp/mine.txt << 'END'
+    new objects: white
+    rescan roots: yes
+
+    holder | old | new   | marks
+    black  | any | white | new
+    END
+
+The two settings say that an object which is allocated during marking starts white, and that the collector looks at the roots again before it sweeps. The row says that when the program stores a white object in a black one, whatever was there before, the barrier marks the object that it stored.
+
+Run the command on the table.
+
+    $ tmp/barrier-check tmp/mine.txt
     EXHAUSTED: no ordering within these bounds frees a reachable object.
     The table has no 'scan' line, so each object was scanned in one step.
     Bounds: 4 objects with 2 fields each, and 2 roots. States seen: 11,537,396.
+
+## Read the report
+
+A report's first word is its verdict, and its last line gives the bounds that the verdict is about.
+
+**EXHAUSTED** means that the barrier is safe within those bounds. It says nothing about larger heaps, or about a collector whose steps are finer than those under "What's explored".
+
+**The usual EXHAUSTED is tested, but it isn't proved.** It comes from a fast search, called the flood, which is tested against a slower search that is proved. Pass `--proved` to use only the proved search, before you rely on the answer. It takes far more time and memory, so the default bounds take seconds, and larger ones may be left unfinished. A table with threads always gets the proved search.
+
+    $ tmp/barrier-check tmp/mine.txt --proved
+    EXHAUSTED: no ordering within these bounds frees a reachable object.
+    The table has no 'scan' line, so each object was scanned in one step.
+    Bounds: 4 objects with 2 fields each, and 2 roots. States seen: 11,537,396.
+
+**FAILURE** means that the barrier is wrong. A failure always comes from the proved search, and is replayed before it's shown. This table has the same row, but its new objects start black and it doesn't rescan the roots.
 
     $ tmp/barrier-check barriers/dijkstra-no-rescan.txt --fields 1
     FAILURE: a reachable object is freed in 7 steps, and no fewer.
@@ -24,64 +60,62 @@ Looks for an ordering of program writes and marking steps that makes an incremen
     It also fails within smaller bounds: run it with --objects 2 --fields 1 to see how.
     Bounds: 4 objects with 1 field each, and 2 roots. States seen: 1,356.
 
-| Option | Default | |
-|-|-|-|
-| `--objects N` | 4, or 3 with `stacks: one at a time` | The most objects that exist at once, garbage included, from 1 to 7 |
-| `--fields N` | 2 | References in each object, from 1 to 4 |
-| `--roots N` | 2 | From 1 to 4. With threads, each has this many, and there can be at most 4 in all |
-| `--threads N` | 2 | From 1 to 4. It's refused unless the table has `stacks: one at a time` |
-| `--memory SIZE` | 1G | The most that the search's tables and buffers may take. The process can take some 20 MB more |
-| `--no-merge` | | Keep states apart even if they differ only in the names of their objects, threads and roots. It may need `--objects 3` to finish |
-| `--proved` | | Use only the search that's proved. Pass it to confirm an "exhausted" that you're going to rely on. It takes far more time and memory, so the default bounds take seconds, and larger ones may be left unfinished |
+Each line shows one step, and then what the roots hold and what the heap looks like after it. `A.0` is the first field of the object A, and `A:gray(B)` is a gray object whose field holds B. Here the program moves B to a root that the collector has already read, so B is never marked.
 
-A state is one 64-bit word, so `6 + 3 × roots + objects × (2 + 3 × fields)` can be at most 64. With threads, `roots` there counts those of every thread, and each thread takes one more bit. The default for `--objects` isn't lowered to fit, so `--fields 4` needs `--objects 3` or fewer. A table can be at most 128K. Give `-` as the table to read standard input.
+**UNFINISHED** means that the search reached its memory limit, so the barrier may or may not be safe. The report says how many steps are known to be safe. Run it again with a larger `--memory`, or with smaller bounds.
 
-The exit code is 0 if the bounds were exhausted, 1 for a failure, 2 for a bad table or option, 3 if the memory limit left the search unfinished, and 4 if the report couldn't be written.
-
-If a failure uses fewer objects or fields than you allowed, its report names those smaller bounds, as above. `--objects` is the most objects that exist at once in its steps, garbage included. `--fields` is the most fields that it writes in any one object, whichever they are, and at least 1. Keep the table and your other options the same. The rest of the report is about your bounds, and the table may fail in some other way in bounds that are smaller still.
-
-The line is only given once a search in those bounds has failed too. If objects are scanned a field at a time, a failure can need a field that it never writes, so that an object can be partly scanned. So if those bounds are exhausted, or don't fit in `--memory`, the line names the fewest fields above that number that do fail. If that leaves nothing smaller than your own bounds, there's no line.
-
-If the search is unfinished, it tries smaller bounds before it reports. It takes each number of objects from 1 up to yours, and for each of those, each number of fields from 1 up to yours, leaving out your own bounds. The table and the other options stay the same. When one of these searches is unfinished, it goes on to the next number of objects, and from then on tries only fewer fields than that search had. It stops at the first bounds that fail, which the report names, or when none are left. The exit code is still 3, and the other lines are about your bounds.
-
+    $ tmp/barrier-check tmp/mine.txt --memory 1M
     UNFINISHED: the memory limit was reached, so longer orderings may still fail.
     No ordering of up to 8 steps frees a reachable object.
-    It does fail within smaller bounds: run it with --objects 3 --fields 1 to see how.
-    Bounds: 5 objects with 2 fields each, and 2 roots. States seen: 1,630,900.
+    Bounds: 4 objects with 2 fields each, and 2 roots. States seen: 91,760.
 
-A report without that line doesn't mean that all smaller bounds are safe, since some may have been unfinished, or not tried. If objects are scanned a field at a time, fewer fields take fewer steps, so the smaller failure may be no longer than the steps that are safe in your bounds.
+A failure or an unfinished report may also name smaller bounds in which the table fails. "Smaller bounds" explains that line.
 
-If it names no smaller bounds, but the flood (see "Time and memory") met a lost object in your bounds or in smaller ones that were tried, the report has this line instead:
+| Exit code | What it means |
+|-|-|
+| 0 | The bounds were exhausted. |
+| 1 | It found a failure. |
+| 2 | The table or an option was refused. |
+| 3 | The memory limit left the search unfinished. |
+| 4 | The report couldn't be written. |
+| 102 | The machine had less room than `--memory`, and the program ran out. There's no report, so run it again with a smaller `--memory`. |
 
-    A failure is likely: run it with a larger --memory to look for it.
+## Options
 
-It says "likely" because nothing was replayed, and the exit code is still 3. A flood that only lacks room doesn't cause it, and there's no flood with threads, `--proved` or `--no-merge`. So a report without it may still be of a wrong barrier.
+The command is `barrier-check TABLE [OPTIONS]`. Give `-` as the table to read standard input.
+
+| Option | Default | What it does |
+|-|-|-|
+| `--objects N` | 4, or 3 with threads | It sets the most objects that exist at once, garbage included, from 1 to 7. |
+| `--fields N` | 2 | It sets the number of references in each object, from 1 to 4. |
+| `--roots N` | 2 | It sets the number of roots, from 1 to 4. With threads, each has this many, and there can be at most 4 in all. |
+| `--threads N` | 2 | It sets the number of threads, from 1 to 4. It's refused unless the table has `stacks: one at a time`. |
+| `--memory SIZE` | 1G | It limits the search's tables and buffers. The process can take some 20 MB more. |
+| `--no-merge` | | It keeps states apart even if they differ only in the names of their objects, threads and roots. It may need `--objects 3` to finish. |
+| `--proved` | | It uses only the search that's proved. |
+
+A state is one 64-bit word, so `6 + 3 × roots + objects × (2 + 3 × fields)` can be at most 64. With threads, `roots` there counts those of every thread, and each thread takes one more bit. The default for `--objects` isn't lowered to fit, so `--fields 4` needs `--objects 3` or fewer.
 
 ## The table
 
-    # Dijkstra's insertion barrier
-    new objects: white
-    rescan roots: yes
+A table has settings, each on a line of its own, and rows that say which writes mark which objects. It can be at most 128K.
 
-    holder | old | new   | marks
-    black  | any | white | new
-
-| Setting | Values |
+| Setting | What it says |
 |-|-|
-| `new objects` | `white`, `gray` or `black`: the color of an object that's allocated during marking |
-| `rescan roots` | `yes` if the sweep waits until no root holds a white object, or else `no` |
-| `scan` | Optional. With `whole`, the default, an object is scanned in one step. With `black first` or `black last` it's scanned a field at a time, and turns black with its first or its last field. With `black last`, marking a partly scanned holder does nothing, since it's still gray. If you leave this setting out, an exhausted report says so |
-| `stacks` | Optional. With `together`, the default, the start of marking reads all the roots in one step. With `one at a time` there are threads, and each one's stack is scanned while the others run |
+| `new objects` | An object that's allocated during marking starts `white`, `gray` or `black`. |
+| `rescan roots` | It's `yes` if the sweep waits until no root holds a white object, or else `no`. |
+| `scan` | This is optional. With `whole`, the default, an object is scanned in one step. With `black first` or `black last` it's scanned a field at a time, and turns black with its first or its last field. With `black last`, marking a partly scanned holder does nothing, since it's still gray. If you leave this setting out, an exhausted report says so. |
+| `stacks` | This is optional. With `together`, the default, the start of marking reads all the roots in one step. With `one at a time` there are threads, and each one's stack is scanned while the others run. |
 
 During marking, each write is matched against the rows, by the colors from before the write. Every row that matches applies. A cell may list several words, with commas between them.
 
 | Column | Words | What it's about |
 |-|-|-|
-| `holder` | `white`, `gray`, `black`, `object` for all three, `root` | Where the reference is written |
-| `old` | `white`, `gray`, `black`, `nil`, `any` | What was there |
-| `new` | The same | What is stored, which may be a new object |
-| `marks` | `old`, `new`, `holder` | `old` and `new` turn that object gray if it's white. `holder` turns it gray even if it's black |
-| `stack` | `scanned`, `unscanned`, `any` | The writing thread's stack. This column is refused without `stacks: one at a time`. A row that leaves it out means `any` |
+| `holder` | `white`, `gray`, `black`, `object` for all three, `root` | This is where the reference is written. A write to a root only runs the barrier if a row has `root`. |
+| `old` | `white`, `gray`, `black`, `nil`, `any` | This is what was there. |
+| `new` | `white`, `gray`, `black`, `nil`, `any` | This is what's stored, which may be a new object. |
+| `marks` | `old`, `new`, `holder` | `old` and `new` turn that object gray if it's white. `holder` turns it gray even if it's black, and is refused in a row for `root`. |
+| `stack` | `scanned`, `unscanned`, `any` | This is the writing thread's stack. The column is refused without `stacks: one at a time`. A row that leaves it out means `any`. |
 
 A comment runs from `#` to the end of its line. Lines end with LF or CR LF, and a comment that goes on past any other line break is refused.
 
@@ -91,9 +125,9 @@ barriers/ has Dijkstra's, Steele's, Yuasa's and a hybrid barrier, and three that
 
 The heap starts empty. At any point the program may store nil, a new object or any reachable object in a root, or in a field of a reachable object. The collector starts by marking what the roots hold, scans gray objects in any order, rescans the roots if the table says so, and then sweeps away the white objects. Then it may start again.
 
-Exhausted bounds say nothing about larger heaps, or about a collector whose steps are finer than these.
-
 ## Threads
+
+A table has threads if it says `stacks: one at a time`, as this one does.
 
     # Go's barrier
     new objects: black
@@ -135,7 +169,12 @@ Without its second row that barrier fails. A report has ` | ` between threads, a
 
 States are merged if they differ only in the names of objects, of threads, and of the roots within a thread.
 
-## Time and memory
+## The two searches
+
+- **The flood** goes first, unless there are threads or you pass `--proved` or `--no-merge`. It keeps about a bit for each state that could exist, and takes a step from hundreds of states at once. It can tell that the bounds are exhausted, or that it met a lost object, but not the steps that lose it. A table with rows for `root` takes it several times longer, and far longer with many roots.
+- **The breadth-first search** is the proved one. It runs if there's no flood, or if the flood meets a loss or lacks room. It visits about a million states a second, or down to half that with threads, and finds the shortest failure. There a state takes an 8-byte slot, and 1G holds about 108 million of them. With `--proved`, 4 objects with 2 fields take 5 to 10 seconds.
+
+The flood gives the answers in the first of these tables, and the breadth-first search those in the second.
 
 | Dijkstra's barrier, with 2 roots | States | Time on 4 cores | Memory |
 |-|-:|-:|-:|
@@ -150,13 +189,6 @@ States are merged if they differ only in the names of objects, of threads, and o
 | 3 objects, and 4 threads with 1 root each | 4,038,828 | 9 s | 76 MB |
 | 4 objects, and 2 threads with 2 roots each | Unfinished | 81 s | 1 GB |
 
-An unfinished report also waits for the smaller searches. Several of those may fill the memory again, though no more than `--fields` of them, and each then takes about as long as the first did. A failure waits for a search in the bounds that it uses, which added 7% in all to some 570 random runs.
-
-There are two searches.
-
-- **The flood,** in src/flood, goes first, unless there are threads. It keeps about a bit for each state that could exist, and takes a step from hundreds of states at once. It can report that the bounds are exhausted, or that it met a lost object, but not the steps that lose it. A table with rows for `root` takes it several times longer, and far longer with many roots.
-- **The breadth-first search** runs if the flood meets a loss or lacks room, or with threads, `--proved` or `--no-merge`. It visits about a million states a second, or down to half that with threads, and finds the shortest failure. There a state takes an 8-byte slot, and 1G holds about 108 million of them. With `--proved`, 4 objects with 2 fields take 5 to 10 seconds.
-
 The flood has two limits that no `--memory` raises.
 
 - **It keeps at most 4G of states for each number of objects.**
@@ -166,13 +198,45 @@ Beyond either, the breadth-first search starts from the empty heap, with all of 
 
 For example, Steele's barrier with `scan: black first` and `--objects 4 --fields 3 --roots 1 --memory 8G` is exhausted in 16 seconds and 3.4G. The extra row `root | gray | any | old` takes the flood past 4G, and the report is then unfinished, after five minutes or more.
 
+## Smaller bounds
+
+A failure is easier to read in a small heap, and quicker to find there. So the command may search smaller bounds before it reports. Those searches keep your table and your other options, and you should keep them too when you run the bounds that it names. They only add one line. The exit code and the rest of the report are about your own bounds.
+
+### After a failure
+
+If a failure uses fewer objects or fields than you allowed, its report names those smaller bounds. `--objects` is the most objects that exist at once in its steps, garbage included. `--fields` is the most fields that it writes in any one object, whichever they are, and at least 1. The table may fail in some other way in bounds that are smaller still.
+
+The line is only given once a search in those bounds has failed too. If objects are scanned a field at a time, a failure can need a field that it never writes, so that an object can be partly scanned. So if those bounds are exhausted, or don't fit in `--memory`, the line names the fewest fields above that number that do fail. If that leaves nothing smaller than your own bounds, there's no line.
+
+The report waits for these searches, which added 7% in all to some 570 random runs.
+
+### After an unfinished search
+
+The command takes each number of objects from 1 up to yours, and for each of those, each number of fields from 1 up to yours, leaving out your own bounds. When one of these searches is unfinished, it goes on to the next number of objects, and from then on tries only fewer fields than that search had. It stops at the first bounds that fail, which the report names, or when none are left.
+
+    $ tmp/barrier-check barriers/dijkstra-no-rescan.txt --memory 48K
+    UNFINISHED: the memory limit was reached, so longer orderings may still fail.
+    No ordering of up to 5 steps frees a reachable object.
+    It does fail within smaller bounds: run it with --objects 2 --fields 1 to see how.
+    Bounds: 4 objects with 2 fields each, and 2 roots. States seen: 2,542.
+
+A report without that line doesn't mean that all smaller bounds are safe, since some may have been unfinished, or not tried. If objects are scanned a field at a time, fewer fields take fewer steps, so the smaller failure may be no longer than the steps that are safe in your bounds.
+
+If it names no smaller bounds, but the flood met a lost object in your bounds or in smaller ones that were tried, the report has this line instead:
+
+    A failure is likely: run it with a larger --memory to look for it.
+
+It says "likely" because nothing was replayed, and the exit code is still 3. A flood that only lacks room doesn't cause it, and there's no flood with threads, `--proved` or `--no-merge`. So a report without it may still be of a wrong barrier.
+
+The report waits for these searches too. Several of them may fill the memory again, though no more than `--fields` of them, and each then takes about as long as the first did.
+
 ## What's proved, and what isn't
 
 The breadth-first search's answers are proved. **The flood's "exhausted" isn't,** and it's the one that you usually get without threads. For a proved one, pass `--proved`, which takes far more time and memory.
 
 The proofs rest on two definitions. The model, in src/model.stet, gives the steps under "What's explored" and "Threads" as plain rules, and src/table_format.stet says what a table means. The proofs cover every table and all bounds, in any run that ends with a report. A run that panics prints no verdict.
 
-**Proved.**
+**These things are proved.**
 - If your table is accepted, the barrier that's searched has just its rows and settings, and no line is ignored. The report is given that barrier, and whether the table has a `scan` line. A table with an unknown word, or without `new objects` or `rescan roots`, is refused with exit code 2. A fifth column or `--threads` is only accepted with `stacks: one at a time`.
 - The breadth-first search is right. No failure is shorter than the one that it finds. If it exhausts the bounds, they hold no failure. If it's unfinished, no failure fits in the steps that it calls safe.
 - With `--proved` or with threads, that search gives every answer, in smaller bounds too.
@@ -186,7 +250,7 @@ The proofs rest on two definitions. The model, in src/model.stet, gives the step
 - During marking, a thread's write uses only its own roots and what they reach. Every stack is scanned between the start of marking and its sweep.
 - A table that fails with `stacks: together` is never exhausted with `one at a time` and the same `--objects`, `--fields` and `--roots`, whatever the number of threads.
 
-**Checked on every run.**
+**These are checked on every run.**
 - Before a failure is shown, it's replayed by separate, simpler code. It's proved that no failure can skip that check, and that one which passes takes only steps that the model allows, and ends by freeing a reachable object.
 - Where merging has to choose among objects that look alike, it checks that no two got the same name.
 
@@ -202,7 +266,7 @@ The rest of the flood is only tested: its lists of graphs, the tables and vector
 - Its verdict and its count of states are compared with the breadth-first search's, on generated tables, on every row that matches just one kind of write, and on the large searches in test/large.sh.
 - slow/compare.stet does that for 84 more tables, with up to 17 million states, and slow/billion.stet for the largest search above.
 
-**Also only tested.**
+**These are only tested too.**
 - The model is what this page describes. test/replay.py compares the built program's reports with a separate model.
 - A search that has the room does finish, and a table with no mistake is accepted.
 - A comment can't hide the next line behind a lone CR or another rare line break. To the proof, only LF and CR LF end a line.
@@ -213,4 +277,14 @@ The rest of the flood is only tested: its lists of graphs, the tables and vector
 - The count of states is exact: all the renamings of a state are merged.
 - A report is the same on any number of cores.
 
-**Measured by hand.** slow/memory.py compares the process's peak memory with `--memory`, in some 140 searches that include the least limits at which the flood answers, and unfinished ones that go on to smaller bounds. The most that it went over was just under 20 MB. The gate doesn't run anything in slow/.
+**Memory is measured by hand.** slow/memory.py compares the process's peak memory with `--memory`, in some 140 searches that include the least limits at which the flood answers, and unfinished ones that go on to smaller bounds. The most that it went over was just under 20 MB. The gate doesn't run anything in slow/.
+
+## Working on it
+
+`stet test --fix` runs the tests after an edit. A change has to pass `stet prove --thorough`, and then `stet test --thorough --scripts`. NOTES.md has the rules that must always hold.
+
+- src/main.stet is the command, and has the claims about a whole run. It reads what you asked for with src/options.stet and src/table_file.stet, chooses a search in src/exploring.stet, tries smaller bounds in src/smaller.stet, and prints with src/report.stet.
+- src/search.stet is the breadth-first search. It takes its steps from src/machine.stet, on the packed states of src/layout.stet, and merges them with src/merging.stet. The flood is in src/flood.
+- src/failure.stet replays a failure on the plain heap of src/heap.stet.
+- src/model.stet and src/table_format.stet are what the code is proved against, so they have to stay apart from it. The lemmas are in src/proofs.
+- A module's tests are in the .tests file beside it. The scripts in test/ run the built command, and those in slow/ are run by hand.
