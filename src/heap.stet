@@ -85,9 +85,10 @@ pub fn Heap.allows(self, barrier: Barrier, step: Step) -> Bool {
   proved require @is_valid(barrier)
   claim result == @world().allows(barrier, step)
 
-  // The heap and its world agree on whether a stack is still to be scanned.
-  prove @scanned.has(false)
-    == any thread in 0..@world().threads() { not @world().is_scanned(thread) }
+  // The model can't reach a name that's out of range either.
+  prove if step is :write(writer, _, some(name)) and (name < -1 or name >= @bounds.objects) {
+    not @world().seen_by(writer).reaches(name + 1)
+  }
 
   is_drained = @is_marking
     and @cursor is none
